@@ -1,0 +1,92 @@
+// The trucks, which a supervisor adds and edits here.
+import editing { Draft }
+import icons { Icon }
+import extra/data_table { column }
+import ../../share/units { liters_text }
+import ../../src/account
+import ../../src/trucks { ListedTruck, TruckDetails }
+import ./forms { Field, FormButtons, FormDialog }
+import ./layout { Shell }
+
+view TrucksScreen() at "/" in Shell {
+  live fleet = await Server.trucks.list()
+  live is_supervisor = await Server.account.is_supervisor()
+  live columns = [
+    column("details.name", "Truck"),
+    column("details.capacity", "Tank"),
+    data_table.actions_column("Actions"),
+  ]
+  live table = data_table.table(@fleet, truck => truck.id, @columns)
+  var is_adding = false
+  var edited_id: Text? = none
+
+  <title>"Trucks"</title>
+  <header>
+    <h1>"Trucks"</h1>
+    if @is_supervisor {
+      <button class="primary" on.click={@is_adding = true}>"Add a truck"</button>
+    }
+  </header>
+  <data_table.Table table={@table} label="Trucks" empty="There are no trucks yet.">
+    view cell(truck, field) {
+      match field {
+        "details.name" => <strong>{truck.details.name}</strong>
+        "details.capacity" => "{liters_text(truck.details.capacity)}"
+        else => if @is_supervisor {
+          <button
+            class="ghost icon small"
+            aria-label="Edit {truck.details.name}"
+            on.click={@edited_id = truck.id}
+          >
+            <Icon name={icons.pencil}/>
+          </button>
+        }
+      }
+    }
+  </data_table.Table>
+  if @is_adding { <NewTruck on.close={@is_adding = false}/> }
+  if @fleet.first_where(it => it.id == @edited_id) is some(truck) {
+    <TruckEditor truck={truck} on.close={@edited_id = none}/>
+  }
+}
+
+view NewTruck(on.close) {
+  var draft = Draft<TruckDetails>.blank()
+
+  <FormDialog title="New truck" on.close={on.close()}>
+    <form
+      edits={edit @draft}
+      key={1}
+      on.submit={
+        _ = await Server.trucks.add(form)
+        on.close()
+      }
+    >
+      <TruckFields truck={edit @draft}/>
+      <FormButtons accept="Add" on.cancel={on.close()}/>
+    </form>
+  </FormDialog>
+}
+
+view TruckEditor(truck: ListedTruck, on.close) {
+  var draft = Draft.of(truck.details)
+
+  <FormDialog title="Edit a truck" on.close={on.close()}>
+    <form
+      edits={edit @draft}
+      key={truck.id}
+      on.submit={
+        await Server.trucks.update(truck.id, form)
+        on.close()
+      }
+    >
+      <TruckFields truck={edit @draft}/>
+      <FormButtons accept="Save" on.cancel={on.close()}/>
+    </form>
+  </FormDialog>
+}
+
+view TruckFields(edit truck: Draft<TruckDetails>) {
+  <Field label="Name" value={edit @truck.name} required autofocus/>
+  <Field label="Tank size, in liters" inputmode="numeric" value={edit @truck.capacity} required/>
+}

@@ -1,0 +1,42 @@
+import test_tabs { css }
+import server/scenarios { anonymous }
+import ./account { joined, signed_in }
+import ./main { play }
+
+with scenarios
+
+test "the supervisor adds and edits a truck, and no two share a name" with test_tabs {
+  play(() => {
+    supervisor = signed_in("admin")
+    _ = supervisor.send(Server.trucks.add(TruckDetails { name: "Otter", capacity: 2_000 }))
+    tab = supervisor.open_tab("/")
+    tab.click("Add a truck")
+    tab.type("Name", "otter")
+    tab.type("Tank size, in liters", "3000")
+    tab.click("Add")
+    expect tab.is_visible("Another truck has that name.")
+    tab.type("Name", "Heron")
+    tab.click("Add")
+    tab.click("Edit Otter")
+    tab.type("Tank size, in liters", "2500")
+    tab.click("Save")
+    expect tab.texts(css("tbody strong")) == ["Otter", "Heron"]
+    expect tab.is_visible("2,500 L") and tab.is_visible("3,000 L")
+  })
+}
+
+test "a crew reads the trucks but can't change them, and a visitor can do neither" with test_tabs {
+  play(() => {
+    otter = TruckDetails { name: "Otter", capacity: 2_000 }
+    (id, ann) = (signed_in("admin").send(Server.trucks.add(otter)), joined("ann"))
+    tab = ann.open_tab("/")
+    expect tab.is_visible("Otter")
+    expect not tab.is_visible("Add a truck") and not tab.is_visible("Edit Otter")
+
+    heron = TruckDetails { name: "Heron", capacity: 3_000 }
+    expect ann.send(Server.trucks.add(heron)) fails e and e.kind is :forbidden
+    expect ann.send(Server.trucks.update(id, Edit.of(otter, heron))) fails e
+      and e.kind is :forbidden
+    expect anonymous().send(Server.trucks.list()) fails e and e.kind is :signed_out
+  })
+}
