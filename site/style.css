@@ -4,6 +4,8 @@
 @palette { color: #2f6b3c }
 
 main.flow > form.card { max-width: 32rem }
+.cards { display: grid; gap: 1rem; grid-template-columns: repeat(auto-fill, minmax(min(100%, 19rem), 1fr)) }
+.fields { display: grid; gap: .75rem; grid-auto-flow: column; grid-auto-columns: minmax(0, 1fr) }
 
 /* Signing in */
 .doorway { padding-top: 12vh }

@@ -1,8 +1,12 @@
 // Who may do what. Everyone who is signed in may read every row, and an export that's only for
 // supervisors takes `Staff`.
 import calls
-import ./state { State, Truck }
+import ./state { Park, State, Truck }
 
 pub fn truck(db: State, id: Str) -> Truck {
   db.trucks.get(id) else fail calls.not_found("There's no such truck.")
+}
+
+pub fn park(db: State, id: Str) -> Park {
+  db.parks.get(id) else fail calls.not_found("There's no such park.")
 }

@@ -13,6 +13,7 @@ test "each route keeps users apart" with scenarios {
     :shared("/_calls/account/join"),
     :shared("/_calls/reset/*"),
     :shared("/_calls/trucks/list"),
+    :shared("/_calls/parks/list /_calls/parks/one"),
   ])
 }
 
@@ -40,7 +41,11 @@ fn set_up_users(name: Str) -> Customer {
   Customer {
     people: [user],
     staff: [copy admin],  // They may see every user's data.
-    staff_only: ["/_calls/people/*", "/_calls/trucks/* except /_calls/trucks/list"],
+    staff_only: [
+      "/_calls/people/*",
+      "/_calls/trucks/* except /_calls/trucks/list",
+      "/_calls/parks/* except /_calls/parks/list /_calls/parks/one",
+    ],
     refused: [(signed_out, "/_calls/account/my_name")],
     leavers: [(leaver, admin.new_call(Server.people.set_disabled(leaver_id, true)))],
   }

@@ -3,19 +3,21 @@
 import server/members
 import server/saved_state
 import server/store
-import ../share/units { Liters, Name }
+import ../share/units { Liters, Name, Position }
 import ./roles { Role }
 
 pub type UserName = Text
   where not it.is_blank() and it.char_count() <= 100, "Enter a name of up to 100 characters."
 
 pub data Truck { name: Name, capacity: Liters }
+pub data Park { name: Name, position: Position }
 
 // Everyone who is signed in may read all of these rows, so none is private.
 pub type State {
   // By user id. Show these to others, and not email addresses.
   pub names: store.Table<Text, UserName> = store.Table(),
   pub trucks: store.Table<Text, Truck> = store.Table(),  // by id
+  pub parks: store.Table<Text, Park> = store.Table(),    // by id
 }
 
 pub State is store.Tables
@@ -39,13 +41,14 @@ pub State is saved_state.Stored {
   // This runs after every change. If a rule is broken, nothing is saved. Each `proved require` has
   // `stet prove` show that no mutation can break that rule.
   fn rules(before: State, after: State, edit tx: saved_state.Tx) {
-    State { names, trucks } = after
+    State { names, trucks, parks } = after
     is_supervisor = roles.is_supervisor(tx.role)
 
     only_own_name = names.all_changes(before.names, (member_id, _, _) => member_id == tx.user_id)
     tx.guard_rule("only a supervisor sets someone else's name", only_own_name or is_supervisor)
 
     is_same_setup = trucks.all_changes(before.trucks, (_, _, _) => false)
+      and parks.all_changes(before.parks, (_, _, _) => false)
     kept_setup =
       tx.keeps_rule("only a supervisor changes the setup", is_supervisor or is_same_setup)
     proved require kept_setup

@@ -4,6 +4,8 @@ import calls { CallError }
 import site
 import ./layout { Doorway }
 import ./account_screen
+import ./park_screen
+import ./parks_screen
 import ./people_screen
 import ./reset_screens
 import ./sign_in { SignInForm }

@@ -39,6 +39,9 @@ pub view Shell(children: view()) in Layout {
     <header>
       <a class="brand" href="/"><Icon name={icons.sprout}/>"Watering Log"</a>
       <nav>
+        <a href="/parks" aria-current={if is_under(["parks"]) { "page" }}>
+          <Icon name={icons.trees}/>"Parks"
+        </a>
         <a href="/" aria-current={if is_under([""]) { "page" }}>
           <Icon name={icons.truck}/>"Trucks"
         </a>
