@@ -5,6 +5,10 @@ import ./account { joined, signed_in }
 import ./main { play }
 import ./people { invited }
 
+const for_everyone = """
+  /_calls/parks/list /_calls/parks/one /_calls/rule/current /_calls/trucks/list
+  """
+
 // This fails if a crew can use what's only for supervisors, or if someone who has left can still
 // use anything. It finds each export by itself. What everyone is meant to see is listed as shared.
 test "each route keeps users apart" with scenarios {
@@ -12,8 +16,7 @@ test "each route keeps users apart" with scenarios {
   access_test.run(play, set_up_users, [
     :shared("/_calls/account/join"),
     :shared("/_calls/reset/*"),
-    :shared("/_calls/trucks/list"),
-    :shared("/_calls/parks/list /_calls/parks/one"),
+    :shared(for_everyone),
   ])
 }
 
@@ -43,6 +46,7 @@ fn set_up_users(name: Str) -> Customer {
     staff: [copy admin],  // They may see every user's data.
     staff_only: [
       "/_calls/people/*",
+      "/_calls/rule/* except /_calls/rule/current",
       "/_calls/trucks/* except /_calls/trucks/list",
       "/_calls/parks/* except /_calls/parks/list /_calls/parks/one",
     ],

@@ -6,6 +6,7 @@ import ./account_mail
 import ./parks
 import ./people
 import ./reset
+import ./rule
 import ./state { database }
 import ./trucks
 
@@ -22,6 +23,7 @@ pub fn add(edit router: backend.Router) {
   parks.add_routes(edit router)
   people.add_routes(edit router)
   reset.add_routes(edit router)
+  rule.add_routes(edit router)
   trucks.add_routes(edit router)
   backend.add_sign_out(edit router, database)
   router.background(() => account_mail.send_codes(database))

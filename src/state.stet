@@ -3,6 +3,7 @@
 import server/members
 import server/saved_state
 import server/store
+import ../share/thirst_rule { ThirstRule, usual_rule }
 import ../share/units { Liters, Name, Position }
 import ./roles { Role }
 
@@ -18,6 +19,7 @@ pub type State {
   pub names: store.Table<Text, UserName> = store.Table(),
   pub trucks: store.Table<Text, Truck> = store.Table(),  // by id
   pub parks: store.Table<Text, Park> = store.Table(),    // by id
+  pub rule: ThirstRule = usual_rule,
 }
 
 pub State is store.Tables
@@ -41,7 +43,7 @@ pub State is saved_state.Stored {
   // This runs after every change. If a rule is broken, nothing is saved. Each `proved require` has
   // `stet prove` show that no mutation can break that rule.
   fn rules(before: State, after: State, edit tx: saved_state.Tx) {
-    State { names, trucks, parks } = after
+    State { names, trucks, parks, rule } = after
     is_supervisor = roles.is_supervisor(tx.role)
 
     only_own_name = names.all_changes(before.names, (member_id, _, _) => member_id == tx.user_id)
@@ -49,6 +51,7 @@ pub State is saved_state.Stored {
 
     is_same_setup = trucks.all_changes(before.trucks, (_, _, _) => false)
       and parks.all_changes(before.parks, (_, _, _) => false)
+      and rule == before.rule
     kept_setup =
       tx.keeps_rule("only a supervisor changes the setup", is_supervisor or is_same_setup)
     proved require kept_setup

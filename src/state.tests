@@ -24,6 +24,7 @@ test "only a supervisor sets someone else's name" {
 
 test "only a supervisor changes the setup" {
   (user_id, may) = each(("sue", true), ("ann", false))
+  expect is_allowed(user_id, db => { db.rule.tankload = 9 }) == may
   expect is_allowed(user_id, db => db.trucks.put("otter", Truck { name: "Otter", capacity: 9 }))
     == may
   expect is_allowed(user_id, db => db.parks.put("new", Park { name: "New", position: units.yard }))

@@ -8,6 +8,7 @@ import ./park_screen
 import ./parks_screen
 import ./people_screen
 import ./reset_screens
+import ./rule_screen
 import ./sign_in { SignInForm }
 import ./trucks_screen
 

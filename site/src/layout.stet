@@ -45,6 +45,9 @@ pub view Shell(children: view()) in Layout {
         <a href="/" aria-current={if is_under([""]) { "page" }}>
           <Icon name={icons.truck}/>"Trucks"
         </a>
+        <a href="/rule" aria-current={if is_under(["rule"]) { "page" }}>
+          <Icon name={icons.sliders_horizontal}/>"Rule"
+        </a>
       </nav>
       <menus.Menu aria-label="Your menu" class="ghost end">
         view label() {
