@@ -1,7 +1,8 @@
 // Who may do what. Everyone who is signed in may read every row, and an export that's only for
 // supervisors takes `Staff`.
 import calls
-import ./state { Park, State, Truck }
+import ../share/tags { Tag }
+import ./state { Park, State, Tree, Truck }
 
 pub fn truck(db: State, id: Str) -> Truck {
   db.trucks.get(id) else fail calls.not_found("There's no such truck.")
@@ -9,4 +10,8 @@ pub fn truck(db: State, id: Str) -> Truck {
 
 pub fn park(db: State, id: Str) -> Park {
   db.parks.get(id) else fail calls.not_found("There's no such park.")
+}
+
+pub fn tree(db: State, tag: Tag) -> Tree {
+  db.trees.get(tag) else fail calls.not_found("No tree has the tag {tag}.")
 }

@@ -6,7 +6,7 @@ import ./main { play }
 import ./people { invited }
 
 const for_everyone = """
-  /_calls/parks/list /_calls/parks/one /_calls/rule/current /_calls/trucks/list
+  /_calls/parks/list /_calls/parks/one /_calls/plantings/list /_calls/rule/current /_calls/trucks/list
   """
 
 // This fails if a crew can use what's only for supervisors, or if someone who has left can still
@@ -46,6 +46,7 @@ fn set_up_users(name: Str) -> Customer {
     staff: [copy admin],  // They may see every user's data.
     staff_only: [
       "/_calls/people/*",
+      "/_calls/plantings/* except /_calls/plantings/list",
       "/_calls/rule/* except /_calls/rule/current",
       "/_calls/trucks/* except /_calls/trucks/list",
       "/_calls/parks/* except /_calls/parks/list /_calls/parks/one",

@@ -5,6 +5,7 @@ import ./account
 import ./account_mail
 import ./parks
 import ./people
+import ./plantings
 import ./reset
 import ./rule
 import ./state { database }
@@ -22,6 +23,7 @@ pub fn add(edit router: backend.Router) {
   account.add_routes(edit router)
   parks.add_routes(edit router)
   people.add_routes(edit router)
+  plantings.add_routes(edit router)
   reset.add_routes(edit router)
   rule.add_routes(edit router)
   trucks.add_routes(edit router)

@@ -1,9 +1,11 @@
 // What the server saves, and the rules that every change has to follow. Rows are held in memory,
 // and each change is synced to disk before the reply is sent.
+import time
 import server/members
 import server/saved_state
 import server/store
-import ../share/thirst_rule { ThirstRule, usual_rule }
+import ../share/tags { Tag }
+import ../share/thirst_rule { ThirstRule, TreeSize, usual_rule }
 import ../share/units { Liters, Name, Position }
 import ./roles { Role }
 
@@ -12,6 +14,13 @@ pub type UserName = Text
 
 pub data Truck { name: Name, capacity: Liters }
 pub data Park { name: Name, position: Position }
+pub data Tree { park_id: Text, species: Name, size: TreeSize, planted_on: time.Date }
+
+pub data TreeIndexes { park: store.Index<Text> }
+
+pub TreeIndexes is store.Indexes<Tag, Tree> {
+  fn add_keys(edit self, _tag: Tag, tree: Tree) { @park.add(tree.park_id) }
+}
 
 // Everyone who is signed in may read all of these rows, so none is private.
 pub type State {
@@ -19,6 +28,7 @@ pub type State {
   pub names: store.Table<Text, UserName> = store.Table(),
   pub trucks: store.Table<Text, Truck> = store.Table(),  // by id
   pub parks: store.Table<Text, Park> = store.Table(),    // by id
+  pub trees: store.Table<Tag, Tree, store.InMemory, TreeIndexes> = store.Table(),
   pub rule: ThirstRule = usual_rule,
 }
 
@@ -43,7 +53,7 @@ pub State is saved_state.Stored {
   // This runs after every change. If a rule is broken, nothing is saved. Each `proved require` has
   // `stet prove` show that no mutation can break that rule.
   fn rules(before: State, after: State, edit tx: saved_state.Tx) {
-    State { names, trucks, parks, rule } = after
+    State { names, trucks, parks, trees, rule } = after
     is_supervisor = roles.is_supervisor(tx.role)
 
     only_own_name = names.all_changes(before.names, (member_id, _, _) => member_id == tx.user_id)
@@ -51,6 +61,7 @@ pub State is saved_state.Stored {
 
     is_same_setup = trucks.all_changes(before.trucks, (_, _, _) => false)
       and parks.all_changes(before.parks, (_, _, _) => false)
+      and trees.all_changes(before.trees, (_, _, _) => false)
       and rule == before.rule
     kept_setup =
       tx.keeps_rule("only a supervisor changes the setup", is_supervisor or is_same_setup)

@@ -4,6 +4,13 @@
 fn sample_state() -> State {
   var sample = State {}
   sample.trucks.insert("otter", Truck { name: "Otter", capacity: 2_000 })
+  sample.trees.insert(1, Tree {
+    park_id: "mill",
+    species: "Oak",
+    size: :small,
+    planted_on: time.date(Moment.epoch()),
+  })
+
   sample
 }
 
@@ -24,6 +31,7 @@ test "only a supervisor sets someone else's name" {
 
 test "only a supervisor changes the setup" {
   (user_id, may) = each(("sue", true), ("ann", false))
+  expect is_allowed(user_id, db => db.trees.remove(1)) == may
   expect is_allowed(user_id, db => { db.rule.tankload = 9 }) == may
   expect is_allowed(user_id, db => db.trucks.put("otter", Truck { name: "Otter", capacity: 9 }))
     == may

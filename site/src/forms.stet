@@ -1,5 +1,7 @@
 // The parts that the forms share.
+import editing { Draft }
 import widgets/dialog
+import ../../share/tags { TagRange }
 
 // An input and its label. If what's typed is refused, Stet puts the reason after the label, inside
 // the div.
@@ -17,4 +19,11 @@ pub view FormButtons(accept: Str, on.cancel) {
     <button type="button" on.click={on.cancel()}>"Cancel"</button>
     <button class="primary">{accept}</button>
   </footer>
+}
+
+pub view TagFields(edit range: Draft<TagRange>) {
+  <div class="fields">
+    <Field label="First tag" inputmode="numeric" value={edit @range.first} required/>
+    <Field label="Last tag" inputmode="numeric" value={edit @range.last} required/>
+  </div>
 }

@@ -1,0 +1,24 @@
+// Each tree wears a numbered tag, and people speak of trees by a range of those.
+import fields
+
+pub type Tag = Int where 1 <= it <= 999_999_999, "Enter a tag's number."
+
+// Both ends are included. The limit on its length catches a slip such as 101 to 12000.
+pub data TagRange { first: Tag, last: Tag }
+  where first <= last < first + 1_000,
+    "Go from a lower tag to a higher one, with at most 1,000 trees."
+
+pub TagRange is fields.Fields
+
+pub fn TagRange.count(self) -> Size { @last - @first + 1 }
+
+pub fn TagRange.has(self, tag: Tag) -> Bool { @first <= tag <= @last }
+
+pub fn TagRange.label(self) -> Text {
+  if @first == @last { "{@first}" } else { "{@first}–{@last}" }
+}
+
+// Returns none unless `tag` comes straight after the range, and there's room for it.
+pub fn TagRange.extended_to(self, tag: Tag) -> TagRange? {
+  if tag == @last + 1 and @count() < 1_000 { TagRange { first: @first, last: tag } } else { none }
+}

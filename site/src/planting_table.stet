@@ -1,0 +1,122 @@
+// What's planted in a park, with a supervisor's buttons to add, edit and remove trees.
+import calls
+import editing { Draft }
+import icons { Icon }
+import locale
+import extra/data_table { column }
+import widgets/dialog
+import ../../share/thirst_rule { TreeSize }
+import ../../src/plantings { Planting, Stock }
+import ./forms { Field, FormButtons, FormDialog, TagFields }
+
+pub view PlantingTable(park_id: Text, planted: List<Planting>, may_change: Bool) {
+  live columns = [
+    column("tags.first", "Tags", cell_class: "tags"),
+    column("stock.species", "Species"),
+    column("stock.size", "Size"),
+    column("stock.planted_on", "Planted"),
+    data_table.actions_column("Actions", width: 96),
+  ]
+  live table = data_table.table(planted, planting => planting.tags.label(), @columns)
+  var is_adding = false
+
+  <section class="plantings">
+    <header>
+      <h2>"Plantings"</h2>
+      if may_change { <button on.click={@is_adding = true}>"Add trees"</button> }
+    </header>
+    <data_table.Table table={@table} label="Plantings" empty="Nothing is planted here yet.">
+      view cell(planting, field) {
+        match field {
+          "tags.first" => <strong>{planting.tags.label()}</strong>
+          "stock.planted_on" => "{locale.date(planting.stock.planted_on)}"
+          "actions" => if may_change { <PlantingButtons planting={planting}/> }
+          else => "{@table.cell_text(planting, field)}"
+        }
+      }
+    </data_table.Table>
+  </section>
+  if @is_adding {
+    <NewPlanting park_id={park_id} on.close={@is_adding = false}/>
+  }
+}
+
+view PlantingButtons(planting: Planting) {
+  live decision = calls.deciding_on(planting)
+  live label = planting.tags.label()
+  var is_editing = false
+
+  <button class="ghost icon small" aria-label="Edit {@label}" on.click={@is_editing = true}>
+    <Icon name={icons.pencil}/>
+  </button>
+  <button
+    class="ghost icon small"
+    aria-label="Remove {@label}"
+    on.click={
+      detail = "This is for trees that were added by mistake."
+      if await dialog.confirm(
+        "Remove trees {@label}?",
+        detail,
+        accept: "Remove",
+        is_destructive: true,
+      ) {
+        await Server.plantings.remove(@decision.seen)
+      }
+    }
+  >
+    <Icon name={icons.trash_2}/>
+  </button>
+  if @is_editing {
+    <PlantingEditor planting={planting} on.close={@is_editing = false}/>
+  }
+}
+
+view NewPlanting(park_id: Text, on.close) {
+  var draft = Draft<Planting>.blank()
+
+  <FormDialog title="New trees" on.close={on.close()}>
+    <form
+      edits={edit @draft}
+      key={park_id}
+      on.submit={
+        await Server.plantings.add(park_id, form)
+        on.close()
+      }
+    >
+      <TagFields range={edit @draft.tags}/>
+      <StockFields stock={edit @draft.stock}/>
+      <FormButtons accept="Add" on.cancel={on.close()}/>
+    </form>
+  </FormDialog>
+}
+
+view PlantingEditor(planting: Planting, on.close) {
+  var draft = Draft.of(planting.stock)
+
+  <FormDialog title="Trees {planting.tags.label()}" on.close={on.close()}>
+    <form
+      edits={edit @draft}
+      key={planting.tags.first}
+      on.submit={
+        await Server.plantings.update(planting.tags, form)
+        on.close()
+      }
+    >
+      <StockFields stock={edit @draft}/>
+      <FormButtons accept="Save" on.cancel={on.close()}/>
+    </form>
+  </FormDialog>
+}
+
+view StockFields(edit stock: Draft<Stock>) {
+  <Field label="Species" value={edit @stock.species} required/>
+  <div class="fields">
+    <label>
+      "Tree size"
+      <select value={edit @stock.size}>
+        for size in TreeSize.all { <option value={size.name}>{size.name}</option> }
+      </select>
+    </label>
+    <Field label="Planted on" type="date" value={edit @stock.planted_on} required/>
+  </div>
+}

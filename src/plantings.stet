@@ -1,0 +1,90 @@
+// The register of trees. Each has a row of its own, but a supervisor deals with them by the
+// planting.
+import calls { Edit, Seen }
+import fields
+import time
+import server/backend { Now, Staff, User }
+import ../share/tags { TagRange }
+import ../share/thirst_rule { TreeSize }
+import ../share/units { Name }
+import ./access
+import ./calendar { Calendar }
+import ./state { State, Tree }
+
+pub data Stock { species: Name, size: TreeSize = :medium, planted_on: time.Date }
+
+// Trees of the same stock whose tags follow one another.
+pub data Planting { tags: TagRange, stock: Stock }
+
+pub Stock is fields.Fields
+pub Planting is fields.Fields
+
+fn stock_of(tree: Tree) -> Stock {
+  Stock { species: tree.species, size: tree.size, planted_on: tree.planted_on }
+}
+
+export query list(_user: User, db: State, park_id: Text) -> List<Planting> { in_park(db, park_id) }
+
+fn in_park(db: State, park_id: Str) -> List<Planting> {
+  var plantings = List<Planting>()
+  for row in db.trees.all_with_key(it => it.park, park_id) {
+    (tag, stock) = (row.key(), stock_of(row.value()))
+    if plantings.last() is some(last)
+        and last.stock == stock
+        and last.tags.extended_to(tag) is some(longer) {
+      plantings[plantings.size - 1].tags = longer
+    } else {
+      plantings.push(Planting { tags: TagRange { first: tag, last: tag }, stock })
+    }
+  }
+
+  plantings
+}
+
+export mutation add(_: Staff, edit db: State, now: Now, park_id: Text, planting: Planting) {
+  _ = access.park(db, park_id)
+  check_date(db, now, planting.stock)
+  Stock { species, size, planted_on } = planting.stock
+  for tag in planting.tags.first..=planting.tags.last {
+    if db.trees.get(tag) is some(other) {
+      fail calls.invalid("Tag {tag} is already on a tree in {access.park(db, other.park_id).name}.")
+    }
+
+    db.trees.insert(tag, Tree { park_id, species, size, planted_on })
+  }
+}
+
+export mutation update(
+  _: Staff,
+  edit db: State,
+  now: Now,
+  range: TagRange,
+  change: Edit<Stock>,
+) -> Stock {
+  stock = change.over(saved_planting(db, range).stock)
+  check_date(db, now, stock)
+  Stock { species, size, planted_on } = stock
+  for tag in range.first..=range.last {
+    db.trees.put(tag, Tree { ..access.tree(db, tag), species, size, planted_on })
+  }
+
+  stock
+}
+
+// For trees that were registered by mistake.
+export mutation remove(_: Staff, edit db: State, seen: Seen<Planting>) {
+  range = seen.value.tags
+  seen.check_unchanged(saved_planting(db, range))
+  for tag in range.first..=range.last { db.trees.remove(tag) }
+}
+
+fn saved_planting(db: State, range: TagRange) -> Planting {
+  in_park(db, access.tree(db, range.first).park_id).first_where(it => it.tags == range)
+    else fail calls.not_found("Trees {range.label()} have changed since you saw them.")
+}
+
+fn check_date(db: State, now: Moment, stock: Stock) {
+  if stock.planted_on > Calendar(db.rule).date(now) {
+    fail calls.invalid("That day hasn't come yet. Add trees once they're in the ground.")
+  }
+}

@@ -1,0 +1,40 @@
+// The small town in which most scenes are set. A scene starts just after 09:00 UTC on 2027-03-01.
+//
+// | Park                  | Tags    | Trees                    | Each needs     |
+// | Mill Green, 1 km east | 101–110 | medium oaks, 6 days in   | 60 L, thirsty  |
+// |                       | 111–115 | small rowans, 2 days in  | 10 L, fine     |
+// | Ash Field, 9 km east  | 201–220 | large limes, 20 days in  | 150 L, parched |
+//
+// Otter's tank holds 2,000 L and Heron's 3,000 L. Both are empty.
+import time
+import server/scenarios { TestClient }
+import ../share/tags { Tag, TagRange }
+import ../share/thirst_rule { TreeSize }
+import ../share/units { Kilometers, Name, Position }
+import ./account { joined, signed_in }
+import ./parks { ParkDetails }
+import ./plantings { Planting, Stock }
+import ./trucks { TruckDetails }
+
+// Sue is the supervisor, and Ann is on a crew. The rest are ids.
+pub data Town { sue: TestClient, ann: TestClient, otter: Text, heron: Text, mill: Text, ash: Text }
+
+pub fn small_town() -> Town {
+  sue = signed_in("admin")
+  otter = sue.send(Server.trucks.add(TruckDetails { name: "Otter", capacity: 2_000 }))
+  heron = sue.send(Server.trucks.add(TruckDetails { name: "Heron", capacity: 3_000 }))
+  (mill, ash) = (add_park(sue, "Mill Green", 1.0), add_park(sue, "Ash Field", 9.0))
+  sue.send(Server.plantings.add(mill, planting(101, 110, "Oak", :medium, 6)))
+  sue.send(Server.plantings.add(mill, planting(111, 115, "Rowan", :small, 2)))
+  sue.send(Server.plantings.add(ash, planting(201, 220, "Lime", :large, 20)))
+  Town { sue, ann: joined("ann"), otter, heron, mill, ash }
+}
+
+fn add_park(sue: TestClient, name: Name, east: Kilometers) -> Text {
+  sue.send(Server.parks.add(ParkDetails { name, position: Position { east, north: 0.0 } }))
+}
+
+pub fn planting(first: Tag, last: Tag, species: Name, size: TreeSize, days_ago: Int) -> Planting {
+  planted_on = time.date(Clock.now() - 24h * days_ago)
+  Planting { tags: TagRange { first, last }, stock: Stock { species, size, planted_on } }
+}
