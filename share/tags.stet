@@ -14,6 +14,10 @@ pub fn TagRange.count(self) -> Size { @last - @first + 1 }
 
 pub fn TagRange.has(self, tag: Tag) -> Bool { @first <= tag <= @last }
 
+pub fn TagRange.overlaps(self, other: TagRange) -> Bool {
+  @first <= other.last and other.first <= @last
+}
+
 pub fn TagRange.label(self) -> Text {
   if @first == @last { "{@first}" } else { "{@first}–{@last}" }
 }

@@ -2,7 +2,15 @@
 // supervisors takes `Staff`.
 import calls
 import ../share/tags { Tag }
+import ../share/work { Work }
+import ./roles
 import ./state { Park, State, Tree, Truck }
+
+pub fn check_may_log(rank: Int, done: Work) {
+  if done is :rain(_) and not roles.is_supervisor(rank) {
+    fail calls.forbidden("Only a supervisor logs rain.")
+  }
+}
 
 pub fn truck(db: State, id: Str) -> Truck {
   db.trucks.get(id) else fail calls.not_found("There's no such truck.")

@@ -75,6 +75,12 @@ export mutation update(
 export mutation remove(_: Staff, edit db: State, seen: Seen<Planting>) {
   range = seen.value.tags
   seen.check_unchanged(saved_planting(db, range))
+  for row in db.entries.all() {
+    if row.value().report().work is :run(run) and run.tags.overlaps(range) {
+      fail calls.invalid("Entry {row.key()} waters some of these trees, so they can't be removed.")
+    }
+  }
+
   for tag in range.first..=range.last { db.trees.remove(tag) }
 }
 

@@ -7,7 +7,9 @@ import server/store
 import ../share/tags { Tag }
 import ../share/thirst_rule { ThirstRule, TreeSize, usual_rule }
 import ../share/units { Liters, Name, Position }
+import ./entry { Entry, EntryIndexes }
 import ./roles { Role }
+import ./tank
 
 pub type UserName = Text
   where not it.is_blank() and it.char_count() <= 100, "Enter a name of up to 100 characters."
@@ -29,6 +31,7 @@ pub type State {
   pub trucks: store.Table<Text, Truck> = store.Table(),  // by id
   pub parks: store.Table<Text, Park> = store.Table(),    // by id
   pub trees: store.Table<Tag, Tree, store.InMemory, TreeIndexes> = store.Table(),
+  pub entries: store.Table<Int, Entry, store.InMemory, EntryIndexes> = store.Table(),  // from 1
   pub rule: ThirstRule = usual_rule,
 }
 
@@ -53,7 +56,7 @@ pub State is saved_state.Stored {
   // This runs after every change. If a rule is broken, nothing is saved. Each `proved require` has
   // `stet prove` show that no mutation can break that rule.
   fn rules(before: State, after: State, edit tx: saved_state.Tx) {
-    State { names, trucks, parks, trees, rule } = after
+    State { names, trucks, parks, trees, entries, rule } = after
     is_supervisor = roles.is_supervisor(tx.role)
 
     only_own_name = names.all_changes(before.names, (member_id, _, _) => member_id == tx.user_id)
@@ -66,5 +69,44 @@ pub State is saved_state.Stored {
     kept_setup =
       tx.keeps_rule("only a supervisor changes the setup", is_supervisor or is_same_setup)
     proved require kept_setup
+
+    is_signed = entries.all_new_values(before.entries, it => it.author_id, id => id == tx.user_id)
+    kept_signed = tx.keeps_rule("nobody logs in someone else's name", is_signed)
+    proved require kept_signed
+
+    is_dry =
+      entries.all_changes(before.entries, (_, was, now) => not is_rain(was) and not is_rain(now))
+    kept_rain = tx.keeps_rule("only a supervisor logs rain", is_supervisor or is_dry)
+    proved require kept_rain
+
+    is_past = entries.all_new_values(before.entries, it => it.report().at, at => at <= tx.now)
+    kept_past = tx.keeps_rule("nobody logs work that hasn't happened", is_past)
+    proved require kept_past
+
+    is_covered = entries.all_changes(
+      before.entries,
+      (_, was, now) => after.tank_holds_out(was) and after.tank_holds_out(now),
+    )
+    kept_covered = tx.keeps_rule("no tank is ever overdrawn", is_covered)
+    proved require kept_covered
   }
+}
+
+fn is_rain(row: Entry?) -> Bool { row is some(saved) and saved.report().work is :rain(_) }
+
+// Whether the truck that an entry names has had enough water all along.
+fn State.tank_holds_out(self, row: Entry?) -> Bool {
+  saved = row else return true
+  truck_id = saved.report().work.truck_id() else return true
+  @overdraft(truck_id) is none
+}
+
+pub fn State.overdraft(self, truck_id: Str) -> tank.Overdraft? {
+  tank.overdraft(@movements(truck_id))
+}
+
+pub fn State.balance(self, truck_id: Str) -> tank.Balance { tank.balance(@movements(truck_id)) }
+
+fn State.movements(self, truck_id: Str) -> List<tank.Movement> {
+  @entries.all_with_key(it => it.truck, truck_id).values().filter_map(it => it.movement())
 }

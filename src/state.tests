@@ -1,6 +1,18 @@
 // These tests break each rule on purpose. The mutations never do, so nothing else would notice if
 // a rule were weakened or removed.
 
+import ../share/work { Report, Work }
+import ./town { dump, fill, rain }
+
+fn logged(author_id: Text, work: Work, ago: Duration = 1h) -> Entry {
+  Entry {
+    author_id,
+    logged_at: Moment.epoch(),
+    original: Report { at: Moment.epoch() - ago, work },
+  }
+}
+
+// Ann has put 500 L in Otter, and Bo has dumped 200 L of that.
 fn sample_state() -> State {
   var sample = State {}
   sample.trucks.insert("otter", Truck { name: "Otter", capacity: 2_000 })
@@ -11,6 +23,8 @@ fn sample_state() -> State {
     planted_on: time.date(Moment.epoch()),
   })
 
+  sample.entries.insert(1, logged("ann", fill("otter", 500), ago: 3h))
+  sample.entries.insert(2, logged("bo", dump("otter", 200), ago: 2h))
   sample
 }
 
@@ -37,4 +51,26 @@ test "only a supervisor changes the setup" {
     == may
   expect is_allowed(user_id, db => db.parks.put("new", Park { name: "New", position: units.yard }))
     == may
+}
+
+fn may_add(user_id: Str, row: Entry) -> Bool { is_allowed(user_id, db => db.entries.put(3, row)) }
+
+test "nobody logs in someone else's name" {
+  expect may_add("ann", logged("ann", fill("otter", 5)))
+  expect not may_add(each("bo", "sue"), logged("ann", fill("otter", 5)))
+}
+
+test "only a supervisor logs rain" {
+  expect may_add("sue", logged("sue", rain(none, 1.0)))
+  expect not may_add("ann", logged("ann", rain(none, 1.0)))
+}
+
+test "nobody logs work that hasn't happened" {
+  expect not may_add("ann", logged("ann", fill("otter", 5), ago: -1m))
+}
+
+test "no tank is ever overdrawn" {
+  expect may_add("ann", logged("ann", dump("otter", 300)))
+  expect not may_add("ann", logged("ann", dump("otter", 301)))
+  expect not may_add("ann", logged("ann", dump("otter", 1), ago: 4h))
 }

@@ -1,4 +1,5 @@
 // The account of the water in one truck's tank.
+import fields
 
 pub type Flow = loaded | poured | dumped
 
@@ -9,6 +10,8 @@ fn Movement.change(self) -> Int {
 }
 
 pub data Balance { loaded: Int = 0, poured: Int = 0, dumped: Int = 0, aboard: Int = 0 }
+
+pub Balance is fields.Fields
 
 // What was aboard once everything up to `moment` had happened.
 spec fn aboard_at(movements: [Movement], moment: Moment) -> Int {

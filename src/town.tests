@@ -10,11 +10,14 @@ import time
 import server/scenarios { TestClient }
 import ../share/tags { Tag, TagRange }
 import ../share/thirst_rule { TreeSize }
-import ../share/units { Kilometers, Name, Position }
+import ../share/units { Kilometers, Liters, Millimeters, Name, Position }
+import ../share/work { Load, Reading, Run, Work }
 import ./account { joined, signed_in }
 import ./parks { ParkDetails }
 import ./plantings { Planting, Stock }
+import ./tank { Balance }
 import ./trucks { TruckDetails }
+import ./logging
 
 // Sue is the supervisor, and Ann is on a crew. The rest are ids.
 pub data Town { sue: TestClient, ann: TestClient, otter: Text, heron: Text, mill: Text, ash: Text }
@@ -37,4 +40,22 @@ fn add_park(sue: TestClient, name: Name, east: Kilometers) -> Text {
 pub fn planting(first: Tag, last: Tag, species: Name, size: TreeSize, days_ago: Int) -> Planting {
   planted_on = time.date(Clock.now() - 24h * days_ago)
   Planting { tags: TagRange { first, last }, stock: Stock { species, size, planted_on } }
+}
+
+// Has Ann log some work, and returns the entry's number.
+pub fn Town.log(self, done: Work, ago: Duration = 0s) -> Int {
+  @ann.send(Server.logging.add(done, Clock.now() - ago))
+}
+
+pub fn Town.balance(self, truck_id: Str) -> Balance {
+  listed = @ann.send(Server.trucks.list())
+  listed.first_where(it => it.id == truck_id)?.balance else panic("no such truck")
+}
+
+pub fn fill(truck_id: Text, liters: Liters) -> Work { :fill(Load { truck_id, liters }) }
+pub fn dump(truck_id: Text, liters: Liters) -> Work { :dump(Load { truck_id, liters }) }
+pub fn rain(park_id: Text?, depth: Millimeters) -> Work { :rain(Reading { park_id, depth }) }
+
+pub fn run(truck_id: Text, first: Tag, last: Tag, liters_each: Liters) -> Work {
+  :run(Run { truck_id, tags: TagRange { first, last }, liters_each })
 }

@@ -6,9 +6,10 @@ import server/backend { Staff, Tx, User }
 import ../share/units { Liters, Name }
 import ./access
 import ./state { State, Truck }
+import ./tank { Balance }
 
 pub data TruckDetails { name: Name, capacity: Liters }
-pub data ListedTruck { key id: Text, details: TruckDetails }
+pub data ListedTruck { key id: Text, details: TruckDetails, balance: Balance }
 
 pub TruckDetails is fields.Fields
 pub ListedTruck is fields.Fields
@@ -18,7 +19,11 @@ fn details_of(truck: Truck) -> TruckDetails {
 }
 
 export query list(_user: User, db: State) -> List<ListedTruck> {
-  db.trucks.all().map(row => ListedTruck { id: row.key(), details: details_of(row.value()) })
+  db.trucks.all().map(row => ListedTruck {
+    id: row.key(),
+    details: details_of(row.value()),
+    balance: db.balance(row.key()),
+  })
 }
 
 export mutation add(_: Staff, edit db: State, edit tx: Tx, details: TruckDetails) -> Text {

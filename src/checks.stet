@@ -1,0 +1,70 @@
+// What an entry has to pass before it's saved. Each refusal says what's wrong in a driver's words.
+import calls
+import time
+import ../share/units { liters_text }
+import ../share/work { Report, Run }
+import ./access
+import ./calendar { Calendar }
+import ./state { State }
+
+pub fn check_report(db: State, report: Report, now: Moment) {
+  claim if succeeds { report.at <= now }
+
+  if report.at > now {
+    fail calls.invalid("That time hasn't come yet. Log work once it's done.")
+  }
+
+  // A date field takes a typed "27" to mean the year 27.
+  if time.date(report.at).year < 2000 { fail calls.invalid("That's too long ago. Check the year.") }
+
+  match report.work {
+    :fill(load) => {
+      truck = access.truck(db, load.truck_id)
+      if load.liters > truck.capacity {
+        fail calls.invalid("{truck.name}'s tank only holds {liters_text(truck.capacity)}.")
+      }
+    }
+    :run(run) => check_run(db, run, report.at)
+    :dump(load) => _ = access.truck(db, load.truck_id)
+    :rain(reading) => if reading.park_id is some(id) { _ = access.park(db, id) }
+  }
+}
+
+fn check_run(db: State, run: Run, at: Moment) {
+  _ = access.truck(db, run.truck_id)
+  (park_id, day) = (access.tree(db, run.tags.first).park_id, Calendar(db.rule).date(at))
+  for tag in run.tags.first..=run.tags.last {
+    tree = access.tree(db, tag)
+    if tree.park_id != park_id {
+      fail calls.invalid("Tree {tag} is in another park. Log a run for each park.")
+    }
+
+    if day < tree.planted_on {
+      fail calls.invalid("Tree {tag} wasn't planted until {tree.planted_on}.")
+    }
+  }
+}
+
+// Call this once entry `number` is in `db`, with what it says, and with what it said before if it
+// has been corrected. A failure undoes the whole change.
+pub fn check_tank(db: State, number: Int, report: Report) {
+  truck_id = report.work.truck_id() else return
+  short = db.overdraft(truck_id) else return
+  name = access.truck(db, truck_id).name
+  draws = draws_at(db, truck_id, short.at)
+  fail calls.invalid(
+    if draws.has(number) {
+      "That's {liters_text(short.liters)} more than {name} had aboard, so nothing was saved. If a fill is missing, log that first."
+    } else {
+      "That would leave {name} {liters_text(short.liters)} short for entry {draws[draws.size - 1]}, so nothing was saved."
+    }
+  )
+}
+
+// The numbers of the entries that take water from a truck at one time.
+fn draws_at(db: State, truck_id: Str, at: Moment) -> List<Int> {
+  db.entries.all_with_key(it => it.truck, truck_id).to_list().filter_map(((number, entry)) => {
+    movement = try entry.movement()
+    if movement.at == at and movement.flow != :loaded { some(number) } else { none }
+  })
+}

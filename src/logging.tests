@@ -1,0 +1,130 @@
+// These scenes call the server directly, as anyone could.
+import calls { Seen }
+import tasks
+import server/scenarios { anonymous, kill, start }
+import ../share/work { Work }
+import ./account { joined }
+import ./main { play }
+import ./tank { Balance }
+import ./town { dump, fill, planting, rain, run, small_town }
+import ./plantings
+
+with scenarios
+
+test "each truck's water is loaded, poured, dumped or aboard, even after a restart" {
+  play(() => {
+    town = small_town()
+    for done in [
+      fill(town.otter, 2_000),
+      fill(town.heron, 700),
+      run(town.otter, 101, 110, 40),
+      dump(town.otter, 250),
+    ] {
+      _ = town.log(done)
+    }
+
+    kill()
+    start([])
+    expect town.balance(town.otter)
+      == Balance { loaded: 2_000, poured: 400, dumped: 250, aboard: 1_350 }
+    expect town.balance(town.heron) == Balance { loaded: 700, aboard: 700 }
+  })
+}
+
+test "an entry that would overdraw a tank is refused whole" {
+  play(() => {
+    town = small_town()
+    _ = (town.log(fill(town.otter, 390)), town.log(fill(town.heron, 3_000)))
+    for done in [run(town.otter, 101, 110, 40), dump(town.otter, 400)] {
+      expect town.log(done) fails e
+        and e.message.starts_with("That's 10 L more than Otter had aboard")
+    }
+
+    expect town.balance(town.otter) == Balance { loaded: 390, aboard: 390 }
+  })
+}
+
+test "a late entry has to fit what was aboard then, and leave enough for what followed" {
+  play(() => {
+    town = small_town()
+    _ = town.log(fill(town.otter, 500), ago: 5h)
+    _ = town.log(run(town.otter, 101, 110, 40), ago: 3h)
+    _ = town.log(fill(town.otter, 1_500), ago: 1h)
+    expect town.log(dump(town.otter, 50), ago: 6h) fails e
+      and e.message.starts_with("That's 50 L more than Otter had")
+    expect town.log(dump(town.otter, 130), ago: 4h) fails e
+      and e.message == "That would leave Otter 30 L short for entry 2, so nothing was saved."
+    expect town.log(dump(town.otter, 100), ago: 4h) == 4
+  })
+}
+
+test "a mistaken entry is refused, with the reason" {
+  play(() => {
+    town = small_town()
+    _ = town.log(fill(town.otter, 2_000), ago: 100h)
+    town.sue.send(Server.plantings.add(town.ash, planting(116, 117, "Elm", :small, 1)))
+    mistakes: List<(Work, Duration, Text)> = [
+      (fill(town.otter, 2_001), 0s, "Otter's tank only holds 2,000 L."),
+      (fill("nothing", 5), 0s, "There's no such truck."),
+      (fill(town.otter, 5), -2m, "That time hasn't come yet. Log work once it's done."),
+      (fill(town.otter, 5), 24h * 20_000, "That's too long ago. Check the year."),
+      (run(town.otter, 218, 222, 5), 0s, "No tree has the tag 221."),
+      (run(town.otter, 114, 117, 5), 0s, "Tree 116 is in another park. Log a run for each park."),
+      (run(town.otter, 109, 112, 5), 72h, "Tree 111 wasn't planted until 2027-02-27."),
+    ]
+    for (done, ago, reason) in mistakes {
+      expect town.log(done, ago: ago) fails e and e.message == reason
+    }
+
+    expect town.sue.send(Server.logging.add(rain("nowhere", 2.0))) fails e
+      and e.message == "There's no such park."
+  })
+}
+
+test "only a supervisor logs rain, and a visitor logs nothing" {
+  play(() => {
+    town = small_town()
+    expect town.log(rain(none, 5.0)) fails e and e.message == "Only a supervisor logs rain."
+    expect anonymous().send(Server.logging.add(fill(town.otter, 5))) fails e
+      and e.kind is :signed_out
+    expect town.sue.send(Server.logging.add(rain(none, 5.0))) == 1
+  })
+}
+
+test "when four drivers draw on one tank at once, only those that it covers succeed" {
+  play(() => {
+    town = small_town()
+    drivers = ["bo", "cy", "di", "ed"].map(name => joined(name))
+    _ = town.log(fill(town.otter, 1_000))
+    simulate(only: [], () => {
+      replies = tasks.map_index(
+        drivers.size,
+        i => drivers[i].post_call(Server.logging.add(run(town.otter, 101, 110, 40))),
+      )
+      expect replies.count(reply => reply.status() == 200) == 2
+    })
+
+    expect town.balance(town.otter).aboard == 200
+  })
+}
+
+test "an entry that's sent again counts once, even if the server crashes or its disk fails" {
+  play(() => {
+    town = small_town()
+    same_call = town.ann.with_header("idempotency-key", "first-fill")
+    _ = simulate(() => same_call.post_call(Server.logging.add(fill(town.otter, 800))))
+    expect same_call.send(Server.logging.add(fill(town.otter, 800))) == 1
+    expect town.balance(town.otter).loaded == 800
+  })
+}
+
+test "trees that a run names can't be removed" {
+  play(() => {
+    town = small_town()
+    _ = (town.log(fill(town.otter, 500)), town.log(run(town.otter, 110, 111, 10)))
+    for seen in town.sue.send(Server.plantings.list(town.mill)) {
+      expect town.sue.send(Server.plantings.remove(Seen.of(seen))) fails e
+        and e.message.starts_with("Entry 2 waters")
+    }
+  })
+}
