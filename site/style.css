@@ -3,6 +3,13 @@
 /* The build works out the page's colors from this one. `stet doc PAGE-PARTS.look` has the other settings, and the classes. */
 @palette { color: #2f6b3c }
 
+:root {
+  --water: light-dark(#1f74ad, #6db8e8);
+  --fine: light-dark(#3f8a4f, #6fbf7f);
+  --thirsty: light-dark(#d8940f, #e8b04a);
+  --parched: light-dark(#bb3e1e, #f0805f);
+}
+
 main.flow > form.card { max-width: 32rem }
 .cards { display: grid; gap: 1rem; grid-template-columns: repeat(auto-fill, minmax(min(100%, 19rem), 1fr)) }
 .fields { display: grid; gap: .75rem; grid-auto-flow: column; grid-auto-columns: minmax(0, 1fr) }
@@ -17,3 +24,19 @@ main.flow > form.card { max-width: 32rem }
 .sign-in-again > .row { order: -1 }
 .sign-in-again::backdrop { background: var(--background) }
 fieldset[name=code] { display: contents }
+
+/* The log */
+.log-and-summary > section > header { display: flex; align-items: center; justify-content: space-between; gap: 1rem; min-height: 2.5rem }
+.log select { width: auto }
+.entries { list-style: none; margin: 0 0 1rem; padding: 0 }
+.entries > li { margin: 0 }
+.entries h3 { margin: 1rem 0 0; padding-bottom: .35rem; font-size: .8rem; color: var(--muted-foreground) }
+.entry { display: grid; grid-template-columns: auto minmax(0, 1fr) auto; gap: .75rem; padding: .6rem .25rem; border-top: 1px solid var(--border); color: inherit; text-decoration: none; overflow-wrap: anywhere }
+.entry p { margin: 0 }
+.entry q { display: block; font-style: italic }
+.entry small { display: flex; flex-wrap: wrap; align-items: center; gap: .15rem .5rem; color: var(--muted-foreground) }
+.entry .amount { font-weight: 600; white-space: nowrap }
+.mark { --tone: var(--water); display: grid; place-items: center; width: 2.1rem; height: 2.1rem; border-radius: 50%; color: var(--tone); background: color-mix(in oklab, var(--tone) 14%, transparent) }
+.mark.run { --tone: var(--fine) }
+.mark.dump { --tone: var(--muted-foreground) }
+.mark.rain { color: var(--background); background: var(--water) }

@@ -3,6 +3,7 @@
 import calls
 import ../share/tags { Tag }
 import ../share/work { Work }
+import ./entry { Entry }
 import ./roles
 import ./state { Park, State, Tree, Truck }
 
@@ -22,4 +23,8 @@ pub fn park(db: State, id: Str) -> Park {
 
 pub fn tree(db: State, tag: Tag) -> Tree {
   db.trees.get(tag) else fail calls.not_found("No tree has the tag {tag}.")
+}
+
+pub fn logged(db: State, number: Int) -> Entry {
+  db.entries.get(number) else fail calls.not_found("The log has no entry {number}.")
 }

@@ -6,7 +6,7 @@ import ./main { play }
 import ./people { invited }
 
 const for_everyone = """
-  /_calls/logging/add
+  /_calls/log/* /_calls/logging/add
   /_calls/parks/list /_calls/parks/one /_calls/plantings/list /_calls/rule/current /_calls/trucks/list
   """
 

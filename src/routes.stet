@@ -3,6 +3,7 @@ import server/backend
 import server/http
 import ./account
 import ./account_mail
+import ./log
 import ./logging
 import ./parks
 import ./people
@@ -22,6 +23,7 @@ pub fn config() -> http.Config {
 // A file's add_routes serves its queries and mutations.
 pub fn add(edit router: backend.Router) {
   account.add_routes(edit router)
+  log.add_routes(edit router)
   logging.add_routes(edit router)
   parks.add_routes(edit router)
   people.add_routes(edit router)

@@ -2,6 +2,7 @@ import test_tabs { css }
 import server/scenarios { anonymous }
 import ./account { joined, signed_in }
 import ./main { play }
+import ./town { dump, fill, run, small_town }
 
 with scenarios
 
@@ -9,7 +10,7 @@ test "the supervisor adds and edits a truck, and no two share a name" with test_
   play(() => {
     supervisor = signed_in("admin")
     _ = supervisor.send(Server.trucks.add(TruckDetails { name: "Otter", capacity: 2_000 }))
-    tab = supervisor.open_tab("/")
+    tab = supervisor.open_tab("/trucks")
     tab.click("Add a truck")
     tab.type("Name", "otter")
     tab.type("Tank size, in liters", "3000")
@@ -29,7 +30,7 @@ test "a crew reads the trucks but can't change them, and a visitor can do neithe
   play(() => {
     otter = TruckDetails { name: "Otter", capacity: 2_000 }
     (id, ann) = (signed_in("admin").send(Server.trucks.add(otter)), joined("ann"))
-    tab = ann.open_tab("/")
+    tab = ann.open_tab("/trucks")
     expect tab.is_visible("Otter")
     expect not tab.is_visible("Add a truck") and not tab.is_visible("Edit Otter")
 
@@ -38,5 +39,24 @@ test "a crew reads the trucks but can't change them, and a visitor can do neithe
     expect ann.send(Server.trucks.update(id, Edit.of(otter, heron))) fails e
       and e.kind is :forbidden
     expect anonymous().send(Server.trucks.list()) fails e and e.kind is :signed_out
+  })
+}
+
+test "the screen accounts for each truck's water, and for all of it" with test_tabs {
+  play(() => {
+    town = small_town()
+    for done in [
+      fill(town.otter, 1_900),
+      run(town.otter, 201, 220, 60),
+      dump(town.otter, 250),
+      fill(town.heron, 70),
+    ] {
+      _ = town.log(done)
+    }
+
+    tab = town.ann.open_tab("/trucks")
+    expect tab.texts(css("tbody td"))[..6]
+      == ["Otter", "2,000 L", "1,900 L", "1,200 L", "250 L", "450 L"]
+    expect tab.texts(css(".stats dd")) == ["1,970 L", "1,200 L", "250 L", "520 L"]
   })
 }

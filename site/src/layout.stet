@@ -38,17 +38,7 @@ pub view Shell(children: view()) in Layout {
   <div class="shell">
     <header>
       <a class="brand" href="/"><Icon name={icons.sprout}/>"Watering Log"</a>
-      <nav>
-        <a href="/parks" aria-current={if is_under(["parks"]) { "page" }}>
-          <Icon name={icons.trees}/>"Parks"
-        </a>
-        <a href="/" aria-current={if is_under([""]) { "page" }}>
-          <Icon name={icons.truck}/>"Trucks"
-        </a>
-        <a href="/rule" aria-current={if is_under(["rule"]) { "page" }}>
-          <Icon name={icons.sliders_horizontal}/>"Rule"
-        </a>
-      </nav>
+      <Sections/>
       <menus.Menu aria-label="Your menu" class="ghost end">
         view label() {
           <Avatar name={@name}/> <span class="wide-only">{@name}</span>
@@ -62,6 +52,23 @@ pub view Shell(children: view()) in Layout {
   </div>
   <dialog.ConfirmDialog/>
   <toasts.ToastList/>
+}
+
+view Sections() {
+  <nav>
+    <a href="/" aria-current={if is_under(["", "entries"]) { "page" }}>
+      <Icon name={icons.clipboard_list}/>"Log"
+    </a>
+    <a href="/parks" aria-current={if is_under(["parks", "trees"]) { "page" }}>
+      <Icon name={icons.trees}/>"Parks"
+    </a>
+    <a href="/trucks" aria-current={if is_under(["trucks"]) { "page" }}>
+      <Icon name={icons.truck}/>"Trucks"
+    </a>
+    <a href="/rule" aria-current={if is_under(["rule"]) { "page" }}>
+      <Icon name={icons.sliders_horizontal}/>"Rule"
+    </a>
+  </nav>
 }
 
 fn is_under(sections: [Str]) -> Bool { sections.has(router.segments().first() else "") }

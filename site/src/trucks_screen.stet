@@ -1,4 +1,4 @@
-// The trucks, which a supervisor adds and edits here.
+// Where each truck's water has gone. A supervisor adds and edits trucks here.
 import editing { Draft }
 import icons { Icon }
 import extra/data_table { column }
@@ -8,12 +8,16 @@ import ../../src/trucks { ListedTruck, TruckDetails }
 import ./forms { Field, FormButtons, FormDialog }
 import ./layout { Shell }
 
-view TrucksScreen() at "/" in Shell {
+view TrucksScreen() at "/trucks" in Shell {
   live fleet = await Server.trucks.list()
   live is_supervisor = await Server.account.is_supervisor()
   live columns = [
     column("details.name", "Truck"),
     column("details.capacity", "Tank"),
+    column("balance.loaded", "Loaded"),
+    column("balance.poured", "Poured"),
+    column("balance.dumped", "Dumped"),
+    column("balance.aboard", "Aboard"),
     data_table.actions_column("Actions"),
   ]
   live table = data_table.table(@fleet, truck => truck.id, @columns)
@@ -22,16 +26,29 @@ view TrucksScreen() at "/" in Shell {
 
   <title>"Trucks"</title>
   <header>
-    <h1>"Trucks"</h1>
+    <hgroup>
+      <h1>"Trucks"</h1>
+      <p>"Every liter loaded has been poured, has been dumped or is still aboard."</p>
+    </hgroup>
     if @is_supervisor {
       <button class="primary" on.click={@is_adding = true}>"Add a truck"</button>
     }
   </header>
+  <dl class="stats">
+    <div><dt>"Loaded"</dt><dd>{liters_text(@fleet.sum(it => it.balance.loaded))}</dd></div>
+    <div><dt>"= Poured"</dt><dd>{liters_text(@fleet.sum(it => it.balance.poured))}</dd></div>
+    <div><dt>"+ Dumped"</dt><dd>{liters_text(@fleet.sum(it => it.balance.dumped))}</dd></div>
+    <div><dt>"+ Aboard"</dt><dd>{liters_text(@fleet.sum(it => it.balance.aboard))}</dd></div>
+  </dl>
   <data_table.Table table={@table} label="Trucks" empty="There are no trucks yet.">
     view cell(truck, field) {
       match field {
         "details.name" => <strong>{truck.details.name}</strong>
         "details.capacity" => "{liters_text(truck.details.capacity)}"
+        "balance.loaded" => "{liters_text(truck.balance.loaded)}"
+        "balance.poured" => "{liters_text(truck.balance.poured)}"
+        "balance.dumped" => "{liters_text(truck.balance.dumped)}"
+        "balance.aboard" => "{liters_text(truck.balance.aboard)}"
         else => if @is_supervisor {
           <button
             class="ghost icon small"

@@ -1,0 +1,78 @@
+// Entries as they read in the log, under a heading for each day.
+import icons { Icon }
+import locale
+import ../../share/units { liters_text }
+import ../../share/work { Work }
+import ../../src/log { ListedEntry, NamedReport }
+
+// An entry that's logged this long after the work is marked as late.
+const late_after = 1h
+
+pub view EntryList(entries: List<ListedEntry>) {
+  <ol class="entries">
+    for i, entry in entries key entry.number {
+      <li>
+        if i == 0 or day_of(entries[i - 1]) != day_of(entry) { <h3>{day_of(entry)}</h3> }
+        <EntryRow entry={entry}/>
+      </li>
+    }
+  </ol>
+}
+
+fn day_of(entry: ListedEntry) -> Text { locale.moment_date(entry.says.report.at, :full) }
+
+view EntryRow(entry: ListedEntry) {
+  live delay = entry.logged_at.round_down(1m) - entry.says.report.at
+
+  <div class="entry">
+    <ReportLine says={entry.says}>
+      <span class="byline">
+        "{locale.moment_time(entry.says.report.at)} · {entry.author} · entry {entry.number}"
+      </span>
+      if @delay >= late_after {
+        <span class="badge">"Logged {locale.duration(@delay)} later"</span>
+      }
+    </ReportLine>
+  </div>
+}
+
+// What a report says. `children` go under its headline.
+pub view ReportLine(says: NamedReport, children: view()) {
+  <span class="mark {says.report.work.name}"><WorkIcon done={says.report.work}/></span>
+  <div>
+    <strong>{headline(says)}</strong>
+    if says.report.work is :run(run) {
+      <p class="source">"{liters_text(run.liters_each)} each from {says.truck else ""}"</p>
+    }
+    if not says.report.note.is_blank() { <q>{says.report.note}</q> }
+    <small>children()</small>
+  </div>
+  <span class="amount number">{amount(says.report.work)}</span>
+}
+
+view WorkIcon(done: Work) {
+  match done {
+    :fill(_) => <Icon name={icons.truck}/>
+    :run(_) => <Icon name={icons.sprout}/>
+    :dump(_) => <Icon name={icons.arrow_down_to_line}/>
+    :rain(_) => <Icon name={icons.cloud_rain}/>
+  }
+}
+
+fn headline(says: NamedReport) -> Text {
+  match says.report.work {
+    :fill(_) => "Filled {says.truck else ""}"
+    :run(run) => "Watered {run.tags.label()}" + (says.park.map(park => " in {park}") else "")
+    :dump(_) => "Dumped from {says.truck else ""}"
+    :rain(_) => "Rain on {says.park else "every park"}"
+  }
+}
+
+fn amount(done: Work) -> Text {
+  match done {
+    :fill(load) => "+{liters_text(load.liters)}"
+    :run(run) => "−{liters_text(run.liters())}"
+    :dump(load) => "−{liters_text(load.liters)}"
+    :rain(reading) => "{reading.depth} mm"
+  }
+}

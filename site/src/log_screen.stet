@@ -1,0 +1,42 @@
+// The first screen, which has the log.
+import extra/data_table/pagination { Pagination }
+import ../../src/log { Filter }
+import ../../src/trucks
+import ./entry_list { EntryList }
+import ./layout { Shell }
+
+// `show` is "", "mine", "rain" or a truck's id.
+view LogScreen(edit show: Text = "", edit page: Int = 1) at "/" in Shell {
+  live shown = await Server.log.page(filter_named(@show), @page)
+  live fleet = await Server.trucks.list()
+
+  <title>"Watering Log"</title>
+  <h1 class="sr-only">"Watering Log"</h1>
+  <div class="log-and-summary">
+    <section class="log">
+      <header>
+        <h2>"Log"</h2>
+        <select aria-label="Show" value={edit @show} on.change={@page = 1}>
+          <option value="">"Everything"</option>
+          <option value="mine">"My entries"</option>
+          <option value="rain">"Rain"</option>
+          for truck in @fleet { <option value={truck.id}>{truck.details.name}</option> }
+        </select>
+      </header>
+      if @shown.entries.is_empty() { <p class="empty">"Nothing is logged here yet."</p> }
+      <EntryList entries={@shown.entries}/>
+      if @shown.page_count > 1 {
+        <Pagination page={@shown.number} page_count={@shown.page_count} on.change={@page = value}/>
+      }
+    </section>
+  </div>
+}
+
+fn filter_named(show: Str) -> Filter {
+  match show {
+    "" => :everything
+    "mine" => :mine
+    "rain" => :rain
+    else => :truck(show)
+  }
+}

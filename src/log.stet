@@ -1,0 +1,64 @@
+// Reading the log.
+import server/backend { User }
+import ../share/work { Report, Work }
+import ./access
+import ./account
+import ./entry { Entry }
+import ./state { State }
+
+// A report, with the names of the truck and the park that it's about.
+pub data NamedReport { report: Report, truck: Text?, park: Text? }
+
+pub data ListedEntry { key number: Int, says: NamedReport, author: Text, logged_at: Moment }
+
+pub type Filter = everything | mine | rain | truck(Text)
+
+pub data LogPage { entries: List<ListedEntry>, number: Size, page_count: Size }
+
+const page_size = 20
+
+// The latest work comes first, whenever it was logged.
+export query page(user: User, db: State, filter: Filter, number: Int) -> LogPage {
+  var matching = List<Int>()
+  for row in db.entries.all_by(it => it.time).reversed() {
+    if filter.lets_through(user, row.value()) { matching.push(row.key()) }
+  }
+
+  page_count = max(1, matching.size.ceil_div(page_size))
+  shown = number.clamp(1, page_count)
+  on_page = matching[(shown - 1) * page_size..min(shown * page_size, matching.size)]
+  LogPage { entries: on_page.map(it => listed(db, it)), number: shown, page_count }
+}
+
+fn Filter.lets_through(self, user: User, saved: Entry) -> Bool {
+  match self {
+    :everything => true
+    :mine => saved.author_id == user.id
+    :rain => saved.report().work is :rain(_)
+    :truck(id) => saved.report().work.truck_id() == id
+  }
+}
+
+fn listed(db: State, number: Int) -> ListedEntry {
+  saved = access.logged(db, number)
+  ListedEntry {
+    number,
+    says: named(db, saved.report()),
+    author: account.name_of(db, saved.author_id),
+    logged_at: saved.logged_at,
+  }
+}
+
+fn named(db: State, report: Report) -> NamedReport {
+  NamedReport { report, truck: truck_name(db, report.work), park: park_name(db, report.work) }
+}
+
+fn truck_name(db: State, done: Work) -> Text? { db.trucks.get(try done.truck_id())?.name }
+
+fn park_name(db: State, done: Work) -> Text? {
+  match done {
+    :run(run) => db.parks.get((try db.trees.get(run.tags.first)).park_id)?.name
+    :rain(reading) => db.parks.get(try reading.park_id)?.name
+    :fill(_) | :dump(_) => none
+  }
+}
