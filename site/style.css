@@ -40,3 +40,14 @@ fieldset[name=code] { display: contents }
 .mark.run { --tone: var(--fine) }
 .mark.dump { --tone: var(--muted-foreground) }
 .mark.rain { color: var(--background); background: var(--water) }
+
+/* Trucks */
+.fleet { grid-template-columns: repeat(auto-fit, minmax(min(100%, 17rem), 1fr)) }
+.truck { display: grid; gap: .65rem; padding: .9rem 1rem; align-content: space-between }
+.truck > *, .truck header > * { margin: 0 }
+.truck header { display: flex; align-items: baseline; justify-content: space-between; gap: .5rem }
+.truck header p { color: var(--muted-foreground); white-space: nowrap }
+.truck strong { color: var(--foreground); font-size: 1.15rem }
+.gauge { height: .8rem; border-radius: 1rem; overflow: hidden; background: color-mix(in oklab, var(--water) 14%, transparent) }
+.gauge > div { height: 100%; background: var(--water); transition: width .5s }
+form output { font-weight: 600; color: var(--water) }

@@ -1,17 +1,34 @@
 // The first screen, which has the log.
+import icons { Icon }
 import extra/data_table/pagination { Pagination }
+import ../../src/account
 import ../../src/log { Filter }
 import ../../src/trucks
 import ./entry_list { EntryList }
 import ./layout { Shell }
+import ./new_entry { Intent, NewEntry }
+import ./truck_card { TruckCard }
 
 // `show` is "", "mine", "rain" or a truck's id.
 view LogScreen(edit show: Text = "", edit page: Int = 1) at "/" in Shell {
   live shown = await Server.log.page(filter_named(@show), @page)
   live fleet = await Server.trucks.list()
+  live is_supervisor = await Server.account.is_supervisor()
+  var intent: Intent? = none
 
   <title>"Watering Log"</title>
-  <h1 class="sr-only">"Watering Log"</h1>
+  <header>
+    <h1>"Watering Log"</h1>
+    if @is_supervisor {
+      <button class="primary" on.click={@intent = :rain}>
+        <Icon name={icons.cloud_rain}/>"Log rain"
+      </button>
+    }
+  </header>
+  <div class="cards fleet">
+    for truck in @fleet { <TruckCard truck={truck} on.log={@intent = value}/> }
+  </div>
+  if @intent is some(intent) { <NewEntry intent={intent} on.close={@intent = none}/> }
   <div class="log-and-summary">
     <section class="log">
       <header>

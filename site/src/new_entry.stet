@@ -1,0 +1,81 @@
+// The dialog in which work is logged.
+import editing { Draft }
+import widgets/toasts
+import ../../share/tags { TagRange }
+import ../../share/units { Liters }
+import ../../share/work { Load, Reading, Run, Work }
+import ../../src/logging
+import ../../src/trucks { ListedTruck }
+import ./forms { Field, FormButtons, FormDialog }
+import ./work_fields { WorkFields }
+
+// What the person set out to log.
+pub type Intent = fill(ListedTruck) | run(ListedTruck) | dump(ListedTruck) | rain
+
+fn Intent.title(self) -> Str {
+  match self {
+    :fill(_) => "Log a tank fill"
+    :run(_) => "Log a run of trees"
+    :dump(_) => "Log dumped water"
+    :rain => "Log a rain gauge reading"
+  }
+}
+
+// A draft's case can only be chosen by giving it a whole value. So each begins with ones, which are
+// then replaced or cleared. A fill usually goes to the brim, and a dump usually empties the tank.
+fn Intent.fill_in(self, edit done: Draft<Work>) {
+  match self {
+    :fill(truck) => {
+      done.set(:fill(Load { truck_id: truck.id, liters: 1 }))
+      suggest(edit done.fill.liters, truck.details.capacity - truck.balance.aboard)
+    }
+    :run(truck) => {
+      done.set(:run(Run {
+        truck_id: truck.id,
+        tags: TagRange { first: 1, last: 1 },
+        liters_each: 1,
+      }))
+
+      done.run.tags = Draft<TagRange>.blank()
+      editing.enter(edit done.run.liters_each, "")
+    }
+    :dump(truck) => {
+      done.set(:dump(Load { truck_id: truck.id, liters: 1 }))
+      suggest(edit done.dump.liters, truck.balance.aboard)
+    }
+    :rain => {
+      done.set(:rain(Reading { park_id: none, depth: 1.0 }))
+      editing.enter(edit done.rain.depth, "")
+    }
+  }
+}
+
+fn suggest(edit field: Draft<Liters>, liters: Int) {
+  editing.enter(edit field, if liters > 0 { "{liters}" } else { "" })
+}
+
+pub view NewEntry(intent: Intent, on.close) {
+  var draft = Draft<Work>.blank().preset((edit done) => intent.fill_in(edit done))
+  var is_earlier = false
+  var opened_at = Clock.now().round_down(1m)
+
+  <FormDialog title={intent.title()} on.close={on.close()}>
+    <form
+      edits={edit @draft}
+      key={intent.name}
+      on.submit={
+        number = await Server.logging.add(form)
+        toasts.show("Logged as entry {number}.", kind: :success)
+        on.close()
+      }
+    >
+      <WorkFields done={edit @draft}/>
+      <label><input type="checkbox" checked={edit @is_earlier}/>"This happened earlier"</label>
+      if @is_earlier {
+        <Field label="When" name="at" type="datetime-local" value={@opened_at} required/>
+      }
+      <Field label="Note (optional)" name="note" autocomplete="off"/>
+      <FormButtons accept="Log it" on.cancel={on.close()}/>
+    </form>
+  </FormDialog>
+}
