@@ -13,6 +13,32 @@ pub fn check_may_log(rank: Int, done: Work) {
   }
 }
 
+// Returns why someone may not correct an entry, or none if they may. The page is told too, so that
+// it offers only what the server would allow.
+pub fn correction_refusal(user_id: Str, rank: Int, saved: Entry) -> Str? {
+  claim if roles.is_supervisor(rank) { result is none }
+  claim if not roles.is_supervisor(rank) and saved.author_id != user_id { result is not none }
+
+  correction_rules(
+    roles.with_rank(rank),
+    is_author: saved.author_id == user_id,
+    is_rain: saved.report().work is :rain(_),
+  )
+}
+
+table correction_rules(role: roles.Role, is_author: Bool, is_rain: Bool) -> Str? {
+  :supervisor | _     | _     => none
+  :crew       | false | _     => "Only whoever logged an entry, or a supervisor, can correct it."
+  :crew       | true  | true  => "Only a supervisor corrects rain."
+  :crew       | true  | false => none
+}
+
+pub fn to_correct(db: State, user_id: Str, rank: Int, number: Int) -> Entry {
+  saved = logged(db, number)
+  if correction_refusal(user_id, rank, saved) is some(reason) { fail calls.forbidden(reason) }
+  saved
+}
+
 pub fn truck(db: State, id: Str) -> Truck {
   db.trucks.get(id) else fail calls.not_found("There's no such truck.")
 }

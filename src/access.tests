@@ -1,9 +1,14 @@
 import server/access_test { Customer }
-import server/scenarios { anonymous }
+import server/scenarios { TestClient, anonymous }
 import server/two_worlds
+import ../share/units { Name }
 import ./account { joined, signed_in }
+import ./corrections { correct, set_struck }
+import ./logging
 import ./main { play }
 import ./people { invited }
+import ./town { fill }
+import ./trucks { TruckDetails }
 
 const for_everyone = """
   /_calls/log/* /_calls/logging/add
@@ -18,6 +23,7 @@ test "each route keeps users apart" with scenarios {
     :shared("/_calls/account/join"),
     :shared("/_calls/reset/*"),
     :shared(for_everyone),
+    :shared_input("POST /_calls/logging/correct", "truck_id"),  // Any crew may drive any truck.
   ])
 }
 
@@ -33,6 +39,8 @@ test "only a supervisor can tell what someone's email address is" with scenarios
       () => admin.post_call(Server.people.invite("Ann", "ann@example.com", :crew)),
       () => admin.post_call(Server.people.invite("Ann", "amy@example.com", :crew)),
     )
+
+    log_and_correct(admin, bo, "Otter")
   })
 }
 
@@ -42,6 +50,7 @@ fn set_up_users(name: Str) -> Customer {
   (user, signed_out, admin) = (joined(name), joined("old-{name}"), signed_in("admin"))
   expect signed_out.post("/_calls/sign_out", "").status() == 204
   (leaver, leaver_id) = invited("left-{name}", :supervisor)
+  log_and_correct(admin, user, name)
   Customer {
     people: [user],
     staff: [copy admin],  // They may see every user's data.
@@ -55,4 +64,12 @@ fn set_up_users(name: Str) -> Customer {
     refused: [(signed_out, "/_calls/account/my_name")],
     leavers: [(leaver, admin.new_call(Server.people.set_disabled(leaver_id, true)))],
   }
+}
+
+// The tests can't make up a correction that works, so this shows them one.
+fn log_and_correct(admin: TestClient, user: TestClient, truck_name: Str) {
+  name = Name.of(truck_name) else panic("that's short enough")
+  truck_id = admin.send(Server.trucks.add(TruckDetails { name, capacity: 2_000 }))
+  correct(user, user.send(Server.logging.add(fill(truck_id, 100))), fill(truck_id, 200))
+  set_struck(user, user.send(Server.logging.add(fill(truck_id, 300))), true)
 }

@@ -45,8 +45,7 @@ fn check_run(db: State, run: Run, at: Moment) {
   }
 }
 
-// Call this once entry `number` is in `db`, with what it says, and with what it said before if it
-// has been corrected. A failure undoes the whole change.
+// Checks the report's truck, once entry `number` is in `db`. A failure undoes the whole change.
 pub fn check_tank(db: State, number: Int, report: Report) {
   truck_id = report.work.truck_id() else return
   short = db.overdraft(truck_id) else return

@@ -9,7 +9,34 @@ import ./state { State }
 // A report, with the names of the truck and the park that it's about.
 pub data NamedReport { report: Report, truck: Text?, park: Text? }
 
-pub data ListedEntry { key number: Int, says: NamedReport, author: Text, logged_at: Moment }
+pub data ListedEntry {
+  key number: Int,
+  says: NamedReport,
+  author: Text,
+  logged_at: Moment,
+  is_corrected: Bool,
+  is_struck: Bool,
+}
+
+// Says how far an entry's history had got when someone saw it.
+pub data Revision { number: Int, corrections: Int }
+
+pub table Step | label: Str {
+  logged       | "Logged"
+  corrected    | "Corrected"
+  struck       | "Struck out"
+  restored     | "Restored"
+}
+
+pub data Version { step: Step, by: Text, made_at: Moment, reason: Text, says: NamedReport }
+
+// The original is the first of the versions.
+pub data History {
+  entry: ListedEntry,
+  versions: List<Version>,
+  revision: Revision,
+  may_correct: Bool,
+}
 
 pub type Filter = everything | mine | rain | truck(Text)
 
@@ -39,6 +66,50 @@ fn Filter.lets_through(self, user: User, saved: Entry) -> Bool {
   }
 }
 
+export query history(user: User, db: State, number: Int) -> History {
+  saved = access.logged(db, number)
+  History {
+    entry: listed(db, number),
+    versions: versions_of(db, saved),
+    revision: Revision { number, corrections: saved.corrections.size },
+    may_correct: access.correction_refusal(user.id, user.role, saved) is none,
+  }
+}
+
+fn versions_of(db: State, saved: Entry) -> List<Version> {
+  var versions: List<Version> = [
+    Version {
+      step: :logged,
+      by: account.name_of(db, saved.author_id),
+      made_at: saved.logged_at,
+      reason: "",
+      says: named(db, saved.original),
+    },
+  ]
+  var was_struck = false
+  for change in saved.corrections {
+    step: Step = if change.is_struck {
+      :struck
+    } else if was_struck {
+      :restored
+    } else {
+      :corrected
+    }
+
+    versions.push(Version {
+      step,
+      by: account.name_of(db, change.by),
+      made_at: change.made_at,
+      reason: change.reason,
+      says: named(db, change.report),
+    })
+
+    was_struck = change.is_struck
+  }
+
+  versions
+}
+
 fn listed(db: State, number: Int) -> ListedEntry {
   saved = access.logged(db, number)
   ListedEntry {
@@ -46,6 +117,8 @@ fn listed(db: State, number: Int) -> ListedEntry {
     says: named(db, saved.report()),
     author: account.name_of(db, saved.author_id),
     logged_at: saved.logged_at,
+    is_corrected: not saved.corrections.is_empty(),
+    is_struck: saved.is_struck(),
   }
 }
 

@@ -1,9 +1,11 @@
 // Writing in the log.
+import calls { Edit, Seen }
 import server/backend { Tx }
 import ../share/work { Note, Report, Work }
 import ./access
 import ./checks
-import ./entry { Entry }
+import ./entry { Correction, Entry }
+import ./log { Revision }
 import ./state { State }
 
 // With no time, the work has just happened. Returns the entry's number.
@@ -21,6 +23,71 @@ export mutation add(
   db.entries.insert(number, Entry { author_id: tx.user_id, logged_at: tx.now, original: report })
   checks.check_tank(db, number, report)
   number
+}
+
+export mutation correct(
+  edit db: State,
+  edit tx: Tx,
+  number: Int,
+  change: Edit<Report>,
+  reason: Note = "",
+) -> Report {
+  saved = access.to_correct(db, tx.user_id, tx.role, number)
+  if saved.is_struck() {
+    fail calls.invalid("This entry has been struck out. Restore it first.")
+  }
+
+  var report = change.over(saved.report())
+  report.at = to_the_minute(report.at)
+  access.check_may_log(tx.role, report.work)
+  if report != saved.report() {
+    amend(edit db, number, Correction {
+      by: tx.user_id,
+      made_at: tx.now,
+      reason,
+      report,
+      is_struck: false,
+    })
+  }
+
+  report
+}
+
+// Strikes an entry out, or restores it.
+export mutation set_struck(
+  edit db: State,
+  edit tx: Tx,
+  seen: Seen<Revision>,
+  is_struck: Bool,
+  reason: Note = "",
+) {
+  number = seen.value.number
+  saved = access.to_correct(db, tx.user_id, tx.role, number)
+  seen.check_unchanged(Revision { number, corrections: saved.corrections.size })
+  if is_struck != saved.is_struck() {
+    amend(edit db, number, Correction {
+      by: tx.user_id,
+      made_at: tx.now,
+      reason,
+      report: saved.report(),
+      is_struck,
+    })
+  }
+}
+
+fn amend(edit db: State, number: Int, correction: Correction) {
+  if not correction.is_struck {
+    checks.check_report(db, correction.report, correction.made_at)
+  }
+
+  var saved = access.logged(db, number)
+  earlier = copy saved.report()
+  saved.corrections.push(correction)
+  db.entries.put(number, saved)
+
+  // A correction may move the work from one truck to another, and leave either of them short.
+  checks.check_tank(db, number, correction.report)
+  checks.check_tank(db, number, earlier)
 }
 
 // People type times to the minute. If a fill that's logged at once kept its seconds, it would come

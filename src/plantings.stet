@@ -76,6 +76,7 @@ export mutation remove(_: Staff, edit db: State, seen: Seen<Planting>) {
   range = seen.value.tags
   seen.check_unchanged(saved_planting(db, range))
   for row in db.entries.all() {
+    if row.value().is_struck() { continue }
     if row.value().report().work is :run(run) and run.tags.overlaps(range) {
       fail calls.invalid("Entry {row.key()} waters some of these trees, so they can't be removed.")
     }

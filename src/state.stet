@@ -74,6 +74,15 @@ pub State is saved_state.Stored {
     kept_signed = tx.keeps_rule("nobody logs in someone else's name", is_signed)
     proved require kept_signed
 
+    is_kept =
+      entries.all_changes(before.entries, (_, was, now) => keeps_history(was, now, tx.user_id))
+    kept_history = tx.keeps_rule("an entry is only ever added to, in one's own name", is_kept)
+    proved require kept_history
+
+    is_own = entries.all_old_rows(before.entries, it => it.author_id == tx.user_id)
+    kept_own = tx.keeps_rule("a crew corrects only its own entries", is_supervisor or is_own)
+    proved require kept_own
+
     is_dry =
       entries.all_changes(before.entries, (_, was, now) => not is_rain(was) and not is_rain(now))
     kept_rain = tx.keeps_rule("only a supervisor logs rain", is_supervisor or is_dry)
@@ -90,6 +99,16 @@ pub State is saved_state.Stored {
     kept_covered = tx.keeps_rule("no tank is ever overdrawn", is_covered)
     proved require kept_covered
   }
+}
+
+// A new entry has no corrections, and all that can happen to an old one is that it gains one.
+fn keeps_history(was: Entry?, now: Entry?, user_id: Str) -> Bool {
+  current = now else return false
+  earlier = was else return current.corrections.is_empty()
+  latest = current.corrections.last() else return false
+  var extended = copy earlier
+  extended.corrections.push(latest)
+  latest.by == user_id and current == extended
 }
 
 fn is_rain(row: Entry?) -> Bool { row is some(saved) and saved.report().work is :rain(_) }

@@ -2,6 +2,7 @@
 // a rule were weakened or removed.
 
 import ../share/work { Report, Work }
+import ./entry { Correction }
 import ./town { dump, fill, rain }
 
 fn logged(author_id: Text, work: Work, ago: Duration = 1h) -> Entry {
@@ -73,4 +74,37 @@ test "no tank is ever overdrawn" {
   expect may_add("ann", logged("ann", dump("otter", 300)))
   expect not may_add("ann", logged("ann", dump("otter", 301)))
   expect not may_add("ann", logged("ann", dump("otter", 1), ago: 4h))
+  expect not is_allowed(
+    "ann",
+    db => correct_fill(edit db, "ann", fill(each("otter", "heron"), 199)),
+  )
+}
+
+fn correct_fill(edit db: State, by: Text, work: Work) {
+  _ = db.entries.update(1, row => {
+    report = Report { at: row.original.at, work }
+    row.corrections.push(Correction {
+      by,
+      made_at: Moment.epoch(),
+      reason: "",
+      report,
+      is_struck: false,
+    })
+  })
+}
+
+test "an entry is only ever added to, in one's own name" {
+  expect not is_allowed("sue", db => db.entries.remove(2))
+  expect not is_allowed("ann", db => db.entries.put(1, logged("ann", fill("otter", 600), ago: 3h)))
+  expect not is_allowed("ann", db => correct_fill(edit db, "sue", fill("otter", 600)))
+  expect not is_allowed("ann", db => {
+    correct_fill(edit db, "ann", fill("otter", 600))
+    _ = db.entries.update(1, row => { row.original.note = "Rewritten" })
+  })
+}
+
+test "a crew corrects only its own entries" {
+  user_id = each("ann", "bo", "sue")
+  expect is_allowed(user_id, db => correct_fill(edit db, user_id, fill("otter", 600)))
+    == (user_id != "bo")
 }

@@ -1,0 +1,109 @@
+import calls { Edit, Seen }
+import server/scenarios { TestClient, kill, start }
+import ../share/work { Report, Work }
+import ./account { joined }
+import ./log
+import ./logging
+import ./main { play }
+import ./people { invited }
+import ./plantings
+import ./town { dump, fill, rain, run, small_town }
+
+with scenarios
+
+pub fn correct(user: TestClient, number: Int, work: Work, moved_by: Duration = 0s) {
+  seen = user.send(Server.log.history(number)).entry.says.report
+  _ = user.send(Server.logging.correct(number, Edit.of(seen, Report {
+    at: seen.at + moved_by,
+    work,
+  })))
+}
+
+pub fn set_struck(user: TestClient, number: Int, is_struck: Bool) {
+  user.send(
+    Server.logging.set_struck(Seen.of(user.send(Server.log.history(number)).revision), is_struck)
+  )
+}
+
+test "a crew corrects its own entry, the supervisor corrects any, and every version is kept" {
+  play(() => {
+    town = small_town()
+    (number, bo) = (town.log(fill(town.otter, 100)), joined("bo"))
+    refusal = "Only whoever logged an entry, or a supervisor, can correct it."
+    expect correct(bo, number, fill(town.otter, 9)) fails e and e.message == refusal
+    expect set_struck(bo, number, true) fails e and e.message == refusal
+    correct(town.ann, number, fill(town.otter, 200))
+    correct(town.sue, number, fill(town.heron, 300))
+
+    kill()
+    start([])
+    versions = bo.send(Server.log.history(number)).versions
+    expect versions.map(it => it.by) == ["ann", "ann", "Supervisor"]
+    expect versions.map(it => it.says.report.work)
+      == [fill(town.otter, 100), fill(town.otter, 200), fill(town.heron, 300)]
+    expect town.balance(town.otter).loaded == 0 and town.balance(town.heron).loaded == 300
+  })
+}
+
+test "a fill can't be cut, moved or struck out from under a run" {
+  play(() => {
+    town = small_town()
+    _ = town.log(fill(town.otter, 500), ago: 3h)
+    _ = town.log(run(town.otter, 101, 110, 40), ago: 2h)
+    short = "Otter 400 L short for entry 2"
+    expect correct(town.ann, 1, fill(town.otter, 399)) fails e
+      and e.message.contains("Otter 1 L short")
+    expect correct(town.ann, 1, fill(town.heron, 500)) fails e and e.message.contains(short)
+    expect correct(town.ann, 1, fill(town.otter, 500), moved_by: 61m) fails e
+      and e.message.contains(short)
+    expect set_struck(town.sue, 1, true) fails e and e.message.contains(short)
+    expect correct(town.ann, 2, run(town.heron, 101, 110, 40)) fails e
+      and e.message.contains("more than Heron")
+    expect correct(town.ann, 2, run(town.otter, 101, 116, 1)) fails e
+      and e.message.contains("tag 116")
+    expect town.ann.send(Server.log.history(1)).versions.size == 1
+  })
+}
+
+test "an entry that's struck out stops counting, and is only restored if it still fits" {
+  play(() => {
+    town = small_town()
+    _ = (town.log(fill(town.otter, 500)), town.log(run(town.otter, 201, 210, 40)))
+    set_struck(town.ann, 2, true)
+    expect correct(town.ann, 2, dump(town.otter, 1)) fails e and e.message.contains("struck out")
+    _ = town.log(dump(town.otter, 500))
+    expect set_struck(town.ann, 2, false) fails e and e.message.contains("400 L more")
+
+    limes = copy town.sue.send(Server.plantings.list(town.ash))[0]
+    town.sue.send(Server.plantings.remove(Seen.of(limes)))
+    expect set_struck(town.ann, 2, false) fails e and e.message == "No tree has the tag 201."
+  })
+}
+
+test "a crew can't touch rain by a correction, even if they once supervised" {
+  play(() => {
+    town = small_town()
+    (bo, bo_id) = invited("bo", :supervisor)
+    _ = (town.log(fill(town.otter, 5)), bo.send(Server.logging.add(rain(none, 2.0))))
+    town.sue.send(Server.people.set_role(bo_id, :crew))
+    expect correct(town.ann, 1, rain(none, 9.0)) fails e and e.kind is :forbidden
+    expect correct(bo, 2, fill(town.otter, 5)) fails e and e.kind is :forbidden
+    expect not bo.send(Server.log.history(2)).may_correct
+  })
+}
+
+test "a screen that's out of date can't undo someone else's correction" {
+  play(() => {
+    town = small_town()
+    seen = town.ann.send(Server.log.history(town.log(fill(town.otter, 100))))
+    correct(town.sue, 1, fill(town.otter, 200))
+    report = seen.entry.says.report
+    expect town.ann.send(Server.logging.correct(1, Edit.of(report, Report {
+      ..report,
+      note: "Hydrant 4",
+    }))) fails e and e.code == "changed_elsewhere"
+
+    expect town.ann.send(Server.logging.set_struck(Seen.of(seen.revision), true)) fails e
+      and e.code == "changed_elsewhere"
+  })
+}
