@@ -36,6 +36,12 @@ fieldset[name=code] { display: contents }
 .entry q { display: block; font-style: italic }
 .entry small { display: flex; flex-wrap: wrap; align-items: center; gap: .15rem .5rem; color: var(--muted-foreground) }
 .entry .amount { font-weight: 600; white-space: nowrap }
+a.entry:hover { background: var(--muted) }
+.struck strong, .struck .amount { text-decoration: line-through; color: var(--muted-foreground) }
+.versions { display: grid; gap: .75rem; max-width: 44rem; margin-inline: 0; padding: 0; list-style: none }
+.versions > li { display: grid; gap: .5rem; margin: 0; padding: 1rem 1rem .4rem }
+.versions > li > * { margin: 0 }
+.superseded { background: none; border-style: dashed; box-shadow: none }
 .mark { --tone: var(--water); display: grid; place-items: center; width: 2.1rem; height: 2.1rem; border-radius: 50%; color: var(--tone); background: color-mix(in oklab, var(--tone) 14%, transparent) }
 .mark.run { --tone: var(--fine) }
 .mark.dump { --tone: var(--muted-foreground) }

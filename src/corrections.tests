@@ -1,5 +1,6 @@
 import calls { Edit, Seen }
-import server/scenarios { TestClient, kill, start }
+import test_tabs { css }
+import server/scenarios { TestClient, becomes_true, kill, start }
 import ../share/work { Report, Work }
 import ./account { joined }
 import ./log
@@ -105,5 +106,55 @@ test "a screen that's out of date can't undo someone else's correction" {
 
     expect town.ann.send(Server.logging.set_struck(Seen.of(seen.revision), true)) fails e
       and e.code == "changed_elsewhere"
+  })
+}
+
+// ## Through the page
+
+test "a driver corrects, strikes out and restores a run, and anyone can read each version"
+    with test_tabs {
+  play(() => {
+    town = small_town()
+    _ = (town.log(fill(town.otter, 900), ago: 50m), town.log(run(town.otter, 101, 110, 40)))
+    tab = town.ann.open_tab("/")
+    tab.click(css(".entries li:first-child a"))
+    tab.click("Correct")
+    tab.type("Last tag", "108")
+    tab.type("When", "2027-03-01T08:30")
+    tab.type("Why (optional)", "The hose was short")
+    tab.click("Save the correction")
+    expect town.sue.open_tab("/").texts(css(".entry .badge")) == ["Corrected"]
+    tab.click("Strike out")
+    tab.click("Strike out this entry")
+    expect town.sue.open_tab("/").texts(css(".entry .badge")) == ["Struck out"]
+    expect town.balance(town.otter).poured == 0 and not tab.is_visible("Counts")
+    tab.click("Restore")
+    tab.click("Restore this entry")
+    expect town.balance(town.otter).poured == 320
+
+    other = joined("bo").open_tab("/entries/2")
+    expect other.texts(css(".step")).map(it => Text(it.cut_text(" on ").0))
+      == ["Logged by ann", "Corrected by ann", "Struck out by ann", "Restored by ann"]
+    expect other.texts(css(".amount")) == ["−400 L", "−320 L", "−320 L", "−320 L"]
+    expect other.texts(css(".entry small"))[..2]
+      == ["Happened Mar 1, 2027, 9:00 AM", "Happened Mar 1, 2027, 8:30 AM"]
+    expect other.is_visible("Why: The hose was short") and other.count(css(".superseded")) == 3
+    expect not other.is_visible("Correct") and not other.is_visible("Strike out")
+  })
+}
+
+test "a driver is stopped if the supervisor corrects an entry while their form is open"
+    with test_tabs {
+  play(() => {
+    town = small_town()
+    tab = town.ann.open_tab("/entries/{town.log(fill(town.otter, 900))}")
+    (open, accept) =
+      each(("Correct", "Save the correction"), ("Strike out", "Strike out this entry"))
+    tab.click(open)
+    if open == "Correct" { tab.type("Liters loaded", "800") }
+    correct(town.sue, 1, fill(town.otter, 700))
+    expect becomes_true(5s, () => tab.count(css(".step")) == 2)
+    tab.click(accept)
+    expect tab.has_text(css("form"), "changed") and town.balance(town.otter).loaded == 700
   })
 }

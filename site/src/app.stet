@@ -4,6 +4,7 @@ import calls { CallError }
 import site
 import ./layout { Doorway }
 import ./account_screen
+import ./entry_screen
 import ./log_screen
 import ./park_screen
 import ./parks_screen

@@ -24,7 +24,7 @@ fn day_of(entry: ListedEntry) -> Text { locale.moment_date(entry.says.report.at,
 view EntryRow(entry: ListedEntry) {
   live delay = entry.logged_at.round_down(1m) - entry.says.report.at
 
-  <div class="entry">
+  <a class="entry" class.struck={entry.is_struck} href="/entries/{entry.number}">
     <ReportLine says={entry.says}>
       <span class="byline">
         "{locale.moment_time(entry.says.report.at)} · {entry.author} · entry {entry.number}"
@@ -32,8 +32,13 @@ view EntryRow(entry: ListedEntry) {
       if @delay >= late_after {
         <span class="badge">"Logged {locale.duration(@delay)} later"</span>
       }
+      if entry.is_struck {
+        <span class="badge danger">"Struck out"</span>
+      } else if entry.is_corrected {
+        <span class="badge warning">"Corrected"</span>
+      }
     </ReportLine>
-  </div>
+  </a>
 }
 
 // What a report says. `children` go under its headline.
