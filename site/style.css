@@ -26,6 +26,11 @@ main.flow > form.card { max-width: 32rem }
 fieldset[name=code] { display: contents }
 
 /* The log */
+.log-and-summary { display: grid; gap: 1.5rem 2.5rem; grid-template-columns: minmax(0, 1fr); align-items: start }
+@media (min-width: 60rem) {
+  .log-and-summary { grid-template-columns: minmax(0, 1fr) 30rem }
+  .summary { order: 1 }
+}
 .log-and-summary > section > header { display: flex; align-items: center; justify-content: space-between; gap: 1rem; min-height: 2.5rem }
 .log select { width: auto }
 .entries { list-style: none; margin: 0 0 1rem; padding: 0 }
@@ -57,3 +62,22 @@ a.entry:hover { background: var(--muted) }
 .gauge { height: .8rem; border-radius: 1rem; overflow: hidden; background: color-mix(in oklab, var(--water) 14%, transparent) }
 .gauge > div { height: 100%; background: var(--water); transition: width .5s }
 form output { font-weight: 600; color: var(--water) }
+
+/* Thirst */
+.fine { --level: var(--fine) }
+.thirsty { --level: var(--thirsty) }
+.parched { --level: var(--parched) }
+
+/* Each level has its own shape too, for those who can't tell the colors apart. */
+.dot { display: inline-block; width: .6rem; height: .6rem; margin-inline-end: .45rem; border-radius: 50%; background: var(--level) }
+.dot.fine { background: none; border: 2px solid var(--level) }
+.dot.parched { border-radius: 1px; rotate: 45deg }
+
+.summary { display: grid; gap: .5rem; grid-template-columns: minmax(0, 1fr) }
+.summary p { margin: 0 }
+.summary .total strong { font-size: 1.6rem; color: var(--water) }
+.summary td { padding-block: .5rem }
+.summary td small { display: block; color: var(--muted-foreground) }
+.thirstiest > * { white-space: pre }
+.loads { font-size: 1.1rem }
+.footnote { font-size: .85rem; color: var(--muted-foreground) }

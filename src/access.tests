@@ -11,7 +11,7 @@ import ./town { fill }
 import ./trucks { TruckDetails }
 
 const for_everyone = """
-  /_calls/log/* /_calls/logging/add
+  /_calls/log/* /_calls/logging/add /_calls/summary/*
   /_calls/parks/list /_calls/parks/one /_calls/plantings/list /_calls/rule/current /_calls/trucks/list
   """
 

@@ -11,6 +11,7 @@ import ./plantings
 import ./reset
 import ./rule
 import ./state { database }
+import ./summary
 import ./trucks
 
 // To keep one user from filling the server, add `calls_per_tenant` (`stet doc OVERLOAD`).
@@ -30,6 +31,7 @@ pub fn add(edit router: backend.Router) {
   plantings.add_routes(edit router)
   reset.add_routes(edit router)
   rule.add_routes(edit router)
+  summary.add_routes(edit router)
   trucks.add_routes(edit router)
   backend.add_sign_out(edit router, database)
   router.background(() => account_mail.send_codes(database))

@@ -1,24 +1,30 @@
-// The first screen, which has the log.
+// The first screen, which has the trucks, the log, and the summary beside it.
 import icons { Icon }
+import locale
 import extra/data_table/pagination { Pagination }
 import ../../src/account
 import ../../src/log { Filter }
+import ../../src/summary
 import ../../src/trucks
 import ./entry_list { EntryList }
 import ./layout { Shell }
 import ./new_entry { Intent, NewEntry }
+import ./summary_table { SummaryTable }
 import ./truck_card { TruckCard }
 
 // `show` is "", "mine", "rain" or a truck's id.
 view LogScreen(edit show: Text = "", edit page: Int = 1) at "/" in Shell {
   live shown = await Server.log.page(filter_named(@show), @page)
+  live overall = await Server.summary.overall()
   live fleet = await Server.trucks.list()
   live is_supervisor = await Server.account.is_supervisor()
   var intent: Intent? = none
 
   <title>"Watering Log"</title>
   <header>
-    <h1>"Watering Log"</h1>
+    <h1>
+      "{locale.date(@overall.today, :weekday)}, {locale.date(@overall.today, :month_and_day)}"
+    </h1>
     if @is_supervisor {
       <button class="primary" on.click={@intent = :rain}>
         <Icon name={icons.cloud_rain}/>"Log rain"
@@ -30,6 +36,7 @@ view LogScreen(edit show: Text = "", edit page: Int = 1) at "/" in Shell {
   </div>
   if @intent is some(intent) { <NewEntry intent={intent} on.close={@intent = none}/> }
   <div class="log-and-summary">
+    <SummaryTable overall={@overall}/>
     <section class="log">
       <header>
         <h2>"Log"</h2>
