@@ -7,6 +7,7 @@ import ./corrections { correct, set_struck }
 import ./logging
 import ./main { play }
 import ./people { invited }
+import ./sample
 import ./town { fill }
 import ./trucks { TruckDetails }
 
@@ -40,7 +41,9 @@ test "only a supervisor can tell what someone's email address is" with scenarios
       () => admin.post_call(Server.people.invite("Ann", "amy@example.com", :crew)),
     )
 
-    log_and_correct(admin, bo, "Otter")
+    expect bo.send(Server.sample.load("UTC")) fails e and e.kind is :forbidden
+    expect anonymous().send(Server.sample.load("UTC")) fails e and e.kind is :signed_out
+    log_and_correct(admin, bo, "Vole")
   })
 }
 
@@ -56,6 +59,7 @@ fn set_up_users(name: Str) -> Customer {
     staff: [copy admin],  // They may see every user's data.
     staff_only: [
       "/_calls/people/*",
+      "/_calls/sample/*",
       "/_calls/plantings/* except /_calls/plantings/list",
       "/_calls/rule/* except /_calls/rule/current",
       "/_calls/trucks/* except /_calls/trucks/list",

@@ -16,8 +16,12 @@ export mutation add(
   at: Moment? = none,
   note: Note = "",
 ) -> Int {
+  record(edit db, tx, done, at else tx.now, note)
+}
+
+pub fn record(edit db: State, tx: Tx, done: Work, at: Moment, note: Note) -> Int {
   access.check_may_log(tx.role, done)
-  report = Report { at: to_the_minute(at else tx.now), work: done, note }
+  report = Report { at: to_the_minute(at), work: done, note }
   checks.check_report(db, report, tx.now)
   number = db.entries.size() + 1
   db.entries.insert(number, Entry { author_id: tx.user_id, logged_at: tx.now, original: report })

@@ -10,6 +10,7 @@ import ./people
 import ./plantings
 import ./reset
 import ./rule
+import ./sample
 import ./state { database }
 import ./summary
 import ./trucks
@@ -31,6 +32,7 @@ pub fn add(edit router: backend.Router) {
   plantings.add_routes(edit router)
   reset.add_routes(edit router)
   rule.add_routes(edit router)
+  sample.add_routes(edit router)
   summary.add_routes(edit router)
   trucks.add_routes(edit router)
   backend.add_sign_out(edit router, database)

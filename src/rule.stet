@@ -20,7 +20,7 @@ export mutation set_time_zone(_: Staff, edit db: State, time_zone: Text) {
   db.rule.time_zone = time_zone
 }
 
-fn check_time_zone(name: Str) {
+pub fn check_time_zone(name: Str) {
   if tzdata.load(name) is none {
     fail calls.invalid("Enter a time zone such as America/Chicago.", field: "time_zone")
   }

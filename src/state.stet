@@ -92,11 +92,7 @@ pub State is saved_state.Stored {
     kept_past = tx.keeps_rule("nobody logs work that hasn't happened", is_past)
     proved require kept_past
 
-    is_covered = entries.all_changes(
-      before.entries,
-      (_, was, now) => after.tank_holds_out(was) and after.tank_holds_out(now),
-    )
-    kept_covered = tx.keeps_rule("no tank is ever overdrawn", is_covered)
+    kept_covered = tx.keeps_rule("no tank is ever overdrawn", after.tanks_hold_out_since(before))
     proved require kept_covered
   }
 }
@@ -112,6 +108,13 @@ fn keeps_history(was: Entry?, now: Entry?, user_id: Str) -> Bool {
 }
 
 fn is_rain(row: Entry?) -> Bool { row is some(saved) and saved.report().work is :rain(_) }
+
+pub fn State.tanks_hold_out_since(self, before: State) -> Bool {
+  @entries.all_changes(
+    before.entries,
+    (_, was, now) => @tank_holds_out(was) and @tank_holds_out(now),
+  )
+}
 
 // Whether the truck that an entry names has had enough water all along.
 fn State.tank_holds_out(self, row: Entry?) -> Bool {

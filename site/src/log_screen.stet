@@ -7,6 +7,7 @@ import ../../src/log { Filter }
 import ../../src/summary
 import ../../src/trucks
 import ./entry_list { EntryList }
+import ./getting_started { GettingStarted, TimeZoneHint }
 import ./layout { Shell }
 import ./new_entry { Intent, NewEntry }
 import ./summary_table { SummaryTable }
@@ -31,6 +32,18 @@ view LogScreen(edit show: Text = "", edit page: Int = 1) at "/" in Shell {
       </button>
     }
   </header>
+  if @is_supervisor { <TimeZoneHint/> }
+  if @fleet.is_empty() or @overall.parks.all(park => park.tree_count == 0) {
+    if @is_supervisor {
+      <GettingStarted
+        may_load_sample={
+          @fleet.is_empty() and @overall.parks.is_empty() and @shown.entries.is_empty()
+        }
+      />
+    } else {
+      <p class="alert">"Your supervisor hasn't finished setting up the trucks and trees."</p>
+    }
+  }
   <div class="cards fleet">
     for truck in @fleet { <TruckCard truck={truck} on.log={@intent = value}/> }
   </div>
