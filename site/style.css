@@ -59,6 +59,8 @@ a.entry:hover { background: var(--muted) }
 .truck header { display: flex; align-items: baseline; justify-content: space-between; gap: .5rem }
 .truck header p { color: var(--muted-foreground); white-space: nowrap }
 .truck strong { color: var(--foreground); font-size: 1.15rem }
+.truck .buttons { display: grid; gap: .4rem; grid-template-columns: 1fr 1fr 1fr auto }
+.truck .buttons > * { padding-inline: .5rem }
 .gauge { height: .8rem; border-radius: 1rem; overflow: hidden; background: color-mix(in oklab, var(--water) 14%, transparent) }
 .gauge > div { height: 100%; background: var(--water); transition: width .5s }
 form output { font-weight: 600; color: var(--water) }
@@ -78,6 +80,12 @@ form output { font-weight: 600; color: var(--water) }
 .summary .total strong { font-size: 1.6rem; color: var(--water) }
 .summary td { padding-block: .5rem }
 .summary td small { display: block; color: var(--muted-foreground) }
-.thirstiest > * { white-space: pre }
+.thirstiest { white-space: nowrap }
 .loads { font-size: 1.1rem }
 .footnote { font-size: .85rem; color: var(--muted-foreground) }
+
+/* Where next */
+.where-next { display: grid; gap: 1.5rem 2.5rem; grid-template-columns: repeat(auto-fit, minmax(min(100%, 24rem), 1fr)); align-items: start }
+.stop { padding: .9rem 1rem .25rem }
+.stop > *, .stop h3 { margin: 0 }
+.stop.best { border-color: var(--primary); box-shadow: 0 0 0 1px var(--primary) }

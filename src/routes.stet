@@ -3,6 +3,7 @@ import server/backend
 import server/http
 import ./account
 import ./account_mail
+import ./advice
 import ./log
 import ./logging
 import ./parks
@@ -25,6 +26,7 @@ pub fn config() -> http.Config {
 // A file's add_routes serves its queries and mutations.
 pub fn add(edit router: backend.Router) {
   account.add_routes(edit router)
+  advice.add_routes(edit router)
   log.add_routes(edit router)
   logging.add_routes(edit router)
   parks.add_routes(edit router)

@@ -52,7 +52,7 @@ fn summarize_park(db: State, found: Survey, id: Str) -> ParkSummary {
 
 fn shortfall_of(db: State, stretches: [Stretch]) -> Shortfall {
   short = stretches.filter(it => it.condition.level != :fine)
-  liters = short.sum(it => it.tags.count() * it.condition.need)
+  liters = short.sum(it => it.liters())
   Shortfall {
     trees: short.sum(it => it.tags.count()),
     liters,

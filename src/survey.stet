@@ -15,6 +15,12 @@ pub data Condition { need: Size, days_behind: Tenths, level: Level, last_watered
 // Trees of one species whose tags follow one another, and which are all in the same condition.
 pub data Stretch { tags: TagRange, species: Text, condition: Condition }
 
+pub fn Stretch.liters(self) -> Size {
+  claim result == (@tags.last - @tags.first + 1) * @condition.need
+
+  @tags.count() * @condition.need
+}
+
 // All the water that the log says has reached the trees.
 pub type Survey {
   rule: ThirstRule,

@@ -13,6 +13,7 @@ import ./reset_screens
 import ./rule_screen
 import ./sign_in { SignInForm }
 import ./trucks_screen
+import ./where_next_screen
 
 // The page's settings, which an ordinary app leaves as they are.
 const config = site.Config {}

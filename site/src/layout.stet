@@ -59,6 +59,9 @@ view Sections() {
     <a href="/" aria-current={if is_under(["", "entries"]) { "page" }}>
       <Icon name={icons.clipboard_list}/>"Log"
     </a>
+    <a href="/next" aria-current={if is_under(["next"]) { "page" }}>
+      <Icon name={icons.navigation}/>"Where next"
+    </a>
     <a href="/parks" aria-current={if is_under(["parks", "trees"]) { "page" }}>
       <Icon name={icons.trees}/>"Parks"
     </a>

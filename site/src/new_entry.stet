@@ -10,12 +10,12 @@ import ./forms { Field, FormButtons, FormDialog }
 import ./work_fields { WorkFields }
 
 // What the person set out to log.
-pub type Intent = fill(ListedTruck) | run(ListedTruck) | dump(ListedTruck) | rain
+pub type Intent = fill(ListedTruck) | run(ListedTruck) | suggested(Run) | dump(ListedTruck) | rain
 
 fn Intent.title(self) -> Str {
   match self {
     :fill(_) => "Log a tank fill"
-    :run(_) => "Log a run of trees"
+    :run(_) | :suggested(_) => "Log a run of trees"
     :dump(_) => "Log dumped water"
     :rain => "Log a rain gauge reading"
   }
@@ -39,6 +39,7 @@ fn Intent.fill_in(self, edit done: Draft<Work>) {
       done.run.tags = Draft<TagRange>.blank()
       editing.enter(edit done.run.liters_each, "")
     }
+    :suggested(run) => done.set(:run(run))
     :dump(truck) => {
       done.set(:dump(Load { truck_id: truck.id, liters: 1 }))
       suggest(edit done.dump.liters, truck.balance.aboard)

@@ -2,6 +2,7 @@
 import extra/data_table { column }
 import ../../share/units { liters_text }
 import ../../src/summary { ParkSummary, Summary }
+import ./levels { Dot, Legend }
 
 pub view SummaryTable(overall: Summary) {
   live columns = [
@@ -36,6 +37,7 @@ pub view SummaryTable(overall: Summary) {
         }
       }
     </data_table.Table>
+    <Legend/>
     <p class="footnote">
       "{@short.trees.with_noun("tree is", "trees are")} short of water, by {liters_text(@short.liters)}. A tankload is {liters_text(overall.tankload)}."
     </p>
@@ -48,11 +50,7 @@ view Thirstiest(park: ParkSummary) {
   if @in_need.is_empty() { <span class="muted">"None needs water"</span> }
   for stretch in @in_need[..min(2, @in_need.size)] key stretch.tags.first {
     <div class="thirstiest">
-      <span
-        class="dot {stretch.condition.level.name}"
-        role="img"
-        aria-label={stretch.condition.level.label}
-      ></span>
+      <Dot level={stretch.condition.level}/>
       <strong>{stretch.tags.label()}</strong>
       <span class="muted">" {liters_text(stretch.condition.need)} each"</span>
     </div>

@@ -17,10 +17,13 @@ pub view TruckCard(truck: ListedTruck, on.log: Intent) {
     if @aboard > @capacity {
       <p class="warning">"That's more than the tank holds. Is a run or a dump missing?"</p>
     }
-    <div class="fields">
+    <div class="buttons">
       <button aria-label="Fill {@name}" on.click={on.log(:fill(truck))}>"Fill"</button>
       <button aria-label="Water trees from {@name}" on.click={on.log(:run(truck))}>"Water"</button>
       <button aria-label="Dump from {@name}" on.click={on.log(:dump(truck))}>"Dump"</button>
+      <a class="button ghost" href="/next?truck={truck.id}" aria-label="Where next for {@name}">
+        "Where next?"
+      </a>
     </div>
   </article>
 }

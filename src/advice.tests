@@ -1,0 +1,68 @@
+// Each figure here is worked out by hand, from the table at the top of town.tests.
+import test_tabs { css }
+import server/scenarios
+import ./logging
+import ./main { play }
+import ./town { fill, rain, run, small_town }
+
+with scenarios, test_tabs
+
+test "half a tank goes to the park nearby, and a full one is worth the drive" {
+  play(() => {
+    town = small_town()
+    _ = (town.log(fill(town.otter, 800)), town.log(fill(town.heron, 3_000)))
+    tab = town.ann.open_tab("/")
+    tab.click("Where next for Otter")
+
+    // Mill Green is worth 600 × 6 / 1.2 = 3,000, and Ash Field 750 × 10 / 2.8 = 2,679.
+    expect tab.texts(css(".stop h3, .stop > p, .stop strong, .stop small")) == [
+      "Mill Green",
+      "1.0 km away · 600 L for 10 trees",
+      "101–110, 60 L each",
+      "Oak, 6.0 days behind",
+      "Ash Field",
+      "9.0 km away · 750 L for 5 trees",
+      "201–205, 150 L each",
+      "Lime, 10.0 days behind",
+    ]
+    tab.type("Starting from", "Ash Field")
+    expect tab.texts(css(".stop > p"))
+      == ["Right here · 750 L for 5 trees", "8.0 km away · 600 L for 10 trees"]
+    tab.click("Heron")
+    expect tab.is_visible("With 3,000 L, from the yard")
+    expect tab.texts(css(".best h3, .best strong")) == ["Ash Field", "201–220, 150 L each"]
+  })
+}
+
+test "trees that are further behind can outweigh a shorter drive" {
+  play(() => {
+    town = small_town()
+    _ = town.log(fill(town.otter, 900))
+
+    // Ash Field is now worth 900 × 10 / 2.8 = 3,214.
+    expect town.ann.open_tab("/next").texts(css(".stop h3")) == ["Ash Field", "Mill Green"]
+  })
+}
+
+test "a driver fills up, logs a suggested run, and is then advised from that park" {
+  play(() => {
+    town = small_town()
+    tab = town.ann.open_tab("/next")
+    expect tab.is_visible("With 2,000 L, from the yard") and not tab.is_visible("Log 101–110")
+    for button in ["Log a fill", "Log it", "Log 101–110", "Log it"] { tab.click(button) }
+    expect tab.is_visible("With 1,400 L, from Mill Green")
+    expect tab.texts(css(".stop > p")) == ["8.0 km away · 1,350 L for 9 trees"]
+  })
+}
+
+test "a truck is back at the yard the next day, and has nowhere to go after a storm" {
+  play(() => {
+    town = small_town()
+    _ = town.log(fill(town.otter, 900), ago: 24h)
+    _ = town.log(run(town.otter, 201, 201, 100), ago: 24h)
+    _ = town.sue.send(Server.logging.add(rain(none, 40.0)))
+    tab = town.ann.open_tab("/next")
+    expect tab.is_visible("With 800 L, from the yard")
+      and tab.is_visible("No tree is short of water.")
+  })
+}
