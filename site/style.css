@@ -89,3 +89,13 @@ form output { font-weight: 600; color: var(--water) }
 .stop { padding: .9rem 1rem .25rem }
 .stop > *, .stop h3 { margin: 0 }
 .stop.best { border-color: var(--primary); box-shadow: 0 0 0 1px var(--primary) }
+.map { display: grid; gap: .5rem; margin: 0 }
+.map p { margin: 0 0 .25rem }
+.map svg { width: 100%; height: auto; border: 1px solid var(--border); border-radius: var(--radius); background: color-mix(in oklab, var(--fine) 8%, var(--card)) }
+.map text { font-size: 13px; text-anchor: middle; fill: var(--foreground) }
+.map .figure { font-weight: 700 }
+.map .faint { fill: var(--muted-foreground) }
+.map .place circle { fill: color-mix(in oklab, var(--level) 28%, var(--card)); stroke: var(--level); stroke-width: 2 }
+.map .route { stroke: var(--water); stroke-width: 3; stroke-dasharray: 2 7; stroke-linecap: round }
+.map .pin path { fill: var(--water); stroke: var(--card) }
+.map .pin circle { fill: var(--card) }

@@ -1,8 +1,10 @@
 // Each figure here is worked out by hand, from the table at the top of town.tests.
 import test_tabs { css }
 import server/scenarios
+import ../share/units { Position }
 import ./logging
 import ./main { play }
+import ./parks { ParkDetails }
 import ./town { fill, rain, run, small_town }
 
 with scenarios, test_tabs
@@ -64,5 +66,28 @@ test "a truck is back at the yard the next day, and has nowhere to go after a st
     tab = town.ann.open_tab("/next")
     expect tab.is_visible("With 800 L, from the yard")
       and tab.is_visible("No tree is short of water.")
+  })
+}
+
+test "the map has north at the top, and points from the truck to the best stop" {
+  play(() => {
+    town = small_town()
+    _ = town.sue.send(Server.parks.add(ParkDetails {
+      name: "Top Wood",
+      position: Position { east: -3.0, north: 2.0 },
+    }))
+
+    _ = town.log(fill(town.otter, 2_000))
+    tab = town.ann.open_tab("/next?from={town.mill}")
+
+    // Twelve kilometers span 360 units, and the picture's middle is 3 km east and 1 km north.
+    expect tab.texts(css(".place text"))
+      == ["1.5", "Ash Field", "0.3", "Mill Green", "0.0", "Top Wood"]
+    expect tab.attribute(css(".place.fine"), "transform") == "translate(60 150)"
+    expect tab.attribute(css(".place.parched"), "transform") == "translate(420 210)"
+    expect tab.attribute(css(".place.thirsty circle"), "r") == "18"
+    expect tab.attribute(css(".pin"), "transform") == "translate(180 210)"
+    expect ["x1", "y1", "x2", "y2"].map(it => tab.attribute(css(".route"), it) else "")
+      == ["180", "210", "420", "210"]
   })
 }

@@ -9,6 +9,7 @@ import ../../src/trucks { ListedTruck }
 import ./layout { Shell }
 import ./levels { Dot }
 import ./new_entry { Intent, NewEntry }
+import ./park_map { ParkMap }
 
 // `from` is "" for wherever the truck last watered today, "yard", or a park's id.
 view WhereNextScreen(edit truck: Text = "", edit from: Text = "") at "/next" in Shell {
@@ -34,6 +35,7 @@ view WhereNextScreen(edit truck: Text = "", edit from: Text = "") at "/next" in 
         <StartPicker from={edit @from} parks={@overall.parks}/>
         <Stops advised={advised} truck={chosen}/>
       </div>
+      <ParkMap parks={@overall.parks} advised={advised}/>
     </tabs.Panel>
   } else {
     <p class="empty">"There are no trucks yet."</p>
