@@ -99,3 +99,11 @@ form output { font-weight: 600; color: var(--water) }
 .map .route { stroke: var(--water); stroke-width: 3; stroke-dasharray: 2 7; stroke-linecap: round }
 .map .pin path { fill: var(--water); stroke: var(--card) }
 .map .pin circle { fill: var(--card) }
+
+/* Parks and trees */
+.park { display: grid; grid-template-rows: auto auto 1fr auto }
+.park > * { margin: 0 }
+.park .needs { font-weight: 600 }
+.dots { display: flex; flex-wrap: wrap; gap: .45rem 0; align-content: start; padding-block: 1rem }
+.tiles { display: grid; gap: .3rem; grid-template-columns: repeat(auto-fill, minmax(4rem, 1fr)) }
+.tile { padding: .45rem .25rem; border-radius: .35rem; text-align: center; font-size: .85rem; font-variant-numeric: tabular-nums; overflow-wrap: anywhere; color: var(--foreground); text-decoration: none; background: color-mix(in oklab, var(--level) 16%, var(--card)) }

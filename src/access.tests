@@ -13,7 +13,7 @@ import ./trucks { TruckDetails }
 
 const for_everyone = """
   /_calls/advice/* /_calls/log/* /_calls/logging/add /_calls/summary/*
-  /_calls/parks/list /_calls/parks/one /_calls/plantings/list /_calls/rule/current /_calls/trucks/list
+  /_calls/parks/list /_calls/plantings/list /_calls/rule/current /_calls/trucks/list
   """
 
 // This fails if a crew can use what's only for supervisors, or if someone who has left can still
@@ -63,7 +63,7 @@ fn set_up_users(name: Str) -> Customer {
       "/_calls/plantings/* except /_calls/plantings/list",
       "/_calls/rule/* except /_calls/rule/current",
       "/_calls/trucks/* except /_calls/trucks/list",
-      "/_calls/parks/* except /_calls/parks/list /_calls/parks/one",
+      "/_calls/parks/* except /_calls/parks/list",
     ],
     refused: [(signed_out, "/_calls/account/my_name")],
     leavers: [(leaver, admin.new_call(Server.people.set_disabled(leaver_id, true)))],

@@ -9,17 +9,13 @@ import ./state { Park, State }
 pub data ParkDetails { name: Name, position: Position }
 pub data ListedPark { key id: Text, details: ParkDetails }
 
-pub fn details_of(park: Park) -> ParkDetails {
+fn details_of(park: Park) -> ParkDetails {
   ParkDetails { name: park.name, position: park.position }
 }
 
 export query list(_user: User, db: State) -> List<ListedPark> {
   listed = db.parks.all().map(row => ListedPark { id: row.key(), details: details_of(row.value()) })
   listed.sorted_by(park => unicode.name_key(park.details.name))
-}
-
-export query one(_user: User, db: State, id: Text) -> ListedPark {
-  ListedPark { id, details: details_of(access.park(db, id)) }
 }
 
 export mutation add(_: Staff, edit db: State, edit tx: Tx, details: ParkDetails) -> Text {

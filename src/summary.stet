@@ -2,7 +2,7 @@
 import fields
 import time
 import server/backend { Now, User }
-import ../share/units { Position, Tenths }
+import ../share/units { Name, Position, Tenths }
 import ./access
 import ./state { State }
 import ./survey { Stretch, Survey }
@@ -12,7 +12,7 @@ pub data Shortfall { trees: Int, liters: Int, tankloads: Tenths }
 
 pub data ParkSummary {
   key id: Text,
-  name: Text,
+  name: Name,
   position: Position,
   tree_count: Int,
   shortfall: Shortfall,
@@ -26,6 +26,10 @@ pub ParkSummary is fields.Fields
 pub data Summary { today: time.Date, tankload: Int, shortfall: Shortfall, parks: List<ParkSummary> }
 
 export query overall(_user: User, db: State, now: Now) -> Summary { summarize(db, now) }
+
+export query of_park(_user: User, db: State, now: Now, id: Text) -> ParkSummary {
+  summarize_park(db, Survey(db, now), id)
+}
 
 pub fn summarize(db: State, now: Moment) -> Summary {
   found = Survey(db, now)

@@ -1,5 +1,6 @@
 // Works out each tree's need from the log. No need is ever saved, so a late entry, a correction or
 // a new rule leaves nothing stale behind.
+import fields
 import time
 import ../share/tags { Tag, TagRange }
 import ../share/thirst_rule { Level, ThirstRule }
@@ -14,6 +15,9 @@ pub data Condition { need: Size, days_behind: Tenths, level: Level, last_watered
 
 // Trees of one species whose tags follow one another, and which are all in the same condition.
 pub data Stretch { tags: TagRange, species: Text, condition: Condition }
+
+pub Condition is fields.Fields
+pub Stretch is fields.Fields
 
 pub fn Stretch.liters(self) -> Size {
   claim result == (@tags.last - @tags.first + 1) * @condition.need

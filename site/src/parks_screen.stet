@@ -1,12 +1,13 @@
-// Every park at a glance.
+// Every park at a glance, with a mark for each tree.
 import ../../share/units { yard }
 import ../../src/account
-import ../../src/parks
+import ../../src/summary { ParkSummary }
 import ./layout { Shell }
+import ./levels { Dot, Legend }
 import ./park_forms { NewPark }
 
 view ParksScreen() at "/parks" in Shell {
-  live all_parks = await Server.parks.list()
+  live overall = await Server.summary.overall()
   live is_supervisor = await Server.account.is_supervisor()
   var is_adding = false
 
@@ -17,14 +18,26 @@ view ParksScreen() at "/parks" in Shell {
       <button class="primary" on.click={@is_adding = true}>"Add a park"</button>
     }
   </header>
-  if @all_parks.is_empty() { <p class="empty">"There are no parks yet."</p> }
+  if @overall.parks.is_empty() { <p class="empty">"There are no parks yet."</p> } else { <Legend/> }
   <div class="cards">
-    for park in @all_parks {
-      <article class="card">
-        <h2><a href="/parks/{park.id}">{park.details.name}</a></h2>
-        <p class="muted">"{yard.distance_to(park.details.position)} km from the yard"</p>
-      </article>
-    }
+    for park in @overall.parks { <ParkCard park={park}/> }
   </div>
   if @is_adding { <NewPark on.close={@is_adding = false}/> }
+}
+
+view ParkCard(park: ParkSummary) {
+  <article class="card park">
+    <h2><a href="/parks/{park.id}">{park.name}</a></h2>
+    <p class="muted">"{yard.distance_to(park.position)} km from the yard"</p>
+    <div class="dots" aria-hidden="true">
+      for stretch in park.stretches.sorted_by(it => it.tags.first) key stretch.tags.first {
+        for tag in stretch.tags.first..=stretch.tags.last key tag {
+          <Dot level={stretch.condition.level}/>
+        }
+      }
+    </div>
+    <p class="needs">
+      "{park.shortfall.trees} of {park.tree_count} short · {park.shortfall.tankloads} tankloads"
+    </p>
+  </article>
 }
