@@ -107,3 +107,6 @@ form output { font-weight: 600; color: var(--water) }
 .dots { display: flex; flex-wrap: wrap; gap: .45rem 0; align-content: start; padding-block: 1rem }
 .tiles { display: grid; gap: .3rem; grid-template-columns: repeat(auto-fill, minmax(4rem, 1fr)) }
 .tile { padding: .45rem .25rem; border-radius: .35rem; text-align: center; font-size: .85rem; font-variant-numeric: tabular-nums; overflow-wrap: anywhere; color: var(--foreground); text-decoration: none; background: color-mix(in oklab, var(--level) 16%, var(--card)) }
+.chart { display: flex; align-items: end; gap: clamp(1px, .5vw, .4rem); margin-inline: 0; padding: 0; list-style: none; font-size: clamp(.6rem, 1.5vw, .8rem); text-align: center }
+.chart li { flex: 1; min-width: 0; max-width: 6rem; margin: 0 }
+.chart div { min-height: 2px; border-radius: .2rem .2rem 0 0; background: var(--level) }

@@ -12,7 +12,7 @@ import ./town { fill }
 import ./trucks { TruckDetails }
 
 const for_everyone = """
-  /_calls/advice/* /_calls/log/* /_calls/logging/add /_calls/summary/*
+  /_calls/advice/* /_calls/log/* /_calls/logging/add /_calls/summary/* /_calls/trees/story
   /_calls/parks/list /_calls/plantings/list /_calls/rule/current /_calls/trucks/list
   """
 

@@ -1,5 +1,6 @@
 // Reading the log.
 import server/backend { User }
+import ../share/tags { Tag }
 import ../share/work { Report, Work }
 import ./access
 import ./account
@@ -38,7 +39,7 @@ pub data History {
   may_correct: Bool,
 }
 
-pub type Filter = everything | mine | rain | truck(Text)
+pub type Filter = everything | mine | rain | truck(Text) | tree(Tag)
 
 pub data LogPage { entries: List<ListedEntry>, number: Size, page_count: Size }
 
@@ -48,7 +49,7 @@ const page_size = 20
 export query page(user: User, db: State, filter: Filter, number: Int) -> LogPage {
   var matching = List<Int>()
   for row in db.entries.all_by(it => it.time).reversed() {
-    if filter.lets_through(user, row.value()) { matching.push(row.key()) }
+    if filter.lets_through(db, user, row.value()) { matching.push(row.key()) }
   }
 
   page_count = max(1, matching.size.ceil_div(page_size))
@@ -57,12 +58,17 @@ export query page(user: User, db: State, filter: Filter, number: Int) -> LogPage
   LogPage { entries: on_page.map(it => listed(db, it)), number: shown, page_count }
 }
 
-fn Filter.lets_through(self, user: User, saved: Entry) -> Bool {
+fn Filter.lets_through(self, db: State, user: User, saved: Entry) -> Bool {
   match self {
     :everything => true
     :mine => saved.author_id == user.id
     :rain => saved.report().work is :rain(_)
     :truck(id) => saved.report().work.truck_id() == id
+    :tree(tag) => match saved.report().work {
+      :run(run) => run.tags.has(tag)
+      :rain(reading) => reading.fell_on(access.tree(db, tag).park_id)
+      :fill(_) | :dump(_) => false
+    }
   }
 }
 

@@ -19,7 +19,7 @@ pub data Planting { tags: TagRange, stock: Stock }
 pub Stock is fields.Fields
 pub Planting is fields.Fields
 
-fn stock_of(tree: Tree) -> Stock {
+pub fn stock_of(tree: Tree) -> Stock {
   Stock { species: tree.species, size: tree.size, planted_on: tree.planted_on }
 }
 

@@ -14,6 +14,7 @@ import ./rule
 import ./sample
 import ./state { database }
 import ./summary
+import ./trees
 import ./trucks
 
 // To keep one user from filling the server, add `calls_per_tenant` (`stet doc OVERLOAD`).
@@ -36,6 +37,7 @@ pub fn add(edit router: backend.Router) {
   rule.add_routes(edit router)
   sample.add_routes(edit router)
   summary.add_routes(edit router)
+  trees.add_routes(edit router)
   trucks.add_routes(edit router)
   backend.add_sign_out(edit router, database)
   router.background(() => account_mail.send_codes(database))

@@ -77,7 +77,7 @@ fn add_tree(edit stretches: List<Stretch>, tag: Tag, species: Str, condition: Co
   }
 }
 
-fn Survey.condition(self, tag: Tag, tree: Tree) -> Condition {
+pub fn Survey.condition(self, tag: Tag, tree: Tree) -> Condition {
   need = @need_on(@today, tag, tree)
   Condition {
     need,
@@ -87,7 +87,7 @@ fn Survey.condition(self, tag: Tag, tree: Tree) -> Condition {
   }
 }
 
-fn Survey.need_on(self, date: time.Date, tag: Tag, tree: Tree) -> Size {
+pub fn Survey.need_on(self, date: time.Date, tag: Tag, tree: Tree) -> Size {
   var doses = copy (@poured.get(tag) else [])
   for (day, reading) in @readings {
     if reading.fell_on(tree.park_id) {

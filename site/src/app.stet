@@ -12,6 +12,7 @@ import ./people_screen
 import ./reset_screens
 import ./rule_screen
 import ./sign_in { SignInForm }
+import ./tree_screen
 import ./trucks_screen
 import ./where_next_screen
 

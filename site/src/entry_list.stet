@@ -1,22 +1,27 @@
 // Entries as they read in the log, under a heading for each day.
 import icons { Icon }
 import locale
+import extra/data_table/pagination { Pagination }
 import ../../share/units { liters_text }
 import ../../share/work { Work }
-import ../../src/log { ListedEntry, NamedReport }
+import ../../src/log { ListedEntry, LogPage, NamedReport }
 
 // An entry that's logged this long after the work is marked as late.
 const late_after = 1h
 
-pub view EntryList(entries: List<ListedEntry>) {
+pub view EntryList(shown: LogPage, on.page: Int) {
+  if shown.entries.is_empty() { <p class="empty">"Nothing is logged here yet."</p> }
   <ol class="entries">
-    for i, entry in entries key entry.number {
+    for i, entry in shown.entries key entry.number {
       <li>
-        if i == 0 or day_of(entries[i - 1]) != day_of(entry) { <h3>{day_of(entry)}</h3> }
+        if i == 0 or day_of(shown.entries[i - 1]) != day_of(entry) { <h3>{day_of(entry)}</h3> }
         <EntryRow entry={entry}/>
       </li>
     }
   </ol>
+  if shown.page_count > 1 {
+    <Pagination page={shown.number} page_count={shown.page_count} on.change={on.page(value)}/>
+  }
 }
 
 fn day_of(entry: ListedEntry) -> Text { locale.moment_date(entry.says.report.at, :full) }

@@ -1,7 +1,6 @@
 // The first screen, which has the trucks, the log, and the summary beside it.
 import icons { Icon }
 import locale
-import extra/data_table/pagination { Pagination }
 import ../../src/account
 import ../../src/log { Filter }
 import ../../src/summary
@@ -60,11 +59,7 @@ view LogScreen(edit show: Text = "", edit page: Int = 1) at "/" in Shell {
           for truck in @fleet { <option value={truck.id}>{truck.details.name}</option> }
         </select>
       </header>
-      if @shown.entries.is_empty() { <p class="empty">"Nothing is logged here yet."</p> }
-      <EntryList entries={@shown.entries}/>
-      if @shown.page_count > 1 {
-        <Pagination page={@shown.number} page_count={@shown.page_count} on.change={@page = value}/>
-      }
+      <EntryList shown={@shown} on.page={@page = value}/>
     </section>
   </div>
 }

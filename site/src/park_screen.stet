@@ -54,7 +54,7 @@ view TreeTiles(stretches: List<Stretch>) {
     for stretch in stretches.sorted_by(it => it.tags.first) key stretch.tags.first {
       level = stretch.condition.level
       for tag in stretch.tags.first..=stretch.tags.last key tag {
-        <span class="tile {level.name}"><Dot level={level}/>"{tag}"</span>
+        <a class="tile {level.name}" href="/trees/{tag}"><Dot level={level}/>"{tag}"</a>
       }
     }
   </div>

@@ -1,0 +1,43 @@
+// One tree, and how it came to need what it does.
+import time
+import server/backend { Now, User }
+import ../share/tags { Tag }
+import ../share/thirst_rule { Level }
+import ./access
+import ./plantings { Stock }
+import ./state { State }
+import ./survey { Condition, Survey }
+
+// What a tree needed once a day's water and rain were in.
+pub data DayNeed { key date: time.Date, need: Int, level: Level }
+
+pub data TreeStory {
+  park_id: Text,
+  park: Text,
+  stock: Stock,
+  condition: Condition,
+  greatest_need: Int,
+  days: List<DayNeed>,  // These end with today.
+}
+
+const days_shown = 21
+
+export query story(_user: User, db: State, now: Now, tag: Tag) -> TreeStory {
+  (tree, found) = (access.tree(db, tag), Survey(db, now))
+  var days = List<DayNeed>()
+  for ago in reverse 0..days_shown {
+    date = found.today.plus_days(-ago) else continue
+    if date < tree.planted_on { continue }
+    need = found.need_on(date, tag, tree)
+    days.push(DayNeed { date, need, level: db.rule.level(tree.size, need) })
+  }
+
+  TreeStory {
+    park_id: tree.park_id,
+    park: access.park(db, tree.park_id).name,
+    stock: plantings.stock_of(tree),
+    condition: found.condition(tag, tree),
+    greatest_need: db.rule.daily_liters(tree.size) * db.rule.parched_after,
+    days,
+  }
+}

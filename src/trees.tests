@@ -1,0 +1,36 @@
+import test_tabs { css }
+import server/scenarios
+import ./logging
+import ./main { play }
+import ./town { fill, rain, run, small_town }
+
+with scenarios, test_tabs
+
+test "a tree's screen shows how its need built up, and just the entries that reached it" {
+  play(() => {
+    town = small_town()
+    for done in [
+      fill(town.otter, 900),
+      run(town.otter, 101, 103, 25),
+      run(town.otter, 104, 105, 9),
+    ] {
+      _ = town.log(done, ago: 72h)
+    }
+
+    for done in [rain(town.mill, 2.0), rain(town.ash, 30.0)] {
+      _ = town.sue.send(Server.logging.add(done, Clock.now() - 24h))
+    }
+
+    tab = town.ann.open_tab("/parks/{town.mill}")
+    tab.click(css(".tile", text: "103"))
+    expect tab.is_visible("Tree 103, Oak")
+    expect tab.texts(css(".stats dd")) == ["Fine", "30 L", "3.0", "Feb 26"]
+    expect tab.texts(css(".chart .muted")) == ["23", "24", "25", "26", "27", "28", "1"]
+    expect tab.texts(css(".chart .figure")) == ["0", "10", "20", "5", "15", "20", "30"]
+    expect tab.attribute(css(".chart li:last-child div"), "style")?.contains("36px") == true
+    expect tab.texts(css(".entry strong"))
+      == ["Rain on Mill Green", "Watered 101–103 in Mill Green"]
+    tab.visit("/trees/999")
+    expect tab.is_visible("No tree has the tag 999.")
+  })
+}
