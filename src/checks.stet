@@ -39,6 +39,12 @@ fn check_run(db: State, run: Run, at: Moment) {
       fail calls.invalid("Tree {tag} is in another park. Log a run for each park.")
     }
 
+    if tree.written_off_at is some(since) and at >= since {
+      fail calls.invalid(
+        "Tree {tag} has been written off. Log the trees on each side of it separately."
+      )
+    }
+
     if day < tree.planted_on {
       fail calls.invalid("Tree {tag} wasn't planted until {tree.planted_on}.")
     }

@@ -16,7 +16,14 @@ pub type UserName = Text
 
 pub data Truck { name: Name, capacity: Liters }
 pub data Park { name: Name, position: Position }
-pub data Tree { park_id: Text, species: Name, size: TreeSize, planted_on: time.Date }
+
+pub data Tree {
+  park_id: Text,
+  species: Name,
+  size: TreeSize,
+  planted_on: time.Date,
+  written_off_at: Moment? = none,
+}
 
 pub data TreeIndexes { park: store.Index<Text> }
 

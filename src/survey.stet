@@ -52,12 +52,13 @@ pub fn Survey.new(db: State, now: Moment) -> Survey {
   found
 }
 
-// A park's trees, with the thirstiest first. Of two that are as far behind, that's the one which
-// has waited longer for a truck.
+// A park's living trees, with the thirstiest first. Of two that are as far behind, that's the one
+// which has waited longer for a truck.
 pub fn Survey.stretches(self, db: State, park_id: Str) -> List<Stretch> {
   var stretches = List<Stretch>()
   for row in db.trees.all_with_key(it => it.park, park_id) {
     (tag, tree) = (row.key(), row.value())
+    if tree.written_off_at is not none { continue }
     add_tree(edit stretches, tag, tree.species, @condition(tag, tree))
   }
 

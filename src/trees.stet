@@ -1,6 +1,6 @@
 // One tree, and how it came to need what it does.
 import time
-import server/backend { Now, User }
+import server/backend { Now, Staff, User }
 import ../share/tags { Tag }
 import ../share/thirst_rule { Level }
 import ./access
@@ -15,6 +15,7 @@ pub data TreeStory {
   park_id: Text,
   park: Text,
   stock: Stock,
+  is_written_off: Bool,
   condition: Condition,
   greatest_need: Int,
   days: List<DayNeed>,  // These end with today.
@@ -36,8 +37,28 @@ export query story(_user: User, db: State, now: Now, tag: Tag) -> TreeStory {
     park_id: tree.park_id,
     park: access.park(db, tree.park_id).name,
     stock: plantings.stock_of(tree),
+    is_written_off: tree.written_off_at is not none,
     condition: found.condition(tag, tree),
     greatest_need: db.rule.daily_liters(tree.size) * db.rule.parched_after,
     days,
   }
+}
+
+// A tree that has died leaves the summary, so that no truck is sent to it. The log keeps time to
+// the minute, and so does this.
+export mutation set_written_off(
+  _: Staff,
+  edit db: State,
+  now: Now,
+  tag: Tag,
+  is_written_off: Bool,
+) {
+  var tree = access.tree(db, tag)
+  tree.written_off_at = if is_written_off {
+    tree.written_off_at else now.round_down(1m)
+  } else {
+    none
+  }
+
+  db.trees.put(tag, tree)
 }

@@ -2,6 +2,7 @@
 import locale
 import ../../share/tags { Tag }
 import ../../share/units { liters_text }
+import ../../src/account
 import ../../src/log
 import ../../src/survey { Condition }
 import ../../src/trees { TreeStory }
@@ -12,6 +13,7 @@ import ./levels { Dot, Legend }
 view TreeScreen(tag: Tag, edit page: Int = 1) at "/trees/{tag}" in Shell {
   live story = await Server.trees.story(tag)
   live shown = await Server.log.page(:tree(tag), @page)
+  live is_supervisor = await Server.account.is_supervisor()
 
   <title>"Tree {tag}"</title>
   <header>
@@ -23,12 +25,23 @@ view TreeScreen(tag: Tag, edit page: Int = 1) at "/trees/{tag}" in Shell {
         " on {locale.date(@story.stock.planted_on)}"
       </p>
     </hgroup>
+    if @is_supervisor and @story.is_written_off {
+      <button on.click={await Server.trees.set_written_off(tag, false)}>
+        "It's alive after all"
+      </button>
+    } else if @is_supervisor {
+      <button on.click={await Server.trees.set_written_off(tag, true)}>"Write off as dead"</button>
+    }
   </header>
-  <Figures condition={@story.condition}/>
-  <section>
-    <header><h2>"Liters needed, day by day"</h2><Legend/></header>
-    <NeedChart story={@story}/>
-  </section>
+  if @story.is_written_off {
+    <p class="alert">"This tree has been written off, so it's left out of the summary."</p>
+  } else {
+    <Figures condition={@story.condition}/>
+    <section>
+      <header><h2>"Liters needed, day by day"</h2><Legend/></header>
+      <NeedChart story={@story}/>
+    </section>
+  }
   <section>
     <h2>"Water and rain"</h2>
     <EntryList shown={@shown} on.page={@page = value}/>
