@@ -1,9 +1,13 @@
 @import "stet/look";
 
-/* The build works out the page's colors from this one. `stet doc PAGE-PARTS.look` has the other settings, and the classes. */
+/* Leaf green on paper, with blue for water. */
 @palette { color: #2f6b3c }
 
 :root {
+  --font-size: 15px;
+  --font-heading: "Iowan Old Style", Charter, Georgia, serif;
+  --background: light-dark(#f8f7f0, #121612);
+  --secondary: light-dark(#e4eadc, #273026);
   --water: light-dark(#1f74ad, #6db8e8);
   --fine: light-dark(#3f8a4f, #6fbf7f);
   --thirsty: light-dark(#d8940f, #e8b04a);
@@ -13,6 +17,11 @@
 main.flow > form.card { max-width: 32rem }
 .cards { display: grid; gap: 1rem; grid-template-columns: repeat(auto-fill, minmax(min(100%, 19rem), 1fr)) }
 .fields { display: grid; gap: .75rem; grid-auto-flow: column; grid-auto-columns: minmax(0, 1fr) }
+dialog { text-align: start; white-space: normal }
+main.flow > section { border-top: 1px solid var(--border) }
+.people li { flex-wrap: wrap }
+.people li > div { flex: 1 1 16rem }
+.rule dt { margin-top: 1.25rem; font-size: 1.05rem; font-weight: 650; color: var(--primary-text) }
 
 /* Signing in */
 .doorway { padding-top: 12vh }
@@ -41,6 +50,7 @@ fieldset[name=code] { display: contents }
 .entry q { display: block; font-style: italic }
 .entry small { display: flex; flex-wrap: wrap; align-items: center; gap: .15rem .5rem; color: var(--muted-foreground) }
 .entry .amount { font-weight: 600; white-space: nowrap }
+.late { display: inline-flex; align-items: center; gap: .2rem }
 a.entry:hover { background: var(--muted) }
 .struck strong, .struck .amount { text-decoration: line-through; color: var(--muted-foreground) }
 .versions { display: grid; gap: .75rem; max-width: 44rem; margin-inline: 0; padding: 0; list-style: none }
@@ -60,7 +70,7 @@ a.entry:hover { background: var(--muted) }
 .truck header p { color: var(--muted-foreground); white-space: nowrap }
 .truck strong { color: var(--foreground); font-size: 1.15rem }
 .truck .buttons { display: grid; gap: .4rem; grid-template-columns: 1fr 1fr 1fr auto }
-.truck .buttons > * { padding-inline: .5rem }
+.truck .buttons > * { min-height: 2.5rem; padding-inline: .5rem }
 .gauge { height: .8rem; border-radius: 1rem; overflow: hidden; background: color-mix(in oklab, var(--water) 14%, transparent) }
 .gauge > div { height: 100%; background: var(--water); transition: width .5s }
 form output { font-weight: 600; color: var(--water) }
@@ -73,14 +83,17 @@ form output { font-weight: 600; color: var(--water) }
 /* Each level has its own shape too, for those who can't tell the colors apart. */
 .dot { display: inline-block; width: .6rem; height: .6rem; margin-inline-end: .45rem; border-radius: 50%; background: var(--level) }
 .dot.fine { background: none; border: 2px solid var(--level) }
-.dot.parched { border-radius: 1px; rotate: 45deg }
+.dot.parched { border-radius: 1px; rotate: 45deg; scale: .85 }
 
-.summary { display: grid; gap: .5rem; grid-template-columns: minmax(0, 1fr) }
-.summary p { margin: 0 }
+.summary { display: grid; gap: .5rem; padding: .75rem 1rem 1rem; grid-template-columns: minmax(0, 1fr) }
+.summary > *, .summary p { margin-block: 0 }
+.summary :is(th, td) { min-width: 0; padding-inline: .3rem }
+.summary :is(th, td):first-child { padding-inline-start: 0 }
+.summary :is(th, td):last-child { padding-inline-end: 0 }
 .summary .total strong { font-size: 1.6rem; color: var(--water) }
 .summary td { padding-block: .5rem }
-.summary td small { display: block; color: var(--muted-foreground) }
-.thirstiest { white-space: nowrap }
+.summary td small { display: block; white-space: nowrap; color: var(--muted-foreground) }
+.thirstiest { font-size: .9rem; white-space: nowrap }
 .loads { font-size: 1.1rem }
 .footnote { font-size: .85rem; color: var(--muted-foreground) }
 
@@ -105,6 +118,8 @@ form output { font-weight: 600; color: var(--water) }
 .park > * { margin: 0 }
 .park .needs { font-weight: 600 }
 .dots { display: flex; flex-wrap: wrap; gap: .45rem 0; align-content: start; padding-block: 1rem }
+:is(.stretches, .plantings) :is(th, td):first-child { text-align: start }
+:is(.stretches, .plantings) th:first-child button { flex-direction: row }
 .tiles { display: grid; gap: .3rem; grid-template-columns: repeat(auto-fill, minmax(4rem, 1fr)) }
 .tile { padding: .45rem .25rem; border-radius: .35rem; text-align: center; font-size: .85rem; font-variant-numeric: tabular-nums; overflow-wrap: anywhere; color: var(--foreground); text-decoration: none; background: color-mix(in oklab, var(--level) 16%, var(--card)) }
 .chart { display: flex; align-items: end; gap: clamp(1px, .5vw, .4rem); margin-inline: 0; padding: 0; list-style: none; font-size: clamp(.6rem, 1.5vw, .8rem); text-align: center }

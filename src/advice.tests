@@ -20,11 +20,11 @@ test "half a tank goes to the park nearby, and a full one is worth the drive" {
     expect tab.texts(css(".stop h3, .stop > p, .stop strong, .stop small")) == [
       "Mill Green",
       "1.0 km away · 600 L for 10 trees",
-      "101–110, 60 L each",
+      "101–110 · 60 L each",
       "Oak, 6.0 days behind",
       "Ash Field",
       "9.0 km away · 750 L for 5 trees",
-      "201–205, 150 L each",
+      "201–205 · 150 L each",
       "Lime, 10.0 days behind",
     ]
     tab.type("Starting from", "Ash Field")
@@ -32,7 +32,7 @@ test "half a tank goes to the park nearby, and a full one is worth the drive" {
       == ["Right here · 750 L for 5 trees", "8.0 km away · 600 L for 10 trees"]
     tab.click("Heron")
     expect tab.is_visible("With 3,000 L, from the yard")
-    expect tab.texts(css(".best h3, .best strong")) == ["Ash Field", "201–220, 150 L each"]
+    expect tab.texts(css(".best h3, .best strong")) == ["Ash Field", "201–220 · 150 L each"]
   })
 }
 

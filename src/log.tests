@@ -20,7 +20,7 @@ test "the log reads in the order of the work, with late entries marked" {
     expect tab.texts(css(".entry strong"))
       == ["Dumped from Otter", "Watered 201–220 in Ash Field", "Rain on Mill Green", "Filled Otter"]
     expect tab.texts(css(".amount")) == ["−250 L", "−1,200 L", "2.5 mm", "+2,000 L"]
-    expect tab.texts(css(".entry .badge")) == ["Logged 2h later", "Logged 1d 2h later"]
+    expect tab.texts(css(".entry .late")) == ["Logged 2h later", "Logged 1d 2h later"]
     expect tab.is_visible("8:30 AM · ann · entry 3") and tab.is_visible("60 L each from Otter")
     expect tab.is_visible("7:00 AM · Supervisor · entry 4") and tab.is_visible("A shower")
   })

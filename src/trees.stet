@@ -21,7 +21,7 @@ pub data TreeStory {
   days: List<DayNeed>,  // These end with today.
 }
 
-const days_shown = 21
+const days_shown = 14
 
 export query story(_user: User, db: State, now: Now, tag: Tag) -> TreeStory {
   (tree, found) = (access.tree(db, tag), Survey(db, now))

@@ -2,7 +2,7 @@
 // import that file here.
 import calls { CallError }
 import site
-import ./layout { Doorway }
+import ./layout { Doorway, Signboard }
 import ./account_screen
 import ./entry_screen
 import ./log_screen
@@ -20,11 +20,12 @@ import ./where_next_screen
 const config = site.Config {}
 
 // This takes a screen's place if there's no such address, or if a query that the screen awaits is
-// refused.
+// refused. It's then in whichever of that screen's layouts could be drawn, so a visitor has no
+// frame.
 view ErrorPage(error: CallError) at else in Doorway {
   // If a session has just ended, the layout is already offering a sign-in.
   if error.kind is :signed_out and not Server.session_ended {
-    <SignInForm/>
+    <Signboard><SignInForm/></Signboard>
   } else {
     <h1>{error.message}</h1>
     <a href="/">"Go to the log"</a>

@@ -35,7 +35,7 @@ view EntryRow(entry: ListedEntry) {
         "{locale.moment_time(entry.says.report.at)} · {entry.author} · entry {entry.number}"
       </span>
       if @delay >= late_after {
-        <span class="badge">"Logged {locale.duration(@delay)} later"</span>
+        <span class="late"><Icon name={icons.clock}/>"Logged {locale.duration(@delay)} later"</span>
       }
       if entry.is_struck {
         <span class="badge danger">"Struck out"</span>

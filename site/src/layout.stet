@@ -21,7 +21,9 @@ pub view Layout(children: view()) {
 }
 
 // Goes around the screens that a visitor may see.
-pub view Doorway(children: view()) in Layout {
+pub view Doorway(children: view()) in Layout { <Signboard>children()</Signboard> }
+
+pub view Signboard(children: view()) {
   <main class="flow narrow doorway">
     <a class="brand" href="/"><Icon name={icons.sprout}/>"Young Tree Watering Log"</a>
     children()

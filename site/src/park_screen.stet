@@ -62,7 +62,7 @@ view TreeTiles(stretches: List<Stretch>) {
 
 view StretchTable(stretches: List<Stretch>) {
   live columns = [
-    column("tags.first", "Tags", cell_class: "tags"),
+    column("tags.first", "Tags"),
     column("species", "Species"),
     column("condition.last_watered", "Last watered"),
     column("condition.days_behind", "Days behind"),

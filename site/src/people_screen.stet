@@ -9,7 +9,7 @@ view PeopleScreen() at "/people" in Shell {
 
   <title>"People"</title>
   <h1>"People"</h1>
-  <ul class="list">
+  <ul class="list people">
     for person in @everyone { <PersonRow person={person}/> }
   </ul>
   <h2>"Invite someone"</h2>

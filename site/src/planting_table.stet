@@ -11,7 +11,7 @@ import ./forms { Field, FormButtons, FormDialog, TagFields }
 
 pub view PlantingTable(park_id: Text, planted: List<Planting>, may_change: Bool) {
   live columns = [
-    column("tags.first", "Tags", cell_class: "tags"),
+    column("tags.first", "Tags"),
     column("stock.species", "Species"),
     column("stock.size", "Size"),
     column("stock.planted_on", "Planted"),

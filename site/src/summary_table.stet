@@ -13,7 +13,7 @@ pub view SummaryTable(overall: Summary) {
   live table = data_table.table(overall.parks, park => park.id, @columns)
   live short = overall.shortfall
 
-  <section class="summary">
+  <section class="card summary">
     <header>
       <h2>"Shortfall"</h2>
       <p class="total"><strong class="number">"{@short.tankloads}"</strong>" tankloads"</p>

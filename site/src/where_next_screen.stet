@@ -114,7 +114,7 @@ view StopCard(stop: Stop, is_best: Bool, may_log: Bool, on.log: Stretch) {
           <div>
             <strong>
               <Dot level={run.condition.level}/>
-              "{run.tags.label()}, {liters_text(run.condition.need)} each"
+              "{run.tags.label()} · {liters_text(run.condition.need)} each"
             </strong>
             <small>"{run.species}, {run.condition.days_behind} days behind"</small>
           </div>
