@@ -107,3 +107,17 @@ test "a tank that looks too full is flagged until the missing entry comes" {
     expect becomes_true(5s, () => tab.count(css(".truck .warning")) == 0)
   })
 }
+
+test "a driver with no signal can fill in a run, which is saved when the signal is back" {
+  play(() => {
+    town = small_town()
+    _ = town.log(fill(town.otter, 600))
+    tab = town.ann.open_tab("/")
+    tab.set_network(:offline)
+    type_run(tab, "101", "110", "50")
+    tab.click("Log it")
+    wait(10s)
+    tab.set_network(:ok)
+    expect becomes_true(20s, () => tab.is_visible("100 L of 2,000"))
+  })
+}

@@ -4,6 +4,8 @@ import editing { Draft }
 import locale
 import ../../src/log { History, Revision, Version }
 import ../../src/logging
+import ../../src/parks { ListedPark }
+import ../../src/trucks { ListedTruck }
 import ./entry_list { ReportLine }
 import ./forms { Field, FormButtons, FormDialog }
 import ./layout { Shell }
@@ -13,6 +15,8 @@ type OpenForm = correcting | striking | restoring
 
 view EntryScreen(number: Int) at "/entries/{number}" in Shell {
   live history = await Server.log.history(number)
+  live fleet = await Server.trucks.list()
+  live all_parks = await Server.parks.list()
   live decision = calls.deciding_on(@history.revision)
   var open: OpenForm? = none
 
@@ -38,7 +42,12 @@ view EntryScreen(number: Int) at "/entries/{number}" in Shell {
     }
   </ol>
   if @open == :correcting {
-    <CorrectionForm history={@history} on.close={@open = none}/>
+    <CorrectionForm
+      history={@history}
+      fleet={@fleet}
+      all_parks={@all_parks}
+      on.close={@open = none}
+    />
   } else if @open is not none {
     <StrikeForm seen={@decision.seen} is_struck={@open == :striking} on.close={@open = none}/>
   }
@@ -70,7 +79,12 @@ view VersionCard(version: Version, counts: Bool) {
   </li>
 }
 
-view CorrectionForm(history: History, on.close) {
+view CorrectionForm(
+  history: History,
+  fleet: List<ListedTruck>,
+  all_parks: List<ListedPark>,
+  on.close,
+) {
   live number = history.entry.number
   var draft = Draft.of(history.entry.says.report)
 
@@ -83,7 +97,7 @@ view CorrectionForm(history: History, on.close) {
         on.close()
       }
     >
-      <WorkFields done={edit @draft.work}/>
+      <WorkFields done={edit @draft.work} fleet={fleet} all_parks={all_parks}/>
       <Field label="When" type="datetime-local" value={edit @draft.at} required/>
       <Field label="Note (optional)" value={edit @draft.note}/>
       <Field label="Why (optional)" name="reason" autocomplete="off"/>

@@ -3,6 +3,7 @@ import icons { Icon }
 import locale
 import ../../src/account
 import ../../src/log { Filter }
+import ../../src/parks
 import ../../src/summary
 import ../../src/trucks
 import ./entry_list { EntryList }
@@ -17,6 +18,7 @@ view LogScreen(edit show: Text = "", edit page: Int = 1) at "/" in Shell {
   live shown = await Server.log.page(filter_named(@show), @page)
   live overall = await Server.summary.overall()
   live fleet = await Server.trucks.list()
+  live all_parks = await Server.parks.list()
   live is_supervisor = await Server.account.is_supervisor()
   var intent: Intent? = none
 
@@ -46,7 +48,9 @@ view LogScreen(edit show: Text = "", edit page: Int = 1) at "/" in Shell {
   <div class="cards fleet">
     for truck in @fleet { <TruckCard truck={truck} on.log={@intent = value}/> }
   </div>
-  if @intent is some(intent) { <NewEntry intent={intent} on.close={@intent = none}/> }
+  if @intent is some(intent) {
+    <NewEntry intent={intent} fleet={@fleet} all_parks={@all_parks} on.close={@intent = none}/>
+  }
   <div class="log-and-summary">
     <SummaryTable overall={@overall}/>
     <section class="log">

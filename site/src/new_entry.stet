@@ -5,6 +5,7 @@ import ../../share/tags { TagRange }
 import ../../share/units { Liters }
 import ../../share/work { Load, Reading, Run, Work }
 import ../../src/logging
+import ../../src/parks { ListedPark }
 import ../../src/trucks { ListedTruck }
 import ./forms { Field, FormButtons, FormDialog }
 import ./work_fields { WorkFields }
@@ -55,7 +56,12 @@ fn suggest(edit field: Draft<Liters>, liters: Int) {
   editing.enter(edit field, if liters > 0 { "{liters}" } else { "" })
 }
 
-pub view NewEntry(intent: Intent, on.close) {
+pub view NewEntry(
+  intent: Intent,
+  fleet: List<ListedTruck>,
+  all_parks: List<ListedPark> = [],
+  on.close,
+) {
   var draft = Draft<Work>.blank().preset((edit done) => intent.fill_in(edit done))
   var is_earlier = false
   var opened_at = Clock.now().round_down(1m)
@@ -70,7 +76,7 @@ pub view NewEntry(intent: Intent, on.close) {
         on.close()
       }
     >
-      <WorkFields done={edit @draft}/>
+      <WorkFields done={edit @draft} fleet={fleet} all_parks={all_parks}/>
       <label><input type="checkbox" checked={edit @is_earlier}/>"This happened earlier"</label>
       if @is_earlier {
         <Field label="When" name="at" type="datetime-local" value={@opened_at} required/>

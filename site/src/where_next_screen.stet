@@ -92,7 +92,9 @@ view Stops(advised: Advice, truck: ListedTruck) {
   <p class="footnote">
     "Each park is a different use for the same water. Liters count for more on trees that are further behind, and a 5 km drive halves what they're worth."
   </p>
-  if @intent is some(intent) { <NewEntry intent={intent} on.close={@intent = none}/> }
+  if @intent is some(intent) {
+    <NewEntry intent={intent} fleet={[truck]} on.close={@intent = none}/>
+  }
 }
 
 view StopCard(stop: Stop, is_best: Bool, may_log: Bool, on.log: Stretch) {

@@ -6,21 +6,16 @@ import ../../src/parks { ListedPark }
 import ../../src/trucks { ListedTruck }
 import ./forms { Field, TagFields }
 
-pub view WorkFields(edit done: Draft<Work>) {
-  live fleet = Server.trucks.list()
-  live all_parks = Server.parks.list()
-
-  if @fleet is some(fleet) and @all_parks is some(all_parks) {
-    if @done.fill.is_on() {
-      <LoadFields label="Liters loaded" load={edit @done.fill} fleet={fleet}/>
-    }
-    if @done.run.is_on() { <RunFields run={edit @done.run} fleet={fleet}/> }
-    if @done.dump.is_on() {
-      <LoadFields label="Liters dumped" load={edit @done.dump} fleet={fleet}/>
-    }
-    if @done.rain.is_on() {
-      <RainFields reading={edit @done.rain} all_parks={all_parks}/>
-    }
+pub view WorkFields(edit done: Draft<Work>, fleet: List<ListedTruck>, all_parks: List<ListedPark>) {
+  if @done.fill.is_on() {
+    <LoadFields label="Liters loaded" load={edit @done.fill} fleet={fleet}/>
+  }
+  if @done.run.is_on() { <RunFields run={edit @done.run} fleet={fleet}/> }
+  if @done.dump.is_on() {
+    <LoadFields label="Liters dumped" load={edit @done.dump} fleet={fleet}/>
+  }
+  if @done.rain.is_on() {
+    <RainFields reading={edit @done.rain} all_parks={all_parks}/>
   }
 }
 
