@@ -14,6 +14,7 @@ import ./trucks { TruckDetails }
 const for_everyone = """
   /_calls/advice/* /_calls/log/* /_calls/logging/add /_calls/summary/* /_calls/trees/story
   /_calls/parks/list /_calls/plantings/list /_calls/rule/current /_calls/trucks/list
+  /_calls/trees/written_off
   """
 
 // This fails if a crew can use what's only for supervisors, or if someone who has left can still
@@ -60,7 +61,7 @@ fn set_up_users(name: Str) -> Customer {
     staff_only: [
       "/_calls/people/*",
       "/_calls/sample/*",
-      "/_calls/trees/* except /_calls/trees/story",
+      "/_calls/trees/* except /_calls/trees/story /_calls/trees/written_off",
       "/_calls/plantings/* except /_calls/plantings/list",
       "/_calls/rule/* except /_calls/rule/current",
       "/_calls/trucks/* except /_calls/trucks/list",

@@ -44,6 +44,13 @@ export query story(_user: User, db: State, now: Now, tag: Tag) -> TreeStory {
   }
 }
 
+export query written_off(_user: User, db: State, park_id: Text) -> List<Tag> {
+  db.trees
+    .all_with_key(it => it.park, park_id)
+    .keys()
+    .filter(tag => access.tree(db, tag).written_off_at is not none)
+}
+
 // A tree that has died leaves the summary, so that no truck is sent to it. The log keeps time to
 // the minute, and so does this.
 export mutation set_written_off(

@@ -47,6 +47,9 @@ test "a tree that's written off leaves the summary, and can't be in a later run"
     _ = town.log(run(town.otter, 101, 110, 5), ago: 1h)
     expect town.ann.open_tab("/").texts(css(".thirstiest"))[1..]
       == ["101–104 55 L each", "106–110 55 L each"]
+    tab.click("Mill Green")
+    expect tab.texts(css(".lost a")) == ["105"] and tab.is_visible("9 of 14")
+    tab.click("105")
     tab.click("It's alive after all")
     expect town.ann.open_tab("/").texts(css(".thirstiest"))[1] == "101–110 55 L each"
   })

@@ -7,6 +7,7 @@ import ../../src/parks { ListedPark, ParkDetails }
 import ../../src/plantings
 import ../../src/summary
 import ../../src/survey { Stretch }
+import ../../src/trees
 import ./layout { Shell }
 import ./levels { Dot, Legend }
 import ./park_forms { ParkEditor }
@@ -15,6 +16,7 @@ import ./planting_table { PlantingTable }
 view ParkScreen(id: Text) at "/parks/{id}" in Shell {
   live park = await Server.summary.of_park(id)
   live planted = await Server.plantings.list(id)
+  live lost = await Server.trees.written_off(id)
   live is_supervisor = await Server.account.is_supervisor()
   live details = ParkDetails { name: @park.name, position: @park.position }
   var is_editing = false
@@ -42,6 +44,12 @@ view ParkScreen(id: Text) at "/parks/{id}" in Shell {
       <TreeTiles stretches={@park.stretches}/>
       <StretchTable stretches={@park.stretches}/>
     </section>
+  }
+  if not @lost.is_empty() {
+    <p class="row lost">
+      "Written off:"
+      for tag in @lost key tag { <a href="/trees/{tag}">"{tag}"</a> }
+    </p>
   }
   <PlantingTable park_id={id} planted={@planted} may_change={@is_supervisor}/>
   if @is_editing {
