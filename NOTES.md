@@ -5,6 +5,7 @@
 - **Is a crew one account or several?** Here it's one: an entry belongs to the account that logged it. A crew may share an account, or each driver may have their own.
 - **Does a change to the thirst rule reach back?** Here it does. The whole season is worked out again by the new rule.
 - **May a crew correct their entry after the supervisor has?** Here they may. Every version stays readable, with who made it.
+- **What happens when the summer ends?** The brief covers one season. Here need keeps building all year, and trees that are established stay in the summary. A new season is simplest with a new data folder.
 
 ## Rules that always hold
 ### Who may do what
@@ -26,3 +27,19 @@
 
 ### The record
 - No entry is ever erased or overwritten. A correction is added after the original, which stays readable.
+
+## Other rules
+- Amounts are in whole liters, and rain is in tenths of a millimeter. Work is timed to the minute, and times are typed and shown in the device's zone.
+- A fill covers a run or a dump in the same minute. A run is refused until the fill that it drew on is in the log.
+- An entry that's logged an hour or more after the work says so. A date before the year 2000 is refused as a slip.
+- A run gives the same amount to each of up to 1,000 trees. They all have to be in one park, planted by that day, and not yet written off.
+- A gauge reading is the rain since the last one, for one park or for all. Readings add up, and each counts on its own day, rounded down to whole liters for each tree.
+- An entry that shouldn't be there is struck out, which is a correction too. It can be restored if it still fits.
+- A tree needs nothing on the day that it's planted. If that day is changed, water from before it stops counting for the tree.
+- Days turn at midnight in the rule's time zone. That's UTC until a supervisor changes it, and the first screen offers her own.
+- Thirstiest means the most days behind, and then the longest since a truck came.
+- Each figure in tankloads is rounded up by itself, so the parks' figures may add up to more than the total.
+- Where next suggests only trees that are short of water, and only as many as the tank can satisfy in full. Distances are in a straight line.
+- No two trees share a tag, and no two parks or trucks share a name. Parks and trucks can be renamed, but not removed. Trees can be removed unless a run that still counts names them.
+- A tree that has died is written off, which takes it out of the summary and can be undone.
+- The sample town only goes in an empty log. Its entries are in the name of the supervisor who loads it.

@@ -12,9 +12,9 @@ import ./town { fill }
 import ./trucks { TruckDetails }
 
 const for_everyone = """
-  /_calls/advice/* /_calls/log/* /_calls/logging/add /_calls/summary/* /_calls/trees/story
-  /_calls/parks/list /_calls/plantings/list /_calls/rule/current /_calls/trucks/list
-  /_calls/trees/written_off
+  /_calls/advice/* /_calls/log/* /_calls/logging/add /_calls/parks/list /_calls/plantings/list
+  /_calls/rule/current /_calls/summary/* /_calls/trees/story /_calls/trees/written_off
+  /_calls/trucks/list
   """
 
 // This fails if a crew can use what's only for supervisors, or if someone who has left can still
