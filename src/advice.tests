@@ -2,6 +2,7 @@
 import test_tabs { css }
 import server/scenarios
 import ../share/units { Position }
+import ./corrections { set_struck }
 import ./logging
 import ./main { play }
 import ./parks { ParkDetails }
@@ -89,5 +90,23 @@ test "the map has north at the top, and points from the truck to the best stop" 
     expect tab.attribute(css(".pin"), "transform") == "translate(180 210)"
     expect ["x1", "y1", "x2", "y2"].map(it => tab.attribute(css(".route"), it) else "")
       == ["180", "210", "420", "210"]
+  })
+}
+
+test "a truck isn't placed by another's run, or by one that's struck out" {
+  play(() => {
+    town = small_town()
+    _ = (town.log(fill(town.otter, 900)), town.log(fill(town.heron, 900)))
+    _ = (town.log(run(town.otter, 101, 101, 60)), town.log(run(town.heron, 201, 201, 60)))
+    set_struck(town.ann, town.log(run(town.otter, 202, 202, 60)), true)
+    expect town.ann.open_tab("/next").is_visible("With 840 L, from Mill Green")
+  })
+}
+
+test "a truck that looks too full is advised for no more than its tank holds" {
+  play(() => {
+    town = small_town()
+    _ = (town.log(fill(town.otter, 2_000)), town.log(fill(town.otter, 900)))
+    expect town.ann.open_tab("/next").is_visible("With 2,000 L, from the yard")
   })
 }

@@ -109,6 +109,19 @@ test "a screen that's out of date can't undo someone else's correction" {
   })
 }
 
+test "a corrected time moves an entry in the log, and is kept to the minute" {
+  play(() => {
+    town = small_town()
+    _ = town.log(fill(town.otter, 500), ago: 3h)
+    _ = town.log(fill(town.heron, 500), ago: 2h)
+    _ = town.log(run(town.otter, 101, 110, 40), ago: 1h)
+
+    // The fill lands in the run's own minute, so it still covers it.
+    correct(town.ann, 1, fill(town.otter, 500), moved_by: 2h + 30s)
+    expect town.ann.send(Server.log.page(:everything, 1)).entries.map(it => it.number) == [3, 1, 2]
+  })
+}
+
 // ## Through the page
 
 test "a driver corrects, strikes out and restores a run, and anyone can read each version"

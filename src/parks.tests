@@ -2,7 +2,8 @@ import test_tabs { css }
 import server/scenarios
 import ./account { joined, signed_in }
 import ./main { play }
-import ./town { fill, run, small_town }
+import ./plantings
+import ./town { fill, planting, run, small_town }
 
 with scenarios
 
@@ -65,5 +66,14 @@ test "of trees that are all parched, those that have waited longest come first" 
     _ = town.log(run(town.otter, 201, 210, 10), ago: 24h * 14)
     expect town.ann.open_tab("/parks/{town.ash}").texts(css(".stretches strong"))
       == ["211–220", "206–210", "201–205"]
+  })
+}
+
+test "neighbors of different species are listed apart, however alike their needs" with test_tabs {
+  play(() => {
+    town = small_town()
+    town.sue.send(Server.plantings.add(town.ash, planting(221, 222, "Elm", :large, 20)))
+    expect town.ann.open_tab("/parks/{town.ash}").texts(css(".stretches strong"))
+      == ["201–220", "221–222"]
   })
 }
