@@ -15,7 +15,11 @@ pub type Note = Text where it.char_count() <= 300, "Keep the note to 300 charact
 // `at` is when the work happened, however much later it was logged.
 pub data Report { at: Moment, work: Work, note: Note = "" }
 
-pub fn Run.liters(self) -> Size { @tags.count() * @liters_each }
+pub fn Run.liters(self) -> Size {
+  claim result == (@tags.last - @tags.first + 1) * @liters_each
+
+  @tags.count() * @liters_each
+}
 
 pub fn Reading.fell_on(self, park_id: Str) -> Bool { @park_id is none or @park_id == park_id }
 

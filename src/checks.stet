@@ -53,6 +53,8 @@ fn check_run(db: State, run: Run, at: Moment) {
 
 // Checks the report's truck, once entry `number` is in `db`. A failure undoes the whole change.
 pub fn check_tank(db: State, number: Int, report: Report) {
+  claim fails == (report.work.truck_id() is some(id) and not db.is_covered(id))
+
   truck_id = report.work.truck_id() else return
   short = db.overdraft(truck_id) else return
   name = access.truck(db, truck_id).name
@@ -68,7 +70,7 @@ pub fn check_tank(db: State, number: Int, report: Report) {
 
 // The numbers of the entries that take water from a truck at one time.
 fn draws_at(db: State, truck_id: Str, at: Moment) -> List<Int> {
-  db.entries.all_with_key(it => it.truck, truck_id).to_list().filter_map(((number, entry)) => {
+  db.entries_of(truck_id).filter_map(((number, entry)) => {
     movement = try entry.movement()
     if movement.at == at and movement.flow != :loaded { some(number) } else { none }
   })

@@ -1,7 +1,7 @@
 // An entry as it's saved.
 import server/store
 import ../share/work { Note, Report }
-import ./tank { Movement }
+import ./tank { Flow, Movement }
 
 // An entry that's struck out stays in the log, but counts for nothing.
 pub data Correction { by: Text, made_at: Moment, reason: Note, report: Report, is_struck: Bool }
@@ -13,6 +13,33 @@ pub data Entry {
   corrections: List<Correction> = [],
 }
 
+// The version that counts, which is the latest, or none if that strikes the entry out. Claims read
+// an entry by this, and not by the functions that the code uses.
+pub spec fn Entry.standing(self) -> Report? {
+  if @corrections.is_empty() { return @original }
+  latest = @corrections[@corrections.size - 1]
+  if latest.is_struck { none } else { latest.report }
+}
+
+// The liters that the entry says a truck loaded, poured or dumped.
+pub spec fn Entry.liters(self, truck_id: Str, flow: Flow) -> Int {
+  report = @standing() else return 0
+  match report.work {
+    :fill(load) if flow is :loaded and load.truck_id == truck_id => load.liters
+    :run(run) if flow is :poured and run.truck_id == truck_id =>
+      (run.tags.last - run.tags.first + 1) * run.liters_each
+    :dump(load) if flow is :dumped and load.truck_id == truck_id => load.liters
+    else => 0
+  }
+}
+
+// What the entry had added to a truck's tank by `moment`. That's negative for a run or a dump.
+pub spec fn Entry.added_by(self, truck_id: Str, moment: Moment) -> Int {
+  report = @standing() else return 0
+  if report.at > moment { return 0 }
+  @liters(truck_id, :loaded) - @liters(truck_id, :poured) - @liters(truck_id, :dumped)
+}
+
 // What the entry says now.
 pub fn Entry.report(self) -> read Report {
   if @corrections.last() is some(latest) { latest.report } else { @original }
@@ -22,6 +49,17 @@ pub fn Entry.is_struck(self) -> Bool { @corrections.last()?.is_struck else false
 
 // What it does to its truck's tank.
 pub fn Entry.movement(self) -> Movement? {
+  claim every truck_id: Text, flow: Flow {
+    @liters(truck_id, flow)
+      == if result is some(moved) and moved.flow == flow and @report().work.truck_id() == truck_id {
+        moved.liters
+      } else {
+        0
+      }
+  }
+
+  claim if result is some(moved) { @standing()?.at == moved.at }
+
   if @is_struck() { return none }
   at = @report().at
   match @report().work {

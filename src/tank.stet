@@ -14,7 +14,7 @@ pub data Balance { loaded: Int = 0, poured: Int = 0, dumped: Int = 0, aboard: In
 pub Balance is fields.Fields
 
 // What was aboard once everything up to `moment` had happened.
-spec fn aboard_at(movements: [Movement], moment: Moment) -> Int {
+pub spec fn aboard_at(movements: [Movement], moment: Moment) -> Int {
   movements.sum(it => if it.at > moment {
     0
   } else if it.flow is :loaded {
@@ -24,7 +24,7 @@ spec fn aboard_at(movements: [Movement], moment: Moment) -> Int {
   })
 }
 
-spec fn total(movements: [Movement], flow: Flow) -> Int {
+pub spec fn total(movements: [Movement], flow: Flow) -> Int {
   movements.sum(it => if it.flow == flow { it.liters } else { 0 })
 }
 
