@@ -20,12 +20,15 @@ export mutation add(
 }
 
 pub fn record(edit db: State, tx: Tx, done: Work, at: Moment, note: Note) -> Int {
+  claim if succeeds and (old db).no_tank_is_overdrawn() { db.no_tank_is_overdrawn() }
+
   access.check_may_log(tx.role, done)
   report = Report { at: to_the_minute(at), work: done, note }
   checks.check_report(db, report, tx.now)
   number = db.entries.size() + 1
   db.entries.insert(number, Entry { author_id: tx.user_id, logged_at: tx.now, original: report })
   checks.check_tank(db, number, report)
+  proof state.other_tanks_are_untouched(old db, db, number)
   number
 }
 
@@ -80,6 +83,8 @@ export mutation set_struck(
 }
 
 fn amend(edit db: State, number: Int, correction: Correction) {
+  claim if succeeds and (old db).no_tank_is_overdrawn() { db.no_tank_is_overdrawn() }
+
   if not correction.is_struck {
     checks.check_report(db, correction.report, correction.made_at)
   }
@@ -92,6 +97,7 @@ fn amend(edit db: State, number: Int, correction: Correction) {
   // A correction may move the work from one truck to another, and leave either of them short.
   checks.check_tank(db, number, correction.report)
   checks.check_tank(db, number, earlier)
+  proof state.other_tanks_are_untouched(old db, db, number)
 }
 
 // People type times to the minute. If a fill that's logged at once kept its seconds, it would come

@@ -11,6 +11,8 @@ import ./entry { Entry, EntryIndexes }
 import ./roles { Role }
 import ./tank
 
+part proofs/state
+
 pub type UserName = Text
   where not it.is_blank() and it.char_count() <= 100, "Enter a name of up to 100 characters."
 
@@ -101,6 +103,11 @@ pub State is saved_state.Stored {
 
     kept_covered = tx.keeps_rule("no tank is ever overdrawn", after.tanks_hold_out_since(before))
     proved require kept_covered
+
+    // That rule only looks at the trucks that a change touches. This says that those are enough.
+    if not tx.skips_proof {
+      proved require if before.no_tank_is_overdrawn() { after.no_tank_is_overdrawn() }
+    }
   }
 }
 
@@ -142,6 +149,12 @@ pub spec fn State.is_covered(self, truck_id: Str) -> Bool {
   every moment: Moment { @aboard_at(truck_id, moment) >= 0 }
 }
 
+pub spec fn State.no_tank_is_overdrawn(self) -> Bool {
+  every truck_id: Text { @is_covered(truck_id) }
+}
+
+pub proof fn a_new_log_is_not_overdrawn() { claim State {}.no_tank_is_overdrawn() }
+
 pub fn State.overdraft(self, truck_id: Str) -> tank.Overdraft? {
   claim (result is none) == @is_covered(truck_id)
   claim if result is some(short) { @aboard_at(truck_id, short.at) == -short.liters }
@@ -169,22 +182,6 @@ fn State.movements(self, truck_id: Str) -> List<tank.Movement> {
 
   proof movements_add_up(@entries.entries(), truck_id)
   @entries_of(truck_id).filter_map(row => row.1.movement())
-}
-
-proof fn movements_add_up(rows: [(Int, Entry)], truck_id: Str) {
-  spec log = rows.map(row => row.1)
-  spec moved = rows
-    .filter(row => row.1.report().work.truck_id() == truck_id)
-    .filter_map(row => row.1.movement())
-  claim every moment: Moment {
-    tank.aboard_at(moved, moment) == log.sum(it => it.added_by(truck_id, moment))
-  }
-
-  claim every flow: tank.Flow {
-    tank.total(moved, flow) == log.sum(it => it.liters(truck_id, flow))
-  }
-
-  if rows.size > 0 { movements_add_up(rows[..rows.size - 1], truck_id) }
 }
 
 // The entries that name a truck, with their numbers.

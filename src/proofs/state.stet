@@ -1,0 +1,66 @@
+// The lemmas that tie a tank to the log.
+part of state
+
+// A truck's own entries move as much of its water as the whole log does.
+proof fn movements_add_up(rows: [(Int, Entry)], truck_id: Str) {
+  spec log = rows.map(row => row.1)
+  spec moved = rows
+    .filter(row => row.1.report().work.truck_id() == truck_id)
+    .filter_map(row => row.1.movement())
+  claim every moment: Moment {
+    tank.aboard_at(moved, moment) == log.sum(it => it.added_by(truck_id, moment))
+  }
+
+  claim every flow: tank.Flow {
+    tank.total(moved, flow) == log.sum(it => it.liters(truck_id, flow))
+  }
+
+  if rows.size > 0 { movements_add_up(rows[..rows.size - 1], truck_id) }
+}
+
+// Whether the truck that an entry names is covered, if there's an entry and it names one.
+pub spec fn State.covers(self, row: Entry?) -> Bool {
+  if row is some(saved) and saved.report().work.truck_id() is some(id) { @is_covered(id) }
+}
+
+// A change to one entry can only overdraw the truck that it used to name, or the one that it does
+// now.
+pub proof fn other_tanks_are_untouched(before: State, after: State, number: Int) {
+  require after.entries.differs_only_at(before.entries, number)
+  require after.covers(before.entries.row(number)) and after.covers(after.entries.row(number))
+  claim if before.no_tank_is_overdrawn() { after.no_tank_is_overdrawn() }
+
+  prove every id: Text {
+    if before.is_covered(id) { after.is_covered(id) }
+  } by {
+    if not is_about(before.entries.row(number), id)
+        and not is_about(after.entries.row(number), id) {
+      same_entries_same_tank(before, after, id)
+    }
+  }
+}
+
+spec fn is_about(row: Entry?, truck_id: Str) -> Bool {
+  row is some(saved) and saved.report().work.truck_id() == truck_id
+}
+
+proof fn same_entries_same_tank(before: State, after: State, truck_id: Str) {
+  require every number: Int {
+    if is_about(before.entries.row(number), truck_id)
+        or is_about(after.entries.row(number), truck_id) {
+      before.entries.row(number) == after.entries.row(number)
+    }
+  }
+
+  claim every moment: Moment {
+    before.aboard_at(truck_id, moment) == after.aboard_at(truck_id, moment)
+  }
+
+  same_members_sorted(
+    before.entries.entries().filter(row => row.1.report().work.truck_id() == truck_id),
+    after.entries.entries().filter(row => row.1.report().work.truck_id() == truck_id),
+    (a, b) => a.0 < b.0,
+  )
+  movements_add_up(before.entries.entries(), truck_id)
+  movements_add_up(after.entries.entries(), truck_id)
+}
