@@ -39,6 +39,8 @@ pub const usual_rule: ThirstRule = ThirstRule {
 }
 
 pub fn ThirstRule.daily_liters(self, size: TreeSize) -> DailyLiters {
+  claim result == if size is :small { @small } else if size is :medium { @medium } else { @large }
+
   match size {
     :small => @small
     :medium => @medium
@@ -48,15 +50,24 @@ pub fn ThirstRule.daily_liters(self, size: TreeSize) -> DailyLiters {
 
 // What a gauge reading is worth to one tree. It's rounded down, so that rain is never overrated.
 pub fn ThirstRule.rain_liters(self, size: TreeSize, rain: Millimeters) -> Size {
+  spec lost = @daily_liters(size) * rain.units - result * @rain_for_a_day.units
+  claim 0 <= lost < @rain_for_a_day.units
+
   @daily_liters(size) * rain.units / @rain_for_a_day.units
 }
 
 // How many days' water a tree is short of, rounded down.
 pub fn ThirstRule.days_behind(self, size: TreeSize, need: Size) -> Tenths {
+  claim 0 <= need * 10 - result.units * @daily_liters(size) < @daily_liters(size)
+
   Tenths.units(need * 10 / @daily_liters(size))
 }
 
 pub fn ThirstRule.level(self, size: TreeSize, need: Size) -> Level {
+  spec whole_days = need / @daily_liters(size)
+  claim (result is :fine) == (whole_days < @thirsty_after)
+  claim (result is :parched) == (whole_days >= @parched_after)
+
   daily = @daily_liters(size)
   if need >= daily * @parched_after { return :parched }
   if need >= daily * @thirsty_after { :thirsty } else { :fine }
