@@ -84,7 +84,7 @@ pub fn Survey.condition(self, tag: Tag, tree: Tree) -> Condition {
     need,
     days_behind: @rule.days_behind(tree.size, need),
     level: @rule.level(tree.size, need),
-    last_watered: @last_watered(tag),
+    last_watered: @last_watered(tag, tree),
   }
 }
 
@@ -105,7 +105,8 @@ pub fn Survey.need_on(self, date: time.Date, tag: Tag, tree: Tree) -> Size {
   its_thirst.need_on(date.day_number(), doses)
 }
 
-fn Survey.last_watered(self, tag: Tag) -> time.Date? {
+fn Survey.last_watered(self, tag: Tag, tree: Tree) -> time.Date? {
   latest = try (try @poured.get(tag)).max()
+  if latest.day < tree.planted_on.day_number() { return none }
   time.Date.from_day_number(latest.day)
 }

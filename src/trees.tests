@@ -1,8 +1,9 @@
+import calls { Edit }
 import test_tabs { css }
 import server/scenarios
 import ./logging
 import ./main { play }
-import ./town { fill, rain, run, small_town }
+import ./town { fill, planting, rain, run, small_town }
 
 with scenarios, test_tabs
 
@@ -52,5 +53,20 @@ test "a tree that's written off leaves the summary, and can't be in a later run"
     tab.click("105")
     tab.click("It's alive after all")
     expect town.ann.open_tab("/").texts(css(".thirstiest"))[1] == "101–110 55 L each"
+  })
+}
+
+test "when a tree's planting day is moved past a run, that run stops counting for it" {
+  play(() => {
+    town = small_town()
+    _ = town.log(fill(town.otter, 900), ago: 72h)
+    _ = town.log(run(town.otter, 101, 110, 25), ago: 72h)
+    (days_ago, need, was_watered) = each((4, 30, true), (3, 30, true), (2, 20, false))
+    (seen, moved) =
+      (planting(101, 110, "Oak", :medium, 6), planting(101, 110, "Oak", :medium, days_ago))
+    _ = town.sue.send(Server.plantings.update(seen.tags, Edit.of(seen.stock, moved.stock)))
+    condition = town.ann.send(Server.trees.story(101)).condition
+    expect condition.need == need
+    expect (condition.last_watered is not none) == was_watered
   })
 }
