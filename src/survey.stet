@@ -5,10 +5,13 @@ import time
 import ../share/tags { Tag, TagRange }
 import ../share/thirst_rule { Level, ThirstRule }
 import ../share/units { Tenths }
-import ../share/work { Reading }
+import ../share/work { Reading, Report }
 import ./calendar { Calendar }
+import ./reckoning { Reckoning }
 import ./state { State, Tree }
 import ./thirst { Dose, Thirst }
+
+part proofs/survey
 
 // How one tree stands today.
 pub data Condition { need: Size, days_behind: Tenths, level: Level, last_watered: time.Date? }
@@ -29,27 +32,70 @@ pub fn Stretch.liters(self) -> Size {
 pub type Survey {
   rule: ThirstRule,
   pub readonly today: time.Date,
-  poured: Map<Tag, List<Dose>> = Map(),
-  readings: List<(time.DayNumber, Reading)> = [],
+  poured: Map<Tag, List<Dose>>,
+  readings: List<(time.DayNumber, Reading)>,
+  pub readonly log: ProofOnly<Reckoning>,
+}
+  claim identical(@rule, @log.rule)
+  claim every tag: Tag { (@poured.get(tag) else []) == @log.waterings(tag) }
+  claim @readings == @log.reports.filter_map(report => dated_reading(@log.days, report))
+
+spec fn dated_reading(days: Calendar, report: Report) -> (time.DayNumber, Reading)? {
+  :rain(reading) = report.work else return none
+  (days.date(report.at).day_number(), reading)
 }
 
 pub fn Survey.new(db: State, now: Moment) -> Survey {
+  claim identical(result.log, reckoning.of(db))
+  claim result.today == result.log.days.date(now)
+
   days = Calendar(db.rule)
-  var found = Survey { rule: db.rule, today: days.date(now) }
-  for row in db.entries.all_by(it => it.time) {
-    saved = row.value()
+  var poured = Map<Tag, List<Dose>>(), readings = List<(time.DayNumber, Reading)>()
+  entries = db.entries.all().values()
+  for done, saved in entries {
+    invariant every tag: Tag {
+      (poured.get(tag) else []) == entries[..done]
+        .filter_map(it => it.standing())
+        .filter_map(report => reckoning.watering(days, report, tag))
+    }
+
+    invariant readings == entries[..done]
+      .filter_map(it => it.standing())
+      .filter_map(report => dated_reading(days, report))
+
     if saved.is_struck() { continue }
     day = days.date(saved.report().at).day_number()
     match saved.report().work {
-      :run(run) => for tag in run.tags.first..=run.tags.last {
-        found.poured.get_or_insert(tag, []).push(Dose { day, liters: run.liters_each })
-      }
-      :rain(reading) => found.readings.push((day, reading))
+      :run(run) => pour(edit poured, run.tags, Dose { day, liters: run.liters_each })
+      :rain(reading) => readings.push((day, reading))
       :fill(_) | :dump(_) => {}
     }
   }
 
-  found
+  Survey {
+    rule: db.rule,
+    today: days.date(now),
+    poured,
+    readings,
+    log: proof_only(reckoning.of(db)),
+  }
+}
+
+fn pour(edit poured: Map<Tag, List<Dose>>, range: TagRange, dose: Dose) {
+  claim every tag: Tag {
+    (poured.get(tag) else [])
+      == ((old poured).get(tag) else [])
+        + if range.first <= tag <= range.last { [dose] } else { [] }
+  }
+
+  for next in range.first..range.last + 1 {
+    invariant every tag: Tag {
+      (poured.get(tag) else [])
+        == ((old poured).get(tag) else []) + if range.first <= tag < next { [dose] } else { [] }
+    }
+
+    poured.get_or_insert(next, []).push(dose)
+  }
 }
 
 // A park's living trees, with the thirstiest first. Of two that are as far behind, that's the one
@@ -79,6 +125,8 @@ fn add_tree(edit stretches: List<Stretch>, tag: Tag, species: Str, condition: Co
 }
 
 pub fn Survey.condition(self, tag: Tag, tree: Tree) -> Condition {
+  claim result == @log.condition(@today, tag, tree)
+
   need = @need_on(@today, tag, tree)
   Condition {
     need,
@@ -89,13 +137,18 @@ pub fn Survey.condition(self, tag: Tag, tree: Tree) -> Condition {
 }
 
 pub fn Survey.need_on(self, date: time.Date, tag: Tag, tree: Tree) -> Size {
+  claim result == @log.need_on(date, tag, tree)
+
   var doses = copy (@poured.get(tag) else [])
-  for (day, reading) in @readings {
+  for done, (day, reading) in @readings {
+    invariant doses == @log.waterings(tag) + showers_among(@readings[..done], @rule, tree)
+
     if reading.fell_on(tree.park_id) {
       doses.push(Dose { day, liters: @rule.rain_liters(tree.size, reading.depth) })
     }
   }
 
+  proof readings_hold_every_shower(@log.reports, @log.days, @rule, tree)
   its_thirst = Thirst {
     planted: tree.planted_on.day_number(),
     daily: @rule.daily_liters(tree.size),
@@ -106,6 +159,8 @@ pub fn Survey.need_on(self, date: time.Date, tag: Tag, tree: Tree) -> Size {
 }
 
 fn Survey.last_watered(self, tag: Tag, tree: Tree) -> time.Date? {
+  claim result == @log.last_watered(tag, tree)
+
   latest = try (try @poured.get(tag)).max()
   if latest.day < tree.planted_on.day_number() { return none }
   time.Date.from_day_number(latest.day)

@@ -1,0 +1,79 @@
+// What the log says about a tree, worked out in the slow and obvious way from the rules in
+// NOTES.md. None of this is built. It's what the survey and the summary claim to equal.
+import time
+import ../share/tags { Tag }
+import ../share/thirst_rule { ThirstRule }
+import ../share/work { Report }
+import ./calendar { Calendar }
+import ./state { State, Tree }
+import ./survey { Condition }
+import ./thirst { Dose, Thirst }
+
+// The reports are the latest version of each entry that isn't struck out. They say when the work
+// happened, but not when it was logged, or by whom.
+pub spec data Reckoning { reports: List<Report>, rule: ThirstRule, days: Calendar }
+
+pub spec fn of(db: State) -> Reckoning {
+  Reckoning {
+    reports: db.log().filter_map(it => it.standing()),
+    rule: db.rule,
+    days: Calendar(db.rule),
+  }
+}
+
+// A run reaches every tree in its range.
+pub spec fn watering(days: Calendar, report: Report, tag: Tag) -> Dose? {
+  :run(run) = report.work else return none
+  if tag < run.tags.first or tag > run.tags.last { return none }
+  Dose { day: days.date(report.at).day_number(), liters: run.liters_each }
+}
+
+// Rain reaches every tree in its park, or every tree of all if it names no park.
+pub spec fn shower(days: Calendar, rule: ThirstRule, report: Report, tree: Tree) -> Dose? {
+  :rain(reading) = report.work else return none
+  if reading.park_id is some(park_id) and park_id != tree.park_id { return none }
+  Dose {
+    day: days.date(report.at).day_number(),
+    liters: rule.rain_liters(tree.size, reading.depth),
+  }
+}
+
+pub spec fn Reckoning.waterings(self, tag: Tag) -> [Dose] {
+  @reports.filter_map(report => watering(@days, report, tag))
+}
+
+pub spec fn Reckoning.showers(self, tree: Tree) -> [Dose] {
+  @reports.filter_map(report => shower(@days, @rule, report, tree))
+}
+
+pub spec fn Reckoning.thirst_of(self, tree: Tree) -> Thirst {
+  Thirst {
+    planted: tree.planted_on.day_number(),
+    daily: @rule.daily_liters(tree.size),
+    most_days: @rule.parched_after,
+  }
+}
+
+pub spec fn Reckoning.need_on(self, date: time.Date, tag: Tag, tree: Tree) -> Int {
+  @thirst_of(tree).day_by_day(date.day_number(), @waterings(tag) + @showers(tree))
+}
+
+// Rain doesn't count here, and nor does a run from before the tree was planted.
+pub spec fn Reckoning.last_watered(self, tag: Tag, tree: Tree) -> time.Date? {
+  latest = try @waterings(tag).max()
+  if latest.day >= tree.planted_on.day_number() {
+    time.Date.from_day_number(latest.day)
+  } else {
+    none
+  }
+}
+
+pub spec fn Reckoning.condition(self, today: time.Date, tag: Tag, tree: Tree) -> Condition {
+  need = @need_on(today, tag, tree)
+  Condition {
+    need,
+    days_behind: @rule.days_behind(tree.size, need),
+    level: @rule.level(tree.size, need),
+    last_watered: @last_watered(tag, tree),
+  }
+}
