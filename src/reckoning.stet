@@ -6,18 +6,24 @@ import ../share/thirst_rule { ThirstRule }
 import ../share/work { Report }
 import ./calendar { Calendar }
 import ./state { State, Tree }
-import ./survey { Condition }
+import ./survey { Condition, LivingTree }
 import ./thirst { Dose, Thirst }
 
 // The reports are the latest version of each entry that isn't struck out. They say when the work
 // happened, but not when it was logged, or by whom.
-pub spec data Reckoning { reports: List<Report>, rule: ThirstRule, days: Calendar }
+pub spec data Reckoning {
+  reports: List<Report>,
+  rule: ThirstRule,
+  days: Calendar,
+  today: time.Date,
+}
 
-pub spec fn of(db: State) -> Reckoning {
+pub spec fn of(db: State, now: Moment) -> Reckoning {
   Reckoning {
     reports: db.log().filter_map(it => it.standing()),
     rule: db.rule,
     days: Calendar(db.rule),
+    today: Calendar(db.rule).date(now),
   }
 }
 
@@ -60,20 +66,38 @@ pub spec fn Reckoning.need_on(self, date: time.Date, tag: Tag, tree: Tree) -> In
 
 // Rain doesn't count here, and nor does a run from before the tree was planted.
 pub spec fn Reckoning.last_watered(self, tag: Tag, tree: Tree) -> time.Date? {
-  latest = try @waterings(tag).max()
-  if latest.day >= tree.planted_on.day_number() {
-    time.Date.from_day_number(latest.day)
-  } else {
-    none
-  }
+  day = try latest_day(@waterings(tag))
+  if day >= tree.planted_on.day_number() { time.Date.from_day_number(day) } else { none }
 }
 
-pub spec fn Reckoning.condition(self, today: time.Date, tag: Tag, tree: Tree) -> Condition {
-  need = @need_on(today, tag, tree)
+spec fn latest_day(doses: [Dose]) -> time.DayNumber? {
+  claim (result is none) == doses.is_empty()
+  claim if result is some(day) {
+    doses.any(it => it.day == day) and doses.all(it => it.day <= day)
+  }
+
+  last = try doses.last()
+  max(last.day, latest_day(doses[..doses.size - 1]) else last.day)
+}
+
+pub spec fn Reckoning.condition(self, tag: Tag, tree: Tree) -> Condition {
+  opaque
+
+  need = @need_on(@today, tag, tree)
   Condition {
     need,
     days_behind: @rule.days_behind(tree.size, need),
     level: @rule.level(tree.size, need),
     last_watered: @last_watered(tag, tree),
   }
+}
+
+pub spec fn Reckoning.if_living(self, tag: Tag, tree: Tree) -> LivingTree? {
+  if tree.written_off_at is not none { return none }
+  LivingTree { tag, species: tree.species, condition: @condition(tag, tree) }
+}
+
+pub spec fn Reckoning.living_in(self, db: State, park_id: Str) -> [LivingTree] {
+  in_park = db.trees.entries().filter(row => row.1.park_id == park_id)
+  in_park.filter_map(row => @if_living(row.0, row.1))
 }

@@ -16,6 +16,8 @@ part proofs/survey
 // How one tree stands today.
 pub data Condition { need: Size, days_behind: Tenths, level: Level, last_watered: time.Date? }
 
+pub data LivingTree { tag: Tag, species: Text, condition: Condition }
+
 // Trees of one species whose tags follow one another, and which are all in the same condition.
 pub data Stretch { tags: TagRange, species: Text, condition: Condition }
 
@@ -36,7 +38,7 @@ pub type Survey {
   readings: List<(time.DayNumber, Reading)>,
   pub readonly log: ProofOnly<Reckoning>,
 }
-  claim identical(@rule, @log.rule)
+  claim identical(@rule, @log.rule) and @today == @log.today
   claim every tag: Tag { (@poured.get(tag) else []) == @log.waterings(tag) }
   claim @readings == @log.reports.filter_map(report => dated_reading(@log.days, report))
 
@@ -46,8 +48,7 @@ spec fn dated_reading(days: Calendar, report: Report) -> (time.DayNumber, Readin
 }
 
 pub fn Survey.new(db: State, now: Moment) -> Survey {
-  claim identical(result.log, reckoning.of(db))
-  claim result.today == result.log.days.date(now)
+  claim identical(result.log, reckoning.of(db, now))
 
   days = Calendar(db.rule)
   var poured = Map<Tag, List<Dose>>(), readings = List<(time.DayNumber, Reading)>()
@@ -77,7 +78,7 @@ pub fn Survey.new(db: State, now: Moment) -> Survey {
     today: days.date(now),
     poured,
     readings,
-    log: proof_only(reckoning.of(db)),
+    log: proof_only(reckoning.of(db, now)),
   }
 }
 
@@ -98,22 +99,77 @@ fn pour(edit poured: Map<Tag, List<Dose>>, range: TagRange, dose: Dose) {
   }
 }
 
-// A park's living trees, with the thirstiest first. Of two that are as far behind, that's the one
-// which has waited longer for a truck.
-pub fn Survey.stretches(self, db: State, park_id: Str) -> List<Stretch> {
-  var stretches = List<Stretch>()
-  for row in db.trees.all_with_key(it => it.park, park_id) {
-    (tag, tree) = (row.key(), row.value())
+// A park's living trees, in the order of their tags.
+pub fn Survey.living_in(self, db: State, park_id: Str) -> List<LivingTree> {
+  claim result == @log.living_in(db, park_id)
+
+  rows = db.trees.all_with_key(it => it.park, park_id).to_list()
+  proof same_members_sorted(
+    rows,
+    db.trees.entries().filter(row => row.1.park_id == park_id),
+    (a, b) => a.0 < b.0,
+  )
+  var living = List<LivingTree>()
+  for done, (tag, tree) in rows {
+    invariant living == rows[..done].filter_map(row => @log.if_living(row.0, row.1))
+
     if tree.written_off_at is not none { continue }
-    add_tree(edit stretches, tag, tree.species, @condition(tag, tree))
+    living.push(LivingTree { tag, species: tree.species, condition: @condition(tag, tree) })
+  }
+
+  living
+}
+
+// Each of the trees is in just one stretch, which shows it as it is, and no other tag is in any.
+pub spec fn lists_each_once(stretches: [Stretch], trees: [LivingTree]) -> Bool {
+  every tree: LivingTree {
+    stretches.count(it => it.shows(tree)) == trees.count(it => it == tree)
+  }
+}
+
+pub spec fn Stretch.shows(self, tree: LivingTree) -> Bool {
+  @tags.first <= tree.tag <= @tags.last
+    and @species == tree.species
+    and @condition == tree.condition
+}
+
+pub spec fn is_thirstier(a: Condition, b: Condition) -> Bool {
+  if a.days_behind != b.days_behind { return a.days_behind > b.days_behind }
+  watered = b.last_watered else return false
+  if a.last_watered is some(earlier) { earlier.day_number() < watered.day_number() }
+}
+
+pub spec fn is_thirstiest_first(stretches: [Stretch]) -> Bool {
+  every j in 0..stretches.size {
+    every i in 0..j {
+      not is_thirstier(stretches[j].condition, stretches[i].condition)
+    }
+  }
+}
+
+// Joins trees into stretches, with the thirstiest first. Of two that are as far behind, that's the
+// one which has waited longer for a truck.
+pub fn stretches_of(trees: [LivingTree]) -> List<Stretch> {
+  claim lists_each_once(result, trees)
+  claim is_thirstiest_first(result)
+
+  var stretches = List<Stretch>()
+  for done, tree in trees {
+    invariant lists_each_once(stretches, trees[..done])
+
+    add_tree(edit stretches, tree)
   }
 
   stretches.sorted_by(
-    it => (-it.condition.days_behind.units, it.condition.last_watered?.day_number() else 0)
+    it => (
+      -it.condition.days_behind.units,
+      it.condition.last_watered?.day_number() else Int.min_value(),
+    )
   )
 }
 
-fn add_tree(edit stretches: List<Stretch>, tag: Tag, species: Str, condition: Condition) {
+fn add_tree(edit stretches: List<Stretch>, tree: LivingTree) {
+  LivingTree { tag, species, condition } = tree
   if stretches.last() is some(last)
       and last.species == species
       and last.condition == condition
@@ -125,7 +181,7 @@ fn add_tree(edit stretches: List<Stretch>, tag: Tag, species: Str, condition: Co
 }
 
 pub fn Survey.condition(self, tag: Tag, tree: Tree) -> Condition {
-  claim result == @log.condition(@today, tag, tree)
+  claim result == @log.condition(tag, tree)
 
   need = @need_on(@today, tag, tree)
   Condition {
