@@ -9,8 +9,12 @@ import ./state { State, Tree }
 import ./survey { Condition, LivingTree }
 import ./thirst { Dose, Thirst }
 
-// The reports are the latest version of each entry that isn't struck out. They say when the work
-// happened, but not when it was logged, or by whom.
+part proofs/reckoning
+
+// The latest version of each entry that isn't struck out. A report says when the work happened, but
+// not when it was logged, or by whom.
+pub spec fn reports_in(db: State) -> [Report] { db.log().filter_map(it => it.standing()) }
+
 pub spec data Reckoning {
   reports: List<Report>,
   rule: ThirstRule,
@@ -20,7 +24,7 @@ pub spec data Reckoning {
 
 pub spec fn of(db: State, now: Moment) -> Reckoning {
   Reckoning {
-    reports: db.log().filter_map(it => it.standing()),
+    reports: reports_in(db),
     rule: db.rule,
     days: Calendar(db.rule),
     today: Calendar(db.rule).date(now),

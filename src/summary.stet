@@ -9,6 +9,8 @@ import ./reckoning { Reckoning }
 import ./state { Park, State }
 import ./survey { LivingTree, Stretch, Survey }
 
+part proofs/summary
+
 // What the thirsty and parched trees need between them.
 pub data Shortfall { trees: Int, liters: Size, tankloads: Tenths }
 
@@ -78,6 +80,7 @@ pub fn summarize(db: State, now: Moment) -> Summary {
 fn each_park(db: State, found: Survey) -> List<ParkSummary> {
   claim result.map(park => park.id) == db.parks.entries().map(row => row.0)
   claim every park in result { park.agrees_with(db, found.log) }
+  claim every park in result { park.is_joined_from(found.log.living_in(db, park.id)) }
 
   db.parks.all().to_list().map(((id, park)) => summarize_park(db, found, id, park))
 }
@@ -100,6 +103,7 @@ fn added_up(rule: ThirstRule, today: time.Date, parks: [ParkSummary]) -> Summary
 fn summarize_park(db: State, found: Survey, id: Str, park: Park) -> ParkSummary {
   proved require db.parks.row(id) == park
   claim result.id == id and result.agrees_with(db, found.log)
+  claim result.is_joined_from(found.log.living_in(db, id))
 
   living = found.living_in(db, id)
   short = living.filter(it => it.condition.level != :fine)
@@ -115,4 +119,40 @@ fn summarize_park(db: State, found: Survey, id: Str, park: Park) -> ParkSummary 
 
 fn shortfall_of(rule: ThirstRule, trees: Int, liters: Size) -> Shortfall {
   Shortfall { trees, liters, tankloads: rule.tankloads(liters) }
+}
+
+// Late entries give the same summary as prompt ones. Two logs that end up reporting the same work
+// have the same summary, in whatever order they were written, and whatever was corrected on the
+// way.
+pub proof fn order_of_logging_makes_no_difference(prompt: State, late: State, now: Moment) {
+  require prompt.parks.entries() == late.parks.entries()
+  require prompt.trees.entries() == late.trees.entries()
+  require prompt.rule == late.rule
+  require is_permutation(reckoning.reports_in(prompt), reckoning.reports_in(late))
+  claim if summarize(prompt, now) returns one and summarize(late, now) returns other {
+    one == other
+  }
+
+  if Survey(prompt, now) returns one and Survey(late, now) returns other {
+    prove every id: Text {
+      one.log.living_in(prompt, id) == other.log.living_in(late, id)
+    } by {
+      reckoning.same_reports_same_trees(
+        one.log,
+        other.log,
+        prompt.trees.entries().filter(row => row.1.park_id == id),
+      )
+    }
+
+    if each_park(prompt, one) returns these and each_park(late, other) returns those {
+      prove these.size == those.size
+      prove every i in 0..these.size { these[i] == those[i] } by {
+        prove these[i].id == prompt.parks.entries()[i].0
+          and those[i].id == late.parks.entries()[i].0
+        same_trees_same_row(these[i], prompt, one.log, those[i], late, other.log)
+      }
+
+      prove these == those
+    }
+  }
 }
