@@ -6,7 +6,7 @@ import ./access
 import ./calendar { Calendar }
 import ./state { State }
 import ./summary { ParkSummary }
-import ./survey { Stretch }
+import ./survey { Condition, LivingTree, Stretch }
 
 // A park, and the runs that would bring its thirstiest trees right up to date.
 pub data Stop { key park_id: Text, name: Text, distance: Tenths, runs: List<Stretch> }
@@ -26,8 +26,22 @@ pub type Start = last_seen | the_yard | park(Text)
 // A drive of this length halves what a stop is worth.
 const long_drive: Tenths = 5.0
 
+// The advice is for what the log says is aboard, up to the tank's size. It's for a full tank only
+// if some tree is short, and what's aboard would satisfy none.
+spec fn Advice.suits(self, db: State, parks: [ParkSummary]) -> Bool {
+  truck = db.trucks.row(@truck_id) else return false
+  aboard = min(db.aboard(@truck_id), truck.capacity)
+  @needs_fill == (is_too_little(aboard, parks) and parks.any(park => park.shortfall.trees > 0))
+    and @liters == (if @needs_fill { truck.capacity } else { aboard })
+    and are_stops_for(@stops, parks, @liters)
+}
+
 // Falls back on the first truck, and gives none if there are no trucks.
 export query for_truck(_user: User, db: State, now: Now, chosen_id: Text, start: Start) -> Advice? {
+  claim if succeeds and result is some(advised) {
+    advised.suits(db, summary.summarize(db, now).parks)
+  }
+
   truck_id = if db.trucks.has(chosen_id) {
     chosen_id
   } else {
@@ -71,15 +85,70 @@ fn last_park_today(db: State, truck_id: Str, now: Moment) -> Text? {
   none
 }
 
+spec fn can_help(liters: Int, stretches: [Stretch]) -> Bool {
+  any stretch in stretches {
+    stretch.condition.level != :fine and stretch.condition.need <= liters
+  }
+}
+
+spec fn is_too_little(liters: Int, parks: [ParkSummary]) -> Bool {
+  opaque
+
+  every park in parks { not can_help(liters, park.stretches) }
+}
+
+spec fn Stop.is_plan_for(self, park: ParkSummary, liters: Int) -> Bool {
+  opaque
+
+  @park_id == park.id
+    and @runs.sum(water_for) <= liters
+    and waters_only_the_short(@runs, park.stretches)
+    and skips_none_needlessly(@runs, liters, park.stretches)
+}
+
+// There's a stop for just those parks where the water would bring a short tree up to date.
+spec fn are_stops_for(stops: [Stop], parks: [ParkSummary], liters: Int) -> Bool {
+  opaque
+
+  every stop in stops {
+    any park in parks {
+      can_help(liters, park.stretches) and stop.is_plan_for(park, liters)
+    }
+  }
+    and every park in parks {
+      if can_help(liters, park.stretches) {
+        any stop in stops { stop.is_plan_for(park, liters) }
+      }
+    }
+}
+
 fn best_stops(parks: [ParkSummary], position: Position, liters: Size) -> List<Stop> {
-  stops = parks.map(park => Stop {
+  proved require every park in parks { survey.is_thirstiest_first(park.stretches) }
+  claim are_stops_for(result, parks, liters)
+  claim result.is_empty() == is_too_little(liters, parks)
+
+  stops = parks.map(park => stop_at(park, position, liters))
+  useful = stops.filter(stop => not stop.runs.is_empty())
+  prove every i, park in parks {
+    stops[i].is_plan_for(park, liters)
+      and if can_help(liters, park.stretches) { useful.has(stops[i]) }
+  }
+
+  prove are_stops_for(useful, parks, liters)
+  useful.sorted_by(stop => -stop.worth())
+}
+
+fn stop_at(park: ParkSummary, position: Position, liters: Size) -> Stop {
+  proved require survey.is_thirstiest_first(park.stretches)
+  claim result.is_plan_for(park, liters)
+  claim result.runs.is_empty() != can_help(liters, park.stretches)
+
+  Stop {
     park_id: park.id,
     name: park.name,
     distance: position.distance_to(park.position),
     runs: runs_within(liters, park.stretches),
-  })
-
-  stops.filter(stop => not stop.runs.is_empty()).sorted_by(stop => -stop.worth())
+  }
 }
 
 // Each liter counts by how far behind its tree is.
@@ -88,14 +157,49 @@ fn Stop.worth(self) -> Int {
   good * long_drive.units / (long_drive.units + @distance.units)
 }
 
+spec fn water_for(run: Stretch) -> Int { (run.tags.last - run.tags.first + 1) * run.condition.need }
+
+// The runs only have trees that are short of water, as the stretches show them, and none twice.
+spec fn waters_only_the_short(runs: [Stretch], stretches: [Stretch]) -> Bool {
+  every tree: LivingTree {
+    runs.count(it => it.shows(tree))
+      <= if tree.condition.level is :fine { 0 } else { stretches.count(it => it.shows(tree)) }
+  }
+}
+
+// The water that goes to the trees which are at least as thirsty as `condition`.
+spec fn taken_first(runs: [Stretch], condition: Condition) -> Int {
+  runs.sum(run => if survey.is_thirstier(condition, run.condition) { 0 } else { water_for(run) })
+}
+
+// A tree that's short is only left out if those at least as thirsty leave too little for it.
+spec fn skips_none_needlessly(runs: [Stretch], liters: Int, stretches: [Stretch]) -> Bool {
+  every stretch in stretches {
+    stretch.condition.level is :fine
+      or runs.has(stretch)
+      or taken_first(runs, stretch.condition) + stretch.condition.need > liters
+  }
+}
+
 // Goes through the stretches in order, and takes as many trees of each as there's water for.
 fn runs_within(liters: Size, stretches: [Stretch]) -> List<Stretch> {
-  claim result.sum(run => run.liters()) <= liters
+  proved require survey.is_thirstiest_first(stretches)
+  claim result.sum(water_for) <= liters
   claim every run in result { run.condition.level != :fine }
+  claim waters_only_the_short(result, stretches)
+  claim skips_none_needlessly(result, liters, stretches)
+  claim result.is_empty() != can_help(liters, stretches)
 
   var runs = List<Stretch>(), left = liters
-  for stretch in stretches {
-    invariant runs.sum(run => run.liters()) + left == liters
+  for done, stretch in stretches {
+    invariant runs.sum(water_for) + left == liters
+    invariant waters_only_the_short(runs, stretches[..done])
+    invariant every later in stretches[done..] {
+      taken_first(runs, later.condition) + left == liters
+    }
+
+    invariant skips_none_needlessly(runs, liters, stretches[..done])
+    invariant runs.is_empty() != can_help(liters, stretches[..done])
 
     if stretch.condition.level == :fine { continue }
     count = min(stretch.tags.count(), left / stretch.condition.need)

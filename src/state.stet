@@ -140,6 +140,15 @@ fn State.tank_holds_out(self, row: Entry?) -> Bool {
 // Every entry, in the order in which they were logged.
 pub spec fn State.log(self) -> [Entry] { @entries.entries().map(row => row.1) }
 
+// All that the log says a truck has loaded, poured or dumped.
+pub spec fn State.total(self, truck_id: Str, flow: tank.Flow) -> Int {
+  @log().sum(it => it.liters(truck_id, flow))
+}
+
+pub spec fn State.aboard(self, truck_id: Str) -> Int {
+  @total(truck_id, :loaded) - @total(truck_id, :poured) - @total(truck_id, :dumped)
+}
+
 // What the log says was aboard a truck, once everything up to `moment` had happened.
 pub spec fn State.aboard_at(self, truck_id: Str, moment: Moment) -> Int {
   @log().sum(it => it.added_by(truck_id, moment))
@@ -163,9 +172,9 @@ pub fn State.overdraft(self, truck_id: Str) -> tank.Overdraft? {
 }
 
 pub fn State.balance(self, truck_id: Str) -> tank.Balance {
-  claim result.loaded == @log().sum(it => it.liters(truck_id, :loaded))
-  claim result.poured == @log().sum(it => it.liters(truck_id, :poured))
-  claim result.dumped == @log().sum(it => it.liters(truck_id, :dumped))
+  claim result.loaded == @total(truck_id, :loaded)
+  claim result.poured == @total(truck_id, :poured)
+  claim result.dumped == @total(truck_id, :dumped)
   claim result.loaded == result.poured + result.dumped + result.aboard
 
   tank.balance(@movements(truck_id))
@@ -176,9 +185,7 @@ fn State.movements(self, truck_id: Str) -> List<tank.Movement> {
     tank.aboard_at(result, moment) == @aboard_at(truck_id, moment)
   }
 
-  claim every flow: tank.Flow {
-    tank.total(result, flow) == @log().sum(it => it.liters(truck_id, flow))
-  }
+  claim every flow: tank.Flow { tank.total(result, flow) == @total(truck_id, flow) }
 
   proof movements_add_up(@entries.entries(), truck_id)
   @entries_of(truck_id).filter_map(row => row.1.movement())

@@ -19,11 +19,17 @@ fn details_of(truck: Truck) -> TruckDetails {
 }
 
 export query list(_user: User, db: State) -> List<ListedTruck> {
-  db.trucks.all().map(row => ListedTruck {
-    id: row.key(),
-    details: details_of(row.value()),
-    balance: db.balance(row.key()),
-  })
+  claim succeeds and result.map(truck => truck.id) == db.trucks.entries().map(row => row.0)
+  claim succeeds and every truck in result {
+    truck.balance.loaded == db.total(truck.id, :loaded)
+      and truck.balance.poured == db.total(truck.id, :poured)
+      and truck.balance.dumped == db.total(truck.id, :dumped)
+      and truck.balance.aboard == db.aboard(truck.id)
+  }
+
+  db.trucks.all()
+    .to_list()
+    .map(((id, truck)) => ListedTruck { id, details: details_of(truck), balance: db.balance(id) })
 }
 
 export mutation add(_: Staff, edit db: State, edit tx: Tx, details: TruckDetails) -> Text {
