@@ -1,13 +1,38 @@
 // What an entry has to pass before it's saved. Each refusal says what's wrong in a driver's words.
 import calls
 import time
+import ../share/tags { TagRange }
 import ../share/units { liters_text }
 import ../share/work { Report, Run }
 import ./access
 import ./calendar { Calendar }
 import ./state { State }
 
+// Whether a report makes sense, leaving aside whether the truck had the water.
+pub spec fn is_sound(db: State, report: Report, now: Moment) -> Bool {
+  opaque
+
+  if report.at > now or time.date(report.at).year < 2000 { return false }
+  match report.work {
+    :fill(load) => db.trucks.row(load.truck_id) is some(truck) and load.liters <= truck.capacity
+    :run(run) => db.trucks.row(run.truck_id) is not none and could_water(db, run.tags, report.at)
+    :dump(load) => db.trucks.row(load.truck_id) is not none
+    :rain(reading) => if reading.park_id is some(id) { db.parks.row(id) is not none } else { true }
+  }
+}
+
+// The trees are all in one park, planted by that day, and not yet written off.
+spec fn could_water(db: State, range: TagRange, at: Moment) -> Bool {
+  every tag in range.first..=range.last {
+    db.trees.row(tag) is some(tree)
+      and tree.park_id == db.trees.row(range.first)?.park_id
+      and tree.planted_on <= Calendar(db.rule).date(at)
+      and if tree.written_off_at is some(since) { at < since }
+  }
+}
+
 pub fn check_report(db: State, report: Report, now: Moment) {
+  claim succeeds == is_sound(db, report, now)
   claim if succeeds { report.at <= now }
 
   if report.at > now {
@@ -31,6 +56,8 @@ pub fn check_report(db: State, report: Report, now: Moment) {
 }
 
 fn check_run(db: State, run: Run, at: Moment) {
+  claim succeeds == (db.trucks.row(run.truck_id) is not none and could_water(db, run.tags, at))
+
   _ = access.truck(db, run.truck_id)
   (park_id, day) = (access.tree(db, run.tags.first).park_id, Calendar(db.rule).date(at))
   for tag in run.tags.first..=run.tags.last {

@@ -6,7 +6,30 @@ import ./access
 import ./checks
 import ./entry { Correction, Entry }
 import ./log { Revision }
+import ./roles
 import ./state { State }
+
+// Whether the entry's truck would have had enough water all along, were it added to the log.
+spec fn tank_allows(db: State, added: Entry) -> Bool {
+  truck_id = added.original.work.truck_id() else return true
+  every moment: Moment {
+    db.aboard_at(truck_id, moment) + added.added_by(truck_id, moment) >= 0
+  }
+}
+
+spec fn is_welcome(db: State, tx: Tx, added: Entry) -> Bool {
+  (added.original.work is not :rain(_) or roles.is_supervisor(tx.role))
+    and checks.is_sound(db, added.original, tx.now)
+    and tank_allows(db, added)
+}
+
+spec fn entry_for(tx: Tx, done: Work, at: Moment, note: Note) -> Entry {
+  Entry {
+    author_id: tx.user_id,
+    logged_at: tx.now,
+    original: Report { at: at.round_down(1m), work: done, note },
+  }
+}
 
 // With no time, the work has just happened. Returns the entry's number.
 export mutation add(
@@ -16,10 +39,22 @@ export mutation add(
   at: Moment? = none,
   note: Note = "",
 ) -> Int {
+  spec asked = entry_for(old tx, done, at else (old tx).now, note)
+  claim succeeds == is_welcome(old db, old tx, asked)
+  claim if succeeds {
+    db.entries.row(result) == asked and db.entries.differs_only_at((old db).entries, result)
+  }
+
   record(edit db, tx, done, at else tx.now, note)
 }
 
 pub fn record(edit db: State, tx: Tx, done: Work, at: Moment, note: Note) -> Int {
+  spec asked = entry_for(tx, done, at, note)
+  claim succeeds == is_welcome(old db, tx, asked)
+  claim if succeeds {
+    db.entries.row(result) == asked and db.entries.differs_only_at((old db).entries, result)
+  }
+
   claim if succeeds and (old db).no_tank_is_overdrawn() { db.no_tank_is_overdrawn() }
 
   access.check_may_log(tx.role, done)
@@ -27,6 +62,7 @@ pub fn record(edit db: State, tx: Tx, done: Work, at: Moment, note: Note) -> Int
   checks.check_report(db, report, tx.now)
   number = db.entries.size() + 1
   db.entries.insert(number, Entry { author_id: tx.user_id, logged_at: tx.now, original: report })
+  proof state.a_new_entry_adds_its_water(old db, db, number, asked)
   checks.check_tank(db, number, report)
   proof state.other_tanks_are_untouched(old db, db, number)
   number
@@ -39,6 +75,10 @@ export mutation correct(
   change: Edit<Report>,
   reason: Note = "",
 ) -> Report {
+  claim if succeeds {
+    db.entries.row(number) is some(amended) and amended.standing() == result
+  }
+
   saved = access.to_correct(db, tx.user_id, tx.role, number)
   if saved.is_struck() {
     fail calls.invalid("This entry has been struck out. Restore it first.")
@@ -68,6 +108,12 @@ export mutation set_struck(
   is_struck: Bool,
   reason: Note = "",
 ) {
+  claim if succeeds {
+    (old db).entries.row(seen.value.number) is some(earlier)
+      and db.entries.row(seen.value.number) is some(amended)
+      and amended.standing() == if is_struck { none } else { some(earlier.report()) }
+  }
+
   number = seen.value.number
   saved = access.to_correct(db, tx.user_id, tx.role, number)
   seen.check_unchanged(Revision { number, corrections: saved.corrections.size })
@@ -83,6 +129,10 @@ export mutation set_struck(
 }
 
 fn amend(edit db: State, number: Int, correction: Correction) {
+  claim if succeeds and not correction.is_struck {
+    checks.is_sound(old db, correction.report, correction.made_at)
+  }
+
   claim if succeeds and (old db).no_tank_is_overdrawn() { db.no_tank_is_overdrawn() }
 
   if not correction.is_struck {

@@ -64,3 +64,32 @@ proof fn same_entries_same_tank(before: State, after: State, truck_id: Str) {
   movements_add_up(before.entries.entries(), truck_id)
   movements_add_up(after.entries.entries(), truck_id)
 }
+
+pub proof fn a_new_entry_adds_its_water(before: State, after: State, number: Int, added: Entry) {
+  require after.entries.differs_only_at(before.entries, number)
+  require before.entries.row(number) is none and after.entries.row(number) == added
+  claim every id: Text, moment: Moment {
+    after.aboard_at(id, moment) == before.aboard_at(id, moment) + added.added_by(id, moment)
+  }
+
+  spec rows = after.entries.entries()
+  same_members_sorted(
+    rows.filter(row => row.0 != number),
+    before.entries.entries(),
+    (a, b) => a.0 < b.0,
+  )
+  same_members_sorted(rows.filter(row => row.0 == number), [(number, added)], (a, b) => a.0 < b.0)
+  prove every id: Text, moment: Moment {
+    after.aboard_at(id, moment) == before.aboard_at(id, moment) + added.added_by(id, moment)
+  } by {
+    one_row_and_the_rest(rows, number, it => it.added_by(id, moment))
+  }
+}
+
+proof fn one_row_and_the_rest(rows: [(Int, Entry)], number: Int, amount: fn(Entry) -> Int) {
+  claim rows.map(row => row.1).sum(amount)
+    == rows.filter(row => row.0 != number).map(row => row.1).sum(amount)
+      + rows.filter(row => row.0 == number).map(row => row.1).sum(amount)
+
+  if rows.size > 0 { one_row_and_the_rest(rows[..rows.size - 1], number, amount) }
+}
