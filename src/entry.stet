@@ -47,6 +47,8 @@ pub fn Entry.report(self) -> read Report {
 
 pub fn Entry.is_struck(self) -> Bool { @corrections.last()?.is_struck else false }
 
+pub fn Entry.last_written_at(self) -> Moment { @corrections.last()?.made_at else @logged_at }
+
 // What it does to its truck's tank.
 pub fn Entry.movement(self) -> Movement? {
   claim every truck_id: Text, flow: Flow {

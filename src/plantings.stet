@@ -4,7 +4,7 @@ import calls { Edit, Seen }
 import fields
 import time
 import server/backend { Now, Staff, User }
-import ../share/tags { TagRange }
+import ../share/tags { Tag, TagRange }
 import ../share/thirst_rule { TreeSize }
 import ../share/units { Name }
 import ./access
@@ -46,6 +46,8 @@ export mutation add(_: Staff, edit db: State, now: Now, park_id: Text, planting:
   check_date(db, now, planting.stock)
   Stock { species, size, planted_on } = planting.stock
   for tag in planting.tags.first..=planting.tags.last {
+    invariant keeps_trees_in_parks(old db, db)
+
     if db.trees.get(tag) is some(other) {
       fail calls.invalid("Tag {tag} is already on a tree in {access.park(db, other.park_id).name}.")
     }
@@ -65,6 +67,8 @@ export mutation update(
   check_date(db, now, stock)
   Stock { species, size, planted_on } = stock
   for tag in range.first..=range.last {
+    invariant keeps_trees_in_parks(old db, db)
+
     db.trees.put(tag, Tree { ..access.tree(db, tag), species, size, planted_on })
   }
 
@@ -82,7 +86,11 @@ export mutation remove(_: Staff, edit db: State, seen: Seen<Planting>) {
     }
   }
 
-  for tag in range.first..=range.last { db.trees.remove(tag) }
+  for tag in range.first..=range.last {
+    invariant keeps_trees_in_parks(old db, db)
+
+    db.trees.remove(tag)
+  }
 }
 
 fn saved_planting(db: State, range: TagRange) -> Planting {
@@ -93,5 +101,14 @@ fn saved_planting(db: State, range: TagRange) -> Planting {
 fn check_date(db: State, now: Moment, stock: Stock) {
   if stock.planted_on > Calendar(db.rule).date(now) {
     fail calls.invalid("That day hasn't come yet. Add trees once they're in the ground.")
+  }
+}
+
+// What a loop over trees has to keep true, for the proof of `State.invariants`.
+pub spec fn keeps_trees_in_parks(before: State, after: State) -> Bool {
+  every tag: Tag {
+    if after.trees.row(tag) is some(tree) {
+      before.trees.row(tag)?.park_id == tree.park_id or after.parks.row(tree.park_id) is not none
+    }
   }
 }

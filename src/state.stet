@@ -69,7 +69,9 @@ pub State is saved_state.Stored {
     is_supervisor = roles.is_supervisor(tx.role)
 
     only_own_name = names.all_changes(before.names, (member_id, _, _) => member_id == tx.user_id)
-    tx.guard_rule("only a supervisor sets someone else's name", only_own_name or is_supervisor)
+    kept_names =
+      tx.keeps_rule("only a supervisor sets someone else's name", only_own_name or is_supervisor)
+    proved require kept_names
 
     is_same_setup = trucks.all_changes(before.trucks, (_, _, _) => false)
       and parks.all_changes(before.parks, (_, _, _) => false)
@@ -87,6 +89,11 @@ pub State is saved_state.Stored {
       entries.all_changes(before.entries, (_, was, now) => keeps_history(was, now, tx.user_id))
     kept_history = tx.keeps_rule("an entry is only ever added to, in one's own name", is_kept)
     proved require kept_history
+
+    is_dated =
+      entries.all_new_values(before.entries, it => it.last_written_at(), at => at == tx.now)
+    kept_dated = tx.keeps_rule("an entry or a correction says when it was written", is_dated)
+    proved require kept_dated
 
     is_own = entries.all_old_rows(before.entries, it => it.author_id == tx.user_id)
     kept_own = tx.keeps_rule("a crew corrects only its own entries", is_supervisor or is_own)
@@ -108,6 +115,31 @@ pub State is saved_state.Stored {
     if not tx.skips_proof {
       proved require if before.no_tank_is_overdrawn() { after.no_tank_is_overdrawn() }
     }
+  }
+
+  // The summary goes through the parks, and the accounts through the trucks. So a tree or an entry
+  // that had lost its own would drop out of sight. These also run on rows that another build saved.
+  fn invariants(before: State, after: State, edit checks: saved_state.Checks) {
+    all_stay = after.parks.all_changes(before.parks, (_, _, now) => now is not none)
+      and after.trucks.all_changes(before.trucks, (_, _, now) => now is not none)
+    kept_all = checks.keeps_rule("no park or truck is removed", all_stay)
+    proved require kept_all
+
+    has_park = after.trees.all_changes(before.trees, (_, was, now) => {
+      tree = now else return true
+      was?.park_id == tree.park_id or after.parks.has(tree.park_id)
+    })
+
+    kept_park = checks.keeps_rule("a tree's park exists", has_park)
+    proved require kept_park
+
+    has_truck = after.entries.all_new_values(
+      before.entries,
+      it => it.report().work.truck_id(),
+      named => if named is some(id) { after.trucks.has(id) } else { true },
+    )
+    kept_truck = checks.keeps_rule("an entry's truck exists", has_truck)
+    proved require kept_truck
   }
 }
 

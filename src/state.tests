@@ -17,6 +17,8 @@ fn logged(author_id: Text, work: Work, ago: Duration = 1h) -> Entry {
 fn sample_state() -> State {
   var sample = State {}
   sample.trucks.insert("otter", Truck { name: "Otter", capacity: 2_000 })
+  sample.trucks.insert("heron", Truck { name: "Heron", capacity: 3_000 })
+  sample.parks.insert("mill", Park { name: "Mill Green", position: units.yard })
   sample.trees.insert(1, Tree {
     park_id: "mill",
     species: "Oak",
@@ -107,4 +109,23 @@ test "a crew corrects only its own entries" {
   user_id = each("ann", "bo", "sue")
   expect is_allowed(user_id, db => correct_fill(edit db, user_id, fill("otter", 600)))
     == (user_id != "bo")
+}
+
+test "an entry or a correction says when it was written" {
+  earlier = Moment.epoch() - 1h
+  expect not may_add("ann", Entry { ..logged("ann", fill("otter", 5)), logged_at: earlier })
+  expect not is_allowed("ann", db => {
+    correct_fill(edit db, "ann", fill("otter", 600))
+    _ = db.entries.update(1, row => { row.corrections[0].made_at = earlier })
+  })
+}
+
+test "no tree loses its park, and no entry its truck" {
+  expect not is_allowed("sue", db => db.parks.remove("mill"))
+  expect not is_allowed("sue", db => db.trucks.remove("otter"))
+  expect not is_allowed("sue", db => {
+    _ = db.trees.update(1, tree => { tree.park_id = "nowhere" })
+  })
+
+  expect not may_add("ann", logged("ann", fill("nothing", 5)))
 }
