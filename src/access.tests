@@ -1,14 +1,20 @@
+import calls { Seen }
 import server/access_test { Customer }
-import server/scenarios { TestClient, anonymous }
+import server/scenarios { Reply, TestClient, anonymous, checkpoint }
 import server/two_worlds
-import ../share/units { Name }
-import ./account { joined, signed_in }
+import ../share/tags { Tag }
+import ../share/units { Name, yard }
+import ./account { joined, mailed_code, signed_in }
+import ./advice
 import ./corrections { correct, set_struck }
 import ./logging
 import ./main { play }
+import ./parks { ParkDetails }
 import ./people { invited }
+import ./plantings
+import ./reset
 import ./sample
-import ./town { fill }
+import ./town { dump, fill, planting, rain, run }
 import ./trucks { TruckDetails }
 
 const for_everyone = """
@@ -17,8 +23,18 @@ const for_everyone = """
   /_calls/trucks/list
   """
 
-// This fails if a crew can use what's only for supervisors, or if someone who has left can still
-// use anything. It finds each export by itself. What everyone is meant to see is listed as shared.
+// This is every export but the ways in, so it covers any that's added later.
+const needs_an_account = """
+  /_calls/* except /_calls/account/join /_calls/account/sign_in /_calls/reset/* /_calls/session
+  /_calls/sign_out
+  """
+
+// This fails if a crew can use what's only for supervisors, or if a visitor or someone who has left
+// can use anything. It finds each export by itself. What everyone is meant to see is listed as
+// shared.
+//
+// It notes that no correction worked for one kind of work. That's rain when a crew sends it, which
+// is never allowed. corrections.tests tries each person with each kind.
 test "each route keeps users apart" with scenarios {
   set_time_limit(5m)
   access_test.run(play, set_up_users, [
@@ -26,6 +42,8 @@ test "each route keeps users apart" with scenarios {
     :shared("/_calls/reset/*"),
     :shared(for_everyone),
     :shared_input("POST /_calls/logging/correct", "truck_id"),  // Any crew may drive any truck.
+    :shared_input("POST /_calls/logging/correct", "first"),     // And it may water any tree.
+    :shared_input("POST /_calls/logging/correct", "last"),
   ])
 }
 
@@ -35,17 +53,41 @@ test "only a supervisor can tell what someone's email address is" with scenarios
   set_time_limit(5m)
   two_worlds.run(play, worlds => {
     (admin, (bo, _)) = (signed_in("admin"), invited("bo"))
+    log_and_correct(admin, bo, "Vole")
     _ = worlds.secretly_either(
       owner: admin,
       outsiders: [bo, anonymous()],
-      () => admin.post_call(Server.people.invite("Ann", "ann@example.com", :crew)),
-      () => admin.post_call(Server.people.invite("Ann", "amy@example.com", :crew)),
+      () => add_ann_and_cy(admin, "ann", "cy"),
+      () => add_ann_and_cy(admin, "amy", "cj"),
     )
+
+    seen = Seen.of(planting(1, 1, "Oak", :medium, 6))
+    for (outsider, status) in [(bo, 403), (anonymous(), 401)] {
+      expect outsider.post_call(Server.plantings.remove(seen)).status() == status
+    }
+
+    for truck in bo.send(Server.trucks.list()) {
+      advising = Server.advice.for_truck(truck.id, :last_seen)
+      expect bo.post_call(advising).status() == 200
+        and anonymous().post_call(advising).status() == 401
+    }
 
     expect bo.send(Server.sample.load("UTC")) fails e and e.kind is :forbidden
     expect anonymous().send(Server.sample.load("UTC")) fails e and e.kind is :signed_out
-    log_and_correct(admin, bo, "Vole")
   })
+}
+
+// Ann joins, and puts her name to an entry and a correction. Cy has only been invited.
+fn add_ann_and_cy(admin: TestClient, anns_mailbox: Str, cys_mailbox: Str) -> Reply {
+  since = checkpoint()
+  admin.send(Server.people.invite("Ann", "{anns_mailbox}@example.com", :crew))
+  anonymous().send(Server.reset.set_password(mailed_code(anns_mailbox, since), "a-password"))
+  (ann, truck_id) = (signed_in(anns_mailbox), copy admin.send(Server.trucks.list())[0].id)
+  correct(ann, ann.send(Server.logging.add(fill(truck_id, 5))), fill(truck_id, 6))
+
+  // Outsiders repeat the scene's calls, and one who had her password could sign in as her.
+  ann.send(Server.account.change_password("a-password", "her-own-password"))
+  admin.post_call(Server.people.invite("Cy", "{cys_mailbox}@example.com", :crew))
 }
 
 // This is called for each of two users, on one server. If the test can't make an export work, it
@@ -54,6 +96,8 @@ fn set_up_users(name: Str) -> Customer {
   (user, signed_out, admin) = (joined(name), joined("old-{name}"), signed_in("admin"))
   expect signed_out.post("/_calls/sign_out", "").status() == 204
   (leaver, leaver_id) = invited("left-{name}", :supervisor)
+  (disabled, disabled_id) = invited("gone-{name}")
+  admin.send(Server.people.set_disabled(disabled_id, true))
   log_and_correct(admin, user, name)
   Customer {
     people: [user],
@@ -67,15 +111,30 @@ fn set_up_users(name: Str) -> Customer {
       "/_calls/trucks/* except /_calls/trucks/list",
       "/_calls/parks/* except /_calls/parks/list",
     ],
-    refused: [(signed_out, "/_calls/account/my_name")],
+    refused: [
+      (signed_out, needs_an_account),
+      (disabled, needs_an_account),
+      (anonymous(), needs_an_account),
+    ],
     leavers: [(leaver, admin.new_call(Server.people.set_disabled(leaver_id, true)))],
   }
 }
 
-// The tests can't make up a correction that works, so this shows them one.
-fn log_and_correct(admin: TestClient, user: TestClient, truck_name: Str) {
-  name = Name.of(truck_name) else panic("that's short enough")
+// The tests can't make up a correction that works, so this shows them one for each kind of work.
+fn log_and_correct(admin: TestClient, user: TestClient, place: Str) {
+  name = Name.of(place) else panic("that's short enough")
   truck_id = admin.send(Server.trucks.add(TruckDetails { name, capacity: 2_000 }))
-  correct(user, user.send(Server.logging.add(fill(truck_id, 100))), fill(truck_id, 200))
+  park_id = admin.send(Server.parks.add(ParkDetails { name, position: yard }))
+  tag = Tag(admin.send(Server.parks.list()).size)
+  admin.send(Server.plantings.add(park_id, planting(tag, tag, "Oak", :medium, 6)))
+  for (logged, corrected) in [
+    (fill(truck_id, 1_000), fill(truck_id, 2_000)),
+    (run(truck_id, tag, tag, 10), run(truck_id, tag, tag, 20)),
+    (dump(truck_id, 10), dump(truck_id, 20)),
+  ] {
+    correct(user, user.send(Server.logging.add(logged)), corrected)
+  }
+
+  correct(admin, admin.send(Server.logging.add(rain(none, 1.0))), rain(park_id, 2.0))
   set_struck(user, user.send(Server.logging.add(fill(truck_id, 300))), true)
 }

@@ -1,4 +1,4 @@
-import calls { Edit, Seen }
+import calls { CallError, Edit, Seen }
 import test_tabs { css }
 import server/scenarios { TestClient, becomes_true, kill, start }
 import ../share/work { Report, Work }
@@ -44,6 +44,57 @@ test "a crew corrects its own entry, the supervisor corrects any, and every vers
       == [fill(town.otter, 100), fill(town.otter, 200), fill(town.heron, 300)]
     expect town.balance(town.otter).loaded == 0 and town.balance(town.heron).loaded == 300
   })
+}
+
+test "who may turn each kind of work into each other kind, strike it out and restore it" {
+  play(() => {
+    town = small_town()
+    (bo, _) = (joined("bo"), town.log(fill(town.otter, 2_000)))
+    kinds = [
+      fill(town.otter, 5),
+      run(town.otter, 101, 101, 5),
+      dump(town.otter, 5),
+      rain(none, 1.0),
+    ]
+    others = [
+      fill(town.otter, 6),
+      run(town.otter, 102, 102, 6),
+      dump(town.otter, 6),
+      rain(town.ash, 2.0),
+    ]
+    logged = copy kinds[each(0..4)]
+    author = if logged is :rain(_) { town.sue } else { town.ann }
+    for (user, is_supervisor, is_author) in [
+      (town.sue, true, logged is :rain(_)),
+      (town.ann, false, logged is not :rain(_)),
+      (bo, false, false),
+    ] {
+      for corrected in others {
+        number = author.send(Server.logging.add(logged))
+        may = is_supervisor or (is_author and corrected is not :rain(_))
+        expect is_permitted(() => correct(user, number, corrected)) == may
+        expect bo.send(Server.log.history(number)).entry.says.report.work
+          == if may { corrected } else { logged }
+      }
+
+      number = author.send(Server.logging.add(logged))
+      for is_struck in [true, false] {
+        may = is_supervisor or is_author
+        expect is_permitted(() => set_struck(user, number, is_struck)) == may
+        expect (bo.send(Server.log.history(number)).entry.is_struck == is_struck) == may
+        set_struck(author, number, is_struck)
+      }
+    }
+  })
+}
+
+fn is_permitted(attempt: fn() fails CallError) -> Bool {
+  attempt() catch refusal {
+    expect refusal.kind is :forbidden
+    return false
+  }
+
+  true
 }
 
 test "a fill can't be cut, moved or struck out from under a run" {
