@@ -173,6 +173,22 @@ test "a corrected time moves an entry in the log, and is kept to the minute" {
   })
 }
 
+test "a correction that's sent again counts once, even if the server crashes or its disk fails" {
+  play(() => {
+    town = small_town()
+    was = town.ann.send(Server.log.history(town.log(fill(town.otter, 800)))).entry.says.report
+    moving = Server.logging.correct(1, Edit.of(was, Report { ..was, work: fill(town.heron, 900) }))
+    same_call = town.ann.with_header("idempotency-key", "wrong-truck")
+    _ = simulate(() => same_call.post_call(moving))
+    loaded = (town.balance(town.otter).loaded, town.balance(town.heron).loaded)
+    expect loaded == (800, 0) or loaded == (0, 900)
+
+    _ = same_call.send(moving)
+    versions = town.ann.send(Server.log.history(1)).versions
+    expect versions.map(it => it.says.report.work) == [was.work, fill(town.heron, 900)]
+  })
+}
+
 // ## Through the page
 
 test "a driver corrects, strikes out and restores a run, and anyone can read each version"

@@ -1,9 +1,7 @@
 // These scenes call the server directly, as anyone could.
 import calls { Seen }
-import tasks
 import server/scenarios { anonymous, kill, start }
 import ../share/work { Work }
-import ./account { joined }
 import ./main { play }
 import ./tank { Balance }
 import ./town { dump, fill, planting, rain, run, small_town }
@@ -88,23 +86,6 @@ test "only a supervisor logs rain, and a visitor logs nothing" {
     expect anonymous().send(Server.logging.add(fill(town.otter, 5))) fails e
       and e.kind is :signed_out
     expect town.sue.send(Server.logging.add(rain(none, 5.0))) == 1
-  })
-}
-
-test "when four drivers draw on one tank at once, only those that it covers succeed" {
-  play(() => {
-    town = small_town()
-    drivers = ["bo", "cy", "di", "ed"].map(name => joined(name))
-    _ = town.log(fill(town.otter, 1_000))
-    simulate(only: [], () => {
-      replies = tasks.map_index(
-        drivers.size,
-        i => drivers[i].post_call(Server.logging.add(run(town.otter, 101, 110, 40))),
-      )
-      expect replies.count(reply => reply.status() == 200) == 2
-    })
-
-    expect town.balance(town.otter).aboard == 200
   })
 }
 

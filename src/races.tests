@@ -1,0 +1,148 @@
+// People acting at the same time. A scene is too long for `simulate` to try many orders by itself,
+// so each is played for every order in which the calls can set off.
+import calls { Edit, Seen }
+import tasks
+import server/scenarios { Reply }
+import ../share/work { Report }
+import ./account { joined }
+import ./log
+import ./logging
+import ./main { play }
+import ./plantings
+import ./tank { Balance }
+import ./town { fill, run, small_town }
+import ./trees
+
+with scenarios
+
+// Returns the place of each of `count` people in one of their orders, which are numbered from 0.
+fn places_in_order(count: Size, number: Size) -> List<Int> {
+  var places = List<Int>(), rest = number
+  for place in 0..count {
+    places.insert(rest % (place + 1), place)
+    rest /= place + 1
+  }
+
+  places
+}
+
+expect Set.of(List.filled_by(24, number => places_in_order(4, number))).size == 24
+
+// They set off together, or either is a little ahead, or about half a call ahead.
+fn each_start_for_two() -> [Int; 2] { each([0, 0], [0, 1], [1, 0], [0, 4], [4, 0]) }
+
+// A call takes several times this long, so the calls still overlap.
+const head_start = 1ms
+
+fn race(places: [Int], call: concurrent fn(Int) -> Reply) -> List<Reply> {
+  simulate(only: [], () => tasks.map_index(places.size, i => {
+    _ = tasks.sleep(head_start * places[i])
+    call(i)
+  }))
+}
+
+// The only refusal that this allows is one for want of water.
+fn was_saved(reply: Reply) -> Bool {
+  expect reply.status() == 200 or (reply.status() == 400 and reply.contains("nothing was saved"))
+  reply.status() == 200
+}
+
+test "when four drivers draw on one tank at once, only those that it covers succeed" {
+  places = places_in_order(4, each(0..24))
+  play(() => {
+    town = small_town()
+    drivers = ["bo", "cy", "di", "ed"].map(name => joined(name))
+    _ = town.log(fill(town.otter, 1_000))
+    replies = race(
+      places,
+      i => drivers[i].post_call(Server.logging.add(run(town.otter, 201 + 5 * i, 205 + 5 * i, 80))),
+    )
+
+    expect replies.filter(was_saved).map(reply => copy reply.body).sorted() == ["2", "3"]
+    expect town.balance(town.otter) == Balance { loaded: 1_000, poured: 800, aboard: 200 }
+    for i, reply in replies {
+      need = town.ann.send(Server.trees.story(201 + 5 * i)).condition.need
+      expect need == if was_saved(reply) { 70 } else { 150 }
+    }
+  })
+}
+
+type Cut = smaller | other_truck | later | struck_out
+
+test "when a fill is cut while another driver draws on it, just one of the two is saved" {
+  (cut, places) = (each(Cut.smaller, :other_truck, :later, :struck_out), each_start_for_two())
+  play(() => {
+    town = small_town()
+    (bo, number) = (joined("bo"), town.log(fill(town.otter, 500), ago: 2h))
+    seen = town.ann.send(Server.log.history(number))
+    was = seen.entry.says.report
+    corrected: Report? = match cut {
+      :smaller => Report { ..was, work: fill(town.otter, 399) }
+      :other_truck => Report { ..was, work: fill(town.heron, 500) }
+      :later => Report { ..was, at: was.at + 90m }
+      :struck_out => none
+    }
+
+    replies = race(places, i => if i == 0 {
+      bo.post_call(Server.logging.add(run(town.otter, 101, 110, 40), was.at + 1h))
+    } else if corrected is some(report) {
+      town.ann.post_call(Server.logging.correct(number, Edit.of(was, report)))
+    } else {
+      town.ann.post_call(Server.logging.set_struck(Seen.of(seen.revision), true))
+    })
+
+    (was_drawn, was_cut) = (was_saved(replies[0]), was_saved(replies[1]))
+    expect was_drawn != was_cut
+    left = if cut is :smaller { 399 } else if cut is :later { 500 } else { 0 }
+    expect town.balance(town.otter)
+      == if was_cut {
+        Balance { loaded: left, aboard: left }
+      } else {
+        Balance { loaded: 500, poured: 400, aboard: 100 }
+      }
+
+    expect town.balance(town.heron).loaded == if was_cut and cut is :other_truck { 500 } else { 0 }
+    expect bo.send(Server.log.history(number)).versions.size == if was_cut { 2 } else { 1 }
+    expect bo.send(Server.trees.story(101)).condition.need == if was_drawn { 20 } else { 60 }
+  })
+}
+
+test "when a driver and the supervisor correct one entry at once, one of them is told" {
+  places = each_start_for_two()
+  play(() => {
+    town = small_town()
+    number = town.log(fill(town.otter, 500))
+    was = town.ann.send(Server.log.history(number)).entry.says.report
+    (users, fills) = ([town.ann, town.sue], [fill(town.otter, 600), fill(town.otter, 700)])
+    replies = race(
+      places,
+      i => users[i].post_call(Server.logging.correct(number, Edit.of(was, Report {
+        ..was,
+        work: fills[i],
+      }))),
+    )
+
+    winner = if replies[0].status() == 200 { 0 } else { 1 }
+    expect replies[winner].status() == 200 and replies[1 - winner].contains("changed_elsewhere")
+    versions = town.ann.send(Server.log.history(number)).versions
+    expect versions.map(it => it.says.report.work) == [was.work, fills[winner]]
+  })
+}
+
+test "when trees are removed while a driver logs a run on them, just one of the two is saved" {
+  places = each_start_for_two()
+  play(() => {
+    town = small_town()
+    _ = town.log(fill(town.otter, 500))
+    limes = copy town.sue.send(Server.plantings.list(town.ash))[0]
+    replies = race(places, i => if i == 0 {
+      town.ann.post_call(Server.logging.add(run(town.otter, 201, 210, 40)))
+    } else {
+      town.sue.post_call(Server.plantings.remove(Seen.of(limes)))
+    })
+
+    are_gone = town.sue.send(Server.plantings.list(town.ash)).is_empty()
+    expect replies.map(reply => reply.status()) == if are_gone { [404, 200] } else { [200, 400] }
+    expect town.balance(town.otter).poured == if are_gone { 0 } else { 400 }
+  })
+}
