@@ -1,7 +1,7 @@
 // Each figure here is worked out by hand, from the table at the top of town.tests.
 import calls { Edit }
 import test_tabs { BrowserTab, css }
-import server/scenarios { becomes_true, wait }
+import server/scenarios { becomes_true, move_clock, wait }
 import ../share/thirst_rule { ThirstRule, usual_rule }
 import ./corrections { correct, set_struck }
 import ./logging
@@ -114,5 +114,21 @@ test "need builds at the parks' own midnight, on a screen that's left open" {
     expect needs(tab)[1] == "101–110 50 L each"
     wait(30s)
     expect needs(tab)[1] == "101–110 60 L each"
+  })
+}
+
+test "a late entry is dated by the clocks as they were, before summer time began" {
+  play(() => {
+    town = small_town()
+    town.sue.send(Server.rule.set_time_zone("America/Chicago"))
+    move_clock(24h * 14)  // It's now the 15th, and the clocks went forward on the 14th.
+    _ = town.log(fill(town.heron, 3_000), ago: 96h)
+
+    // These are either side of the midnights that begin and end a day of 23 hours.
+    (at, need) = each(("14T05:59", 30), ("14T06:00", 15), ("15T04:59", 15), ("15T05:00", 0))
+    watered_at = time.parse("2027-03-{at}:00Z") else panic("that's a time")
+    _ = town.ann.send(Server.logging.add(run(town.heron, 201, 220, 150), watered_at))
+    expect town.ann.send(Server.summary.of_park(town.ash)).stretches.map(it => it.condition.need)
+      == [need]
   })
 }

@@ -1,0 +1,113 @@
+// A plain model of the small town, written from SPEC.md and NOTES.md. It borrows the app's types,
+// but calls none of its functions, since a slip in one would then be in both.
+import time
+import ../share/thirst_rule { ThirstRule, TreeSize, usual_rule }
+import ../share/units { Tenths }
+import ../share/work { Report, Work }
+import ./survey { Condition }
+import ./tank { Balance }
+
+pub data Line { author: Int, versions: List<Report>, is_struck: Bool = false }
+
+pub fn Line.latest(self) -> Report { @versions[@versions.size - 1] }
+
+pub data Sapling {
+  park_id: Text,
+  size: TreeSize,
+  planted: time.DayNumber,
+  written_off_at: Moment? = none,
+}
+
+pub data Clipboard {
+  capacities: Map<Text, Int>,
+  trees: Map<Int, Sapling>,
+  lines: List<Line> = [],
+  rule: ThirstRule = usual_rule,
+  ahead_of_utc: Duration = 0s,
+}
+
+pub fn Clipboard.day_of(self, at: Moment) -> time.DayNumber {
+  (at + @ahead_of_utc).ms() / 86_400_000
+}
+
+fn Clipboard.reports(self) -> List<Report> {
+  @lines.filter(line => not line.is_struck).map(line => line.latest())
+}
+
+pub fn Clipboard.balance(self, truck_id: Str, by: Moment) -> Balance {
+  var loaded = 0, poured = 0, dumped = 0
+  for report in @reports() {
+    if report.at > by { continue }
+    match report.work {
+      :fill(load) if load.truck_id == truck_id => loaded += load.liters
+      :dump(load) if load.truck_id == truck_id => dumped += load.liters
+      :run(run) if run.truck_id == truck_id => for _ in run.tags.first..=run.tags.last {
+        poured += run.liters_each
+      }
+      else => {}
+    }
+  }
+
+  Balance { loaded, poured, dumped, aboard: loaded - poured - dumped }
+}
+
+pub fn Clipboard.is_ever_overdrawn(self) -> Bool {
+  @reports().any(report => @capacities.any((id, _) => @balance(id, report.at).aboard < 0))
+}
+
+pub fn Clipboard.makes_sense(self, report: Report, now: Moment) -> Bool {
+  if report.at > now { return false }
+  if report.work is :fill(load) { return load.liters <= @capacities[load.truck_id] }
+  :run(run) = report.work else return true
+  for tag in run.tags.first..=run.tags.last {
+    tree = @trees.get(tag) else return false
+    if tree.park_id != @trees[run.tags.first].park_id { return false }
+    if tree.planted > @day_of(report.at) { return false }
+    if tree.written_off_at is some(since) and since <= report.at { return false }
+  }
+
+  true
+}
+
+pub fn Clipboard.condition(self, tag: Int, now: Moment) -> Condition {
+  (tree, reports) = (@trees[tag], @reports())
+  daily = [@rule.small, @rule.medium, @rule.large][Int(tree.size)]
+  var need = 0, last_watered: time.Date? = none
+  for day in tree.planted..=@day_of(now) {
+    if day > tree.planted { need = min(need + daily, daily * @rule.parched_after) }
+    for report in reports {
+      if @day_of(report.at) != day { continue }
+      if report.work is :run(run) and run.tags.first <= tag <= run.tags.last {
+        need = max(0, need - run.liters_each)
+        last_watered = time.Date.from_day_number(day)
+      }
+
+      if report.work is :rain(reading) and (reading.park_id else tree.park_id) == tree.park_id {
+        need = max(0, need - daily * reading.depth.units / @rule.rain_for_a_day.units)
+      }
+    }
+  }
+
+  days = need / daily
+  Condition {
+    need,
+    days_behind: Tenths.units(need * 10 / daily),
+    level: if days >= @rule.parched_after {
+      :parched
+    } else if days >= @rule.thirsty_after {
+      :thirsty
+    } else {
+      :fine
+    },
+    last_watered,
+  }
+}
+
+// A park's living trees with their tags, and the thirstiest first.
+pub fn Clipboard.park(self, park_id: Str, now: Moment) -> List<(Int, Condition)> {
+  tags = @trees.keys()
+    .filter(tag => @trees[tag].park_id == park_id and @trees[tag].written_off_at is none)
+  tags.map(tag => (tag, @condition(tag, now))).sorted_by(((tag, it)) => {
+    (-it.days_behind.units, it.last_watered?.day_number() else 0, tag)
+  })
+}

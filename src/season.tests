@@ -1,0 +1,273 @@
+// Plays random seasons in the small town, and expects the server to accept, refuse and show just
+// what the model in clipboard.tests does.
+import calls { CallError, Edit }
+import random { Rng }
+import sim
+import time
+import server/scenarios { TestClient, kill, move_clock, start }
+import ../share/tags { Tag }
+import ../share/thirst_rule { ThirstRule, TreeSize }
+import ../share/units { Tenths }
+import ../share/work { Report, Work }
+import ./account { joined }
+import ./advice
+import ./clipboard { Clipboard, Line, Sapling }
+import ./corrections { correct, set_struck }
+import ./log
+import ./logging
+import ./main { play }
+import ./plantings { Stock }
+import ./rule
+import ./summary { Shortfall }
+import ./survey { Condition, Stretch }
+import ./town { Town, dump, fill, rain, run, small_town }
+import ./trees
+
+with scenarios
+
+test "the server agrees with a plain model through a random season" (seed: sim.Seed) {
+  set_time_limit(5m)
+  play(() => {
+    var season = Season(seed)
+    for _ in 0..6 {
+      for _ in 0..12 { season.take_a_step() }
+      season.check_summary()
+      season.check_trucks()
+    }
+
+    kill()
+    start([])
+    season.check_summary()
+    season.check_histories()
+  })
+}
+
+type Season { town: Town, users: List<TestClient>, model: Clipboard, rng: Rng }
+
+const supervisor = 0  // This is her place among the users.
+
+fn Season.new(seed: sim.Seed) -> Season {
+  town = small_town()
+  var model = Clipboard { capacities: Map(), trees: Map() }
+  model.capacities[town.otter] = 2_000
+  model.capacities[town.heron] = 3_000
+  for park_id in [town.mill, town.ash] {
+    for listed in town.sue.send(Server.plantings.list(park_id)) {
+      (size, planted) = (listed.stock.size, listed.stock.planted_on.day_number())
+      for tag in listed.tags.first..=listed.tags.last {
+        model.trees[tag] = Sapling { park_id, size, planted }
+      }
+    }
+  }
+
+  Season { users: [town.sue, town.ann, joined("bo")], town, model, rng: random.new(seed) }
+}
+
+// ## The steps
+
+fn Season.take_a_step(edit self) {
+  user = @rng.below(@users.size)
+  match @rng.below(20) {
+    0..=2 if not @model.lines.is_empty() => @correct_a_line(user)
+    3..=5 if not @model.lines.is_empty() => @strike_or_restore_a_line(user)
+    6 => @write_off_or_revive_a_tree()
+    7 => @change_a_planting()
+    8 => @change_the_rule()
+    9 => move_clock(1h * @rng.below(12))
+    else => @add_a_line(user)
+  }
+}
+
+fn Season.any_work(edit self) -> Work {
+  truck_id = if @rng.chance(0.7) { @town.otter } else { @town.heron }
+
+  // Some runs go past a park's last tag. Amounts are round, so that a tank is often just emptied.
+  first: Tag = if @rng.chance(0.5) { 101 + @rng.below(15) } else { 201 + @rng.below(20) }
+  match @rng.below(10) {
+    0..=2 => fill(truck_id, [100, 200, 500, 2_000, 2_500][@rng.below(5)])
+    3 => dump(truck_id, 100 + 100 * @rng.below(2))
+    4 => rain(
+      [none, some(@town.mill), some(@town.ash)][@rng.below(3)],
+      Tenths.units(1 + @rng.below(150)),
+    )
+    else => run(truck_id, first, first + @rng.below(5), 25 + 25 * @rng.below(4))
+  }
+}
+
+// The first is in the future, and the last is before the rowans were planted.
+fn Season.any_time(edit self) -> Moment {
+  Clock.now().round_down(1h) - [-2h, 0h, 1h, 10h, 15h, 24h, 48h, 96h][@rng.below(8)]
+}
+
+fn Season.add_a_line(edit self, user: Int) {
+  report = Report { at: @any_time(), work: @any_work() }
+  var after = copy @model
+  after.lines.push(Line { author: user, versions: [report] })
+  was_accepted = is_accepted(() => {
+    _ = @users[user].send(Server.logging.add(report.work, report.at))
+  })
+
+  @settle(was_accepted, @may_report(user, report), after)
+}
+
+fn Season.correct_a_line(edit self, user: Int) {
+  index = @rng.below(@model.lines.size)
+  was = @model.lines[index].latest()
+  report = if @rng.chance(0.5) {
+    Report { ..was, at: @any_time() }
+  } else {
+    Report { ..was, work: @any_work() }
+  }
+
+  if report == was { return }
+  var after = copy @model
+  after.lines[index].versions.push(report)
+  is_fair =
+    @may_correct(user, index) and not after.lines[index].is_struck and @may_report(user, report)
+  was_accepted =
+    is_accepted(() => correct(@users[user], index + 1, report.work, moved_by: report.at - was.at))
+  @settle(was_accepted, is_fair, after)
+}
+
+fn Season.strike_or_restore_a_line(edit self, user: Int) {
+  index = @rng.below(@model.lines.size)
+  (report, is_struck) = (@model.lines[index].latest(), not @model.lines[index].is_struck)
+  var after = copy @model
+  after.lines[index].versions.push(report)
+  after.lines[index].is_struck = is_struck
+  is_fair = @may_correct(user, index) and (is_struck or @may_report(user, report))
+  @settle(is_accepted(() => set_struck(@users[user], index + 1, is_struck)), is_fair, after)
+}
+
+fn Season.may_report(self, user: Int, report: Report) -> Bool {
+  (user == supervisor or report.work is not :rain(_)) and @model.makes_sense(report, Clock.now())
+}
+
+// A crew's entry can be about rain, if the supervisor has made it so.
+fn Season.may_correct(self, user: Int, index: Int) -> Bool {
+  line = @model.lines[index]
+  user == supervisor or (user == line.author and line.latest().work is not :rain(_))
+}
+
+// A change has to be accepted if it's fair and overdraws no tank, and otherwise refused.
+fn Season.settle(edit self, was_accepted: Bool, is_fair: Bool, take after: Clipboard) {
+  expect was_accepted == (is_fair and not after.is_ever_overdrawn())
+  if was_accepted { @model = after }
+}
+
+fn is_accepted(attempt: fn() fails CallError) -> Bool {
+  attempt() catch refusal {
+    expect refusal.kind is :invalid | :forbidden | :not_found
+    return false
+  }
+
+  true
+}
+
+fn Season.write_off_or_revive_a_tree(edit self) {
+  tag = [103, 111, 207][@rng.below(3)]
+  has_died = @model.trees[tag].written_off_at is none
+  @town.sue.send(Server.trees.set_written_off(tag, has_died))
+  @model.trees[tag].written_off_at = if has_died { Clock.now().round_down(1m) } else { none }
+}
+
+fn Season.change_a_planting(edit self) {
+  seen = copy @town.sue.send(Server.plantings.list(@town.mill))[@rng.below(2)]
+  (size, planted) = (TreeSize.all[@rng.below(3)], @model.day_of(Clock.now()) - @rng.below(9))
+  stock = Stock { ..seen.stock, size, planted_on: time.Date.from_day_number(planted) }
+  _ = @town.sue.send(Server.plantings.update(seen.tags, Edit.of(seen.stock, stock)))
+  for tag in seen.tags.first..=seen.tags.last {
+    @model.trees[tag] = Sapling { ..@model.trees[tag], size, planted }
+  }
+}
+
+// None of these has summer time, which summary.tests tries.
+const zones: List<(Text, Duration)> = [("UTC", 0h), ("Pacific/Honolulu", -10h), ("Asia/Tokyo", 9h)]
+
+fn Season.change_the_rule(edit self) {
+  (time_zone, ahead_of_utc) = zones[@rng.below(zones.size)]
+  thirsty_after = 1 + @rng.below(6)
+  adjusted = ThirstRule {
+    small: 1 + @rng.below(10),
+    medium: 1 + @rng.below(20),
+    large: 1 + @rng.below(40),
+    rain_for_a_day: Tenths.units(10 + @rng.below(60)),
+    thirsty_after,
+    parched_after: thirsty_after + @rng.below(8),
+    tankload: 500 + @rng.below(2_000),
+    time_zone,
+  }
+
+  _ = @town.sue.send(Server.rule.update(Edit.of(@model.rule, adjusted)))
+  (@model.rule, @model.ahead_of_utc) = (adjusted, ahead_of_utc)
+}
+
+// ## The checks
+
+fn tree_by_tree(stretches: [Stretch]) -> List<(Int, Condition)> {
+  stretches.flat_map(
+    it => List.filled_by(it.tags.last - it.tags.first + 1, i => (it.tags.first + i, it.condition))
+  )
+}
+
+fn Season.shortfall_of(self, living: [(Int, Condition)]) -> Shortfall {
+  needs = living.filter(it => it.1.level != :fine).map(it => it.1.need)
+  tenths = (needs.sum() * 10).ceil_div(@model.rule.tankload)
+  Shortfall { trees: needs.size, liters: needs.sum(), tankloads: Tenths.units(tenths) }
+}
+
+fn Season.check_summary(self) {
+  shown = @town.ann.send(Server.summary.overall())
+  expect shown.parks.map(it => copy it.id).sorted() == [@town.mill, @town.ash].sorted()
+  var in_town = List<(Int, Condition)>()
+  for park in shown.parks {
+    living = @model.park(park.id, Clock.now())
+    expect tree_by_tree(park.stretches) == living
+    expect park.tree_count == living.size and park.shortfall == @shortfall_of(living)
+    in_town.extend(living)
+  }
+
+  expect shown.shortfall == @shortfall_of(in_town)
+}
+
+fn Season.check_trucks(self) {
+  for truck_id, capacity in @model.capacities {
+    balance = @model.balance(truck_id, Clock.now())
+    expect @town.balance(truck_id) == balance
+    with_whats_aboard = @stops_for(min(balance.aboard, capacity))
+    advised = @town.ann.send(Server.advice.for_truck(truck_id, :the_yard)) else panic("it exists")
+    expect advised.truck_id == truck_id
+    expect advised.stops.map(stop => tree_by_tree(stop.runs))
+      == if with_whats_aboard.is_empty() { @stops_for(capacity) } else { with_whats_aboard }
+  }
+}
+
+// The trees to water at each stop, with the best stop first, for a truck that's at the yard.
+fn Season.stops_for(self, liters: Int) -> List<List<(Int, Condition)>> {
+  var stops = List<((Int, Int), List<(Int, Condition)>)>()
+  for (park_id, kilometers) in [(@town.ash, 9), (@town.mill, 1)] {
+    var left = liters, good = 0, watered = List<(Int, Condition)>()
+    living = @model.park(park_id, Clock.now())
+    for (tag, condition) in living {
+      if condition.level is :fine or condition.need > left { continue }
+      left -= condition.need
+      good += condition.need * condition.days_behind.units
+      watered.push((tag, condition))
+    }
+
+    rank = (-good * 5 / (5 + kilometers), -@shortfall_of(living).liters)
+    if not watered.is_empty() { stops.push((rank, watered)) }
+  }
+
+  stops.sorted_by(stop => stop.0).map(stop => copy stop.1)
+}
+
+fn Season.check_histories(self) {
+  for index, line in @model.lines {
+    shown = @town.ann.send(Server.log.history(index + 1))
+    expect shown.versions.map(it => it.says.report) == line.versions
+    expect shown.entry.is_struck == line.is_struck
+  }
+
+  expect @town.ann.send(Server.log.history(@model.lines.size + 1)) fails e and e.kind is :not_found
+}
