@@ -1,20 +1,30 @@
 #!/usr/bin/env python3
-"""Logs a whole summer in the built server, with the days out of order, and compares every tree's
-need and every truck's account with a plain day-by-day count."""
+"""Logs a whole summer in the built server, with the days out of order, and then corrects, strikes
+out and restores some of it. Under each of two rules, it compares every tree's condition, every
+shortfall and every truck's account with a plain day-by-day count."""
 import collections
 import datetime
 import http.client
 import json
+import math
 import os
 import random
 import subprocess
 import tempfile
 import time
+import zoneinfo
 
-DAYS, PARKS, TREES_IN_A_PARK, LOADS_A_DAY = 150, 10, 100, 3
+DAYS, PARKS, TREES_IN_A_PARK, TREES_IN_A_PLANTING, LOADS_A_DAY = 150, 10, 100, 25, 3
 PORT = int(os.environ["PORT"])
 EMAIL, PASSWORD = "sue@example.com", "a-long-dry-summer"
-PLANTED = datetime.datetime.now(datetime.timezone.utc).date() - datetime.timedelta(DAYS)
+NOW = datetime.datetime.now(datetime.timezone.utc)
+START = NOW.replace(minute=0, second=0, microsecond=0) - datetime.timedelta(DAYS)
+
+USUAL_RULE = {"small": 5, "medium": 10, "large": 15, "rain_for_a_day": 4, "thirsty_after": 5,
+              "parched_after": 10, "tankload": 2000, "time_zone": "UTC"}
+# By the usual rule a tree soon forgets its past. By this one, a run can still show months later.
+LONG_RULE = {"small": 11, "medium": 17, "large": 29, "rain_for_a_day": 7, "thirsty_after": 30,
+             "parched_after": 100, "tankload": 1700, "time_zone": "America/Chicago"}
 
 
 class Client:
@@ -38,74 +48,175 @@ class Client:
             self.headers["cookie"] = "; ".join(cookie.split(";")[0] for cookie in cookies)
         return json.loads(body)
 
-    def log(self, day, hour, **done):
-        self.call("logging/add", done=done, at=f"{PLANTED + datetime.timedelta(day)}T{hour:02}:00:00Z")
+
+class Summer:
+    """Makes each change in the server, and keeps its own copy of what now stands."""
+
+    def __init__(self, client):
+        self.call, self.rng = client.call, random.Random(1)
+        self.trucks = [self.call("trucks/add", details={"name": name, "capacity": 2000}) for name in "ABC"]
+        self.parks = {}  # each park's tags, by its id
+        self.living = {}  # each tree's size and planting day, by its tag
+        self.entries = {}  # the time, kind and details of each entry that isn't struck out, by its number
+        for n in range(PARKS):
+            self.add_park(n)
+
+    def add_park(self, n):
+        park = self.call("parks/add", details={"name": f"Park {n}", "position": {"east": n, "north": 0}})
+        self.parks[park] = range(n * TREES_IN_A_PARK + 1, (n + 1) * TREES_IN_A_PARK + 1)
+        for first in self.parks[park][::TREES_IN_A_PLANTING]:
+            size = self.rng.choice(["small", "medium", "large"])
+            planted = START.date() - datetime.timedelta(self.rng.randint(1, 20))
+            tags = {"first": first, "last": first + TREES_IN_A_PLANTING - 1}
+            stock = {"species": "Oak", "size": size, "planted_on": str(planted)}
+            self.call("plantings/add", park_id=park, planting={"tags": tags, "stock": stock})
+            self.living.update(dict.fromkeys(each_tag(tags), (size, planted)))
+
+    def any_twenty_trees(self):
+        first = self.rng.choice(self.rng.choice(list(self.parks.values()))[:-19])
+        return {"first": first, "last": first + 19}
+
+    def log(self, day, hour, kind, **details):
+        at = START + datetime.timedelta(days=day, hours=hour)
+        number = self.call("logging/add", done={kind: details}, at=at.isoformat())
+        self.entries[number] = (at, kind, details)
+
+    def log_every_day(self):
+        for day in self.rng.sample(range(DAYS), DAYS):
+            # The work goes round the clock, so the time zone decides which day some of it is on.
+            for load, truck in enumerate(self.trucks * LOADS_A_DAY):
+                hour, each = 2.5 * load, self.rng.randint(20, 99)
+                self.log(day, hour, "fill", truck_id=truck, liters=2000)
+                self.log(day, hour + 1, "dump", truck_id=truck, liters=2000 - 20 * each)
+                self.log(day, hour, "run", truck_id=truck, tags=self.any_twenty_trees(), liters_each=each)
+            park = None if day % 8 == 0 else self.rng.choice(list(self.parks))
+            self.log(day, self.rng.randrange(24), "rain", park_id=park, depth=self.rng.randint(1, 30))
+
+    def correct_some(self):
+        for number in self.rng.sample(list(self.entries), 400):
+            at, kind, details = self.entries[number]
+            # Taking less water, or taking it later, never overdraws a tank.
+            if kind == "run":
+                details = {**details, "tags": self.any_twenty_trees(), "liters_each": details["liters_each"] - 7}
+            elif kind == "dump":
+                details = {**details, "liters": details["liters"] - 7}
+            elif kind == "rain":
+                details = {"park_id": self.rng.choice([None, *self.parks]), "depth": details["depth"] + 7}
+            else:
+                continue
+            at = min(at + datetime.timedelta(hours=self.rng.randrange(72)), START + datetime.timedelta(DAYS))
+            was = self.call("log/history", number=number)["entry"]["says"]["report"]
+            now = {"at": at.isoformat(), "work": {kind: details}}
+            self.call("logging/correct", number=number, change={"was": was, "now": now})
+            self.entries[number] = (at, kind, details)
+
+    def set_struck(self, number, is_struck):
+        seen = self.call("log/history", number=number)["revision"]
+        self.call("logging/set_struck", seen=seen, is_struck=is_struck)
+
+    def strike_some_out(self):
+        struck = self.rng.sample([number for number, (_, kind, _) in self.entries.items() if kind != "fill"], 200)
+        for number in struck:
+            self.set_struck(number, True)
+        for number in struck[:50]:
+            self.set_struck(number, False)
+        for number in struck[50:]:
+            del self.entries[number]
+
+    def write_some_off(self):
+        for tag in self.rng.sample(list(self.living), 40):
+            self.call("trees/set_written_off", tag=tag, is_written_off=True)
+            del self.living[tag]
 
 
-def set_up(client):
-    """Returns the trucks' ids, and each park's tags by its id."""
-    trucks = [client.call("trucks/add", details={"name": name, "capacity": 2000}) for name in "ABC"]
-    stock = {"species": "Oak", "size": "medium", "planted_on": str(PLANTED)}
-    parks = {}
-    for n in range(PARKS):
-        park = client.call("parks/add", details={"name": f"Park {n}", "position": {"east": n, "north": 0}})
-        tags = parks[park] = range(n * TREES_IN_A_PARK + 1, (n + 1) * TREES_IN_A_PARK + 1)
-        planting = {"tags": {"first": tags[0], "last": tags[-1]}, "stock": stock}
-        client.call("plantings/add", park_id=park, planting=planting)
-    return trucks, parks
+def each_tag(tags):
+    return range(tags["first"], tags["last"] + 1)
 
 
-def log_summer(client, trucks, parks):
-    """Returns the liters that each tree got on each day, and the liters that each truck poured."""
-    rng, received, poured = random.Random(1), collections.Counter(), collections.Counter()
-    for day in rng.sample(range(DAYS), DAYS):
-        for load, truck in enumerate(trucks * LOADS_A_DAY):
-            first, each = rng.choice(rng.choice(list(parks.values()))[:-19]), rng.randint(20, 99)
-            tags = {"first": first, "last": first + 19}
-            client.log(day, 7 + load, fill={"truck_id": truck, "liters": 2000})
-            client.log(day, 8 + load, dump={"truck_id": truck, "liters": 2000 - 20 * each})
-            client.log(day, 7 + load, run={"truck_id": truck, "tags": tags, "liters_each": each})
-            received.update({(tag, day): each for tag in range(first, first + 20)})
-            poured[truck] += 20 * each
-        park, millimeters = rng.choice(list(parks)), rng.randint(1, 30)
-        client.log(day, 6, rain={"park_id": park, "depth": millimeters})
-        received.update({(tag, day): millimeters * 10 // 4 for tag in parks[park]})
-    return received, poured
+def count_conditions(summer, rule, today):
+    """Returns each living tree's need, level and last watering, by its tag."""
+    poured, rained = collections.defaultdict(list), collections.defaultdict(list)
+    for at, kind, details in summer.entries.values():
+        day = at.astimezone(zoneinfo.ZoneInfo(rule["time_zone"])).date()
+        if kind == "run":
+            for tag in each_tag(details["tags"]):
+                poured[tag, day].append(details["liters_each"])
+        elif kind == "rain":
+            for tag in summer.parks[details["park_id"]] if details["park_id"] else summer.living:
+                rained[tag, day].append(details["depth"])
+
+    conditions = {}
+    for tag, (size, day) in summer.living.items():
+        daily, need, last_watered = rule[size], 0, str(day) if poured[tag, day] else None
+        while day < today:
+            day += datetime.timedelta(1)
+            given = sum(poured[tag, day]) + sum(daily * depth // rule["rain_for_a_day"] for depth in rained[tag, day])
+            need = max(0, min(need + daily, daily * rule["parched_after"]) - given)
+            last_watered = str(day) if poured[tag, day] else last_watered
+        days = need // daily
+        level = "parched" if days >= rule["parched_after"] else "thirsty" if days >= rule["thirsty_after"] else "fine"
+        conditions[tag] = (need, level, last_watered)
+    return conditions
 
 
-def check_needs(client, received):
+def count_shortfall(rule, conditions):
+    needs = [need for need, level, _ in conditions if level != "fine"]
+    return {"trees": len(needs), "liters": sum(needs), "tankloads": math.ceil(sum(needs) * 10 / rule["tankload"]) / 10}
+
+
+def check_summary(summer, rule):
     started = time.monotonic()
-    summary = client.call("summary/overall")
+    summary = summer.call("summary/overall")
     print(f"The summary took {(time.monotonic() - started) * 1000:.0f} ms.")
-    shown = {
-        tag: stretch["condition"]["need"]
-        for park in summary["parks"]
-        for stretch in park["stretches"]
-        for tag in range(stretch["tags"]["first"], stretch["tags"]["last"] + 1)
-    }
-    needs = dict.fromkeys(range(1, PARKS * TREES_IN_A_PARK + 1), 0)
-    for day in range(1, (datetime.date.fromisoformat(summary["today"]) - PLANTED).days + 1):
-        needs = {tag: max(0, min(need + 10, 100) - received[tag, day]) for tag, need in needs.items()}
-    assert shown == needs
-    assert summary["shortfall"]["liters"] == sum(need for need in needs.values() if need >= 50)
+    conditions = count_conditions(summer, rule, datetime.date.fromisoformat(summary["today"]))
+    assert summary["shortfall"] == count_shortfall(rule, conditions.values())
+    assert sorted(park["id"] for park in summary["parks"]) == sorted(summer.parks)
+    for park in summary["parks"]:
+        counted = [(tag, conditions[tag]) for tag in summer.parks[park["id"]] if tag in conditions]
+        shown = [
+            (tag, tuple(stretch["condition"].get(part) for part in ["need", "level", "last_watered"]))
+            for stretch in park["stretches"]
+            for tag in each_tag(stretch["tags"])
+        ]
+        assert sorted(shown) == counted
+        assert park["tree_count"] == len(counted)
+        assert park["shortfall"] == count_shortfall(rule, [condition for _, condition in counted])
 
 
-def check_trucks(client, poured):
-    loaded = DAYS * LOADS_A_DAY * 2000
-    assert {truck["id"]: truck["balance"] for truck in client.call("trucks/list")} == {
-        truck: {"loaded": loaded, "poured": liters, "dumped": loaded - liters, "aboard": 0}
-        for truck, liters in poured.items()
-    }
+def check_trucks(summer):
+    liters = collections.Counter()
+    for _, kind, details in summer.entries.values():
+        if kind == "run":
+            liters[details["truck_id"], kind] += len(each_tag(details["tags"])) * details["liters_each"]
+        elif kind != "rain":
+            liters[details["truck_id"], kind] += details["liters"]
+    counted = {}
+    for truck in summer.trucks:
+        loaded, poured, dumped = (liters[truck, kind] for kind in ["fill", "run", "dump"])
+        counted[truck] = {"loaded": loaded, "poured": poured, "dumped": dumped, "aboard": loaded - poured - dumped}
+    assert {truck["id"]: truck["balance"] for truck in summer.call("trucks/list")} == counted
+
+
+def play(summer):
+    summer.log_every_day()
+    check_summary(summer, USUAL_RULE)
+    check_trucks(summer)
+
+    summer.correct_some()
+    summer.strike_some_out()
+    summer.write_some_off()
+    check_summary(summer, USUAL_RULE)
+    check_trucks(summer)
+
+    summer.call("rule/update", change={"was": USUAL_RULE, "now": LONG_RULE})
+    check_summary(summer, LONG_RULE)
 
 
 with tempfile.TemporaryDirectory() as folder:
     settings = {**os.environ, "DATA": f"{folder}/data", "ADMIN_EMAIL": EMAIL, "ADMIN_PASSWORD": PASSWORD}
     server = subprocess.Popen([os.environ["PROGRAM"]], env=settings, stderr=subprocess.DEVNULL)
     try:
-        supervisor = Client()
-        received_by_tree, poured_by_truck = log_summer(supervisor, *set_up(supervisor))
-        check_needs(supervisor, received_by_tree)
-        check_trucks(supervisor, poured_by_truck)
+        play(Summer(Client()))
     finally:
         server.terminate()
         server.wait()
