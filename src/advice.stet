@@ -128,14 +128,7 @@ fn best_stops(parks: [ParkSummary], position: Position, liters: Size) -> List<St
   claim result.is_empty() == is_too_little(liters, parks)
 
   stops = parks.map(park => stop_at(park, position, liters))
-  useful = stops.filter(stop => not stop.runs.is_empty())
-  prove every i, park in parks {
-    stops[i].is_plan_for(park, liters)
-      and if can_help(liters, park.stretches) { useful.has(stops[i]) }
-  }
-
-  prove are_stops_for(useful, parks, liters)
-  useful.sorted_by(stop => -stop.worth())
+  stops.filter(stop => not stop.runs.is_empty()).sorted_by(stop => -stop.worth())
 }
 
 fn stop_at(park: ParkSummary, position: Position, liters: Size) -> Stop {

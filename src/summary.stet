@@ -134,25 +134,6 @@ pub proof fn order_of_logging_makes_no_difference(prompt: State, late: State, no
   }
 
   if Survey(prompt, now) returns one and Survey(late, now) returns other {
-    prove every id: Text {
-      one.log.living_in(prompt, id) == other.log.living_in(late, id)
-    } by {
-      reckoning.same_reports_same_trees(
-        one.log,
-        other.log,
-        prompt.trees.entries().filter(row => row.1.park_id == id),
-      )
-    }
-
-    if each_park(prompt, one) returns these and each_park(late, other) returns those {
-      prove these.size == those.size
-      prove every i in 0..these.size { these[i] == those[i] } by {
-        prove these[i].id == prompt.parks.entries()[i].0
-          and those[i].id == late.parks.entries()[i].0
-        same_trees_same_row(these[i], prompt, one.log, those[i], late, other.log)
-      }
-
-      prove these == those
-    }
+    same_reports_same_rows(prompt, one, late, other)
   }
 }

@@ -53,18 +53,17 @@ pub fn Survey.new(db: State, now: Moment) -> Survey {
   days = Calendar(db.rule)
   var poured = Map<Tag, List<Dose>>(), readings = List<(time.DayNumber, Reading)>()
   entries = db.entries.all().values()
+  spec var reports = List<Report>()
   for done, saved in entries {
+    invariant reports == entries[..done].filter_map(it => it.standing())
     invariant every tag: Tag {
-      (poured.get(tag) else []) == entries[..done]
-        .filter_map(it => it.standing())
-        .filter_map(report => reckoning.watering(days, report, tag))
+      (poured.get(tag) else []) == reports.filter_map(it => reckoning.watering(days, it, tag))
     }
 
-    invariant readings == entries[..done]
-      .filter_map(it => it.standing())
-      .filter_map(report => dated_reading(days, report))
+    invariant readings == reports.filter_map(it => dated_reading(days, it))
 
     if saved.is_struck() { continue }
+    spec reports += [saved.report()]
     day = days.date(saved.report().at).day_number()
     match saved.report().work {
       :run(run) => pour(edit poured, run.tags, Dose { day, liters: run.liters_each })
@@ -73,13 +72,10 @@ pub fn Survey.new(db: State, now: Moment) -> Survey {
     }
   }
 
-  Survey {
-    rule: db.rule,
-    today: days.date(now),
-    poured,
-    readings,
-    log: proof_only(reckoning.of(db, now)),
-  }
+  prove reports == reckoning.reports_in(db)
+  today = days.date(now)
+  spec log = Reckoning { reports, rule: db.rule, days, today }
+  Survey { rule: db.rule, today, poured, readings, log: proof_only(log) }
 }
 
 fn pour(edit poured: Map<Tag, List<Dose>>, range: TagRange, dose: Dose) {
@@ -154,11 +150,7 @@ pub fn stretches_of(trees: [LivingTree]) -> List<Stretch> {
   claim is_thirstiest_first(result)
 
   var stretches = List<Stretch>()
-  for done, tree in trees {
-    invariant lists_each_once(stretches, trees[..done])
-
-    add_tree(edit stretches, tree)
-  }
+  for tree in trees { add_tree(edit stretches, tree) }
 
   stretches.sorted_by(
     it => (

@@ -63,6 +63,7 @@ pub fn overdraft(movements: [Movement]) -> Overdraft? {
   in_order = movements.sorted_by(it => it.at)
   var aboard = 0, latest = (try in_order.first()).at
   for done, movement in in_order {
+    // Nothing that's still to come can change what was aboard before `latest`.
     invariant every later in in_order[done..] { later.at >= latest }
     invariant every moment: Moment {
       if moment < latest {

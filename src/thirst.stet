@@ -56,14 +56,11 @@ fn Thirst.need_after(self, sorted_doses: [Dose], today: DayNumber) -> Size {
 
   var need: Size = 0, day = @planted
   for done, dose in sorted_doses {
-    invariant day == @planted or sorted_doses.any(it => it.day == day)
     invariant @planted <= day <= max(@planted, today)
     invariant every it in sorted_doses[..done] { it.day <= day or it.day > today }
-    invariant every it in sorted_doses[done..] { day == @planted or day <= it.day }
     invariant need == @day_by_day(day, sorted_doses[..done])
 
     proof one_more_dose(self, day, sorted_doses[..done], dose)
-    prove sorted_doses[..done + 1] == sorted_doses[..done] + [dose]
     if dose.day < @planted or dose.day > today { continue }
     proof dry_spell(self, day, dose.day, sorted_doses[..done])
     proof one_more_dose(self, dose.day, sorted_doses[..done], dose)
@@ -98,8 +95,6 @@ pub proof fn dry_days_always_show(thirst: Thirst, today: DayNumber, doses: [Dose
   require dry_days <= thirst.most_days and thirst.planted <= today - dry_days
   require every dose in doses { dose.day <= today - dry_days }
   claim thirst.need_on(today, doses) >= thirst.daily * dry_days
-
-  prove doses.sorted().all(dose => dose.day <= today - dry_days)
 }
 
 // Water helps. A dose never adds to a need, and never takes off more than its liters. On its own

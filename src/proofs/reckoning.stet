@@ -40,6 +40,7 @@ proof fn same_reports_same_doses(these: [Report], those: [Report], dose_of: fn(R
   require is_permutation(these, those)
   claim is_permutation(these.filter_map(dose_of), those.filter_map(dose_of))
 
+  // Each dose comes as often as there are reports that give it, which no reordering changes.
   prove every dose: Dose {
     these.filter_map(dose_of).count_of(dose) == those.filter_map(dose_of).count_of(dose)
   } by {

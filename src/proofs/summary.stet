@@ -8,20 +8,29 @@ spec fn ParkSummary.is_joined_from(self, living: [LivingTree]) -> Bool {
   living.size <= Size.max_items() and @stretches == survey.stretches_of(living)
 }
 
-proof fn same_trees_same_row(
-  row: ParkSummary,
-  db: State,
-  log: Reckoning,
-  other_row: ParkSummary,
-  other_db: State,
-  other_log: Reckoning,
-) {
-  spec living = log.living_in(db, row.id)
+proof fn same_reports_same_rows(prompt: State, one: Survey, late: State, other: Survey) {
+  spec parks = prompt.parks.entries()
+  spec trees = prompt.trees.entries()
 
-  require row.agrees_with(db, log) and other_row.agrees_with(other_db, other_log)
-  require row.id == other_row.id and living == other_log.living_in(other_db, row.id)
-  require row.is_joined_from(living) and other_row.is_joined_from(living)
-  require db.parks.row(row.id) == other_db.parks.row(row.id) and db.rule == other_db.rule
+  require late.parks.entries() == parks
+    and late.trees.entries() == trees
+    and late.rule == prompt.rule
+  require one.log.is_reordering_of(other.log)
 
-  claim row == other_row
+  claim if each_park(prompt, one) returns these and each_park(late, other) returns those {
+    these == those
+  }
+
+  prove every id: Text {
+    one.log.living_in(prompt, id) == other.log.living_in(late, id)
+  } by {
+    reckoning.same_reports_same_trees(one.log, other.log, trees.filter(row => row.1.park_id == id))
+  }
+
+  if each_park(prompt, one) returns these and each_park(late, other) returns those {
+    prove these.size == those.size
+    prove every i in 0..these.size { these[i] == those[i] } by {
+      prove these[i].id == parks[i].0 and those[i].id == parks[i].0
+    }
+  }
 }

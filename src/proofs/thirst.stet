@@ -30,8 +30,5 @@ proof fn dry_spell(thirst: Thirst, first: Int, last: Int, doses: [Dose]) {
     thirst.daily * thirst.most_days,
   )
 
-  if first < last {
-    dry_spell(thirst, first, last - 1, doses)
-    prove given_on(last, doses) == 0
-  }
+  if first < last { dry_spell(thirst, first, last - 1, doses) }
 }
