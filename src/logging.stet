@@ -79,6 +79,12 @@ export mutation correct(
     db.entries.row(number) is some(amended) and amended.standing() == result
   }
 
+  claim if succeeds and (old db).entries.row(number)?.standing() is some(earlier) {
+    sent = change.over(earlier)
+    result == Report { ..sent, at: sent.at.round_down(1m) }
+      and (result == earlier or checks.is_sound(old db, result, (old tx).now))
+  }
+
   saved = access.to_correct(db, tx.user_id, tx.role, number)
   if saved.is_struck() {
     fail calls.invalid("This entry has been struck out. Restore it first.")
@@ -112,6 +118,9 @@ export mutation set_struck(
     (old db).entries.row(seen.value.number) is some(earlier)
       and db.entries.row(seen.value.number) is some(amended)
       and amended.standing() == if is_struck { none } else { some(earlier.report()) }
+      and if earlier.standing() is none and not is_struck {
+        checks.is_sound(old db, earlier.report(), (old tx).now)
+      }
   }
 
   number = seen.value.number

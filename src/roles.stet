@@ -11,6 +11,8 @@ pub table Role.rank(self) -> Int {
 
 pub fn is_supervisor(rank: Int) -> Bool { rank >= Role.supervisor.rank() }
 
+claim every role: Role { is_supervisor(role.rank()) == (role is :supervisor) }
+
 pub fn with_rank(rank: Int) -> Role {
   if is_supervisor(rank) { :supervisor } else { :crew }
 }
