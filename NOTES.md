@@ -5,6 +5,7 @@
 - **Is a crew one account or several?** Here it's one: an entry belongs to the account that logged it. A crew may share an account, or each driver may have their own.
 - **Does a change to the thirst rule reach back?** Here it does. The whole season is worked out again by the new rule.
 - **May a crew correct their entry after the supervisor has?** Here they may. Every version stays readable, with who made it.
+- **Should an old entry be judged by the setup as it was then?** Here a late entry or a correction is judged by the trucks and trees as they are now. So once a tank's size is lowered, or a planting day is moved later, an entry that no longer fits can be struck out or made to fit, but can't just have its note changed.
 - **What happens when the summer ends?** The brief covers one season. Here need keeps building all year, and trees that are established stay in the summary. A new season is simplest with a new data folder.
 
 ## Rules that always hold
@@ -27,6 +28,8 @@
 
 ### The record
 - No entry is ever erased or overwritten. A correction is added after the original, which stays readable.
+- Each version of an entry says when it was written.
+- Every tree is in a park that exists, and every fill, run and dump names a truck that exists.
 
 ## Other rules
 - Amounts are in whole liters, and rain is in tenths of a millimeter. Work is timed to the minute, and times are typed and shown in the device's zone.
@@ -35,7 +38,7 @@
 - A run gives the same amount to each of up to 1,000 trees. They all have to be in one park, planted by that day, and not yet written off.
 - A gauge reading is the rain since the last one, for one park or for all. Readings add up, and each counts on its own day, rounded down to whole liters for each tree.
 - An entry that shouldn't be there is struck out, which is a correction too. It can be restored if it still fits.
-- A tree needs nothing on the day that it's planted. If that day is changed, water from before it stops counting for the tree.
+- A tree needs nothing on the day that it's planted. If that day is changed, water from before it stops counting for the tree, both in its need and as its last watering.
 - Days turn at midnight in the rule's time zone. That's UTC until a supervisor changes it, and the first screen offers her own.
 - Thirstiest means the most days behind, and then the longest since a truck came.
 - Each figure in tankloads is rounded up by itself, so the parks' figures may add up to more than the total.

@@ -12,20 +12,41 @@ Open http://127.0.0.1:8080 and sign in with those, as the first supervisor. Add 
 To check a change, run `stet prove --thorough` and `stet test --thorough --scripts`.
 
 ## What's proved
-For every change that the server can make (src/state.stet):
-- No entry is erased or overwritten, and nobody logs or corrects in someone else's name.
-- A crew corrects only its own entries. Only a supervisor logs rain, or changes the trucks, parks, trees or thirst rule.
-- No work is dated in the future.
-- No entry or correction is saved unless the trucks that it touches pass the overdraft check, which runs on every such change.
+The proofs are about the server, and about calls that return: none rules out a panic. They take Stet's word for its store and for who is signed in. An entry always means its latest version, and counts for nothing if that strikes it out.
 
-For the arithmetic:
-- The overdraft check passes exactly when a tank's fills cover its runs and dumps at every moment. Water loaded equals water poured, dumped and aboard. Reading those amounts out of the log is only tested (src/tank.stet).
-- A tree's need is the same whatever order its waterings and rain come in. It stays between nothing and the rule's limit, and no amount of earlier water hides the dry days since. Finding which entries reached a tree, and the exact need that follows, are only tested (src/thirst.stet).
-- A figure in tankloads covers its liters, with less than a tenth of a load to spare. Adding up those liters is only tested.
-- The runs suggested for a park fit in the water that they're planned for. Choosing that amount and ranking the parks are only tested.
+**Every change that the server can make** keeps these rules (src/state.stet). Each is also checked as the change is saved.
+- No tank is left overdrawn at any time in its history, if none was before. A new log has none.
+- No entry is erased or overwritten. Nobody logs or corrects in someone else's name, and each version says when it was written.
+- A crew corrects only its own entries. Only a supervisor logs rain, or changes the trucks, parks, trees, thirst rule or someone else's name.
+- No work is dated in the future.
+- No park or truck is removed, a tree's park exists, and so does an entry's truck. Only this rule is also checked on data that another build saved.
+
+**Logging** (src/logging.stet, src/checks.stet)
+- A new entry is accepted exactly when its author may log it, its time, truck, trees, park and amount pass the rules in NOTES.md, and its tank would never run short. It's saved as it was sent, to the minute.
+- A correction or a restoration that's saved passes those rules too, and the entry then says what was sent. That a fair correction is accepted is only tested.
+
+**Water** (src/trucks.stet, src/tank.stet)
+- The water that the list of trucks gives as loaded, poured and dumped is what the entries add up to. Water loaded equals water poured, dumped and aboard.
+
+**The summary** (src/summary.stet, src/thirst.stet) is proved against src/reckoning.stet, which works the rules out the slow way.
+- A tree is reached by just the runs that name its tag, and the rain on its park or on all. Its need is exactly what the thirst rule gives, a day at a time.
+- Water helps. It never adds to a need or takes off more than its liters, and on its own day it takes off all of them, down to nothing. No amount of earlier water hides the dry days since.
+- Each park has one row, which lists each of its living trees once, thirstiest first. Its shortfall is what its thirsty and parched trees need, and the total is the sum of the parks'. A figure in tankloads covers its liters, with less than a tenth of a load to spare.
+- With the same parks, trees and rule, two logs that report the same work give the same summary, in whatever order they were written.
+- Which day a time falls on, in the rule's time zone, is only tested. The claims share src/calendar.stet with the code.
+
+**Where next** (src/advice.stet)
+- It plans for what the log says is aboard, up to the tank's size. It plans for a full tank just when some tree is short, and what's aboard would satisfy none.
+- It offers just the parks where that water would satisfy a short tree. A park's runs fit in the water, and have only short trees, each once. A short tree is left out only if those at least as thirsty leave too little for it.
+- Picking the truck, placing it, the distances and the ranking of the parks are only tested.
 
 ## What's only tested
-Everything else, including all that the page shows, that allowed work is accepted, that visitors see nothing and that only supervisors see email addresses. The scenes in src/*.tests read back the figures, lists and drawings, and cover stale screens, drivers acting at once, lost replies and crashes. test/summer.py logs 4,200 entries for 1,000 trees in the built server, out of order, and compares every need with a plain count.
+Everything else, including all that the page shows, the log's lists, a tree's own screen, that names and tags are unique, that watered trees can't be removed, who may manage accounts, that visitors see nothing and that only supervisors see email addresses.
+- The scenes in src/*.tests read back the figures, lists and drawings, and cover stale screens, lost replies and crashes.
+- src/season.tests plays random seasons of entries, corrections, strikes, write-offs and new rules. It compares what's accepted, the summary, the accounts and the advice with a plain model.
+- src/races.tests has four drivers draw on one tank, setting off in each of their 24 orders. It also cuts a fill while a driver draws on it. How the calls overlap after they set off is sampled.
+- src/access.tests tries every export as a crew, a visitor and someone who has left, and looks for any reply that depends on someone's email address. It always notes that no correction worked for one kind of work. That's a crew's rain, which is meant to be refused.
+- test/summer.py logs 4,200 entries for 1,000 trees in the built server, out of order, and corrects or strikes out hundreds of them. It compares every tree, park and truck with a plain count, under two rules and time zones. It needs Python 3.9 or later, with the system's time zones.
 
 ## Stet's parts
 The page uses Stet's look, icons, data_table with its pagination, dialog, toasts, tabs and menus. These might have fitted, but were left:
