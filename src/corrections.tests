@@ -8,7 +8,8 @@ import ./logging
 import ./main { play }
 import ./people { invited }
 import ./plantings
-import ./town { dump, fill, rain, run, small_town }
+import ./town { dump, fill, planting, rain, run, small_town }
+import ./trees
 
 with scenarios
 
@@ -129,6 +130,44 @@ test "an entry that's struck out stops counting, and is only restored if it stil
     limes = copy town.sue.send(Server.plantings.list(town.ash))[0]
     town.sue.send(Server.plantings.remove(Seen.of(limes)))
     expect set_struck(town.ann, 2, false) fails e and e.message == "No tree has the tag 201."
+  })
+}
+
+test "a fill can still be corrected once its tank has been made smaller" {
+  play(() => {
+    town = small_town()
+    _ = town.log(fill(town.otter, 2_000))
+    town.resize(town.otter, 1_500)
+    correct(town.sue, 1, fill(town.otter, 1_900))
+    expect town.balance(town.otter).loaded == 1_900
+    expect correct(town.sue, 1, fill(town.otter, 1_901)) fails e
+      and e.message == "Otter's tank only holds 1,500 L."
+  })
+}
+
+test "a run can still be corrected once its trees' planting day has been moved past it" {
+  play(() => {
+    town = small_town()
+    _ = town.log(fill(town.otter, 2_000), ago: 96h)
+    _ = town.log(run(town.otter, 101, 108, 60), ago: 72h)
+    (seen, moved) = (planting(101, 110, "Oak", :medium, 6), planting(101, 110, "Oak", :medium, 1))
+    _ = town.sue.send(Server.plantings.update(seen.tags, Edit.of(seen.stock, moved.stock)))
+    correct(town.sue, 2, run(town.otter, 101, 108, 6))
+    expect town.balance(town.otter).poured == 48
+    expect correct(town.sue, 2, run(town.otter, 101, 109, 6)) fails e
+      and e.message == "Tree 109 wasn't planted until 2027-02-28."
+    expect correct(town.sue, 2, run(town.otter, 101, 108, 6), moved_by: 1h) fails e
+      and e.message == "Tree 101 wasn't planted until 2027-02-28."
+  })
+}
+
+test "a run can still be corrected if one of its trees was written off in the same minute" {
+  play(() => {
+    town = small_town()
+    _ = (town.log(fill(town.otter, 2_000)), town.log(run(town.otter, 201, 210, 60)))
+    town.sue.send(Server.trees.set_written_off(205, true))
+    correct(town.ann, 2, run(town.otter, 201, 212, 50))
+    expect town.balance(town.otter).poured == 600
   })
 }
 

@@ -6,6 +6,7 @@
 // | Ash Field, 9 km east  | 201–220 | large limes, 20 days in  | 150 L, parched |
 //
 // Otter's tank holds 2,000 L and Heron's 3,000 L. Both are empty.
+import calls { Edit }
 import time
 import server/scenarios { TestClient }
 import ../share/tags { Tag, TagRange }
@@ -50,6 +51,12 @@ pub fn Town.log(self, done: Work, ago: Duration = 0s) -> Int {
 pub fn Town.balance(self, truck_id: Str) -> Balance {
   listed = @ann.send(Server.trucks.list())
   listed.first_where(it => it.id == truck_id)?.balance else panic("no such truck")
+}
+
+pub fn Town.resize(self, truck_id: Text, capacity: Liters) {
+  listed = @sue.send(Server.trucks.list())
+  was = listed.first_where(it => it.id == truck_id)?.details else panic("no such truck")
+  _ = @sue.send(Server.trucks.update(truck_id, Edit.of(was, TruckDetails { ..was, capacity })))
 }
 
 pub fn fill(truck_id: Text, liters: Liters) -> Work { :fill(Load { truck_id, liters }) }
