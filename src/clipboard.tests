@@ -55,13 +55,25 @@ pub fn Clipboard.is_ever_overdrawn(self) -> Bool {
   @reports().any(report => @capacities.any((id, _) => @balance(id, report.at).aboard < 0))
 }
 
-pub fn Clipboard.makes_sense(self, report: Report, now: Moment) -> Bool {
+// A correction may repeat what the line `was`, even where the trucks and trees have since changed.
+pub fn Clipboard.makes_sense(self, report: Report, now: Moment, was: Report?) -> Bool {
   if report.at > now { return false }
-  if report.work is :fill(load) { return load.liters <= @capacities[load.truck_id] }
+  if report.work is :fill(load) {
+    if was?.work is some(:fill(earlier)) and earlier.truck_id == load.truck_id {
+      if load.liters <= earlier.liters { return true }
+    }
+
+    return load.liters <= @capacities[load.truck_id]
+  }
+
   :run(run) = report.work else return true
   for tag in run.tags.first..=run.tags.last {
     tree = @trees.get(tag) else return false
     if tree.park_id != @trees[run.tags.first].park_id { return false }
+    if was?.at == report.at and was?.work is some(:run(earlier)) {
+      if earlier.tags.first <= tag <= earlier.tags.last { continue }
+    }
+
     if tree.planted > @day_of(report.at) { return false }
     if tree.written_off_at is some(since) and since <= report.at { return false }
   }

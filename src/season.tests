@@ -7,7 +7,7 @@ import time
 import server/scenarios { TestClient, kill, move_clock, start }
 import ../share/tags { Tag }
 import ../share/thirst_rule { ThirstRule, TreeSize }
-import ../share/units { Tenths }
+import ../share/units { Liters, Tenths }
 import ../share/work { Report, Work }
 import ./account { joined }
 import ./advice
@@ -34,6 +34,8 @@ test "the server agrees with a plain model through a random season" (seed: sim.S
       season.check_summary()
       season.check_trucks()
     }
+
+    season.touch_up_every_line()
 
     kill()
     start([])
@@ -67,13 +69,14 @@ fn Season.new(seed: sim.Seed) -> Season {
 
 fn Season.take_a_step(edit self) {
   user = @rng.below(@users.size)
-  match @rng.below(20) {
+  match @rng.below(21) {
     0..=2 if not @model.lines.is_empty() => @correct_a_line(user)
     3..=5 if not @model.lines.is_empty() => @strike_or_restore_a_line(user)
     6 => @write_off_or_revive_a_tree()
     7 => @change_a_planting()
     8 => @change_the_rule()
     9 => move_clock(1h * @rng.below(12))
+    10 => @resize_a_tank()
     else => @add_a_line(user)
   }
 }
@@ -122,8 +125,9 @@ fn Season.correct_a_line(edit self, user: Int) {
   if report == was { return }
   var after = copy @model
   after.lines[index].versions.push(report)
-  is_fair =
-    @may_correct(user, index) and not after.lines[index].is_struck and @may_report(user, report)
+  is_fair = @may_correct(user, index)
+    and not after.lines[index].is_struck
+    and @may_report(user, report, was: was)
   was_accepted =
     is_accepted(() => correct(@users[user], index + 1, report.work, moved_by: report.at - was.at))
   @settle(was_accepted, is_fair, after)
@@ -139,8 +143,21 @@ fn Season.strike_or_restore_a_line(edit self, user: Int) {
   @settle(is_accepted(() => set_struck(@users[user], index + 1, is_struck)), is_fair, after)
 }
 
-fn Season.may_report(self, user: Int, report: Report) -> Bool {
-  (user == supervisor or report.work is not :rain(_)) and @model.makes_sense(report, Clock.now())
+// Whatever has become of the trucks and the trees, the supervisor can correct any entry that
+// counts.
+fn Season.touch_up_every_line(edit self) {
+  for index, line in copy @model.lines {
+    if line.is_struck { continue }
+    var report = Report { ..line.latest(), note: "Checked" }
+    if edit report.work is :run(run) { run.liters_each -= 1 }
+    _ = @town.sue.send(Server.logging.correct(index + 1, Edit.of(line.latest(), report)))
+    @model.lines[index].versions.push(report)
+  }
+}
+
+fn Season.may_report(self, user: Int, report: Report, was: Report? = none) -> Bool {
+  (user == supervisor or report.work is not :rain(_))
+    and @model.makes_sense(report, Clock.now(), was)
 }
 
 // A crew's entry can be about rain, if the supervisor has made it so.
@@ -169,6 +186,13 @@ fn Season.write_off_or_revive_a_tree(edit self) {
   has_died = @model.trees[tag].written_off_at is none
   @town.sue.send(Server.trees.set_written_off(tag, has_died))
   @model.trees[tag].written_off_at = if has_died { Clock.now().round_down(1m) } else { none }
+}
+
+fn Season.resize_a_tank(edit self) {
+  truck_id = if @rng.chance(0.7) { @town.otter } else { @town.heron }
+  capacity: Liters = [150, 400, 2_000, 3_000][@rng.below(4)]
+  @town.resize(truck_id, capacity)
+  @model.capacities[truck_id] = capacity
 }
 
 fn Season.change_a_planting(edit self) {
