@@ -5,7 +5,7 @@
 - **Is a crew one account or several?** Here it's one: an entry belongs to the account that logged it. A crew may share an account, or each driver may have their own.
 - **Does a change to the thirst rule reach back?** Here it does. The whole season is worked out again by the new rule.
 - **May a crew correct their entry after the supervisor has?** Here they may. Every version stays readable, with who made it.
-- **Should an old entry be judged by the setup as it was then?** Here a late entry or a correction is judged by the trucks and trees as they are now. So once a tank's size is lowered, or a planting day is moved later, an entry that no longer fits can be struck out or made to fit, but can't just have its note changed.
+- **When a tank's size or a planting day is changed, was the old one a mistake, or true until then?** Here it was a mistake, so a late entry or a restoration is judged by the trucks and trees as they are now. If a 2,000 L tank really is swapped for a smaller one, last week's 2,000 L fill is refused, and has to be logged as two. The alternative is to keep each tank's sizes with their dates.
 - **What happens when the summer ends?** The brief covers one season. Here need keeps building all year, and trees that are established stay in the summary. A new season is simplest with a new data folder.
 
 ## Rules that always hold
@@ -37,6 +37,7 @@
 - An entry that's logged an hour or more after the work says so. A date before the year 2000 is refused as a slip.
 - A run gives the same amount to each of up to 1,000 trees. They all have to be in one park, planted by that day, and not yet written off.
 - A gauge reading is the rain since the last one, for one park or for all. Readings add up, and each counts on its own day, rounded down to whole liters for each tree.
+- A correction may repeat what its entry says, even if the tank has since been made smaller, or a tree's planting day or write-off no longer fits. More water, another truck, another tree or another time is checked afresh.
 - An entry that shouldn't be there is struck out, which is a correction too. It can be restored if it still fits.
 - A tree needs nothing on the day that it's planted. If that day is changed, water from before it stops counting for the tree, both in its need and as its last watering.
 - Days turn at midnight in the rule's time zone. That's UTC until a supervisor changes it, and the first screen offers her own.

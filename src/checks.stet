@@ -1,38 +1,59 @@
 // What an entry has to pass before it's saved. Each refusal says what's wrong in a driver's words.
 import calls
 import time
-import ../share/tags { TagRange }
+import ../share/tags { Tag, TagRange }
 import ../share/units { liters_text }
 import ../share/work { Report, Run }
 import ./access
 import ./calendar { Calendar }
 import ./state { State }
 
-// Whether a report makes sense, leaving aside whether the truck had the water.
-pub spec fn is_sound(db: State, report: Report, now: Moment) -> Bool {
+// Whether a report makes sense, leaving aside whether the truck had the water. A correction may
+// repeat what its entry says, which is `standing`, even if the tank or the trees have since changed.
+pub spec fn is_sound(db: State, report: Report, now: Moment, standing: Report?) -> Bool {
   opaque
 
   if report.at > now or time.date(report.at).year < 2000 { return false }
   match report.work {
-    :fill(load) => db.trucks.row(load.truck_id) is some(truck) and load.liters <= truck.capacity
-    :run(run) => db.trucks.row(run.truck_id) is not none and could_water(db, run.tags, report.at)
+    :fill(load) => db.trucks.row(load.truck_id) is some(truck)
+      and (load.liters <= truck.capacity
+        or (standing?.work is some(:fill(was))
+          and was.truck_id == load.truck_id
+          and load.liters <= was.liters))
+    :run(run) => db.trucks.row(run.truck_id) is not none
+      and could_water(db, run.tags, report.at, standing)
     :dump(load) => db.trucks.row(load.truck_id) is not none
     :rain(reading) => if reading.park_id is some(id) { db.parks.row(id) is not none } else { true }
   }
 }
 
 // The trees are all in one park, planted by that day, and not yet written off.
-spec fn could_water(db: State, range: TagRange, at: Moment) -> Bool {
+spec fn could_water(db: State, range: TagRange, at: Moment, standing: Report?) -> Bool {
   every tag in range.first..=range.last {
     db.trees.row(tag) is some(tree)
       and tree.park_id == db.trees.row(range.first)?.park_id
-      and tree.planted_on <= Calendar(db.rule).date(at)
-      and if tree.written_off_at is some(since) { at < since }
+      and if not was_watered(standing, tag, at) {
+        tree.planted_on <= Calendar(db.rule).date(at)
+          and if tree.written_off_at is some(since) { at < since }
+      }
   }
 }
 
-pub fn check_report(db: State, report: Report, now: Moment) {
-  claim succeeds == is_sound(db, report, now)
+spec fn was_watered(standing: Report?, tag: Tag, at: Moment) -> Bool {
+  some(:run(was)) = standing?.work else return false
+  standing?.at == at and was.tags.first <= tag <= was.tags.last
+}
+
+fn already_loaded(standing: Report?, truck_id: Str) -> Int {
+  if standing?.work is some(:fill(load)) and load.truck_id == truck_id { load.liters } else { 0 }
+}
+
+fn already_waters(standing: Report?, tag: Tag, at: Moment) -> Bool {
+  standing is some(report) and report.at == at and report.work is :run(run) and run.tags.has(tag)
+}
+
+pub fn check_report(db: State, report: Report, now: Moment, standing: Report?) {
+  claim succeeds == is_sound(db, report, now, standing)
   claim if succeeds { report.at <= now }
 
   if report.at > now {
@@ -45,18 +66,18 @@ pub fn check_report(db: State, report: Report, now: Moment) {
   match report.work {
     :fill(load) => {
       truck = access.truck(db, load.truck_id)
-      if load.liters > truck.capacity {
+      if load.liters > max(truck.capacity, already_loaded(standing, load.truck_id)) {
         fail calls.invalid("{truck.name}'s tank only holds {liters_text(truck.capacity)}.")
       }
     }
-    :run(run) => check_run(db, run, report.at)
+    :run(run) => check_run(db, run, report.at, standing)
     :dump(load) => _ = access.truck(db, load.truck_id)
     :rain(reading) => if reading.park_id is some(id) { _ = access.park(db, id) }
   }
 }
 
-fn check_run(db: State, run: Run, at: Moment) {
-  claim succeeds == (db.trucks.row(run.truck_id) is not none and could_water(db, run.tags, at))
+fn check_run(db: State, run: Run, at: Moment, standing: Report?) {
+  claim succeeds == (db.trucks.row(run.truck_id) is not none and could_water(db, run.tags, at, standing))
 
   _ = access.truck(db, run.truck_id)
   (park_id, day) = (access.tree(db, run.tags.first).park_id, Calendar(db.rule).date(at))
@@ -66,6 +87,7 @@ fn check_run(db: State, run: Run, at: Moment) {
       fail calls.invalid("Tree {tag} is in another park. Log a run for each park.")
     }
 
+    if already_waters(standing, tag, at) { continue }
     if tree.written_off_at is some(since) and at >= since {
       fail calls.invalid(
         "Tree {tag} has been written off. Log the trees on each side of it separately."

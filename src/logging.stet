@@ -19,7 +19,7 @@ spec fn tank_allows(db: State, added: Entry) -> Bool {
 
 spec fn is_welcome(db: State, tx: Tx, added: Entry) -> Bool {
   (added.original.work is not :rain(_) or roles.is_supervisor(tx.role))
-    and checks.is_sound(db, added.original, tx.now)
+    and checks.is_sound(db, added.original, tx.now, standing: none)
     and tank_allows(db, added)
 }
 
@@ -59,7 +59,7 @@ pub fn record(edit db: State, tx: Tx, done: Work, at: Moment, note: Note) -> Int
 
   access.check_may_log(tx.role, done)
   report = Report { at: to_the_minute(at), work: done, note }
-  checks.check_report(db, report, tx.now)
+  checks.check_report(db, report, tx.now, standing: none)
   number = db.entries.size() + 1
   db.entries.insert(number, Entry { author_id: tx.user_id, logged_at: tx.now, original: report })
   proof state.a_new_entry_adds_its_water(old db, db, number, asked)
@@ -82,7 +82,7 @@ export mutation correct(
   claim if succeeds and (old db).entries.row(number)?.standing() is some(earlier) {
     sent = change.over(earlier)
     result == Report { ..sent, at: sent.at.round_down(1m) }
-      and (result == earlier or checks.is_sound(old db, result, (old tx).now))
+      and (result == earlier or checks.is_sound(old db, result, (old tx).now, standing: earlier))
   }
 
   saved = access.to_correct(db, tx.user_id, tx.role, number)
@@ -119,7 +119,7 @@ export mutation set_struck(
       and db.entries.row(seen.value.number) is some(amended)
       and amended.standing() == if is_struck { none } else { some(earlier.report()) }
       and if earlier.standing() is none and not is_struck {
-        checks.is_sound(old db, earlier.report(), (old tx).now)
+        checks.is_sound(old db, earlier.report(), (old tx).now, standing: none)
       }
   }
 
@@ -139,17 +139,19 @@ export mutation set_struck(
 
 fn amend(edit db: State, number: Int, correction: Correction) {
   claim if succeeds and not correction.is_struck {
-    checks.is_sound(old db, correction.report, correction.made_at)
+    standing = (old db).entries.row(number)?.standing()
+    checks.is_sound(old db, correction.report, correction.made_at, standing)
   }
 
   claim if succeeds and (old db).no_tank_is_overdrawn() { db.no_tank_is_overdrawn() }
 
-  if not correction.is_struck {
-    checks.check_report(db, correction.report, correction.made_at)
-  }
-
   var saved = access.logged(db, number)
   earlier = copy saved.report()
+  if not correction.is_struck {
+    standing = if saved.is_struck() { none } else { some(earlier) }
+    checks.check_report(db, correction.report, correction.made_at, standing)
+  }
+
   saved.corrections.push(correction)
   db.entries.put(number, saved)
 
