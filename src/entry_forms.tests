@@ -103,6 +103,9 @@ test "a tank that looks too full is flagged until the missing entry comes" {
     _ = (town.log(fill(town.otter, 2_000), ago: 2h), town.log(fill(town.otter, 500)))
     tab = town.ann.open_tab("/")
     expect tab.count(css(".truck .warning")) == 1
+    tab.click("Dump from Otter")
+    expect tab.value("Liters dumped") == "2000"
+    tab.click("Cancel")
     _ = town.log(dump(town.otter, 500), ago: 1h)
     expect becomes_true(5s, () => tab.count(css(".truck .warning")) == 0)
   })

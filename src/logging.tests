@@ -56,6 +56,21 @@ test "a late entry has to fit what was aboard then, and leave enough for what fo
   })
 }
 
+test "a tank that looks too full can't give more than it holds, and shut out the missing run" {
+  play(() => {
+    town = small_town()
+    _ = (town.log(fill(town.otter, 2_000), ago: 4h), town.log(fill(town.otter, 2_000), ago: 2h))
+    for done in [run(town.otter, 201, 220, 150), dump(town.otter, 2_001)] {
+      expect town.log(done, ago: 1h) fails e
+        and e.message.starts_with("Otter's tank only holds 2,000 L.")
+    }
+
+    _ = town.log(run(town.otter, 201, 220, 100), ago: 1h)
+    _ = town.log(run(town.otter, 101, 110, 200), ago: 3h)
+    expect town.balance(town.otter) == Balance { loaded: 4_000, poured: 4_000 }
+  })
+}
+
 test "a mistaken entry is refused, with the reason" {
   play(() => {
     town = small_town()
