@@ -73,6 +73,7 @@ export mutation load(_: Staff, edit db: State, edit tx: Tx, time_zone: Text) {
 
   // Each entry was checked by itself, but the proof of `State.rules` needs them checked together.
   if not db.tanks_hold_out_since(before) { panic("the sample overdraws a tank") }
+  if not db.entries_fit_their_tanks_since(before) { panic("the sample has too small a tank") }
 }
 
 fn add_town(edit db: State, now: Moment) {

@@ -108,6 +108,10 @@ pub State is saved_state.Stored {
     kept_past = tx.keeps_rule("nobody logs work that hasn't happened", is_past)
     proved require kept_past
 
+    fits = after.entries_fit_their_tanks_since(before)
+    kept_size = tx.keeps_rule("no entry moves more water than its tank holds", fits)
+    proved require kept_size
+
     kept_covered = tx.keeps_rule("no tank is ever overdrawn", after.tanks_hold_out_since(before))
     proved require kept_covered
 
@@ -154,6 +158,20 @@ fn keeps_history(was: Entry?, now: Entry?, user_id: Str) -> Bool {
 }
 
 fn is_rain(row: Entry?) -> Bool { row is some(saved) and saved.report().work is :rain(_) }
+
+pub fn State.entries_fit_their_tanks_since(self, before: State) -> Bool {
+  @entries.all_changes(before.entries, (_, was, now) => @fits_its_tank(was, now))
+}
+
+// An entry that's already in the log may stay as large as it was, since a tank can be made smaller.
+fn State.fits_its_tank(self, was: Entry?, now: Entry?) -> Bool {
+  saved = now else return true
+  truck_id = saved.report().work.truck_id() else return true
+  liters = saved.movement()?.liters else return true
+  if @trucks.get(truck_id) is some(truck) and liters <= truck.capacity { return true }
+  earlier = was else return false
+  earlier.report().work.truck_id() == truck_id and liters <= (earlier.movement()?.liters else 0)
+}
 
 pub fn State.tanks_hold_out_since(self, before: State) -> Bool {
   @entries.all_changes(

@@ -3,7 +3,7 @@
 
 import ../share/work { Report, Work }
 import ./entry { Correction }
-import ./town { dump, fill, rain }
+import ./town { dump, fill, rain, run }
 
 fn logged(author_id: Text, work: Work, ago: Duration = 1h) -> Entry {
   Entry {
@@ -80,6 +80,25 @@ test "no tank is ever overdrawn" {
     "ann",
     db => correct_fill(edit db, "ann", fill(each("otter", "heron"), 199)),
   )
+}
+
+test "no entry moves more water than its tank holds" {
+  (liters, fits) = each((2_000, true), (2_001, false))
+  expect is_allowed("ann", db => correct_fill(edit db, "ann", fill("otter", liters))) == fits
+  for done in [fill("otter", liters), run("otter", 1, 1, liters), dump("otter", liters)] {
+    expect fits == is_allowed("ann", db => {
+      db.entries.put(3, logged("ann", fill("otter", 2_000)))
+      db.entries.put(4, logged("ann", done))
+    })
+  }
+}
+
+test "once a tank is made smaller, an entry can stay as large as it was, but not grow" {
+  (liters, fits) = each((500, true), (501, false))
+  expect fits == is_allowed("sue", db => {
+    db.trucks.put("otter", Truck { name: "Otter", capacity: 9 })
+    correct_fill(edit db, "sue", fill("otter", liters))
+  })
 }
 
 fn correct_fill(edit db: State, by: Text, work: Work) {
