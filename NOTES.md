@@ -1,7 +1,7 @@
 # Notes
 
 ## Open questions
-- **Should a fill be refused if the log says that the tank has no room for it?** The brief only refuses overdrawing. A tank that looks too full usually means that someone's run is still on a clipboard, and refusing would hold up the next driver. So the fill is accepted, and the truck is flagged until the missing entry arrives. A single fill that's larger than the tank is refused.
+- **Should a fill be refused if the log says that the tank has no room for it?** The brief only refuses overdrawing. A tank that looks too full usually means that someone's run is still on a clipboard, and refusing would hold up the next driver. So the fill is accepted, and the truck is flagged until the missing entry arrives. The price is that, meanwhile, two runs can together draw more than the tank holds. If one of those is a slip, the missing run is refused until the slip is corrected.
 - **Is a crew one account or several?** Here it's one: an entry belongs to the account that logged it. A crew may share an account, or each driver may have their own.
 - **Does a change to the thirst rule reach back?** Here it does. The whole season is worked out again by the new rule.
 - **May a crew correct their entry after the supervisor has?** Here they may. Every version stays readable, with who made it.
@@ -20,6 +20,7 @@
 ### Water
 - The water loaded into a truck equals what it has poured, plus what it has dumped, plus what's still aboard.
 - No tank is ever overdrawn, at any time in its history. An entry or a correction that would overdraw one, then or later, is refused whole, and nothing is saved.
+- No fill, run or dump is larger than its truck's tank, however much the log says is aboard. A driver who refills on the way logs a run for each load.
 - No tree needs less than nothing. Spare water drains away, and isn't put by for later.
 
 ### Time

@@ -30,3 +30,12 @@ pub fn Work.truck_id(self) -> Text? {
     :rain(_) => none
   }
 }
+
+// The water that went into or out of a truck.
+pub fn Work.liters(self) -> Size {
+  match self {
+    :fill(load) | :dump(load) => load.liters
+    :run(run) => run.liters()
+    :rain(_) => 0
+  }
+}

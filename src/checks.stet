@@ -3,7 +3,7 @@ import calls
 import time
 import ../share/tags { Tag, TagRange }
 import ../share/units { liters_text }
-import ../share/work { Report, Run }
+import ../share/work { Report, Run, Work }
 import ./access
 import ./calendar { Calendar }
 import ./state { State }
@@ -15,15 +15,27 @@ pub spec fn is_sound(db: State, report: Report, now: Moment, standing: Report?) 
 
   if report.at > now or time.date(report.at).year < 2000 { return false }
   match report.work {
-    :fill(load) => db.trucks.row(load.truck_id) is some(truck)
-      and (load.liters <= truck.capacity
-        or (standing?.work is some(:fill(was))
-          and was.truck_id == load.truck_id
-          and load.liters <= was.liters))
-    :run(run) => db.trucks.row(run.truck_id) is not none
+    :fill(load) | :dump(load) => could_carry(db, load.truck_id, report.work, standing)
+    :run(run) => could_carry(db, run.truck_id, report.work, standing)
       and could_water(db, run.tags, report.at, standing)
-    :dump(load) => db.trucks.row(load.truck_id) is not none
     :rain(reading) => if reading.park_id is some(id) { db.parks.row(id) is not none } else { true }
+  }
+}
+
+// The truck exists, and the work takes no more than one tankful.
+spec fn could_carry(db: State, truck_id: Str, done: Work, standing: Report?) -> Bool {
+  truck = db.trucks.row(truck_id) else return false
+  amount_of(done) <= truck.capacity
+    or (standing is some(was)
+      and was.work.truck_id() == truck_id
+      and amount_of(done) <= amount_of(was.work))
+}
+
+spec fn amount_of(done: Work) -> Int {
+  match done {
+    :fill(load) | :dump(load) => load.liters
+    :run(run) => (run.tags.last - run.tags.first + 1) * run.liters_each
+    :rain(_) => 0
   }
 }
 
@@ -44,10 +56,6 @@ spec fn was_watered(standing: Report?, tag: Tag, at: Moment) -> Bool {
   standing?.at == at and was.tags.first <= tag <= was.tags.last
 }
 
-fn already_loaded(standing: Report?, truck_id: Str) -> Int {
-  if standing?.work is some(:fill(load)) and load.truck_id == truck_id { load.liters } else { 0 }
-}
-
 fn already_waters(standing: Report?, tag: Tag, at: Moment) -> Bool {
   standing is some(report) and report.at == at and report.work is :run(run) and run.tags.has(tag)
 }
@@ -64,22 +72,32 @@ pub fn check_report(db: State, report: Report, now: Moment, standing: Report?) {
   if time.date(report.at).year < 2000 { fail calls.invalid("That's too long ago. Check the year.") }
 
   match report.work {
-    :fill(load) => {
-      truck = access.truck(db, load.truck_id)
-      if load.liters > max(truck.capacity, already_loaded(standing, load.truck_id)) {
-        fail calls.invalid("{truck.name}'s tank only holds {liters_text(truck.capacity)}.")
-      }
+    :fill(load) | :dump(load) => check_size(db, load.truck_id, report.work, standing)
+    :run(run) => {
+      check_trees(db, run, report.at, standing)
+      check_size(db, run.truck_id, report.work, standing)
     }
-    :run(run) => check_run(db, run, report.at, standing)
-    :dump(load) => _ = access.truck(db, load.truck_id)
     :rain(reading) => if reading.park_id is some(id) { _ = access.park(db, id) }
   }
 }
 
-fn check_run(db: State, run: Run, at: Moment, standing: Report?) {
-  claim succeeds == (db.trucks.row(run.truck_id) is not none and could_water(db, run.tags, at, standing))
+// While a run is missing, the log may have more aboard than the tank holds. That isn't there to use.
+fn check_size(db: State, truck_id: Str, done: Work, standing: Report?) {
+  claim succeeds == could_carry(db, truck_id, done, standing)
 
-  _ = access.truck(db, run.truck_id)
+  truck = access.truck(db, truck_id)
+  if done.liters() <= truck.capacity { return }
+  if standing?.work is some(was) and was.truck_id() == truck_id and done.liters() <= was.liters() {
+    return
+  }
+
+  hint = if done is :run(_) { " If it was refilled on the way, log a run for each load." } else { "" }
+  fail calls.invalid("{truck.name}'s tank only holds {liters_text(truck.capacity)}.{hint}")
+}
+
+fn check_trees(db: State, run: Run, at: Moment, standing: Report?) {
+  claim succeeds == could_water(db, run.tags, at, standing)
+
   (park_id, day) = (access.tree(db, run.tags.first).park_id, Calendar(db.rule).date(at))
   for tag in run.tags.first..=run.tags.last {
     tree = access.tree(db, tag)

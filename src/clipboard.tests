@@ -55,15 +55,20 @@ pub fn Clipboard.is_ever_overdrawn(self) -> Bool {
   @reports().any(report => @capacities.any((id, _) => @balance(id, report.at).aboard < 0))
 }
 
+fn liters_moved(done: Work, truck_id: Str) -> Int {
+  match done {
+    :fill(load) | :dump(load) if load.truck_id == truck_id => load.liters
+    :run(run) if run.truck_id == truck_id => (run.tags.last + 1 - run.tags.first) * run.liters_each
+    else => 0
+  }
+}
+
 // A correction may repeat what the line `was`, even where the trucks and trees have since changed.
 pub fn Clipboard.makes_sense(self, report: Report, now: Moment, was: Report?) -> Bool {
   if report.at > now { return false }
-  if report.work is :fill(load) {
-    if was?.work is some(:fill(earlier)) and earlier.truck_id == load.truck_id {
-      if load.liters <= earlier.liters { return true }
-    }
-
-    return load.liters <= @capacities[load.truck_id]
+  for truck_id, capacity in @capacities {
+    already = if was is some(earlier) { liters_moved(earlier.work, truck_id) } else { 0 }
+    if liters_moved(report.work, truck_id) > max(capacity, already) { return false }
   }
 
   :run(run) = report.work else return true

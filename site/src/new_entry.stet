@@ -43,7 +43,7 @@ fn Intent.fill_in(self, edit done: Draft<Work>) {
     :suggested(run) => done.set(:run(run))
     :dump(truck) => {
       done.set(:dump(Load { truck_id: truck.id, liters: 1 }))
-      suggest(edit done.dump.liters, truck.balance.aboard)
+      suggest(edit done.dump.liters, min(truck.balance.aboard, truck.details.capacity))
     }
     :rain => {
       done.set(:rain(Reading { park_id: none, depth: 1.0 }))
