@@ -1,6 +1,7 @@
 import test_tabs { css }
 import server/scenarios
 import ./main { play }
+import ./summary
 import ./town { planting, small_town }
 
 with scenarios
@@ -50,5 +51,24 @@ test "a planting that has grown can't be removed from a screen that's out of dat
     town.sue.send(Server.plantings.add(town.ash, planting(221, 225, "Lime", :large, 20)))
     expect town.sue.send(Server.plantings.remove(Seen.of(seen))) fails e
       and e.message == "Trees 201–220 have changed since you saw them."
+  })
+}
+
+test "a planting day whose year has slipped is refused, as an entry's is" with test_tabs {
+  play(() => {
+    town = small_town()
+    tab = town.sue.open_tab("/parks/{town.mill}")
+    is_new = each(true, false)
+    tab.click(if is_new { "Add trees" } else { "Edit 111–115" })
+    if is_new {
+      for (label, typed) in [("First tag", "120"), ("Last tag", "129"), ("Species", "Birch")] {
+        tab.type(label, typed)
+      }
+    }
+
+    tab.type("Planted on", "1027-02-27")
+    tab.click(if is_new { "Add" } else { "Save" })
+    expect town.sue.send(Server.summary.of_park(town.mill)).shortfall.trees == 10
+    expect tab.has_text(css("form"), "That's too long ago. Check the year.")
   })
 }
