@@ -46,7 +46,7 @@ export mutation add(_: Staff, edit db: State, now: Now, park_id: Text, planting:
   check_date(db, now, planting.stock)
   Stock { species, size, planted_on } = planting.stock
   for tag in planting.tags.first..=planting.tags.last {
-    invariant keeps_trees_in_parks(old db, db)
+    invariant keeps_trees_sound(old db, db)
 
     if db.trees.get(tag) is some(other) {
       fail calls.invalid("Tag {tag} is already on a tree in {access.park(db, other.park_id).name}.")
@@ -67,7 +67,7 @@ export mutation update(
   check_date(db, now, stock)
   Stock { species, size, planted_on } = stock
   for tag in range.first..=range.last {
-    invariant keeps_trees_in_parks(old db, db)
+    invariant keeps_trees_sound(old db, db)
 
     db.trees.put(tag, Tree { ..access.tree(db, tag), species, size, planted_on })
   }
@@ -87,7 +87,7 @@ export mutation remove(_: Staff, edit db: State, seen: Seen<Planting>) {
   }
 
   for tag in range.first..=range.last {
-    invariant keeps_trees_in_parks(old db, db)
+    invariant keeps_trees_sound(old db, db)
 
     db.trees.remove(tag)
   }
@@ -104,11 +104,13 @@ fn check_date(db: State, now: Moment, stock: Stock) {
   }
 }
 
-// What a loop over trees has to keep true, for the proof of `State.invariants`.
-pub spec fn keeps_trees_in_parks(before: State, after: State) -> Bool {
+// What a loop over trees has to keep true, for the proofs of `State.rules` and `State.invariants`.
+pub spec fn keeps_trees_sound(before: State, after: State) -> Bool {
   every tag: Tag {
     if after.trees.row(tag) is some(tree) {
-      before.trees.row(tag)?.park_id == tree.park_id or after.parks.row(tree.park_id) is not none
+      was = before.trees.row(tag)
+      (was?.park_id == tree.park_id or after.parks.row(tree.park_id) is not none)
+        and (was?.planted_on == tree.planted_on or tree.planted_on.year >= 2000)
     }
   }
 }

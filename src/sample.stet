@@ -84,11 +84,11 @@ fn add_town(edit db: State, now: Moment) {
 
   planted_on = Calendar(db.rule).date(now).plus_days(-12) else panic("the clock is far out")
   for (park_id, first, last, species, size) in sample_trees {
-    invariant plantings.keeps_trees_in_parks(old db, db)
+    invariant plantings.keeps_trees_sound(old db, db)
 
     if not db.parks.has(park_id) { panic("the sample has no such park") }
     for tag in first..=last {
-      invariant plantings.keeps_trees_in_parks(old db, db)
+      invariant plantings.keeps_trees_sound(old db, db)
 
       db.trees.put(tag, Tree { park_id, species, size, planted_on })
     }

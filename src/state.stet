@@ -108,6 +108,10 @@ pub State is saved_state.Stored {
     kept_past = tx.keeps_rule("nobody logs work that hasn't happened", is_past)
     proved require kept_past
 
+    is_recent = trees.all_new_values(before.trees, it => it.planted_on, day => day.year >= 2000)
+    kept_recent = tx.keeps_rule("no tree is planted before the year 2000", is_recent)
+    proved require kept_recent
+
     fits = after.entries_fit_their_tanks_since(before)
     kept_size = tx.keeps_rule("no entry moves more water than its tank holds", fits)
     proved require kept_size

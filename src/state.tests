@@ -72,6 +72,13 @@ test "nobody logs work that hasn't happened" {
   expect not may_add("ann", logged("ann", fill("otter", 5), ago: -1m))
 }
 
+test "no tree is planted before the year 2000" {
+  (typed, is_recent) = each(("0027-03-01", false), ("1999-12-31", false), ("2000-01-01", true))
+  planted_on = time.Date.parse(typed) else panic("that's a date")
+  tree = Tree { park_id: "mill", species: "Elm", size: :small, planted_on }
+  expect is_allowed("sue", db => db.trees.put(each(1, 2), tree)) == is_recent
+}
+
 test "no tank is ever overdrawn" {
   expect may_add("ann", logged("ann", dump("otter", 300)))
   expect not may_add("ann", logged("ann", dump("otter", 301)))
