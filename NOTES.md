@@ -35,7 +35,7 @@
 ## Other rules
 - Amounts are in whole liters, and rain is in tenths of a millimeter. Work is timed to the minute, and times are typed and shown in the device's zone.
 - A fill covers a run or a dump in the same minute. A run is refused until the fill that it drew on is in the log.
-- An entry that's logged an hour or more after the work says so. A date before the year 2000 is refused as a slip.
+- An entry that's logged an hour or more after the work says so. Work or a planting day that's dated before the year 2000 is refused as a slip.
 - A run gives the same amount to each of up to 1,000 trees. They all have to be in one park, planted by that day, and not yet written off.
 - A gauge reading is the rain since the last one, for one park or for all. Readings add up, and each counts on its own day, rounded down to whole liters for each tree.
 - A correction may repeat what its entry says, even if the tank has since been made smaller, or a tree's planting day or write-off no longer fits. More water, another truck, another tree or another time is checked afresh.

@@ -68,9 +68,7 @@ pub fn check_report(db: State, report: Report, now: Moment, standing: Report?) {
     fail calls.invalid("That time hasn't come yet. Log work once it's done.")
   }
 
-  // A date field takes a typed "27" to mean the year 27.
-  if time.date(report.at).year < 2000 { fail calls.invalid("That's too long ago. Check the year.") }
-
+  check_year(time.date(report.at))
   match report.work {
     :fill(load) | :dump(load) => check_size(db, load.truck_id, report.work, standing)
     :run(run) => {
@@ -79,6 +77,11 @@ pub fn check_report(db: State, report: Report, now: Moment, standing: Report?) {
     }
     :rain(reading) => if reading.park_id is some(id) { _ = access.park(db, id) }
   }
+}
+
+// One wrong digit puts a date centuries back.
+pub fn check_year(typed: time.Date) {
+  if typed.year < 2000 { fail calls.invalid("That's too long ago. Check the year.") }
 }
 
 // While a run is missing, the log may have more aboard than the tank holds. That isn't there to use.

@@ -9,6 +9,7 @@ import ../share/thirst_rule { TreeSize }
 import ../share/units { Name }
 import ./access
 import ./calendar { Calendar }
+import ./checks
 import ./state { State, Tree }
 
 pub data Stock { species: Name, size: TreeSize = :medium, planted_on: time.Date }
@@ -99,6 +100,7 @@ fn saved_planting(db: State, range: TagRange) -> Planting {
 }
 
 fn check_date(db: State, now: Moment, stock: Stock) {
+  checks.check_year(stock.planted_on)
   if stock.planted_on > Calendar(db.rule).date(now) {
     fail calls.invalid("That day hasn't come yet. Add trees once they're in the ground.")
   }

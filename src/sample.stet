@@ -6,6 +6,7 @@ import ../share/thirst_rule { TreeSize }
 import ../share/units { Kilometers, Liters, Name, Position }
 import ../share/work { Load, Note, Reading, Run, Work }
 import ./calendar { Calendar }
+import ./checks
 import ./logging
 import ./plantings
 import ./rule
@@ -83,6 +84,7 @@ fn add_town(edit db: State, now: Moment) {
   }
 
   planted_on = Calendar(db.rule).date(now).plus_days(-12) else panic("the clock is far out")
+  checks.check_year(planted_on)
   for (park_id, first, last, species, size) in sample_trees {
     invariant plantings.keeps_trees_sound(old db, db)
 
