@@ -1,6 +1,6 @@
 // Logging work through the page.
 import test_tabs { BrowserTab, css }
-import server/scenarios { becomes_true, wait }
+import server/scenarios { becomes_true, move_clock, wait }
 import ./main { play }
 import ./town { dump, fill, small_town }
 
@@ -122,5 +122,23 @@ test "a driver with no signal can fill in a run, which is saved when the signal 
     wait(10s)
     tab.set_network(:ok)
     expect becomes_true(20s, () => tab.is_visible("100 L of 2,000"))
+  })
+}
+
+test "a run that can't be sent until the next day still counts from when it was done" {
+  play(() => {
+    town = small_town()
+    _ = town.log(fill(town.otter, 800))
+    tab = town.ann.open_tab("/")
+    type_run(tab, "101", "110", "80")
+    tab.set_network(:offline)
+    tab.click("Log it")
+    wait(1m)
+    move_clock(22h)
+    tab.set_network(:ok)
+    wait(1m)
+    tab.click("Log it")
+    expect tab.texts(css(".thirstiest")).has("101–110 10 L each")
+    expect tab.is_visible("9:00 AM · ann · entry 2") and tab.is_visible("Logged 22h 2m later")
   })
 }
