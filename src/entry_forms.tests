@@ -1,6 +1,8 @@
 // Logging work through the page.
+import test_server { every_time }
 import test_tabs { BrowserTab, css }
-import server/scenarios { becomes_true, move_clock, wait }
+import server/scenarios { becomes_true, kill, move_clock, start, wait }
+import ./log
 import ./main { play }
 import ./town { dump, fill, small_town }
 
@@ -141,4 +143,55 @@ test "a run that can't be sent until the next day still counts from when it was 
     expect tab.texts(css(".thirstiest")).has("101–110 10 L each")
     expect tab.is_visible("9:00 AM · ann · entry 2") and tab.is_visible("Logged 22h 2m later")
   })
+}
+
+type Outage = no_signal | requests_lost | replies_lost | replies_then_signal_lost | server_down
+
+test "whatever holds an entry up, it's saved once, and counts from the first press" {
+  (button, label, amount) = each(
+    ("Fill Otter", "Liters loaded", "70"),
+    ("Dump from Otter", "Liters dumped", "70"),
+    ("Log rain", "Millimeters since the last reading", "7"),
+  )
+  outage =
+    each(Outage.no_signal, :requests_lost, :replies_lost, :replies_then_signal_lost, :server_down)
+  play(() => {
+    town = small_town()
+    _ = town.log(fill(town.otter, 600))
+    tab = town.sue.open_tab("/")
+    tab.click(button)
+    tab.type(label, amount)
+    move_clock(20m)
+    pressed_at = Clock.now().round_down(1m)
+    match outage {
+      :no_signal => tab.set_network(:offline)
+      :requests_lost => tab.set_network(:lost_request(every_time), only: "/_calls/")
+      :replies_lost | :replies_then_signal_lost => tab.set_network(:lost_reply(every_time))
+      :server_down => kill()
+    }
+
+    keep_pressing(tab)
+    if outage is :replies_then_signal_lost {
+      tab.set_network(:offline)
+      keep_pressing(tab)
+    }
+
+    if outage is :server_down { start([]) }
+    tab.set_network(:ok)
+    wait(1m)
+    keep_pressing(tab)
+    logged = town.sue.send(Server.log.page(:mine, 1)).entries
+    expect logged.map(it => it.says.report.at) == [pressed_at] and not tab.is_visible("Log it")
+  })
+}
+
+fn keep_pressing(tab: BrowserTab) {
+  for _ in 0..2 {
+    if tab.is_visible("Log it") and tab.count(css("form[aria-busy=true]")) == 0 {
+      tab.click("Log it")
+    }
+
+    wait(1m)
+    move_clock(3h)
+  }
 }
