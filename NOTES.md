@@ -35,6 +35,7 @@
 ## Other rules
 - Amounts are in whole liters, and rain is in tenths of a millimeter. Work is timed to the minute, and times are typed and shown in the device's zone.
 - A fill covers a run or a dump in the same minute. A run is refused until the fill that it drew on is in the log.
+- If an entry can't reach the server, its form ticks "This happened earlier" and keeps the time of that first press, by the device's clock. If the page can't tell whether it was saved, the next press sends it unchanged, so that it counts only once. One that wasn't saved after all is then dated when it arrives.
 - An entry that's logged an hour or more after the work says so. Work or a planting day that's dated before the year 2000 is refused as a slip.
 - A run gives the same amount to each of up to 1,000 trees. They all have to be in one park, planted by that day, and not yet written off.
 - A gauge reading is the rain since the last one, for one park or for all. Readings add up, and each counts on its own day, rounded down to whole liters for each tree.

@@ -64,14 +64,24 @@ pub view NewEntry(
 ) {
   var draft = Draft<Work>.blank().preset((edit done) => intent.fill_in(edit done))
   var is_earlier = false
-  var opened_at = Clock.now().round_down(1m)
+  var usual_time = Clock.now().round_down(1m)
 
   <FormDialog title={intent.title()} on.close={on.close()}>
     <form
       edits={edit @draft}
       key={intent.name}
       on.submit={
-        number = await Server.logging.add(form)
+        pressed_at = Clock.now().round_down(1m)
+        number = await Server.logging.add(form) catch error {
+          // With no time, the server would date the work by whenever the next press gets through.
+          // But a call that may have been saved has to be sent again unchanged, to count only once.
+          if error.kind is :unreachable and not @is_earlier {
+            (@is_earlier, @usual_time) = (true, pressed_at)
+          }
+
+          fail error
+        }
+
         toasts.show("Logged as entry {number}.", kind: :success)
         on.close()
       }
@@ -79,7 +89,7 @@ pub view NewEntry(
       <WorkFields done={edit @draft} fleet={fleet} all_parks={all_parks}/>
       <label><input type="checkbox" checked={edit @is_earlier}/>"This happened earlier"</label>
       if @is_earlier {
-        <Field label="When" name="at" type="datetime-local" value={@opened_at} required/>
+        <Field label="When" name="at" type="datetime-local" value={@usual_time} required/>
       }
       <Field label="Note (optional)" name="note" autocomplete="off"/>
       <FormButtons accept="Log it" on.cancel={on.close()}/>
