@@ -110,3 +110,15 @@ test "a truck that looks too full is advised for no more than its tank holds" {
     expect town.ann.open_tab("/next").is_visible("With 2,000 L, from the yard")
   })
 }
+
+test "a tank that's too small for any thirsty tree isn't sent for a fill" {
+  play(() => {
+    town = small_town()
+    town.resize(town.otter, 50)
+    _ = town.log(fill(town.otter, each(20, 50)))
+    tab = town.ann.open_tab("/next")
+    expect not tab.is_visible("Log a fill")
+    expect tab.texts(css(".empty"))
+      == ["Every tree that's short of water needs more than Otter's tank holds."]
+  })
+}
