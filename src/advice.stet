@@ -42,6 +42,11 @@ export query for_truck(_user: User, db: State, now: Now, chosen_id: Text, start:
     advised.suits(db, summary.summarize(db, now).parks)
   }
 
+  // A driver is only sent for a fill if the tank has room, and there's then somewhere to go.
+  claim if succeeds and result is some(advised) and advised.needs_fill {
+    db.aboard(advised.truck_id) < advised.liters and not advised.stops.is_empty()
+  }
+
   truck_id = if db.trucks.has(chosen_id) {
     chosen_id
   } else {
