@@ -36,7 +36,7 @@ The proofs are about the server, and about calls that return: none rules out a p
 - Which day a time falls on, in the rule's time zone, is only tested. The claims share src/calendar.stet with the code.
 
 **Where next** (src/advice.stet)
-- It plans for what the log says is aboard, up to the tank's size. It plans for a full tank just when some tree is short, and what's aboard would satisfy none.
+- It plans for what the log says is aboard, up to the tank's size. It plans for a full tank just when that would satisfy a short tree, and what's aboard would satisfy none. So it never sends a full truck for a fill.
 - It offers just the parks where that water would satisfy a short tree. A park's runs fit in the water, and have only short trees, each once. A short tree is left out only if those at least as thirsty leave too little for it.
 - Picking the truck, placing it, the distances and the ranking of the parks are only tested.
 

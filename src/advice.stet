@@ -18,6 +18,7 @@ pub data Advice {
   liters: Int,
   // If so, what's aboard is too little for any tree, and `liters` is a full tank.
   needs_fill: Bool,
+  is_any_tree_short: Bool,
   stops: List<Stop>,  // Each is a different use for the same water. The best comes first.
 }
 
@@ -27,11 +28,12 @@ pub type Start = last_seen | the_yard | park(Text)
 const long_drive: Tenths = 5.0
 
 // The advice is for what the log says is aboard, up to the tank's size. It's for a full tank only
-// if some tree is short, and what's aboard would satisfy none.
+// if that would satisfy a short tree, and what's aboard would satisfy none.
 spec fn Advice.suits(self, db: State, parks: [ParkSummary]) -> Bool {
   truck = db.trucks.row(@truck_id) else return false
   aboard = min(db.aboard(@truck_id), truck.capacity)
-  @needs_fill == (is_too_little(aboard, parks) and parks.any(park => park.shortfall.trees > 0))
+  @needs_fill == (is_too_little(aboard, parks) and not is_too_little(truck.capacity, parks))
+    and @is_any_tree_short == parks.any(park => park.shortfall.trees > 0)
     and @liters == (if @needs_fill { truck.capacity } else { aboard })
     and are_stops_for(@stops, parks, @liters)
 }
@@ -63,8 +65,8 @@ export query for_truck(_user: User, db: State, now: Now, chosen_id: Text, start:
   park = if park_id is some(id) { some(access.park(db, id)) } else { none }
   (position, parks) = (park?.position else yard, summary.summarize(db, now).parks)
   aboard = Size(min(db.balance(truck_id).aboard, capacity))
-  needs_fill =
-    best_stops(parks, position, aboard).is_empty() and parks.any(it => it.shortfall.trees > 0)
+  needs_fill = best_stops(parks, position, aboard).is_empty()
+    and not best_stops(parks, position, capacity).is_empty()
   liters: Size = if needs_fill { capacity } else { aboard }
   Advice {
     truck_id,
@@ -72,6 +74,7 @@ export query for_truck(_user: User, db: State, now: Now, chosen_id: Text, start:
     position,
     liters,
     needs_fill,
+    is_any_tree_short: parks.any(it => it.shortfall.trees > 0),
     stops: best_stops(parks, position, liters),
   }
 }

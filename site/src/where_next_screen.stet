@@ -78,8 +78,12 @@ view Stops(advised: Advice, truck: ListedTruck) {
     </p>
   }
   <h2>"With {liters_text(advised.liters)}, from {advised.place}"</h2>
-  if advised.stops.is_empty() and not advised.needs_fill {
+  if not advised.is_any_tree_short {
     <p class="empty">"No tree is short of water."</p>
+  } else if advised.stops.is_empty() {
+    <p class="empty">
+      "Every tree that's short of water needs more than {truck.details.name}'s tank holds."
+    </p>
   }
   for i, stop in advised.stops key stop.park_id {
     <StopCard
