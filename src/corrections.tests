@@ -1,6 +1,6 @@
 import calls { CallError, Edit, Seen }
 import test_tabs { css }
-import server/scenarios { TestClient, becomes_true, kill, start }
+import server/scenarios { TestClient, becomes_true, kill, start, wait }
 import ../share/work { Report, Work }
 import ./account { joined }
 import ./log
@@ -275,5 +275,27 @@ test "a driver is stopped if the supervisor corrects an entry while their form i
     expect becomes_true(5s, () => tab.count(css(".step")) == 2)
     tab.click(accept)
     expect tab.has_text(css("form"), "changed") and town.balance(town.otter).loaded == 700
+  })
+}
+
+test "a reason is kept, even if nothing else about the entry changes" with test_tabs {
+  play(() => {
+    town = small_town()
+    tab = town.ann.open_tab("/entries/{town.log(fill(town.otter, 900))}")
+    (open, accept) =
+      each(("Correct", "Save the correction"), ("Strike out", "Strike out this entry"))
+    tab.click(open)
+    tab.type("Why (optional)", "The meter was stuck")
+    if open == "Strike out" {
+      // The supervisor gets there first, so the driver is stopped once, and presses again.
+      set_struck(town.sue, 1, true)
+      expect becomes_true(5s, () => tab.count(css(".step")) == 2)
+      tab.click(accept)
+      wait(2s)
+    }
+
+    tab.click(accept)
+    expect not tab.is_visible(accept)
+    expect town.sue.open_tab("/entries/1").is_visible("Why: The meter was stuck")
   })
 }
