@@ -9,7 +9,8 @@ import ./calendar { Calendar }
 import ./state { State }
 
 // Whether a report makes sense, leaving aside whether the truck had the water. A correction may
-// repeat what its entry says, which is `standing`, even if the tank or the trees have since changed.
+// repeat what its entry says, which is `standing`, even if the tank or the trees have since
+// changed.
 pub spec fn is_sound(db: State, report: Report, now: Moment, standing: Report?) -> Bool {
   opaque
 
@@ -84,7 +85,8 @@ pub fn check_year(typed: time.Date) {
   if typed.year < 2000 { fail calls.invalid("That's too long ago. Check the year.") }
 }
 
-// While a run is missing, the log may have more aboard than the tank holds. That isn't there to use.
+// While a run is missing, the log may have more aboard than the tank holds. That isn't there to
+// use.
 fn check_size(db: State, truck_id: Str, done: Work, standing: Report?) {
   claim succeeds == could_carry(db, truck_id, done, standing)
 
@@ -94,7 +96,12 @@ fn check_size(db: State, truck_id: Str, done: Work, standing: Report?) {
     return
   }
 
-  hint = if done is :run(_) { " If it was refilled on the way, log a run for each load." } else { "" }
+  hint = if done is :run(_) {
+    " If it was refilled on the way, log a run for each load."
+  } else {
+    ""
+  }
+
   fail calls.invalid("{truck.name}'s tank only holds {liters_text(truck.capacity)}.{hint}")
 }
 
