@@ -68,6 +68,11 @@ pub fn record(edit db: State, tx: Tx, done: Work, at: Moment, note: Note) -> Int
   number
 }
 
+// Whatever someone gave as their reason is there to be read, on the entry's latest version.
+spec fn keeps_reason(db: State, number: Int, reason: Note) -> Bool {
+  reason.is_blank() or db.entries.row(number)?.corrections.last()?.reason == reason
+}
+
 export mutation correct(
   edit db: State,
   edit tx: Tx,
@@ -84,6 +89,8 @@ export mutation correct(
     result == Report { ..sent, at: sent.at.round_down(1m) }
       and (result == earlier or checks.is_sound(old db, result, (old tx).now, standing: earlier))
   }
+
+  claim if succeeds { keeps_reason(db, number, reason) }
 
   saved = access.to_correct(db, tx.user_id, tx.role, number)
   if saved.is_struck() {
@@ -122,6 +129,8 @@ export mutation set_struck(
         checks.is_sound(old db, earlier.report(), (old tx).now, standing: none)
       }
   }
+
+  claim if succeeds { keeps_reason(db, seen.value.number, reason) }
 
   number = seen.value.number
   saved = access.to_correct(db, tx.user_id, tx.role, number)
