@@ -100,7 +100,7 @@ export mutation correct(
   var report = change.over(saved.report())
   report.at = to_the_minute(report.at)
   access.check_may_log(tx.role, report.work)
-  if report != saved.report() {
+  if report != saved.report() or not reason.is_blank() {
     amend(edit db, number, Correction {
       by: tx.user_id,
       made_at: tx.now,
@@ -135,7 +135,7 @@ export mutation set_struck(
   number = seen.value.number
   saved = access.to_correct(db, tx.user_id, tx.role, number)
   seen.check_unchanged(Revision { number, corrections: saved.corrections.size })
-  if is_struck != saved.is_struck() {
+  if is_struck != saved.is_struck() or not reason.is_blank() {
     amend(edit db, number, Correction {
       by: tx.user_id,
       made_at: tx.now,
