@@ -228,6 +228,23 @@ test "a correction that's sent again counts once, even if the server crashes or 
   })
 }
 
+test "a crew can correct an entry 50 times, and after that only the supervisor can" {
+  play(() => {
+    town = small_town()
+    number = town.log(fill(town.otter, 100))
+    for liters in 1..=50 { correct(town.ann, number, fill(town.otter, liters)) }
+
+    refusal = "This entry has been corrected so often that only a supervisor can change it."
+    expect correct(town.ann, number, fill(town.otter, 9)) fails e and e.message == refusal
+    expect set_struck(town.ann, number, true) fails e and e.message == refusal
+    expect not town.ann.send(Server.log.history(number)).may_correct
+
+    correct(town.sue, number, fill(town.otter, 9))
+    set_struck(town.sue, number, true)
+    expect town.ann.send(Server.log.history(number)).versions.size == 53
+  })
+}
+
 // ## Through the page
 
 test "a driver corrects, strikes out and restores a run, and anyone can read each version"
