@@ -13,6 +13,9 @@ pub data Entry {
   corrections: List<Correction> = [],
 }
 
+// Each correction saves the whole entry again, so one that grew without end would fill the disk.
+pub const crew_correction_limit = 50
+
 // The version that counts, which is the latest, or none if that strikes the entry out. Claims read
 // an entry by this, and not by the functions that the code uses.
 pub spec fn Entry.standing(self) -> Report? {

@@ -7,7 +7,7 @@ import server/store
 import ../share/tags { Tag }
 import ../share/thirst_rule { ThirstRule, TreeSize, usual_rule }
 import ../share/units { Liters, Name, Position }
-import ./entry { Entry, EntryIndexes }
+import ./entry { Entry, EntryIndexes, crew_correction_limit }
 import ./roles { Role }
 import ./tank
 
@@ -98,6 +98,15 @@ pub State is saved_state.Stored {
     is_own = entries.all_old_rows(before.entries, it => it.author_id == tx.user_id)
     kept_own = tx.keeps_rule("a crew corrects only its own entries", is_supervisor or is_own)
     proved require kept_own
+
+    is_short = entries.all_new_values(
+      before.entries,
+      it => it.corrections.size,
+      size => size <= crew_correction_limit,
+    )
+    kept_short =
+      tx.keeps_rule("a crew can't make an entry grow without end", is_supervisor or is_short)
+    proved require kept_short
 
     is_dry =
       entries.all_changes(before.entries, (_, was, now) => not is_rain(was) and not is_rain(now))

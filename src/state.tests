@@ -32,9 +32,8 @@ fn sample_state() -> State {
 }
 
 // Returns whether the rules let someone make this edit. Sue is the supervisor.
-fn is_allowed(user_id: Str, make_edit: fn(edit State)) -> Bool {
+fn is_allowed(user_id: Str, make_edit: fn(edit State), before: State = sample_state()) -> Bool {
   role = if user_id == "sue" { Role.supervisor } else { Role.crew }
-  before = sample_state()
   var after = copy before, tx = saved_state.fake_tx(user_id, Moment.epoch(), role.rank())
   make_edit(edit after)
   saved_state.run_rules(before, after, edit tx)
@@ -135,6 +134,17 @@ test "a crew corrects only its own entries" {
   user_id = each("ann", "bo", "sue")
   expect is_allowed(user_id, db => correct_fill(edit db, user_id, fill("otter", 600)))
     == (user_id != "bo")
+}
+
+test "a crew can't make an entry grow without end" {
+  (user_id, earlier, may) = each(("ann", 49, true), ("ann", 50, false), ("sue", 50, true))
+  var before = sample_state()
+  for _ in 0..earlier { correct_fill(edit before, "ann", fill("otter", 600)) }
+  expect is_allowed(
+    user_id,
+    db => correct_fill(edit db, user_id, fill("otter", 700)),
+    before: before,
+  ) == may
 }
 
 test "an entry or a correction says when it was written" {
