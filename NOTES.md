@@ -40,6 +40,7 @@
 - A run gives the same amount to each of up to 1,000 trees. They all have to be in one park, planted by that day, and not yet written off.
 - A gauge reading is the rain since the last one, for one park or for all. Readings add up, and each counts on its own day, rounded down to whole liters for each tree.
 - A correction may repeat what its entry says, even if the tank has since been made smaller, or a tree's planting day or write-off no longer fits. More water, another truck, another tree or another time is checked afresh.
+- Once an entry has been corrected, struck out or restored 50 times, only a supervisor can change it.
 - A correction that changes nothing adds a version only if it gives a reason.
 - An entry that shouldn't be there is struck out, which is a correction too. It can be restored if it still fits.
 - A tree needs nothing on the day that it's planted. If that day is changed, water from before it stops counting for the tree, both in its need and as its last watering.

@@ -3,7 +3,7 @@
 import calls
 import ../share/tags { Tag }
 import ../share/work { Work }
-import ./entry { Entry }
+import ./entry { Entry, crew_correction_limit }
 import ./roles
 import ./state { Park, State, Tree, Truck }
 
@@ -23,14 +23,16 @@ pub fn correction_refusal(user_id: Str, rank: Int, saved: Entry) -> Str? {
     roles.with_rank(rank),
     is_author: saved.author_id == user_id,
     is_rain: saved.report().work is :rain(_),
+    is_long: saved.corrections.size >= crew_correction_limit,
   )
 }
 
-table correction_rules(role: roles.Role, is_author: Bool, is_rain: Bool) -> Str? {
-  :supervisor | _     | _     => none
-  :crew       | false | _     => "Only whoever logged an entry, or a supervisor, can correct it."
-  :crew       | true  | true  => "Only a supervisor corrects rain."
-  :crew       | true  | false => none
+table correction_rules(role: roles.Role, is_author: Bool, is_rain: Bool, is_long: Bool) -> Str? {
+  :supervisor | _     | _     | _     => none
+  :crew       | false | _     | _     => "Only whoever logged an entry, or a supervisor, can correct it."
+  :crew       | true  | true  | _     => "Only a supervisor corrects rain."
+  :crew       | true  | false | true  => "This entry has been corrected so often that only a supervisor can change it."
+  :crew       | true  | false | false => none
 }
 
 pub fn to_correct(db: State, user_id: Str, rank: Int, number: Int) -> Entry {
