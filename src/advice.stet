@@ -44,6 +44,11 @@ export query for_truck(_user: User, db: State, now: Now, chosen_id: Text, start:
     advised.suits(db, summary.summarize(db, now).parks)
   }
 
+  // A truck that exists gets advice of its own, at least from the yard.
+  claim if db.trucks.row(chosen_id) is not none and (succeeds or start is :the_yard) {
+    succeeds and result?.truck_id == chosen_id
+  }
+
   // A driver is only sent for a fill if the tank has room, and there's then somewhere to go.
   claim if succeeds and result is some(advised) and advised.needs_fill {
     db.aboard(advised.truck_id) < advised.liters and not advised.stops.is_empty()
