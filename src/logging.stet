@@ -73,6 +73,29 @@ spec fn keeps_reason(db: State, number: Int, reason: Note) -> Bool {
   reason.is_blank() or db.entries.row(number)?.corrections.last()?.reason == reason
 }
 
+spec fn may_correct(tx: Tx, saved: Entry) -> Bool {
+  roles.is_supervisor(tx.role)
+    or (saved.author_id == tx.user_id
+      and saved.report().work is not :rain(_)
+      and saved.corrections.size < 50)
+}
+
+// Whether `saved` could say `instead`, or be struck out if that's none, and leave no tank short.
+spec fn could_say(db: State, saved: Entry, instead: Report?, now: Moment) -> Bool {
+  (if instead is some(report) { checks.is_sound(db, report, now, saved.standing()) })
+    and every id: Text, moment: Moment {
+      db.aboard_at(id, moment) - saved.added_by(id, moment) + added_by(saved, instead, id, moment)
+        >= 0
+    }
+}
+
+spec fn added_by(saved: Entry, instead: Report?, truck_id: Str, moment: Moment) -> Int {
+  original = instead else return 0
+  Entry { author_id: saved.author_id, logged_at: saved.logged_at, original }.added_by(
+    truck_id, moment,
+  )
+}
+
 export mutation correct(
   edit db: State,
   edit tx: Tx,
@@ -90,7 +113,19 @@ export mutation correct(
       and (result == earlier or checks.is_sound(old db, result, (old tx).now, standing: earlier))
   }
 
-  claim if succeeds { keeps_reason(db, number, reason) }
+  claim if succeeds {
+    keeps_reason(db, number, reason) and db.entries.differs_only_at((old db).entries, number)
+  }
+
+  // A fair correction is accepted.
+  claim if (old db).entries.row(number) is some(found)
+      and found.standing() is some(earlier)
+      and change.over(earlier) returns sent
+      and may_correct(old tx, found)
+      and (sent.work is not :rain(_) or roles.is_supervisor((old tx).role))
+      and could_say(old db, found, Report { ..sent, at: sent.at.round_down(1m) }, (old tx).now) {
+    succeeds
+  }
 
   saved = access.to_correct(db, tx.user_id, tx.role, number)
   if saved.is_struck() {
@@ -130,7 +165,23 @@ export mutation set_struck(
       }
   }
 
-  claim if succeeds { keeps_reason(db, seen.value.number, reason) }
+  claim if succeeds {
+    keeps_reason(db, seen.value.number, reason)
+      and db.entries.differs_only_at((old db).entries, seen.value.number)
+  }
+
+  // A fair strike or restoration is accepted.
+  claim if (old db).entries.row(seen.value.number) is some(found)
+      and found.corrections.size == seen.value.corrections
+      and may_correct(old tx, found)
+      and could_say(
+        old db,
+        found,
+        if is_struck { none } else { some(found.report()) },
+        (old tx).now,
+      ) {
+    succeeds
+  }
 
   number = seen.value.number
   saved = access.to_correct(db, tx.user_id, tx.role, number)
@@ -154,6 +205,12 @@ fn amend(edit db: State, number: Int, correction: Correction) {
 
   claim if succeeds and (old db).no_tank_is_overdrawn() { db.no_tank_is_overdrawn() }
 
+  spec instead = if correction.is_struck { none } else { some(correction.report) }
+  claim if (old db).entries.row(number) is some(found)
+      and could_say(old db, found, instead, correction.made_at) {
+    succeeds
+  }
+
   var saved = access.logged(db, number)
   earlier = copy saved.report()
   if not correction.is_struck {
@@ -163,6 +220,7 @@ fn amend(edit db: State, number: Int, correction: Correction) {
 
   saved.corrections.push(correction)
   db.entries.put(number, saved)
+  proof state.a_changed_entry_swaps_its_water(old db, db, number)
 
   // A correction may move the work from one truck to another, and leave either of them short.
   checks.check_tank(db, number, correction.report)

@@ -86,6 +86,39 @@ pub proof fn a_new_entry_adds_its_water(before: State, after: State, number: Int
   }
 }
 
+pub proof fn a_changed_entry_swaps_its_water(before: State, after: State, number: Int) {
+  require after.entries.differs_only_at(before.entries, number)
+  claim if before.entries.row(number) is some(was) and after.entries.row(number) is some(now) {
+    every id: Text, moment: Moment {
+      after.aboard_at(id, moment) - now.added_by(id, moment)
+        == before.aboard_at(id, moment) - was.added_by(id, moment)
+    }
+  }
+
+  spec earlier = before.entries.entries()
+  spec later = after.entries.entries()
+  if before.entries.row(number) is some(was) and after.entries.row(number) is some(now) {
+    same_members_sorted(
+      earlier.filter(row => row.0 != number),
+      later.filter(row => row.0 != number),
+      (a, b) => a.0 < b.0,
+    )
+    same_members_sorted(
+      earlier.filter(row => row.0 == number),
+      [(number, was)],
+      (a, b) => a.0 < b.0,
+    )
+    same_members_sorted(later.filter(row => row.0 == number), [(number, now)], (a, b) => a.0 < b.0)
+    prove every id: Text, moment: Moment {
+      after.aboard_at(id, moment) - now.added_by(id, moment)
+        == before.aboard_at(id, moment) - was.added_by(id, moment)
+    } by {
+      one_row_and_the_rest(earlier, number, it => it.added_by(id, moment))
+      one_row_and_the_rest(later, number, it => it.added_by(id, moment))
+    }
+  }
+}
+
 proof fn one_row_and_the_rest(rows: [(Int, Entry)], number: Int, amount: fn(Entry) -> Int) {
   claim rows.map(row => row.1).sum(amount)
     == rows.filter(row => row.0 != number).map(row => row.1).sum(amount)
