@@ -1,12 +1,15 @@
 // Each figure here is worked out by hand, from the table at the top of town.tests.
 import test_tabs { css }
-import server/scenarios
+import time
+import server/scenarios { move_clock }
 import ../share/units { Position }
 import ./corrections { set_struck }
 import ./logging
 import ./main { play }
 import ./parks { ParkDetails }
 import ./town { fill, rain, run, small_town }
+import ./trees
+import ./rule
 
 with scenarios, test_tabs
 
@@ -120,5 +123,19 @@ test "a tank that's too small for any thirsty tree isn't sent for a fill" {
     expect not tab.is_visible("Log a fill")
     expect tab.texts(css(".empty"))
       == ["Every tree that's short of water needs more than Otter's tank holds."]
+  })
+}
+
+test "on a day that has no midnight, a run counts and places its truck from the first minute" {
+  play(() => {
+    town = small_town()
+    town.sue.send(Server.rule.set_time_zone("Asia/Beirut"))
+    move_clock(24h * 27)  // It's now the 28th, which began there at 01:00, or 22:00 in UTC.
+    _ = town.log(fill(town.heron, 3_000), ago: 96h)
+    (at, need, place) = each(("21:59", 15, "the yard"), ("22:00", 0, "Ash Field"))
+    watered_at = time.parse("2027-03-27T{at}:00Z") else panic("that's a time")
+    _ = town.ann.send(Server.logging.add(run(town.heron, 201, 220, 150), watered_at))
+    expect town.ann.send(Server.trees.story(201)).condition.need == need
+    expect town.ann.send(Server.advice.for_truck(town.heron, :last_seen))?.place == place
   })
 }
