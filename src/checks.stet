@@ -9,8 +9,7 @@ import ./calendar { Calendar }
 import ./state { State }
 
 // Whether a report makes sense, leaving aside whether the truck had the water. A correction may
-// repeat what its entry says, which is `standing`, even if the tank or the trees have since
-// changed.
+// repeat what its entry says, which is `standing`, even if the setup has since changed.
 pub spec fn is_sound(db: State, report: Report, now: Moment, standing: Report?) -> Bool {
   opaque
 
@@ -85,8 +84,7 @@ pub fn check_year(typed: time.Date) {
   if typed.year < 2000 { fail calls.invalid("That's too long ago. Check the year.") }
 }
 
-// While a run is missing, the log may have more aboard than the tank holds. That isn't there to
-// use.
+// While a run is missing, the log may have more aboard than the tank could really give.
 fn check_size(db: State, truck_id: Str, done: Work, standing: Report?) {
   claim succeeds == could_carry(db, truck_id, done, standing)
 
