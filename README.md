@@ -16,14 +16,17 @@ The proofs are about the server, and about calls that return: none rules out a p
 
 **Every change that the server can make** keeps these rules (src/state.stet). Each is also checked as the change is saved.
 - No tank is left overdrawn at any time in its history, if none was before. A new log has none.
+- No fill, run or dump is larger than its truck's tank, unless its entry was already that large. While a run is missing from the log, several draws together can still be.
 - No entry is erased or overwritten. Nobody logs or corrects in someone else's name, and each version says when it was written.
-- A crew corrects only its own entries. Only a supervisor logs rain, or changes the trucks, parks, trees, thirst rule or someone else's name.
-- No work is dated in the future.
+- A crew corrects only its own entries, and can't take one past 50 corrections. Only a supervisor logs rain, or changes the trucks, parks, trees, thirst rule or someone else's name.
+- No work is dated in the future, and no planting day is set before the year 2000.
 - No park or truck is removed, a tree's park exists, and so does an entry's truck. Only this rule is also checked on data that another build saved.
 
 **Logging** (src/logging.stet, src/checks.stet)
 - A new entry is accepted exactly when its author may log it, its time, truck, trees, park and amount pass the rules in NOTES.md, and its tank would never run short. It's saved as it was sent, to the minute.
-- A correction or a restoration that's saved passes those rules too, and the entry then says what was sent. That a fair correction is accepted is only tested.
+- A correction or a restoration that's saved passes those rules too, except that a correction may repeat what its entry says. The entry then says what was sent, with any reason that was given, and no other entry changes.
+- A correction, a strike or a restoration is accepted if it's from someone who may make it, is to the latest version, passes those rules, and would leave no tank short.
+- Which time the page sends, as when an entry is held up by an outage, is only tested.
 
 **Water** (src/trucks.stet, src/tank.stet)
 - The water that the list of trucks gives as loaded, poured and dumped is what the entries add up to. Water loaded equals water poured, dumped and aboard.
@@ -32,18 +35,18 @@ The proofs are about the server, and about calls that return: none rules out a p
 - A tree is reached by just the runs that name its tag, and the rain on its park or on all. Its need is exactly what the thirst rule gives, a day at a time.
 - Water helps. It never adds to a need or takes off more than its liters, and on its own day it takes off all of them, down to nothing. No amount of earlier water hides the dry days since.
 - Each park has one row, which lists each of its living trees once, thirstiest first. Its shortfall is what its thirsty and parched trees need, and the total is the sum of the parks'. A figure in tankloads covers its liters, with less than a tenth of a load to spare.
-- With the same parks, trees and rule, two logs that report the same work give the same summary, in whatever order they were written.
+- With the same parks, trees and rule, two logs that report the same work give the same summary, in whatever order they were written. That doesn't say that a late entry is accepted whenever a prompt one would have been, and NOTES.md's questions give cases where it isn't.
 - Which day a time falls on, in the rule's time zone, is only tested. The claims share src/calendar.stet with the code.
 
 **Where next** (src/advice.stet)
-- It plans for what the log says is aboard, up to the tank's size. It plans for a full tank just when that would satisfy a short tree, and what's aboard would satisfy none. So it never sends a full truck for a fill.
+- It's for the truck that was asked about. It plans for what the log says is aboard, up to the tank's size. It plans for a full tank just when that would satisfy a short tree, and what's aboard would satisfy none. So it never sends a full truck for a fill.
 - It offers just the parks where that water would satisfy a short tree. A park's runs fit in the water, and have only short trees, each once. A short tree is left out only if those at least as thirsty leave too little for it.
-- Picking the truck, placing it, the distances and the ranking of the parks are only tested.
+- Placing the truck, the distances and the ranking of the parks are only tested.
 
 ## What's only tested
 Everything else, including all that the page shows, the log's lists, a tree's own screen, that names and tags are unique, that watered trees can't be removed, who may manage accounts, that visitors see nothing and that only supervisors see email addresses.
-- The scenes in src/*.tests read back the figures, lists and drawings, and cover stale screens, lost replies and crashes.
-- src/season.tests plays random seasons of entries, corrections, strikes, write-offs and new rules. It compares what's accepted, the summary, the accounts and the advice with a plain model.
+- The scenes in src/*.tests read back the figures, lists and drawings, and cover stale screens, lost replies, long outages and crashes.
+- src/season.tests plays random seasons of entries, corrections, strikes, write-offs, new tank sizes and new rules. It compares what's accepted, the summary, the accounts and the advice with a plain model, and then has the supervisor correct every entry.
 - src/races.tests has four drivers draw on one tank, setting off in each of their 24 orders. It also cuts a fill while a driver draws on it. How the calls overlap after they set off is sampled.
 - src/access.tests tries every export as a crew, a visitor and someone who has left, and looks for any reply that depends on someone's email address. It always notes that no correction worked for one kind of work. That's a crew's rain, which is meant to be refused.
 - test/summer.py logs 4,200 entries for 1,000 trees in the built server, out of order, and corrects or strikes out hundreds of them. It compares every tree, park and truck with a plain count, under two rules and time zones. It needs Python 3.9 or later, with the system's time zones.
@@ -57,7 +60,7 @@ The page uses Stet's look, icons, data_table with its pagination, dialog, toasts
 - tooltips and shortcuts, since drivers are on phones.
 
 ## Putting it online
-Stet's pages are experimental, and `stet doc KNOWN.pages` lists their known bugs.
+Stet's pages are experimental, and `stet doc KNOWN.pages` lists their known bugs. Time zones are built into the program, so rebuild it with a newer Stet if your country changes its clocks.
 
 For a hosting service, run `stet release --verify --target x86_64-linux-gnu` and then `stet deploy docker`, which adds a Dockerfile and out/backup. Ship everything in out/, and give it these settings. `stet doc DEPLOY BACKUPS` has the rest.
 - HOST=0.0.0.0 serves other machines, and PORT is 8080 by default. HOSTS lists the names that people call it by, separated by commas, such as notes.example.com or a router's nas.lan or nas.fritz.box. The server refuses any other, apart from an address or a local name such as localhost.
