@@ -1,8 +1,10 @@
 // An invitation lasts only while its sender is a supervisor.
+import random { Rng }
+import sim
 import server/scenarios { TestClient, anonymous, checkpoint }
 import ./account { mailed_code, signed_in }
 import ./main { play }
-import ./people { invited }
+import ./people { id_of, invited }
 import ./reset
 import ./roles { Role }
 
@@ -64,4 +66,103 @@ test "an invitation that's sent again belongs to whoever sent it last" {
     expect not link_works(older) and not link_works(now_bos)
     expect link_works(now_sues)
   })
+}
+
+// ## Against a plain model
+
+test "whatever supervisors do, a link works just while its sender has stayed one" (seed: sim.Seed) {
+  set_time_limit(5m)
+  play(() => {
+    var office = Office(seed)
+    for _ in 0..40 {
+      office.take_a_step()
+      office.check_list()
+    }
+
+    for name, code in copy office.links { office.try_link(name, code) }
+  })
+}
+
+// Someone has a sender until they've joined.
+data Account {
+  role: Role,
+  is_disabled: Bool = false,
+  sender: Text? = none,
+  live_code: Text? = none,
+}
+
+fn Account.supervises(self) -> Bool {
+  @role is :supervisor and not @is_disabled and @sender is none
+}
+
+// `links` has the last code that each address was sent, whether or not it should still work.
+type Office { accounts: Map<Text, Account> = Map(), links: Map<Text, Text> = Map(), rng: Rng }
+
+fn Office.new(seed: sim.Seed) -> Office {
+  _ = (invited("bo", :supervisor), invited("cy", :supervisor))
+  var office = Office { rng: random.new(seed) }
+  for name in ["admin", "bo", "cy"] { office.accounts[name] = Account { role: :supervisor } }
+  office
+}
+
+fn Office.any_of(edit self, names: [Text]) -> Text { names[@rng.below(names.size)] }
+
+fn Office.take_a_step(edit self) {
+  actor = @any_of(@accounts.keys().filter(name => @accounts[name].supervises()))
+  other = @any_of(@accounts.keys().filter(name => name != actor))
+  newcomer = @any_of(["uma", "val", "wes", "xi", "yan", "zoe"])
+  client = signed_in(actor)
+  role: Role = if @rng.chance(0.6) { :supervisor } else { :crew }
+  match @rng.below(12) {
+    0..=4 => {
+      if @accounts.get(newcomer) is some(known) and (known.sender is none or known.is_disabled) {
+        return
+      }
+
+      code = invite(client, newcomer, role)
+      @accounts[newcomer] = Account { role, sender: actor, live_code: code }
+      @links[newcomer] = code
+    }
+    5..=7 => {
+      client.send(Server.people.set_role(id_of(client, other), role))
+      @accounts[other].role = role
+    }
+    8..=9 => {
+      is_disabled = not @accounts[other].is_disabled
+      client.send(Server.people.set_disabled(id_of(client, other), is_disabled))
+      @accounts[other].is_disabled = is_disabled
+      @accounts[other].live_code = none
+    }
+    10 if @accounts[other].sender is not none => {
+      client.send(Server.people.withdraw(id_of(client, other)))
+      @accounts.retain((name, _) => name != other)
+    }
+    else => if copy @links.get(newcomer) is some(code) { @try_link(newcomer, code) }
+  }
+
+  // The rule doesn't care how a sender came to be no supervisor.
+  supervisors = @accounts.keys().filter(name => @accounts[name].supervises())
+  @accounts.retain((_, it) => if it.sender is some(sender) {
+    supervisors.has(sender)
+  } else {
+    true
+  })
+}
+
+fn Office.try_link(edit self, name: Str, code: Str) {
+  should_work = @accounts.get(name)?.live_code == code
+  expect link_works(code) == should_work
+  if should_work { @accounts[name] = Account { role: @accounts[name].role } }
+}
+
+fn Office.check_list(self) {
+  reader = @accounts.keys().first_where(name => @accounts[name].supervises())
+    else panic("a supervisor is always left")
+  shown = signed_in(reader).send(Server.people.list())
+  expect shown.map(it => (copy it.email, it.role.name, it.is_disabled, it.is_invited)).sorted()
+    == @accounts
+      .map(
+        (name, it) => ("{name}@example.com", it.role.name, it.is_disabled, it.sender is not none)
+      )
+      .sorted()
 }
