@@ -1,11 +1,12 @@
 # Notes
 
 ## Open questions
-- **Should a supervisor's invitations end when they're disabled?** Here they last their week. Someone who invited a second address of their own can come back by it, unless that's deleted on the People screen.
+None.
 
 ## Rules that always hold
 ### Who may do what
 - A visitor sees nothing but the sign-in form. Nobody joins without a supervisor's invitation.
+- Nobody joins by an invitation once its sender has been disabled or made crew, unless it was saved before the app kept senders.
 - Everyone who is signed in reads the whole log, the summary, the parks, the trucks and the thirst rule.
 - Crews and supervisors log fills, runs and dumps, for any truck. Nobody logs or corrects in someone else's name.
 - Only a supervisor logs or corrects rain.
@@ -30,6 +31,8 @@
 - No run that counts ever names a tree that has been removed.
 
 ## Other rules
+- An invitation belongs to whoever sent it last. When they're disabled or made crew, it ends unless it's been accepted, leaves the People screen and frees its address. That screen says so beforehand. Enabling or promoting them again doesn't bring it back.
+- An invitation that was saved before the app kept senders belongs to nobody until it's sent again, so it stays whoever is removed.
 - An entry belongs to the account that logged it. A crew may share an account, or each driver may have their own. There's no limit on how many entries an account logs.
 - The log covers one season. Need keeps building all year, and established trees stay in the summary, so a new season takes a new data folder.
 - Amounts are in whole liters, and rain is in tenths of a millimeter. Work is timed to the minute, and times are typed and shown in the device's zone.

@@ -7,7 +7,7 @@ It's written in Stet, and needs Node 22.15 or later to develop.
 
     ADMIN_EMAIL=you@example.com ADMIN_PASSWORD='a long password' stet run
 
-Open http://127.0.0.1:8080 and sign in with those, as the first supervisor. Add your trucks and parks, or press **Load a sample town** to look around. Invite crews from **People**, under your name. With no mail settings, their links are printed in the terminal. Any supervisor can demote or disable another.
+Open http://127.0.0.1:8080 and sign in with those, as the first supervisor. Add your trucks and parks, or press **Load a sample town** to look around. Invite crews from **People**, under your name. With no mail settings, their links are printed in the terminal. Any supervisor can demote or disable another, which ends the invitations that they've sent and that haven't been accepted.
 
 To check a change, run `stet prove --thorough` and `stet test --thorough --scripts`.
 
@@ -44,10 +44,11 @@ The proofs are about the server, and about calls that return: none rules out a p
 - Placing the truck, the distances and the ranking of the parks are only tested.
 
 ## What's only tested
-Everything else, including all that the page shows, the log's lists, a tree's own screen, that names and tags are unique, that watered trees can't be removed, who may manage accounts, that visitors see nothing and that only supervisors see email addresses.
+Everything else, including all that the page shows, the log's lists, a tree's own screen, that names and tags are unique, that watered trees can't be removed, who may manage accounts, that an invitation ends with its sender's role, that visitors see nothing and that only supervisors see email addresses.
 - The scenes in src/*.tests read back the figures, lists and drawings, and cover stale screens, lost replies, long outages and crashes.
 - src/season.tests plays random seasons of entries, corrections, strikes, write-offs, new tank sizes and new rules. It compares what's accepted, the summary, the accounts and the advice with a plain model, and then has the supervisor correct every entry.
-- src/races.tests has four drivers draw on one tank, setting off in each of their 24 orders. It also cuts a fill while a driver draws on it. How the calls overlap after they set off is sampled.
+- src/invitations.tests has supervisors invite, demote and disable at random, and compares the People screen's list and which links work with a plain model.
+- src/races.tests has four drivers draw on one tank, setting off in each of their 24 orders. It also cuts a fill while a driver draws on it, and removes a supervisor while they invite someone or their link is used. How the calls overlap after they set off is sampled.
 - src/access.tests tries every export as a crew, a visitor and someone who has left, and looks for any reply that depends on someone's email address. It always notes that no correction worked for one kind of work. That's a crew's rain, which is meant to be refused.
 - test/summer.py logs 4,200 entries for 1,000 trees in the built server, out of order, and corrects or strikes out hundreds of them. It compares every tree, park and truck with a plain count, under two rules and time zones. It needs Python 3.9 or later, with the system's time zones.
 

@@ -1,7 +1,8 @@
 // An invitation lasts only while its sender is a supervisor.
 import random { Rng }
 import sim
-import server/scenarios { TestClient, anonymous, checkpoint }
+import test_tabs { css }
+import server/scenarios { TestClient, anonymous, checkpoint, kill, move_clock, start, wait }
 import ./account { mailed_code, signed_in }
 import ./main { play }
 import ./people { id_of, invited }
@@ -11,13 +12,13 @@ import ./roles { Role }
 with scenarios
 
 // Returns the code in the link.
-fn invite(sender: TestClient, name: Str, role: Role) -> Text {
+pub fn invite(sender: TestClient, name: Str, role: Role) -> Text {
   since = checkpoint()
   sender.send(Server.people.invite(name, "{name}@example.com", role))
   mailed_code(name, since)
 }
 
-fn link_works(code: Str) -> Bool {
+pub fn link_works(code: Str) -> Bool {
   anonymous().send(Server.reset.set_password(code, "a-password")) catch refusal {
     expect refusal.code == "bad-link"
     return false
@@ -65,6 +66,45 @@ test "an invitation that's sent again belongs to whoever sent it last" {
     removal.set(sue, bo_id, true)
     expect not link_works(older) and not link_works(now_bos)
     expect link_works(now_sues)
+  })
+}
+
+test "the screen says which invitations would end, and those who have joined stay" with test_tabs {
+  button = each("Disable bo@example.com", "Make bo@example.com crew")
+  play(() => {
+    (sue, (bo, _)) = (signed_in("admin"), invited("bo", :supervisor))
+    _ = (invite(bo, "xi", :supervisor), invite(bo, "yan", :crew), invite(sue, "zoe", :crew))
+    expect link_works(invite(bo, "cy", :crew))
+    kill()
+    start([])
+
+    tab = sue.open_tab("/people")
+    expect tab.texts(css(".people .warning")) == [
+      "Disabling them or making them crew ends their invitations to xi@example.com, yan@example.com.",
+    ]
+    tab.click(button)
+    expect tab.count(css(".people li")) == 4 and tab.count(css(".people .warning")) == 0
+    expect names_listed(sue) == ["Supervisor", "bo", "cy", "zoe"]
+    expect signed_in("cy").send(Server.account.my_name()) == "cy"
+  })
+}
+
+test "a link that replaces a lost one ends with its invitation, and no other is sent" {
+  play(() => {
+    (sue, (bo, bo_id)) = (signed_in("admin"), invited("bo", :supervisor))
+    _ = invite(bo, "xi", :supervisor)
+    move_clock(1h)
+    asked = checkpoint()
+    anonymous().send(Server.reset.send_link("xi@example.com"))
+    replacement = mailed_code("xi", asked)
+    each(Removal.disabled, :made_crew).set(sue, bo_id, true)
+    expect not link_works(replacement)
+
+    move_clock(1h)
+    asked_again = checkpoint()
+    anonymous().send(Server.reset.send_link("xi@example.com"))
+    wait(1m)
+    expect asked_again.outgoing_calls("MAIL").is_empty()
   })
 }
 

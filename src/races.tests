@@ -2,13 +2,16 @@
 // so each is played for every order in which the calls can set off.
 import calls { Edit, Seen }
 import tasks
-import server/scenarios { Reply }
+import server/scenarios { Reply, anonymous, checkpoint, wait }
 import ../share/work { Report }
-import ./account { joined }
+import ./account { joined, mailed_code, signed_in }
+import ./invitations { invite, link_works }
 import ./log
 import ./logging
 import ./main { play }
+import ./people { invited }
 import ./plantings
+import ./reset
 import ./tank { Balance }
 import ./town { fill, run, small_town }
 import ./trees
@@ -144,5 +147,44 @@ test "when trees are removed while a driver logs a run on them, just one of the 
     are_gone = town.sue.send(Server.plantings.list(town.ash)).is_empty()
     expect replies.map(reply => reply.status()) == if are_gone { [404, 200] } else { [200, 400] }
     expect town.balance(town.otter).poured == if are_gone { 0 } else { 400 }
+  })
+}
+
+test "when a supervisor is removed while they invite someone, no invitation is left" {
+  (is_disabled, places) = (each(true, false), each_start_for_two())
+  play(() => {
+    (sue, (bo, bo_id)) = (signed_in("admin"), invited("bo", :supervisor))
+    since = checkpoint()
+    replies = race(places, i => if i == 0 {
+      bo.post_call(Server.people.invite("xi", "xi@example.com", :supervisor))
+    } else if is_disabled {
+      sue.post_call(Server.people.set_disabled(bo_id, true))
+    } else {
+      sue.post_call(Server.people.set_role(bo_id, :crew))
+    })
+
+    expect replies[1].status() == 200 and sue.send(Server.people.list()).size == 2
+    wait(1m)
+    if not since.outgoing_calls("MAIL").is_empty() {
+      expect not link_works(mailed_code("xi", since))
+    }
+  })
+}
+
+test "when a supervisor is disabled while their link is used, its holder joins first or not at all" {
+  places = each_start_for_two()
+  play(() => {
+    (sue, (bo, bo_id)) = (signed_in("admin"), invited("bo", :supervisor))
+    code = invite(bo, "xi", :supervisor)
+    replies = race(places, i => if i == 0 {
+      anonymous().post_call(Server.reset.set_password(code, "a-password"))
+    } else {
+      sue.post_call(Server.people.set_disabled(bo_id, true))
+    })
+
+    has_joined = replies[0].status() == 200
+    expect replies[1].status() == 200 and (has_joined or replies[0].contains("bad-link"))
+    listed = sue.send(Server.people.list()).filter(it => it.name == "xi")
+    expect listed.map(it => it.is_invited) == if has_joined { [false] } else { [] }
   })
 }

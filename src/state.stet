@@ -33,6 +33,12 @@ pub TreeIndexes is store.Indexes<Tag, Tree> {
   fn add_keys(edit self, _tag: Tag, tree: Tree) { @park.add(tree.park_id) }
 }
 
+pub data InviterIndexes { sender: store.Index<Text> }
+
+pub InviterIndexes is store.Indexes<Text, Text> {
+  fn add_keys(edit self, _invitee_id: Text, sender_id: Text) { @sender.add(sender_id) }
+}
+
 // Everyone who is signed in may read all of these rows, so none is private.
 pub type State {
   // By user id. Show these to others, and not email addresses.
@@ -42,6 +48,9 @@ pub type State {
   pub trees: store.Table<Tag, Tree, store.InMemory, TreeIndexes> = store.Table(),
   pub entries: store.Table<Int, Entry, store.InMemory, EntryIndexes> = store.Table(),  // from 1
   pub rule: ThirstRule = usual_rule,
+  // The id of whoever last invited each person, by that person's id. An invitation that was saved
+  // before senders were has no row.
+  pub inviters: store.Table<Text, Text, store.InMemory, InviterIndexes> = store.Table(),
 }
 
 pub State is store.Tables
@@ -65,13 +74,18 @@ pub State is saved_state.Stored {
   // This runs after every change. If a rule is broken, nothing is saved. Each `proved require` has
   // `stet prove` show that no mutation can break that rule.
   fn rules(before: State, after: State, edit tx: saved_state.Tx) {
-    State { names, trucks, parks, trees, entries, rule } = after
+    State { names, trucks, parks, trees, entries, rule, inviters } = after
     is_supervisor = roles.is_supervisor(tx.role)
 
     only_own_name = names.all_changes(before.names, (member_id, _, _) => member_id == tx.user_id)
     kept_names =
       tx.keeps_rule("only a supervisor sets someone else's name", only_own_name or is_supervisor)
     proved require kept_names
+
+    is_sender = inviters.all_new_values(before.inviters, it => it, id => id == tx.user_id)
+      and (is_supervisor or inviters.all_changes(before.inviters, (_, _, _) => false))
+    kept_sender = tx.keeps_rule("only a supervisor invites, in their own name", is_sender)
+    proved require kept_sender
 
     is_same_setup = trucks.all_changes(before.trucks, (_, _, _) => false)
       and parks.all_changes(before.parks, (_, _, _) => false)

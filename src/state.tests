@@ -45,6 +45,16 @@ test "only a supervisor sets someone else's name" {
   expect not is_allowed("bo", db => db.names.put("ann", "Ann"))
 }
 
+test "only a supervisor invites, in their own name" {
+  (user_id, sender_id) = (each("sue", "ann"), each("sue", "ann"))
+  expect is_allowed(user_id, db => db.inviters.put("cy", sender_id))
+    == (user_id == "sue" and sender_id == "sue")
+
+  var before = sample_state()
+  before.inviters.put("cy", "di")
+  expect is_allowed(user_id, db => db.inviters.remove("cy"), before: before) == (user_id == "sue")
+}
+
 test "only a supervisor changes the setup" {
   (user_id, may) = each(("sue", true), ("ann", false))
   expect is_allowed(user_id, db => db.trees.remove(1)) == may

@@ -30,7 +30,9 @@ view PeopleScreen() at "/people" in Shell {
         }
       </select>
     </label>
-    <p class="muted">"A supervisor can demote or disable any other supervisor, including you."</p>
+    <p class="muted">
+      "A supervisor can demote or disable any other supervisor, including you. That ends the invitations they've sent, unless those have been accepted."
+    </p>
     <button class="primary">"Invite"</button>
   </form>
 }
@@ -43,6 +45,11 @@ view PersonRow(person: Person) {
         {person.role.name}
         if person.is_invited { ", invited" }
       </small>
+      if person.may_change and not person.has_invited.is_empty() {
+        <small class="warning">
+          "Disabling them or making them crew ends their invitations to {person.has_invited.join(", ")}."
+        </small>
+      }
     </div>
     if person.may_change {
       for role in Role.all.filter(it => it != person.role) key role {
