@@ -63,7 +63,7 @@ test "only a supervisor can tell what someone's email address is" with scenarios
 
     seen = Seen.of(planting(1, 1, "Oak", :medium, 6))
     for (outsider, status) in [(bo, 403), (anonymous(), 401)] {
-      expect outsider.post_call(Server.plantings.remove(seen)).status() == status
+      expect outsider.post_call(Server.plantings.remove(seen, seen.value.tags)).status() == status
     }
 
     for truck in bo.send(Server.trucks.list()) {

@@ -128,7 +128,7 @@ test "an entry that's struck out stops counting, and is only restored if it stil
     expect set_struck(town.ann, 2, false) fails e and e.message.contains("400 L more")
 
     limes = copy town.sue.send(Server.plantings.list(town.ash))[0]
-    town.sue.send(Server.plantings.remove(Seen.of(limes)))
+    town.sue.send(Server.plantings.remove(Seen.of(limes), limes.tags))
     expect set_struck(town.ann, 2, false) fails e and e.message == "No tree has the tag 201."
   })
 }

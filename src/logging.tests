@@ -119,7 +119,7 @@ test "trees that a run names can't be removed" {
     town = small_town()
     _ = (town.log(fill(town.otter, 500)), town.log(run(town.otter, 110, 111, 10)))
     for seen in town.sue.send(Server.plantings.list(town.mill)) {
-      expect town.sue.send(Server.plantings.remove(Seen.of(seen))) fails e
+      expect town.sue.send(Server.plantings.remove(Seen.of(seen), seen.tags)) fails e
         and e.message.starts_with("Entry 2 waters")
     }
   })

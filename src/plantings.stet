@@ -76,10 +76,10 @@ export mutation update(
   stock
 }
 
-// For trees that were registered by mistake.
-export mutation remove(_: Staff, edit db: State, seen: Seen<Planting>) {
-  range = seen.value.tags
-  seen.check_unchanged(saved_planting(db, range))
+// For trees that were registered by mistake. `range` is all or part of the planting.
+export mutation remove(_: Staff, edit db: State, seen: Seen<Planting>, range: TagRange) {
+  seen.check_unchanged(saved_planting(db, seen.value.tags))
+  check_inside(range, seen.value.tags)
   for row in db.entries.all() {
     if row.value().is_struck() { continue }
     if row.value().report().work is :run(run) and run.tags.overlaps(range) {
@@ -97,6 +97,12 @@ export mutation remove(_: Staff, edit db: State, seen: Seen<Planting>) {
 fn saved_planting(db: State, range: TagRange) -> Planting {
   in_park(db, access.tree(db, range.first).park_id).first_where(it => it.tags == range)
     else fail calls.not_found("Trees {range.label()} have changed since you saw them.")
+}
+
+fn check_inside(range: TagRange, whole: TagRange) {
+  if not (whole.has(range.first) and whole.has(range.last)) {
+    fail calls.invalid("That reaches outside this planting, which is {whole.label()}.")
+  }
 }
 
 fn check_date(db: State, now: Moment, stock: Stock) {

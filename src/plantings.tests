@@ -1,8 +1,9 @@
-import test_tabs { css }
-import server/scenarios
+import test_tabs { BrowserTab, css }
+import server/scenarios { TestClient }
+import ./corrections { set_struck }
 import ./main { play }
 import ./summary
-import ./town { planting, small_town }
+import ./town { Town, fill, planting, run, small_town, unplanted_town }
 
 with scenarios
 
@@ -49,7 +50,7 @@ test "a planting that has grown can't be removed from a screen that's out of dat
     town = small_town()
     seen = copy town.sue.send(Server.plantings.list(town.ash))[0]
     town.sue.send(Server.plantings.add(town.ash, planting(221, 225, "Lime", :large, 20)))
-    expect town.sue.send(Server.plantings.remove(Seen.of(seen))) fails e
+    expect town.sue.send(Server.plantings.remove(Seen.of(seen), seen.tags)) fails e
       and e.message == "Trees 201–220 have changed since you saw them."
   })
 }
@@ -70,5 +71,84 @@ test "a planting day whose year has slipped is refused, as an entry's is" with t
     tab.click(if is_new { "Add" } else { "Save" })
     expect town.sue.send(Server.summary.of_park(town.mill)).shortfall.trees == 10
     expect tab.has_text(css("form"), "That's too long ago. Check the year.")
+  })
+}
+
+// ## Part of a planting
+
+// Mill Green has elms from tag 101, which each need 100 L. Entry 2 gave 101–120 that yesterday.
+fn town_with_elms_to(last: Tag) -> Town {
+  town = unplanted_town()
+  town.sue.send(Server.plantings.add(town.mill, planting(101, last, "Elm", :medium, 30)))
+  _ = town.log(fill(town.otter, 2_000), ago: 24h)
+  _ = town.log(run(town.otter, 101, 120, 100), ago: 24h)
+  town
+}
+
+fn submit_range(tab: BrowserTab, first: Str, last: Str, accept: Str) {
+  tab.type("First tag", first)
+  tab.type("Last tag", last)
+  tab.click(accept)
+}
+
+fn figures(tab: BrowserTab) -> List<Text> { tab.texts(css(".stats dd")) }
+fn ranges(tab: BrowserTab) -> List<Text> { tab.texts(css(".plantings td strong")) }
+
+fn remove_from(user: TestClient, seen: Planting, first: Tag, last: Tag) {
+  user.send(Server.plantings.remove(Seen.of(seen), TagRange { first, last }))
+}
+
+test "tags that were added by mistake are removed, though the real ones are watered"
+    with test_tabs {
+  play(() => {
+    town = town_with_elms_to(410)
+    tab = town.sue.open_tab("/parks/{town.mill}")
+    expect figures(tab) == ["290 of 310", "29,000 L", "14.5"]
+    tab.click("Remove 101–410")
+    expect tab.value("First tag") == "101" and tab.value("Last tag") == "410"
+    submit_range(tab, "115", "130", "Remove")
+    expect tab.has_text(css("form"), "Entry 2 waters some of these trees")
+    submit_range(tab, "141", "411", "Remove")
+    expect tab.has_text(css("form"), "That reaches outside this planting, which is 101–410.")
+    expect remove_from(town.ann, planting(101, 410, "Elm", :medium, 30), 141, 410) fails e
+      and e.kind is :forbidden
+    expect town.ann.send(Server.summary.of_park(town.mill)).tree_count == 310
+
+    submit_range(tab, "141", "410", "Remove")
+    expect figures(tab) == ["20 of 40", "2,000 L", "1.0"] and ranges(tab) == ["101–140"]
+    expect not tab.is_visible("First tag")
+    town.sue.send(Server.plantings.add(town.ash, planting(141, 141, "Elm", :medium, 30)))
+  })
+}
+
+test "a removal stays inside its planting, and stops at the first and last tags of a run" {
+  play(() => {
+    town = small_town()
+    _ = (town.log(fill(town.otter, 500)), town.log(run(town.otter, 104, 106, 10)))
+    oaks = planting(101, 110, "Oak", :medium, 6)
+    for (first, last) in [(100, 101), (110, 111), (111, 115), (201, 220)] {
+      expect remove_from(town.sue, oaks, first, last) fails e and e.message.contains("outside")
+    }
+
+    for (first, last) in [(101, 104), (105, 105), (106, 110)] {
+      expect remove_from(town.sue, oaks, first, last) fails e and e.message.starts_with("Entry 2")
+    }
+
+    remove_from(town.sue, oaks, 107, 108)
+    remove_from(town.sue, planting(101, 106, "Oak", :medium, 6), 103, 103)
+    expect town.ann.send(Server.plantings.list(town.mill)).map(it => it.tags.label())
+      == ["101–102", "104–106", "109–110", "111–115"]
+  })
+}
+
+test "once one of its trees is removed, a run that was struck out can't be restored" {
+  play(() => {
+    town = small_town()
+    _ = (town.log(fill(town.otter, 500)), town.log(run(town.otter, 201, 210, 10)))
+    set_struck(town.ann, 2, true)
+    remove_from(town.sue, planting(201, 220, "Lime", :large, 20), 205, 205)
+    expect set_struck(town.sue, 2, false) fails e and e.message == "No tree has the tag 205."
+    town.sue.send(Server.plantings.add(town.mill, planting(205, 205, "Lime", :large, 20)))
+    expect set_struck(town.sue, 2, false) fails e and e.message.contains("in another park")
   })
 }

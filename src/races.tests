@@ -3,6 +3,7 @@
 import calls { Edit, Seen }
 import tasks
 import server/scenarios { Reply, anonymous, checkpoint, wait }
+import ../share/tags { TagRange }
 import ../share/work { Report }
 import ./account { joined, mailed_code, signed_in }
 import ./invitations { invite, link_works }
@@ -134,6 +135,8 @@ test "when a driver and the supervisor correct one entry at once, one of them is
 
 test "when trees are removed while a driver logs a run on them, just one of the two is saved" {
   places = each_start_for_two()
+  (range, left) =
+    each((TagRange { first: 201, last: 220 }, 0), (TagRange { first: 210, last: 220 }, 9))
   play(() => {
     town = small_town()
     _ = town.log(fill(town.otter, 500))
@@ -141,10 +144,12 @@ test "when trees are removed while a driver logs a run on them, just one of the 
     replies = race(places, i => if i == 0 {
       town.ann.post_call(Server.logging.add(run(town.otter, 201, 210, 40)))
     } else {
-      town.sue.post_call(Server.plantings.remove(Seen.of(limes)))
+      town.sue.post_call(Server.plantings.remove(Seen.of(limes), range))
     })
 
-    are_gone = town.sue.send(Server.plantings.list(town.ash)).is_empty()
+    count = town.sue.send(Server.plantings.list(town.ash)).sum(it => it.tags.count())
+    are_gone = count == left
+    expect are_gone or count == 20
     expect replies.map(reply => reply.status()) == if are_gone { [404, 200] } else { [200, 400] }
     expect town.balance(town.otter).poured == if are_gone { 0 } else { 400 }
   })

@@ -24,13 +24,18 @@ import ./logging
 pub data Town { sue: TestClient, ann: TestClient, otter: Text, heron: Text, mill: Text, ash: Text }
 
 pub fn small_town() -> Town {
+  town = unplanted_town()
+  town.sue.send(Server.plantings.add(town.mill, planting(101, 110, "Oak", :medium, 6)))
+  town.sue.send(Server.plantings.add(town.mill, planting(111, 115, "Rowan", :small, 2)))
+  town.sue.send(Server.plantings.add(town.ash, planting(201, 220, "Lime", :large, 20)))
+  town
+}
+
+pub fn unplanted_town() -> Town {
   sue = signed_in("admin")
   otter = sue.send(Server.trucks.add(TruckDetails { name: "Otter", capacity: 2_000 }))
   heron = sue.send(Server.trucks.add(TruckDetails { name: "Heron", capacity: 3_000 }))
   (mill, ash) = (add_park(sue, "Mill Green", 1.0), add_park(sue, "Ash Field", 9.0))
-  sue.send(Server.plantings.add(mill, planting(101, 110, "Oak", :medium, 6)))
-  sue.send(Server.plantings.add(mill, planting(111, 115, "Rowan", :small, 2)))
-  sue.send(Server.plantings.add(ash, planting(201, 220, "Lime", :large, 20)))
   Town { sue, ann: joined("ann"), otter, heron, mill, ash }
 }
 

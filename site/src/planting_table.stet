@@ -1,10 +1,9 @@
 // What's planted in a park, with a supervisor's buttons to add, edit and remove trees.
-import calls
+import calls { Seen }
 import editing { Draft }
 import icons { Icon }
 import locale
 import extra/data_table { column }
-import widgets/dialog
 import ../../share/thirst_rule { TreeSize }
 import ../../src/plantings { Planting, Stock }
 import ./forms { Field, FormButtons, FormDialog, TagFields }
@@ -45,29 +44,19 @@ view PlantingButtons(planting: Planting) {
   live decision = calls.deciding_on(planting)
   live label = planting.tags.label()
   var is_editing = false
+  var is_removing = false
 
   <button class="ghost icon small" aria-label="Edit {@label}" on.click={@is_editing = true}>
     <Icon name={icons.pencil}/>
   </button>
-  <button
-    class="ghost icon small"
-    aria-label="Remove {@label}"
-    on.click={
-      detail = "This is for trees that were added by mistake."
-      if await dialog.confirm(
-        "Remove trees {@label}?",
-        detail,
-        accept: "Remove",
-        is_destructive: true,
-      ) {
-        await Server.plantings.remove(@decision.seen)
-      }
-    }
-  >
+  <button class="ghost icon small" aria-label="Remove {@label}" on.click={@is_removing = true}>
     <Icon name={icons.trash_2}/>
   </button>
   if @is_editing {
     <PlantingEditor planting={planting} on.close={@is_editing = false}/>
+  }
+  if @is_removing {
+    <RemovalForm seen={@decision.seen} on.close={@is_removing = false}/>
   }
 }
 
@@ -104,6 +93,25 @@ view PlantingEditor(planting: Planting, on.close) {
     >
       <StockFields stock={edit @draft}/>
       <FormButtons accept="Save" on.cancel={on.close()}/>
+    </form>
+  </FormDialog>
+}
+
+view RemovalForm(seen: Seen<Planting>, on.close) {
+  var draft = Draft.of(seen.value.tags)
+
+  <FormDialog title="Remove trees from {seen.value.tags.label()}" on.close={on.close()}>
+    <form
+      edits={edit @draft}
+      key={seen.value.tags.first}
+      on.submit={
+        await Server.plantings.remove(seen, form)
+        on.close()
+      }
+    >
+      <p>"This is for trees that were added by mistake. Narrow the tags to remove only some."</p>
+      <TagFields range={edit @draft}/>
+      <FormButtons accept="Remove" is_destructive on.cancel={on.close()}/>
     </form>
   </FormDialog>
 }
