@@ -151,7 +151,7 @@ test "a run can still be corrected once its trees' planting day has been moved p
     _ = town.log(fill(town.otter, 2_000), ago: 96h)
     _ = town.log(run(town.otter, 101, 108, 60), ago: 72h)
     (seen, moved) = (planting(101, 110, "Oak", :medium, 6), planting(101, 110, "Oak", :medium, 1))
-    _ = town.sue.send(Server.plantings.update(seen.tags, Edit.of(seen.stock, moved.stock)))
+    _ = town.sue.send(Server.plantings.update(seen.tags, Edit.of(seen, moved)))
     correct(town.sue, 2, run(town.otter, 101, 108, 6))
     expect town.balance(town.otter).poured == 48
     expect correct(town.sue, 2, run(town.otter, 101, 109, 6)) fails e

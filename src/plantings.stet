@@ -57,23 +57,25 @@ export mutation add(_: Staff, edit db: State, now: Now, park_id: Text, planting:
   }
 }
 
+// `whole` is the planting's tags. The change may narrow those, to edit only some of its trees.
 export mutation update(
   _: Staff,
   edit db: State,
   now: Now,
-  range: TagRange,
-  change: Edit<Stock>,
-) -> Stock {
-  stock = change.over(saved_planting(db, range).stock)
-  check_date(db, now, stock)
-  Stock { species, size, planted_on } = stock
-  for tag in range.first..=range.last {
+  whole: TagRange,
+  change: Edit<Planting>,
+) -> Planting {
+  edited = change.over(saved_planting(db, whole))
+  check_inside(edited.tags, whole)
+  check_date(db, now, edited.stock)
+  Stock { species, size, planted_on } = edited.stock
+  for tag in edited.tags.first..=edited.tags.last {
     invariant keeps_trees_sound(old db, db)
 
     db.trees.put(tag, Tree { ..access.tree(db, tag), species, size, planted_on })
   }
 
-  stock
+  edited
 }
 
 // For trees that were registered by mistake. `range` is all or part of the planting.

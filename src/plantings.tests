@@ -1,8 +1,10 @@
 import test_tabs { BrowserTab, css }
-import server/scenarios { TestClient }
+import server/scenarios { TestClient, wait }
 import ./corrections { set_struck }
 import ./main { play }
+import ./people { invited }
 import ./summary
+import ./trees
 import ./town { Town, fill, planting, run, small_town, unplanted_town }
 
 with scenarios
@@ -150,5 +152,81 @@ test "once one of its trees is removed, a run that was struck out can't be resto
     expect set_struck(town.sue, 2, false) fails e and e.message == "No tree has the tag 205."
     town.sue.send(Server.plantings.add(town.mill, planting(205, 205, "Lime", :large, 20)))
     expect set_struck(town.sue, 2, false) fails e and e.message.contains("in another park")
+  })
+}
+
+test "editing some trees splits their planting, and editing them back joins it" with test_tabs {
+  play(() => {
+    town = town_with_elms_to(140)
+    tab = town.sue.open_tab("/parks/{town.mill}")
+    tab.click("Edit 101–140")
+    expect tab.value("First tag") == "101" and tab.value("Last tag") == "140"
+    tab.type("Tree size", "large")
+    submit_range(tab, "131", "141", "Save")
+    expect tab.has_text(css("form"), "That reaches outside this planting, which is 101–140.")
+    submit_range(tab, "131", "135", "Save")
+    expect ranges(tab) == ["101–130", "131–135", "136–140"]
+    expect figures(tab) == ["20 of 40", "2,250 L", "1.2"]
+
+    tab.click("Edit 131–135")
+    tab.type("Tree size", "medium")
+    tab.click("Save")
+    expect ranges(tab) == ["101–140"] and figures(tab) == ["20 of 40", "2,000 L", "1.0"]
+  })
+}
+
+test "a form starts with the whole planting again, whatever was last typed in it" with test_tabs {
+  (open, close) =
+    each(("Edit 101–110", "Cancel"), ("Edit 101–110", "Save"), ("Remove 101–110", "Cancel"))
+  play(() => {
+    town = small_town()
+    tab = town.sue.open_tab("/parks/{town.mill}")
+    tab.click(open)
+    submit_range(tab, "103", "104", close)
+    tab.click(open)
+    expect tab.value("First tag") == "101" and tab.value("Last tag") == "110"
+  })
+}
+
+test "an edit of part of a planting has the same checks, and leaves a dead tree written off" {
+  play(() => {
+    town = small_town()
+    town.sue.send(Server.trees.set_written_off(104, true))
+    oaks = planting(101, 110, "Oak", :medium, 6)
+    for (edited, reason) in [
+      (planting(103, 105, "Ash", :small, -1), "hasn't come yet"),
+      (planting(103, 105, "Ash", :small, 20_000), "too long ago"),
+      (planting(100, 105, "Ash", :small, 1), "outside"),
+      (planting(111, 115, "Ash", :small, 1), "outside"),
+    ] {
+      expect town.sue.send(Server.plantings.update(oaks.tags, Edit.of(oaks, edited))) fails e
+        and e.message.contains(reason)
+    }
+
+    ashes = planting(103, 105, "Ash", :small, 1)
+    editing = Server.plantings.update(oaks.tags, Edit.of(oaks, ashes))
+    expect town.ann.send(editing) fails e and e.kind is :forbidden
+    _ = town.sue.send(editing)
+    expect town.ann.send(Server.plantings.list(town.mill))[..3]
+      == [planting(101, 102, "Oak", :medium, 6), ashes, planting(106, 110, "Oak", :medium, 6)]
+    expect town.ann.send(Server.trees.written_off(town.mill)) == [104]
+    expect town.sue.send(editing) fails e
+      and e.message == "Trees 101–110 have changed since you saw them."
+  })
+}
+
+test "a supervisor is stopped if another edits the planting while her form is open" with test_tabs {
+  (open, accept) = each(("Edit 101–110", "Save"), ("Remove 101–110", "Remove"))
+  play(() => {
+    town = small_town()
+    tab = town.sue.open_tab("/parks/{town.mill}")
+    tab.click(open)
+    tab.type("First tag", "105")
+    (oaks, elms) = (planting(101, 110, "Oak", :medium, 6), planting(101, 110, "Elm", :medium, 6))
+    _ = invited("bo", :supervisor).0.send(Server.plantings.update(oaks.tags, Edit.of(oaks, elms)))
+    wait(5s)
+    tab.click(accept)
+    expect tab.has_text(css("form"), "changed")
+    expect town.ann.send(Server.plantings.list(town.mill))[0] == elms
   })
 }

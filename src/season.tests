@@ -16,7 +16,7 @@ import ./corrections { correct, set_struck }
 import ./log
 import ./logging
 import ./main { play }
-import ./plantings { Stock }
+import ./plantings { Planting, Stock }
 import ./rule
 import ./summary { Shortfall }
 import ./survey { Condition, Stretch }
@@ -199,7 +199,7 @@ fn Season.change_a_planting(edit self) {
   seen = copy @town.sue.send(Server.plantings.list(@town.mill))[@rng.below(2)]
   (size, planted) = (TreeSize.all[@rng.below(3)], @model.day_of(Clock.now()) - @rng.below(9))
   stock = Stock { ..seen.stock, size, planted_on: time.Date.from_day_number(planted) }
-  _ = @town.sue.send(Server.plantings.update(seen.tags, Edit.of(seen.stock, stock)))
+  _ = @town.sue.send(Server.plantings.update(seen.tags, Edit.of(seen, Planting { ..seen, stock })))
   for tag in seen.tags.first..=seen.tags.last {
     @model.trees[tag] = Sapling { ..@model.trees[tag], size, planted }
   }

@@ -64,7 +64,7 @@ test "when a tree's planting day is moved past a run, that run stops counting fo
     (days_ago, need, was_watered) = each((4, 30, true), (3, 30, true), (2, 20, false))
     (seen, moved) =
       (planting(101, 110, "Oak", :medium, 6), planting(101, 110, "Oak", :medium, days_ago))
-    _ = town.sue.send(Server.plantings.update(seen.tags, Edit.of(seen.stock, moved.stock)))
+    _ = town.sue.send(Server.plantings.update(seen.tags, Edit.of(seen, moved)))
     condition = town.ann.send(Server.trees.story(101)).condition
     expect condition.need == need
     expect (condition.last_watered is not none) == was_watered

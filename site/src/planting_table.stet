@@ -80,7 +80,7 @@ view NewPlanting(park_id: Text, on.close) {
 }
 
 view PlantingEditor(planting: Planting, on.close) {
-  var draft = Draft.of(planting.stock)
+  var draft = Draft.of(planting)
 
   <FormDialog title="Trees {planting.tags.label()}" on.close={on.close()}>
     <form
@@ -91,7 +91,9 @@ view PlantingEditor(planting: Planting, on.close) {
         on.close()
       }
     >
-      <StockFields stock={edit @draft}/>
+      <p>"Narrow the tags to change only some of these trees."</p>
+      <TagFields range={edit @draft.tags}/>
+      <StockFields stock={edit @draft.stock}/>
       <FormButtons accept="Save" on.cancel={on.close()}/>
     </form>
   </FormDialog>
