@@ -55,6 +55,17 @@ pub fn Clipboard.is_ever_overdrawn(self) -> Bool {
   @reports().any(report => @capacities.any((id, _) => @balance(id, report.at).aboard < 0))
 }
 
+pub fn Clipboard.has_every_watered_tree(self) -> Bool {
+  for report in @reports() {
+    :run(run) = report.work else continue
+    for tag in run.tags.first..=run.tags.last {
+      if not @trees.has(tag) { return false }
+    }
+  }
+
+  true
+}
+
 fn liters_moved(done: Work, truck_id: Str) -> Int {
   match done {
     :fill(load) | :dump(load) if load.truck_id == truck_id => load.liters

@@ -1,5 +1,6 @@
 // An entry as it's saved.
 import server/store
+import ../share/tags { Tag, TagRange }
 import ../share/work { Note, Report }
 import ./tank { Flow, Movement }
 
@@ -43,6 +44,11 @@ pub spec fn Entry.added_by(self, truck_id: Str, moment: Moment) -> Int {
   @liters(truck_id, :loaded) - @liters(truck_id, :poured) - @liters(truck_id, :dumped)
 }
 
+// Whether the entry is a run that counts, and names this tag.
+pub spec fn Entry.waters(self, tag: Tag) -> Bool {
+  @standing()?.work is some(:run(run)) and run.tags.first <= tag <= run.tags.last
+}
+
 // What the entry says now.
 pub fn Entry.report(self) -> read Report {
   if @corrections.last() is some(latest) { latest.report } else { @original }
@@ -51,6 +57,11 @@ pub fn Entry.report(self) -> read Report {
 pub fn Entry.is_struck(self) -> Bool { @corrections.last()?.is_struck else false }
 
 pub fn Entry.last_written_at(self) -> Moment { @corrections.last()?.made_at else @logged_at }
+
+// The tags that it names, if it's a run that counts.
+pub fn Entry.watered(self) -> TagRange? {
+  if not @is_struck() and @report().work is :run(run) { run.tags } else { none }
+}
 
 // What it does to its truck's tank.
 pub fn Entry.movement(self) -> Movement? {

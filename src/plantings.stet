@@ -83,8 +83,7 @@ export mutation remove(_: Staff, edit db: State, seen: Seen<Planting>, range: Ta
   seen.check_unchanged(saved_planting(db, seen.value.tags))
   check_inside(range, seen.value.tags)
   for row in db.entries.all() {
-    if row.value().is_struck() { continue }
-    if row.value().report().work is :run(run) and run.tags.overlaps(range) {
+    if row.value().watered() is some(watered) and watered.overlaps(range) {
       fail calls.invalid("Entry {row.key()} waters some of these trees, so they can't be removed.")
     }
   }

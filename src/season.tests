@@ -1,11 +1,11 @@
 // Plays random seasons in the small town, and expects the server to accept, refuse and show just
 // what the model in clipboard.tests does.
-import calls { CallError, Edit }
+import calls { CallError, Edit, Seen }
 import random { Rng }
 import sim
 import time
 import server/scenarios { TestClient, kill, move_clock, start }
-import ../share/tags { Tag }
+import ../share/tags { Tag, TagRange }
 import ../share/thirst_rule { ThirstRule, TreeSize }
 import ../share/units { Liters, Tenths }
 import ../share/work { Report, Work }
@@ -69,7 +69,7 @@ fn Season.new(seed: sim.Seed) -> Season {
 
 fn Season.take_a_step(edit self) {
   user = @rng.below(@users.size)
-  match @rng.below(21) {
+  match @rng.below(23) {
     0..=2 if not @model.lines.is_empty() => @correct_a_line(user)
     3..=5 if not @model.lines.is_empty() => @strike_or_restore_a_line(user)
     6 => @write_off_or_revive_a_tree()
@@ -77,6 +77,8 @@ fn Season.take_a_step(edit self) {
     8 => @change_the_rule()
     9 => move_clock(1h * @rng.below(12))
     10 => @resize_a_tank()
+    11 => @remove_some_trees()
+    12 => @replant()
     else => @add_a_line(user)
   }
 }
@@ -166,9 +168,11 @@ fn Season.may_correct(self, user: Int, index: Int) -> Bool {
   user == supervisor or (user == line.author and line.latest().work is not :rain(_))
 }
 
-// A change has to be accepted if it's fair and overdraws no tank, and otherwise refused.
+// A change has to be accepted if it's fair, overdraws no tank and leaves every run its trees, and
+// otherwise refused.
 fn Season.settle(edit self, was_accepted: Bool, is_fair: Bool, take after: Clipboard) {
-  expect was_accepted == (is_fair and not after.is_ever_overdrawn())
+  expect was_accepted
+    == (is_fair and not after.is_ever_overdrawn() and after.has_every_watered_tree())
   if was_accepted { @model = after }
 }
 
@@ -183,7 +187,7 @@ fn is_accepted(attempt: fn() fails CallError) -> Bool {
 
 fn Season.write_off_or_revive_a_tree(edit self) {
   tag = [103, 111, 207][@rng.below(3)]
-  has_died = @model.trees[tag].written_off_at is none
+  has_died = (@model.trees.get(tag) else return).written_off_at is none
   @town.sue.send(Server.trees.set_written_off(tag, has_died))
   @model.trees[tag].written_off_at = if has_died { Clock.now().round_down(1m) } else { none }
 }
@@ -195,13 +199,49 @@ fn Season.resize_a_tank(edit self) {
   @model.capacities[truck_id] = capacity
 }
 
+// Returns a planting, and a range that starts in it but may reach past its end.
+fn Season.any_part(edit self) -> (Planting, TagRange)? {
+  listed = [@town.mill, @town.ash].flat_map(id => @town.sue.send(Server.plantings.list(id)))
+  if listed.is_empty() { return none }
+  seen = copy listed[@rng.below(listed.size)]
+  if @rng.chance(0.3) { return (seen, seen.tags) }
+  first: Tag = seen.tags.first + @rng.below(seen.tags.last + 1 - seen.tags.first)
+  (seen, TagRange { first, last: first + @rng.below(4) })
+}
+
 fn Season.change_a_planting(edit self) {
-  seen = copy @town.sue.send(Server.plantings.list(@town.mill))[@rng.below(2)]
+  (seen, range) = @any_part() else return
   (size, planted) = (TreeSize.all[@rng.below(3)], @model.day_of(Clock.now()) - @rng.below(9))
   stock = Stock { ..seen.stock, size, planted_on: time.Date.from_day_number(planted) }
-  _ = @town.sue.send(Server.plantings.update(seen.tags, Edit.of(seen, Planting { ..seen, stock })))
-  for tag in seen.tags.first..=seen.tags.last {
+  editing = Server.plantings.update(seen.tags, Edit.of(seen, Planting { tags: range, stock }))
+  is_inside = range.last <= seen.tags.last
+  expect is_accepted(() => { _ = @town.sue.send(editing) }) == is_inside
+  if not is_inside { return }
+  for tag in range.first..=range.last {
     @model.trees[tag] = Sapling { ..@model.trees[tag], size, planted }
+  }
+}
+
+fn Season.remove_some_trees(edit self) {
+  (seen, range) = @any_part() else return
+  var after = copy @model
+  after.trees.retain((tag, _) => tag < range.first or tag > range.last)
+  was_accepted = is_accepted(() => @town.sue.send(Server.plantings.remove(Seen.of(seen), range)))
+  @settle(was_accepted, range.last <= seen.tags.last, after)
+}
+
+// Puts a new tree on each tag that has been removed, mostly in the same park.
+fn Season.replant(edit self) {
+  for (first, last, home) in [(101, 115, copy @town.mill), (201, 220, copy @town.ash)] {
+    park_id = if @rng.chance(0.8) { home } else { copy @town.mill }
+    planted = @model.day_of(Clock.now()) - @rng.below(9)
+    stock = Stock { species: "Elm", size: :small, planted_on: time.Date.from_day_number(planted) }
+    for tag in first..=last {
+      if @model.trees.has(tag) { continue }
+      added = Planting { tags: TagRange { first: tag, last: tag }, stock }
+      @town.sue.send(Server.plantings.add(park_id, added))
+      @model.trees[tag] = Sapling { park_id, size: :small, planted }
+    }
   }
 }
 

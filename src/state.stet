@@ -142,8 +142,13 @@ pub State is saved_state.Stored {
     kept_covered = tx.keeps_rule("no tank is ever overdrawn", after.tanks_hold_out_since(before))
     proved require kept_covered
 
-    // That rule only looks at the trucks that a change touches. This says that those are enough.
+    has_trees = after.runs_keep_their_trees_since(before)
+    kept_trees = tx.keeps_rule("a run that counts names only trees that exist", has_trees)
+    proved require kept_trees
+
+    // Those two rules only look at what a change touches. This says that that's enough.
     if not tx.skips_proof {
+      proved require if before.runs_have_their_trees() { after.runs_have_their_trees() }
       proved require if before.no_tank_is_overdrawn() { after.no_tank_is_overdrawn() }
     }
   }
@@ -214,6 +219,37 @@ fn State.tank_holds_out(self, row: Entry?) -> Bool {
   @overdraft(truck_id) is none
 }
 
+// The rule can be broken by saving a run, or by removing a tree.
+pub fn State.runs_keep_their_trees_since(self, before: State) -> Bool {
+  @entries.all_changes(before.entries, (_, _, now) => @has_its_trees(now))
+    and @only_unwatered_trees_go_since(before)
+}
+
+fn State.has_its_trees(self, row: Entry?) -> Bool {
+  range = row?.watered() else return true
+  for tag in range.first..=range.last {
+    if not @trees.has(tag) { return false }
+  }
+
+  true
+}
+
+fn State.only_unwatered_trees_go_since(self, before: State) -> Bool {
+  // Most changes remove no tree, and needn't read the whole log.
+  if @trees.all_changes(before.trees, (_, _, now) => now is not none) { return true }
+  watered = @entries.all().values().filter_map(it => it.watered())
+  @trees.all_changes(
+    before.trees,
+    (tag, _, now) => now is not none or not watered.any(range => range.has(tag)),
+  )
+}
+
+pub spec fn State.runs_have_their_trees(self) -> Bool {
+  every number: Int, tag: Tag {
+    if @entries.row(number) is some(saved) and saved.waters(tag) { @trees.row(tag) is not none }
+  }
+}
+
 // Every entry, in the order in which they were logged.
 pub spec fn State.log(self) -> [Entry] { @entries.entries().map(row => row.1) }
 
@@ -240,6 +276,7 @@ pub spec fn State.no_tank_is_overdrawn(self) -> Bool {
 }
 
 pub proof fn a_new_log_is_not_overdrawn() { claim State {}.no_tank_is_overdrawn() }
+pub proof fn a_new_log_names_no_missing_tree() { claim State {}.runs_have_their_trees() }
 
 pub fn State.overdraft(self, truck_id: Str) -> tank.Overdraft? {
   claim (result is none) == @is_covered(truck_id)

@@ -175,3 +175,23 @@ test "no tree loses its park, and no entry its truck" {
 
   expect not may_add("ann", logged("ann", fill("nothing", 5)))
 }
+
+test "a run that counts names only trees that exist" {
+  expect may_add("ann", logged("ann", run("otter", 1, 1, 5)))
+  expect not may_add("ann", logged("ann", run("otter", 1, 2, 5)))
+
+  var before = sample_state()
+  before.entries.put(3, logged("ann", run("otter", 1, 1, 5)))
+  expect not is_allowed("sue", db => db.trees.remove(1), before: before)
+  set_struck(edit before, 3, "ann", true)
+  expect is_allowed("sue", db => db.trees.remove(1), before: before)
+  before.trees.remove(1)
+  expect not is_allowed("sue", db => set_struck(edit db, 3, "sue", false), before: before)
+}
+
+fn set_struck(edit db: State, number: Int, by: Text, is_struck: Bool) {
+  _ = db.entries.update(number, row => {
+    report = copy row.report()
+    row.corrections.push(Correction { by, made_at: Moment.epoch(), reason: "", report, is_struck })
+  })
+}
