@@ -103,14 +103,16 @@ pub fn Clipboard.condition(self, tag: Int, now: Moment) -> Condition {
   var need = 0, last_watered: time.Date? = none
   for day in tree.planted..=@day_of(now) {
     if day > tree.planted { need = min(need + daily, daily * @rule.parched_after) }
-    for report in reports {
-      if @day_of(report.at) != day { continue }
+    that_day = reports.filter(it => @day_of(it.at) == day)
+    has_own = that_day.any(it => it.work is :rain(reading) and reading.park_id == tree.park_id)
+    gauge: Text? = if has_own { tree.park_id } else { none }
+    for report in that_day {
       if report.work is :run(run) and run.tags.first <= tag <= run.tags.last {
         need = max(0, need - run.liters_each)
         last_watered = time.Date.from_day_number(day)
       }
 
-      if report.work is :rain(reading) and (reading.park_id else tree.park_id) == tree.park_id {
+      if report.work is :rain(reading) and reading.park_id == gauge {
         need = max(0, need - daily * reading.depth.units / @rule.rain_for_a_day.units)
       }
     }

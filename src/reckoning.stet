@@ -38,14 +38,22 @@ pub spec fn watering(days: Calendar, report: Report, tag: Tag) -> Dose? {
   Dose { day: days.date(report.at).day_number(), liters: run.liters_each }
 }
 
-// Rain reaches every tree in its park, or every tree of all if it names no park.
-pub spec fn shower(days: Calendar, rule: ThirstRule, report: Report, tree: Tree) -> Dose? {
+pub spec fn Reckoning.has_own_reading(self, park_id: Str, day: time.DayNumber) -> Bool {
+  @reports.any(
+    report => report.work is :rain(reading)
+      and reading.park_id == park_id
+      and @days.date(report.at).day_number() == day
+  )
+}
+
+// Rain reaches every tree in its park. If it names no park, it reaches those in every park that has
+// no reading of its own that day.
+pub spec fn Reckoning.shower(self, report: Report, tree: Tree) -> Dose? {
   :rain(reading) = report.work else return none
+  day = @days.date(report.at).day_number()
   if reading.park_id is some(park_id) and park_id != tree.park_id { return none }
-  Dose {
-    day: days.date(report.at).day_number(),
-    liters: rule.rain_liters(tree.size, reading.depth),
-  }
+  if reading.park_id is none and @has_own_reading(tree.park_id, day) { return none }
+  Dose { day, liters: @rule.rain_liters(tree.size, reading.depth) }
 }
 
 pub spec fn Reckoning.waterings(self, tag: Tag) -> [Dose] {
@@ -53,7 +61,7 @@ pub spec fn Reckoning.waterings(self, tag: Tag) -> [Dose] {
 }
 
 pub spec fn Reckoning.showers(self, tree: Tree) -> [Dose] {
-  @reports.filter_map(report => shower(@days, @rule, report, tree))
+  @reports.filter_map(report => @shower(report, tree))
 }
 
 pub spec fn Reckoning.thirst_of(self, tree: Tree) -> Thirst {

@@ -69,7 +69,7 @@ fn Season.new(seed: sim.Seed) -> Season {
 
 fn Season.take_a_step(edit self) {
   user = @rng.below(@users.size)
-  match @rng.below(23) {
+  match @rng.below(24) {
     0..=2 if not @model.lines.is_empty() => @correct_a_line(user)
     3..=5 if not @model.lines.is_empty() => @strike_or_restore_a_line(user)
     6 => @write_off_or_revive_a_tree()
@@ -79,7 +79,8 @@ fn Season.take_a_step(edit self) {
     10 => @resize_a_tank()
     11 => @remove_some_trees()
     12 => @replant()
-    else => @add_a_line(user)
+    13 => @log_a_shower_twice()
+    else => @add_a_line(user, Report { at: @any_time(), work: @any_work() })
   }
 }
 
@@ -104,8 +105,15 @@ fn Season.any_time(edit self) -> Moment {
   Clock.now().round_down(1h) - [-2h, 0h, 1h, 10h, 15h, 24h, 48h, 96h][@rng.below(8)]
 }
 
-fn Season.add_a_line(edit self, user: Int) {
-  report = Report { at: @any_time(), work: @any_work() }
+fn Season.log_a_shower_twice(edit self) {
+  (at, first) = (@any_time(), @rng.below(3))
+  for i in [first, (first + 1) % 3] {
+    work = rain([none, some(@town.mill), some(@town.ash)][i], Tenths.units(1 + @rng.below(150)))
+    @add_a_line(supervisor, Report { at: at - 1h * @rng.below(3), work })
+  }
+}
+
+fn Season.add_a_line(edit self, user: Int, report: Report) {
   var after = copy @model
   after.lines.push(Line { author: user, versions: [report] })
   was_accepted = is_accepted(() => {

@@ -45,7 +45,9 @@ test "rain eases each tree by its size, and only where it fell" {
     expect needs(town.ann.open_tab("/"))
       == ["201–220 120 L each", "101–110 60 L each", "111–115 10 L each"]
     _ = town.sue.send(Server.logging.add(rain(none, 12.0)))
-    expect needs(town.ann.open_tab("/")) == ["201–220 75 L each", "101–110 30 L each"]
+    expect needs(town.ann.open_tab("/")) == ["201–220 120 L each", "101–110 30 L each"]
+    set_struck(town.sue, 1, true)
+    expect needs(town.ann.open_tab("/")) == ["201–220 105 L each", "101–110 30 L each"]
   })
 }
 

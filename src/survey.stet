@@ -7,6 +7,7 @@ import ../share/thirst_rule { Level, ThirstRule }
 import ../share/units { Tenths }
 import ../share/work { Reading, Report }
 import ./calendar { Calendar }
+import ./gauges { Gauges }
 import ./reckoning { Reckoning }
 import ./state { State, Tree }
 import ./thirst { Dose, Thirst }
@@ -36,11 +37,15 @@ pub type Survey {
   pub readonly today: time.Date,
   poured: Map<Tag, List<Dose>>,
   readings: List<(time.DayNumber, Reading)>,
+  gauges: Gauges,
   pub readonly log: ProofOnly<Reckoning>,
 }
   claim identical(@rule, @log.rule) and @today == @log.today
   claim every tag: Tag { (@poured.get(tag) else []) == @log.waterings(tag) }
   claim @readings == @log.reports.filter_map(report => dated_reading(@log.days, report))
+  claim every park_id: Text, day: time.DayNumber {
+    @gauges.was_read(park_id, day) == @log.has_own_reading(park_id, day)
+  }
 
 spec fn dated_reading(days: Calendar, report: Report) -> (time.DayNumber, Reading)? {
   :rain(reading) = report.work else return none
@@ -75,7 +80,7 @@ pub fn Survey.new(db: State, now: Moment) -> Survey {
   prove reports == reckoning.reports_in(db)
   today = days.date(now)
   spec log = Reckoning { reports, rule: db.rule, days, today }
-  Survey { rule: db.rule, today, poured, readings, log: proof_only(log) }
+  Survey { rule: db.rule, today, poured, gauges: Gauges(readings), readings, log: proof_only(log) }
 }
 
 fn pour(edit poured: Map<Tag, List<Dose>>, range: TagRange, dose: Dose) {
@@ -189,14 +194,14 @@ pub fn Survey.need_on(self, date: time.Date, tag: Tag, tree: Tree) -> Size {
 
   var doses = copy (@poured.get(tag) else [])
   for done, (day, reading) in @readings {
-    invariant doses == @log.waterings(tag) + showers_among(@readings[..done], @rule, tree)
+    invariant doses == @log.waterings(tag) + showers_among(@readings[..done], @log, tree)
 
-    if reading.fell_on(tree.park_id) {
+    if reading.fell_on(tree.park_id) and not @gauges.set_aside(reading, tree.park_id, day) {
       doses.push(Dose { day, liters: @rule.rain_liters(tree.size, reading.depth) })
     }
   }
 
-  proof readings_hold_every_shower(@log.reports, @log.days, @rule, tree)
+  proof readings_hold_every_shower(@log.reports, @log, tree)
   its_thirst = Thirst {
     planted: tree.planted_on.day_number(),
     daily: @rule.daily_liters(tree.size),

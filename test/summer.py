@@ -89,8 +89,9 @@ class Summer:
                 self.log(day, hour, "fill", truck_id=truck, liters=2000)
                 self.log(day, hour + 1, "dump", truck_id=truck, liters=2000 - 20 * each)
                 self.log(day, hour, "run", truck_id=truck, tags=self.any_twenty_trees(), liters_each=each)
-            park = None if day % 8 == 0 else self.rng.choice(list(self.parks))
-            self.log(day, self.rng.randrange(24), "rain", park_id=park, depth=self.rng.randint(1, 30))
+            # Some days have a reading for every park, as well as one from a park's own gauge.
+            for park in [self.rng.choice(list(self.parks))] + [None] * (day % 8 == 0):
+                self.log(day, self.rng.randrange(24), "rain", park_id=park, depth=self.rng.randint(1, 30))
 
     def correct_some(self):
         for number in self.rng.sample(list(self.entries), 400):
@@ -142,15 +143,16 @@ def count_conditions(summer, rule, today):
             for tag in each_tag(details["tags"]):
                 poured[tag, day].append(details["liters_each"])
         elif kind == "rain":
-            for tag in summer.parks[details["park_id"]] if details["park_id"] else summer.living:
-                rained[tag, day].append(details["depth"])
+            rained[details["park_id"], day].append(details["depth"])
 
     conditions = {}
+    park_of = {tag: park for park, tags in summer.parks.items() for tag in tags}
     for tag, (size, day) in summer.living.items():
         daily, need, last_watered = rule[size], 0, str(day) if poured[tag, day] else None
         while day < today:
             day += datetime.timedelta(1)
-            given = sum(poured[tag, day]) + sum(daily * depth // rule["rain_for_a_day"] for depth in rained[tag, day])
+            depths = rained[park_of[tag], day] or rained[None, day]
+            given = sum(poured[tag, day]) + sum(daily * depth // rule["rain_for_a_day"] for depth in depths)
             need = max(0, min(need + daily, daily * rule["parched_after"]) - given)
             last_watered = str(day) if poured[tag, day] else last_watered
         days = need // daily

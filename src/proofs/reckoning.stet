@@ -22,11 +22,7 @@ proof fn same_reports_same_condition(one: Reckoning, other: Reckoning, tag: Tag,
   claim one.condition(tag, tree) == other.condition(tag, tree)
 
   same_reports_same_doses(one.reports, other.reports, report => watering(one.days, report, tag))
-  same_reports_same_doses(
-    one.reports,
-    other.reports,
-    report => shower(one.days, one.rule, report, tree),
-  )
+  same_reports_same_doses(one.reports, other.reports, report => one.shower(report, tree))
   thirst.same_water_same_need(
     one.thirst_of(tree),
     one.today.day_number(),

@@ -1,0 +1,76 @@
+// A park's own gauge, beside the readings for every park. Each tree needs 100 L until rain comes,
+// and 4 mm is worth 10 L to it.
+import test_tabs { css }
+import server/scenarios
+import ../share/units { Millimeters }
+import ./corrections { correct, set_struck }
+import ./logging
+import ./main { play }
+import ./plantings
+import ./rule
+import ./summary
+import ./town { Town, planting, rain, unplanted_town }
+
+with scenarios
+
+fn dry_town() -> Town {
+  town = unplanted_town()
+  town.sue.send(Server.plantings.add(town.mill, planting(101, 110, "Oak", :medium, 30)))
+  town.sue.send(Server.plantings.add(town.ash, planting(201, 210, "Oak", :medium, 30)))
+  town
+}
+
+// `hour` counts from midnight today, in UTC. Returns the entry's number.
+fn log_rain(town: Town, park_id: Text?, depth: Millimeters, hour: Int = 9) -> Int {
+  town.sue.send(Server.logging.add(rain(park_id, depth), Clock.now().round_down(24h) + 1h * hour))
+}
+
+// What each tree needs in Mill Green, and then in Ash Field.
+fn needs(town: Town) -> List<Int> {
+  parks = town.ann.send(Server.summary.overall()).parks.sorted_by(it => it.id != town.mill)
+  parks.flat_map(park => park.stretches.map(it => Int(it.condition.need)))
+}
+
+test "a park's own readings add up, and replace that day's readings for every park" {
+  play(() => {
+    town = dry_town()
+    readings: List<(Text?, Millimeters)> = [(none, 10.0), (town.mill, 6.0)]
+    first = each(0, 1)
+    for i in [first, 1 - first] { _ = log_rain(town, readings[i].0, readings[i].1) }
+    expect needs(town) == [85, 75]
+    _ = log_rain(town, town.mill, 2.0)
+    expect needs(town) == [80, 75]
+    set_struck(town.sue, 2 - first, true)
+    expect needs(town) == [95, 75]
+    set_struck(town.sue, 3, true)
+    expect needs(town) == [75, 75]
+  })
+}
+
+test "readings on different days both count, until one is moved to the other's day" {
+  play(() => {
+    town = dry_town()
+    _ = (log_rain(town, town.mill, 6.0, hour: -1), log_rain(town, none, 10.0, hour: 0))
+    expect needs(town) == [70, 75]
+    correct(town.sue, 1, rain(town.mill, 6.0), moved_by: 1h)
+    expect needs(town) == [85, 75]
+  })
+}
+
+test "the days are the rule's, so another time zone can put two readings on one" {
+  play(() => {
+    town = dry_town()
+    _ = (log_rain(town, town.mill, 6.0, hour: -1), log_rain(town, none, 10.0, hour: 0))
+    town.sue.send(Server.rule.set_time_zone("Asia/Tokyo"))
+    expect needs(town) == [85, 75]
+  })
+}
+
+test "each of a park's readings is rounded down by itself, and counts even if that leaves nothing" {
+  play(() => {
+    town = dry_town()
+    _ = (log_rain(town, none, 10.0), log_rain(town, none, 2.0))
+    _ = (log_rain(town, town.mill, 0.3), log_rain(town, town.mill, 0.3))
+    expect needs(town) == [100, 70]
+  })
+}
