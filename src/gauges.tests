@@ -4,6 +4,7 @@ import test_tabs { css }
 import server/scenarios
 import ../share/units { Millimeters }
 import ./corrections { correct, set_struck }
+import ./log
 import ./logging
 import ./main { play }
 import ./plantings
@@ -72,5 +73,33 @@ test "each of a park's readings is rounded down by itself, and counts even if th
     _ = (log_rain(town, none, 10.0), log_rain(town, none, 2.0))
     _ = (log_rain(town, town.mill, 0.3), log_rain(town, town.mill, 0.3))
     expect needs(town) == [100, 70]
+  })
+}
+
+test "a tree's screen lists a reading that was set aside, and says why" with test_tabs {
+  play(() => {
+    town = dry_town()
+    _ = log_rain(town, none, 4.0, hour: -1)
+    _ = (log_rain(town, none, 10.0, hour: 7), log_rain(town, town.mill, 6.0, hour: 8))
+    tab = town.ann.open_tab("/trees/101")
+    expect tab.texts(css(".chart .figure"))[12..] == ["90", "85"]
+    expect tab.texts(css(".entry .amount, .entry .badge"))
+      == ["6.0 mm", "Set aside", "10.0 mm", "4.0 mm"]
+    expect tab.has_text(css(".entries li:nth-child(2)"), "The park's own gauge was used that day.")
+    for elsewhere in ["/trees/201", "/"] {
+      expect not town.ann.open_tab(elsewhere).is_visible("Set aside")
+    }
+
+    set_struck(town.sue, each(2, 3), true)
+    expect town.ann.open_tab("/trees/101").texts(css(".entry .badge")) == ["Struck out"]
+  })
+}
+
+test "a reading is shown as set aside, even if the park's own is on another page" {
+  play(() => {
+    town = dry_town()
+    _ = log_rain(town, town.mill, 6.0, hour: 0)
+    for _ in 0..20 { _ = log_rain(town, none, 1.0) }
+    expect town.ann.send(Server.log.page(:tree(101), 1)).entries.count(it => it.is_set_aside) == 20
   })
 }

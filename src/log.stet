@@ -1,10 +1,13 @@
 // Reading the log.
+import time { DayNumber }
 import server/backend { User }
 import ../share/tags { Tag }
-import ../share/work { Report, Work }
+import ../share/work { Reading, Report, Work }
 import ./access
 import ./account
+import ./calendar { Calendar }
 import ./entry { Entry }
+import ./gauges { Gauges }
 import ./state { State }
 
 // A report, with the names of the truck and the park that it's about.
@@ -17,6 +20,7 @@ pub data ListedEntry {
   logged_at: Moment,
   is_corrected: Bool,
   is_struck: Bool,
+  is_set_aside: Bool = false,  // Only a tree's list says this, since it depends on the park.
 }
 
 // Says how far an entry's history had got when someone saw it.
@@ -55,7 +59,28 @@ export query page(user: User, db: State, filter: Filter, number: Int) -> LogPage
   page_count = max(1, matching.size.ceil_div(page_size))
   shown = number.clamp(1, page_count)
   on_page = matching[(shown - 1) * page_size..min(shown * page_size, matching.size)]
-  LogPage { entries: on_page.map(it => listed(db, it)), number: shown, page_count }
+  var entries = on_page.map(it => listed(db, it))
+  if filter is :tree(tag) {
+    mark_set_aside(edit entries, db, access.tree(db, tag).park_id, matching)
+  }
+
+  LogPage { entries, number: shown, page_count }
+}
+
+// `numbers` has all the rain on the park, since its own reading may be on another page.
+fn mark_set_aside(edit entries: List<ListedEntry>, db: State, park_id: Str, numbers: [Int]) {
+  days = Calendar(db.rule)
+  park_gauges = Gauges(numbers.filter_map(number => dated_reading(db, days, number)))
+  for edit shown in entries {
+    (day, reading) = dated_reading(db, days, shown.number) else continue
+    shown.is_set_aside = park_gauges.set_aside(reading, park_id, day)
+  }
+}
+
+fn dated_reading(db: State, days: Calendar, number: Int) -> (DayNumber, Reading)? {
+  saved = access.logged(db, number)
+  :rain(reading) = saved.report().work else return none
+  if saved.is_struck() { none } else { (days.date(saved.report().at).day_number(), reading) }
 }
 
 fn Filter.lets_through(self, db: State, user: User, saved: Entry) -> Bool {

@@ -20,6 +20,7 @@ test "the supervisor adjusts the rule, and a crew reads it in words" with test_t
     expect crew_tab.texts(css("dd")) == [
       "At each midnight (Europe/Oslo), a small tree needs 5 L more, a medium one 12 L and a large one 15 L.",
       "Each liter poured takes one off, and 2.5 mm of rain takes off a day's worth. What a tree doesn't need drains away.",
+      "On a day when a park has a reading of its own, those for every park don't count there.",
       "A tree is thirsty once it's 3 days behind. At 10 it's parched, and its need stops growing.",
       "That's all that the thirsty and parched trees need, in tankloads of 2,000 L, rounded up to a tenth.",
     ]

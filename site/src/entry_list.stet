@@ -42,6 +42,10 @@ view EntryRow(entry: ListedEntry) {
       } else if entry.is_corrected {
         <span class="badge warning">"Corrected"</span>
       }
+      if entry.is_set_aside {
+        <span class="badge">"Set aside"</span>
+        <span>"The park's own gauge was used that day."</span>
+      }
     </ReportLine>
   </a>
 }
