@@ -48,6 +48,7 @@ None.
 - Once an entry has been corrected, struck out or restored 50 times, only a supervisor can change it.
 - A correction that changes nothing adds a version only if it gives a reason.
 - An entry that shouldn't be there is struck out, which is a correction too. It can be restored if it still fits. Where only a supervisor can restore it, a crew's screen says so.
+- If a supervisor and an entry's author have both struck it out, in either order, her strike holds. So hers adds a version even if the entry was struck out already.
 - A crew can restore what it struck out itself, and can correct an entry that a supervisor has corrected or restored.
 - A tree needs nothing on the day that it's planted. If that day is changed, water from before it stops counting for the tree, both in its need and as its last watering.
 - A tree's screen lists every run that names its tag and all rain on its park, even from before it was planted. A run is shown in the park that its first tag is in now.

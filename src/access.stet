@@ -35,6 +35,12 @@ table correction_rules(role: roles.Role, is_author: Bool, is_rain: Bool, is_long
   :crew       | true  | false | false => none
 }
 
+// Returns why someone who may correct an entry may not restore it, or none if they may.
+pub fn restoration_refusal(rank: Int, saved: Entry) -> Str? {
+  if roles.is_supervisor(rank) or not saved.is_struck_by_another() { return none }
+  "A supervisor struck this entry out, so only a supervisor can restore it."
+}
+
 pub fn to_correct(db: State, user_id: Str, rank: Int, number: Int) -> Entry {
   saved = logged(db, number)
   if correction_refusal(user_id, rank, saved) is some(reason) { fail calls.forbidden(reason) }

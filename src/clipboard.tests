@@ -7,7 +7,9 @@ import ../share/work { Report, Work }
 import ./survey { Condition }
 import ./tank { Balance }
 
-pub data Line { author: Int, versions: List<Report>, is_struck: Bool = false }
+pub data Line { author: Int, versions: List<Report>, struck_by: Int? = none }
+
+pub fn Line.is_struck(self) -> Bool { @struck_by is not none }
 
 pub fn Line.latest(self) -> Report { @versions[@versions.size - 1] }
 
@@ -31,7 +33,7 @@ pub fn Clipboard.day_of(self, at: Moment) -> time.DayNumber {
 }
 
 fn Clipboard.reports(self) -> List<Report> {
-  @lines.filter(line => not line.is_struck).map(line => line.latest())
+  @lines.filter(line => not line.is_struck()).map(line => line.latest())
 }
 
 pub fn Clipboard.balance(self, truck_id: Str, by: Moment) -> Balance {

@@ -1,7 +1,7 @@
 import calls { CallError, Edit, Seen }
 import test_tabs { css }
 import server/scenarios { TestClient, becomes_true, kill, start, wait }
-import ../share/work { Report, Work }
+import ../share/work { Note, Report, Work }
 import ./account { joined }
 import ./log
 import ./logging
@@ -21,10 +21,9 @@ pub fn correct(user: TestClient, number: Int, work: Work, moved_by: Duration = 0
   })))
 }
 
-pub fn set_struck(user: TestClient, number: Int, is_struck: Bool) {
-  user.send(
-    Server.logging.set_struck(Seen.of(user.send(Server.log.history(number)).revision), is_struck)
-  )
+pub fn set_struck(user: TestClient, number: Int, is_struck: Bool, reason: Note = "") {
+  seen = Seen.of(user.send(Server.log.history(number)).revision)
+  user.send(Server.logging.set_struck(seen, is_struck, reason))
 }
 
 test "a crew corrects its own entry, the supervisor corrects any, and every version is kept" {
@@ -245,7 +244,68 @@ test "a crew can correct an entry 50 times, and after that only the supervisor c
   })
 }
 
+const only_a_supervisor = "A supervisor struck this entry out, so only a supervisor can restore it."
+
+test "a crew restores what it struck out, but not what the supervisor did" {
+  play(() => {
+    town = small_town()
+    _ = (town.log(fill(town.otter, 500)), town.log(run(town.otter, 101, 110, 40)))
+    for is_struck in [true, false] { set_struck(town.ann, 2, is_struck) }
+    set_struck(town.sue, 2, true)
+    expect set_struck(town.ann, 2, false) fails e
+      and e.kind is :forbidden
+      and e.message == only_a_supervisor
+    expect town.ann.send(Server.log.history(2)).versions.size == 4
+    expect town.balance(town.otter).poured == 0
+
+    set_struck(town.sue, 2, false)
+    was = town.ann.send(Server.log.history(2)).entry.says.report
+    _ = town.ann.send(Server.logging.correct(2, Edit.of(was, Report { ..was, note: "Slow hose" })))
+    for is_struck in [true, false] { set_struck(town.ann, 2, is_struck) }
+    expect town.ann.send(Server.log.history(2)).entry.says.report.note == "Slow hose"
+    expect town.balance(town.otter).poured == 400
+  })
+}
+
+test "the supervisor's strike holds, whether the crew strikes the entry before or after her" {
+  (first, reason) = (each(0, 1), each<Note>("", "Logged twice"))
+  play(() => {
+    town = small_town()
+    _ = town.log(fill(town.otter, 500))
+    for i in [first, 1 - first] { set_struck([town.ann, town.sue][i], 1, true, reason: reason) }
+    expect set_struck(town.ann, 1, false) fails e and e.message == only_a_supervisor
+  })
+}
+
+test "a strike goes by who made it, whatever role they have now" {
+  play(() => {
+    town = small_town()
+    (bo, bo_id) = invited("bo", :supervisor)
+    _ = town.log(fill(town.otter, 5))
+    for liters in [6, 7] { _ = bo.send(Server.logging.add(fill(town.otter, liters))) }
+    for number, striker in [bo, bo, town.sue] { set_struck(striker, number + 1, true) }
+    town.sue.send(Server.people.set_role(bo_id, :crew))
+    expect not is_permitted(() => set_struck(town.ann, 1, false))
+    expect is_permitted(() => set_struck(bo, 2, false))
+    expect not is_permitted(() => set_struck(bo, 3, false))
+  })
+}
+
 // ## Through the page
+
+test "a crew is told that only a supervisor can restore what she struck out" with test_tabs {
+  play(() => {
+    town = small_town()
+    set_struck(town.sue, town.log(fill(town.otter, 900)), true)
+    (tab, office) = (town.ann.open_tab("/entries/1"), town.sue.open_tab("/entries/1"))
+    expect tab.is_visible(only_a_supervisor) and not tab.is_visible("Restore")
+    expect not office.is_visible(only_a_supervisor)
+    office.click("Restore")
+    office.click("Restore this entry")
+    expect becomes_true(5s, () => tab.is_visible("Correct"))
+    expect not tab.is_visible(only_a_supervisor)
+  })
+}
 
 test "a driver corrects, strikes out and restores a run, and anyone can read each version"
     with test_tabs {

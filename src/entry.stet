@@ -49,12 +49,28 @@ pub spec fn Entry.waters(self, tag: Tag) -> Bool {
   @standing()?.work is some(:run(run)) and run.tags.first <= tag <= run.tags.last
 }
 
+// Whether anyone but its author has struck it out since it last counted.
+pub spec fn Entry.has_anothers_strike(self) -> Bool {
+  any i in 0..@corrections.size {
+    @corrections[i].by != @author_id and every j in i..@corrections.size { @corrections[j].is_struck }
+  }
+}
+
 // What the entry says now.
 pub fn Entry.report(self) -> read Report {
   if @corrections.last() is some(latest) { latest.report } else { @original }
 }
 
 pub fn Entry.is_struck(self) -> Bool { @corrections.last()?.is_struck else false }
+
+// An entry that's struck out can be struck again, to give a reason. That doesn't make the first
+// strike the author's own.
+pub fn Entry.is_struck_by_another(self) -> Bool {
+  claim result == @has_anothers_strike()
+
+  latest = @corrections.last_where(it => not it.is_struck or it.by != @author_id)
+  latest?.is_struck else false
+}
 
 pub fn Entry.last_written_at(self) -> Moment { @corrections.last()?.made_at else @logged_at }
 

@@ -41,6 +41,7 @@ pub data History {
   versions: List<Version>,
   revision: Revision,
   may_correct: Bool,
+  restoration_refusal: Text?,
 }
 
 pub type Filter = everything | mine | rain | truck(Text) | tree(Tag)
@@ -104,6 +105,7 @@ export query history(user: User, db: State, number: Int) -> History {
     versions: versions_of(db, saved),
     revision: Revision { number, corrections: saved.corrections.size },
     may_correct: access.correction_refusal(user.id, user.role, saved) is none,
+    restoration_refusal: access.restoration_refusal(user.role, saved).map(it => Text(it)),
   }
 }
 

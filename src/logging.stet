@@ -80,6 +80,10 @@ spec fn may_correct(tx: Tx, saved: Entry) -> Bool {
       and saved.corrections.size < 50)
 }
 
+spec fn may_restore(tx: Tx, saved: Entry) -> Bool {
+  roles.is_supervisor(tx.role) or not saved.has_anothers_strike()
+}
+
 // Whether `saved` could say `instead`, or be struck out if that's none, and leave no tank short.
 spec fn could_say(db: State, saved: Entry, instead: Report?, now: Moment) -> Bool {
   (if instead is some(report) { checks.is_sound(db, report, now, saved.standing()) })
@@ -170,10 +174,19 @@ export mutation set_struck(
       and db.entries.differs_only_at((old db).entries, seen.value.number)
   }
 
+  // A crew can't undo someone else's strike, and every such strike is recorded as one.
+  claim if succeeds and (old db).entries.row(seen.value.number) is some(earlier) {
+    (is_struck or may_restore(old tx, earlier))
+      and if is_struck and (old tx).user_id != earlier.author_id {
+        db.entries.row(seen.value.number) is some(amended) and amended.has_anothers_strike()
+      }
+  }
+
   // A fair strike or restoration is accepted.
   claim if (old db).entries.row(seen.value.number) is some(found)
       and found.corrections.size == seen.value.corrections
       and may_correct(old tx, found)
+      and (is_struck or may_restore(old tx, found))
       and could_say(
         old db,
         found,
@@ -185,8 +198,15 @@ export mutation set_struck(
 
   number = seen.value.number
   saved = access.to_correct(db, tx.user_id, tx.role, number)
+  if not is_struck and access.restoration_refusal(tx.role, saved) is some(refusal) {
+    fail calls.forbidden(refusal)
+  }
+
   seen.check_unchanged(Revision { number, corrections: saved.corrections.size })
-  if is_struck != saved.is_struck() or not reason.is_blank() {
+
+  // A supervisor's strike is news even if the author got there first, since they can't undo hers.
+  overrules = is_struck and tx.user_id != saved.author_id and not saved.is_struck_by_another()
+  if is_struck != saved.is_struck() or overrules or not reason.is_blank() {
     amend(edit db, number, Correction {
       by: tx.user_id,
       made_at: tx.now,

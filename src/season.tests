@@ -136,7 +136,7 @@ fn Season.correct_a_line(edit self, user: Int) {
   var after = copy @model
   after.lines[index].versions.push(report)
   is_fair = @may_correct(user, index)
-    and not after.lines[index].is_struck
+    and not after.lines[index].is_struck()
     and @may_report(user, report, was: was)
   was_accepted =
     is_accepted(() => correct(@users[user], index + 1, report.work, moved_by: report.at - was.at))
@@ -145,11 +145,12 @@ fn Season.correct_a_line(edit self, user: Int) {
 
 fn Season.strike_or_restore_a_line(edit self, user: Int) {
   index = @rng.below(@model.lines.size)
-  (report, is_struck) = (@model.lines[index].latest(), not @model.lines[index].is_struck)
+  (report, is_struck) = (@model.lines[index].latest(), not @model.lines[index].is_struck())
   var after = copy @model
   after.lines[index].versions.push(report)
-  after.lines[index].is_struck = is_struck
-  is_fair = @may_correct(user, index) and (is_struck or @may_report(user, report))
+  after.lines[index].struck_by = if is_struck { user } else { none }
+  may_restore = user == supervisor or @model.lines[index].struck_by == user
+  is_fair = @may_correct(user, index) and (is_struck or (may_restore and @may_report(user, report)))
   @settle(is_accepted(() => set_struck(@users[user], index + 1, is_struck)), is_fair, after)
 }
 
@@ -157,7 +158,7 @@ fn Season.strike_or_restore_a_line(edit self, user: Int) {
 // counts.
 fn Season.touch_up_every_line(edit self) {
   for index, line in copy @model.lines {
-    if line.is_struck { continue }
+    if line.is_struck() { continue }
     var report = Report { ..line.latest(), note: "Checked" }
     if edit report.work is :run(run) { run.liters_each -= 1 }
     _ = @town.sue.send(Server.logging.correct(index + 1, Edit.of(line.latest(), report)))
@@ -338,7 +339,8 @@ fn Season.check_histories(self) {
   for index, line in @model.lines {
     shown = @town.ann.send(Server.log.history(index + 1))
     expect shown.versions.map(it => it.says.report) == line.versions
-    expect shown.entry.is_struck == line.is_struck
+    expect (shown.restoration_refusal is none) == ((line.struck_by else line.author) == line.author)
+    expect shown.entry.is_struck == line.is_struck()
   }
 
   expect @town.ann.send(Server.log.history(@model.lines.size + 1)) fails e and e.kind is :not_found

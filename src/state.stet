@@ -113,6 +113,14 @@ pub State is saved_state.Stored {
     kept_own = tx.keeps_rule("a crew corrects only its own entries", is_supervisor or is_own)
     proved require kept_own
 
+    stays_struck = entries.all_changes(before.entries, (_, was, now) => {
+      was?.is_struck_by_another() != true or now?.is_struck_by_another() == true
+    })
+
+    kept_struck =
+      tx.keeps_rule("a crew can't undo someone else's strike", is_supervisor or stays_struck)
+    proved require kept_struck
+
     is_short = entries.all_new_values(
       before.entries,
       it => it.corrections.size,

@@ -146,6 +146,15 @@ test "a crew corrects only its own entries" {
     == (user_id != "bo")
 }
 
+test "a crew can't undo someone else's strike" {
+  (striker, restorer) = (each("bo", "sue"), each("bo", "sue"))
+  var before = sample_state()
+  set_struck(edit before, 2, striker, true)
+  if each(true, false) { set_struck(edit before, 2, "bo", true) }
+  expect is_allowed(restorer, db => set_struck(edit db, 2, restorer, false), before: before)
+    == (striker == "bo" or restorer == "sue")
+}
+
 test "a crew can't make an entry grow without end" {
   (user_id, earlier, may) = each(("ann", 49, true), ("ann", 50, false), ("sue", 50, true))
   var before = sample_state()

@@ -26,7 +26,9 @@ view EntryScreen(number: Int) at "/entries/{number}" in Shell {
       <h1>"Entry {number}"</h1>
       <p>{standing(@history)}</p>
     </hgroup>
-    if @history.may_correct and @history.entry.is_struck {
+    if @history.restoration_refusal is some(refusal) {
+      <p class="alert">{refusal}</p>
+    } else if @history.may_correct and @history.entry.is_struck {
       <button on.click={@open = :restoring}>"Restore"</button>
     } else if @history.may_correct {
       <button on.click={@open = :striking}>"Strike out"</button>
