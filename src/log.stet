@@ -7,7 +7,7 @@ import ./access
 import ./account
 import ./calendar { Calendar }
 import ./entry { Entry }
-import ./gauges { Gauges }
+import ./gauges { Gauge }
 import ./state { State }
 
 // A report, with the names of the truck and the park that it's about.
@@ -71,10 +71,10 @@ export query page(user: User, db: State, filter: Filter, number: Int) -> LogPage
 // `numbers` has all the rain on the park, since its own reading may be on another page.
 fn mark_set_aside(edit entries: List<ListedEntry>, db: State, park_id: Str, numbers: [Int]) {
   days = Calendar(db.rule)
-  park_gauges = Gauges(numbers.filter_map(number => dated_reading(db, days, number)))
+  gauge = Gauge(park_id, numbers.filter_map(number => dated_reading(db, days, number)))
   for edit shown in entries {
     (day, reading) = dated_reading(db, days, shown.number) else continue
-    shown.is_set_aside = park_gauges.set_aside(reading, park_id, day)
+    shown.is_set_aside = gauge.replaces(day, reading)
   }
 }
 

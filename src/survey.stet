@@ -4,10 +4,10 @@ import fields
 import time
 import ../share/tags { Tag, TagRange }
 import ../share/thirst_rule { Level, ThirstRule }
-import ../share/units { Tenths }
+import ../share/units { Millimeters, Tenths }
 import ../share/work { Reading, Report }
 import ./calendar { Calendar }
-import ./gauges { Gauges }
+import ./gauges { Gauge }
 import ./reckoning { Reckoning }
 import ./state { State, Tree }
 import ./thirst { Dose, Thirst }
@@ -37,15 +37,11 @@ pub type Survey {
   pub readonly today: time.Date,
   poured: Map<Tag, List<Dose>>,
   readings: List<(time.DayNumber, Reading)>,
-  gauges: Gauges,
   pub readonly log: ProofOnly<Reckoning>,
 }
   claim identical(@rule, @log.rule) and @today == @log.today
   claim every tag: Tag { (@poured.get(tag) else []) == @log.waterings(tag) }
   claim @readings == @log.reports.filter_map(report => dated_reading(@log.days, report))
-  claim every park_id: Text, day: time.DayNumber {
-    @gauges.was_read(park_id, day) == @log.has_own_reading(park_id, day)
-  }
 
 spec fn dated_reading(days: Calendar, report: Report) -> (time.DayNumber, Reading)? {
   :rain(reading) = report.work else return none
@@ -80,7 +76,7 @@ pub fn Survey.new(db: State, now: Moment) -> Survey {
   prove reports == reckoning.reports_in(db)
   today = days.date(now)
   spec log = Reckoning { reports, rule: db.rule, days, today }
-  Survey { rule: db.rule, today, poured, gauges: Gauges(readings), readings, log: proof_only(log) }
+  Survey { rule: db.rule, today, poured, readings, log: proof_only(log) }
 }
 
 fn pour(edit poured: Map<Tag, List<Dose>>, range: TagRange, dose: Dose) {
@@ -100,6 +96,18 @@ fn pour(edit poured: Map<Tag, List<Dose>>, range: TagRange, dose: Dose) {
   }
 }
 
+pub type Rainfall = (time.DayNumber, Millimeters)
+
+// The rain that counts in a park. It's the same for all the trees there, so it's found once.
+pub fn Survey.rain_on(self, park_id: Str) -> List<Rainfall> {
+  claim result == rain_in(@log, park_id)
+
+  gauge = Gauge(park_id, @readings)
+  @readings.filter_map(((day, reading)) => {
+    if reading.fell_on(park_id) and not gauge.replaces(day, reading) { some((day, reading.depth)) } else { none }
+  })
+}
+
 // A park's living trees, in the order of their tags.
 pub fn Survey.living_in(self, db: State, park_id: Str) -> List<LivingTree> {
   claim result == @log.living_in(db, park_id)
@@ -110,12 +118,13 @@ pub fn Survey.living_in(self, db: State, park_id: Str) -> List<LivingTree> {
     db.trees.entries().filter(row => row.1.park_id == park_id),
     (a, b) => a.0 < b.0,
   )
+  rain = @rain_on(park_id)
   var living = List<LivingTree>()
   for done, (tag, tree) in rows {
     invariant living == rows[..done].filter_map(row => @log.if_living(row.0, row.1))
 
     if tree.written_off_at is not none { continue }
-    living.push(LivingTree { tag, species: tree.species, condition: @condition(tag, tree) })
+    living.push(LivingTree { tag, species: tree.species, condition: @condition(tag, tree, rain) })
   }
 
   living
@@ -177,10 +186,11 @@ fn add_tree(edit stretches: List<Stretch>, tree: LivingTree) {
   }
 }
 
-pub fn Survey.condition(self, tag: Tag, tree: Tree) -> Condition {
+pub fn Survey.condition(self, tag: Tag, tree: Tree, rain: [Rainfall]) -> Condition {
+  proved require rain == rain_in(@log, tree.park_id)
   claim result == @log.condition(tag, tree)
 
-  need = @need_on(@today, tag, tree)
+  need = @need_on(@today, tag, tree, rain)
   Condition {
     need,
     days_behind: @rule.days_behind(tree.size, need),
@@ -189,19 +199,18 @@ pub fn Survey.condition(self, tag: Tag, tree: Tree) -> Condition {
   }
 }
 
-pub fn Survey.need_on(self, date: time.Date, tag: Tag, tree: Tree) -> Size {
+pub fn Survey.need_on(self, date: time.Date, tag: Tag, tree: Tree, rain: [Rainfall]) -> Size {
+  proved require rain == rain_in(@log, tree.park_id)
   claim result == @log.need_on(date, tag, tree)
 
   var doses = copy (@poured.get(tag) else [])
-  for done, (day, reading) in @readings {
-    invariant doses == @log.waterings(tag) + showers_among(@readings[..done], @log, tree)
+  for done, (day, depth) in rain {
+    invariant doses == @log.waterings(tag) + as_doses(rain[..done], @rule, tree)
 
-    if reading.fell_on(tree.park_id) and not @gauges.set_aside(reading, tree.park_id, day) {
-      doses.push(Dose { day, liters: @rule.rain_liters(tree.size, reading.depth) })
-    }
+    doses.push(Dose { day, liters: @rule.rain_liters(tree.size, depth) })
   }
 
-  proof readings_hold_every_shower(@log.reports, @log, tree)
+  proof rain_holds_every_shower(@log.reports, @log, tree)
   its_thirst = Thirst {
     planted: tree.planted_on.day_number(),
     daily: @rule.daily_liters(tree.size),

@@ -25,11 +25,12 @@ const days_shown = 14
 
 export query story(_user: User, db: State, now: Now, tag: Tag) -> TreeStory {
   (tree, found) = (access.tree(db, tag), Survey(db, now))
+  rain = found.rain_on(tree.park_id)
   var days = List<DayNeed>()
   for ago in reverse 0..days_shown {
     date = found.today.plus_days(-ago) else continue
     if date < tree.planted_on { continue }
-    need = found.need_on(date, tag, tree)
+    need = found.need_on(date, tag, tree, rain)
     days.push(DayNeed { date, need, level: db.rule.level(tree.size, need) })
   }
 
@@ -38,7 +39,7 @@ export query story(_user: User, db: State, now: Now, tag: Tag) -> TreeStory {
     park: access.park(db, tree.park_id).name,
     stock: plantings.stock_of(tree),
     is_written_off: tree.written_off_at is not none,
-    condition: found.condition(tag, tree),
+    condition: found.condition(tag, tree, rain),
     greatest_need: db.rule.daily_liters(tree.size) * db.rule.parched_after,
     days,
   }
