@@ -46,9 +46,9 @@ view PersonRow(person: Person) {
         if person.is_invited { ", invited" }
       </small>
       if person.may_change and not person.has_invited.is_empty() {
-        <small class="warning">
+        <div class="warning">
           "Disabling them or making them crew ends their invitations to {person.has_invited.join(", ")}."
-        </small>
+        </div>
       }
     </div>
     if person.may_change {
