@@ -52,7 +52,8 @@ pub spec fn Entry.waters(self, tag: Tag) -> Bool {
 // Whether anyone but its author has struck it out since it last counted.
 pub spec fn Entry.has_anothers_strike(self) -> Bool {
   any i in 0..@corrections.size {
-    @corrections[i].by != @author_id and every j in i..@corrections.size { @corrections[j].is_struck }
+    @corrections[i].by != @author_id
+      and every j in i..@corrections.size { @corrections[j].is_struck }
   }
 }
 
@@ -76,6 +77,8 @@ pub fn Entry.last_written_at(self) -> Moment { @corrections.last()?.made_at else
 
 // The tags that it names, if it's a run that counts.
 pub fn Entry.watered(self) -> TagRange? {
+  claim every tag: Tag { @waters(tag) == (result is some(range) and range.has(tag)) }
+
   if not @is_struck() and @report().work is :run(run) { run.tags } else { none }
 }
 

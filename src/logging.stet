@@ -56,6 +56,7 @@ pub fn record(edit db: State, tx: Tx, done: Work, at: Moment, note: Note) -> Int
   }
 
   claim if succeeds and (old db).no_tank_is_overdrawn() { db.no_tank_is_overdrawn() }
+  claim if succeeds and (old db).names_nothing_missing() { db.names_nothing_missing() }
 
   access.check_may_log(tx.role, done)
   report = Report { at: to_the_minute(at), work: done, note }

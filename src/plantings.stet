@@ -65,12 +65,20 @@ export mutation update(
   whole: TagRange,
   change: Edit<Planting>,
 ) -> Planting {
+  // Just the trees in the range change, and only in their species, size and planting day.
+  claim if succeeds {
+    whole.first <= result.tags.first
+      and result.tags.last <= whole.last
+      and is_restocked(old db, db, result.tags.first, result.tags.last, result.stock)
+  }
+
   edited = change.over(saved_planting(db, whole))
   check_inside(edited.tags, whole)
   check_date(db, now, edited.stock)
   Stock { species, size, planted_on } = edited.stock
   for tag in edited.tags.first..=edited.tags.last {
     invariant keeps_trees_sound(old db, db)
+    invariant is_restocked(old db, db, edited.tags.first, tag - 1, edited.stock)
 
     db.trees.put(tag, Tree { ..access.tree(db, tag), species, size, planted_on })
   }
@@ -80,16 +88,19 @@ export mutation update(
 
 // For trees that were registered by mistake. `range` is all or part of the planting.
 export mutation remove(_: Staff, edit db: State, seen: Seen<Planting>, range: TagRange) {
-  seen.check_unchanged(saved_planting(db, seen.value.tags))
-  check_inside(range, seen.value.tags)
-  for row in db.entries.all() {
-    if row.value().watered() is some(watered) and watered.overlaps(range) {
-      fail calls.invalid("Entry {row.key()} waters some of these trees, so they can't be removed.")
-    }
+  // Just the trees in the range go.
+  claim if succeeds {
+    seen.value.tags.first <= range.first
+      and range.last <= seen.value.tags.last
+      and is_cleared(old db, db, range.first, range.last)
   }
 
+  seen.check_unchanged(saved_planting(db, seen.value.tags))
+  check_inside(range, seen.value.tags)
+  check_unwatered(db, range)
   for tag in range.first..=range.last {
     invariant keeps_trees_sound(old db, db)
+    invariant is_cleared(old db, db, range.first, tag - 1)
 
     db.trees.remove(tag)
   }
@@ -106,10 +117,42 @@ fn check_inside(range: TagRange, whole: TagRange) {
   }
 }
 
+fn check_unwatered(db: State, range: TagRange) {
+  claim succeeds == every number: Int, tag: Tag {
+    if db.entries.row(number) is some(saved) and saved.waters(tag) {
+      tag < range.first or tag > range.last
+    }
+  }
+
+  for row in db.entries.all() {
+    if row.value().watered() is some(watered) and watered.overlaps(range) {
+      fail calls.invalid("Entry {row.key()} waters some of these trees, so they can't be removed.")
+    }
+  }
+}
+
 fn check_date(db: State, now: Moment, stock: Stock) {
   checks.check_year(stock.planted_on)
   if stock.planted_on > Calendar(db.rule).date(now) {
     fail calls.invalid("That day hasn't come yet. Add trees once they're in the ground.")
+  }
+}
+
+spec fn is_restocked(before: State, after: State, first: Int, last: Int, stock: Stock) -> Bool {
+  Stock { species, size, planted_on } = stock
+  every tag: Tag {
+    if first <= tag <= last {
+      before.trees.row(tag) is some(was)
+        and after.trees.row(tag) == Tree { ..was, species, size, planted_on }
+    } else {
+      after.trees.row(tag) == before.trees.row(tag)
+    }
+  }
+}
+
+spec fn is_cleared(before: State, after: State, first: Int, last: Int) -> Bool {
+  every tag: Tag {
+    after.trees.row(tag) == if first <= tag <= last { none } else { before.trees.row(tag) }
   }
 }
 

@@ -39,6 +39,8 @@ pub spec fn watering(days: Calendar, report: Report, tag: Tag) -> Dose? {
 }
 
 pub spec fn Reckoning.has_own_reading(self, park_id: Str, day: time.DayNumber) -> Bool {
+  opaque
+
   @reports.any(
     report => report.work is :rain(reading)
       and reading.park_id == park_id
@@ -62,6 +64,29 @@ pub spec fn Reckoning.waterings(self, tag: Tag) -> [Dose] {
 
 pub spec fn Reckoning.showers(self, tree: Tree) -> [Dose] {
   @reports.filter_map(report => @shower(report, tree))
+}
+
+// What one gauge's readings on a day are worth to a tree. With no park, it's the gauge for them
+// all.
+spec fn Reckoning.gauged(
+  self,
+  report: Report,
+  gauge: Text?,
+  day: time.DayNumber,
+  tree: Tree,
+) -> Int {
+  :rain(reading) = report.work else return 0
+  if reading.park_id != gauge or @days.date(report.at).day_number() != day { return 0 }
+  @rule.rain_liters(tree.size, reading.depth)
+}
+
+// A shower that's logged both ways on one day counts once. The tree is given what one gauge read.
+pub proof fn rain_is_never_doubled(log: Reckoning, tree: Tree, day: time.DayNumber) {
+  spec given = thirst.given_on(day, log.showers(tree))
+  claim given == log.reports.sum(it => log.gauged(it, tree.park_id, day, tree))
+    or given == log.reports.sum(it => log.gauged(it, none, day, tree))
+
+  one_gauge_counts(log, log.reports, tree, day)
 }
 
 pub spec fn Reckoning.thirst_of(self, tree: Tree) -> Thirst {

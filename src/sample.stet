@@ -67,12 +67,15 @@ export mutation load(_: Staff, edit db: State, edit tx: Tx, time_zone: Text) {
   rule.check_time_zone(time_zone)
   db.rule.time_zone = time_zone
   add_town(edit db, tx.now)
-  add_rounds(edit db, tx)
-  log_past(edit db, tx, 5, 7h, :rain(Reading { park_id: none, depth: 3.5 }), "Overnight shower")
-  log_past(edit db, tx, 2, 16h, :rain(Reading { park_id: "quarry", depth: 9.0 }), "Thunderstorm")
-  log_past(edit db, tx, 1, 15h, :dump(Load { truck_id: "newt", liters: 300 }), "Flushed the pump")
+  add_entries(edit db, tx)
 
-  // Each entry was checked by itself, but the proof of `State.rules` needs them checked together.
+  check_together(before, db)
+}
+
+// Each entry was checked by itself, but the proof of `State.rules` needs them checked together.
+fn check_together(before: State, db: State) {
+  claim db.tanks_hold_out_since(before) and db.entries_fit_their_tanks_since(before)
+
   if not db.tanks_hold_out_since(before) { panic("the sample overdraws a tank") }
   if not db.entries_fit_their_tanks_since(before) { panic("the sample has too small a tank") }
 }
@@ -97,9 +100,21 @@ fn add_town(edit db: State, now: Moment) {
   }
 }
 
+fn add_entries(edit db: State, tx: Tx) {
+  proved require db.names_nothing_missing()
+  claim if succeeds { db.names_nothing_missing() }
+
+  add_rounds(edit db, tx)
+  log_past(edit db, tx, 5, 7h, :rain(Reading { park_id: none, depth: 3.5 }), "Overnight shower")
+  log_past(edit db, tx, 2, 16h, :rain(Reading { park_id: "quarry", depth: 9.0 }), "Thunderstorm")
+  log_past(edit db, tx, 1, 15h, :dump(Load { truck_id: "newt", liters: 300 }), "Flushed the pump")
+}
+
 // A truck is filled to the brim before each round.
 fn add_rounds(edit db: State, tx: Tx) {
   for i, (days_ago, truck_id, first, last, liters_each) in rounds {
+    invariant if (old db).names_nothing_missing() { db.names_nothing_missing() }
+
     start = 7h + 30m + 25m * (i % 3)
     if Liters.of(2_000 - db.balance(truck_id).aboard) is some(liters) {
       log_past(edit db, tx, days_ago, start, :fill(Load { truck_id, liters }))

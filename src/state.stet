@@ -229,11 +229,17 @@ fn State.tank_holds_out(self, row: Entry?) -> Bool {
 
 // The rule can be broken by saving a run, or by removing a tree.
 pub fn State.runs_keep_their_trees_since(self, before: State) -> Bool {
+  claim if @runs_have_their_trees() { result }
+
   @entries.all_changes(before.entries, (_, _, now) => @has_its_trees(now))
     and @only_unwatered_trees_go_since(before)
 }
 
 fn State.has_its_trees(self, row: Entry?) -> Bool {
+  claim result == every tag: Tag {
+    if row is some(saved) and saved.waters(tag) { @trees.row(tag) is not none }
+  }
+
   range = row?.watered() else return true
   for tag in range.first..=range.last {
     if not @trees.has(tag) { return false }
@@ -243,6 +249,13 @@ fn State.has_its_trees(self, row: Entry?) -> Bool {
 }
 
 fn State.only_unwatered_trees_go_since(self, before: State) -> Bool {
+  claim result or any number: Int, tag: Tag {
+    @entries.row(number) is some(saved)
+      and saved.waters(tag)
+      and before.trees.row(tag) is not none
+      and @trees.row(tag) is none
+  }
+
   // Most changes remove no tree, and needn't read the whole log.
   if @trees.all_changes(before.trees, (_, _, now) => now is not none) { return true }
   watered = @entries.all().values().filter_map(it => it.watered())
@@ -253,6 +266,8 @@ fn State.only_unwatered_trees_go_since(self, before: State) -> Bool {
 }
 
 pub spec fn State.runs_have_their_trees(self) -> Bool {
+  opaque
+
   every number: Int, tag: Tag {
     if @entries.row(number) is some(saved) and saved.waters(tag) { @trees.row(tag) is not none }
   }

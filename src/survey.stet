@@ -103,8 +103,16 @@ pub fn Survey.rain_on(self, park_id: Str) -> List<Rainfall> {
   claim result == rain_in(@log, park_id)
 
   gauge = Gauge(park_id, @readings)
+  prove every day: time.DayNumber {
+    gauge.days_read.has(day) == @log.has_own_reading(park_id, day)
+  }
+
   @readings.filter_map(((day, reading)) => {
-    if reading.fell_on(park_id) and not gauge.replaces(day, reading) { some((day, reading.depth)) } else { none }
+    if reading.fell_on(park_id) and not gauge.replaces(day, reading) {
+      some((day, reading.depth))
+    } else {
+      none
+    }
   })
 }
 

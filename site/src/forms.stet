@@ -17,7 +17,9 @@ pub view FormDialog(title: Str, on.close, children: view()) {
 pub view FormButtons(accept: Str, is_destructive: Bool = false, on.cancel) {
   <footer>
     <button type="button" on.click={on.cancel()}>"Cancel"</button>
-    <button class={if is_destructive { "danger" } else { "primary" }}>{accept}</button>
+    <button class={if is_destructive { "danger" } else { "primary" }}>
+      {accept}
+    </button>
   </footer>
 }
 

@@ -4,6 +4,7 @@ import editing { Draft }
 import icons { Icon }
 import locale
 import extra/data_table { column }
+import ../../share/tags { TagRange }
 import ../../share/thirst_rule { TreeSize }
 import ../../src/plantings { Planting, Stock }
 import ./forms { Field, FormButtons, FormDialog, TagFields }
@@ -100,7 +101,7 @@ view PlantingEditor(planting: Planting, on.close) {
 }
 
 view RemovalForm(seen: Seen<Planting>, on.close) {
-  var draft = Draft.of(seen.value.tags)
+  var draft = Draft<TagRange>.blank().preset((edit range) => range.set(seen.value.tags))
 
   <FormDialog title="Remove trees from {seen.value.tags.label()}" on.close={on.close()}>
     <form

@@ -31,7 +31,9 @@ view RuleInWords(current: ThirstRule) {
       "Each liter poured takes one off, and {current.rain_for_a_day} mm of rain takes off a day's worth. What a tree doesn't need drains away."
     </dd>
     <dt>"A park's own gauge comes first"</dt>
-    <dd>"On a day when a park has a reading of its own, those for every park don't count there."</dd>
+    <dd>
+      "On a day when a park has a reading of its own, those for every park don't count there."
+    </dd>
     <dt>"Thirsty, then parched"</dt>
     <dd>
       "A tree is thirsty once it's {current.thirsty_after.with_noun("day", "days")} behind. At {current.parched_after} it's parched, and its need stops growing."

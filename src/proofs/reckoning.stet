@@ -1,4 +1,5 @@
-// The lemmas which show that a reckoning doesn't depend on the order of its reports.
+// The lemmas which show that a reckoning doesn't depend on the order of its reports, and counts no
+// rain twice.
 part of reckoning
 
 pub spec fn Reckoning.is_reordering_of(self, other: Reckoning) -> Bool {
@@ -23,6 +24,7 @@ proof fn same_reports_same_condition(one: Reckoning, other: Reckoning, tag: Tag,
 
   same_reports_same_doses(one.reports, other.reports, report => watering(one.days, report, tag))
   same_reports_same_doses(one.reports, other.reports, report => one.shower(report, tree))
+  same_reports_same_showers(one, other, other.reports, tree)
   thirst.same_water_same_need(
     one.thirst_of(tree),
     one.today.day_number(),
@@ -30,6 +32,24 @@ proof fn same_reports_same_condition(one: Reckoning, other: Reckoning, tag: Tag,
     other.waterings(tag) + other.showers(tree),
   )
   prove latest_day(one.waterings(tag)) == latest_day(other.waterings(tag))
+}
+
+// Whether a reading is set aside depends on the other reports, but not on their order.
+proof fn same_reports_same_showers(
+  one: Reckoning,
+  other: Reckoning,
+  reports: [Report],
+  tree: Tree,
+) {
+  require one.is_reordering_of(other)
+  claim reports.filter_map(it => one.shower(it, tree))
+    == reports.filter_map(it => other.shower(it, tree))
+
+  if reports.last() is some(last) {
+    same_reports_same_showers(one, other, reports[..reports.size - 1], tree)
+    spec day = one.days.date(last.at).day_number()
+    prove one.has_own_reading(tree.park_id, day) == other.has_own_reading(tree.park_id, day)
+  }
 }
 
 proof fn same_reports_same_doses(these: [Report], those: [Report], dose_of: fn(Report) -> Dose?) {
@@ -52,5 +72,19 @@ proof fn doses_are_counted(reports: [Report], dose_of: fn(Report) -> Dose?, dose
 
   if reports.size > 0 {
     doses_are_counted(reports[..reports.size - 1], dose_of, dose)
+  }
+}
+
+proof fn one_gauge_counts(log: Reckoning, reports: [Report], tree: Tree, day: time.DayNumber) {
+  spec has_own = log.has_own_reading(tree.park_id, day)
+  spec gauge = if has_own { some(tree.park_id) } else { none }
+
+  require every report in reports { has_own or log.gauged(report, tree.park_id, day, tree) == 0 }
+
+  claim thirst.given_on(day, reports.filter_map(it => log.shower(it, tree)))
+    == reports.sum(it => log.gauged(it, gauge, day, tree))
+
+  if reports.size > 0 {
+    one_gauge_counts(log, reports[..reports.size - 1], tree, day)
   }
 }

@@ -23,6 +23,17 @@ pub spec fn State.covers(self, row: Entry?) -> Bool {
   if row is some(saved) and saved.report().work.truck_id() is some(id) { @is_covered(id) }
 }
 
+// Whether every entry has its truck, and every run that counts has its trees.
+pub spec fn State.names_nothing_missing(self) -> Bool {
+  opaque
+
+  @runs_have_their_trees() and every number: Int {
+    if @entries.row(number) is some(saved) and saved.report().work.truck_id() is some(id) {
+      @trucks.row(id) is not none
+    }
+  }
+}
+
 // A change to one entry can only overdraw the truck that it used to name, or the one that it does
 // now.
 pub proof fn other_tanks_are_untouched(before: State, after: State, number: Int) {

@@ -20,5 +20,7 @@ proof fn rain_holds_every_shower(reports: [Report], log: Reckoning, tree: Tree) 
   claim as_doses(rain_among(reports, log, tree.park_id), log.rule, tree)
     == reports.filter_map(report => log.shower(report, tree))
 
-  if reports.size > 0 { rain_holds_every_shower(reports[..reports.size - 1], log, tree) }
+  if reports.size > 0 {
+    rain_holds_every_shower(reports[..reports.size - 1], log, tree)
+  }
 }
