@@ -60,5 +60,6 @@ None.
 - No two trees share a tag, and no two parks or trucks share a name. Parks and trucks can be renamed, but not removed.
 - Neighboring tags in a park, of the same species, size and planting day, are one planting, of up to 1,000 trees. A supervisor can edit or remove any range of tags inside one. The form starts with the whole planting, and a range that reaches outside it is refused.
 - An edit changes the species, size or planting day of just the trees in its range. A removal is refused whole, naming the entry, if a run that still counts names one of them. Removed tags are free to use again.
+- A run that was struck out can't be restored while one of its tags has no tree. If the tag is used again, the run is judged by the new tree, and counts for that one once it's restored.
 - A tree that has died is written off, which takes it out of the summary and can be undone. It keeps its tag, so a replacement needs another. A later run that includes it is refused, so the driver logs the trees on each side, and that tree's share stays aboard until it's logged as dumped.
 - The sample town only goes in an empty log. Its entries are in the name of the supervisor who loads it.

@@ -2,6 +2,8 @@
 
 A log that park watering crews share. Drivers log tank fills, runs of trees and dumped water, and their supervisor logs rain. Beside the log is each park's shortfall in tankloads, with its thirstiest trees. **Where next** shows a driver where the water aboard would do most good, and every tree has a screen that explains its need. The rules are in [NOTES.md](NOTES.md).
 
+On a day when a park has a rain reading of its own, that's used there in place of the readings for every park. This only goes by the day, so **a shower that's logged on two different days still counts twice.** To mend that, correct one reading's time, or strike it out.
+
 ## Starting it
 It's written in Stet, and needs Node 22.15 or later to develop.
 
@@ -19,6 +21,9 @@ The proofs are about the server, and about calls that return: none rules out a p
 - No fill, run or dump is larger than its truck's tank, unless its entry was already that large. While a run is missing from the log, several draws together can still be.
 - No entry is erased or overwritten. Nobody logs or corrects in someone else's name, and each version says when it was written.
 - A crew corrects only its own entries, and can't take one past 50 corrections. Only a supervisor logs rain, or changes the trucks, parks, trees, thirst rule or someone else's name.
+- Once anyone but its author has struck an entry out, only a supervisor can restore it.
+- No run that counts names a tag that has no tree, if none did before. A new log has none.
+- Only a supervisor is recorded as an invitation's sender, and only by their own doing. That it ends when they're disabled or made crew is only tested.
 - No work is dated in the future, and no planting day is set before the year 2000.
 - No park or truck is removed, a tree's park exists, and so does an entry's truck. Only this rule is also checked on data that another build saved.
 
@@ -26,16 +31,21 @@ The proofs are about the server, and about calls that return: none rules out a p
 - A new entry is accepted exactly when its author may log it, its time, truck, trees, park and amount pass the rules in NOTES.md, and its tank would never run short. It's saved as it was sent, to the minute.
 - A correction or a restoration that's saved passes those rules too, except that a correction may repeat what its entry says. The entry then says what was sent, with any reason that was given, and no other entry changes.
 - A correction, a strike or a restoration is accepted if it's from someone who may make it, is to the latest version, passes those rules, and would leave no tank short.
+- A strike that's accepted from anyone but the entry's author is recorded as theirs, unless the entry already has such a strike.
 - Which time the page sends, as when an entry is held up by an outage, is only tested.
+
+**Plantings** (src/plantings.stet)
+- An edit that's saved gives just the trees in its range one species, size and planting day, and changes nothing else about any tree. A removal that's saved takes just the trees in its range. Neither reaches outside the planting that it was sent for.
+- Which trees make up a planting, and that a fair edit or removal is accepted, are only tested.
 
 **Water** (src/trucks.stet, src/tank.stet)
 - The water that the list of trucks gives as loaded, poured and dumped is what the entries add up to. Water loaded equals water poured, dumped and aboard.
 
 **The summary** (src/summary.stet, src/thirst.stet) is proved against src/reckoning.stet, which works the rules out the slow way.
-- A tree is reached by just the runs that name its tag, and the rain on its park or on all. Its need is exactly what the thirst rule gives, a day at a time.
-- Water helps. It never adds to a need or takes off more than its liters, and on its own day it takes off all of them, down to nothing. No amount of earlier water hides the dry days since.
+- A tree is reached by just the runs that name its tag, and the rain on its park. Rain on every park reaches it too, except on a day when its park has a reading of its own. So a day's rain is the park's own readings or those for every park, and never both. Its need is exactly what the thirst rule gives, a day at a time.
+- Water that reaches a tree helps. It never adds to a need or takes off more than its liters, and on its own day it takes off all of them, down to nothing. No amount of earlier water hides the dry days since. Logging a park's own reading can still raise a need, by setting a larger one aside.
 - Each park has one row, which lists each of its living trees once, thirstiest first. Its shortfall is what its thirsty and parched trees need, and the total is the sum of the parks'. A figure in tankloads covers its liters, with less than a tenth of a load to spare.
-- With the same parks, trees and rule, two logs that report the same work give the same summary, in whatever order they were written. That doesn't say that a late entry is accepted whenever a prompt one would have been, and NOTES.md's questions give cases where it isn't.
+- With the same parks, trees and rule, two logs that report the same work give the same summary, in whatever order they were written. That doesn't say that a late entry is accepted whenever a prompt one would have been, since it's judged by today's tanks and planting days.
 - Which day a time falls on, in the rule's time zone, is only tested. The claims share src/calendar.stet with the code.
 
 **Where next** (src/advice.stet)
@@ -44,13 +54,13 @@ The proofs are about the server, and about calls that return: none rules out a p
 - Placing the truck, the distances and the ranking of the parks are only tested.
 
 ## What's only tested
-Everything else, including all that the page shows, the log's lists, a tree's own screen, that names and tags are unique, that watered trees can't be removed, who may manage accounts, that an invitation ends with its sender's role, that visitors see nothing and that only supervisors see email addresses.
+Everything else, including all that the page shows, the log's lists, a tree's own screen and which readings it shows as set aside, that names and tags are unique, who may manage accounts, that an invitation ends with its sender's role, that visitors see nothing and that only supervisors see email addresses.
 - The scenes in src/*.tests read back the figures, lists and drawings, and cover stale screens, lost replies, long outages and crashes.
-- src/season.tests plays random seasons of entries, corrections, strikes, write-offs, new tank sizes and new rules. It compares what's accepted, the summary, the accounts and the advice with a plain model, and then has the supervisor correct every entry.
+- src/season.tests plays random seasons of entries, corrections, strikes, showers that are logged twice, write-offs, edits and removals of trees, new tank sizes and new rules. It compares what's accepted, the summary, the accounts and the advice with a plain model, and then has the supervisor correct every entry.
 - src/invitations.tests has supervisors invite, demote and disable at random, and compares the People screen's list and which links work with a plain model.
 - src/races.tests has four drivers draw on one tank, setting off in each of their 24 orders. It also cuts a fill while a driver draws on it, and removes a supervisor while they invite someone or their link is used. How the calls overlap after they set off is sampled.
 - src/access.tests tries every export as a crew, a visitor and someone who has left, and looks for any reply that depends on someone's email address. It always notes that no correction worked for one kind of work. That's a crew's rain, which is meant to be refused.
-- test/summer.py logs 4,200 entries for 1,000 trees in the built server, out of order, and corrects or strikes out hundreds of them. It compares every tree, park and truck with a plain count, under two rules and time zones. It needs Python 3.9 or later, with the system's time zones.
+- test/summer.py logs over 4,200 entries for 1,000 trees in the built server, out of order, and corrects or strikes out hundreds of them. It compares every tree, park and truck with a plain count, under two rules and time zones. It needs Python 3.9 or later, with the system's time zones.
 
 ## Stet's parts
 The page uses Stet's look, icons, data_table with its pagination, dialog, toasts, tabs and menus. These might have fitted, but were left:
