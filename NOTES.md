@@ -7,11 +7,12 @@ None.
 ### Who may do what
 - A visitor sees nothing but the sign-in form. Nobody joins without a supervisor's invitation.
 - Nobody joins by an invitation once its sender has been disabled or made crew, unless it was saved before the app kept senders.
-- Everyone who is signed in reads the whole log, the summary, the parks, the trucks and the thirst rule.
+- Everyone who is signed in reads the whole log, the summary, the parks, the trucks, their rounds and the thirst rule.
 - Crews and supervisors log fills, runs and dumps, for any truck. Nobody logs or corrects in someone else's name.
 - Only a supervisor logs or corrects rain.
 - A crew corrects only its own entries. A supervisor corrects any, whatever has since become of its truck or its trees.
 - An entry that was struck out by anyone other than its author can be restored only by a supervisor.
+- Anyone who is signed in takes a stop, for any truck, in their own name. Only they or a supervisor can release it. Only a supervisor plans the day.
 - Only a supervisor changes the parks, the trees, the trucks, the thirst rule and the accounts, or sees people's email addresses.
 
 ### Water
@@ -23,6 +24,11 @@ None.
 ### Time
 - An entry counts from when the work happened. The order in which entries were logged, rain readings included, makes no difference to the summary.
 - Nobody logs work that hasn't happened yet.
+
+### Stops
+- No tree is ever in two stops at once, even if people press at the same moment.
+- Where next and the plan never offer a tree that's in a stop.
+- A stop changes no need, shortfall, tank or entry, and never gets an entry refused.
 
 ### The record
 - No entry is ever erased or overwritten. A correction is added after the original, which stays readable.
@@ -57,6 +63,14 @@ None.
 - Thirstiest means the most days behind, and then the longest since a truck came.
 - Each figure in tankloads is rounded up by itself, so the parks' figures may add up to more than the total.
 - Where next suggests only trees that are short of water, and only as many as the tank can satisfy in full, so never one that needs more than the tank holds. Distances are in a straight line.
+- A truck's round is its stops, in the order they were added. A stop is some trees in one park, and its runs are listed in tag order, whether it's offered or taken.
+- A stop is refused whole if one of its trees is in a stop, naming that truck, or is no longer short, or has left the park, or if it needs more than the tank holds. What's aboard makes no difference.
+- A tree in a stop is open while it's short, and is shown with what it needs now. It stays in the stop when it's closed, so a correction can open it again. A removed tree leaves for good. A stop with no open tree is done.
+- A stop ends when it's released, or at the next midnight in the zone that the rule had when it was added. A planned stop belongs to the supervisor who saved the plan.
+- A round is gone through with what's aboard, up to the tank's size. A stop that needs more than is left is marked "Fill first", and starts from a full tank. One that has outgrown the tank stays, is marked even if the truck is full, and leaves nothing.
+- Further stops are offered for what's left after the round, or for a full tank if only that would satisfy a short tree that's in no stop. Unless the driver picks a place, they start from the last stop that isn't done, or else the truck's last run today, or else the yard.
+- A plan adds 0 to 10 stops for each truck. The trucks take turns in order of name, ignoring case, and each gets the best stop for its full tank from the yard, or is passed over.
+- A plan stays as it was shown while others work. Just that plan is saved, after any stops already there, or none of it if one of its stops would be refused.
 - No two trees share a tag, and no two parks or trucks share a name. Parks and trucks can be renamed, but not removed.
 - Neighboring tags in a park, of the same species, size and planting day, are one planting, of up to 1,000 trees. A supervisor can edit or remove any range of tags inside one. The form starts with the whole planting, and a range that reaches outside it is refused.
 - An edit changes the species, size or planting day of just the trees in its range. A removal is refused whole, naming the entry, if a run that still counts names one of them. Removed tags are free to use again.
