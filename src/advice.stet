@@ -8,8 +8,9 @@ import ./state { State }
 import ./summary { ParkSummary }
 import ./survey { Condition, LivingTree, Stretch }
 
-// A park, and the runs that would bring its thirstiest trees right up to date.
-pub data Stop { key park_id: Text, name: Text, distance: Tenths, runs: List<Stretch> }
+// A stop that a truck could take: a park, and the runs that would bring its thirstiest trees right
+// up to date. They're in tag order, since a driver works along the row.
+pub data Offer { key park_id: Text, name: Text, distance: Tenths, runs: List<Stretch> }
 
 pub data Advice {
   truck_id: Text,
@@ -19,7 +20,7 @@ pub data Advice {
   // If so, what's aboard is too little for any tree, and `liters` is a full tank.
   needs_fill: Bool,
   is_any_tree_short: Bool,
-  stops: List<Stop>,  // Each is a different use for the same water. The best comes first.
+  stops: List<Offer>,  // Each is a different use for the same water. The best comes first.
 }
 
 pub type Start = last_seen | the_yard | park(Text)
@@ -110,7 +111,7 @@ spec fn is_too_little(liters: Int, parks: [ParkSummary]) -> Bool {
   every park in parks { not can_help(liters, park.stretches) }
 }
 
-spec fn Stop.is_plan_for(self, park: ParkSummary, liters: Int) -> Bool {
+spec fn Offer.is_plan_for(self, park: ParkSummary, liters: Int) -> Bool {
   opaque
 
   @park_id == park.id
@@ -120,7 +121,7 @@ spec fn Stop.is_plan_for(self, park: ParkSummary, liters: Int) -> Bool {
 }
 
 // There's a stop for just those parks where the water would bring a short tree up to date.
-spec fn are_stops_for(stops: [Stop], parks: [ParkSummary], liters: Int) -> Bool {
+spec fn are_stops_for(stops: [Offer], parks: [ParkSummary], liters: Int) -> Bool {
   opaque
 
   every stop in stops {
@@ -135,7 +136,7 @@ spec fn are_stops_for(stops: [Stop], parks: [ParkSummary], liters: Int) -> Bool 
     }
 }
 
-fn best_stops(parks: [ParkSummary], position: Position, liters: Size) -> List<Stop> {
+fn best_stops(parks: [ParkSummary], position: Position, liters: Size) -> List<Offer> {
   proved require every park in parks { survey.is_thirstiest_first(park.stretches) }
   claim are_stops_for(result, parks, liters)
   claim result.is_empty() == is_too_little(liters, parks)
@@ -144,21 +145,21 @@ fn best_stops(parks: [ParkSummary], position: Position, liters: Size) -> List<St
   stops.filter(stop => not stop.runs.is_empty()).sorted_by(stop => -stop.worth())
 }
 
-fn stop_at(park: ParkSummary, position: Position, liters: Size) -> Stop {
+fn stop_at(park: ParkSummary, position: Position, liters: Size) -> Offer {
   proved require survey.is_thirstiest_first(park.stretches)
   claim result.is_plan_for(park, liters)
   claim result.runs.is_empty() != can_help(liters, park.stretches)
 
-  Stop {
+  Offer {
     park_id: park.id,
     name: park.name,
     distance: position.distance_to(park.position),
-    runs: runs_within(liters, park.stretches),
+    runs: runs_within(liters, park.stretches).sorted_by(run => run.tags.first),
   }
 }
 
 // Each liter counts by how far behind its tree is.
-fn Stop.worth(self) -> Int {
+fn Offer.worth(self) -> Int {
   good = @runs.sum(run => run.liters() * run.condition.days_behind.units)
   good * long_drive.units / (long_drive.units + @distance.units)
 }

@@ -50,6 +50,17 @@ test "trees that are further behind can outweigh a shorter drive" {
   })
 }
 
+test "the thirstiest trees are chosen, and then listed along the row" {
+  play(() => {
+    town = small_town()
+    _ = (town.log(fill(town.heron, 3_000)), town.log(run(town.heron, 201, 205, 60)))
+
+    // Of the 2,700 L that's left, the parched limes take 2,250 L and the others 450 L.
+    expect town.ann.open_tab("/next?truck={town.heron}").texts(css(".best strong"))
+      == ["201–205 · 90 L each", "206–220 · 150 L each"]
+  })
+}
+
 test "a driver fills up, logs a suggested run, and is then advised from that park" {
   play(() => {
     town = small_town()

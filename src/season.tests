@@ -329,7 +329,7 @@ fn Season.stops_for(self, liters: Int) -> List<List<(Int, Condition)>> {
     }
 
     rank = (-good * 5 / (5 + kilometers), -@shortfall_of(living).liters)
-    if not watered.is_empty() { stops.push((rank, watered)) }
+    if not watered.is_empty() { stops.push((rank, watered.sorted_by(it => it.0))) }
   }
 
   stops.sorted_by(stop => stop.0).map(stop => copy stop.1)

@@ -2,7 +2,7 @@
 import widgets/tabs
 import ../../share/units { Liters, liters_text }
 import ../../share/work { Run }
-import ../../src/advice { Advice, Start, Stop }
+import ../../src/advice { Advice, Offer, Start }
 import ../../src/summary { ParkSummary }
 import ../../src/survey { Stretch }
 import ../../src/trucks { ListedTruck }
@@ -86,7 +86,7 @@ view Stops(advised: Advice, truck: ListedTruck) {
     </p>
   }
   for i, stop in advised.stops key stop.park_id {
-    <StopCard
+    <OfferCard
       stop={stop}
       is_best={i == 0}
       may_log={not advised.needs_fill}
@@ -101,7 +101,7 @@ view Stops(advised: Advice, truck: ListedTruck) {
   }
 }
 
-view StopCard(stop: Stop, is_best: Bool, may_log: Bool, on.log: Stretch) {
+view OfferCard(stop: Offer, is_best: Bool, may_log: Bool, on.log: Stretch) {
   live trees = stop.runs.sum(run => run.tags.count())
   live liters = stop.runs.sum(run => run.tags.count() * run.condition.need)
   live how_far = if stop.distance == 0.0 { "Right here" } else { "{stop.distance} km away" }
