@@ -20,7 +20,7 @@ import ./trucks { TruckDetails }
 const for_everyone = """
   /_calls/advice/* /_calls/log/* /_calls/logging/add /_calls/parks/list /_calls/plantings/list
   /_calls/rule/current /_calls/summary/* /_calls/trees/story /_calls/trees/written_off
-  /_calls/trucks/list
+  /_calls/trucks/list /_calls/rounds/board /_calls/stops/add
   """
 
 // This is every export but the ways in, so it covers any that's added later.

@@ -13,3 +13,7 @@ pub fn Calendar.new(rule: ThirstRule) -> Calendar {
 pub fn Calendar.date(self, at: Moment) -> time.Date { @zone.to_local(at).date }
 
 pub fn Calendar.last_midnight(self, at: Moment) -> Moment { @zone.start_of_day(@date(at)) }
+
+pub fn Calendar.next_midnight(self, at: Moment) -> Moment {
+  @zone.start_of_day(@date(at).plus_days(1) else panic("the clock is far out"))
+}

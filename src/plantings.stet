@@ -103,6 +103,7 @@ export mutation remove(_: Staff, edit db: State, seen: Seen<Planting>, range: Ta
     invariant is_cleared(old db, db, range.first, tag - 1)
 
     db.trees.remove(tag)
+    db.last_stops.remove(tag)
   }
 }
 

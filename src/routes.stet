@@ -10,9 +10,11 @@ import ./parks
 import ./people
 import ./plantings
 import ./reset
+import ./rounds
 import ./rule
 import ./sample
 import ./state { database }
+import ./stops
 import ./summary
 import ./trees
 import ./trucks
@@ -34,8 +36,10 @@ pub fn add(edit router: backend.Router) {
   people.add_routes(edit router)
   plantings.add_routes(edit router)
   reset.add_routes(edit router)
+  rounds.add_routes(edit router)
   rule.add_routes(edit router)
   sample.add_routes(edit router)
+  stops.add_routes(edit router)
   summary.add_routes(edit router)
   trees.add_routes(edit router)
   trucks.add_routes(edit router)

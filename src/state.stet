@@ -39,6 +39,17 @@ pub InviterIndexes is store.Indexes<Text, Text> {
   fn add_keys(edit self, _invitee_id: Text, sender_id: Text) { @sender.add(sender_id) }
 }
 
+// A truck's call at a park. Its trees are in `State.last_stops`, and what they need is never saved.
+pub data Stop { truck_id: Text, park_id: Text, added_by: Text, ends_at: Moment }
+
+pub fn Stop.has_ended(self, now: Moment) -> Bool { @ends_at <= now }
+
+pub data LastStopIndexes { stop: store.Index<Text> }
+
+pub LastStopIndexes is store.Indexes<Tag, Text> {
+  fn add_keys(edit self, _tag: Tag, stop_id: Text) { @stop.add(stop_id) }
+}
+
 // Everyone who is signed in may read all of these rows, so none is private.
 pub type State {
   // By user id. Show these to others, and not email addresses.
@@ -51,6 +62,11 @@ pub type State {
   // The id of whoever last invited each person, by that person's id. An invitation that was saved
   // before senders were has no row.
   pub inviters: store.Table<Text, Text, store.InMemory, InviterIndexes> = store.Table(),
+  // by id, which is the order they were added in
+  pub stops: store.Table<Text, Stop> = store.Table(),
+  // The id of the stop that each tree was last put in, so no tree can be in two. If that stop has
+  // ended or gone, the tree is in none.
+  pub last_stops: store.Table<Tag, Text, store.InMemory, LastStopIndexes> = store.Table(),
 }
 
 pub State is store.Tables
@@ -74,7 +90,7 @@ pub State is saved_state.Stored {
   // This runs after every change. If a rule is broken, nothing is saved. Each `proved require` has
   // `stet prove` show that no mutation can break that rule.
   fn rules(before: State, after: State, edit tx: saved_state.Tx) {
-    State { names, trucks, parks, trees, entries, rule, inviters } = after
+    State { names, trucks, parks, trees, entries, rule, inviters, stops, last_stops } = after
     is_supervisor = roles.is_supervisor(tx.role)
 
     only_own_name = names.all_changes(before.names, (member_id, _, _) => member_id == tx.user_id)
@@ -159,6 +175,22 @@ pub State is saved_state.Stored {
       proved require if before.runs_have_their_trees() { after.runs_have_their_trees() }
       proved require if before.no_tank_is_overdrawn() { after.no_tank_is_overdrawn() }
     }
+
+    is_owned = stops.all_new_values(before.stops, it => it.added_by, id => id == tx.user_id)
+    kept_owned = tx.keeps_rule("nobody takes a stop in someone else's name", is_owned)
+    proved require kept_owned
+
+    stays_put = last_stops.all_changes(before.last_stops, (tag, _, _) => {
+      before.stop_of(tag, tx.now) is none or not trees.has(tag)
+    })
+
+    kept_put = tx.keeps_rule("a tree stays in its stop for as long as both last", stays_put)
+    proved require kept_put
+
+    has_left =
+      trees.all_changes(before.trees, (tag, _, now) => now is not none or not last_stops.has(tag))
+    kept_left = tx.keeps_rule("a tree that's removed leaves its stop", has_left)
+    proved require kept_left
   }
 
   // The summary goes through the parks, and the accounts through the trucks. So a tree or an entry
@@ -271,6 +303,11 @@ pub spec fn State.runs_have_their_trees(self) -> Bool {
   every number: Int, tag: Tag {
     if @entries.row(number) is some(saved) and saved.waters(tag) { @trees.row(tag) is not none }
   }
+}
+
+pub fn State.stop_of(self, tag: Tag, now: Moment) -> Stop? {
+  stop = try @stops.get(try @last_stops.get(tag))
+  if stop.has_ended(now) { none } else { stop }
 }
 
 // Every entry, in the order in which they were logged.

@@ -198,6 +198,39 @@ test "a run that counts names only trees that exist" {
   expect not is_allowed("sue", db => set_struck(edit db, 3, "sue", false), before: before)
 }
 
+fn stop_by(added_by: Text, ends_in: Duration = 1h) -> Stop {
+  Stop { truck_id: "otter", park_id: "mill", added_by, ends_at: Moment.epoch() + ends_in }
+}
+
+// Ann has taken a stop, which has the only tree.
+fn with_a_stop(ends_in: Duration = 1h) -> State {
+  var sample = sample_state()
+  sample.stops.put("first", stop_by("ann", ends_in: ends_in))
+  sample.last_stops.put(1, "first")
+  sample
+}
+
+test "nobody takes a stop in someone else's name" {
+  user_id = each("ann", "bo", "sue")
+  expect is_allowed(user_id, db => db.stops.put("first", stop_by("ann"))) == (user_id == "ann")
+}
+
+test "a tree stays in its stop for as long as both last" {
+  (ends_in, is_free) = each((1ms, false), (0s, true))
+  expect is_free == is_allowed("sue", before: with_a_stop(ends_in: ends_in), db => {
+    db.stops.put("second", stop_by("sue"))
+    if each(true, false) { db.last_stops.put(1, "second") } else { db.last_stops.remove(1) }
+  })
+}
+
+test "a tree that's removed leaves its stop" {
+  does_leave = each(true, false)
+  expect does_leave == is_allowed("sue", before: with_a_stop(), db => {
+    db.trees.remove(1)
+    if does_leave { db.last_stops.remove(1) }
+  })
+}
+
 fn set_struck(edit db: State, number: Int, by: Text, is_struck: Bool) {
   _ = db.entries.update(number, row => {
     report = copy row.report()

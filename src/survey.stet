@@ -182,6 +182,20 @@ pub fn stretches_of(trees: [LivingTree]) -> List<Stretch> {
   )
 }
 
+// Cuts stretches down to the short trees that `is_wanted` picks, and keeps their order.
+pub fn short_among(stretches: [Stretch], is_wanted: fn(Tag) -> Bool) -> List<Stretch> {
+  var kept = List<Stretch>()
+  for stretch in stretches {
+    Stretch { tags, species, condition } = stretch
+    if condition.level is :fine { continue }
+    for tag in tags.first..=tags.last {
+      if is_wanted(tag) { add_tree(edit kept, LivingTree { tag, species, condition }) }
+    }
+  }
+
+  kept
+}
+
 fn add_tree(edit stretches: List<Stretch>, tree: LivingTree) {
   LivingTree { tag, species, condition } = tree
   if stretches.last() is some(last)

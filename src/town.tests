@@ -39,7 +39,7 @@ pub fn unplanted_town() -> Town {
   Town { sue, ann: joined("ann"), otter, heron, mill, ash }
 }
 
-fn add_park(sue: TestClient, name: Name, east: Kilometers) -> Text {
+pub fn add_park(sue: TestClient, name: Name, east: Kilometers) -> Text {
   sue.send(Server.parks.add(ParkDetails { name, position: Position { east, north: 0.0 } }))
 }
 
