@@ -5,7 +5,7 @@ import ../share/tags { Tag }
 import ../share/work { Work }
 import ./entry { Entry, crew_correction_limit }
 import ./roles
-import ./state { Park, State, Tree, Truck }
+import ./state { Park, State, Stop, Tree, Truck }
 
 pub fn check_may_log(rank: Int, done: Work) {
   if done is :rain(_) and not roles.is_supervisor(rank) {
@@ -45,6 +45,17 @@ pub fn to_correct(db: State, user_id: Str, rank: Int, number: Int) -> Entry {
   saved = logged(db, number)
   if correction_refusal(user_id, rank, saved) is some(reason) { fail calls.forbidden(reason) }
   saved
+}
+
+pub fn may_release(user_id: Str, rank: Int, stop: Stop) -> Bool {
+  roles.is_supervisor(rank) or stop.added_by == user_id
+}
+
+pub fn check_may_release(db: State, user_id: Str, rank: Int, stop_id: Str) {
+  stop = db.stops.get(stop_id) else fail calls.not_found("That stop has already ended.")
+  if not may_release(user_id, rank, stop) {
+    fail calls.forbidden("Only whoever added a stop, or a supervisor, can release it.")
+  }
 }
 
 pub fn truck(db: State, id: Str) -> Truck {

@@ -14,6 +14,7 @@ import ./people { invited }
 import ./plantings
 import ./reset
 import ./sample
+import ./stops { stop }
 import ./town { dump, fill, planting, rain, run }
 import ./trucks { TruckDetails }
 
@@ -54,6 +55,7 @@ test "only a supervisor can tell what someone's email address is" with scenarios
   two_worlds.run(play, worlds => {
     (admin, (bo, _)) = (signed_in("admin"), invited("bo"))
     log_and_correct(admin, bo, "Vole")
+    take_and_release(admin, bo)
     _ = worlds.secretly_either(
       owner: admin,
       outsiders: [bo, anonymous()],
@@ -99,6 +101,7 @@ fn set_up_users(name: Str) -> Customer {
   (disabled, disabled_id) = invited("gone-{name}")
   admin.send(Server.people.set_disabled(disabled_id, true))
   log_and_correct(admin, user, name)
+  take_and_release(admin, user)
   Customer {
     people: [user],
     staff: [copy admin],  // They may see every user's data.
@@ -137,4 +140,15 @@ fn log_and_correct(admin: TestClient, user: TestClient, place: Str) {
 
   correct(admin, admin.send(Server.logging.add(rain(none, 1.0))), rain(park_id, 2.0))
   set_struck(user, user.send(Server.logging.add(fill(truck_id, 300))), true)
+}
+
+// Nor can they make up a stop. This leaves the user with one, and two short trees that are in none.
+fn take_and_release(admin: TestClient, user: TestClient) {
+  (fleet, all_parks) = (admin.send(Server.trucks.list()), admin.send(Server.parks.list()))
+  (truck_id, park_id, tag) = (fleet[fleet.size - 1].id, all_parks[0].id, Tag(100 * all_parks.size))
+  admin.send(Server.plantings.add(park_id, planting(tag, tag + 2, "Elm", :medium, 30)))
+  user.send(
+    Server.stops.release(user.send(Server.stops.add(stop(truck_id, park_id, tag, tag + 1))))
+  )
+  _ = user.send(Server.stops.add(stop(truck_id, park_id, tag + 2, tag + 2)))
 }

@@ -13,6 +13,7 @@ pub data ListedStop {
   park_id: Text,
   park: Text,
   added_by: Text,
+  may_release: Bool,
   runs: List<Stretch>,  // Its open trees, in tag order. If it has none, it's done.
   liters: Size,
   needs_fill: Bool,
@@ -27,9 +28,9 @@ pub data Board { summary: Summary, rounds: List<Round>, untaken_loads: Tenths }
 // A park's short trees that are in no stop, with the thirstiest first.
 pub data UntakenPark { id: Text, name: Name, position: Position, stretches: List<Stretch> }
 
-export query board(_user: User, db: State, now: Now) -> Board {
+export query board(user: User, db: State, now: Now) -> Board {
   overall = summary.summarize(db, now)
-  rounds = trucks_by_name(db).map(((id, _)) => round_of(db, now, overall.parks, id))
+  rounds = trucks_by_name(db).map(((id, _)) => round_of(user, db, now, overall.parks, id))
   untaken_loads = db.rule.tankloads(liters_in(untaken(db, now, overall.parks)))
   Board { summary: overall, rounds, untaken_loads }
 }
@@ -38,7 +39,7 @@ pub fn trucks_by_name(db: State) -> List<(Text, Truck)> {
   db.trucks.all().to_list().sorted_by(row => unicode.name_key(row.1.name))
 }
 
-pub fn round_of(db: State, now: Moment, parks: [ParkSummary], truck_id: Str) -> Round {
+pub fn round_of(user: User, db: State, now: Moment, parks: [ParkSummary], truck_id: Str) -> Round {
   truck = access.truck(db, truck_id)
   var stops = List<ListedStop>(), left = Size(min(db.balance(truck_id).aboard, truck.capacity))
   for (id, stop) in db.stops.all().to_list() {
@@ -48,8 +49,17 @@ pub fn round_of(db: State, now: Moment, parks: [ParkSummary], truck_id: Str) -> 
     liters = runs.sum(run => run.liters())
     needs_fill = liters > left
     left = max(0, (if needs_fill { truck.capacity } else { left }) - liters)
-    added_by = account.name_of(db, stop.added_by)
-    stops.push(ListedStop { id, park_id: park.id, park: park.name, added_by, runs, liters, needs_fill })
+    stops.push(ListedStop {
+      id,
+      park_id: park.id,
+      park: park.name,
+      added_by: account.name_of(db, stop.added_by),
+      may_release: access.may_release(user.id, user.role, stop),
+      runs,
+      liters,
+      needs_fill,
+    })
+
   }
 
   Round { truck_id, truck: truck.name, stops, left }

@@ -180,6 +180,11 @@ pub State is saved_state.Stored {
     kept_owned = tx.keeps_rule("nobody takes a stop in someone else's name", is_owned)
     proved require kept_owned
 
+    may_end =
+      stops.all_old_rows(before.stops, it => it.added_by == tx.user_id or it.has_ended(tx.now))
+    kept_stops = tx.keeps_rule("a crew releases only its own stops", is_supervisor or may_end)
+    proved require kept_stops
+
     stays_put = last_stops.all_changes(before.last_stops, (tag, _, _) => {
       before.stop_of(tag, tx.now) is none or not trees.has(tag)
     })

@@ -215,6 +215,12 @@ test "nobody takes a stop in someone else's name" {
   expect is_allowed(user_id, db => db.stops.put("first", stop_by("ann"))) == (user_id == "ann")
 }
 
+test "a crew releases only its own stops" {
+  (user_id, ends_in) = (each("ann", "bo", "sue"), each(1ms, 0s))
+  expect is_allowed(user_id, db => db.stops.remove("first"), before: with_a_stop(ends_in: ends_in))
+    == (user_id != "bo" or ends_in == 0s)
+}
+
 test "a tree stays in its stop for as long as both last" {
   (ends_in, is_free) = each((1ms, false), (0s, true))
   expect is_free == is_allowed("sue", before: with_a_stop(ends_in: ends_in), db => {

@@ -1,4 +1,5 @@
-// Taking stops. That only says which truck is going to which trees, and changes nothing in the log.
+// Taking and releasing stops. They say which truck is going to which trees, and change nothing in
+// the log.
 import calls
 import server/backend { Tx }
 import ../share/tags { Tag }
@@ -17,6 +18,7 @@ export mutation add(edit db: State, edit tx: Tx, proposal: Proposal) -> Text {
   found = Survey(db, tx.now)
   check_untaken(db, proposal.tags, tx.now)
   check_need(db, found, proposal)
+  forget_ended(edit db, tx.now)
 
   Proposal { truck_id, park_id, tags } = proposal
   (id, ends_at) = (tx.new_id(), Calendar(db.rule).next_midnight(tx.now))
@@ -24,6 +26,18 @@ export mutation add(edit db: State, edit tx: Tx, proposal: Proposal) -> Text {
   for tag in tags { db.last_stops.put(tag, id) }
 
   id
+}
+
+export mutation release(edit db: State, edit tx: Tx, id: Text) {
+  access.check_may_release(db, tx.user_id, tx.role, id)
+  db.stops.remove(id)
+}
+
+// A stop counts for nothing once its time is up, so this only keeps the table small.
+fn forget_ended(edit db: State, now: Moment) {
+  for (id, stop) in db.stops.all().to_list() {
+    if stop.has_ended(now) { db.stops.remove(id) }
+  }
 }
 
 fn check_untaken(db: State, tags: [Tag], now: Moment) {

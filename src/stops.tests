@@ -5,7 +5,8 @@
 //
 // Heron, Newt and Otter each hold 2,000 L and are full.
 import calls { Edit, Seen }
-import server/scenarios { TestClient }
+import time
+import server/scenarios { TestClient, kill, move_clock, start }
 import ../share/tags { TagRange }
 import ../share/units { Name, Tenths }
 import ./account { joined, signed_in }
@@ -14,6 +15,7 @@ import ./logging
 import ./main { play }
 import ./plantings
 import ./rounds { ListedStop }
+import ./rule
 import ./summary
 import ./town { add_park, fill, planting, rain, run }
 import ./trees
@@ -193,5 +195,71 @@ test "a stop that needs more than is left starts from a full tank" {
     // The first stop has now outgrown the tank, and leaves nothing for the second.
     town.resize(town.heron, "Heron", 1_100)
     expect town.round(town.heron).map(it => it.ends_with("fill first")) == [true, true, true, false]
+  })
+}
+
+test "whoever added a stop, or a supervisor, can release it" {
+  play(() => {
+    town = dry_town()
+    id = town.send_heron()
+    expect town.bo.send(Server.stops.release(id)) fails e and e.kind is :forbidden
+    each(town.ann, town.sue).send(Server.stops.release(id))
+    expect town.round(town.heron).is_empty() and town.untaken() == 2.5
+
+    // A late press doesn't release the stop that has since taken the same trees.
+    _ = town.send_heron()
+    expect town.sue.send(Server.stops.release(id)) fails e and e.kind is :not_found
+    expect town.round(town.heron) == ["Mill: 101–120 at 100, 2000 L"]
+  })
+}
+
+fn move_clock_to(day_and_time: Str) {
+  move_clock((time.parse("2027-03-{day_and_time}Z") else panic("that's a time")) - Clock.now())
+}
+
+test "a stop survives a restart, ends at midnight, and isn't brought back by another time zone" {
+  play(() => {
+    town = dry_town()
+    move_clock_to("01T23:00:00")
+    _ = town.send_heron()
+    kill()
+    start([])
+    move_clock_to("01T23:59:59")
+    expect town.round(town.heron) == ["Mill: 101–120 at 100, 2000 L"]
+    move_clock_to("02T00:00:00")
+    expect town.round(town.heron).is_empty() and town.untaken() == 2.5
+
+    is_retaken = each(true, false)
+    if is_retaken {
+      _ = town.bo.send(Server.stops.add(stop(town.newt, town.mill, 101, 120)))
+    }
+
+    town.sue.send(Server.rule.set_time_zone("America/Denver"))
+    expect town.round(town.heron).is_empty()
+    if not is_retaken { return }
+
+    // Denver's midnight is at 07:00, and Newt's stop outlasts it.
+    move_clock_to("02T23:59:59")
+    expect town.round(town.newt) == ["Mill: 101–120 at 100, 2000 L"]
+    move_clock_to("03T00:00:00")
+    expect town.round(town.newt).is_empty()
+  })
+}
+
+test "a stop ends at the parks' own midnight, however long the day is" {
+  // Chicago's clocks go forward on the 14th, and Beirut's skip the midnight that begins the 28th.
+  (time_zone, taken_at, last_second, midnight) = each(
+    ("America/Chicago", "14T06:00:00", "15T04:59:59", "15T05:00:00"),
+    ("Asia/Beirut", "27T12:00:00", "27T21:59:59", "27T22:00:00"),
+  )
+  play(() => {
+    town = dry_town()
+    town.sue.send(Server.rule.set_time_zone(time_zone))
+    move_clock_to(taken_at)
+    _ = town.send_heron()
+    move_clock_to(last_second)
+    expect town.round(town.heron).size == 1
+    move_clock_to(midnight)
+    expect town.round(town.heron).is_empty()
   })
 }
