@@ -99,8 +99,12 @@ form output { font-weight: 600; color: var(--water) }
 
 /* Where next */
 .where-next { display: grid; gap: 1.5rem 2.5rem; grid-template-columns: repeat(auto-fit, minmax(min(100%, 24rem), 1fr)); align-items: start }
-.stop { padding: .9rem 1rem .25rem }
-.stop > *, .stop h3 { margin: 0 }
+.stop, .taken { padding: .9rem 1rem .25rem }
+:is(.stop, .taken) > *, :is(.stop, .taken) h3, .where-next header h2 { margin: 0 }
+.round { display: grid; gap: .6rem; grid-template-columns: minmax(0, 1fr); margin: 0; padding: 0; list-style: none }
+.taken { margin: 0; border-inline-start: 4px solid var(--water); overflow-wrap: anywhere }
+.taken > p { margin-bottom: .5rem }
+.taken.done { border-inline-start-color: var(--border); background: none; box-shadow: none }
 .stop.best { border-color: var(--primary); box-shadow: 0 0 0 1px var(--primary) }
 .map { display: grid; gap: .5rem; margin: 0 }
 .map p { margin: 0 0 .25rem }

@@ -4,8 +4,9 @@ import ../share/tags { TagRange }
 import ../share/units { Position, Tenths, yard }
 import ./access
 import ./calendar { Calendar }
+import ./rounds { Round, UntakenPark }
 import ./state { State }
-import ./summary { ParkSummary }
+import ./summary
 import ./survey { Condition, LivingTree, Stretch }
 
 // A stop that a truck could take: a park, and the runs that would bring its thirstiest trees right
@@ -14,13 +15,15 @@ pub data Offer { key park_id: Text, name: Text, distance: Tenths, runs: List<Str
 
 pub data Advice {
   truck_id: Text,
+  round: Round,
   place: Text,
   position: Position,
   liters: Int,
-  // If so, what's aboard is too little for any tree, and `liters` is a full tank.
+  // If so, what's left after the round is too little for any tree, and `liters` is a full tank.
   needs_fill: Bool,
-  is_any_tree_short: Bool,
-  stops: List<Offer>,  // Each is a different use for the same water. The best comes first.
+  short_liters: Int,
+  untaken_liters: Int,  // What the short trees that are in no stop need.
+  stops: List<Offer>,   // Each is a different use for the same water. The best comes first.
 }
 
 pub type Start = last_seen | the_yard | park(Text)
@@ -28,21 +31,19 @@ pub type Start = last_seen | the_yard | park(Text)
 // A drive of this length halves what a stop is worth.
 const long_drive: Tenths = 5.0
 
-// The advice is for what the log says is aboard, up to the tank's size. It's for a full tank only
-// if that would satisfy a short tree, and what's aboard would satisfy none.
-spec fn Advice.suits(self, db: State, parks: [ParkSummary]) -> Bool {
+// The advice is for what's left after the round. It's for a full tank only if that would satisfy a
+// short tree that's in no stop, and what's left would satisfy none.
+spec fn Advice.suits(self, db: State, parks: [UntakenPark]) -> Bool {
   truck = db.trucks.row(@truck_id) else return false
-  aboard = min(db.aboard(@truck_id), truck.capacity)
-  @needs_fill == (is_too_little(aboard, parks) and not is_too_little(truck.capacity, parks))
-    and @is_any_tree_short == parks.any(park => park.shortfall.trees > 0)
-    and @liters == (if @needs_fill { truck.capacity } else { aboard })
+  @needs_fill == (is_too_little(@round.left, parks) and not is_too_little(truck.capacity, parks))
+    and @liters == (if @needs_fill { truck.capacity } else { @round.left })
     and are_stops_for(@stops, parks, @liters)
 }
 
 // Falls back on the first truck, and gives none if there are no trucks.
-export query for_truck(_user: User, db: State, now: Now, chosen_id: Text, start: Start) -> Advice? {
+export query for_truck(user: User, db: State, now: Now, chosen_id: Text, start: Start) -> Advice? {
   claim if succeeds and result is some(advised) {
-    advised.suits(db, summary.summarize(db, now).parks)
+    advised.suits(db, rounds.untaken(db, now, summary.summarize(db, now).parks))
   }
 
   // A truck that exists gets advice of its own, at least from the yard.
@@ -52,7 +53,7 @@ export query for_truck(_user: User, db: State, now: Now, chosen_id: Text, start:
 
   // A driver is only sent for a fill if the tank has room, and there's then somewhere to go.
   claim if succeeds and result is some(advised) and advised.needs_fill {
-    db.aboard(advised.truck_id) < advised.liters and not advised.stops.is_empty()
+    advised.round.left < advised.liters and not advised.stops.is_empty()
   }
 
   truck_id = if db.trucks.has(chosen_id) {
@@ -62,25 +63,31 @@ export query for_truck(_user: User, db: State, now: Now, chosen_id: Text, start:
   }
 
   capacity = access.truck(db, truck_id).capacity
+  overall = summary.summarize(db, now)
+  round = rounds.round_of(user, db, now, overall.parks, truck_id)
   park_id: Text? = match start {
-    :last_seen => last_park_today(db, truck_id, now)
+    :last_seen => match round.stops.last_where(it => not it.runs.is_empty()) {
+      some(last) => last.park_id
+      none => last_park_today(db, truck_id, now)
+    }
     :the_yard => none
     :park(id) => id
   }
 
   park = if park_id is some(id) { some(access.park(db, id)) } else { none }
-  (position, parks) = (park?.position else yard, summary.summarize(db, now).parks)
-  aboard = Size(min(db.balance(truck_id).aboard, capacity))
-  needs_fill = best_stops(parks, position, aboard).is_empty()
+  (position, parks) = (park?.position else yard, rounds.untaken(db, now, overall.parks))
+  needs_fill = best_stops(parks, position, round.left).is_empty()
     and not best_stops(parks, position, capacity).is_empty()
-  liters: Size = if needs_fill { capacity } else { aboard }
+  liters: Size = if needs_fill { capacity } else { round.left }
   Advice {
     truck_id,
+    round,
     place: park?.name else "the yard",
     position,
     liters,
     needs_fill,
-    is_any_tree_short: parks.any(it => it.shortfall.trees > 0),
+    short_liters: overall.shortfall.liters,
+    untaken_liters: rounds.liters_in(parks),
     stops: best_stops(parks, position, liters),
   }
 }
@@ -105,13 +112,13 @@ spec fn can_help(liters: Int, stretches: [Stretch]) -> Bool {
   }
 }
 
-spec fn is_too_little(liters: Int, parks: [ParkSummary]) -> Bool {
+spec fn is_too_little(liters: Int, parks: [UntakenPark]) -> Bool {
   opaque
 
   every park in parks { not can_help(liters, park.stretches) }
 }
 
-spec fn Offer.is_plan_for(self, park: ParkSummary, liters: Int) -> Bool {
+spec fn Offer.is_plan_for(self, park: UntakenPark, liters: Int) -> Bool {
   opaque
 
   @park_id == park.id
@@ -121,7 +128,7 @@ spec fn Offer.is_plan_for(self, park: ParkSummary, liters: Int) -> Bool {
 }
 
 // There's a stop for just those parks where the water would bring a short tree up to date.
-spec fn are_stops_for(stops: [Offer], parks: [ParkSummary], liters: Int) -> Bool {
+spec fn are_stops_for(stops: [Offer], parks: [UntakenPark], liters: Int) -> Bool {
   opaque
 
   every stop in stops {
@@ -136,7 +143,7 @@ spec fn are_stops_for(stops: [Offer], parks: [ParkSummary], liters: Int) -> Bool
     }
 }
 
-fn best_stops(parks: [ParkSummary], position: Position, liters: Size) -> List<Offer> {
+fn best_stops(parks: [UntakenPark], position: Position, liters: Size) -> List<Offer> {
   proved require every park in parks { survey.is_thirstiest_first(park.stretches) }
   claim are_stops_for(result, parks, liters)
   claim result.is_empty() == is_too_little(liters, parks)
@@ -145,7 +152,7 @@ fn best_stops(parks: [ParkSummary], position: Position, liters: Size) -> List<Of
   stops.filter(stop => not stop.runs.is_empty()).sorted_by(stop => -stop.worth())
 }
 
-fn stop_at(park: ParkSummary, position: Position, liters: Size) -> Offer {
+fn stop_at(park: UntakenPark, position: Position, liters: Size) -> Offer {
   proved require survey.is_thirstiest_first(park.stretches)
   claim result.is_plan_for(park, liters)
   claim result.runs.is_empty() != can_help(liters, park.stretches)

@@ -22,7 +22,8 @@ pub data ListedStop {
 // `left` is the water that the truck will have at the end.
 pub data Round { key truck_id: Text, truck: Name, stops: List<ListedStop>, left: Size }
 
-// The rounds come with the summary that they were worked out from, so that a screen's figures agree.
+// The rounds come with the summary that they were worked out from, so that a screen's figures
+// agree.
 pub data Board { summary: Summary, rounds: List<Round>, untaken_loads: Tenths }
 
 // A park's short trees that are in no stop, with the thirstiest first.
@@ -59,7 +60,6 @@ pub fn round_of(user: User, db: State, now: Moment, parks: [ParkSummary], truck_
       liters,
       needs_fill,
     })
-
   }
 
   Round { truck_id, truck: truck.name, stops, left }

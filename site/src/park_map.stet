@@ -72,7 +72,7 @@ pub view ParkMap(parks: List<ParkSummary>, advised: Advice) {
     <figcaption>
       <Legend/>
       <p class="footnote">
-        "The pin is the truck. Each park shows its shortfall in tankloads, in the color of its thirstiest tree."
+        "The pin is where the truck starts from. Each park shows its shortfall in tankloads, in the color of its thirstiest tree."
       </p>
     </figcaption>
   </figure>
