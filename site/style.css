@@ -68,9 +68,10 @@ a.entry:hover { background: var(--muted) }
 .truck > *, .truck header > * { margin: 0 }
 .truck header { display: flex; align-items: baseline; justify-content: space-between; gap: .5rem }
 .truck header p { color: var(--muted-foreground); white-space: nowrap }
-.truck strong { color: var(--foreground); font-size: 1.15rem }
+.truck header strong { color: var(--foreground); font-size: 1.15rem }
 .truck .buttons { display: grid; gap: .4rem; grid-template-columns: 1fr 1fr 1fr auto }
 .truck .buttons > * { min-height: 2.5rem; padding-inline: .5rem }
+.next-stop { overflow-wrap: anywhere }
 .gauge { height: .8rem; border-radius: 1rem; overflow: hidden; background: color-mix(in oklab, var(--water) 14%, transparent) }
 .gauge > div { height: 100%; background: var(--water); transition: width .5s }
 form output { font-weight: 600; color: var(--water) }
@@ -93,6 +94,9 @@ form output { font-weight: 600; color: var(--water) }
 .summary .total strong { font-size: 1.6rem; color: var(--water) }
 .summary td { padding-block: .5rem }
 .summary td small { display: block; white-space: nowrap; color: var(--muted-foreground) }
+.summary header > div { text-align: end }
+.trucks-due { font-size: .85rem; color: var(--water); overflow-wrap: anywhere }
+.trucks-due svg { margin-inline-end: .3rem }
 .thirstiest { font-size: .9rem; white-space: nowrap }
 .loads { font-size: 1.1rem }
 .footnote { font-size: .85rem; color: var(--muted-foreground) }

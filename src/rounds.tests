@@ -139,3 +139,56 @@ test "a tree that has come to need more than the tank holds is suggested one tan
     expect tab.value("Liters for each tree") == "2000"
   })
 }
+
+test "the first screen follows the rounds as others work, until midnight ends them" {
+  play(() => {
+    town = dry_town()
+    tab = town.sue.open_tab("/")
+    expect outlook(tab) == ["2.5 tankloads", "2.5 in no stop"]
+    for (truck_id, park_id, first, last) in [
+      (town.newt, town.mill, 101, 112),
+      (town.newt, town.ash, 201, 210),
+      (town.heron, town.mill, 121, 130),
+    ] {
+      _ = town.ann.send(Server.stops.add(stop(truck_id, park_id, first, last)))
+    }
+
+    wait(5s)
+    expect outlook(tab) == [
+      "Next: Mill 101–112 · 1,200 L",
+      "Next: Mill 121–130 · 1,000 L",
+      "2.5 tankloads",
+      "0.9 in no stop",
+      "Heron, Newt",
+      "Newt",
+    ]
+
+    // That finishes Newt's first stop, and leaves Heron's with 70 L for 121, and a gap at 125.
+    for done in [
+      run(town.newt, 101, 112, 100),
+      run(town.otter, 121, 121, 30),
+      run(town.otter, 125, 125, 100),
+    ] {
+      _ = town.bo.send(Server.logging.add(done))
+    }
+
+    wait(5s)
+    expect outlook(tab) == [
+      "Next: Ash 201–210 · 1,000 L Fill first",
+      "Next: Mill 121–124, 126–130 · 870 L",
+      "1.9 tankloads",
+      "0.9 in no stop",
+      "Newt",
+      "Heron",
+    ]
+
+    move_clock(14h + 59m)
+    wait(1m)
+    expect outlook(tab) == ["1.9 tankloads", "1.9 in no stop"]
+  })
+}
+
+// The cards are in the order Otter, Newt, Heron, and the park with the greatest shortfall is first.
+fn outlook(tab: BrowserTab) -> List<Text> {
+  tab.texts(css(".next-stop, .total, .untaken, .trucks-due"))
+}

@@ -4,7 +4,7 @@ import locale
 import ../../src/account
 import ../../src/log { Filter }
 import ../../src/parks
-import ../../src/summary
+import ../../src/rounds
 import ../../src/trucks
 import ./entry_list { EntryList }
 import ./getting_started { GettingStarted, TimeZoneHint }
@@ -16,7 +16,8 @@ import ./truck_card { TruckCard }
 // `show` is "", "mine", "rain" or a truck's id.
 view LogScreen(edit show: Text = "", edit page: Int = 1) at "/" in Shell {
   live shown = await Server.log.page(filter_named(@show), @page)
-  live overall = await Server.summary.overall()
+  live board = await Server.rounds.board()
+  live overall = @board.summary
   live fleet = await Server.trucks.list()
   live all_parks = await Server.parks.list()
   live is_supervisor = await Server.account.is_supervisor()
@@ -46,13 +47,19 @@ view LogScreen(edit show: Text = "", edit page: Int = 1) at "/" in Shell {
     }
   }
   <div class="cards fleet">
-    for truck in @fleet { <TruckCard truck={truck} on.log={@intent = value}/> }
+    for truck in @fleet {
+      <TruckCard
+        truck={truck}
+        round={@board.rounds.first_where(it => it.truck_id == truck.id)}
+        on.log={@intent = value}
+      />
+    }
   </div>
   if @intent is some(intent) {
     <NewEntry intent={intent} fleet={@fleet} all_parks={@all_parks} on.close={@intent = none}/>
   }
   <div class="log-and-summary">
-    <SummaryTable overall={@overall}/>
+    <SummaryTable board={@board}/>
     <section class="log">
       <header>
         <h2>"Log"</h2>

@@ -13,6 +13,20 @@ pub fn water_text(runs: [Stretch]) -> Text {
   "{liters_text(liters)} for {trees.with_noun("tree", "trees")}"
 }
 
+// Runs that follow one another are shown as one range, whatever their species and needs.
+pub fn tags_text(runs: [Stretch]) -> Text {
+  var spans = List<(Tag, Tag)>()
+  for run in runs {
+    if spans.last()?.1 == run.tags.first - 1 {
+      spans[spans.size - 1].1 = run.tags.last
+    } else {
+      spans.push((run.tags.first, run.tags.last))
+    }
+  }
+
+  spans.map(((first, last)) => if first == last { "{first}" } else { "{first}–{last}" }).join(", ")
+}
+
 // Asks for just the trees that were shown.
 pub fn proposal(truck_id: Text, offer: Offer) -> Proposal {
   tags = offer.runs.flat_map(run => List.filled_by(run.tags.count(), i => Tag(run.tags.first + i)))

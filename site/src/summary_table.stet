@@ -1,22 +1,28 @@
 // The compact table beside the log.
+import icons { Icon }
 import extra/data_table { column }
 import ../../share/units { liters_text }
-import ../../src/summary { ParkSummary, Summary }
+import ../../src/rounds { Board, Round }
+import ../../src/summary { ParkSummary }
 import ./levels { Dot, Legend }
 
-pub view SummaryTable(overall: Summary) {
+pub view SummaryTable(board: Board) {
+  live overall = board.summary
   live columns = [
     column("name", "Park", cell_class: "wrap"),
     column("thirstiest", "Thirstiest trees", cell_class: "wrap", has_data: false),
     column("shortfall.tankloads", "Loads"),
   ]
-  live table = data_table.table(overall.parks, park => park.id, @columns)
-  live short = overall.shortfall
+  live table = data_table.table(@overall.parks, park => park.id, @columns)
+  live short = @overall.shortfall
 
   <section class="card summary">
     <header>
       <h2>"Shortfall"</h2>
-      <p class="total"><strong class="number">"{@short.tankloads}"</strong>" tankloads"</p>
+      <div>
+        <p class="total"><strong class="number">"{@short.tankloads}"</strong>" tankloads"</p>
+        <p class="untaken muted">"{board.untaken_loads} in no stop"</p>
+      </div>
     </header>
     <data_table.Table
       table={@table}
@@ -29,6 +35,7 @@ pub view SummaryTable(overall: Summary) {
           "name" => {
             <a class="row-link" href="/parks/{park.id}">{park.name}</a>
             <small>"{park.shortfall.trees} of {park.tree_count} short"</small>
+            <TrucksDue park_id={park.id} rounds={board.rounds}/>
           }
           "thirstiest" => <Thirstiest park={park}/>
           else => <strong class="loads" class.muted={park.shortfall.trees == 0}>
@@ -39,9 +46,17 @@ pub view SummaryTable(overall: Summary) {
     </data_table.Table>
     <Legend/>
     <p class="footnote">
-      "{@short.trees.with_noun("tree is", "trees are")} short of water, by {liters_text(@short.liters)}. A tankload is {liters_text(overall.tankload)}."
+      "{@short.trees.with_noun("tree is", "trees are")} short of water, by {liters_text(@short.liters)}. A tankload is {liters_text(@overall.tankload)}."
     </p>
   </section>
+}
+
+view TrucksDue(park_id: Text, rounds: List<Round>) {
+  live due = rounds.filter(round => round.stops.any(it => it.park_id == park_id and not it.runs.is_empty()))
+
+  if not @due.is_empty() {
+    <div class="trucks-due"><Icon name={icons.truck}/>{@due.map(it => copy it.truck).join(", ")}</div>
+  }
 }
 
 view Thirstiest(park: ParkSummary) {
