@@ -121,6 +121,13 @@ form output { font-weight: 600; color: var(--water) }
 .map .pin path { fill: var(--water); stroke: var(--card) }
 .map .pin circle { fill: var(--card) }
 
+/* Rounds */
+main.flow > form.planner { max-width: none }
+.planner > :is(h2, p), .rounds h2, .plan :is(h3, ol) { margin-block: 0 }
+.quotas { display: grid; gap: .75rem; grid-template-columns: repeat(auto-fill, minmax(7.5rem, 1fr)); align-items: end }
+.rounds { align-items: start }
+.quotas, .rounds h2, .plan { overflow-wrap: anywhere }
+
 /* Parks and trees */
 .park { display: grid; grid-template-rows: auto auto 1fr auto }
 .park > * { margin: 0 }

@@ -7,12 +7,15 @@ import ../share/units { Name, yard }
 import ./account { joined, mailed_code, signed_in }
 import ./advice
 import ./corrections { correct, set_struck }
+import ./log
 import ./logging
 import ./main { play }
 import ./parks { ParkDetails }
 import ./people { invited }
+import ./plan { Quota }
 import ./plantings
 import ./reset
+import ./rounds
 import ./sample
 import ./stops { stop }
 import ./town { dump, fill, planting, rain, run }
@@ -72,8 +75,13 @@ test "only a supervisor can tell what someone's email address is" with scenarios
       advising = Server.advice.for_truck(truck.id, :last_seen)
       expect bo.post_call(advising).status() == 200
         and anonymous().post_call(advising).status() == 401
+      planning = Server.plan.preview([Quota { truck_id: truck.id, stops: 1 }])
+      expect bo.post_call(planning).status() == 403
+        and anonymous().post_call(planning).status() == 401
     }
 
+    reading = Server.log.page(:everything, 1)
+    expect bo.post_call(reading).status() == 200 and anonymous().post_call(reading).status() == 401
     expect bo.send(Server.sample.load("UTC")) fails e and e.kind is :forbidden
     expect anonymous().send(Server.sample.load("UTC")) fails e and e.kind is :signed_out
   })
@@ -107,6 +115,7 @@ fn set_up_users(name: Str) -> Customer {
     staff: [copy admin],  // They may see every user's data.
     staff_only: [
       "/_calls/people/*",
+      "/_calls/plan/*",
       "/_calls/sample/*",
       "/_calls/trees/* except /_calls/trees/story /_calls/trees/written_off",
       "/_calls/plantings/* except /_calls/plantings/list",
@@ -142,13 +151,18 @@ fn log_and_correct(admin: TestClient, user: TestClient, place: Str) {
   set_struck(user, user.send(Server.logging.add(fill(truck_id, 300))), true)
 }
 
-// Nor can they make up a stop. This leaves the user with one, and two short trees that are in none.
+// Nor can they make up a stop or a plan. This leaves the user with a stop, and two trees in none.
 fn take_and_release(admin: TestClient, user: TestClient) {
   (fleet, all_parks) = (admin.send(Server.trucks.list()), admin.send(Server.parks.list()))
   (truck_id, park_id, tag) = (fleet[fleet.size - 1].id, all_parks[0].id, Tag(100 * all_parks.size))
   admin.send(Server.plantings.add(park_id, planting(tag, tag + 2, "Elm", :medium, 30)))
-  user.send(
-    Server.stops.release(user.send(Server.stops.add(stop(truck_id, park_id, tag, tag + 1))))
-  )
+  id = user.send(Server.stops.add(stop(truck_id, park_id, tag, tag + 1)))
+  user.send(Server.stops.release(id))
+  admin.send(Server.plan.save([tag, tag + 1].map(it => stop(truck_id, park_id, it, it))))
+  for round in admin.send(Server.rounds.board()).rounds {
+    if round.truck_id != truck_id { continue }
+    for planned in round.stops { admin.send(Server.stops.release(planned.id)) }
+  }
+
   _ = user.send(Server.stops.add(stop(truck_id, park_id, tag + 2, tag + 2)))
 }

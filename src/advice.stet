@@ -143,7 +143,7 @@ spec fn are_stops_for(stops: [Offer], parks: [UntakenPark], liters: Int) -> Bool
     }
 }
 
-fn best_stops(parks: [UntakenPark], position: Position, liters: Size) -> List<Offer> {
+pub fn best_stops(parks: [UntakenPark], position: Position, liters: Size) -> List<Offer> {
   proved require every park in parks { survey.is_thirstiest_first(park.stretches) }
   claim are_stops_for(result, parks, liters)
   claim result.is_empty() == is_too_little(liters, parks)

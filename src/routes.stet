@@ -8,6 +8,7 @@ import ./log
 import ./logging
 import ./parks
 import ./people
+import ./plan
 import ./plantings
 import ./reset
 import ./rounds
@@ -34,6 +35,7 @@ pub fn add(edit router: backend.Router) {
   logging.add_routes(edit router)
   parks.add_routes(edit router)
   people.add_routes(edit router)
+  plan.add_routes(edit router)
   plantings.add_routes(edit router)
   reset.add_routes(edit router)
   rounds.add_routes(edit router)

@@ -16,9 +16,13 @@ pub data Proposal { truck_id: Text, park_id: Text, tags: List<Tag> }
 // Returns the stop's id.
 export mutation add(edit db: State, edit tx: Tx, proposal: Proposal) -> Text {
   found = Survey(db, tx.now)
+  forget_ended(edit db, tx.now)
+  record(edit db, edit tx, found, proposal)
+}
+
+pub fn record(edit db: State, edit tx: Tx, found: Survey, proposal: Proposal) -> Text {
   check_untaken(db, proposal.tags, tx.now)
   check_need(db, found, proposal)
-  forget_ended(edit db, tx.now)
 
   Proposal { truck_id, park_id, tags } = proposal
   (id, ends_at) = (tx.new_id(), Calendar(db.rule).next_midnight(tx.now))
@@ -34,7 +38,7 @@ export mutation release(edit db: State, edit tx: Tx, id: Text) {
 }
 
 // A stop counts for nothing once its time is up, so this only keeps the table small.
-fn forget_ended(edit db: State, now: Moment) {
+pub fn forget_ended(edit db: State, now: Moment) {
   for (id, stop) in db.stops.all().to_list() {
     if stop.has_ended(now) { db.stops.remove(id) }
   }

@@ -10,6 +10,7 @@ import ./park_screen
 import ./parks_screen
 import ./people_screen
 import ./reset_screens
+import ./rounds_screen
 import ./rule_screen
 import ./sign_in { SignInForm }
 import ./tree_screen

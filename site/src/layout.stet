@@ -64,6 +64,9 @@ view Sections() {
     <a href="/next" aria-current={if is_under(["next"]) { "page" }}>
       <Icon name={icons.navigation}/>"Where next"
     </a>
+    <a href="/rounds" aria-current={if is_under(["rounds"]) { "page" }}>
+      <Icon name={icons.route}/>"Rounds"
+    </a>
     <a href="/parks" aria-current={if is_under(["parks", "trees"]) { "page" }}>
       <Icon name={icons.trees}/>"Parks"
     </a>
