@@ -64,14 +64,15 @@ a.entry:hover { background: var(--muted) }
 
 /* Trucks */
 .fleet { grid-template-columns: repeat(auto-fit, minmax(min(100%, 17rem), 1fr)) }
-.truck { display: grid; gap: .65rem; padding: .9rem 1rem; align-content: space-between }
+.truck { display: flex; flex-direction: column; gap: .65rem; padding: .9rem 1rem }
 .truck > *, .truck header > * { margin: 0 }
 .truck header { display: flex; align-items: baseline; justify-content: space-between; gap: .5rem }
 .truck header p { color: var(--muted-foreground); white-space: nowrap }
 .truck header strong { color: var(--foreground); font-size: 1.15rem }
-.truck .buttons { display: grid; gap: .4rem; grid-template-columns: 1fr 1fr 1fr auto }
+.truck .buttons { display: grid; gap: .4rem; grid-template-columns: 1fr 1fr 1fr auto; margin-top: auto }
 .truck .buttons > * { min-height: 2.5rem; padding-inline: .5rem }
 .next-stop { overflow-wrap: anywhere }
+.next-stop span { display: inline-block }
 .gauge { height: .8rem; border-radius: 1rem; overflow: hidden; background: color-mix(in oklab, var(--water) 14%, transparent) }
 .gauge > div { height: 100%; background: var(--water); transition: width .5s }
 form output { font-weight: 600; color: var(--water) }
@@ -94,6 +95,7 @@ form output { font-weight: 600; color: var(--water) }
 .summary .total strong { font-size: 1.6rem; color: var(--water) }
 .summary td { padding-block: .5rem }
 .summary td small { display: block; white-space: nowrap; color: var(--muted-foreground) }
+@media (max-width: 24rem) { .summary td small { white-space: normal } }
 .summary header > div { text-align: end }
 .trucks-due { font-size: .85rem; color: var(--water); overflow-wrap: anywhere }
 .trucks-due svg { margin-inline-end: .3rem }
@@ -109,6 +111,7 @@ form output { font-weight: 600; color: var(--water) }
 .taken { margin: 0; border-inline-start: 4px solid var(--water); overflow-wrap: anywhere }
 .taken > p { margin-bottom: .5rem }
 .taken.done { border-inline-start-color: var(--border); background: none; box-shadow: none }
+.stop > button { width: 100%; min-height: 2.5rem; margin-block: .25rem .75rem }
 .stop.best { border-color: var(--primary); box-shadow: 0 0 0 1px var(--primary) }
 .map { display: grid; gap: .5rem; margin: 0 }
 .map p { margin: 0 0 .25rem }

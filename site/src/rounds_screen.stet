@@ -34,7 +34,7 @@ view TruckRound(round: Round) {
   <section class="stack">
     <h2><a href="/next?truck={round.truck_id}">{round.truck}</a></h2>
     if round.stops.is_empty() {
-      <p class="empty">"No stops yet."</p>
+      <p class="muted">"No stops yet."</p>
     } else {
       <ol class="round">
         for i, stop in round.stops {

@@ -23,7 +23,9 @@ pub view TruckCard(truck: ListedTruck, round: Round?, on.log: Intent) {
       <p class="next-stop">
         "Next: "
         <strong>"{next.park} {stop_cards.tags_text(next.runs)}"</strong>
-        " · {liters_text(next.liters)} "
+        " · "
+        <span>"{liters_text(next.liters)}"</span>
+        " "
         if next.needs_fill { <span class="badge warning">"Fill first"</span> }
       </p>
     }

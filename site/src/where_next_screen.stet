@@ -135,17 +135,16 @@ view OfferCard(stop: Offer, truck_id: Text, is_best: Bool, may_log: Bool, on.log
   <article class="card stop" class.best={is_best}>
     <header class="row">
       <h3><a href="/parks/{stop.park_id}">{stop.name}</a></h3>
-      if is_best { <span class="badge primary">"Most good"</span> }
-      <button
-        class="end"
-        class.primary={is_best}
-        aria-label="Take this stop in {stop.name}"
-        on.click={_ = await Server.stops.add(stop_cards.proposal(truck_id, stop))}
-      >
-        "Take this stop"
-      </button>
+      if is_best { <span class="badge primary end">"Most good"</span> }
     </header>
     <p class="muted">"{@how_far} · {stop_cards.water_text(stop.runs)}"</p>
     <RunList runs={stop.runs} may_log={may_log} on.log={on.log(value)}/>
+    <button
+      class.primary={is_best}
+      aria-label="Take this stop in {stop.name}"
+      on.click={_ = await Server.stops.add(stop_cards.proposal(truck_id, stop))}
+    >
+      "Take this stop"
+    </button>
   </article>
 }
