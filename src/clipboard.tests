@@ -20,10 +20,14 @@ pub data Sapling {
   written_off_at: Moment? = none,
 }
 
+// A stop, which the model keeps until it's released.
+pub data Errand { id: Text, truck_id: Text, park_id: Text, tags: List<Int>, by: Int, ends_at: Moment }
+
 pub data Clipboard {
   capacities: Map<Text, Int>,
   trees: Map<Int, Sapling>,
   lines: List<Line> = [],
+  errands: List<Errand> = [],
   rule: ThirstRule = usual_rule,
   ahead_of_utc: Duration = 0s,
 }
@@ -142,4 +146,54 @@ pub fn Clipboard.park(self, park_id: Str, now: Moment) -> List<(Int, Condition)>
   tags.map(tag => (tag, @condition(tag, now))).sorted_by(((tag, it)) => {
     (-it.days_behind.units, it.last_watered?.day_number() else 0, tag)
   })
+}
+
+// ## Stops
+
+pub fn Clipboard.is_taken(self, tag: Int, now: Moment) -> Bool {
+  @errands.any(it => now < it.ends_at and it.tags.has(tag))
+}
+
+// Those of the tags that are on a short tree in the park.
+pub fn Clipboard.open(self, park_id: Str, tags: [Int], now: Moment) -> List<(Int, Condition)> {
+  @park(park_id, now).filter(((tag, it)) => tags.has(tag) and it.level != :fine).sorted_by(it => it.0)
+}
+
+// Returns false if the stop has to be refused.
+pub fn Clipboard.add_errand(edit self, errand: Errand, now: Moment) -> Bool {
+  short = @open(errand.park_id, errand.tags, now)
+  if errand.tags.any(tag => @is_taken(tag, now))
+      or short.size < errand.tags.size
+      or short.sum(it => it.1.need) > @capacities[errand.truck_id] {
+    return false
+  }
+
+  @errands.push(errand)
+  true
+}
+
+pub fn Clipboard.midnight_after(self, now: Moment) -> Moment {
+  Moment.epoch() + 24h * (@day_of(now) + 1) - @ahead_of_utc
+}
+
+pub data Leg { errand: Errand, open: List<(Int, Condition)>, is_fill_first: Bool }
+
+// Returns a truck's stops, and the water that it has left after them.
+pub fn Clipboard.round(self, truck_id: Str, now: Moment) -> (List<Leg>, Int) {
+  var legs = List<Leg>(), left = min(@balance(truck_id, now).aboard, @capacities[truck_id])
+  for errand in @errands.filter(it => it.truck_id == truck_id and now < it.ends_at) {
+    open = @open(errand.park_id, errand.tags, now)
+    is_fill_first = open.sum(it => it.1.need) > left
+    if is_fill_first { left = @capacities[truck_id] }
+    for (_, condition) in open { left = max(0, left - condition.need) }
+
+    legs.push(Leg { errand, open, is_fill_first })
+  }
+
+  (legs, left)
+}
+
+pub fn Clipboard.untaken_liters(self, now: Moment) -> Int {
+  free = @trees.keys().filter(tag => not @is_taken(tag, now) and @trees[tag].written_off_at is none)
+  free.map(tag => @condition(tag, now)).filter(it => it.level != :fine).sum(it => it.need)
 }

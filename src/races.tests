@@ -11,10 +11,12 @@ import ./log
 import ./logging
 import ./main { play }
 import ./people { invited }
+import ./plan
 import ./plantings
 import ./reset
+import ./stops { dry_town, stop }
 import ./tank { Balance }
-import ./town { fill, run, small_town }
+import ./town { fill, planting, run, small_town }
 import ./trees
 
 with scenarios
@@ -45,7 +47,7 @@ fn race(places: [Int], call: concurrent fn(Int) -> Reply) -> List<Reply> {
   }))
 }
 
-// The only refusal that this allows is one for want of water.
+// The only refusals that this allows are for want of water, and of a stop.
 fn was_saved(reply: Reply) -> Bool {
   expect reply.status() == 200 or (reply.status() == 400 and reply.contains("nothing was saved"))
   reply.status() == 200
@@ -152,6 +154,53 @@ test "when trees are removed while a driver logs a run on them, just one of the 
     expect are_gone or count == 20
     expect replies.map(reply => reply.status()) == if are_gone { [404, 200] } else { [200, 400] }
     expect town.balance(town.otter).poured == if are_gone { 0 } else { 400 }
+  })
+}
+
+test "when three people and a plan go for the same tree at once, just one of them gets it" {
+  places = places_in_order(4, each(0..24))
+  play(() => {
+    town = dry_town()
+    (cy, planned) =
+      (joined("cy"), [stop(town.otter, town.ash, 201, 220), stop(town.otter, town.mill, 115, 115)])
+    replies = race(places, i => match i {
+      0 => town.ann.post_call(Server.stops.add(stop(town.heron, town.mill, 101, 115)))
+      1 => town.bo.post_call(Server.stops.add(stop(town.newt, town.mill, 115, 130)))
+      2 => cy.post_call(Server.stops.add(stop(town.heron, town.mill, 111, 120)))
+      else => town.sue.post_call(Server.plan.save(planned))
+    })
+
+    winner = replies.find_where(was_saved) else panic("one of them gets it")
+    name = ["Heron", "Newt", "Heron", "Otter"][winner]
+    expect replies.count(reply => reply.contains("Tree 11") and reply.contains("stop for {name}"))
+      == 3
+    expect [town.heron, town.newt, town.otter].flat_map(id => town.round(id)) == match winner {
+      0 => ["Mill: 101–115 at 100, 1500 L"]
+      1 => ["Mill: 115–130 at 100, 1600 L"]
+      2 => ["Mill: 111–120 at 100, 1000 L"]
+      else => ["Ash: 201–220 at 100, 2000 L", "Mill: 115 at 100, 100 L, fill first"]
+    }
+  })
+}
+
+test "when a tree is removed while a stop takes it, its tag's next tree is in no stop" {
+  places = each_start_for_two()
+  play(() => {
+    town = dry_town()
+    oaks = Seen.of(town.sue.send(Server.plantings.list(town.mill))[0])
+    replies = race(places, i => if i == 0 {
+      town.ann.post_call(Server.stops.add(stop(town.heron, town.mill, 101, 120)))
+    } else {
+      town.sue.post_call(Server.plantings.remove(oaks, TagRange { first: 120, last: 120 }))
+    })
+
+    town.sue.send(Server.plantings.add(town.mill, planting(120, 120, "Oak", :medium, 30)))
+    expect replies[1].status() == 200
+    if replies[0].status() == 200 {
+      expect town.round(town.heron) == ["Mill: 101–119 at 100, 1900 L"]
+    } else {
+      expect replies[0].contains("No tree has the tag 120") and town.round(town.heron).is_empty()
+    }
   })
 }
 

@@ -10,14 +10,17 @@ import ../share/thirst_rule { ThirstRule, TreeSize }
 import ../share/units { Liters, Tenths }
 import ../share/work { Report, Work }
 import ./account { joined }
-import ./advice
-import ./clipboard { Clipboard, Line, Sapling }
+import ./advice { Offer }
+import ./clipboard { Clipboard, Errand, Line, Sapling }
 import ./corrections { correct, set_struck }
 import ./log
 import ./logging
 import ./main { play }
+import ./plan { Quota }
 import ./plantings { Planting, Stock }
+import ./rounds
 import ./rule
+import ./stops { Proposal }
 import ./summary { Shortfall }
 import ./survey { Condition, Stretch }
 import ./town { Town, dump, fill, rain, run, small_town }
@@ -30,9 +33,10 @@ test "the server agrees with a plain model through a random season" (seed: sim.S
   play(() => {
     var season = Season(seed)
     for _ in 0..6 {
-      for _ in 0..12 { season.take_a_step() }
+      for _ in 0..16 { season.take_a_step() }
       season.check_summary()
       season.check_trucks()
+      season.check_rounds()
     }
 
     season.touch_up_every_line()
@@ -40,11 +44,20 @@ test "the server agrees with a plain model through a random season" (seed: sim.S
     kill()
     start([])
     season.check_summary()
+    season.check_rounds()
     season.check_histories()
   })
 }
 
-type Season { town: Town, users: List<TestClient>, model: Clipboard, rng: Rng }
+type Season {
+  town: Town,
+  users: List<TestClient>,
+  model: Clipboard,
+  rng: Rng,
+  // Every stop and plan that has been shown, since a screen may be out of date when it's pressed.
+  offers: List<Proposal> = [],
+  plans: List<List<Proposal>> = [],
+}
 
 const supervisor = 0  // This is her place among the users.
 
@@ -69,7 +82,7 @@ fn Season.new(seed: sim.Seed) -> Season {
 
 fn Season.take_a_step(edit self) {
   user = @rng.below(@users.size)
-  match @rng.below(24) {
+  match @rng.below(32) {
     0..=2 if not @model.lines.is_empty() => @correct_a_line(user)
     3..=5 if not @model.lines.is_empty() => @strike_or_restore_a_line(user)
     6 => @write_off_or_revive_a_tree()
@@ -80,6 +93,10 @@ fn Season.take_a_step(edit self) {
     11 => @remove_some_trees()
     12 => @replant()
     13 => @log_a_shower_twice()
+    14..=17 => @take_a_stop(user)
+    18 | 19 => @release_a_stop(user)
+    20 => @plan_the_day()
+    21 => move_clock(1h * @rng.below(24))
     else => @add_a_line(user, Report { at: @any_time(), work: @any_work() })
   }
 }
@@ -235,6 +252,10 @@ fn Season.remove_some_trees(edit self) {
   (seen, range) = @any_part() else return
   var after = copy @model
   after.trees.retain((tag, _) => tag < range.first or tag > range.last)
+  for edit errand in after.errands {
+    errand.tags.retain(tag => tag < range.first or tag > range.last)
+  }
+
   was_accepted = is_accepted(() => @town.sue.send(Server.plantings.remove(Seen.of(seen), range)))
   @settle(was_accepted, range.last <= seen.tags.last, after)
 }
@@ -275,6 +296,82 @@ fn Season.change_the_rule(edit self) {
   (@model.rule, @model.ahead_of_utc) = (adjusted, ahead_of_utc)
 }
 
+fn proposal(truck_id: Text, offer: Offer) -> Proposal {
+  Proposal { truck_id, park_id: offer.park_id, tags: tree_by_tree(offer.runs).map(it => Tag(it.0)) }
+}
+
+// The id is filled in once the server has given one.
+fn Season.errand(self, asked: Proposal, by: Int) -> Errand {
+  Errand {
+    id: "",
+    truck_id: asked.truck_id,
+    park_id: asked.park_id,
+    tags: asked.tags.map(tag => Int(tag)),
+    by,
+    ends_at: @model.midnight_after(Clock.now()),
+  }
+}
+
+fn Season.learn_ids(edit self) {
+  for round in @town.ann.send(Server.rounds.board()).rounds {
+    for listed in round.stops {
+      if @model.errands.any(it => it.id == listed.id) { continue }
+      at = @model.errands.find_where(it => it.id == "" and it.truck_id == round.truck_id)
+      @model.errands[at else panic("nobody added that stop")].id = listed.id
+    }
+  }
+}
+
+fn Season.take_a_stop(edit self, user: Int) {
+  truck_id = if @rng.chance(0.5) { @town.otter } else { @town.heron }
+  advised = @users[user].send(Server.advice.for_truck(truck_id, :last_seen)) else panic("it exists")
+  @offers.extend(advised.stops.reversed().map(offer => proposal(truck_id, offer)))
+  if @offers.is_empty() { return }
+  asked = copy @offers[if @rng.chance(0.5) { @offers.size - 1 } else { @rng.below(@offers.size) }]
+  var after = copy @model
+  is_fair = after.add_errand(@errand(asked, user), Clock.now())
+  @settle(is_accepted(() => { _ = @users[user].send(Server.stops.add(asked)) }), is_fair, after)
+  @learn_ids()
+}
+
+fn Season.release_a_stop(edit self, user: Int) {
+  standing = @model.errands.filter(it => Clock.now() < it.ends_at)
+  if standing.is_empty() { return }
+  errand = standing[@rng.below(standing.size)]
+  var after = copy @model
+  after.errands.retain(it => it.id != errand.id)
+  was_accepted = is_accepted(() => @users[user].send(Server.stops.release(errand.id)))
+  @settle(was_accepted, user == supervisor or user == errand.by, after)
+}
+
+fn Season.plan_the_day(edit self) {
+  quotas = [@town.heron, @town.otter].map(truck_id => Quota { truck_id, stops: @rng.below(4) })
+  shown = @town.sue.send(Server.plan.preview(quotas))
+  var scratch = copy @model, expected = List<Proposal>()
+  for turn in 0..3 {
+    for quota in quotas.filter(it => turn < it.stops) {
+      best = copy (@stops_for(scratch, scratch.capacities[quota.truck_id]).first() else continue)
+      park_id = copy scratch.trees[best[0].0].park_id
+      asked = Proposal { truck_id: quota.truck_id, park_id, tags: best.map(it => Tag(it.0)) }
+      expect scratch.add_errand(@errand(asked, supervisor), Clock.now())
+      expected.push(asked)
+    }
+  }
+
+  expect shown.stops.map(it => proposal(it.truck_id, it.offer)) == expected
+  expect shown.untaken_loads == @tankloads(scratch.untaken_liters(Clock.now()))
+
+  @plans.push(expected)
+  saved = copy @plans[if @rng.chance(0.5) { @plans.size - 1 } else { @rng.below(@plans.size) }]
+  var after = copy @model, is_fair = true
+  for asked in saved {
+    if not after.add_errand(@errand(asked, supervisor), Clock.now()) { is_fair = false }
+  }
+
+  @settle(is_accepted(() => @town.sue.send(Server.plan.save(saved))), is_fair, after)
+  @learn_ids()
+}
+
 // ## The checks
 
 fn tree_by_tree(stretches: [Stretch]) -> List<(Int, Condition)> {
@@ -285,8 +382,11 @@ fn tree_by_tree(stretches: [Stretch]) -> List<(Int, Condition)> {
 
 fn Season.shortfall_of(self, living: [(Int, Condition)]) -> Shortfall {
   needs = living.filter(it => it.1.level != :fine).map(it => it.1.need)
-  tenths = (needs.sum() * 10).ceil_div(@model.rule.tankload)
-  Shortfall { trees: needs.size, liters: needs.sum(), tankloads: Tenths.units(tenths) }
+  Shortfall { trees: needs.size, liters: needs.sum(), tankloads: @tankloads(needs.sum()) }
+}
+
+fn Season.tankloads(self, liters: Int) -> Tenths {
+  Tenths.units((liters * 10).ceil_div(@model.rule.tankload))
 }
 
 fn Season.check_summary(self) {
@@ -307,21 +407,41 @@ fn Season.check_trucks(self) {
   for truck_id, capacity in @model.capacities {
     balance = @model.balance(truck_id, Clock.now())
     expect @town.balance(truck_id) == balance
-    with_whats_aboard = @stops_for(min(balance.aboard, capacity))
+    with_whats_left = @stops_for(@model, @model.round(truck_id, Clock.now()).1)
     advised = @town.ann.send(Server.advice.for_truck(truck_id, :the_yard)) else panic("it exists")
     expect advised.truck_id == truck_id
     expect advised.stops.map(stop => tree_by_tree(stop.runs))
-      == if with_whats_aboard.is_empty() { @stops_for(capacity) } else { with_whats_aboard }
+      == if with_whats_left.is_empty() { @stops_for(@model, capacity) } else { with_whats_left }
+  }
+}
+
+fn Season.check_rounds(self) {
+  shown = @town.ann.send(Server.rounds.board())
+  expect shown.summary == @town.ann.send(Server.summary.overall())
+  expect shown.untaken_loads == @tankloads(@model.untaken_liters(Clock.now()))
+  expect shown.rounds.map(it => copy it.truck_id) == [@town.heron, @town.otter]
+  for round in shown.rounds {
+    (legs, left) = @model.round(round.truck_id, Clock.now())
+    expect round.left == left and round.stops.size == legs.size
+    expect @town.ann.send(Server.advice.for_truck(round.truck_id, :last_seen))?.round == round
+    for i, leg in legs {
+      listed = round.stops[i]
+      expect listed.park_id == leg.errand.park_id and tree_by_tree(listed.runs) == leg.open
+      expect listed.liters == leg.open.sum(it => it.1.need)
+        and listed.needs_fill == leg.is_fill_first
+      expect listed.added_by == ["Supervisor", "ann", "bo"][leg.errand.by]
+    }
   }
 }
 
 // The trees to water at each stop, with the best stop first, for a truck that's at the yard.
-fn Season.stops_for(self, liters: Int) -> List<List<(Int, Condition)>> {
+fn Season.stops_for(self, model: Clipboard, liters: Int) -> List<List<(Int, Condition)>> {
   var stops = List<((Int, Int), List<(Int, Condition)>)>()
   for (park_id, kilometers) in [(@town.ash, 9), (@town.mill, 1)] {
     var left = liters, good = 0, watered = List<(Int, Condition)>()
-    living = @model.park(park_id, Clock.now())
+    living = model.park(park_id, Clock.now())
     for (tag, condition) in living {
+      if model.is_taken(tag, Clock.now()) { continue }
       if condition.level is :fine or condition.need > left { continue }
       left -= condition.need
       good += condition.need * condition.days_behind.units
