@@ -1,7 +1,8 @@
 #!/usr/bin/env python3
 """Logs a whole summer in the built server, with the days out of order, and then corrects, strikes
 out and restores some of it. Under each of two rules, it compares every tree's condition, every
-shortfall and every truck's account with a plain day-by-day count."""
+shortfall and every truck's account with a plain day-by-day count. Then it plans the
+longest day that it can, and compares the rounds too."""
 import collections
 import datetime
 import http.client
@@ -199,6 +200,33 @@ def check_trucks(summer):
     assert {truck["id"]: truck["balance"] for truck in summer.call("trucks/list")} == counted
 
 
+def check_plan(summer, rule):
+    plan = summer.call("plan/preview", quotas=[{"truck_id": truck, "stops": 10} for truck in summer.trucks])
+    assert [stop["truck_id"] for stop in plan["stops"]] == summer.trucks * 10
+    proposals = [
+        {"truck_id": stop["truck_id"], "park_id": stop["offer"]["park_id"], "tags": tags_in(stop["offer"])}
+        for stop in plan["stops"]
+    ]
+    taken = [tag for proposal in proposals for tag in proposal["tags"]]
+    assert len(taken) == len(set(taken))
+    summer.call("plan/save", proposals=proposals)
+
+    board = summer.call("rounds/board")
+    conditions = count_conditions(summer, rule, datetime.date.fromisoformat(board["summary"]["today"]))
+    untaken = count_shortfall(rule, [condition for tag, condition in conditions.items() if tag not in taken])
+    assert board["untaken_loads"] == plan["untaken_loads"] == untaken["tankloads"]
+    for truck, shown in zip(summer.trucks, board["rounds"]):
+        asked = [proposal["tags"] for proposal in proposals if proposal["truck_id"] == truck]
+        assert [tags_in(stop) for stop in shown["stops"]] == asked
+        assert [stop["liters"] for stop in shown["stops"]] == [sum(conditions[tag][0] for tag in tags) for tags in asked]
+        offers = summer.call("advice/for_truck", chosen_id=truck, start="the_yard")["stops"]
+        assert offers and not any(tag in taken for offer in offers for tag in tags_in(offer))
+
+
+def tags_in(stop):
+    return [tag for run in stop["runs"] for tag in each_tag(run["tags"])]
+
+
 def play(summer):
     summer.log_every_day()
     check_summary(summer, USUAL_RULE)
@@ -212,6 +240,9 @@ def play(summer):
 
     summer.call("rule/update", change={"was": USUAL_RULE, "now": LONG_RULE})
     check_summary(summer, LONG_RULE)
+    check_plan(summer, LONG_RULE)
+    check_summary(summer, LONG_RULE)
+    check_trucks(summer)
 
 
 with tempfile.TemporaryDirectory() as folder:
