@@ -36,6 +36,7 @@ const long_drive: Tenths = 5.0
 spec fn Advice.suits(self, db: State, parks: [UntakenPark]) -> Bool {
   truck = db.trucks.row(@truck_id) else return false
   @needs_fill == (is_too_little(@round.left, parks) and not is_too_little(truck.capacity, parks))
+    and @untaken_liters == rounds.liters_in(parks)
     and @liters == (if @needs_fill { truck.capacity } else { @round.left })
     and are_stops_for(@stops, parks, @liters)
 }
@@ -44,6 +45,17 @@ spec fn Advice.suits(self, db: State, parks: [UntakenPark]) -> Bool {
 export query for_truck(user: User, db: State, now: Now, chosen_id: Text, start: Start) -> Advice? {
   claim if succeeds and result is some(advised) {
     advised.suits(db, rounds.untaken(db, now, summary.summarize(db, now).parks))
+  }
+
+  claim if succeeds and result is some(advised) {
+    advised.round.truck_id == advised.truck_id
+      and advised.round.agrees_with(db, now, summary.summarize(db, now).parks)
+      and advised.short_liters == summary.summarize(db, now).shortfall.liters
+  }
+
+  // No truck is sent to a tree that's in a stop.
+  claim if succeeds and result is some(advised) {
+    every stop in advised.stops { rounds.are_untaken(stop.runs, db, now) }
   }
 
   // A truck that exists gets advice of its own, at least from the yard.
@@ -147,6 +159,9 @@ pub fn best_stops(parks: [UntakenPark], position: Position, liters: Size) -> Lis
   proved require every park in parks { survey.is_thirstiest_first(park.stretches) }
   claim are_stops_for(result, parks, liters)
   claim result.is_empty() == is_too_little(liters, parks)
+  claim every stop in result {
+    any park in parks { are_within(stop.runs, park.stretches) }
+  }
 
   stops = parks.map(park => stop_at(park, position, liters))
   stops.filter(stop => not stop.runs.is_empty()).sorted_by(stop => -stop.worth())
@@ -154,7 +169,7 @@ pub fn best_stops(parks: [UntakenPark], position: Position, liters: Size) -> Lis
 
 fn stop_at(park: UntakenPark, position: Position, liters: Size) -> Offer {
   proved require survey.is_thirstiest_first(park.stretches)
-  claim result.is_plan_for(park, liters)
+  claim result.is_plan_for(park, liters) and are_within(result.runs, park.stretches)
   claim result.runs.is_empty() != can_help(liters, park.stretches)
 
   Offer {
@@ -169,6 +184,14 @@ fn stop_at(park: UntakenPark, position: Position, liters: Size) -> Offer {
 fn Offer.worth(self) -> Int {
   good = @runs.sum(run => run.liters() * run.condition.days_behind.units)
   good * long_drive.units / (long_drive.units + @distance.units)
+}
+
+pub spec fn are_within(runs: [Stretch], stretches: [Stretch]) -> Bool {
+  every run in runs {
+    any stretch in stretches {
+      stretch.tags.first <= run.tags.first and run.tags.last <= stretch.tags.last
+    }
+  }
 }
 
 spec fn water_for(run: Stretch) -> Int { (run.tags.last - run.tags.first + 1) * run.condition.need }
@@ -200,14 +223,14 @@ fn runs_within(liters: Size, stretches: [Stretch]) -> List<Stretch> {
   proved require survey.is_thirstiest_first(stretches)
   claim result.sum(water_for) <= liters
   claim every run in result { run.condition.level != :fine }
-  claim waters_only_the_short(result, stretches)
+  claim waters_only_the_short(result, stretches) and are_within(result, stretches)
   claim skips_none_needlessly(result, liters, stretches)
   claim result.is_empty() != can_help(liters, stretches)
 
   var runs = List<Stretch>(), left = liters
   for done, stretch in stretches {
     invariant runs.sum(water_for) + left == liters
-    invariant waters_only_the_short(runs, stretches[..done])
+    invariant waters_only_the_short(runs, stretches[..done]) and are_within(runs, stretches)
     invariant every later in stretches[done..] {
       taken_first(runs, later.condition) + left == liters
     }

@@ -21,7 +21,14 @@ pub data Sapling {
 }
 
 // A stop, which the model keeps until it's released.
-pub data Errand { id: Text, truck_id: Text, park_id: Text, tags: List<Int>, by: Int, ends_at: Moment }
+pub data Errand {
+  id: Text,
+  truck_id: Text,
+  park_id: Text,
+  tags: List<Int>,
+  by: Int,
+  ends_at: Moment,
+}
 
 pub data Clipboard {
   capacities: Map<Text, Int>,
@@ -156,7 +163,9 @@ pub fn Clipboard.is_taken(self, tag: Int, now: Moment) -> Bool {
 
 // Those of the tags that are on a short tree in the park.
 pub fn Clipboard.open(self, park_id: Str, tags: [Int], now: Moment) -> List<(Int, Condition)> {
-  @park(park_id, now).filter(((tag, it)) => tags.has(tag) and it.level != :fine).sorted_by(it => it.0)
+  @park(park_id, now)
+    .filter(((tag, it)) => tags.has(tag) and it.level != :fine)
+    .sorted_by(it => it.0)
 }
 
 // Returns false if the stop has to be refused.

@@ -88,6 +88,15 @@ test "just the plan that was shown is saved, after the stops that are there by t
   })
 }
 
+test "a plan that names a tree twice is refused whole" {
+  play(() => {
+    town = dry_town()
+    clashing = [stop(town.heron, town.mill, 101, 110), stop(town.newt, town.mill, 110, 120)]
+    expect town.sue.send(Server.plan.save(clashing)) fails e and e.message.contains("for Heron")
+    expect town.untaken() == 2.5
+  })
+}
+
 test "a truck that's too small for any tree is passed over, and a name's case doesn't count" {
   play(() => {
     town = dry_town()

@@ -101,6 +101,10 @@ export mutation remove(_: Staff, edit db: State, seen: Seen<Planting>, range: Ta
   for tag in range.first..=range.last {
     invariant keeps_trees_sound(old db, db)
     invariant is_cleared(old db, db, range.first, tag - 1)
+    invariant every other: Tag {
+      db.last_stops.row(other)
+        == if range.first <= other < tag { none } else { (old db).last_stops.row(other) }
+    }
 
     db.trees.remove(tag)
     db.last_stops.remove(tag)

@@ -89,14 +89,20 @@ fn add_town(edit db: State, now: Moment) {
   planted_on = Calendar(db.rule).date(now).plus_days(-12) else panic("the clock is far out")
   checks.check_year(planted_on)
   for (park_id, first, last, species, size) in sample_trees {
-    invariant plantings.keeps_trees_sound(old db, db)
+    invariant plantings.keeps_trees_sound(old db, db) and loses_no_tree(old db, db)
 
     if not db.parks.has(park_id) { panic("the sample has no such park") }
     for tag in first..=last {
-      invariant plantings.keeps_trees_sound(old db, db)
+      invariant plantings.keeps_trees_sound(old db, db) and loses_no_tree(old db, db)
 
       db.trees.put(tag, Tree { park_id, species, size, planted_on })
     }
+  }
+}
+
+spec fn loses_no_tree(before: State, after: State) -> Bool {
+  every tag: Tag {
+    if before.trees.row(tag) is not none { after.trees.row(tag) is not none }
   }
 }
 

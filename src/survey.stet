@@ -182,13 +182,62 @@ pub fn stretches_of(trees: [LivingTree]) -> List<Stretch> {
   )
 }
 
+// Whether `kept` shows just those trees in the stretches that are short and wanted, as often.
+pub spec fn are_short_among(
+  kept: [Stretch],
+  stretches: [Stretch],
+  is_wanted: fn(Tag) -> Bool,
+) -> Bool {
+  every tree: LivingTree {
+    kept.count(it => it.shows(tree))
+      == if tree.condition.level != :fine and is_wanted(tree.tag) {
+        stretches.count(it => it.shows(tree))
+      } else {
+        0
+      }
+  }
+}
+
+// Whether the test holds for every tag in the stretches.
+pub spec fn has_only(stretches: [Stretch], is_wanted: fn(Tag) -> Bool) -> Bool {
+  every stretch in stretches {
+    every tag: Tag {
+      if stretch.tags.has(tag) { is_wanted(tag) }
+    }
+  }
+}
+
 // Cuts stretches down to the short trees that `is_wanted` picks, and keeps their order.
 pub fn short_among(stretches: [Stretch], is_wanted: fn(Tag) -> Bool) -> List<Stretch> {
+  claim are_short_among(result, stretches, is_wanted)
+  claim has_only(result, tag => is_wanted(tag) and stretches.any(it => it.tags.has(tag)))
+  claim if is_thirstiest_first(stretches) { is_thirstiest_first(result) }
+
   var kept = List<Stretch>()
-  for stretch in stretches {
+  for done, stretch in stretches {
+    invariant are_short_among(kept, stretches[..done], is_wanted)
+    invariant has_only(kept, other => is_wanted(other) and stretches.any(it => it.tags.has(other)))
+    invariant if is_thirstiest_first(stretches) { leads(kept, stretches[done..]) }
+
     Stretch { tags, species, condition } = stretch
     if condition.level is :fine { continue }
     for tag in tags.first..=tags.last {
+      invariant every tree: LivingTree {
+        kept.count(it => it.shows(tree))
+          == if tree.condition.level != :fine and is_wanted(tree.tag) {
+            stretches[..done].count(it => it.shows(tree))
+              + if stretch.shows(tree) and tree.tag < tag { 1 } else { 0 }
+          } else {
+            0
+          }
+      }
+
+      invariant has_only(
+        kept,
+        other => is_wanted(other) and stretches.any(it => it.tags.has(other)),
+      )
+      invariant if is_thirstiest_first(stretches) { leads(kept, stretches[done..]) }
+
       if is_wanted(tag) { add_tree(edit kept, LivingTree { tag, species, condition }) }
     }
   }

@@ -39,7 +39,9 @@ view TruckRound(round: Round) {
       <ol class="round">
         for i, stop in round.stops {
           <StopCard stop={stop} name="{round.truck}'s stop {i + 1}">
-            if not stop.runs.is_empty() { <p><strong>{stop_cards.tags_text(stop.runs)}</strong></p> }
+            if not stop.runs.is_empty() {
+              <p><strong>{stop_cards.tags_text(stop.runs)}</strong></p>
+            }
           </StopCard>
         }
       </ol>
@@ -59,12 +61,20 @@ view Planner(fleet: List<Round>) {
     <div class="quotas">
       for i, round in fleet {
         <input type="hidden" name="quotas[{i}].truck_id" value={round.truck_id}/>
-        <Field label="Stops for {round.truck}" name="quotas[{i}].stops" inputmode="numeric" value="0" required/>
+        <Field
+          label="Stops for {round.truck}"
+          name="quotas[{i}].stops"
+          inputmode="numeric"
+          value="0"
+          required
+        />
       }
     </div>
     <footer><button class="primary">"Show the plan"</button></footer>
   </form>
-  if @shown is some(shown) { <PlanDialog shown={shown} fleet={fleet} on.close={@shown = none}/> }
+  if @shown is some(shown) {
+    <PlanDialog shown={shown} fleet={fleet} on.close={@shown = none}/>
+  }
 }
 
 view PlanDialog(shown: Plan, fleet: List<Round>, on.close) {

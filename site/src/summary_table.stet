@@ -52,10 +52,13 @@ pub view SummaryTable(board: Board) {
 }
 
 view TrucksDue(park_id: Text, rounds: List<Round>) {
-  live due = rounds.filter(round => round.stops.any(it => it.park_id == park_id and not it.runs.is_empty()))
+  live due =
+    rounds.filter(round => round.stops.any(it => it.park_id == park_id and not it.runs.is_empty()))
 
   if not @due.is_empty() {
-    <div class="trucks-due"><Icon name={icons.truck}/>{@due.map(it => copy it.truck).join(", ")}</div>
+    <div class="trucks-due">
+      <Icon name={icons.truck}/>{@due.map(it => copy it.truck).join(", ")}
+    </div>
   }
 }
 

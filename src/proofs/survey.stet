@@ -24,3 +24,10 @@ proof fn rain_holds_every_shower(reports: [Report], log: Reckoning, tree: Tree) 
     rain_holds_every_shower(reports[..reports.size - 1], log, tree)
   }
 }
+
+// Whether `kept` has the thirstiest first, and none that's still to come is thirstier.
+spec fn leads(kept: [Stretch], later: [Stretch]) -> Bool {
+  is_thirstiest_first(kept) and every one in kept {
+    every other in later { not is_thirstier(other.condition, one.condition) }
+  }
+}
