@@ -1,5 +1,6 @@
 // Sharing out the day's watering among the trucks.
 import server/backend { Now, Staff, Tx }
+import ../share/tags { Tag }
 import ../share/units { Name, Tenths, yard }
 import ./advice { Offer }
 import ./reckoning
@@ -8,7 +9,6 @@ import ./state { State }
 import ./stops { Proposal }
 import ./summary
 import ./survey { Survey }
-import ../share/tags { Tag }
 
 pub type StopCount = Int where 0 <= it <= 10, "Enter from 0 to 10 stops."
 
@@ -30,8 +30,6 @@ export query preview(_: Staff, db: State, now: Now, quotas: List<Quota>) -> Plan
     invariant is_sound(planned, parks, db, now)
 
     for (truck_id, truck) in fleet {
-      invariant is_sound(planned, parks, db, now)
-
       quota = quotas.first_where(it => it.truck_id == truck_id) else continue
       if turn >= quota.stops { continue }
       offer = copy (advice.best_stops(parks, yard, truck.capacity).first() else continue)

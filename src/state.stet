@@ -311,6 +311,9 @@ pub spec fn State.runs_have_their_trees(self) -> Bool {
 }
 
 pub fn State.stop_of(self, tag: Tag, now: Moment) -> Stop? {
+  claim (result is not none)
+    == (@last_stops.row(tag) is some(id) and @stops.row(id) is some(it) and now < it.ends_at)
+
   stop = try @stops.get(try @last_stops.get(tag))
   if stop.has_ended(now) { none } else { stop }
 }

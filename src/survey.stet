@@ -216,8 +216,6 @@ pub fn short_among(stretches: [Stretch], is_wanted: fn(Tag) -> Bool) -> List<Str
   var kept = List<Stretch>()
   for done, stretch in stretches {
     invariant are_short_among(kept, stretches[..done], is_wanted)
-    invariant has_only(kept, other => is_wanted(other) and stretches.any(it => it.tags.has(other)))
-    invariant if is_thirstiest_first(stretches) { leads(kept, stretches[done..]) }
 
     Stretch { tags, species, condition } = stretch
     if condition.level is :fine { continue }
