@@ -68,6 +68,7 @@ None.
 - A tree in a stop is open while it's short, and is shown with what it needs now. It stays in the stop when it's closed, so a correction can open it again. A removed tree leaves for good. A stop with no open tree is done.
 - A stop ends when it's released, or at the next midnight in the zone that the rule had when it was added. A planned stop belongs to the supervisor who saved the plan.
 - A round is gone through with what's aboard, up to the tank's size. A stop that needs more than is left is marked "Fill first", and starts from a full tank. One that has outgrown the tank stays, is marked even if the truck is full, and leaves nothing.
+- Log run suggests what each open tree needs, or one tankful if a tree has come to need more than that. The run is then judged like any other.
 - Further stops are offered for what's left after the round, or for a full tank if only that would satisfy a short tree that's in no stop. Unless the driver picks a place, they start from the last stop that isn't done, or else the truck's last run today, or else the yard.
 - A plan adds 0 to 10 stops for each truck. The trucks take turns in order of name, ignoring case, and each gets the best stop for its full tank from the yard, or is passed over.
 - A plan stays as it was shown while others work. Just that plan is saved, after any stops already there, or none of it if one of its stops would be refused.

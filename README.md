@@ -2,6 +2,8 @@
 
 A log that park watering crews share. Drivers log tank fills, runs of trees and dumped water, and their supervisor logs rain. Beside the log is each park's shortfall in tankloads, with its thirstiest trees. **Where next** shows a driver where the water aboard would do most good, and every tree has a screen that explains its need. The rules are in [NOTES.md](NOTES.md).
 
+Each truck has a round for the day. A driver presses **Take this stop** on Where next, and no truck is offered those trees again until the stop is released or the day ends. **Rounds** shows every truck's stops, and there a supervisor can plan the day, and look the plan over before she saves it.
+
 On a day when a park has a rain reading of its own, that's used there in place of the readings for every park. This only goes by the day, so **a shower that's logged on two different days still counts twice.** To mend that, correct one reading's time, or strike it out.
 
 ## Starting it
@@ -25,6 +27,7 @@ The proofs are about the server, and about calls that return: none rules out a p
 - No run that counts names a tag that has no tree, if none did before. A new log has none.
 - Only a supervisor is recorded as an invitation's sender, and only by their own doing. That it ends when they're disabled or made crew is only tested.
 - No work is dated in the future, and no planting day is set before the year 2000.
+- Nobody takes a stop in someone else's name, and a crew can't release someone else's. A tree stays in its stop until that ends, unless the tree is removed, which takes it out.
 - No park or truck is removed, a tree's park exists, and so does an entry's truck. Only this rule is also checked on data that another build saved.
 
 **Logging** (src/logging.stet, src/checks.stet)
@@ -48,23 +51,31 @@ The proofs are about the server, and about calls that return: none rules out a p
 - With the same parks, trees and rule, two logs that report the same work give the same summary, in whatever order they were written. That doesn't say that a late entry is accepted whenever a prompt one would have been, since it's judged by today's tanks and planting days.
 - Which day a time falls on, in the rule's time zone, is only tested. The claims share src/calendar.stet with the code.
 
+**Stops and plans** (src/stops.stet, src/rounds.stet, src/plan.stet). A tree's stop is saved under its tag, so there's no way to save it in two.
+- A stop that lists each of its trees once is accepted exactly when they're all in its park, short of water and in no stop, and the truck's tank would satisfy them. Just those trees are put in it. A release is accepted exactly when the stop is there, and it's from whoever added it or a supervisor.
+- Taking a stop, releasing one or saving a plan changes nothing but the stops. Whether an entry is accepted, and the summary, are as above whatever stops there are.
+- A round has just the truck's stops that haven't ended. Each shows just those of its trees that are short, in tag order, with what they need now. "Fill first" and the water that's left follow the rule in NOTES.md.
+- A plan never offers a tree that's in a stop, and is only saved if each of its stops would have been accepted by itself.
+- These are only tested: when midnight is, that stops are listed in the order they were added, the tankloads that are in no stop, whose turn it is in a plan and what they get, that a plan names no tree twice, and that it's saved whole and as it was shown.
+
 **Where next** (src/advice.stet)
-- It's for the truck that was asked about. It plans for what the log says is aboard, up to the tank's size. It plans for a full tank just when that would satisfy a short tree, and what's aboard would satisfy none. So it never sends a full truck for a fill.
+- It never offers a tree that's in a stop. Below, a short tree means one that's in no stop.
+- It's for the truck that was asked about. It plans for what's left after the round, starting from what the log says is aboard, up to the tank's size. It plans for a full tank just when that would satisfy a short tree, and what's left would satisfy none. So it never asks for a fill if the round leaves the tank full.
 - It offers just the parks where that water would satisfy a short tree. A park's runs fit in the water, and have only short trees, each once. A short tree is left out only if those at least as thirsty leave too little for it.
-- Placing the truck, the distances and the ranking of the parks are only tested.
+- Placing the truck, the distances, the ranking of the parks and the order of an offer's runs are only tested.
 
 ## What's only tested
 Everything else, including all that the page shows, the log's lists, a tree's own screen and which readings it shows as set aside, that names and tags are unique, who may manage accounts, that an invitation ends with its sender's role, that visitors see nothing and that only supervisors see email addresses.
 - The scenes in src/*.tests read back the figures, lists and drawings, and cover stale screens, lost replies, long outages and crashes.
-- src/season.tests plays random seasons of entries, corrections, strikes, showers that are logged twice, write-offs, edits and removals of trees, new tank sizes and new rules. It compares what's accepted, the summary, the accounts and the advice with a plain model, and then has the supervisor correct every entry.
+- src/season.tests plays random seasons of entries, corrections, strikes, showers that are logged twice, write-offs, edits and removals of trees, new tank sizes, new rules, and stops and plans that may be out of date. It compares what's accepted, the summary, the accounts, the rounds, the plans and the advice with a plain model, and then has the supervisor correct every entry.
 - src/invitations.tests has supervisors invite, demote and disable at random, and compares the People screen's list and which links work with a plain model.
-- src/races.tests has four drivers draw on one tank, setting off in each of their 24 orders. It also cuts a fill while a driver draws on it, and removes a supervisor while they invite someone or their link is used. How the calls overlap after they set off is sampled.
+- src/races.tests has four drivers draw on one tank, setting off in each of their 24 orders. Three drivers and a plan go for one tree in the same way. It also cuts a fill while a driver draws on it, removes a tree while a stop takes it, and removes a supervisor while they invite someone or their link is used. How the calls overlap after they set off is sampled.
 - src/access.tests tries every export as a crew, a visitor and someone who has left, and looks for any reply that depends on someone's email address. It always notes that no correction worked for one kind of work. That's a crew's rain, which is meant to be refused.
-- test/summer.py logs over 4,200 entries for 1,000 trees in the built server, out of order, and corrects or strikes out hundreds of them. It compares every tree, park and truck with a plain count, under two rules and time zones. It needs Python 3.9 or later, with the system's time zones.
+- test/summer.py logs over 4,200 entries for 1,000 trees in the built server, out of order, and corrects or strikes out hundreds of them. It compares every tree, park and truck with a plain count, under two rules and time zones, and then does the same for a plan of 30 stops. It needs Python 3.9 or later, with the system's time zones.
 
 ## Stet's parts
 The page uses Stet's look, icons, data_table with its pagination, dialog, toasts, tabs and menus. These might have fitted, but were left:
-- data_table for the log itself, which is a diary with one order. Every table does use it.
+- data_table for the log itself, which is a diary with one order, and for a round, which is a short list with one order too. Every table does use it.
 - diff_view, since a version of an entry is three short lines, and is shown whole.
 - zoomable and panes, since the map fits a phone, and the summary needs only one width.
 - combobox, since a town's trucks and parks fit in a plain select.
