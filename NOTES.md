@@ -1,7 +1,7 @@
 # Notes
 
 ## Open questions
-None.
+- Should a late run skip a tree that was written off at the run's minute, if the write-off has since been undone? It does, since a late entry has to give the same summary as a prompt one. The cost is that water which such a tree really got can only be logged for a time after the undoing.
 
 ## Rules that always hold
 ### Who may do what
@@ -19,6 +19,8 @@ None.
 - The water loaded into a truck equals what it has poured, plus what it has dumped, plus what's still aboard.
 - No tank is ever overdrawn, at any time in its history. An entry or a correction that would overdraw one, then or later, is refused whole, and nothing is saved.
 - No fill, run or dump is larger than its truck's tank, however much the log says is aboard. A driver who refills on the way logs a run for each load.
+- A run takes no water from the truck for a tree that it skips.
+- A run with no written-off tree in its range skips nothing, and every tree in the range gets its water.
 - No tree needs less than nothing. Spare water drains away, and isn't put by for later.
 
 ### Time
@@ -34,7 +36,7 @@ None.
 - No entry is ever erased or overwritten. A correction is added after the original, which stays readable.
 - Each version of an entry says when it was written.
 - Every tree is in a park that exists, and every fill, run and dump names a truck that exists.
-- No run that counts ever names a tree that has been removed.
+- No run that counts ever names a tree that has been removed. A run names every tag in its range, even one that it skips.
 
 ## Other rules
 - An invitation belongs to whoever sent it last. When they're disabled or made crew, it ends unless it's been accepted, leaves the People screen and frees its address. That screen says so beforehand. Enabling or promoting them again doesn't bring it back.
@@ -47,7 +49,11 @@ None.
 - A late entry or a restoration is judged by the tanks and planting days as they are now. So once a 2,000 L tank is made smaller, last week's 2,000 L fill is refused, and has to be logged as two.
 - If an entry can't reach the server, its form ticks "This happened earlier" and keeps the time of that first press, by the device's clock. If the page can't tell whether it was saved, the next press sends it unchanged, so that it counts only once. One that wasn't saved after all is then dated when it arrives.
 - An entry that's logged an hour or more after the work says so. Work or a planting day that's dated before the year 2000 is refused as a slip.
-- A run gives the same amount to each of up to 1,000 trees. They all have to be in one park, planted by that day, and not written off by that minute.
+- A run's range has up to 1,000 tags. Each needs a tree, all in one park and planted by that day, even if it's skipped.
+- A run skips each tree that stood written off at its minute, and gives the same amount to each of the others. That total has to fit the tank and be aboard. The range may begin or end on a skipped tree, but a run that would skip them all is refused.
+- The log and each version in a history show a run's range as typed, its skipped tags, with neighbors as a range, and the liters poured. The form's total leaves the skipped trees out, and names them.
+- What a run skips is settled when it's logged, and afresh when its range or time is corrected. Nothing else changes that: not another correction, a restoration, a write-off or its undoing.
+- A write-off covers the minute that it's made in, and not the minute that it's undone in. A run that was already logged in either minute stays as it is. If it waters a tree that's written off in its minute, and is struck out, it can't be restored, and has to be logged again.
 - A gauge reading is the rain since the last one, for one park or for all. Readings add up, and each counts on its own day, rounded down by itself to whole liters for each tree.
 - On a day when a park has a reading of its own that counts, the readings for every park don't count in that park. That goes by the rule's days, over the whole season. A tree's screen still lists a reading that was set aside, and says that the park's own gauge was used.
 - A correction may repeat what its entry says, even if the tank has since been made smaller, or a tree's planting day or write-off no longer fits. More water, another truck, another tree or another time is checked afresh.
@@ -57,7 +63,7 @@ None.
 - If a supervisor and an entry's author have both struck it out, in either order, her strike holds. So hers adds a version even if the entry was struck out already.
 - A crew can restore what it struck out itself, and can correct an entry that a supervisor has corrected or restored.
 - A tree needs nothing on the day that it's planted. If that day is changed, water from before it stops counting for the tree, both in its need and as its last watering.
-- A tree's screen lists every run that names its tag and all rain on its park, even from before it was planted. A run is shown in the park that its first tag is in now.
+- A tree's screen lists every run that names its tag and doesn't skip it, and all rain on its park, even from before it was planted. A run is shown in the park that its first tag is in now.
 - Days turn at midnight in the rule's time zone. That's UTC until a supervisor changes it, and the first screen offers her own.
 - A change to the thirst rule reaches back, so the whole season is worked out again by it.
 - Thirstiest means the most days behind, and then the longest since a truck came.
@@ -76,5 +82,5 @@ None.
 - Neighboring tags in a park, of the same species, size and planting day, are one planting, of up to 1,000 trees. A supervisor can edit or remove any range of tags inside one. The form starts with the whole planting, and a range that reaches outside it is refused.
 - An edit changes the species, size or planting day of just the trees in its range. A removal is refused whole, naming the entry, if a run that still counts names one of them. Removed tags are free to use again.
 - A run that was struck out can't be restored while one of its tags has no tree. If the tag is used again, the run is judged by the new tree, and counts for that one once it's restored.
-- A tree that has died is written off, which takes it out of the summary and can be undone. It keeps its tag, so a replacement needs another. A later run that includes it is refused, so the driver logs the trees on each side, and that tree's share stays aboard until it's logged as dumped.
+- A tree that has died is written off, which takes it out of the summary and can be undone. It keeps its tag, so a replacement needs another.
 - The sample town only goes in an empty log. Its entries are in the name of the supervisor who loads it.
