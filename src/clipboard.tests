@@ -68,7 +68,7 @@ pub fn Clipboard.is_ever_overdrawn(self) -> Bool {
   @reports().any(report => @capacities.any((id, _) => @balance(id, report.at).aboard < 0))
 }
 
-pub fn Clipboard.has_every_watered_tree(self) -> Bool {
+pub fn Clipboard.has_every_named_tree(self) -> Bool {
   for report in @reports() {
     :run(run) = report.work else continue
     for tag in run.tags.first..=run.tags.last {

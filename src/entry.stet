@@ -45,7 +45,7 @@ pub spec fn Entry.added_by(self, truck_id: Str, moment: Moment) -> Int {
 }
 
 // Whether the entry is a run that counts, and names this tag.
-pub spec fn Entry.waters(self, tag: Tag) -> Bool {
+pub spec fn Entry.names(self, tag: Tag) -> Bool {
   @standing()?.work is some(:run(run)) and run.tags.first <= tag <= run.tags.last
 }
 
@@ -76,8 +76,8 @@ pub fn Entry.is_struck_by_another(self) -> Bool {
 pub fn Entry.last_written_at(self) -> Moment { @corrections.last()?.made_at else @logged_at }
 
 // The tags that it names, if it's a run that counts.
-pub fn Entry.watered(self) -> TagRange? {
-  claim every tag: Tag { @waters(tag) == (result is some(range) and range.has(tag)) }
+pub fn Entry.named_tags(self) -> TagRange? {
+  claim every tag: Tag { @names(tag) == (result is some(range) and range.has(tag)) }
 
   if not @is_struck() and @report().work is :run(run) { run.tags } else { none }
 }

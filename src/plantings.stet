@@ -97,7 +97,7 @@ export mutation remove(_: Staff, edit db: State, seen: Seen<Planting>, range: Ta
 
   seen.check_unchanged(saved_planting(db, seen.value.tags))
   check_inside(range, seen.value.tags)
-  check_unwatered(db, range)
+  check_unnamed(db, range)
   for tag in range.first..=range.last {
     invariant keeps_trees_sound(old db, db)
     invariant is_cleared(old db, db, range.first, tag - 1)
@@ -122,15 +122,15 @@ fn check_inside(range: TagRange, whole: TagRange) {
   }
 }
 
-fn check_unwatered(db: State, range: TagRange) {
+fn check_unnamed(db: State, range: TagRange) {
   claim succeeds == every number: Int, tag: Tag {
-    if db.entries.row(number) is some(saved) and saved.waters(tag) {
+    if db.entries.row(number) is some(saved) and saved.names(tag) {
       tag < range.first or tag > range.last
     }
   }
 
   for row in db.entries.all() {
-    if row.value().watered() is some(watered) and watered.overlaps(range) {
+    if row.value().named_tags() is some(named) and named.overlaps(range) {
       fail calls.invalid("Entry {row.key()} waters some of these trees, so they can't be removed.")
     }
   }

@@ -198,7 +198,7 @@ fn Season.may_correct(self, user: Int, index: Int) -> Bool {
 // otherwise refused.
 fn Season.settle(edit self, was_accepted: Bool, is_fair: Bool, take after: Clipboard) {
   expect was_accepted
-    == (is_fair and not after.is_ever_overdrawn() and after.has_every_watered_tree())
+    == (is_fair and not after.is_ever_overdrawn() and after.has_every_named_tree())
   if was_accepted { @model = after }
 }
 

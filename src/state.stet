@@ -269,15 +269,15 @@ pub fn State.runs_keep_their_trees_since(self, before: State) -> Bool {
   claim if @runs_have_their_trees() { result }
 
   @entries.all_changes(before.entries, (_, _, now) => @has_its_trees(now))
-    and @only_unwatered_trees_go_since(before)
+    and @only_unnamed_trees_go_since(before)
 }
 
 fn State.has_its_trees(self, row: Entry?) -> Bool {
   claim result == every tag: Tag {
-    if row is some(saved) and saved.waters(tag) { @trees.row(tag) is not none }
+    if row is some(saved) and saved.names(tag) { @trees.row(tag) is not none }
   }
 
-  range = row?.watered() else return true
+  range = row?.named_tags() else return true
   for tag in range.first..=range.last {
     if not @trees.has(tag) { return false }
   }
@@ -285,20 +285,20 @@ fn State.has_its_trees(self, row: Entry?) -> Bool {
   true
 }
 
-fn State.only_unwatered_trees_go_since(self, before: State) -> Bool {
+fn State.only_unnamed_trees_go_since(self, before: State) -> Bool {
   claim result or any number: Int, tag: Tag {
     @entries.row(number) is some(saved)
-      and saved.waters(tag)
+      and saved.names(tag)
       and before.trees.row(tag) is not none
       and @trees.row(tag) is none
   }
 
   // Most changes remove no tree, and needn't read the whole log.
   if @trees.all_changes(before.trees, (_, _, now) => now is not none) { return true }
-  watered = @entries.all().values().filter_map(it => it.watered())
+  named = @entries.all().values().filter_map(it => it.named_tags())
   @trees.all_changes(
     before.trees,
-    (tag, _, now) => now is not none or not watered.any(range => range.has(tag)),
+    (tag, _, now) => now is not none or not named.any(range => range.has(tag)),
   )
 }
 
@@ -306,7 +306,7 @@ pub spec fn State.runs_have_their_trees(self) -> Bool {
   opaque
 
   every number: Int, tag: Tag {
-    if @entries.row(number) is some(saved) and saved.waters(tag) { @trees.row(tag) is not none }
+    if @entries.row(number) is some(saved) and saved.names(tag) { @trees.row(tag) is not none }
   }
 }
 
