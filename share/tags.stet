@@ -10,6 +10,17 @@ pub data TagRange { first: Tag, last: Tag }
 
 pub TagRange is fields.Fields
 
+// Tags in order, with none twice.
+pub type TagList = List<Tag> where is_ascending(it)
+
+fn is_ascending(tags: [Tag]) -> Bool {
+  for i in 1..tags.size {
+    if tags[i - 1] >= tags[i] { return false }
+  }
+
+  true
+}
+
 pub fn TagRange.count(self) -> Size { @last - @first + 1 }
 
 pub fn TagRange.has(self, tag: Tag) -> Bool { @first <= tag <= @last }

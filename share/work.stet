@@ -1,9 +1,12 @@
 // What an entry in the log says.
-import ./tags { TagRange }
+import ./tags { Tag, TagList, TagRange }
 import ./units { Liters, Millimeters }
 
 pub data Load { truck_id: Text, liters: Liters }
-pub data Run { truck_id: Text, tags: TagRange, liters_each: Liters }
+
+// The server fills in `skipped`, whatever it's sent. It's saved, so that writing a tree off or
+// undoing that can't change what a truck has already poured.
+pub data Run { truck_id: Text, tags: TagRange, liters_each: Liters, skipped: TagList = [] }
 
 // The rain since the gauge was last emptied. With no park, it fell on all of them.
 pub data Reading { park_id: Text?, depth: Millimeters }
@@ -15,10 +18,26 @@ pub type Note = Text where it.char_count() <= 300, "Keep the note to 300 charact
 // `at` is when the work happened, however much later it was logged.
 pub data Report { at: Moment, work: Work, note: Note = "" }
 
-pub fn Run.liters(self) -> Size {
-  claim result == (@tags.last - @tags.first + 1) * @liters_each
+pub fn Run.waters(self, tag: Tag) -> Bool { @tags.has(tag) and not @skipped.has(tag) }
 
-  @tags.count() * @liters_each
+// How many trees it waters.
+pub fn Run.tree_count(self) -> Size { @tags.count() - @skipped.count(tag => @tags.has(tag)) }
+
+pub fn Run.liters(self) -> Size { @tree_count() * @liters_each }
+
+// The run as it's saved for the time `at`. A correction that keeps the range and the time of
+// `standing`, which is what its entry says, keeps its skips too.
+pub fn Run.with_skips(self, at: Moment, standing: Report?, is_written_off: fn(Tag) -> Bool) -> Run {
+  if standing?.at == at and standing?.work is some(:run(was)) and was.tags == @tags {
+    return Run { ..self, skipped: was.skipped }
+  }
+
+  var skipped = List<Tag>()
+  for tag in @tags.first..=@tags.last {
+    if is_written_off(tag) { skipped.push(tag) }
+  }
+
+  Run { ..self, skipped }
 }
 
 pub fn Reading.fell_on(self, park_id: Str) -> Bool { @park_id is none or @park_id == park_id }

@@ -1,7 +1,7 @@
 // What an entry has to pass before it's saved. Each refusal says what's wrong in a driver's words.
 import calls
 import time
-import ../share/tags { Tag, TagRange }
+import ../share/tags { Tag }
 import ../share/units { liters_text }
 import ../share/work { Report, Run, Work }
 import ./access
@@ -17,7 +17,7 @@ pub spec fn is_sound(db: State, report: Report, now: Moment, standing: Report?) 
   match report.work {
     :fill(load) | :dump(load) => could_carry(db, load.truck_id, report.work, standing)
     :run(run) => could_carry(db, run.truck_id, report.work, standing)
-      and could_water(db, run.tags, report.at, standing)
+      and could_water(db, run, report.at, standing)
     :rain(reading) => if reading.park_id is some(id) { db.parks.row(id) is not none } else { true }
   }
 }
@@ -34,30 +34,38 @@ spec fn could_carry(db: State, truck_id: Str, done: Work, standing: Report?) -> 
 spec fn amount_of(done: Work) -> Int {
   match done {
     :fill(load) | :dump(load) => load.liters
-    :run(run) => (run.tags.last - run.tags.first + 1) * run.liters_each
+    :run(run) => run.liters()
     :rain(_) => 0
   }
 }
 
-// The trees are all in one park, planted by that day, and not yet written off.
-spec fn could_water(db: State, range: TagRange, at: Moment, standing: Report?) -> Bool {
-  every tag in range.first..=range.last {
+// The trees are all in one park and planted by that day. The run waters at least one, and none
+// that's written off.
+spec fn could_water(db: State, run: Run, at: Moment, standing: Report?) -> Bool {
+  run.tree_count() > 0 and every tag in run.tags.first..=run.tags.last {
     db.trees.row(tag) is some(tree)
-      and tree.park_id == db.trees.row(range.first)?.park_id
-      and if not was_watered(standing, tag, at) {
+      and tree.park_id == db.trees.row(run.tags.first)?.park_id
+      and if not is_repeated(standing, run, tag, at) {
         tree.planted_on <= Calendar(db.rule).date(at)
-          and if tree.written_off_at is some(since) { at < since }
+          and if tree.was_written_off(at) { run.skipped.has(tag) }
       }
   }
 }
 
-spec fn was_watered(standing: Report?, tag: Tag, at: Moment) -> Bool {
+// The entry already names the tag at that time, and doesn't skip it unless the run does too.
+spec fn is_repeated(standing: Report?, run: Run, tag: Tag, at: Moment) -> Bool {
   some(:run(was)) = standing?.work else return false
-  standing?.at == at and was.tags.first <= tag <= was.tags.last
+  standing?.at == at
+    and was.tags.first <= tag <= was.tags.last
+    and if was.skipped.has(tag) { run.skipped.has(tag) }
 }
 
-fn already_waters(standing: Report?, tag: Tag, at: Moment) -> Bool {
-  standing is some(report) and report.at == at and report.work is :run(run) and run.tags.has(tag)
+fn already_says(standing: Report?, run: Run, tag: Tag, at: Moment) -> Bool {
+  standing is some(report)
+    and report.at == at
+    and report.work is :run(was)
+    and was.tags.has(tag)
+    and (was.waters(tag) or not run.waters(tag))
 }
 
 pub fn check_report(db: State, report: Report, now: Moment, standing: Report?) {
@@ -104,7 +112,7 @@ fn check_size(db: State, truck_id: Str, done: Work, standing: Report?) {
 }
 
 fn check_trees(db: State, run: Run, at: Moment, standing: Report?) {
-  claim succeeds == could_water(db, run.tags, at, standing)
+  claim succeeds == could_water(db, run, at, standing)
 
   (park_id, day) = (access.tree(db, run.tags.first).park_id, Calendar(db.rule).date(at))
   for tag in run.tags.first..=run.tags.last {
@@ -113,16 +121,26 @@ fn check_trees(db: State, run: Run, at: Moment, standing: Report?) {
       fail calls.invalid("Tree {tag} is in another park. Log a run for each park.")
     }
 
-    if already_waters(standing, tag, at) { continue }
-    if tree.written_off_at is some(since) and at >= since {
-      fail calls.invalid(
-        "Tree {tag} has been written off. Log the trees on each side of it separately."
-      )
+    if already_says(standing, run, tag, at) { continue }
+
+    // Only a restoration can meet this, since it brings the run back just as it was.
+    if tree.was_written_off(at) and run.waters(tag) {
+      fail calls.invalid("Tree {tag} has been written off. Log the run again, which will skip it.")
     }
 
     if day < tree.planted_on {
       fail calls.invalid("Tree {tag} wasn't planted until {tree.planted_on}.")
     }
+  }
+
+  if run.tree_count() == 0 {
+    fail calls.invalid(
+      if run.tags.count() == 1 {
+        "Tree {run.tags.label()} has been written off, so there's nothing to water."
+      } else {
+        "Trees {run.tags.label()} have all been written off, so there's nothing to water."
+      }
+    )
   }
 }
 

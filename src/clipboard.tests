@@ -1,9 +1,10 @@
 // A plain model of the small town, written from SPEC.md and NOTES.md. It borrows the app's types,
 // but calls none of its functions, since a slip in one would then be in both.
 import time
+import ../share/tags { Tag, TagList }
 import ../share/thirst_rule { ThirstRule, TreeSize, usual_rule }
 import ../share/units { Tenths }
-import ../share/work { Report, Work }
+import ../share/work { Report, Run, Work }
 import ./survey { Condition }
 import ./tank { Balance }
 
@@ -47,6 +48,27 @@ fn Clipboard.reports(self) -> List<Report> {
   @lines.filter(line => not line.is_struck()).map(line => line.latest())
 }
 
+fn named_by(run: Run) -> List<Tag> {
+  List.filled_by(run.tags.last + 1 - run.tags.first, i => Tag(run.tags.first + i))
+}
+
+fn watered_by(run: Run) -> List<Tag> { named_by(run).filter(tag => not run.skipped.has(tag)) }
+
+fn Clipboard.is_dead(self, tag: Int, at: Moment) -> Bool {
+  @trees.get(tag)?.written_off_at is some(since) and since <= at
+}
+
+// What goes on the clipboard for a report that was typed, in place of what the line `was`.
+pub fn Clipboard.written_down(self, typed: Report, was: Report? = none) -> Report {
+  :run(run) = typed.work else return typed
+  var skipped = named_by(run).filter(tag => @is_dead(tag, typed.at))
+  if was?.work is some(:run(earlier)) and (earlier.tags, was?.at) == (run.tags, some(typed.at)) {
+    skipped = earlier.skipped
+  }
+
+  Report { ..typed, work: :run(Run { ..run, skipped }) }
+}
+
 pub fn Clipboard.balance(self, truck_id: Str, by: Moment) -> Balance {
   var loaded = 0, poured = 0, dumped = 0
   for report in @reports() {
@@ -54,7 +76,7 @@ pub fn Clipboard.balance(self, truck_id: Str, by: Moment) -> Balance {
     match report.work {
       :fill(load) if load.truck_id == truck_id => loaded += load.liters
       :dump(load) if load.truck_id == truck_id => dumped += load.liters
-      :run(run) if run.truck_id == truck_id => for _ in run.tags.first..=run.tags.last {
+      :run(run) if run.truck_id == truck_id => for _ in watered_by(run) {
         poured += run.liters_each
       }
       else => {}
@@ -82,7 +104,7 @@ pub fn Clipboard.has_every_named_tree(self) -> Bool {
 fn liters_moved(done: Work, truck_id: Str) -> Int {
   match done {
     :fill(load) | :dump(load) if load.truck_id == truck_id => load.liters
-    :run(run) if run.truck_id == truck_id => (run.tags.last + 1 - run.tags.first) * run.liters_each
+    :run(run) if run.truck_id == truck_id => watered_by(run).size * run.liters_each
     else => 0
   }
 }
@@ -100,14 +122,15 @@ pub fn Clipboard.makes_sense(self, report: Report, now: Moment, was: Report?) ->
     tree = @trees.get(tag) else return false
     if tree.park_id != @trees[run.tags.first].park_id { return false }
     if was?.at == report.at and was?.work is some(:run(earlier)) {
-      if earlier.tags.first <= tag <= earlier.tags.last { continue }
+      if watered_by(earlier).has(tag) { continue }
+      if earlier.skipped.has(tag) and run.skipped.has(tag) { continue }
     }
 
     if tree.planted > @day_of(report.at) { return false }
-    if tree.written_off_at is some(since) and since <= report.at { return false }
+    if @is_dead(tag, report.at) and not run.skipped.has(tag) { return false }
   }
 
-  true
+  not watered_by(run).is_empty()
 }
 
 pub fn Clipboard.condition(self, tag: Int, now: Moment) -> Condition {
@@ -120,7 +143,7 @@ pub fn Clipboard.condition(self, tag: Int, now: Moment) -> Condition {
     has_own = that_day.any(it => it.work is :rain(reading) and reading.park_id == tree.park_id)
     gauge: Text? = if has_own { tree.park_id } else { none }
     for report in that_day {
-      if report.work is :run(run) and run.tags.first <= tag <= run.tags.last {
+      if report.work is :run(run) and watered_by(run).any(it => it == tag) {
         need = max(0, need - run.liters_each)
         last_watered = time.Date.from_day_number(day)
       }

@@ -165,8 +165,12 @@ test "a run can still be corrected if one of its trees was written off in the sa
     town = small_town()
     _ = (town.log(fill(town.otter, 2_000)), town.log(run(town.otter, 201, 210, 60)))
     town.sue.send(Server.trees.set_written_off(205, true))
+    correct(town.ann, 2, run(town.otter, 201, 210, 50))
+    expect town.balance(town.otter).poured == 500
+
+    // A new range is judged afresh, and skips 205.
     correct(town.ann, 2, run(town.otter, 201, 212, 50))
-    expect town.balance(town.otter).poured == 600
+    expect town.balance(town.otter).poured == 550
   })
 }
 

@@ -30,8 +30,7 @@ pub spec fn Entry.liters(self, truck_id: Str, flow: Flow) -> Int {
   report = @standing() else return 0
   match report.work {
     :fill(load) if flow is :loaded and load.truck_id == truck_id => load.liters
-    :run(run) if flow is :poured and run.truck_id == truck_id =>
-      (run.tags.last - run.tags.first + 1) * run.liters_each
+    :run(run) if flow is :poured and run.truck_id == truck_id => run.liters()
     :dump(load) if flow is :dumped and load.truck_id == truck_id => load.liters
     else => 0
   }
@@ -44,7 +43,7 @@ pub spec fn Entry.added_by(self, truck_id: Str, moment: Moment) -> Int {
   @liters(truck_id, :loaded) - @liters(truck_id, :poured) - @liters(truck_id, :dumped)
 }
 
-// Whether the entry is a run that counts, and names this tag.
+// Whether the entry is a run that counts, and names this tag, even to skip it.
 pub spec fn Entry.names(self, tag: Tag) -> Bool {
   @standing()?.work is some(:run(run)) and run.tags.first <= tag <= run.tags.last
 }

@@ -23,11 +23,11 @@ spec fn is_welcome(db: State, tx: Tx, added: Entry) -> Bool {
     and tank_allows(db, added)
 }
 
-spec fn entry_for(tx: Tx, done: Work, at: Moment, note: Note) -> Entry {
+spec fn entry_for(db: State, tx: Tx, done: Work, at: Moment, note: Note) -> Entry {
   Entry {
     author_id: tx.user_id,
     logged_at: tx.now,
-    original: Report { at: at.round_down(1m), work: done, note },
+    original: as_saved(db, Report { at, work: done, note }, standing: none),
   }
 }
 
@@ -39,7 +39,7 @@ export mutation add(
   at: Moment? = none,
   note: Note = "",
 ) -> Int {
-  spec asked = entry_for(old tx, done, at else (old tx).now, note)
+  spec asked = entry_for(old db, old tx, done, at else (old tx).now, note)
   claim succeeds == is_welcome(old db, old tx, asked)
   claim if succeeds {
     db.entries.row(result) == asked and db.entries.differs_only_at((old db).entries, result)
@@ -49,7 +49,7 @@ export mutation add(
 }
 
 pub fn record(edit db: State, tx: Tx, done: Work, at: Moment, note: Note) -> Int {
-  spec asked = entry_for(tx, done, at, note)
+  spec asked = entry_for(old db, tx, done, at, note)
   claim succeeds == is_welcome(old db, tx, asked)
   claim if succeeds {
     db.entries.row(result) == asked and db.entries.differs_only_at((old db).entries, result)
@@ -59,7 +59,7 @@ pub fn record(edit db: State, tx: Tx, done: Work, at: Moment, note: Note) -> Int
   claim if succeeds and (old db).names_nothing_missing() { db.names_nothing_missing() }
 
   access.check_may_log(tx.role, done)
-  report = Report { at: to_the_minute(at), work: done, note }
+  report = as_saved(db, Report { at, work: done, note }, standing: none)
   checks.check_report(db, report, tx.now, standing: none)
   number = db.entries.size() + 1
   db.entries.insert(number, Entry { author_id: tx.user_id, logged_at: tx.now, original: report })
@@ -114,7 +114,7 @@ export mutation correct(
 
   claim if succeeds and (old db).entries.row(number)?.standing() is some(earlier) {
     sent = change.over(earlier)
-    result == Report { ..sent, at: sent.at.round_down(1m) }
+    result == as_saved(old db, sent, standing: earlier)
       and (result == earlier or checks.is_sound(old db, result, (old tx).now, standing: earlier))
   }
 
@@ -128,7 +128,7 @@ export mutation correct(
       and change.over(earlier) returns sent
       and may_correct(old tx, found)
       and (sent.work is not :rain(_) or roles.is_supervisor((old tx).role))
-      and could_say(old db, found, Report { ..sent, at: sent.at.round_down(1m) }, (old tx).now) {
+      and could_say(old db, found, as_saved(old db, sent, standing: earlier), (old tx).now) {
     succeeds
   }
 
@@ -137,8 +137,7 @@ export mutation correct(
     fail calls.invalid("This entry has been struck out. Restore it first.")
   }
 
-  var report = change.over(saved.report())
-  report.at = to_the_minute(report.at)
+  report = as_saved(db, change.over(saved.report()), standing: saved.report())
   access.check_may_log(tx.role, report.work)
   if report != saved.report() or not reason.is_blank() {
     amend(edit db, number, Correction {
@@ -247,6 +246,14 @@ fn amend(edit db: State, number: Int, correction: Correction) {
   checks.check_tank(db, number, correction.report)
   checks.check_tank(db, number, earlier)
   proof state.other_tanks_are_untouched(old db, db, number)
+}
+
+// What's saved for a report that someone sent. `standing` is the version that it corrects.
+fn as_saved(db: State, sent: Report, standing: Report?) -> Report {
+  at = to_the_minute(sent.at)
+  :run(run) = sent.work else return Report { ..sent, at }
+  skipping = run.with_skips(at, standing, tag => db.trees.get(tag)?.was_written_off(at) else false)
+  Report { ..sent, at, work: :run(skipping) }
 }
 
 // People type times to the minute. If a fill that's logged at once kept its seconds, it would come

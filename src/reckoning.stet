@@ -31,10 +31,10 @@ pub spec fn of(db: State, now: Moment) -> Reckoning {
   }
 }
 
-// A run reaches every tree in its range.
+// A run reaches every tree in its range that it doesn't skip.
 pub spec fn watering(days: Calendar, report: Report, tag: Tag) -> Dose? {
   :run(run) = report.work else return none
-  if tag < run.tags.first or tag > run.tags.last { return none }
+  if tag < run.tags.first or tag > run.tags.last or run.skipped.has(tag) { return none }
   Dose { day: days.date(report.at).day_number(), liters: run.liters_each }
 }
 

@@ -82,10 +82,10 @@ fn Season.new(seed: sim.Seed) -> Season {
 
 fn Season.take_a_step(edit self) {
   user = @rng.below(@users.size)
-  match @rng.below(32) {
+  match @rng.below(38) {
     0..=2 if not @model.lines.is_empty() => @correct_a_line(user)
     3..=5 if not @model.lines.is_empty() => @strike_or_restore_a_line(user)
-    6 => @write_off_or_revive_a_tree()
+    6 | 22..=24 => @write_off_or_revive_a_tree()
     7 => @change_a_planting()
     8 => @change_the_rule()
     9 => move_clock(1h * @rng.below(12))
@@ -97,6 +97,7 @@ fn Season.take_a_step(edit self) {
     18 | 19 => @release_a_stop(user)
     20 => @plan_the_day()
     21 => move_clock(1h * @rng.below(24))
+    25..=27 => @water_past_a_dead_tree(user)
     else => @add_a_line(user, Report { at: @any_time(), work: @any_work() })
   }
 }
@@ -130,11 +131,12 @@ fn Season.log_a_shower_twice(edit self) {
   }
 }
 
-fn Season.add_a_line(edit self, user: Int, report: Report) {
+fn Season.add_a_line(edit self, user: Int, typed: Report) {
+  report = @model.written_down(typed)
   var after = copy @model
   after.lines.push(Line { author: user, versions: [report] })
   was_accepted = is_accepted(() => {
-    _ = @users[user].send(Server.logging.add(report.work, report.at))
+    _ = @users[user].send(Server.logging.add(typed.work, typed.at))
   })
 
   @settle(was_accepted, @may_report(user, report), after)
@@ -143,12 +145,15 @@ fn Season.add_a_line(edit self, user: Int, report: Report) {
 fn Season.correct_a_line(edit self, user: Int) {
   index = @rng.below(@model.lines.size)
   was = @model.lines[index].latest()
-  report = if @rng.chance(0.5) {
-    Report { ..was, at: @any_time() }
-  } else {
-    Report { ..was, work: @any_work() }
+  var typed = copy was
+  match @rng.below(3) {
+    0 => typed.at = @any_time()
+    1 if was.work is :run(it) =>
+      typed.work = run(it.truck_id, it.tags.first, it.tags.first + @rng.below(6), it.liters_each)
+    else => typed.work = @any_work()
   }
 
+  report = @model.written_down(typed, was: was)
   if report == was { return }
   var after = copy @model
   after.lines[index].versions.push(report)
@@ -156,7 +161,7 @@ fn Season.correct_a_line(edit self, user: Int) {
     and not after.lines[index].is_struck()
     and @may_report(user, report, was: was)
   was_accepted =
-    is_accepted(() => correct(@users[user], index + 1, report.work, moved_by: report.at - was.at))
+    is_accepted(() => correct(@users[user], index + 1, typed.work, moved_by: typed.at - was.at))
   @settle(was_accepted, is_fair, after)
 }
 
@@ -211,11 +216,22 @@ fn is_accepted(attempt: fn() fails CallError) -> Bool {
   true
 }
 
+const often_dead: List<Tag> = [103, 104, 111, 207]
+
 fn Season.write_off_or_revive_a_tree(edit self) {
-  tag = [103, 111, 207][@rng.below(3)]
+  tag = often_dead[@rng.below(often_dead.size)]
   has_died = (@model.trees.get(tag) else return).written_off_at is none
   @town.sue.send(Server.trees.set_written_off(tag, has_died))
   @model.trees[tag].written_off_at = if has_died { Clock.now().round_down(1m) } else { none }
+}
+
+// Most times that are drawn come before the write-offs, so this picks some that don't.
+fn Season.water_past_a_dead_tree(edit self, user: Int) {
+  tag = often_dead[@rng.below(often_dead.size)]
+  at = Clock.now().round_down(1m) - [0h, 0h, 1h, 5h][@rng.below(4)]
+  @add_a_line(user, Report { at, work: fill(@town.otter, 100) })
+  work = run(@town.otter, tag - @rng.below(3), tag + @rng.below(3), 25)
+  @add_a_line(user, Report { at, work })
 }
 
 fn Season.resize_a_tank(edit self) {

@@ -27,6 +27,10 @@ pub data Tree {
   written_off_at: Moment? = none,
 }
 
+pub fn Tree.was_written_off(self, at: Moment) -> Bool {
+  @written_off_at is some(since) and since <= at
+}
+
 pub data TreeIndexes { park: store.Index<Text> }
 
 pub TreeIndexes is store.Indexes<Tag, Tree> {

@@ -5,7 +5,7 @@ import time
 import ../share/tags { Tag, TagRange }
 import ../share/thirst_rule { Level, ThirstRule }
 import ../share/units { Millimeters, Tenths }
-import ../share/work { Reading, Report }
+import ../share/work { Reading, Report, Run }
 import ./calendar { Calendar }
 import ./gauges { Gauge }
 import ./reckoning { Reckoning }
@@ -67,7 +67,7 @@ pub fn Survey.new(db: State, now: Moment) -> Survey {
     spec reports += [saved.report()]
     day = days.date(saved.report().at).day_number()
     match saved.report().work {
-      :run(run) => pour(edit poured, run.tags, Dose { day, liters: run.liters_each })
+      :run(run) => pour(edit poured, run, Dose { day, liters: run.liters_each })
       :rain(reading) => readings.push((day, reading))
       :fill(_) | :dump(_) => {}
     }
@@ -79,20 +79,21 @@ pub fn Survey.new(db: State, now: Moment) -> Survey {
   Survey { rule: db.rule, today, poured, readings, log: proof_only(log) }
 }
 
-fn pour(edit poured: Map<Tag, List<Dose>>, range: TagRange, dose: Dose) {
+fn pour(edit poured: Map<Tag, List<Dose>>, run: Run, dose: Dose) {
   claim every tag: Tag {
     (poured.get(tag) else [])
-      == ((old poured).get(tag) else [])
-        + if range.first <= tag <= range.last { [dose] } else { [] }
+      == ((old poured).get(tag) else []) + if run.waters(tag) { [dose] } else { [] }
   }
 
-  for next in range.first..range.last + 1 {
+  skipped = Set.of(run.skipped)
+  for next in run.tags.first..run.tags.last + 1 {
     invariant every tag: Tag {
       (poured.get(tag) else [])
-        == ((old poured).get(tag) else []) + if range.first <= tag < next { [dose] } else { [] }
+        == ((old poured).get(tag) else [])
+          + if tag < next and run.waters(tag) { [dose] } else { [] }
     }
 
-    poured.get_or_insert(next, []).push(dose)
+    if not skipped.has(next) { poured.get_or_insert(next, []).push(dose) }
   }
 }
 

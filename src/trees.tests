@@ -36,15 +36,15 @@ test "a tree's screen shows how its need built up, and just the entries that rea
   })
 }
 
-test "a tree that's written off leaves the summary, and can't be in a later run" {
+test "a tree that's written off leaves the summary, and can't be watered by a later run" {
   play(() => {
     town = small_town()
     _ = town.log(fill(town.otter, 900), ago: 2h)
     expect not town.ann.open_tab("/trees/105").is_visible("Write off as dead")
     tab = town.sue.open_tab("/trees/105")
     tab.click("Write off as dead")
-    expect town.log(run(town.otter, 101, 110, 1)) fails e
-      and e.message.starts_with("Tree 105 has been written off.")
+    expect town.log(run(town.otter, 105, 105, 1)) fails e
+      and e.message.starts_with("Tree 105 has been written off")
     _ = town.log(run(town.otter, 101, 110, 5), ago: 1h)
     expect town.ann.open_tab("/").texts(css(".thirstiest"))[1..]
       == ["101–104 55 L each", "106–110 55 L each"]

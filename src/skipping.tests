@@ -1,0 +1,197 @@
+// Runs that skip dead trees. Each scene starts at 10:00. Mill has 101–130, which each need 100 L,
+// and 105 and 112 were written off at 09:00. Heron holds 2,000 L, and was filled yesterday.
+import calls { Edit }
+import server/scenarios { TestClient, kill, move_clock, start }
+import ../share/tags { Tag, TagRange }
+import ../share/units { Liters, Tenths }
+import ../share/work { Report, Run }
+import ./account { joined, signed_in }
+import ./corrections { correct, set_struck }
+import ./log
+import ./logging
+import ./main { play }
+import ./plantings
+import ./summary
+import ./town { add_park, dump, fill, planting, run }
+import ./trees
+import ./trucks { TruckDetails }
+
+with scenarios
+
+// Sue is the supervisor, and Ann is crew. The rest are ids.
+pub data Row { sue: TestClient, ann: TestClient, heron: Text, mill: Text }
+
+pub fn row_with_gaps() -> Row {
+  sue = signed_in("admin")
+  heron = sue.send(Server.trucks.add(TruckDetails { name: "Heron", capacity: 2_000 }))
+  row = Row { sue, ann: joined("ann"), heron, mill: add_park(sue, "Mill", 1.0) }
+  sue.send(Server.plantings.add(row.mill, planting(101, 130, "Oak", :medium, 30)))
+  _ = sue.send(Server.logging.add(fill(heron, 2_000), Clock.now() - 24h))
+  row.write_off([105, 112])
+  move_clock(1h)
+  row
+}
+
+pub fn Row.write_off(self, tags: [Tag]) {
+  for tag in tags { @sue.send(Server.trees.set_written_off(tag, true)) }
+}
+
+pub fn Row.revive(self, tag: Tag) { @sue.send(Server.trees.set_written_off(tag, false)) }
+
+// Has Ann log a run, and returns the entry's number.
+pub fn Row.water(self, first: Tag, last: Tag, each_gets: Liters = 100, ago: Duration = 0s) -> Int {
+  @ann.send(Server.logging.add(run(@heron, first, last, each_gets), Clock.now() - ago))
+}
+
+pub fn Row.aboard(self) -> Int { @ann.send(Server.trucks.list())[0].balance.aboard }
+
+pub fn Row.shortfall(self) -> Tenths { @ann.send(Server.summary.overall()).shortfall.tankloads }
+
+fn Row.need(self, tag: Tag) -> Int { @ann.send(Server.trees.story(tag)).condition.need }
+
+// Returns a line for each version of a run.
+fn Row.versions(self, number: Int) -> List<Text> {
+  @ann.send(Server.log.history(number)).versions.map(version => {
+    :run(it) = version.says.report.work else panic("it's a run")
+    "{it.tags.label()}, {it.liters()} L" + it.skipped.map(tag => ", not {tag}").join("")
+  })
+}
+
+test "a run skips the dead trees in its row, and is one entry, even after a restart" {
+  play(() => {
+    row = row_with_gaps()
+    expect row.shortfall() == 1.4
+    expect row.water(101, 120) == 2
+    if each(false, true) {
+      kill()
+      start([])
+    }
+
+    expect row.ann.send(Server.log.page(:everything, 1)).entries.size == 2
+    expect row.versions(2) == ["101–120, 1800 L, not 105, not 112"]
+    expect row.aboard() == 200 and row.shortfall() == 0.5
+  })
+}
+
+test "it's the water for the living trees that has to fit the tank, and be aboard" {
+  play(() => {
+    row = row_with_gaps()
+    expect row.water(101, 123) fails e and e.message.starts_with("Heron's tank only holds 2,000 L.")
+    _ = row.ann.send(Server.logging.add(dump(row.heron, 300)))
+    expect row.water(101, 120) fails e
+      and e.message.starts_with("That's 100 L more than Heron had aboard")
+    _ = row.water(101, 119)
+    expect row.aboard() == 0
+  })
+}
+
+test "a range may begin and end on dead trees, but needs a living one, and a tree on every tag" {
+  play(() => {
+    row = row_with_gaps()
+    expect row.versions(row.water(105, 112)) == ["105–112, 600 L, not 105, not 112"]
+    expect [104, 106, 111, 113].map(tag => row.need(tag)) == [100, 0, 0, 100]
+    expect row.water(105, 105) fails e
+      and e.message == "Tree 105 has been written off, so there's nothing to water."
+    expect row.water(125, 131) fails e and e.message == "No tree has the tag 131."
+
+    row.write_off([106])
+    expect row.water(105, 106) fails e
+      and e.message == "Trees 105–106 have all been written off, so there's nothing to water."
+    expect correct(row.ann, 2, run(row.heron, 112, 112, 100)) fails e
+      and e.message.starts_with("Tree 112 has been written off")
+    expect row.aboard() == 1_400
+  })
+}
+
+test "a tree that's skipped still has to be in the run's park, and planted by its day" {
+  play(() => {
+    row = row_with_gaps()
+    ash = add_park(row.sue, "Ash", 9.0)
+    row.sue.send(Server.plantings.add(ash, planting(131, 131, "Oak", :medium, 30)))
+    row.write_off([131])
+    expect row.water(130, 131) fails e and e.message.starts_with("Tree 131 is in another park.")
+
+    _ = row.water(101, 110)
+    move_clock(24h)
+    (seen, moved) = (planting(101, 130, "Oak", :medium, 31), planting(105, 105, "Oak", :medium, 0))
+    _ = row.sue.send(Server.plantings.update(seen.tags, Edit.of(seen, moved)))
+    expect row.water(104, 106, ago: 24h) fails e
+      and e.message == "Tree 105 wasn't planted until 2027-03-02."
+
+    // A correction may repeat what its entry says.
+    correct(row.sue, 2, run(row.heron, 101, 111, 100))
+    expect row.aboard() == 1_000
+  })
+}
+
+test "a late run skips a tree from the minute that it was written off" {
+  play(() => {
+    row = row_with_gaps()
+    expect row.versions(row.water(101, 110, each_gets: 50, ago: 61m)) == ["101–110, 500 L"]
+    expect row.versions(row.water(101, 110, each_gets: 50, ago: 60m)) == ["101–110, 450 L, not 105"]
+    expect row.aboard() == 1_050
+  })
+}
+
+test "a correction to a run's range or time skips by the same rule, and old versions stay" {
+  play(() => {
+    row = row_with_gaps()
+    number = row.water(101, 120)
+    correct(row.ann, number, run(row.heron, 101, 110, 100))
+    expect row.aboard() == 1_100
+    correct(row.ann, number, run(row.heron, 101, 110, 100), moved_by: -90m)
+    expect row.aboard() == 1_000
+    expect row.versions(number)
+      == ["101–120, 1800 L, not 105, not 112", "101–110, 900 L, not 105", "101–110, 1000 L"]
+    set_struck(row.ann, number, true)
+    expect row.aboard() == 2_000
+  })
+}
+
+test "a correction that would water a skipped tree is refused if the water wasn't aboard" {
+  play(() => {
+    row = row_with_gaps()
+    _ = (row.water(101, 120), row.water(121, 122))
+    expect correct(row.ann, 2, run(row.heron, 101, 120, 100), moved_by: -90m) fails e
+      and e.message == "That would leave Heron 200 L short for entry 3, so nothing was saved."
+  })
+}
+
+test "undoing a write-off gives the tree no water, whatever is then done to the run" {
+  play(() => {
+    row = row_with_gaps()
+    _ = row.water(101, 122)
+    row.revive(105)
+    expect row.aboard() == 0 and row.need(105) == 100
+    correct(row.ann, 2, run(row.heron, 101, 122, 50))
+    for is_struck in [true, false] { set_struck(row.ann, 2, is_struck) }
+    expect row.versions(2)[3] == "101–122, 1000 L, not 105, not 112"
+    expect row.aboard() == 1_000 and row.need(105) == 100
+    expect row.versions(row.water(101, 110)) == ["101–110, 1000 L"] and row.need(105) == 0
+  })
+}
+
+test "a run stays as it is if its tree is then written off in the same minute" {
+  play(() => {
+    row = row_with_gaps()
+    _ = row.water(101, 101)
+    row.write_off([101])
+    expect row.aboard() == 1_900
+    correct(row.sue, 2, run(row.heron, 101, 101, 60))
+    expect row.versions(2) == ["101, 100 L", "101, 60 L"]
+    set_struck(row.ann, 2, true)
+    expect set_struck(row.ann, 2, false) fails e
+      and e.message == "Tree 101 has been written off. Log the run again, which will skip it."
+  })
+}
+
+test "a caller can't choose what a run skips" {
+  play(() => {
+    row = row_with_gaps()
+    range = TagRange { first: 101, last: 110 }
+    forged = Run { truck_id: row.heron, tags: range, liters_each: 100, skipped: [101, 102, 999] }
+    number = row.ann.send(Server.logging.add(:run(forged)))
+    correct(row.ann, number, :run(forged))
+    expect row.versions(number) == ["101–110, 900 L, not 105"]
+  })
+}
