@@ -19,6 +19,7 @@ pub data Sapling {
   size: TreeSize,
   planted: time.DayNumber,
   written_off_at: Moment? = none,
+  changes: List<(Moment, Bool)> = [],  // the minute of each write-off (true) and undoing (false)
 }
 
 // A stop, which the model keeps until it's released.
@@ -55,7 +56,8 @@ fn named_by(run: Run) -> List<Tag> {
 fn watered_by(run: Run) -> List<Tag> { named_by(run).filter(tag => not run.skipped.has(tag)) }
 
 fn Clipboard.is_dead(self, tag: Int, at: Moment) -> Bool {
-  @trees.get(tag)?.written_off_at is some(since) and since <= at
+  tree = @trees.get(tag) else return false
+  tree.changes.last_where(it => it.0 <= at)?.1 else false
 }
 
 // What goes on the clipboard for a report that was typed, in place of what the line `was`.

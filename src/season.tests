@@ -223,6 +223,7 @@ fn Season.write_off_or_revive_a_tree(edit self) {
   has_died = (@model.trees.get(tag) else return).written_off_at is none
   @town.sue.send(Server.trees.set_written_off(tag, has_died))
   @model.trees[tag].written_off_at = if has_died { Clock.now().round_down(1m) } else { none }
+  @model.trees[tag].changes.push((Clock.now().round_down(1m), has_died))
 }
 
 // Most times that are drawn come before the write-offs, so this picks some that don't.

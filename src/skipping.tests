@@ -171,6 +171,33 @@ test "undoing a write-off gives the tree no water, whatever is then done to the 
   })
 }
 
+test "a run gives the same summary whether it's logged before or after a write-off is undone" {
+  is_prompt = each(true, false)
+  play(() => {
+    row = row_with_gaps()
+    if is_prompt { _ = row.water(101, 120) }
+    move_clock(1h)
+    row.revive(105)
+    if not is_prompt { _ = row.water(101, 120, ago: 1h) }
+    expect row.aboard() == 200 and row.need(105) == 100 and row.shortfall() == 0.6
+
+    correct(row.ann, 2, run(row.heron, 101, 110, 100))
+    expect row.versions(2)[1] == "101–110, 900 L, not 105"
+  })
+}
+
+test "a write-off that's been undone covers just its own minutes" {
+  (ago, is_skipped) = each((121m, false), (120m, true), (61m, true), (60m, false), (0m, true))
+  play(() => {
+    row = row_with_gaps()
+    row.revive(105)
+    move_clock(1h)
+    row.write_off([105])
+    _ = row.water(104, 105, ago: ago)
+    expect row.aboard() == if is_skipped { 1_900 } else { 1_800 }
+  })
+}
+
 test "a run stays as it is if its tree is then written off in the same minute" {
   play(() => {
     row = row_with_gaps()

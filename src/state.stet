@@ -7,6 +7,7 @@ import server/store
 import ../share/tags { Tag }
 import ../share/thirst_rule { ThirstRule, TreeSize, usual_rule }
 import ../share/units { Liters, Name, Position }
+import ../share/write_off { WriteOff }
 import ./entry { Entry, EntryIndexes, crew_correction_limit }
 import ./roles { Role }
 import ./tank
@@ -25,10 +26,12 @@ pub data Tree {
   size: TreeSize,
   planted_on: time.Date,
   written_off_at: Moment? = none,
+  // These are kept so that a late run skips the same trees as a prompt one.
+  undone_write_offs: List<WriteOff> = [],
 }
 
 pub fn Tree.was_written_off(self, at: Moment) -> Bool {
-  @written_off_at is some(since) and since <= at
+  (@written_off_at is some(since) and since <= at) or @undone_write_offs.any(it => it.covers(at))
 }
 
 pub data TreeIndexes { park: store.Index<Text> }

@@ -3,6 +3,7 @@ import time
 import server/backend { Now, Staff, User }
 import ../share/tags { Tag }
 import ../share/thirst_rule { Level }
+import ../share/write_off { WriteOff }
 import ./access
 import ./plantings { Stock }
 import ./state { State }
@@ -62,11 +63,11 @@ export mutation set_written_off(
   is_written_off: Bool,
 ) {
   var tree = access.tree(db, tag)
-  tree.written_off_at = if is_written_off {
-    tree.written_off_at else now.round_down(1m)
-  } else {
-    none
+  minute = now.round_down(1m)
+  if not is_written_off and tree.written_off_at is some(since) and since < minute {
+    tree.undone_write_offs.push(WriteOff { since, until: minute })
   }
 
+  tree.written_off_at = if is_written_off { tree.written_off_at else minute } else { none }
   db.trees.put(tag, tree)
 }
