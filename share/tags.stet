@@ -37,3 +37,15 @@ pub fn TagRange.label(self) -> Text {
 pub fn TagRange.extended_to(self, tag: Tag) -> TagRange? {
   if tag == @last + 1 and @count() < 1_000 { TagRange { first: @first, last: tag } } else { none }
 }
+
+// Names tags that are in order, with neighbors as a range, as in "105–107, 112".
+pub fn list_text(tags: [Tag]) -> Text {
+  var spans = List<(Tag, Tag)>()
+  for tag in tags {
+    if spans.last()?.1 == tag - 1 { spans[spans.size - 1].1 = tag } else { spans.push((tag, tag)) }
+  }
+
+  spans.map(((first, last)) => if first == last { "{first}" } else { "{first}–{last}" }).join(", ")
+}
+
+expect list_text([1, 3, 4, 5, 7, 8]) == "1, 3–5, 7–8"

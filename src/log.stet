@@ -91,7 +91,7 @@ fn Filter.lets_through(self, db: State, user: User, saved: Entry) -> Bool {
     :rain => saved.report().work is :rain(_)
     :truck(id) => saved.report().work.truck_id() == id
     :tree(tag) => match saved.report().work {
-      :run(run) => run.tags.has(tag)
+      :run(run) => run.waters(tag)
       :rain(reading) => reading.fell_on(access.tree(db, tag).park_id)
       :fill(_) | :dump(_) => false
     }

@@ -7,6 +7,7 @@ import server/backend { Now, Staff, User }
 import ../share/tags { Tag, TagRange }
 import ../share/thirst_rule { TreeSize }
 import ../share/units { Name }
+import ../share/work { Work }
 import ./access
 import ./calendar { Calendar }
 import ./checks
@@ -131,9 +132,19 @@ fn check_unnamed(db: State, range: TagRange) {
 
   for row in db.entries.all() {
     if row.value().named_tags() is some(named) and named.overlaps(range) {
-      fail calls.invalid("Entry {row.key()} waters some of these trees, so they can't be removed.")
+      verb = if skips_all(row.value().report().work, range) { "skips" } else { "waters" }
+      fail calls.invalid("Entry {row.key()} {verb} some of these trees, so they can't be removed.")
     }
   }
+}
+
+fn skips_all(done: Work, range: TagRange) -> Bool {
+  :run(run) = done else return false
+  for tag in range.first..=range.last {
+    if run.waters(tag) { return false }
+  }
+
+  true
 }
 
 fn check_date(db: State, now: Moment, stock: Stock) {

@@ -1,6 +1,7 @@
 // Runs that skip dead trees. Each scene starts at 10:00. Mill has 101–130, which each need 100 L,
 // and 105 and 112 were written off at 09:00. Heron holds 2,000 L, and was filled yesterday.
-import calls { Edit }
+import calls { Edit, Seen }
+import test_tabs { css }
 import server/scenarios { TestClient, kill, move_clock, start }
 import ../share/tags { Tag, TagRange }
 import ../share/units { Liters, Tenths }
@@ -16,7 +17,7 @@ import ./town { add_park, dump, fill, planting, run }
 import ./trees
 import ./trucks { TruckDetails }
 
-with scenarios
+with scenarios, test_tabs
 
 // Sue is the supervisor, and Ann is crew. The rest are ids.
 pub data Row { sue: TestClient, ann: TestClient, heron: Text, mill: Text }
@@ -220,5 +221,47 @@ test "a caller can't choose what a run skips" {
     number = row.ann.send(Server.logging.add(:run(forged)))
     correct(row.ann, number, :run(forged))
     expect row.versions(number) == ["101–110, 900 L, not 105"]
+  })
+}
+
+test "the log names the skipped tags, with neighbors as a range" {
+  play(() => {
+    row = row_with_gaps()
+    row.write_off([106, 107])
+    move_clock(1m)
+    _ = (row.water(101, 115), row.water(116, 117))
+    expect row.ann.open_tab("/").texts(css(".entry strong, .skipped, .amount")) == [
+      "Watered 116–117 in Mill", "−200 L",
+      "Watered 101–115 in Mill", "Skipped 105–107, 112", "−1,100 L",
+      "Filled Heron", "+2,000 L",
+    ]
+  })
+}
+
+test "each version shows its own skips, and a tree lists a run only while that waters it" {
+  play(() => {
+    row = row_with_gaps()
+    _ = row.water(101, 120)
+    expect row.ann.open_tab("/trees/104").texts(css(".entry strong")) == ["Watered 101–120 in Mill"]
+    expect row.ann.open_tab("/trees/105").is_visible("Nothing is logged here yet.")
+
+    correct(row.ann, 2, run(row.heron, 101, 110, 100))
+    correct(row.ann, 2, run(row.heron, 101, 110, 100), moved_by: -90m)
+    expect row.ann.open_tab("/entries/2").texts(css(".entry strong, .skipped, .amount")) == [
+      "Watered 101–120 in Mill", "Skipped 105, 112", "−1,800 L",
+      "Watered 101–110 in Mill", "Skipped 105", "−900 L",
+      "Watered 101–110 in Mill", "−1,000 L",
+    ]
+    expect row.ann.open_tab("/trees/105").texts(css(".entry strong")) == ["Watered 101–110 in Mill"]
+  })
+}
+
+test "a tree that a run skips can't be removed, since the run still names it" {
+  play(() => {
+    row = row_with_gaps()
+    _ = row.water(101, 120)
+    seen = Seen.of(planting(101, 130, "Oak", :medium, 30))
+    expect row.sue.send(Server.plantings.remove(seen, TagRange { first: 105, last: 105 })) fails e
+      and e.message == "Entry 2 skips some of these trees, so they can't be removed."
   })
 }

@@ -2,6 +2,7 @@
 import icons { Icon }
 import locale
 import extra/data_table/pagination { Pagination }
+import ../../share/tags
 import ../../share/units { liters_text }
 import ../../share/work { Work }
 import ../../src/log { ListedEntry, LogPage, NamedReport }
@@ -57,6 +58,7 @@ pub view ReportLine(says: NamedReport, children: view()) {
     <strong>{headline(says)}</strong>
     if says.report.work is :run(run) {
       <p class="source">"{liters_text(run.liters_each)} each from {says.truck else ""}"</p>
+      if not run.skipped.is_empty() { <p class="skipped">"Skipped {tags.list_text(run.skipped)}"</p> }
     }
     if not says.report.note.is_blank() { <q>{says.report.note}</q> }
     <small>children()</small>

@@ -1,5 +1,5 @@
 // The parts that show a stop, whether it's offered or taken.
-import ../../share/tags { Tag }
+import ../../share/tags { Tag, list_text }
 import ../../share/units { liters_text }
 import ../../src/advice { Offer }
 import ../../src/rounds { ListedStop }
@@ -14,22 +14,15 @@ pub fn water_text(runs: [Stretch]) -> Text {
 }
 
 // Runs that follow one another are shown as one range, whatever their species and needs.
-pub fn tags_text(runs: [Stretch]) -> Text {
-  var spans = List<(Tag, Tag)>()
-  for run in runs {
-    if spans.last()?.1 == run.tags.first - 1 {
-      spans[spans.size - 1].1 = run.tags.last
-    } else {
-      spans.push((run.tags.first, run.tags.last))
-    }
-  }
+pub fn tags_text(runs: [Stretch]) -> Text { list_text(tags_in(runs)) }
 
-  spans.map(((first, last)) => if first == last { "{first}" } else { "{first}–{last}" }).join(", ")
+fn tags_in(runs: [Stretch]) -> List<Tag> {
+  runs.flat_map(run => List.filled_by(run.tags.count(), i => Tag(run.tags.first + i)))
 }
 
 // Asks for just the trees that were shown.
 pub fn proposal(truck_id: Text, offer: Offer) -> Proposal {
-  tags = offer.runs.flat_map(run => List.filled_by(run.tags.count(), i => Tag(run.tags.first + i)))
+  tags = tags_in(offer.runs)
   Proposal { truck_id, park_id: offer.park_id, tags }
 }
 
