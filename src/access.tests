@@ -24,7 +24,7 @@ import ./trucks { TruckDetails }
 const for_everyone = """
   /_calls/advice/* /_calls/log/* /_calls/logging/add /_calls/parks/list /_calls/plantings/list
   /_calls/rule/current /_calls/summary/* /_calls/trees/story /_calls/trees/written_off
-  /_calls/trucks/list /_calls/rounds/board /_calls/stops/add
+  /_calls/trees/write_offs /_calls/trucks/list /_calls/rounds/board /_calls/stops/add
   """
 
 // This is every export but the ways in, so it covers any that's added later.
@@ -117,7 +117,7 @@ fn set_up_users(name: Str) -> Customer {
       "/_calls/people/*",
       "/_calls/plan/*",
       "/_calls/sample/*",
-      "/_calls/trees/* except /_calls/trees/story /_calls/trees/written_off",
+      "/_calls/trees/* except /_calls/trees/story /_calls/trees/written_off /_calls/trees/write_offs",
       "/_calls/plantings/* except /_calls/plantings/list",
       "/_calls/rule/* except /_calls/rule/current",
       "/_calls/trucks/* except /_calls/trucks/list",

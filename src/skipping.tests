@@ -1,8 +1,8 @@
 // Runs that skip dead trees. Each scene starts at 10:00. Mill has 101–130, which each need 100 L,
 // and 105 and 112 were written off at 09:00. Heron holds 2,000 L, and was filled yesterday.
 import calls { Edit, Seen }
-import test_tabs { css }
-import server/scenarios { TestClient, kill, move_clock, start }
+import test_tabs { BrowserTab, css }
+import server/scenarios { TestClient, kill, move_clock, start, becomes_true, wait }
 import ../share/tags { Tag, TagRange }
 import ../share/units { Liters, Tenths }
 import ../share/work { Report, Run }
@@ -263,5 +263,81 @@ test "a tree that a run skips can't be removed, since the run still names it" {
     seen = Seen.of(planting(101, 130, "Oak", :medium, 30))
     expect row.sue.send(Server.plantings.remove(seen, TagRange { first: 105, last: 105 })) fails e
       and e.message == "Entry 2 skips some of these trees, so they can't be removed."
+  })
+}
+
+fn type_run(tab: BrowserTab, first: Str, last: Str) {
+  tab.click("Water trees from Heron")
+  tab.type("First tag", first)
+  tab.type("Last tag", last)
+  tab.type("Liters for each tree", "100")
+}
+
+fn total(tab: BrowserTab) -> List<Text> { tab.texts(css("output div")) }
+
+test "the form's total leaves out the dead trees and names them, even with no signal" {
+  play(() => {
+    row = row_with_gaps()
+    tab = row.ann.open_tab("/")
+    tab.set_network(each(:ok, :offline))
+    type_run(tab, "101", "120")
+    expect total(tab) == ["18 trees × 100 L = 1,800 L", "Skips 105, 112 (written off)"]
+    tab.set_network(:ok)
+    tab.click("Log it")
+    expect becomes_true(20s, () => tab.is_visible("200 L of 2,000"))
+  })
+}
+
+test "the form's total follows the time that's typed, and the supervisor's write-offs" {
+  play(() => {
+    row = row_with_gaps()
+    tab = row.ann.open_tab("/")
+    type_run(tab, "101", "110")
+    row.write_off([106, 107])
+    row.revive(105)
+    wait(5s)
+    expect total(tab) == ["8 trees × 100 L = 800 L", "Skips 106–107 (written off)"]
+    tab.click("This happened earlier")
+    tab.type("When", "2027-03-01T08:59")
+    expect total(tab) == ["10 trees × 100 L = 1,000 L"]
+    tab.type("When", "2027-03-01T09:00")
+    expect total(tab) == ["9 trees × 100 L = 900 L", "Skips 105 (written off)"]
+    tab.click("Log it")
+    expect row.versions(2) == ["101–110, 900 L, not 105"]
+  })
+}
+
+test "a correction's total is what will be saved" {
+  play(() => {
+    row = row_with_gaps()
+    tab = row.ann.open_tab("/entries/{row.water(101, 120)}")
+    row.write_off([101])
+    wait(5s)
+    tab.click("Correct")
+    tab.type("Liters for each tree", "50")
+    expect total(tab) == ["18 trees × 50 L = 900 L", "Skips 105, 112 (written off)"]
+    tab.type("Last tag", "110")
+    expect total(tab) == ["8 trees × 50 L = 400 L", "Skips 101, 105 (written off)"]
+    tab.click("Save the correction")
+    tab.click("Correct")
+    tab.type("When", "2027-03-01T08:30")
+    expect total(tab) == ["10 trees × 50 L = 500 L"]
+    tab.click("Save the correction")
+    expect row.versions(2)[1..] == ["101–110, 400 L, not 101, not 105", "101–110, 500 L"]
+  })
+}
+
+test "one run finishes a stop that has dead trees in between" {
+  play(() => {
+    row = row_with_gaps()
+    tab = row.ann.open_tab("/next")
+    tab.click(css("button", text: "Take this stop"))
+    expect tab.texts(css(".taken .list strong"))
+      == ["101–104 · 100 L each", "106–111 · 100 L each", "113–122 · 100 L each"]
+    tab.click("Log 101–104")
+    tab.type("Last tag", "122")
+    expect total(tab) == ["20 trees × 100 L = 2,000 L", "Skips 105, 112 (written off)"]
+    tab.click("Log it")
+    expect tab.is_visible("Done") and row.aboard() == 0 and row.shortfall() == 0.4
   })
 }

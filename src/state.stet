@@ -30,14 +30,24 @@ pub data Tree {
   undone_write_offs: List<WriteOff> = [],
 }
 
+pub fn Tree.write_offs(self) -> List<WriteOff> {
+  since = @written_off_at else return @undone_write_offs
+  @undone_write_offs + [WriteOff { since, until: none }]
+}
+
 pub fn Tree.was_written_off(self, at: Moment) -> Bool {
   (@written_off_at is some(since) and since <= at) or @undone_write_offs.any(it => it.covers(at))
 }
 
-pub data TreeIndexes { park: store.Index<Text> }
+pub data TreeIndexes { park: store.Index<Text>, ever_written_off: store.Index<Tag> }
 
 pub TreeIndexes is store.Indexes<Tag, Tree> {
-  fn add_keys(edit self, _tag: Tag, tree: Tree) { @park.add(tree.park_id) }
+  fn add_keys(edit self, tag: Tag, tree: Tree) {
+    @park.add(tree.park_id)
+    if tree.written_off_at is not none or not tree.undone_write_offs.is_empty() {
+      @ever_written_off.add(tag)
+    }
+  }
 }
 
 pub data InviterIndexes { sender: store.Index<Text> }

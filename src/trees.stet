@@ -3,7 +3,7 @@ import time
 import server/backend { Now, Staff, User }
 import ../share/tags { Tag }
 import ../share/thirst_rule { Level }
-import ../share/write_off { WriteOff }
+import ../share/write_off { WriteOff, WriteOffs }
 import ./access
 import ./plantings { Stock }
 import ./state { State }
@@ -51,6 +51,12 @@ export query written_off(_user: User, db: State, park_id: Text) -> List<Tag> {
     .all_with_key(it => it.park, park_id)
     .keys()
     .filter(tag => access.tree(db, tag).written_off_at is not none)
+}
+
+// A screen has these before its form opens, so that a run's total is right with no signal.
+export query write_offs(_user: User, db: State) -> WriteOffs {
+  rows = db.trees.all_by(it => it.ever_written_off).to_list()
+  Map.of(rows, ((tag, tree)) => (tag, tree.write_offs()))
 }
 
 // A tree that has died leaves the summary, so that no truck is sent to it. The log keeps time to

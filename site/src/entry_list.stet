@@ -58,7 +58,9 @@ pub view ReportLine(says: NamedReport, children: view()) {
     <strong>{headline(says)}</strong>
     if says.report.work is :run(run) {
       <p class="source">"{liters_text(run.liters_each)} each from {says.truck else ""}"</p>
-      if not run.skipped.is_empty() { <p class="skipped">"Skipped {tags.list_text(run.skipped)}"</p> }
+      if not run.skipped.is_empty() {
+        <p class="skipped">"Skipped {tags.list_text(run.skipped)}"</p>
+      }
     }
     if not says.report.note.is_blank() { <q>{says.report.note}</q> }
     <small>children()</small>

@@ -2,9 +2,11 @@
 import calls { Seen }
 import editing { Draft }
 import locale
+import ../../share/write_off { WriteOffs }
 import ../../src/log { History, Revision, Version }
 import ../../src/logging
 import ../../src/parks { ListedPark }
+import ../../src/trees
 import ../../src/trucks { ListedTruck }
 import ./entry_list { ReportLine }
 import ./forms { Field, FormButtons, FormDialog }
@@ -17,6 +19,7 @@ view EntryScreen(number: Int) at "/entries/{number}" in Shell {
   live history = await Server.log.history(number)
   live fleet = await Server.trucks.list()
   live all_parks = await Server.parks.list()
+  live write_offs = await Server.trees.write_offs()
   live decision = calls.deciding_on(@history.revision)
   var open: OpenForm? = none
 
@@ -48,6 +51,7 @@ view EntryScreen(number: Int) at "/entries/{number}" in Shell {
       history={@history}
       fleet={@fleet}
       all_parks={@all_parks}
+      write_offs={@write_offs}
       on.close={@open = none}
     />
   } else if @open is not none {
@@ -85,6 +89,7 @@ view CorrectionForm(
   history: History,
   fleet: List<ListedTruck>,
   all_parks: List<ListedPark>,
+  write_offs: WriteOffs,
   on.close,
 ) {
   live number = history.entry.number
@@ -99,7 +104,14 @@ view CorrectionForm(
         on.close()
       }
     >
-      <WorkFields done={edit @draft.work} fleet={fleet} all_parks={all_parks}/>
+      <WorkFields
+        done={edit @draft.work}
+        at={@draft.at.value()}
+        standing={copy history.entry.says.report}
+        fleet={fleet}
+        all_parks={all_parks}
+        write_offs={write_offs}
+      />
       <Field label="When" type="datetime-local" value={edit @draft.at} required/>
       <Field label="Note (optional)" value={edit @draft.note}/>
       <Field label="Why (optional)" name="reason" autocomplete="off"/>

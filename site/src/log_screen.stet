@@ -5,6 +5,7 @@ import ../../src/account
 import ../../src/log { Filter }
 import ../../src/parks
 import ../../src/rounds
+import ../../src/trees
 import ../../src/trucks
 import ./entry_list { EntryList }
 import ./getting_started { GettingStarted, TimeZoneHint }
@@ -20,6 +21,7 @@ view LogScreen(edit show: Text = "", edit page: Int = 1) at "/" in Shell {
   live overall = @board.summary
   live fleet = await Server.trucks.list()
   live all_parks = await Server.parks.list()
+  live write_offs = await Server.trees.write_offs()
   live is_supervisor = await Server.account.is_supervisor()
   var intent: Intent? = none
 
@@ -56,7 +58,13 @@ view LogScreen(edit show: Text = "", edit page: Int = 1) at "/" in Shell {
     }
   </div>
   if @intent is some(intent) {
-    <NewEntry intent={intent} fleet={@fleet} all_parks={@all_parks} on.close={@intent = none}/>
+    <NewEntry
+      intent={intent}
+      fleet={@fleet}
+      all_parks={@all_parks}
+      write_offs={@write_offs}
+      on.close={@intent = none}
+    />
   }
   <div class="log-and-summary">
     <SummaryTable board={@board}/>

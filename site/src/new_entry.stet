@@ -4,6 +4,7 @@ import widgets/toasts
 import ../../share/tags { TagRange }
 import ../../share/units { Liters }
 import ../../share/work { Load, Reading, Run, Work }
+import ../../share/write_off { WriteOffs }
 import ../../src/logging
 import ../../src/parks { ListedPark }
 import ../../src/trucks { ListedTruck }
@@ -60,11 +61,12 @@ pub view NewEntry(
   intent: Intent,
   fleet: List<ListedTruck>,
   all_parks: List<ListedPark> = [],
+  write_offs: WriteOffs,
   on.close,
 ) {
   var draft = Draft<Work>.blank().preset((edit done) => intent.fill_in(edit done))
   var is_earlier = false
-  var usual_time = Clock.now().round_down(1m)
+  var earlier_time: Moment? = Clock.now().round_down(1m)
 
   <FormDialog title={intent.title()} on.close={on.close()}>
     <form
@@ -76,7 +78,7 @@ pub view NewEntry(
           // With no time, the server would date the work by whenever the next press gets through.
           // But a call that may have been saved has to be sent again unchanged, to count only once.
           if error.kind is :unreachable and not @is_earlier {
-            (@is_earlier, @usual_time) = (true, pressed_at)
+            (@is_earlier, @earlier_time) = (true, pressed_at)
           }
 
           fail error
@@ -86,10 +88,16 @@ pub view NewEntry(
         on.close()
       }
     >
-      <WorkFields done={edit @draft} fleet={fleet} all_parks={all_parks}/>
+      <WorkFields
+        done={edit @draft}
+        at={if @is_earlier { @earlier_time } else { none }}
+        fleet={fleet}
+        all_parks={all_parks}
+        write_offs={write_offs}
+      />
       <label><input type="checkbox" checked={edit @is_earlier}/>"This happened earlier"</label>
       if @is_earlier {
-        <Field label="When" name="at" type="datetime-local" value={@usual_time} required/>
+        <Field label="When" name="at" type="datetime-local" value={edit @earlier_time} required/>
       }
       <Field label="Note (optional)" name="note" autocomplete="off"/>
       <FormButtons accept="Log it" on.cancel={on.close()}/>

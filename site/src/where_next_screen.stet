@@ -2,10 +2,12 @@
 import widgets/tabs
 import ../../share/units { Liters, liters_text }
 import ../../share/work { Run }
+import ../../share/write_off { WriteOffs }
 import ../../src/advice { Advice, Offer, Start }
 import ../../src/stops
 import ../../src/summary { ParkSummary }
 import ../../src/survey { Stretch }
+import ../../src/trees
 import ../../src/trucks { ListedTruck }
 import ./layout { Shell }
 import ./new_entry { Intent, NewEntry }
@@ -17,6 +19,7 @@ view WhereNextScreen(edit truck: Text = "", edit from: Text = "") at "/next" in 
   live advised = await Server.advice.for_truck(@truck, start_named(@from))
   live fleet = await Server.trucks.list()
   live overall = await Server.summary.overall()
+  live write_offs = await Server.trees.write_offs()
 
   <title>"Where next?"</title>
   <h1>"Where next?"</h1>
@@ -33,7 +36,13 @@ view WhereNextScreen(edit truck: Text = "", edit from: Text = "") at "/next" in 
     </tabs.Tabs>
     <tabs.Panel id="trucks" class="where-next">
       <div class="stack">
-        <Stops advised={advised} truck={chosen} from={edit @from} parks={@overall.parks}/>
+        <Stops
+          advised={advised}
+          truck={chosen}
+          from={edit @from}
+          parks={@overall.parks}
+          write_offs={@write_offs}
+        />
       </div>
       <ParkMap parks={@overall.parks} advised={advised}/>
     </tabs.Panel>
@@ -65,7 +74,13 @@ view StartPicker(edit from: Text, parks: List<ParkSummary>, has_round: Bool) {
   </label>
 }
 
-view Stops(advised: Advice, truck: ListedTruck, edit from: Text, parks: List<ParkSummary>) {
+view Stops(
+  advised: Advice,
+  truck: ListedTruck,
+  edit from: Text,
+  parks: List<ParkSummary>,
+  write_offs: WriteOffs,
+) {
   live name = truck.details.name
   live capacity = truck.details.capacity
   live next = advised.round.stops.first_where(it => not it.runs.is_empty())
@@ -118,7 +133,7 @@ view Stops(advised: Advice, truck: ListedTruck, edit from: Text, parks: List<Par
     "Each park is a different use for the same water. Liters count for more on trees that are further behind, and a 5 km drive halves what they're worth. A stop that's taken is offered to no other truck until it's released, or the day ends."
   </p>
   if @intent is some(intent) {
-    <NewEntry intent={intent} fleet={[truck]} on.close={@intent = none}/>
+    <NewEntry intent={intent} fleet={[truck]} write_offs={write_offs} on.close={@intent = none}/>
   }
 }
 

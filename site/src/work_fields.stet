@@ -1,16 +1,34 @@
 // The fields that say what was done, for a new entry or a correction.
 import editing { Draft }
+import ../../share/tags
 import ../../share/units { liters_text }
-import ../../share/work { Load, Reading, Run, Work }
+import ../../share/work { Load, Reading, Report, Run, Work }
+import ../../share/write_off { WriteOffs }
 import ../../src/parks { ListedPark }
 import ../../src/trucks { ListedTruck }
 import ./forms { Field, TagFields }
 
-pub view WorkFields(edit done: Draft<Work>, fleet: List<ListedTruck>, all_parks: List<ListedPark>) {
+// Work that has just happened follows every write-off, whatever the device's clock says.
+const after_everything = Moment.from_seconds(500_000_000_000)
+
+// With no time, the work has just happened. `standing` is the version that's being corrected.
+pub view WorkFields(
+  edit done: Draft<Work>,
+  at: Moment?,
+  standing: Report? = none,
+  fleet: List<ListedTruck>,
+  all_parks: List<ListedPark>,
+  write_offs: WriteOffs,
+) {
   if @done.fill.is_on() {
     <LoadFields label="Liters loaded" load={edit @done.fill} fleet={fleet}/>
   }
-  if @done.run.is_on() { <RunFields run={edit @done.run} fleet={fleet}/> }
+  if @done.run.is_on() {
+    <RunFields run={edit @done.run} fleet={fleet}/>
+    if @done.run.value() is some(typed) {
+      <RunTotal run={as_it_would_be_saved(typed, at else after_everything, standing, write_offs)}/>
+    }
+  }
   if @done.dump.is_on() {
     <LoadFields label="Liters dumped" load={edit @done.dump} fleet={fleet}/>
   }
@@ -28,11 +46,21 @@ view RunFields(edit run: Draft<Run>, fleet: List<ListedTruck>) {
   <TruckField truck_id={edit @run.truck_id} fleet={fleet}/>
   <TagFields range={edit @run.tags}/>
   <Field label="Liters for each tree" inputmode="numeric" value={edit @run.liters_each} required/>
-  if @run.value() is some(typed) {
-    <output>
-      "{typed.tags.count().with_noun("tree", "trees")} × {liters_text(typed.liters_each)} = {liters_text(typed.liters())}"
-    </output>
-  }
+}
+
+fn as_it_would_be_saved(typed: Run, at: Moment, standing: Report?, write_offs: WriteOffs) -> Run {
+  typed.with_skips(at, standing, tag => write_offs.get(tag)?.any(it => it.covers(at)) else false)
+}
+
+view RunTotal(run: Run) {
+  <output>
+    <div>
+      "{run.tree_count().with_noun("tree", "trees")} × {liters_text(run.liters_each)} = {liters_text(run.liters())}"
+    </div>
+    if not run.skipped.is_empty() {
+      <div class="muted">"Skips {tags.list_text(run.skipped)} (written off)"</div>
+    }
+  </output>
 }
 
 view TruckField(edit truck_id: Draft<Text>, fleet: List<ListedTruck>) {
