@@ -3,7 +3,7 @@
 import calls { Edit, Seen }
 import tasks
 import server/scenarios { Reply, anonymous, checkpoint, wait }
-import ../share/tags { TagRange }
+import ../share/tags { Tag, TagRange }
 import ../share/work { Report }
 import ./account { joined, mailed_code, signed_in }
 import ./invitations { invite, link_works }
@@ -14,6 +14,7 @@ import ./people { invited }
 import ./plan
 import ./plantings
 import ./reset
+import ./skipping { row_with_gaps }
 import ./stops { dry_town, stop }
 import ./tank { Balance }
 import ./town { fill, planting, run, small_town }
@@ -154,6 +155,23 @@ test "when trees are removed while a driver logs a run on them, just one of the 
     expect are_gone or count == 20
     expect replies.map(reply => reply.status()) == if are_gone { [404, 200] } else { [200, 400] }
     expect town.balance(town.otter).poured == if are_gone { 0 } else { 400 }
+  })
+}
+
+test "when a tree is written off or revived as a run is logged, the tank and the tree agree" {
+  (places, (tag, dies)) = (each_start_for_two(), each((Tag(104), true), (Tag(105), false)))
+  play(() => {
+    row = row_with_gaps()
+    replies = race(places, i => if i == 0 {
+      row.ann.post_call(Server.logging.add(run(row.heron, 101, 110, 100)))
+    } else {
+      row.sue.post_call(Server.trees.set_written_off(tag, dies))
+    })
+
+    expect replies.map(reply => reply.status()) == [200, 200]
+    was_watered = row.ann.send(Server.trees.story(tag)).condition.need == 0
+    others = if dies { 800 } else { 900 }
+    expect row.aboard() == 2_000 - others - if was_watered { 100 } else { 0 }
   })
 }
 

@@ -2,7 +2,7 @@
 """Logs a whole summer in the built server, with the days out of order, and then corrects, strikes
 out and restores some of it. Under each of two rules, it compares every tree's condition, every
 shortfall and every truck's account with a plain day-by-day count. Then it plans the
-longest day that it can, and compares the rounds too."""
+longest day that it can, and compares the rounds too. Last comes the longest run, past 500 dead trees."""
 import collections
 import datetime
 import http.client
@@ -60,11 +60,11 @@ class Summer:
         self.living = {}  # each tree's size and planting day, by its tag
         self.entries = {}  # the time, kind and details of each entry that isn't struck out, by its number
         for n in range(PARKS):
-            self.add_park(n)
+            self.add_park(n, TREES_IN_A_PARK)
 
-    def add_park(self, n):
+    def add_park(self, n, count):
         park = self.call("parks/add", details={"name": f"Park {n}", "position": {"east": n, "north": 0}})
-        self.parks[park] = range(n * TREES_IN_A_PARK + 1, (n + 1) * TREES_IN_A_PARK + 1)
+        self.parks[park] = range(n * TREES_IN_A_PARK + 1, n * TREES_IN_A_PARK + count + 1)
         for first in self.parks[park][::TREES_IN_A_PLANTING]:
             size = self.rng.choice(["small", "medium", "large"])
             planted = START.date() - datetime.timedelta(self.rng.randint(1, 20))
@@ -130,9 +130,33 @@ class Summer:
             self.call("trees/set_written_off", tag=tag, is_written_off=True)
             del self.living[tag]
 
+    def water_the_longest_row(self):
+        self.add_park(PARKS, 1000)
+        row = list(self.parks.values())[-1]
+        trees, dead = dict(self.living), sorted(self.rng.sample(row, 500))
+        for tag in dead:
+            self.call("trees/set_written_off", tag=tag, is_written_off=True)
+            del self.living[tag]
+        run = {"truck_id": self.trucks[0], "tags": {"first": row[0], "last": row[-1]}, "liters_each": 4}
+        self.log(DAYS, 0, "fill", truck_id=self.trucks[0], liters=2000)
+        number = self.call("logging/add", done={"run": run})
+        saved = self.call("log/history", number=number)["entry"]["says"]["report"]
+        assert saved["work"]["run"]["skipped"] == dead
+        at = datetime.datetime.fromisoformat(saved["at"].replace("Z", "+00:00"))
+        self.entries[number] = (at, "run", {**run, "skipped": dead})
+
+        # These come back into the summary, without the water that they never got.
+        for tag in dead[::5]:
+            self.call("trees/set_written_off", tag=tag, is_written_off=False)
+            self.living[tag] = trees[tag]
+
 
 def each_tag(tags):
     return range(tags["first"], tags["last"] + 1)
+
+
+def watered_by(run):
+    return [tag for tag in each_tag(run["tags"]) if tag not in run.get("skipped", [])]
 
 
 def count_conditions(summer, rule, today):
@@ -141,7 +165,7 @@ def count_conditions(summer, rule, today):
     for at, kind, details in summer.entries.values():
         day = at.astimezone(zoneinfo.ZoneInfo(rule["time_zone"])).date()
         if kind == "run":
-            for tag in each_tag(details["tags"]):
+            for tag in watered_by(details):
                 poured[tag, day].append(details["liters_each"])
         elif kind == "rain":
             rained[details["park_id"], day].append(details["depth"])
@@ -190,7 +214,7 @@ def check_trucks(summer):
     liters = collections.Counter()
     for _, kind, details in summer.entries.values():
         if kind == "run":
-            liters[details["truck_id"], kind] += len(each_tag(details["tags"])) * details["liters_each"]
+            liters[details["truck_id"], kind] += len(watered_by(details)) * details["liters_each"]
         elif kind != "rain":
             liters[details["truck_id"], kind] += details["liters"]
     counted = {}
@@ -241,6 +265,10 @@ def play(summer):
     summer.call("rule/update", change={"was": USUAL_RULE, "now": LONG_RULE})
     check_summary(summer, LONG_RULE)
     check_plan(summer, LONG_RULE)
+    check_summary(summer, LONG_RULE)
+    check_trucks(summer)
+
+    summer.water_the_longest_row()
     check_summary(summer, LONG_RULE)
     check_trucks(summer)
 
