@@ -14,6 +14,8 @@ pub TagRange is fields.Fields
 pub type TagList = List<Tag> where is_ascending(it)
 
 fn is_ascending(tags: [Tag]) -> Bool {
+  claim result == every i in 1..tags.size { tags[i - 1] < tags[i] }
+
   for i in 1..tags.size {
     if tags[i - 1] >= tags[i] { return false }
   }

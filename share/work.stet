@@ -20,10 +20,78 @@ pub data Report { at: Moment, work: Work, note: Note = "" }
 
 pub fn Run.waters(self, tag: Tag) -> Bool { @tags.has(tag) and not @skipped.has(tag) }
 
-// How many trees it waters.
-pub fn Run.tree_count(self) -> Size { @tags.count() - @skipped.count(tag => @tags.has(tag)) }
+// The tags from `first` to `last` that aren't skipped, counted one by one.
+spec fn count_unskipped(first: Int, last: Int, skipped: [Tag]) -> Int {
+  range_list(first, last + 1).count(tag => not skipped.any(it => it == tag))
+}
 
-pub fn Run.liters(self) -> Size { @tree_count() * @liters_each }
+// A share for each tree that it waters, and nothing for one that it skips.
+pub spec fn Run.poured(self) -> Int {
+  opaque
+
+  claim result >= 0
+
+  count_unskipped(@tags.first, @tags.last, @skipped) * @liters_each
+}
+
+// How many trees it waters.
+pub fn Run.tree_count(self) -> Size {
+  claim result == count_unskipped(@tags.first, @tags.last, @skipped)
+  claim (result > 0) == any tag: Tag { @waters(tag) }
+
+  proof each_skip_counts_once(@tags, @skipped)
+  proof each_watered_tree_counts(self)
+  @tags.count() - @skipped.count(tag => @tags.has(tag))
+}
+
+pub fn Run.liters(self) -> Size {
+  claim result == @poured()
+  claim if @skipped.is_empty() { result == (@tags.last - @tags.first + 1) * @liters_each }
+
+  @tree_count() * @liters_each
+}
+
+proof fn each_watered_tree_counts(run: Run) {
+  spec counted = count_unskipped(run.tags.first, run.tags.last, run.skipped)
+  claim (counted > 0) == any tag: Tag { run.waters(tag) }
+
+  spec all = range_list(run.tags.first, run.tags.last + 1)
+  count_range(all, tag => not run.skipped.any(it => it == tag))
+  prove every tag: Tag {
+    if run.waters(tag) { counted > 0 }
+  } by {
+    if run.waters(tag) { prove all[tag - run.tags.first] == tag }
+  }
+
+  prove every i in 0..all.size {
+    if not run.skipped.any(it => it == all[i]) { run.waters(run.tags.first + i) }
+  }
+}
+
+proof fn each_skip_counts_once(range: TagRange, skipped: [Tag]) {
+  require every j in 0..skipped.size {
+    every i in 0..j { skipped[i] < skipped[j] }
+  }
+
+  claim count_unskipped(range.first, range.last, skipped)
+    == range.count() - skipped.count(tag => range.has(tag))
+
+  if skipped.last() is some(last) {
+    spec rest = skipped[..skipped.size - 1]
+    spec all = range_list(range.first, range.last + 1)
+    each_skip_counts_once(range, rest)
+    if range.has(last) {
+      count_differs_at(
+        all,
+        last - range.first,
+        tag => not skipped.any(it => it == tag),
+        tag => not rest.any(it => it == tag),
+      )
+    } else {
+      count_same(all, tag => not skipped.any(it => it == tag), tag => not rest.any(it => it == tag))
+    }
+  }
+}
 
 // The run as it's saved for the time `at`. A correction that keeps the range and the time of
 // `standing`, which is what its entry says, keeps its skips too.
@@ -34,6 +102,10 @@ pub fn Run.with_skips(self, at: Moment, standing: Report?, is_written_off: fn(Ta
 
   var skipped = List<Tag>()
   for tag in @tags.first..=@tags.last {
+    invariant every other: Tag {
+      skipped.has(other) == (@tags.first <= other < tag and is_written_off(other))
+    }
+
     if is_written_off(tag) { skipped.push(tag) }
   }
 

@@ -34,7 +34,7 @@ spec fn could_carry(db: State, truck_id: Str, done: Work, standing: Report?) -> 
 spec fn amount_of(done: Work) -> Int {
   match done {
     :fill(load) | :dump(load) => load.liters
-    :run(run) => run.liters()
+    :run(run) => run.poured()
     :rain(_) => 0
   }
 }
@@ -42,7 +42,7 @@ spec fn amount_of(done: Work) -> Int {
 // The trees are all in one park and planted by that day. The run waters at least one, and none
 // that's written off.
 spec fn could_water(db: State, run: Run, at: Moment, standing: Report?) -> Bool {
-  run.tree_count() > 0 and every tag in run.tags.first..=run.tags.last {
+  (any tag: Tag { run.waters(tag) }) and every tag in run.tags.first..=run.tags.last {
     db.trees.row(tag) is some(tree)
       and tree.park_id == db.trees.row(run.tags.first)?.park_id
       and if not is_repeated(standing, run, tag, at) {

@@ -30,7 +30,7 @@ pub spec fn Entry.liters(self, truck_id: Str, flow: Flow) -> Int {
   report = @standing() else return 0
   match report.work {
     :fill(load) if flow is :loaded and load.truck_id == truck_id => load.liters
-    :run(run) if flow is :poured and run.truck_id == truck_id => run.liters()
+    :run(run) if flow is :poured and run.truck_id == truck_id => run.poured()
     :dump(load) if flow is :dumped and load.truck_id == truck_id => load.liters
     else => 0
   }

@@ -31,11 +31,18 @@ pub data Tree {
 }
 
 pub fn Tree.write_offs(self) -> List<WriteOff> {
+  claim every at: Moment { result.any(it => it.covers(at)) == @was_written_off(at) }
+
   since = @written_off_at else return @undone_write_offs
   @undone_write_offs + [WriteOff { since, until: none }]
 }
 
 pub fn Tree.was_written_off(self, at: Moment) -> Bool {
+  claim result
+    == (@written_off_at is some(since) and since <= at or any past in @undone_write_offs {
+      past.since <= at and (past.until is none or past.until is some(end) and at < end)
+    })
+
   (@written_off_at is some(since) and since <= at) or @undone_write_offs.any(it => it.covers(at))
 }
 

@@ -68,6 +68,15 @@ export mutation set_written_off(
   tag: Tag,
   is_written_off: Bool,
 ) {
+  // A late run from an earlier minute skips the tree just if it would have before.
+  claim if succeeds {
+    (old db).trees.row(tag) is some(was) and db.trees.row(tag) is some(it) and every at: Moment {
+      if at < now.round_down(1m) { it.was_written_off(at) == was.was_written_off(at) }
+    }
+  }
+
+  claim identical(db, State { ..old db, trees: db.trees })
+
   var tree = access.tree(db, tag)
   minute = now.round_down(1m)
   if not is_written_off and tree.written_off_at is some(since) and since < minute {
