@@ -20,7 +20,7 @@
 - No tank is ever overdrawn, at any time in its history. An entry or a correction that would overdraw one, then or later, is refused whole, and nothing is saved.
 - No fill, run or dump is larger than its truck's tank, however much the log says is aboard. A driver who refills on the way logs a run for each load.
 - A run takes no water from the truck for a tree that it skips.
-- A run with no written-off tree in its range skips nothing, and every tree in the range gets its water.
+- A new run skips nothing if no tree in its range stood written off at its minute.
 - No tree needs less than nothing. Spare water drains away, and isn't put by for later.
 
 ### Time

@@ -2,6 +2,8 @@
 
 A log that park watering crews share. Drivers log tank fills, runs of trees and dumped water, and their supervisor logs rain. Beside the log is each park's shortfall in tankloads, with its thirstiest trees. **Where next** shows a driver where the water aboard would do most good, and every tree has a screen that explains its need. The rules are in [NOTES.md](NOTES.md).
 
+A run skips the trees in its range that have been written off, so a driver logs a whole row as one entry. The form and the log name the skipped tags, and the truck is drawn on only for the rest.
+
 Each truck has a round for the day. A driver presses **Take this stop** on Where next, and no truck is offered those trees again until the stop is released or the day ends. **Rounds** shows every truck's stops, and there a supervisor can plan the day, and look the plan over before she saves it.
 
 On a day when a park has a rain reading of its own, that's used there in place of the readings for every park. This only goes by the day, so **a shower that's logged on two different days still counts twice.** To mend that, correct one reading's time, or strike it out.
@@ -31,8 +33,10 @@ The proofs are about the server, and about calls that return: none rules out a p
 - No park or truck is removed, a tree's park exists, and so does an entry's truck. Only this rule is also checked on data that another build saved.
 
 **Logging** (src/logging.stet, src/checks.stet)
-- A new entry is accepted exactly when its author may log it, its time, truck, trees, park and amount pass the rules in NOTES.md, and its tank would never run short. It's saved as it was sent, to the minute.
-- A correction or a restoration that's saved passes those rules too, except that a correction may repeat what its entry says. The entry then says what was sent, with any reason that was given, and no other entry changes.
+- A new entry is accepted exactly when its author may log it, its time, truck, trees, park and amount pass the rules in NOTES.md, and its tank would never run short. It's saved as it was sent, to the minute, with the tags that it skips filled in.
+- A new run, or a correction to a run's range or time, skips exactly the trees in its range that stood written off at its minute. Any other correction, and a restoration, keeps the skips. A run that would water no tree is refused.
+- A new run with no such tree skips nothing, and draws a share for every tag. Writing a tree off, or undoing that, changes no entry, and doesn't change whether the tree stood written off at an earlier minute. That it takes effect from its own minute is only tested, and so is the form's total.
+- A correction or a restoration that's saved passes those rules too, except that a correction may repeat what its entry says. The entry then says what was sent, with its skips and any reason that was given, and no other entry changes.
 - A correction, a strike or a restoration is accepted if it's from someone who may make it, is to the latest version, passes those rules, and would leave no tank short.
 - A strike that's accepted from anyone but the entry's author is recorded as theirs, unless the entry already has such a strike.
 - Which time the page sends, as when an entry is held up by an outage, is only tested.
@@ -43,12 +47,13 @@ The proofs are about the server, and about calls that return: none rules out a p
 
 **Water** (src/trucks.stet, src/tank.stet)
 - The water that the list of trucks gives as loaded, poured and dumped is what the entries add up to. Water loaded equals water poured, dumped and aboard.
+- A run draws one share for each tag in its range that it doesn't skip, and nothing for one that it does.
 
 **The summary** (src/summary.stet, src/thirst.stet) is proved against src/reckoning.stet, which works the rules out the slow way.
-- A tree is reached by just the runs that name its tag, and the rain on its park. Rain on every park reaches it too, except on a day when its park has a reading of its own. So a day's rain is the park's own readings or those for every park, and never both. Its need is exactly what the thirst rule gives, a day at a time.
+- A tree is reached by just the runs that name its tag and don't skip it, and the rain on its park. Rain on every park reaches it too, except on a day when its park has a reading of its own. So a day's rain is the park's own readings or those for every park, and never both. Its need is exactly what the thirst rule gives, a day at a time.
 - Water that reaches a tree helps. It never adds to a need or takes off more than its liters, and on its own day it takes off all of them, down to nothing. No amount of earlier water hides the dry days since. Logging a park's own reading can still raise a need, by setting a larger one aside.
 - Each park has one row, which lists each of its living trees once, thirstiest first. Its shortfall is what its thirsty and parched trees need, and the total is the sum of the parks'. A figure in tankloads covers its liters, with less than a tenth of a load to spare.
-- With the same parks, trees and rule, two logs that report the same work give the same summary, in whatever order they were written. That doesn't say that a late entry is accepted whenever a prompt one would have been, since it's judged by today's tanks and planting days.
+- With the same parks, trees and rule, two logs that report the same work give the same summary, in whatever order they were written. That doesn't say that a late entry is accepted whenever a prompt one would have been, since it's judged by today's tanks and planting days. The same work includes the same skips, and a late run can differ from a prompt one in those if it was done in the very minute of a write-off or its undoing.
 - Which day a time falls on, in the rule's time zone, is only tested. The claims share src/calendar.stet with the code.
 
 **Stops and plans** (src/stops.stet, src/rounds.stet, src/plan.stet). A tree's stop is saved under its tag, so there's no way to save it in two.
@@ -69,9 +74,9 @@ Everything else, including all that the page shows, the log's lists, a tree's ow
 - The scenes in src/*.tests read back the figures, lists and drawings, and cover stale screens, lost replies, long outages and crashes.
 - src/season.tests plays random seasons of entries, corrections, strikes, showers that are logged twice, write-offs, edits and removals of trees, new tank sizes, new rules, and stops and plans that may be out of date. It compares what's accepted, the summary, the accounts, the rounds, the plans and the advice with a plain model, and then has the supervisor correct every entry.
 - src/invitations.tests has supervisors invite, demote and disable at random, and compares the People screen's list and which links work with a plain model.
-- src/races.tests has four drivers draw on one tank, setting off in each of their 24 orders. Three drivers and a plan go for one tree in the same way. It also cuts a fill while a driver draws on it, removes a tree while a stop takes it, and removes a supervisor while they invite someone or their link is used. How the calls overlap after they set off is sampled.
+- src/races.tests has four drivers draw on one tank, setting off in each of their 24 orders. Three drivers and a plan go for one tree in the same way. It also cuts a fill while a driver draws on it, removes a tree while a stop takes it, writes one off or revives it while a run is logged, and removes a supervisor while they invite someone or their link is used. How the calls overlap after they set off is sampled.
 - src/access.tests tries every export as a crew, a visitor and someone who has left, and looks for any reply that depends on someone's email address. It always notes that no correction worked for one kind of work. That's a crew's rain, which is meant to be refused.
-- test/summer.py logs over 4,200 entries for 1,000 trees in the built server, out of order, and corrects or strikes out hundreds of them. It compares every tree, park and truck with a plain count, under two rules and time zones, and then does the same for a plan of 30 stops. It needs Python 3.9 or later, with the system's time zones.
+- test/summer.py logs over 4,200 entries for 1,000 trees in the built server, out of order, and corrects or strikes out hundreds of them. It compares every tree, park and truck with a plain count, under two rules and time zones, and then does the same for a plan of 30 stops, and for a run of 1,000 tags that skips 500. It needs Python 3.9 or later, with the system's time zones.
 
 ## Stet's parts
 The page uses Stet's look, icons, data_table with its pagination, dialog, toasts, tabs and menus. These might have fitted, but were left:
