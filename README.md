@@ -18,28 +18,31 @@ Open http://127.0.0.1:8080 and sign in with those, as the first supervisor. Add 
 To check a change, run `stet prove --thorough` and `stet test --thorough --scripts`.
 
 ## What's proved
-The proofs are about the server, and about calls that return: none rules out a panic. They take Stet's word for its store and for who is signed in. An entry always means its latest version, and counts for nothing if that strikes it out.
+An entry here means its latest version, and counts for nothing if it's struck out. All the proofs have these limits:
+- They're about the server. What the page shows and sends is only tested, including a form's total and the time of an entry that an outage held up. **The page's tables show only their first 25 rows,** so a park, a planting or a tree can be missing there (see [REVIEWS.md](REVIEWS.md)).
+- Which day a time falls on, in the rule's time zone, is only tested.
+- They don't rule out a panic, and they take Stet's word for its store and for who is signed in.
 
 **Every change that the server can make** keeps these rules (src/state.stet). Each is also checked as the change is saved.
-- No tank is left overdrawn at any time in its history, if none was before. A new log has none.
-- No fill, run or dump is larger than its truck's tank, unless its entry was already that large. While a run is missing from the log, several draws together can still be.
+- A new log has no tank that's overdrawn at any time in its history, and no change can make one.
+- No fill, run or dump is larger than its truck's tank, unless it was logged before the tank was made smaller. While a run is missing from the log, several draws together can be larger.
 - No entry is erased or overwritten. Nobody logs or corrects in someone else's name, and each version says when it was written.
 - A crew corrects only its own entries, and can't take one past 50 corrections. Only a supervisor logs rain, or changes the trucks, parks, trees, thirst rule or someone else's name.
 - Once anyone but its author has struck an entry out, only a supervisor can restore it.
-- No run that counts names a tag that has no tree, if none did before. A new log has none.
-- Only a supervisor is recorded as an invitation's sender, and only by their own doing. That it ends when they're disabled or made crew is only tested.
+- Every tag in a run that counts has a tree, in a new log and after every change.
+- An invitation's sender is always the supervisor who sent it. That it ends when they're disabled or made crew is only tested.
 - No work is dated in the future, and no planting day is set before the year 2000.
-- Nobody takes a stop in someone else's name, and a crew can't release someone else's. A tree stays in its stop until that ends, unless the tree is removed, which takes it out.
-- No park or truck is removed, a tree's park exists, and so does an entry's truck. Only this rule is also checked on data that another build saved.
+- Nobody takes a stop in someone else's name, and a crew can't release someone else's. A tree leaves its stop only when the stop ends or the tree is removed.
+- No park or truck is removed, a tree's park exists, and so does an entry's truck. This is the only rule that's also checked on data from another release.
 
 **Logging** (src/logging.stet, src/checks.stet)
 - A new entry is accepted exactly when its author may log it, its time, truck, trees, park and amount pass the rules in NOTES.md, and its tank would never run short. It's saved as it was sent, to the minute, with the tags that it skips filled in.
-- A new run, or a correction to a run's range or time, skips exactly the trees in its range that stood written off at its minute. Any other correction, and a restoration, keeps the skips. A run that would water no tree is refused.
-- A new run with no such tree skips nothing, and draws a share for every tag. Writing a tree off, or undoing that, changes no entry, and doesn't change whether the tree stood written off at an earlier minute. That it takes effect from its own minute is only tested, and so is the form's total.
-- A correction or a restoration that's saved passes those rules too, except that a correction may repeat what its entry says. The entry then says what was sent, with its skips and any reason that was given, and no other entry changes.
-- A correction, a strike or a restoration is accepted if it's from someone who may make it, is to the latest version, passes those rules, and would leave no tank short.
-- A strike that's accepted from anyone but the entry's author is recorded as theirs, unless the entry already has such a strike.
-- Which time the page sends, as when an entry is held up by an outage, is only tested.
+- A new run skips exactly the trees in its range that stood written off at its minute, even if that has since been undone. If there are none, it waters every tree. If it would water no tree, it's refused.
+- A correction to a run's range or time works its skips out again. Any other correction, and a restoration, keeps them.
+- Writing a tree off, or undoing that, changes no entry, and doesn't reach back to earlier minutes. That it takes effect from its own minute is only tested.
+- A restoration has to pass the same checks as a new entry. So does a correction, with two exceptions. It can keep a tree that the run already names at that time, whatever has become of its planting day or write-off. And it isn't held to the tank's size if it keeps the truck and adds no water, even when it changes the time or the trees.
+- A correction, a strike or a restoration is accepted if its sender may make it, it's to the latest version, it passes those checks, and it would leave no tank short. The entry then says what was sent, with its skips and any reason that was given, and no other entry changes.
+- When a supervisor strikes out someone else's entry, that holds even if its author had already struck it out.
 
 **Plantings** (src/plantings.stet)
 - An edit that's saved gives just the trees in its range one species, size and planting day, and changes nothing else about any tree. A removal that's saved takes just the trees in its range. Neither reaches outside the planting that it was sent for.
@@ -50,22 +53,24 @@ The proofs are about the server, and about calls that return: none rules out a p
 - A run draws one share for each tag in its range that it doesn't skip, and nothing for one that it does.
 
 **The summary** (src/summary.stet, src/thirst.stet) is proved against src/reckoning.stet, which works the rules out the slow way.
-- A tree is reached by just the runs that name its tag and don't skip it, and the rain on its park. Rain on every park reaches it too, except on a day when its park has a reading of its own. So a day's rain is the park's own readings or those for every park, and never both. Its need is exactly what the thirst rule gives, a day at a time.
-- Water that reaches a tree helps. It never adds to a need or takes off more than its liters, and on its own day it takes off all of them, down to nothing. No amount of earlier water hides the dry days since. Logging a park's own reading can still raise a need, by setting a larger one aside.
+- A tree's need is exactly what the thirst rule gives, a day at a time. It gets water from just the runs that name its tag and don't skip it, and from the rain on its park.
+- A day's rain is the park's own readings, or if it has none, the readings for every park. It's never both. So logging a park's own reading can raise a need, by setting a larger one aside.
+- Water that reaches a tree never adds to its need, or takes off more than its liters. On its own day it takes off all of them, down to nothing. No amount of earlier water hides the dry days since.
 - Each park has one row, which lists each of its living trees once, thirstiest first. Its shortfall is what its thirsty and parched trees need, and the total is the sum of the parks'. A figure in tankloads covers its liters, with less than a tenth of a load to spare.
-- With the same parks, trees and rule, two logs that report the same work give the same summary, in whatever order they were written. That doesn't say that a late entry is accepted whenever a prompt one would have been, since it's judged by today's tanks and planting days. The same work includes the same skips, and a late run can differ from a prompt one in those if it was done in the very minute of a write-off or its undoing.
-- Which day a time falls on, in the rule's time zone, is only tested. The claims share src/calendar.stet with the code.
+- With the same parks, trees and rule, the same entries give the same summary, in whatever order they were logged. But a late entry isn't always saved as a prompt one would have been. It can be refused, since it's judged by today's tanks and planting days. And a run from the very minute of a write-off, or of its undoing, can skip different trees.
 
 **Stops and plans** (src/stops.stet, src/rounds.stet, src/plan.stet). A tree's stop is saved under its tag, so there's no way to save it in two.
-- A stop that lists each of its trees once is accepted exactly when they're all in its park, short of water and in no stop, and the truck's tank would satisfy them. Just those trees are put in it. A release is accepted exactly when the stop is there, and it's from whoever added it or a supervisor.
+- A stop that lists each tree once is accepted exactly when they're all in its park, short of water and in no stop, and the truck's tank would satisfy them. Just those trees are put in it.
+- A release is accepted exactly when the stop is there, and it's from whoever added it or a supervisor.
 - Taking a stop, releasing one or saving a plan changes nothing but the stops. Whether an entry is accepted, and the summary, are as above whatever stops there are.
 - A round has just the truck's stops that haven't ended. Each shows just those of its trees that are short, in tag order, with what they need now. "Fill first" and the water that's left follow the rule in NOTES.md.
 - A plan never offers a tree that's in a stop, and is only saved if each of its stops would have been accepted by itself.
-- These are only tested: when midnight is, that stops are listed in the order they were added, the tankloads that are in no stop, whose turn it is in a plan and what they get, that a plan names no tree twice, and that it's saved whole and as it was shown.
+- For rounds, these are only tested: that a stop lasts until midnight, that every truck's round is listed, the order of its stops, and the tankloads that are in no stop.
+- For plans, these are only tested: whose turn it is and what they get, that no tree is named twice, and that a fair plan is accepted and saved whole, as it was shown.
 
 **Where next** (src/advice.stet)
 - It never offers a tree that's in a stop. Below, a short tree means one that's in no stop.
-- It's for the truck that was asked about. It plans for what's left after the round, starting from what the log says is aboard, up to the tank's size. It plans for a full tank just when that would satisfy a short tree, and what's left would satisfy none. So it never asks for a fill if the round leaves the tank full.
+- It's for the truck that was asked about. It plans for the water that the truck will have left after its round. It asks for a fill just when that water would satisfy no short tree, and a full tank would satisfy one.
 - It offers just the parks where that water would satisfy a short tree. A park's runs fit in the water, and have only short trees, each once. A short tree is left out only if those at least as thirsty leave too little for it.
 - Placing the truck, the distances, the ranking of the parks and the order of an offer's runs are only tested.
 
