@@ -29,3 +29,37 @@ I saw each of these. NOTES.md or README.md allows most of them, but they could h
 - **A true late entry can be refused.** Once a tank is made 1,000 L, last week's 2,000 L fill is. And with two fills logged and the run between them missing, two more runs can draw 4,000 L from a 2,000 L tank, and the missing run is then refused.
 - **In the minute of a write-off, the order of logging counts.** A run that's logged just before it waters the tree, and the same run just after skips it. If the first is struck out, it can't be restored.
 - **Two rules disagree about a tag that's used again.** A run skips 303 and is struck out. 303 is removed and planted again, and the run is restored. It still skips 303. NOTES.md says that a restoration keeps the skips, but also that the run then counts for the new tree.
+
+## 2027-01-08, a second review, of commit ecbf8cc
+I found two more bugs. The first loses an entry, but only after a rare network fault. The second is small. The code hasn't changed since the review above, so its two bugs still stand.
+
+**Tried in the built server:** data from the first release and from the one before skips, going back to an older release, two servers on one data folder, ADMIN_EMAIL naming a crew, an invitee or a removed supervisor, inviting an address that's taken, a mail relay that's busy or refuses one address, a restart with mail waiting, 22 sign-ins to one account, old names of time zones, and a stop that names one tree 100,000 times.
+
+**Tried on the page, mostly in Chromium:** editing and removing parts of plantings, a German browser, odd amounts and addresses, a tab left open through an upgrade or a restart, a truck renamed while a plan is typed, an entry that changes under its Strike out or Correct form, Cancel during an outage, a phone that's put away in mid-send, and a park of 5,000 trees.
+
+**Not tried:** backups, since this toolchain lacks the tool that makes out/backup.
+
+### Bugs
+**1. After a form that may have been saved is canceled, the next entry like it is thrown away as a repeat.**
+- Input: Otter is empty. Ann presses Fill and logs the 2,000 L that's suggested. It's saved, but every reply to that call is lost for 50 seconds, while her other calls get through. The form says "This may or may not have been saved. Please check." She sees that it was, and presses Cancel. Someone else logs a run that empties Otter. Two hours after the first fill, on the same screen, she presses Fill and logs 2,000 L again.
+- Right answer: a second fill, and 2,000 L aboard. It's new work, from a form that she opened afresh, and SPEC.md has crews log each tank fill.
+- What it did: it saved nothing, and closed the form. It gave the first fill's number, as in "Logged as entry 1.", and said "That was the same as your earlier try, so it's been saved only once." Otter stayed at 0 L, and her next run was refused. Logging the fill once more did save it.
+- Rain goes the same way, and there no later refusal points to the loss. With 10 mm on Monday at 09:00, canceled as above, and another 10 mm on Tuesday at 07:00, the log had only Monday's. A medium tree that should have needed 20 L needed 45 L.
+- I saw the fill in a scene, with `:lost_reply(every_time)`, and in Chromium, through a proxy, with the fills two minutes apart. I saw the rain in a scene. It didn't happen if she logged a run or changed screens in between, or if the whole connection was down.
+
+**2. A crew isn't told that only a supervisor can restore an entry that has reached its 50 changes.**
+- Input: Ann corrects her dump 49 times, strikes it out, and opens its screen.
+- Right answer: a line that says who can restore it. NOTES.md says "Where only a supervisor can restore it, a crew's screen says so."
+- What it did: it showed no Restore button, and no reason.
+
+### For the owner to decide
+I saw each of these, and none is in the list above.
+- **An invitation from the first release outlives its sender.** Bo, a supervisor, invites a second address of his own as a supervisor. The app is upgraded, and Bo is disabled, with no warning about that invitation. His link still makes him a supervisor. NOTES.md allows this, so delete any such invitations when you upgrade.
+- **A crew can undo a supervisor's correction.** She cuts Ann's run from 100 L each to 50 L, and Ann puts it back. Only the entry's history shows that.
+- **The page gives a supervisor no way to strike out what its author already has.** NOTES.md says that her strike holds in either order, but her only button is Restore. So she has to restore the entry first, or the author stays free to.
+- **A driver can't give up a planned stop.** It belongs to the supervisor. If Otter breaks down while she's away, no other truck is offered its trees until midnight, though runs for them can still be logged.
+- **Trees that were put in the wrong park are stuck there once they're watered.** An edit can't change the park, and a removal is refused until every run that names them is struck out.
+- **Light rain can count for nothing.** Eight daily readings of 0.7 mm took nothing off a small tree's 40 L, since each is rounded down by itself. As one reading, the 5.6 mm would be worth 7 L.
+- **Everyone who is added by ADMIN_EMAIL is named "Supervisor",** so the log can't tell two of them apart. Nobody's name can be changed once they've joined.
+- **A shared account holds 20 sign-ins.** The 21st signs the oldest out. NOTES.md says that a crew may share one, and gives no limit.
+- **Two things don't fit a phone.** A long link in a correction's reason makes the entry's screen over twice as wide as the phone. With nine-digit tags, the summary's Loads column is out of sight until the table is scrolled sideways.
