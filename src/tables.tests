@@ -1,0 +1,111 @@
+// Tables that have more rows than fit on one page.
+import test_tabs { BrowserTab, css }
+import server/scenarios { TestClient }
+import ./account { signed_in }
+import ./main { play }
+import ./plantings
+import ./town { add_park, planting }
+import ./trees
+import ./trucks { TruckDetails }
+
+with scenarios, test_tabs
+
+// A table's rows and its buttons for paging are both found by its label.
+const summary = "Shortfall by park"
+const stretches = "Trees, thirstiest first"
+
+fn showing(tab: BrowserTab, label: Str) -> List<Text> {
+  tab.texts(css(`table[aria-label="` + label + `"] td:first-child :is(a, strong)`))
+}
+
+fn page_button(label: Str, name: Str) -> Text {
+  css(`nav[aria-label="` + label + `: pages"] [aria-label="` + name + `"]`)
+}
+
+// The name of each row, from the page that's showing to the last.
+fn reachable(tab: BrowserTab, label: Str) -> List<Text> {
+  var names = showing(tab, label)
+  next = page_button(label, "Next page")
+  while tab.is_visible(next) and not tab.is_disabled(next) {
+    tab.click(next)
+    names.extend(showing(tab, label))
+  }
+
+  names
+}
+
+fn numbered(noun: Str, count: Size) -> List<Text> {
+  List.filled_by(count, i => "{noun} {(i + 1).zero_pad(2)}")
+}
+
+fn add_trucks(sue: TestClient, count: Size) {
+  for name in numbered("Truck", count) {
+    _ = sue.send(Server.trucks.add(TruckDetails { name, capacity: 2_000 }))
+  }
+}
+
+// Limes and oaks by turns, so that each tag from 1 to `count` is a planting of its own.
+fn plant_by_turns(sue: TestClient, park_id: Text, count: Size) {
+  for tag in 1..=count {
+    species = if tag % 2 == 1 { "Lime" } else { "Oak" }
+    sue.send(Server.plantings.add(park_id, planting(tag, tag, species, :medium, 30)))
+  }
+}
+
+test "the summary shows 30 thirsty parks at once" {
+  play(() => {
+    sue = signed_in("admin")
+    for i, name in numbered("Park", 30) {
+      oaks = planting(100 * i + 1, 100 * i + 20, "Oak", :medium, 30)
+      sue.send(Server.plantings.add(add_park(sue, name, 1.0), oaks))
+    }
+
+    tab = sue.open_tab("/")
+    expect showing(tab, summary) == numbered("Park", 30)
+    expect tab.texts(css(".loads")) == List.filled(30, "1.0")
+    expect tab.texts(css(".total")) == ["30.0 tankloads"]
+  })
+}
+
+test "the last of 30 trucks can be reached and edited" {
+  play(() => {
+    sue = signed_in("admin")
+    add_trucks(sue, 30)
+    tab = sue.open_tab("/trucks")
+    expect reachable(tab, "Trucks") == numbered("Truck", 30)
+    tab.click("Edit Truck 30")
+    tab.type("Tank size, in liters", "2500")
+    tab.click("Save")
+    expect tab.is_visible("2,500 L") and tab.is_visible("26–30 of 30")
+  })
+}
+
+test "each of 60 plantings can be reached, to edit or remove it" {
+  play(() => {
+    sue = signed_in("admin")
+    park_id = add_park(sue, "Elm Walk", 1.0)
+    plant_by_turns(sue, park_id, 60)
+    tab = sue.open_tab("/parks/{park_id}")
+    expect reachable(tab, "Plantings") == List.filled_by(60, i => "{i + 1}")
+    tab.click("Edit 60")
+    tab.type("Species", "Elm")
+    tab.click("Save")
+    tab.click(page_button("Plantings", "Previous page"))
+    tab.click("Remove 30")
+    tab.click("Remove")
+    expect sue.send(Server.trees.story(60)).stock.species == "Elm"
+    expect sue.send(Server.trees.story(30)) fails e and e.message == "No tree has the tag 30."
+  })
+}
+
+test "each of 30 rows of living trees can be reached" {
+  play(() => {
+    sue = signed_in("admin")
+    park_id = add_park(sue, "The Avenue", 1.0)
+    sue.send(Server.plantings.add(park_id, planting(1_001, 1_300, "Oak", :medium, 30)))
+    for tag in 1_010..=1_300 by 10 { sue.send(Server.trees.set_written_off(tag, true)) }
+
+    expect reachable(sue.open_tab("/parks/{park_id}"), stretches)
+      == List.filled_by(30, i => "{1_001 + 10 * i}–{1_009 + 10 * i}")
+  })
+}
