@@ -109,3 +109,33 @@ test "each of 30 rows of living trees can be reached" {
       == List.filled_by(30, i => "{1_001 + 10 * i}–{1_009 + 10 * i}")
   })
 }
+
+// Every table is given the same number of rows, on either side of where a page may end.
+test "each table has every row within reach, in either order, and counts any that aren't showing" {
+  set_time_limit(5m)
+  count = each<Size>(1, 25, 26, 101)
+  play(() => {
+    sue = signed_in("admin")
+    add_trucks(sue, count)
+    park_ids = numbered("Park", count).map(name => add_park(sue, name, 1.0))
+    plant_by_turns(sue, park_ids[0], count)
+    (park, tags) = ("/parks/{park_ids[0]}", List.filled_by(count, i => "{i + 1}"))
+    for (address, label, heading, rows) in [
+      ("/", summary, "Park", numbered("Park", count)),
+      ("/trucks", "Trucks", "Truck", numbered("Truck", count)),
+      (park, stretches, "Tags", tags),
+      (park, "Plantings", "Tags", tags),
+    ] {
+      tab = sue.open_tab(address)
+      for in_order in [rows, rows.reversed()] {
+        tab.click(css(`table[aria-label="` + label + `"] th button`, text: heading))
+        first_page = showing(tab, label).size
+        expect first_page == count
+          or (label != summary and tab.screen().contains("1–{first_page} of {count}"))
+        expect reachable(tab, label) == in_order
+      }
+
+      tab.close()
+    }
+  })
+}
