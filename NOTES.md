@@ -38,6 +38,9 @@
 - Every tree is in a park that exists, and every fill, run and dump names a truck that exists.
 - No run that counts ever names a tree that has been removed. A run names every tag in its range, even one that it skips.
 
+### Tables
+- The summary's table shows every park at once, and no row of any table is out of reach.
+
 ## Other rules
 - An invitation belongs to whoever sent it last. When they're disabled or made crew, it ends unless it's been accepted, leaves the People screen and frees its address. That screen says so beforehand. Enabling or promoting them again doesn't bring it back.
 - An invitation that was saved before the app kept senders belongs to nobody until it's sent again, so it stays whoever is removed.
@@ -66,6 +69,7 @@
 - A tree's screen lists every run that names its tag and doesn't skip it, and all rain on its park, even from before it was planted. A run is shown in the park that its first tag is in now.
 - Days turn at midnight in the rule's time zone. That's UTC until a supervisor changes it, and the first screen offers her own.
 - A change to the thirst rule reaches back, so the whole season is worked out again by it.
+- Any table but the summary's has pages once it passes 25 rows, and then says how many rows there are. Sorting covers every page.
 - Thirstiest means the most days behind, and then the longest since a truck came.
 - Each figure in tankloads is rounded up by itself, so the parks' figures may add up to more than the total.
 - Where next suggests only trees that are short of water, and only as many as the tank can satisfy in full, so never one that needs more than the tank holds. Distances are in a straight line.

@@ -19,7 +19,7 @@ To check a change, run `stet prove --thorough` and `stet test --thorough --scrip
 
 ## What's proved
 An entry here means its latest version, and counts for nothing if it's struck out. All the proofs have these limits:
-- They're about the server. What the page shows and sends is only tested, including a form's total and the time of an entry that an outage held up. **The page's tables show only their first 25 rows,** so a park, a planting or a tree can be missing there (see [REVIEWS.md](REVIEWS.md)).
+- They're about the server. What the page shows and sends is only tested, including a form's total and the time of an entry that an outage held up.
 - Which day a time falls on, in the rule's time zone, is only tested.
 - They don't rule out a panic, and they take Stet's word for its store and for who is signed in.
 
@@ -78,6 +78,7 @@ An entry here means its latest version, and counts for nothing if it's struck ou
 Everything else, including all that the page shows, the log's lists, a tree's own screen and which readings it shows as set aside, that names and tags are unique, who may manage accounts, that an invitation ends with its sender's role, that visitors see nothing and that only supervisors see email addresses.
 - The scenes in src/*.tests read back the figures, lists and drawings, and cover stale screens, lost replies, long outages and crashes.
 - src/season.tests plays random seasons of entries, corrections, strikes, showers that are logged twice, write-offs, edits and removals of trees, new tank sizes, new rules, and stops and plans that may be out of date. It compares what's accepted, the summary, the accounts, the rounds, the plans and the advice with a plain model, and then has the supervisor correct every entry.
+- src/tables.tests gives every table from 1 to 101 rows, and pages through it in both orders.
 - src/invitations.tests has supervisors invite, demote and disable at random, and compares the People screen's list and which links work with a plain model.
 - src/races.tests has four drivers draw on one tank, setting off in each of their 24 orders. Three drivers and a plan go for one tree in the same way. It also cuts a fill while a driver draws on it, removes a tree while a stop takes it, writes one off or revives it while a run is logged, and removes a supervisor while they invite someone or their link is used. How the calls overlap after they set off is sampled.
 - src/access.tests tries every export as a crew, a visitor and someone who has left, and looks for any reply that depends on someone's email address. It always notes that no correction worked for one kind of work. That's a crew's rain, which is meant to be refused.

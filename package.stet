@@ -12,6 +12,8 @@ limits src/main.stet
 // The sites that the page may load from or send to. It checks each address against this as it runs (stet doc NEEDS, Pages).
 limits site
   may connect to self
+  // By itself, this hides all but one page of rows.
+  only site/src/tables may use extra/data_table.Table
 
 ui site/
 shared share/  // Both the server and the page may import these files, so anyone can read them.

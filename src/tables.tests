@@ -77,6 +77,8 @@ test "the last of 30 trucks can be reached and edited" {
     tab.type("Tank size, in liters", "2500")
     tab.click("Save")
     expect tab.is_visible("2,500 L") and tab.is_visible("26–30 of 30")
+    tab.type("Rows per page", "50")
+    expect showing(tab, "Trucks") == numbered("Truck", 30) and tab.is_visible("Rows per page")
   })
 }
 
@@ -95,6 +97,19 @@ test "each of 60 plantings can be reached, to edit or remove it" {
     tab.click("Remove")
     expect sue.send(Server.trees.story(60)).stock.species == "Elm"
     expect sue.send(Server.trees.story(30)) fails e and e.message == "No tree has the tag 30."
+  })
+}
+
+test "removing the only row on the last page shows the rest" {
+  play(() => {
+    sue = signed_in("admin")
+    park_id = add_park(sue, "Elm Walk", 1.0)
+    plant_by_turns(sue, park_id, 26)
+    tab = sue.open_tab("/parks/{park_id}")
+    tab.click(page_button("Plantings", "Next page"))
+    tab.click("Remove 26")
+    tab.click("Remove")
+    expect showing(tab, "Plantings") == List.filled_by(25, i => "{i + 1}")
   })
 }
 

@@ -12,6 +12,7 @@ import ./layout { Shell }
 import ./levels { Dot, Legend }
 import ./park_forms { ParkEditor }
 import ./planting_table { PlantingTable }
+import ./tables
 
 view ParkScreen(id: Text) at "/parks/{id}" in Shell {
   live park = await Server.summary.of_park(id)
@@ -78,7 +79,7 @@ view StretchTable(stretches: List<Stretch>) {
   ]
   live table = data_table.table(stretches, stretch => stretch.tags.label(), @columns)
 
-  <data_table.Table table={@table} label="Trees, thirstiest first" class="stretches">
+  <tables.Table table={@table} label="Trees, thirstiest first" class="stretches">
     view cell(stretch, field) {
       match field {
         "tags.first" => <strong>
@@ -90,5 +91,5 @@ view StretchTable(stretches: List<Stretch>) {
         else => "{stretch.species}"
       }
     }
-  </data_table.Table>
+  </tables.Table>
 }

@@ -8,6 +8,7 @@ import ../../share/tags { TagRange }
 import ../../share/thirst_rule { TreeSize }
 import ../../src/plantings { Planting, Stock }
 import ./forms { Field, FormButtons, FormDialog, TagFields }
+import ./tables
 
 pub view PlantingTable(park_id: Text, planted: List<Planting>, may_change: Bool) {
   live columns = [
@@ -25,7 +26,7 @@ pub view PlantingTable(park_id: Text, planted: List<Planting>, may_change: Bool)
       <h2>"Plantings"</h2>
       if may_change { <button on.click={@is_adding = true}>"Add trees"</button> }
     </header>
-    <data_table.Table table={@table} label="Plantings" empty="Nothing is planted here yet.">
+    <tables.Table table={@table} label="Plantings" empty="Nothing is planted here yet.">
       view cell(planting, field) {
         match field {
           "tags.first" => <strong>{planting.tags.label()}</strong>
@@ -34,7 +35,7 @@ pub view PlantingTable(park_id: Text, planted: List<Planting>, may_change: Bool)
           else => "{@table.cell_text(planting, field)}"
         }
       }
-    </data_table.Table>
+    </tables.Table>
   </section>
   if @is_adding {
     <NewPlanting park_id={park_id} on.close={@is_adding = false}/>

@@ -5,6 +5,7 @@ import ../../share/units { liters_text }
 import ../../src/rounds { Board, Round }
 import ../../src/summary { ParkSummary }
 import ./levels { Dot, Legend }
+import ./tables
 
 pub view SummaryTable(board: Board) {
   live overall = board.summary
@@ -13,7 +14,9 @@ pub view SummaryTable(board: Board) {
     column("thirstiest", "Thirstiest trees", cell_class: "wrap", has_data: false),
     column("shortfall.tankloads", "Loads"),
   ]
-  live table = data_table.table(@overall.parks, park => park.id, @columns)
+  var query = tables.all_rows
+  live table =
+    data_table.table(@overall.parks, park => park.id, @columns, @query, on.query: @query = value)
   live short = @overall.shortfall
 
   <section class="card summary">
@@ -24,7 +27,7 @@ pub view SummaryTable(board: Board) {
         <p class="untaken muted">"{board.untaken_loads} in no stop"</p>
       </div>
     </header>
-    <data_table.Table
+    <tables.Table
       table={@table}
       label="Shortfall by park"
       empty="There are no parks yet."
@@ -43,7 +46,7 @@ pub view SummaryTable(board: Board) {
           </strong>
         }
       }
-    </data_table.Table>
+    </tables.Table>
     <Legend/>
     <p class="footnote">
       "{@short.trees.with_noun("tree is", "trees are")} short of water, by {liters_text(@short.liters)}. A tankload is {liters_text(@overall.tankload)}."

@@ -7,6 +7,7 @@ import ../../src/account
 import ../../src/trucks { ListedTruck, TruckDetails }
 import ./forms { Field, FormButtons, FormDialog }
 import ./layout { Shell }
+import ./tables
 
 view TrucksScreen() at "/trucks" in Shell {
   live fleet = await Server.trucks.list()
@@ -40,7 +41,7 @@ view TrucksScreen() at "/trucks" in Shell {
     <div><dt>"+ Dumped"</dt><dd>{liters_text(@fleet.sum(it => it.balance.dumped))}</dd></div>
     <div><dt>"+ Aboard"</dt><dd>{liters_text(@fleet.sum(it => it.balance.aboard))}</dd></div>
   </dl>
-  <data_table.Table table={@table} label="Trucks" empty="There are no trucks yet.">
+  <tables.Table table={@table} label="Trucks" empty="There are no trucks yet.">
     view cell(truck, field) {
       match field {
         "details.name" => <strong>{truck.details.name}</strong>
@@ -60,7 +61,7 @@ view TrucksScreen() at "/trucks" in Shell {
         }
       }
     }
-  </data_table.Table>
+  </tables.Table>
   if @is_adding { <NewTruck on.close={@is_adding = false}/> }
   if @fleet.first_where(it => it.id == @edited_id) is some(truck) {
     <TruckEditor truck={truck} on.close={@edited_id = none}/>
