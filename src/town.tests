@@ -31,6 +31,15 @@ pub fn small_town() -> Town {
   town
 }
 
+// Mill Green has 101–130 and Ash Field has 201–230, which each need 100 L. Both tanks hold 2,000 L.
+pub fn parched_town() -> Town {
+  town = unplanted_town()
+  town.resize(town.heron, 2_000)
+  town.sue.send(Server.plantings.add(town.mill, planting(101, 130, "Oak", :medium, 30)))
+  town.sue.send(Server.plantings.add(town.ash, planting(201, 230, "Oak", :medium, 30)))
+  town
+}
+
 pub fn unplanted_town() -> Town {
   sue = signed_in("admin")
   otter = sue.send(Server.trucks.add(TruckDetails { name: "Otter", capacity: 2_000 }))
