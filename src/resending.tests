@@ -63,3 +63,72 @@ test "the next day's rain is a new entry, though a form just like it was saved u
     expect [101, 230].map(tag => town.ann.send(Server.trees.story(tag)).condition.need) == [60, 60]
   })
 }
+
+fn any_outage() -> NetworkMode {
+  each(NetworkMode.offline, :lost_request(every_time), :lost_reply(every_time))
+}
+
+// The button that opens each kind of form.
+const openers: List<Text> = ["Fill Otter", "Water trees from Otter", "Dump from Otter", "Log rain"]
+
+fn open_form(tab: BrowserTab, opener: Str) {
+  tab.click(opener)
+  match opener {
+    "Fill Otter" => tab.type("Liters loaded", "1000")
+    "Dump from Otter" => tab.type("Liters dumped", "10")
+    "Log rain" => tab.type("Millimeters since the last reading", "1")
+    else => {
+      tab.type("First tag", "101")
+      tab.type("Last tag", "110")
+      tab.type("Liters for each tree", "10")
+    }
+  }
+}
+
+// The longest gap is past the day for which Stet itself remembers a call.
+test "each form that says its work was logged has saved one entry of its own" {
+  set_time_limit(5m)
+  (outage, gap, starts_afresh) = (any_outage(), each(2m, 20h, 30h), each(false, true))
+  play(() => {
+    town = parched_town()
+    tab = town.sue.open_tab("/")
+    for opener in openers {
+      before = entry_count(town)
+      open_form(tab, opener)
+      press_during(tab, outage)
+      move_clock(gap)
+      wait(10s)
+      if starts_afresh { tab.click("Cancel") }
+      own_number = if starts_afresh { entry_count(town) + 1 } else { before + 1 }
+      if starts_afresh { open_form(tab, opener) }
+      tab.click("Log it")
+      expect tab.is_visible("Logged as entry {own_number}.") and not tab.is_visible("Log it")
+      expect entry_count(town) == own_number
+    }
+  })
+}
+
+test "a form that's changed after an outage never saves twice, or says that it saved what it didn't" {
+  (outage, gap) = (any_outage(), each(2m, 30h))
+  (label, typed) = each(("Liters loaded", "900"), ("Note (optional)", "Hydrant 4"))
+  play(() => {
+    town = parched_town()
+    tab = town.ann.open_tab("/")
+    open_form(tab, "Fill Otter")
+    press_during(tab, outage)
+    move_clock(gap)
+    wait(10s)
+    was_saved = entry_count(town) == 1
+    tab.type(label, typed)
+    for _ in 0..3 {
+      if tab.is_visible("Log it") { tab.click("Log it") }
+      wait(1s)
+    }
+
+    expect entry_count(town) == 1
+    report = town.ann.send(Server.log.history(1)).entry.says.report
+    is_as_changed = report.work.liters() == 900 or report.note == "Hydrant 4"
+    expect is_as_changed == not was_saved and tab.is_visible("Logged as entry 1.") == is_as_changed
+    if was_saved { expect tab.has_text(css("form"), "already saved as entry 1") }
+  })
+}
