@@ -25,6 +25,7 @@ const for_everyone = """
   /_calls/advice/* /_calls/log/* /_calls/logging/add /_calls/parks/list /_calls/plantings/list
   /_calls/rule/current /_calls/summary/* /_calls/trees/story /_calls/trees/written_off
   /_calls/trees/write_offs /_calls/trucks/list /_calls/rounds/board /_calls/stops/add
+  /_calls/logging/saved_as
   """
 
 // This is every export but the ways in, so it covers any that's added later.
@@ -75,6 +76,8 @@ test "only a supervisor can tell what someone's email address is" with scenarios
       advising = Server.advice.for_truck(truck.id, :last_seen)
       expect bo.post_call(advising).status() == 200
         and anonymous().post_call(advising).status() == 401
+      asking = Server.logging.saved_as(fill(truck.id, 5), none, "", 7)
+      expect bo.post_call(asking).body == "null" and anonymous().post_call(asking).status() == 401
       planning = Server.plan.preview([Quota { truck_id: truck.id, stops: 1 }])
       expect bo.post_call(planning).status() == 403
         and anonymous().post_call(planning).status() == 401
@@ -93,7 +96,7 @@ fn add_ann_and_cy(admin: TestClient, anns_mailbox: Str, cys_mailbox: Str) -> Rep
   admin.send(Server.people.invite("Ann", "{anns_mailbox}@example.com", :crew))
   anonymous().send(Server.reset.set_password(mailed_code(anns_mailbox, since), "a-password"))
   (ann, truck_id) = (signed_in(anns_mailbox), copy admin.send(Server.trucks.list())[0].id)
-  correct(ann, ann.send(Server.logging.add(fill(truck_id, 5))), fill(truck_id, 6))
+  correct(ann, ann.send(Server.logging.add(fill(truck_id, 5), form_id: 7)), fill(truck_id, 6))
 
   // Outsiders repeat the scene's calls, and one who had her password could sign in as her.
   ann.send(Server.account.change_password("a-password", "her-own-password"))

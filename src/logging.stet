@@ -1,6 +1,6 @@
 // Writing in the log.
 import calls { Edit, Seen }
-import server/backend { Tx }
+import server/backend { Tx, User }
 import ../share/tags { Tag }
 import ../share/work { Note, Report, Run, Work }
 import ./access
@@ -32,28 +32,86 @@ spec fn entry_for(db: State, tx: Tx, done: Work, at: Moment, note: Note) -> Entr
   }
 }
 
-// With no time, the work has just happened. Returns the entry's number.
+// With no time, the work has just happened. The page gives each form that it opens a new id, and a
+// form that has saved an entry never saves another. Returns the entry's number.
 export mutation add(
   edit db: State,
   edit tx: Tx,
   done: Work,
   at: Moment? = none,
   note: Note = "",
+  form_id: Int? = none,
 ) -> Int {
   spec asked = entry_for(old db, old tx, done, at else (old tx).now, note)
-  claim succeeds == is_welcome(old db, old tx, asked)
-  claim if succeeds {
-    db.entries.row(result) == asked and db.entries.differs_only_at((old db).entries, result)
+  claim if saved_by(old db, old tx, form_id) is some(earlier) {
+    db.entries == (old db).entries
+      and succeeds
+        == ((old db).entries.row(earlier) is some(found) and repeats(found.original, done, at, note))
+      and if succeeds { result == earlier }
   }
 
-  record(edit db, tx, done, at else tx.now, note)
+  claim if saved_by(old db, old tx, form_id) is none {
+    succeeds == is_welcome(old db, old tx, asked) and if succeeds {
+      (old db).entries.row(result) is none
+        and db.entries.row(result) == asked
+        and db.entries.differs_only_at((old db).entries, result)
+    }
+  }
+
+  claim if succeeds and form_id is not none { saved_by(db, old tx, form_id) == result }
+
+  if form_id is some(id) and already_saved(db, (tx.user_id, id), done, at, note) is some(number) {
+    return number
+  }
+
+  number = record(edit db, tx, done, at else tx.now, note)
+  if form_id is some(id) { db.forms.insert((tx.user_id, id), number) }
+  number
+}
+
+// What `add` would answer for a form that has saved an entry, or none if it hasn't.
+export query saved_as(
+  user: User,
+  db: State,
+  done: Work,
+  at: Moment?,
+  note: Note,
+  form_id: Int,
+) -> Int? {
+  already_saved(db, (user.id, form_id), done, at, note)
+}
+
+fn already_saved(db: State, form: (Text, Int), done: Work, at: Moment?, note: Note) -> Int? {
+  number = try db.forms.get(form)
+  if not repeats(access.logged(db, number).original, done, at, note) {
+    fail calls.invalid(
+      "This was already saved as entry {number}, before you changed it. Correct that entry instead."
+    )
+  }
+
+  number
+}
+
+spec fn saved_by(db: State, tx: Tx, form_id: Int?) -> Int? { db.forms.row((tx.user_id, try form_id)) }
+
+// Whether a form still says what it saved.
+fn repeats(saved: Report, done: Work, typed_at: Moment?, note: Note) -> Bool {
+  as_typed(done) == as_typed(saved.work)
+    and note == saved.note
+    and to_the_minute(typed_at else saved.at) == saved.at
+}
+
+fn as_typed(done: Work) -> Work {
+  if done is :run(run) { :run(Run { ..run, skipped: [] }) } else { done }
 }
 
 pub fn record(edit db: State, tx: Tx, done: Work, at: Moment, note: Note) -> Int {
   spec asked = entry_for(old db, tx, done, at, note)
   claim succeeds == is_welcome(old db, tx, asked)
   claim if succeeds {
-    db.entries.row(result) == asked and db.entries.differs_only_at((old db).entries, result)
+    (old db).entries.row(result) is none
+      and db.entries.row(result) == asked
+      and db.entries.differs_only_at((old db).entries, result)
   }
 
   claim if succeeds and (old db).no_tank_is_overdrawn() { db.no_tank_is_overdrawn() }

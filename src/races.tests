@@ -74,6 +74,17 @@ test "when four drivers draw on one tank at once, only those that it covers succ
   })
 }
 
+test "when two presses of one form arrive at once, they save one entry" {
+  places = each_start_for_two()
+  play(() => {
+    town = small_town()
+    replies =
+      race(places, _ => town.ann.post_call(Server.logging.add(fill(town.otter, 500), form_id: 7)))
+    expect replies.map(reply => copy reply.body) == ["1", "1"]
+    expect town.balance(town.otter).loaded == 500
+  })
+}
+
 type Cut = smaller | other_truck | later | struck_out
 
 test "when a fill is cut while another driver draws on it, just one of the two is saved" {

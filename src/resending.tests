@@ -1,11 +1,12 @@
 // Forms whose first press gets no answer. Each scene starts at 09:00 on a Monday.
 import test_server { NetworkMode, every_time }
 import test_tabs { BrowserTab, css }
-import server/scenarios { move_clock, wait }
+import server/scenarios { kill, move_clock, start, wait }
+import ./corrections { set_struck }
 import ./log
 import ./logging
 import ./main { play }
-import ./town { Town, parched_town, run }
+import ./town { Town, fill, parched_town, run }
 import ./trees
 
 with scenarios, test_tabs
@@ -102,6 +103,12 @@ test "each form that says its work was logged has saved one entry of its own" {
       own_number = if starts_afresh { entry_count(town) + 1 } else { before + 1 }
       if starts_afresh { open_form(tab, opener) }
       tab.click("Log it")
+      if gap > 23h and outage is :lost_request(_) and not starts_afresh {
+        // Stet has forgotten the call by now, and asks once before it sends another.
+        expect tab.has_text(css("form"), "try again if you still need to")
+        tab.click("Log it")
+      }
+
       expect tab.is_visible("Logged as entry {own_number}.") and not tab.is_visible("Log it")
       expect entry_count(town) == own_number
     }
@@ -130,5 +137,23 @@ test "a form that's changed after an outage never saves twice, or says that it s
     is_as_changed = report.work.liters() == 900 or report.note == "Hydrant 4"
     expect is_as_changed == not was_saved and tab.is_visible("Logged as entry 1.") == is_as_changed
     if was_saved { expect tab.has_text(css("form"), "already saved as entry 1") }
+  })
+}
+
+test "a form's entry is known after a restart, whatever has become of it, and only to its sender" {
+  play(() => {
+    town = parched_town()
+    _ = town.log(fill(town.otter, 2_000))
+    town.sue.send(Server.trees.set_written_off(105, true))
+    watering = run(town.otter, 101, 110, 100)
+    expect town.ann.send(Server.logging.add(watering, form_id: 7)) == 2
+    set_struck(town.sue, 2, true)
+
+    kill()
+    start([])
+    expect town.ann.send(Server.logging.add(watering, form_id: 7)) == 2
+    expect town.sue.send(Server.logging.saved_as(watering, none, "", 7)) is none
+    expect town.sue.send(Server.logging.add(watering, form_id: 7)) == 3
+    expect town.balance(town.otter).poured == 900
   })
 }

@@ -91,6 +91,8 @@ pub type State {
   // The id of the stop that each tree was last put in, so no tree can be in two. If that stop has
   // ended or gone, the tree is in none.
   pub last_stops: store.Table<Tag, Text, store.InMemory, LastStopIndexes> = store.Table(),
+  // The number of the entry that each form saved, by its sender's id and the form's own.
+  pub forms: store.Table<(Text, Int), Int> = store.Table(),
 }
 
 pub State is store.Tables
@@ -114,7 +116,7 @@ pub State is saved_state.Stored {
   // This runs after every change. If a rule is broken, nothing is saved. Each `proved require` has
   // `stet prove` show that no mutation can break that rule.
   fn rules(before: State, after: State, edit tx: saved_state.Tx) {
-    State { names, trucks, parks, trees, entries, rule, inviters, stops, last_stops } = after
+    State { names, trucks, parks, trees, entries, rule, inviters, stops, last_stops, forms } = after
     is_supervisor = roles.is_supervisor(tx.role)
 
     only_own_name = names.all_changes(before.names, (member_id, _, _) => member_id == tx.user_id)
@@ -143,6 +145,17 @@ pub State is saved_state.Stored {
       entries.all_changes(before.entries, (_, was, now) => keeps_history(was, now, tx.user_id))
     kept_history = tx.keeps_rule("an entry is only ever added to, in one's own name", is_kept)
     proved require kept_history
+
+    is_first = forms.all_changes(before.forms, ((sender_id, _), was, now) => {
+      number = now else return false
+      was is none
+        and sender_id == tx.user_id
+        and entries.has(number)
+        and not before.entries.has(number)
+    })
+
+    kept_forms = tx.keeps_rule("a form saves one entry of its own, and keeps it", is_first)
+    proved require kept_forms
 
     is_dated =
       entries.all_new_values(before.entries, it => it.last_written_at(), at => at == tx.now)

@@ -72,6 +72,24 @@ test "nobody logs in someone else's name" {
   expect not may_add(each("bo", "sue"), logged("ann", fill("otter", 5)))
 }
 
+test "a form saves one entry of its own, and keeps it" {
+  (sender_id, number) = (each("ann", "bo"), each(1, 3, 4))
+  saves = is_allowed("ann", db => {
+    db.entries.put(3, logged("ann", fill("otter", 5)))
+    db.forms.put((sender_id, 7), number)
+  })
+
+  expect saves == (sender_id == "ann" and number == 3)
+
+  var before = sample_state()
+  before.forms.put(("ann", 7), 1)
+  expect not is_allowed("ann", db => db.forms.remove(("ann", 7)), before: before)
+  expect not is_allowed("ann", before: before, db => {
+    db.entries.put(3, logged("ann", fill("otter", 5)))
+    db.forms.put(("ann", 7), 3)
+  })
+}
+
 test "only a supervisor logs rain" {
   expect may_add("sue", logged("sue", rain(none, 1.0)))
   expect not may_add("ann", logged("ann", rain(none, 1.0)))

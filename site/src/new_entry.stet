@@ -3,7 +3,7 @@ import editing { Draft }
 import widgets/toasts
 import ../../share/tags { TagRange }
 import ../../share/units { Liters }
-import ../../share/work { Load, Reading, Run, Work }
+import ../../share/work { Load, Note, Reading, Run, Work }
 import ../../share/write_off { WriteOffs }
 import ../../src/logging
 import ../../src/parks { ListedPark }
@@ -65,8 +65,19 @@ pub view NewEntry(
   on.close,
 ) {
   var draft = Draft<Work>.blank().preset((edit done) => intent.fill_in(edit done))
+  var form_id = Random.below(1 << 53)  // This tells it from another form that says the same.
+  var may_be_saved = false
   var is_earlier = false
   var earlier_time: Moment? = Clock.now().round_down(1m)
+
+  fn send(done: Work, at: Moment?, note: Note) -> Int {
+    await Server.logging.add(done, at, note, @form_id) catch error {
+      // After a call that may have been saved, Stet holds the next press back, unless it's sure that
+      // it's the same call. The server can say what became of this form.
+      if error.kind is not :invalid or not @may_be_saved { fail error }
+      (await Server.logging.saved_as(done, at, note, @form_id)) else fail error
+    }
+  }
 
   <FormDialog title={intent.title()} on.close={on.close()}>
     <form
@@ -74,7 +85,9 @@ pub view NewEntry(
       key={intent.name}
       on.submit={
         pressed_at = Clock.now().round_down(1m)
-        number = await Server.logging.add(form) catch error {
+        number = await send(form) catch error {
+          if error.kind is :uncertain { @may_be_saved = true }
+
           // With no time, the server would date the work by whenever the next press gets through.
           // But a call that may have been saved has to be sent again unchanged, to count only once.
           if error.kind is :unreachable and not @is_earlier {
