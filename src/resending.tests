@@ -65,6 +65,25 @@ test "the next day's rain is a new entry, though a form just like it was saved u
   })
 }
 
+test "a fill that may have been saved counts from its first press, when it's sent again next day" {
+  (outage, is_late) =
+    each((NetworkMode.lost_request(every_time), true), (NetworkMode.lost_reply(every_time), false))
+  play(() => {
+    town = parched_town()
+    tab = town.ann.open_tab("/")
+    tab.click("Fill Otter")
+    press_during(tab, outage)
+    expect tab.has_text(css("form"), unsure)
+
+    skip_to(24 + 5)
+    tab.click("Log it")
+    expect tab.texts(css(".entries h3, .byline"))
+      == ["Monday, March 1, 2027", "9:00 AM · ann · entry 1"]
+    expect tab.is_visible("Logged 20h later") == is_late
+    expect not tab.is_visible("Log it") and not tab.screen().contains(unsure)
+  })
+}
+
 fn any_outage() -> NetworkMode {
   each(NetworkMode.offline, :lost_request(every_time), :lost_reply(every_time))
 }
