@@ -28,6 +28,12 @@ fn skip_to(hour: Int) {
 
 fn entry_count(town: Town) -> Int { town.ann.send(Server.log.page(:everything, 1)).entries.size }
 
+fn time_of(town: Town, number: Int) -> Moment {
+  town.sue.send(Server.log.history(number)).entry.says.report.at
+}
+
+fn this_minute() -> Moment { Clock.now().round_down(1m) }
+
 test "a second fill is a new entry, though a form just like it was saved unheard and canceled" {
   play(() => {
     town = parched_town()
@@ -106,7 +112,7 @@ fn open_form(tab: BrowserTab, opener: Str) {
 }
 
 // The longest gap is past the day for which Stet itself remembers a call.
-test "each form that says its work was logged has saved one entry of its own" {
+test "each form that says its work was logged has saved one entry of its own, dated by its press" {
   set_time_limit(5m)
   (outage, gap, starts_afresh) = (any_outage(), each(2m, 20h, 30h), each(false, true))
   play(() => {
@@ -115,12 +121,17 @@ test "each form that says its work was logged has saved one entry of its own" {
     for opener in openers {
       before = entry_count(town)
       open_form(tab, opener)
+      var pressed_at = this_minute()
       press_during(tab, outage)
       move_clock(gap)
       wait(10s)
       if starts_afresh { tab.click("Cancel") }
       own_number = if starts_afresh { entry_count(town) + 1 } else { before + 1 }
-      if starts_afresh { open_form(tab, opener) }
+      if starts_afresh {
+        open_form(tab, opener)
+        pressed_at = this_minute()
+      }
+
       tab.click("Log it")
       if gap > 23h and outage is :lost_request(_) and not starts_afresh {
         // Stet has forgotten the call by now, and asks once before it sends another.
@@ -129,7 +140,7 @@ test "each form that says its work was logged has saved one entry of its own" {
       }
 
       expect tab.is_visible("Logged as entry {own_number}.") and not tab.is_visible("Log it")
-      expect entry_count(town) == own_number
+      expect entry_count(town) == own_number and time_of(town, own_number) == pressed_at
     }
   })
 }
@@ -156,6 +167,63 @@ test "a form that's changed after an outage never saves twice, or says that it s
     is_as_changed = report.work.liters() == 900 or report.note == "Hydrant 4"
     expect is_as_changed == not was_saved and tab.is_visible("Logged as entry 1.") == is_as_changed
     if was_saved { expect tab.has_text(css("form"), "already saved as entry 1") }
+  })
+}
+
+test "a time that's typed stands, whether that's before an outage or after it" {
+  (outage, is_typed_first) = (any_outage(), each(true, false))
+  play(() => {
+    town = parched_town()
+    (tab, pressed_at) = (town.ann.open_tab("/"), this_minute())
+    open_form(tab, "Fill Otter")
+    if is_typed_first { type_time(tab, "2027-03-01T07:30") }
+    press_during(tab, outage)
+    move_clock(20h)
+    wait(10s)
+    is_too_late = not is_typed_first and entry_count(town) == 1
+    if not is_typed_first { type_time(tab, "2027-03-01T07:30") }
+    tab.click("Log it")
+    expect entry_count(town) == 1
+    if is_too_late {
+      expect time_of(town, 1) == pressed_at
+        and tab.has_text(css("form"), "already saved as entry 1")
+    } else {
+      expect time_of(town, 1) == pressed_at - 90m and tab.is_visible("Logged as entry 1.")
+    }
+  })
+}
+
+fn type_time(tab: BrowserTab, time: Str) {
+  if not tab.is_checked("This happened earlier") { tab.click("This happened earlier") }
+  tab.type("When", time)
+}
+
+test "work that's held up by a session's end counts from its first press" {
+  play(() => {
+    town = parched_town()
+    (tab, pressed_at) = (town.ann.open_tab("/"), this_minute())
+    open_form(tab, "Fill Otter")
+    expect town.ann.post("/_calls/sign_out", "").status() == 204
+    tab.click("Log it")
+    move_clock(5h)
+    tab.type("Email", "ann@example.com")
+    tab.type("Password", "a-password")
+    tab.click("Sign in")
+    wait(10s)
+    tab.click("Log it")
+    expect time_of(town, 1) == pressed_at
+  })
+}
+
+// A scene's tab can't have a clock of its own. So this loses any call that quotes the date.
+test "work that gets through at once is dated by the server, since a phone's clock may be wrong" {
+  play(() => {
+    town = parched_town()
+    tab = town.ann.open_tab("/")
+    open_form(tab, "Fill Otter")
+    tab.set_network(:lost_request(every_time), only: "2027-03-01T", optional: true)
+    tab.click("Log it")
+    expect tab.is_visible("Logged as entry 1.") and time_of(town, 1) == this_minute()
   })
 }
 
