@@ -35,7 +35,7 @@
 ### The record
 - No entry is ever erased or overwritten. A correction is added after the original, which stays readable.
 - Each version of an entry says when it was written.
-- Each form that says its work was logged has saved one entry of its own. A form that's opened afresh is a new entry, however like an earlier one, and pressing again in the same form never saves a second.
+- Each form that says its work was logged has saved one entry of its own, dated from when the work happened. A form that's opened afresh is a new entry, however like an earlier one, and pressing again in the same form never saves a second.
 - Every tree is in a park that exists, and every fill, run and dump names a truck that exists.
 - No run that counts ever names a tree that has been removed. A run names every tag in its range, even one that it skips.
 
@@ -51,8 +51,8 @@
 - A fill covers a run or a dump in the same minute. A run is refused until the fill that it drew on is in the log.
 - A fill is accepted even if the log says that the tank has no room for it, and the truck is flagged until the missing entry arrives. Meanwhile two runs can together draw more than the tank holds. If one of those is a slip, the missing run is refused until the slip is corrected.
 - A late entry or a restoration is judged by the tanks and planting days as they are now. So once a 2,000 L tank is made smaller, last week's 2,000 L fill is refused, and has to be logged as two.
-- If an entry can't reach the server, its form ticks "This happened earlier" and keeps the time of that first press, by the device's clock. If the page can't tell whether it was saved, and it wasn't, it's dated when it arrives.
-- If a form turns out to have been saved, pressing again gives that entry's number. If it has been changed meanwhile, it's refused, and says which entry to correct. If it wasn't saved and 23 hours have passed, the page asks for a second press.
+- If an entry can't reach the server, may or may not have been saved, or is held up by a session's end or a fault in the server, its form ticks "This happened earlier" and keeps the time of that first press, by the device's clock. A time that's typed stands. Work that gets through at once is dated by the server's clock.
+- If a form turns out to have been saved, pressing again gives that entry's number. If it has been changed meanwhile, even by typing a time, it's refused, and says which entry to correct. If it wasn't saved and 23 hours have passed, the page asks for a second press.
 - An entry that's logged an hour or more after the work says so. Work or a planting day that's dated before the year 2000 is refused as a slip.
 - A run's range has up to 1,000 tags. Each needs a tree, all in one park and planted by that day, even if it's skipped.
 - A run skips each tree that stood written off at its minute, and gives the same amount to each of the others. That total has to fit the tank and be aboard. The range may begin or end on a skipped tree, but a run that would skip them all is refused.

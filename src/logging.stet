@@ -32,8 +32,10 @@ spec fn entry_for(db: State, tx: Tx, done: Work, at: Moment, note: Note) -> Entr
   }
 }
 
-// With no time, the work has just happened. The page gives each form that it opens a new id, and a
-// form that has saved an entry never saves another. Returns the entry's number.
+// The work counts from `at`, which is a time that was typed. Failing that, it counts from the press
+// that was held up, by the device's clock, or else it has just happened. The page gives each form
+// that it opens a new id, and a form that has saved an entry never saves another. Returns the
+// entry's number.
 export mutation add(
   edit db: State,
   edit tx: Tx,
@@ -41,8 +43,9 @@ export mutation add(
   at: Moment? = none,
   note: Note = "",
   form_id: Int? = none,
+  held_since: Moment? = none,
 ) -> Int {
-  spec asked = entry_for(old db, old tx, done, at else (old tx).now, note)
+  spec asked = entry_for(old db, old tx, done, at else held_since else (old tx).now, note)
   claim if saved_by(old db, old tx, form_id) is some(earlier) {
     db.entries == (old db).entries
       and succeeds
@@ -64,7 +67,7 @@ export mutation add(
     return number
   }
 
-  number = record(edit db, tx, done, at else tx.now, note)
+  number = record(edit db, tx, done, at else held_since else tx.now, note)
   if form_id is some(id) { db.forms.insert((tx.user_id, id), number) }
   number
 }

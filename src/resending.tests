@@ -239,6 +239,8 @@ test "a form's entry is known after a restart, whatever has become of it, and on
     kill()
     start([])
     expect town.ann.send(Server.logging.add(watering, form_id: 7)) == 2
+    expect town.ann.send(Server.logging.add(watering, form_id: 7, held_since: Clock.now() + 3h))
+      == 2
     expect town.sue.send(Server.logging.saved_as(watering, none, "", 7)) is none
     expect town.sue.send(Server.logging.add(watering, form_id: 7)) == 3
     expect town.balance(town.otter).poured == 900

@@ -69,13 +69,27 @@ pub view NewEntry(
   var may_be_saved = false
   var is_earlier = false
   var earlier_time: Moment? = Clock.now().round_down(1m)
+  var held_since: Moment? = none  // the press that couldn't get through
 
   fn send(done: Work, at: Moment?, note: Note) -> Int {
-    await Server.logging.add(done, at, note, @form_id) catch error {
+    pressed_at = Clock.now().round_down(1m)
+    kept_at = if @is_earlier and @earlier_time == @held_since { @held_since } else { none }
+    typed_at = if kept_at is none { at } else { none }
+    await Server.logging.add(done, typed_at, note, @form_id, kept_at) catch error {
       // After a call that may have been saved, Stet holds the next press back, unless it's sure that
       // it's the same call. The server can say what became of this form.
-      if error.kind is not :invalid or not @may_be_saved { fail error }
-      (await Server.logging.saved_as(done, at, note, @form_id)) else fail error
+      if error.kind is :invalid and @may_be_saved {
+        return (await Server.logging.saved_as(done, typed_at, note, @form_id)) else fail error
+      }
+
+      if error.kind is :uncertain { @may_be_saved = true }
+
+      // With no time, the server would date the work by whenever the next press gets through.
+      if error.kind is :unreachable | :uncertain | :signed_out | :failed and not @is_earlier {
+        (@is_earlier, @earlier_time, @held_since) = (true, pressed_at, pressed_at)
+      }
+
+      fail error
     }
   }
 
@@ -84,19 +98,7 @@ pub view NewEntry(
       edits={edit @draft}
       key={intent.name}
       on.submit={
-        pressed_at = Clock.now().round_down(1m)
-        number = await send(form) catch error {
-          if error.kind is :uncertain { @may_be_saved = true }
-
-          // With no time, the server would date the work by whenever the next press gets through.
-          // But a call that may have been saved has to be sent again unchanged, to count only once.
-          if error.kind is :unreachable and not @is_earlier {
-            (@is_earlier, @earlier_time) = (true, pressed_at)
-          }
-
-          fail error
-        }
-
+        number = await send(form)
         toasts.show("Logged as entry {number}.", kind: :success)
         on.close()
       }
