@@ -1,6 +1,6 @@
 // A park's own gauge, beside the readings for every park. Each tree needs 100 L until rain comes,
 // and 4 mm is worth 10 L to it.
-import test_tabs { css }
+import test_tabs { BrowserTab, css }
 import server/scenarios
 import ../share/units { Millimeters }
 import ./corrections { correct, set_struck }
@@ -10,7 +10,7 @@ import ./main { play }
 import ./plantings
 import ./rule
 import ./summary
-import ./town { Town, planting, rain, unplanted_town }
+import ./town { Town, parched_town, planting, rain, unplanted_town }
 
 with scenarios
 
@@ -101,5 +101,47 @@ test "a reading is shown as set aside, even if the park's own is on another page
     _ = log_rain(town, town.mill, 6.0, hour: 0)
     for _ in 0..20 { _ = log_rain(town, none, 1.0) }
     expect town.ann.send(Server.log.page(:tree(101), 1)).entries.count(it => it.is_set_aside) == 20
+  })
+}
+
+fn type_rain(tab: BrowserTab, place: Str, millimeters: Str) {
+  tab.click("Log rain")
+  tab.type("Where", place)
+  tab.type("Millimeters since the last reading", millimeters)
+  tab.click("Log it")
+}
+
+test "a gauge that stayed dry sets aside the readings for every park" with test_tabs {
+  play(() => {
+    town = parched_town()
+    tab = town.sue.open_tab("/")
+    type_rain(tab, "Every park", "24")
+    expect needs(town) == [40, 40] and tab.texts(css(".total")) == ["0.0 tankloads"]
+    type_rain(tab, "Mill Green", "0")
+    expect needs(town) == [100, 40] and tab.texts(css(".total")) == ["1.5 tankloads"]
+    tree = town.ann.open_tab("/trees/101")
+    expect tree.texts(css(".entry .amount, .entry .badge")) == ["0.0 mm", "Set aside", "24.0 mm"]
+    expect tree.is_visible("The park's own gauge was used that day.")
+    type_rain(tab, "Mill Green", "4")
+    expect needs(town) == [90, 40]
+
+    third = town.sue.open_tab("/entries/3")
+    third.click("Correct")
+    third.type("Millimeters since the last reading", "0")
+    third.click("Save the correction")
+    expect needs(town) == [100, 40]
+    for number in [2, 3] { set_struck(town.sue, number, true) }
+
+    expect needs(town) == [40, 40]
+    type_rain(tab, "Every park", "0")
+    expect tab.is_visible("Logged as entry 4.") and needs(town) == [40, 40]
+  })
+}
+
+test "a reading that's blank or below nothing is refused" with test_tabs {
+  play(() => {
+    tab = dry_town().sue.open_tab("/")
+    type_rain(tab, "Mill Green", each("", "-1", "−1", "-0.1"))
+    expect tab.count(css(".field-error")) == 1 and tab.is_visible("Nothing is logged here yet.")
   })
 }
