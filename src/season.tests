@@ -110,12 +110,14 @@ fn Season.any_work(edit self) -> Work {
   match @rng.below(10) {
     0..=2 => fill(truck_id, [100, 200, 500, 2_000, 2_500][@rng.below(5)])
     3 => dump(truck_id, 100 + 100 * @rng.below(2))
-    4 => rain(
-      [none, some(@town.mill), some(@town.ash)][@rng.below(3)],
-      Tenths.units(1 + @rng.below(150)),
-    )
+    4 => rain([none, some(@town.mill), some(@town.ash)][@rng.below(3)], @any_depth())
     else => run(truck_id, first, first + @rng.below(5), 25 + 25 * @rng.below(4))
   }
+}
+
+// Whatever a gauge may show, and it's often dry.
+fn Season.any_depth(edit self) -> Tenths {
+  Tenths.units(if @rng.chance(0.25) { 0 } else { 1 + @rng.below(150) })
 }
 
 // The first is in the future, and the last is before the rowans were planted.
@@ -126,7 +128,7 @@ fn Season.any_time(edit self) -> Moment {
 fn Season.log_a_shower_twice(edit self) {
   (at, first) = (@any_time(), @rng.below(3))
   for i in [first, (first + 1) % 3] {
-    work = rain([none, some(@town.mill), some(@town.ash)][i], Tenths.units(1 + @rng.below(150)))
+    work = rain([none, some(@town.mill), some(@town.ash)][i], @any_depth())
     @add_a_line(supervisor, Report { at: at - 1h * @rng.below(3), work })
   }
 }
