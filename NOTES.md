@@ -60,6 +60,7 @@
 - What a run skips is settled when it's logged, and afresh when its range or time is corrected. Nothing else changes that: not another correction, a restoration, a write-off or its undoing.
 - A write-off covers the minute that it's made in, and not the minute that it's undone in. A run that was already logged in either minute stays as it is. If it waters a tree that's written off in its minute, and is struck out, it can't be restored, and has to be logged again.
 - A gauge reading is the rain since the last one, for one park or for all. Readings add up, and each counts on its own day, rounded down by itself to whole liters for each tree.
+- A reading may be 0 mm. It gives no water, and is otherwise a reading like any other, so a park's own sets aside that day's readings for every park. A blank is refused, and so is a thirst rule in which 0 mm is worth a day's water.
 - On a day when a park has a reading of its own that counts, the readings for every park don't count in that park. That goes by the rule's days, over the whole season. A tree's screen still lists a reading that was set aside, and says that the park's own gauge was used.
 - A correction may repeat what its entry says, even if the tank has since been made smaller, or a tree's planting day or write-off no longer fits. More water, another truck, another tree or another time is checked afresh.
 - Once an entry has been corrected, struck out or restored 50 times, only a supervisor can change it.

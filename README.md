@@ -6,7 +6,7 @@ A run skips the trees in its range that have been written off, so a driver logs 
 
 Each truck has a round for the day. A driver presses **Take this stop** on Where next, and no truck is offered those trees again until the stop is released or the day ends. **Rounds** shows every truck's stops, and there a supervisor can plan the day, and look the plan over before she saves it.
 
-On a day when a park has a rain reading of its own, that's used there in place of the readings for every park. This only goes by the day, so **a shower that's logged on two different days still counts twice.** To mend that, correct one reading's time, or strike it out.
+On a day when a park has a rain reading of its own, that's used there in place of the readings for every park, so log 0 mm for a park that a shower missed. This only goes by the day, so **a shower that's logged on two different days still counts twice.** To mend that, correct one reading's time, or strike it out.
 
 ## Starting it
 It's written in Stet, and needs Node 22.15 or later to develop.

@@ -11,13 +11,14 @@ pub table Level | label: Str {
 }
 
 pub type DailyLiters = Int where 1 <= it <= 1_000, "Enter whole liters, from 1 to 1,000."
+pub type DailyRain = Tenths where 0.1 <= it <= 2000.0, "Enter millimeters, from 0.1 to 2,000."
 pub type Days = Int where 1 <= it <= 365, "Enter whole days, from 1 to 365."
 
 pub data ThirstRule {
   small: DailyLiters,
   medium: DailyLiters,
   large: DailyLiters,
-  rain_for_a_day: Millimeters,  // This much rain is one day's water, for a tree of any size.
+  rain_for_a_day: DailyRain,  // This much rain is one day's water, for a tree of any size.
   thirsty_after: Days,
   parched_after: Days,  // A tree's need stops growing here, since the soil would hold no more.
   tankload: Liters,

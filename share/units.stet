@@ -10,7 +10,7 @@ pub fn liters_text(liters: Int) -> Text { "{liters.with_commas()} L" }
 
 pub type Tenths = Decimal(1)
 
-pub type Millimeters = Tenths where 0.1 <= it <= 2000.0, "Enter millimeters, from 0.1 to 2,000."
+pub type Millimeters = Tenths where 0.0 <= it <= 2000.0, "Enter millimeters, from 0 to 2,000."
 pub type Kilometers = Tenths where -500.0 <= it <= 500.0, "Enter a distance of up to 500 km."
 
 // A place, by how far it is from the yard. West and south are negative.
