@@ -8,7 +8,7 @@ import ./logging
 import ./main { play }
 import ./people { invited }
 import ./plantings
-import ./town { dump, fill, planting, rain, run, small_town }
+import ./town { dump, fill, parched_town, planting, rain, run, small_town }
 import ./trees
 
 with scenarios
@@ -141,6 +141,36 @@ test "a fill can still be corrected once its tank has been made smaller" {
     expect town.balance(town.otter).loaded == 1_900
     expect correct(town.sue, 1, fill(town.otter, 1_901)) fails e
       and e.message == "Otter's tank only holds 1,500 L."
+  })
+}
+
+test "an entry that's larger than today's tank can't be moved to another time or other trees" {
+  play(() => {
+    town = parched_town()
+    (filling, watering) = (fill(town.heron, 2_000), run(town.heron, 101, 120, 100))
+    _ = (town.log(filling, ago: 24h * 7), town.log(watering, ago: 24h * 6))
+    town.resize(town.heron, 1_000)
+    user = each(town.ann, town.sue)
+    for (number, work, moved_by) in [
+      (2, watering, 24h * 6),
+      (2, run(town.heron, 111, 130, 100), 0s),
+      (1, filling, -24h),
+    ] {
+      expect correct(user, number, work, moved_by: moved_by) fails e
+        and e.message.starts_with("Heron's tank only holds 1,000 L.")
+    }
+
+    for number in [1, 2] {
+      was = user.send(Server.log.history(number)).entry.says.report
+      _ = user.send(Server.logging.correct(number, Edit.of(was, Report {
+        ..was,
+        note: "Old tank",
+      })))
+    }
+
+    correct(user, 2, run(town.heron, 101, 115, 100))
+    correct(user, 2, run(town.heron, 101, 115, 50), moved_by: 24h * 6)
+    expect town.balance(town.heron).aboard == 1_250
   })
 }
 
