@@ -72,6 +72,28 @@ pub fn Run.with_skips(self, at: Moment, standing: Report?, is_written_off: fn(Ta
   Run { ..self, skipped }
 }
 
+// Whether it has a truck do nothing that `earlier` doesn't already say it did.
+pub fn Report.stays_within(self, earlier: Report) -> Bool {
+  @at == earlier.at
+    and @work.truck_id() == earlier.work.truck_id()
+    and @work.liters() <= earlier.work.liters()
+    and match (@work, earlier.work) {
+      (:run(run), :run(was)) => run.waters_only_trees_of(was)
+      (:fill(_), :fill(_)) | (:dump(_), :dump(_)) => true
+      else => false
+    }
+}
+
+fn Run.waters_only_trees_of(self, other: Run) -> Bool {
+  claim result == every tag: Tag { if @waters(tag) { other.waters(tag) } }
+
+  for tag in @tags.first..=@tags.last {
+    if @waters(tag) and not other.waters(tag) { return false }
+  }
+
+  true
+}
+
 pub fn Reading.fell_on(self, park_id: Str) -> Bool { @park_id is none or @park_id == park_id }
 
 pub fn Work.truck_id(self) -> Text? {

@@ -15,20 +15,32 @@ pub spec fn is_sound(db: State, report: Report, now: Moment, standing: Report?) 
 
   if report.at > now or time.date(report.at).year < 2000 { return false }
   match report.work {
-    :fill(load) | :dump(load) => could_carry(db, load.truck_id, report.work, standing)
-    :run(run) => could_carry(db, run.truck_id, report.work, standing)
+    :fill(load) | :dump(load) => could_carry(db, load.truck_id, report, standing)
+    :run(run) => could_carry(db, run.truck_id, report, standing)
       and could_water(db, run, report.at, standing)
     :rain(reading) => if reading.park_id is some(id) { db.parks.row(id) is not none } else { true }
   }
 }
 
-// The truck exists, and the work takes no more than one tankful.
-spec fn could_carry(db: State, truck_id: Str, done: Work, standing: Report?) -> Bool {
+// The truck exists, and the work takes no more than one tankful, unless its entry already says so.
+spec fn could_carry(db: State, truck_id: Str, report: Report, standing: Report?) -> Bool {
   truck = db.trucks.row(truck_id) else return false
-  amount_of(done) <= truck.capacity
+  amount_of(report.work) <= truck.capacity
     or (standing is some(was)
       and was.work.truck_id() == truck_id
-      and amount_of(done) <= amount_of(was.work))
+      and was.at == report.at
+      and amount_of(report.work) <= amount_of(was.work)
+      and is_same_use(report.work, was.work))
+}
+
+// The water went the same way, and reached no other tree.
+spec fn is_same_use(done: Work, was: Work) -> Bool {
+  match done {
+    :fill(_) => was is :fill(_)
+    :dump(_) => was is :dump(_)
+    :run(run) => was is :run(earlier) and every tag: Tag { if run.waters(tag) { earlier.waters(tag) } }
+    :rain(_) => false
+  }
 }
 
 spec fn amount_of(done: Work) -> Int {
@@ -78,10 +90,10 @@ pub fn check_report(db: State, report: Report, now: Moment, standing: Report?) {
 
   check_year(time.date(report.at))
   match report.work {
-    :fill(load) | :dump(load) => check_size(db, load.truck_id, report.work, standing)
+    :fill(load) | :dump(load) => check_size(db, load.truck_id, report, standing)
     :run(run) => {
       check_trees(db, run, report.at, standing)
-      check_size(db, run.truck_id, report.work, standing)
+      check_size(db, run.truck_id, report, standing)
     }
     :rain(reading) => if reading.park_id is some(id) { _ = access.park(db, id) }
   }
@@ -93,10 +105,12 @@ pub fn check_year(typed: time.Date) {
 }
 
 // While a run is missing, the log may have more aboard than the tank could really give.
-fn check_size(db: State, truck_id: Str, done: Work, standing: Report?) {
-  claim succeeds == could_carry(db, truck_id, done, standing)
+fn check_size(db: State, truck_id: Str, report: Report, standing: Report?) {
+  proved require report.work.truck_id() == truck_id
+  claim succeeds == could_carry(db, truck_id, report, standing)
 
   truck = access.truck(db, truck_id)
+  done = report.work
   if done.liters() <= truck.capacity { return }
   if standing?.work is some(was) and was.truck_id() == truck_id and done.liters() <= was.liters() {
     return

@@ -111,11 +111,23 @@ fn liters_moved(done: Work, truck_id: Str) -> Int {
   }
 }
 
+// It's the same kind of work at the same time, and waters no other tree.
+fn is_same_job(report: Report, earlier: Report) -> Bool {
+  if report.at != earlier.at or report.work.name != earlier.work.name { return false }
+  (:run(run), :run(was)) = (report.work, earlier.work) else return true
+  watered_by(run).all(tag => watered_by(was).has(tag))
+}
+
 // A correction may repeat what the line `was`, even where the trucks and trees have since changed.
 pub fn Clipboard.makes_sense(self, report: Report, now: Moment, was: Report?) -> Bool {
   if report.at > now { return false }
   for truck_id, capacity in @capacities {
-    already = if was is some(earlier) { liters_moved(earlier.work, truck_id) } else { 0 }
+    already = if was is some(earlier) and is_same_job(report, earlier) {
+      liters_moved(earlier.work, truck_id)
+    } else {
+      0
+    }
+
     if liters_moved(report.work, truck_id) > max(capacity, already) { return false }
   }
 

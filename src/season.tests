@@ -82,7 +82,7 @@ fn Season.new(seed: sim.Seed) -> Season {
 
 fn Season.take_a_step(edit self) {
   user = @rng.below(@users.size)
-  match @rng.below(38) {
+  match @rng.below(40) {
     0..=2 if not @model.lines.is_empty() => @correct_a_line(user)
     3..=5 if not @model.lines.is_empty() => @strike_or_restore_a_line(user)
     6 | 22..=24 => @write_off_or_revive_a_tree()
@@ -98,6 +98,7 @@ fn Season.take_a_step(edit self) {
     20 => @plan_the_day()
     21 => move_clock(1h * @rng.below(24))
     25..=27 => @water_past_a_dead_tree(user)
+    28 | 29 => @correct_a_line_that_outgrew_its_tank()
     else => @add_a_line(user, Report { at: @any_time(), work: @any_work() })
   }
 }
@@ -155,6 +156,35 @@ fn Season.correct_a_line(edit self, user: Int) {
     else => typed.work = @any_work()
   }
 
+  @correct_line(user, index, typed)
+}
+
+// Few lines outgrow a tank by chance, so this shrinks one under a line, and changes that a little.
+fn Season.correct_a_line_that_outgrew_its_tank(edit self) {
+  index = @model.lines.find_last_where(it => it.latest().work.liters() > 50) else return
+  var typed = @model.lines[index].latest()
+  truck_id = typed.work.truck_id() else panic("it moved water")
+  @town.resize(truck_id, 40)
+  capacity = replace(edit @model.capacities[truck_id], 40)
+  match (@rng.below(3), copy typed.work) {
+    (0, _) => typed.at -= 1m
+    (1, :fill(load)) => typed.work = dump(truck_id, load.liters)
+    (1, :dump(load)) => typed.work = fill(truck_id, load.liters)
+    (_, :fill(load)) => typed.work = fill(truck_id, load.liters - 1)
+    (_, :run(it)) => {
+      first: Tag = it.tags.first + @rng.below(2)
+      typed.work = run(truck_id, first, max(first, it.tags.last + @rng.below(2)), it.liters_each)
+    }
+    else => {}
+  }
+
+  @correct_line(@model.lines[index].author, index, typed)
+  @town.resize(truck_id, capacity)
+  @model.capacities[truck_id] = capacity
+}
+
+fn Season.correct_line(edit self, user: Int, index: Int, typed: Report) {
+  was = @model.lines[index].latest()
   report = @model.written_down(typed, was: was)
   if report == was { return }
   var after = copy @model

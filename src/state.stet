@@ -277,14 +277,15 @@ pub fn State.entries_fit_their_tanks_since(self, before: State) -> Bool {
   @entries.all_changes(before.entries, (_, was, now) => @fits_its_tank(was, now))
 }
 
-// An entry that's already in the log may stay as large as it was, since a tank can be made smaller.
+// An entry that's already in the log may go on saying what it did, since a tank can be made
+// smaller.
 fn State.fits_its_tank(self, was: Entry?, now: Entry?) -> Bool {
   saved = now else return true
   truck_id = saved.report().work.truck_id() else return true
   liters = saved.movement()?.liters else return true
   if @trucks.get(truck_id) is some(truck) and liters <= truck.capacity { return true }
   earlier = was else return false
-  earlier.report().work.truck_id() == truck_id and liters <= (earlier.movement()?.liters else 0)
+  not earlier.is_struck() and saved.report().stays_within(earlier.report())
 }
 
 pub fn State.tanks_hold_out_since(self, before: State) -> Bool {

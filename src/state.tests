@@ -1,7 +1,8 @@
 // These tests break each rule on purpose. The mutations never do, so nothing else would notice if
 // a rule were weakened or removed.
 
-import ../share/work { Report, Work }
+import ../share/tags { TagRange }
+import ../share/work { Report, Run, Work }
 import ./entry { Correction }
 import ./town { dump, fill, rain, run }
 
@@ -132,6 +133,50 @@ test "once a tank is made smaller, an entry can stay as large as it was, but not
   expect fits == is_allowed("sue", db => {
     db.trucks.put("otter", Truck { name: "Otter", capacity: 9 })
     correct_fill(edit db, "sue", fill("otter", liters))
+  })
+}
+
+test "an entry that's larger than its tank keeps its truck, its time, its kind and its trees" {
+  var before = sample_state()
+  for tag in 2..=4 {
+    before.trees.put(tag, before.trees.get(1) else panic("it's there"))
+  }
+
+  before.entries.put(3, logged("ann", fill("heron", 500), ago: 3h))
+  for id in ["otter", "heron"] { before.trucks.put(id, Truck { name: "Small", capacity: 9 }) }
+
+  was = Run {
+    truck_id: "otter",
+    tags: TagRange { first: 1, last: 3 },
+    liters_each: 50,
+    skipped: [2],
+  }
+
+  before.entries.put(4, logged("ann", :run(was)))
+  (work, ago, fits) = each<(Work, Duration, Bool)>(
+    (:run(was), 1h, true),
+    (run("otter", 3, 3, 100), 1h, true),
+    (:run(Run { ..was, tags: TagRange { first: 1, last: 4 }, skipped: [2, 4] }), 1h, true),
+    (run("otter", 4, 4, 9), 0s, true),
+    (:run(was), 59m, false),
+    (:run(Run { ..was, truck_id: "heron" }), 1h, false),
+    (:run(Run { ..was, liters_each: 51 }), 1h, false),
+    (run("otter", 1, 2, 50), 1h, false),
+    (run("otter", 3, 4, 50), 1h, false),
+    (dump("otter", 100), 1h, false),
+    (fill("otter", 100), 1h, false),
+  )
+  expect fits == is_allowed("ann", before: before, db => {
+    _ = db.entries.update(4, row => {
+      report = Report { at: Moment.epoch() - ago, work }
+      row.corrections.push(Correction {
+        by: "ann",
+        made_at: Moment.epoch(),
+        reason: "",
+        report,
+        is_struck: false,
+      })
+    })
   })
 }
 
