@@ -19,6 +19,7 @@
 - The water loaded into a truck equals what it has poured, plus what it has dumped, plus what's still aboard.
 - No tank is ever overdrawn, at any time in its history. An entry or a correction that would overdraw one, then or later, is refused whole, and nothing is saved.
 - No fill, run or dump is larger than its truck's tank, however much the log says is aboard. A driver who refills on the way logs a run for each load.
+- No new entry or correction has a truck load, pour or dump more than its tank holds, beyond what that entry already said.
 - A run takes no water from the truck for a tree that it skips.
 - A new run skips nothing if no tree in its range stood written off at its minute.
 - No tree needs less than nothing. Spare water drains away, and isn't put by for later.
@@ -62,7 +63,8 @@
 - A gauge reading is the rain since the last one, for one park or for all. Readings add up, and each counts on its own day, rounded down by itself to whole liters for each tree.
 - A reading may be 0 mm. It gives no water, and is otherwise a reading like any other, so a park's own sets aside that day's readings for every park. A blank is refused, and so is a thirst rule in which 0 mm is worth a day's water.
 - On a day when a park has a reading of its own that counts, the readings for every park don't count in that park. That goes by the rule's days, over the whole season. A tree's screen still lists a reading that was set aside, and says that the park's own gauge was used.
-- A correction may repeat what its entry says, even if the tank has since been made smaller, or a tree's planting day or write-off no longer fits. More water, another truck, another tree or another time is checked afresh.
+- A correction may leave an entry larger than today's tank only if it keeps its truck, its time and its kind of work, adds no water in all, and waters no other tree. Otherwise it's refused, as a new entry would be.
+- A correction may keep a tree that its run already names, even if the tree's planting day or write-off no longer fits. Another tree or another time is checked afresh.
 - Once an entry has been corrected, struck out or restored 50 times, only a supervisor can change it.
 - A correction that changes nothing adds a version only if it gives a reason.
 - An entry that shouldn't be there is struck out, which is a correction too. It can be restored if it still fits. Where only a supervisor can restore it, a crew's screen says so.

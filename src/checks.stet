@@ -110,13 +110,9 @@ fn check_size(db: State, truck_id: Str, report: Report, standing: Report?) {
   claim succeeds == could_carry(db, truck_id, report, standing)
 
   truck = access.truck(db, truck_id)
-  done = report.work
-  if done.liters() <= truck.capacity { return }
-  if standing?.work is some(was) and was.truck_id() == truck_id and done.liters() <= was.liters() {
-    return
-  }
-
-  hint = if done is :run(_) {
+  if report.work.liters() <= truck.capacity { return }
+  if standing is some(was) and report.stays_within(was) { return }
+  hint = if report.work is :run(_) {
     " If it was refilled on the way, log a run for each load."
   } else {
     ""

@@ -49,16 +49,18 @@ export mutation add(
   claim if saved_by(old db, old tx, form_id) is some(earlier) {
     db.entries == (old db).entries
       and succeeds
-        == ((old db).entries.row(earlier) is some(found) and repeats(found.original, done, at, note))
+        == ((old db).entries.row(earlier) is some(found)
+          and repeats(found.original, done, at, note))
       and if succeeds { result == earlier }
   }
 
   claim if saved_by(old db, old tx, form_id) is none {
-    succeeds == is_welcome(old db, old tx, asked) and if succeeds {
-      (old db).entries.row(result) is none
-        and db.entries.row(result) == asked
-        and db.entries.differs_only_at((old db).entries, result)
-    }
+    succeeds == is_welcome(old db, old tx, asked)
+      and if succeeds {
+        (old db).entries.row(result) is none
+          and db.entries.row(result) == asked
+          and db.entries.differs_only_at((old db).entries, result)
+      }
   }
 
   claim if succeeds and form_id is not none { saved_by(db, old tx, form_id) == result }
@@ -95,7 +97,9 @@ fn already_saved(db: State, form: (Text, Int), done: Work, at: Moment?, note: No
   number
 }
 
-spec fn saved_by(db: State, tx: Tx, form_id: Int?) -> Int? { db.forms.row((tx.user_id, try form_id)) }
+spec fn saved_by(db: State, tx: Tx, form_id: Int?) -> Int? {
+  db.forms.row((tx.user_id, try form_id))
+}
 
 // Whether a form still says what it saved.
 fn repeats(saved: Report, done: Work, typed_at: Moment?, note: Note) -> Bool {
