@@ -199,6 +199,17 @@ test "a write-off that's been undone covers just its own minutes" {
   })
 }
 
+test "a late run of just a tree whose write-off was undone says that it stood written off then" {
+  play(() => {
+    row = row_with_gaps()
+    row.revive(105)
+    move_clock(1h)
+    expect row.water(105, 105, ago: 90m) fails e
+      and e.message == "Tree 105 stood written off at that time, so there's nothing to water."
+    expect row.versions(row.water(101, 110, ago: 90m)) == ["101–110, 900 L, not 105"]
+  })
+}
+
 test "a run stays as it is if its tree is then written off in the same minute" {
   play(() => {
     row = row_with_gaps()
