@@ -210,6 +210,32 @@ test "a late run of just a tree whose write-off was undone says that it stood wr
   })
 }
 
+test "no refusal says that a living tree has been written off" {
+  revived = each<List<Tag>>([], [101], [102], [101, 102])
+  play(() => {
+    row = row_with_gaps()
+    _ = (row.water(101, 102), row.water(103, 103))
+    set_struck(row.ann, 2, true)
+    row.write_off([101, 102])
+    move_clock(1h)
+    for tag in revived { row.revive(tag) }
+
+    one = if revived.has(101) { "stood written off at that time" } else { "has been written off" }
+    both = if revived.is_empty() {
+      "have all been written off"
+    } else {
+      "all stood written off at that time"
+    }
+
+    expect row.water(101, 101, ago: 30m) fails e
+      and e.message == "Tree 101 {one}, so there's nothing to water."
+    expect correct(row.ann, 3, run(row.heron, 101, 102, 100)) fails e
+      and e.message == "Trees 101–102 {both}, so there's nothing to water."
+    expect set_struck(row.ann, 2, false) fails e
+      and e.message == "Tree 101 {one}. Log the run again, which will skip it."
+  })
+}
+
 test "a run stays as it is if its tree is then written off in the same minute" {
   play(() => {
     row = row_with_gaps()
