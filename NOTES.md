@@ -1,7 +1,7 @@
 # Notes
 
 ## Open questions
-- Should a late run skip a tree that was written off at the run's minute, if the write-off has since been undone? It does, since a late entry has to give the same summary as a prompt one. The cost is that water which such a tree really got can only be logged for a time after the undoing.
+None.
 
 ## Rules that always hold
 ### Who may do what
@@ -56,7 +56,7 @@
 - If a form turns out to have been saved, pressing again gives that entry's number. If it has been changed meanwhile, even by typing a time, it's refused, and says which entry to correct. If it wasn't saved and 23 hours have passed, the page asks for a second press.
 - An entry that's logged an hour or more after the work says so. Work or a planting day that's dated before the year 2000 is refused as a slip.
 - A run's range has up to 1,000 tags. Each needs a tree, all in one park and planted by that day, even if it's skipped.
-- A run skips each tree that stood written off at its minute, and gives the same amount to each of the others. That total has to fit the tank and be aboard. The range may begin or end on a skipped tree, but a run that would skip them all is refused.
+- A run skips each tree that stood written off at its minute, even if that has since been undone, and gives the same amount to each of the others. That total has to fit the tank and be aboard. The range may begin or end on a skipped tree, but a run that would skip them all is refused. If any of them is alive again, the refusal says that they stood written off at that time.
 - The log and each version in a history show a run's range as typed, its skipped tags, with neighbors as a range, and the liters poured. The form's total leaves the skipped trees out, and names them.
 - What a run skips is settled when it's logged, and afresh when its range or time is corrected. Nothing else changes that: not another correction, a restoration, a write-off or its undoing.
 - A write-off covers the minute that it's made in, and not the minute that it's undone in. A run that was already logged in either minute stays as it is. If it waters a tree that's written off in its minute, and is struck out, it can't be restored, and has to be logged again.

@@ -1,7 +1,7 @@
 // What an entry has to pass before it's saved. Each refusal says what's wrong in a driver's words.
 import calls
 import time
-import ../share/tags { Tag }
+import ../share/tags { Tag, TagRange }
 import ../share/units { liters_text }
 import ../share/work { Report, Run, Work }
 import ./access
@@ -135,7 +135,8 @@ fn check_trees(db: State, run: Run, at: Moment, standing: Report?) {
 
     // Only a restoration can meet this, since it brings the run back just as it was.
     if tree.was_written_off(at) and run.waters(tag) {
-      fail calls.invalid("Tree {tag} has been written off. Log the run again, which will skip it.")
+      problem = written_off_text(db, TagRange { first: tag, last: tag })
+      fail calls.invalid("{problem}. Log the run again, which will skip it.")
     }
 
     if day < tree.planted_on {
@@ -144,13 +145,18 @@ fn check_trees(db: State, run: Run, at: Moment, standing: Report?) {
   }
 
   if run.tree_count() == 0 {
-    fail calls.invalid(
-      if run.tags.count() == 1 {
-        "Tree {run.tags.label()} has been written off, so there's nothing to water."
-      } else {
-        "Trees {run.tags.label()} have all been written off, so there's nothing to water."
-      }
-    )
+    fail calls.invalid("{written_off_text(db, run.tags)}, so there's nothing to water.")
+  }
+}
+
+// These trees all stood written off at a run's minute, but that may since have been undone.
+fn written_off_text(db: State, range: TagRange) -> Text {
+  is_undone = any tag in range.first..=range.last { db.trees.get(tag)?.written_off_at is none }
+  match (range.count() == 1, is_undone) {
+    (true, false) => "Tree {range.label()} has been written off"
+    (true, true) => "Tree {range.label()} stood written off at that time"
+    (false, false) => "Trees {range.label()} have all been written off"
+    (false, true) => "Trees {range.label()} all stood written off at that time"
   }
 }
 
