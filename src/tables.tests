@@ -52,6 +52,15 @@ fn plant_by_turns(sue: TestClient, park_id: Text, count: Size) {
   }
 }
 
+test "a table with no rows says so, and has no pages" {
+  play(() => {
+    sue = signed_in("admin")
+    expect sue.open_tab("/").is_visible("There are no parks yet.")
+    tab = sue.open_tab("/trucks")
+    expect tab.is_visible("There are no trucks yet.") and not tab.is_visible("Rows per page")
+  })
+}
+
 test "the summary shows 30 thirsty parks at once" {
   play(() => {
     sue = signed_in("admin")

@@ -19,7 +19,16 @@ pub view Table<T: Fields + Owned + Copy>(
   // Someone who has chosen their own page size keeps the means to choose again.
   live is_size_chosen = table.page_size != Query {}.page_size and table.page_size != all_rows.page_size
 
-  <data_table.Table table={table} label={label} empty={empty} cards={cards} cell={cell} .../>
+  <data_table.Table table={table} label={label} empty={empty} cards={cards} ...>
+    // Passed straight on, `cell` would be in the default row too, which the server's build refuses.
+    view body() {
+      <data_table.Rows table={table}>
+        view row(index, shown) {
+          <data_table.TableRow table={table} index={index} row={shown} cell={cell}/>
+        }
+      </data_table.Rows>
+    }
+  </data_table.Table>
   if table.page_count > 1 or @is_size_chosen {
     <data_table.Footer table={table} label="{label}: pages"/>
   }
