@@ -92,7 +92,7 @@ class Summer:
                 self.log(day, hour, "run", truck_id=truck, tags=self.any_twenty_trees(), liters_each=each)
             # Some days have a reading for every park, as well as one from a park's own gauge.
             for park in [self.rng.choice(list(self.parks))] + [None] * (day % 8 == 0):
-                self.log(day, self.rng.randrange(24), "rain", park_id=park, depth=self.rng.randint(1, 30))
+                self.log(day, self.rng.randrange(24), "rain", park_id=park, depth=self.rng.randint(0, 30))
 
     def correct_some(self):
         for number in self.rng.sample(list(self.entries), 400):
@@ -144,6 +144,11 @@ class Summer:
         assert saved["work"]["run"]["skipped"] == dead
         at = datetime.datetime.fromisoformat(saved["at"].replace("Z", "+00:00"))
         self.entries[number] = (at, "run", {**run, "skipped": dead})
+
+        # It can still be given a note once its tank is smaller.
+        tank = {"name": "A", "capacity": 2000}
+        self.call("trucks/update", id=self.trucks[0], change={"was": tank, "now": {**tank, "capacity": 1000}})
+        self.call("logging/correct", number=number, change={"was": saved, "now": {**saved, "note": "Old tank"}})
 
         # These come back into the summary, without the water that they never got.
         for tag in dead[::5]:
