@@ -19,14 +19,15 @@ To check a change, run `stet prove --thorough` and `stet test --thorough --scrip
 
 ## What's proved
 An entry here means its latest version, and counts for nothing if it's struck out. All the proofs have these limits:
-- They're about the server. What the page shows and sends is only tested, including a form's total and the time of an entry that an outage held up.
+- They're about the server. What the page shows and sends is only tested, including that every row of a table is within reach, a form's total, that each form has an id of its own, and the time of an entry that an outage held up.
 - Which day a time falls on, in the rule's time zone, is only tested.
 - They don't rule out a panic, and they take Stet's word for its store and for who is signed in.
 
 **Every change that the server can make** keeps these rules (src/state.stet). Each is also checked as the change is saved.
 - A new log has no tank that's overdrawn at any time in its history, and no change can make one.
-- No fill, run or dump is larger than its truck's tank, unless it was logged before the tank was made smaller. While a run is missing from the log, several draws together can be larger.
+- No new entry, correction or restoration leaves a fill, run or dump larger than its truck's tank, with one exception. A correction may, if it keeps the entry's truck, time and kind of work, adds no water, and waters no other tree. While a run is missing from the log, several draws together can be larger.
 - No entry is erased or overwritten. Nobody logs or corrects in someone else's name, and each version says when it was written.
+- Once a form has saved an entry, the server never forgets which, or gives it another.
 - A crew corrects only its own entries, and can't take one past 50 corrections. Only a supervisor logs rain, or changes the trucks, parks, trees, thirst rule or someone else's name.
 - Once anyone but its author has struck an entry out, only a supervisor can restore it.
 - Every tag in a run that counts has a tree, in a new log and after every change.
@@ -37,10 +38,11 @@ An entry here means its latest version, and counts for nothing if it's struck ou
 
 **Logging** (src/logging.stet, src/checks.stet)
 - A new entry is accepted exactly when its author may log it, its time, truck, trees, park and amount pass the rules in NOTES.md, and its tank would never run short. It's saved as it was sent, to the minute, with the tags that it skips filled in.
+- A form that hasn't saved an entry is always judged as a new one, however like an earlier one. A form that has changes no entry, and gets that entry's number or a refusal. That it's refused just when it has been changed is only tested.
 - A new run skips exactly the trees in its range that stood written off at its minute, even if that has since been undone. If there are none, it waters every tree. If it would water no tree, it's refused.
 - A correction to a run's range or time works its skips out again. Any other correction, and a restoration, keeps them.
 - Writing a tree off, or undoing that, changes no entry, and doesn't reach back to earlier minutes. That it takes effect from its own minute is only tested.
-- A restoration has to pass the same checks as a new entry. So does a correction, with two exceptions. It can keep a tree that the run already names at that time, whatever has become of its planting day or write-off. And it isn't held to the tank's size if it keeps the truck and adds no water, even when it changes the time or the trees.
+- A restoration has to pass the same checks as a new entry. So does a correction, with two exceptions. It can keep a tree that the run already names at that time, whatever has become of its planting day or write-off. And it can stay larger than the tank, as above.
 - A correction, a strike or a restoration is accepted if its sender may make it, it's to the latest version, it passes those checks, and it would leave no tank short. The entry then says what was sent, with its skips and any reason that was given, and no other entry changes.
 - When a supervisor strikes out someone else's entry, that holds even if its author had already struck it out.
 
@@ -77,7 +79,8 @@ An entry here means its latest version, and counts for nothing if it's struck ou
 ## What's only tested
 Everything else, including all that the page shows, the log's lists, a tree's own screen and which readings it shows as set aside, that names and tags are unique, who may manage accounts, that an invitation ends with its sender's role, that visitors see nothing and that only supervisors see email addresses.
 - The scenes in src/*.tests read back the figures, lists and drawings, and cover stale screens, lost replies, long outages and crashes.
-- src/season.tests plays random seasons of entries, corrections, strikes, showers that are logged twice, write-offs, edits and removals of trees, new tank sizes, new rules, and stops and plans that may be out of date. It compares what's accepted, the summary, the accounts, the rounds, the plans and the advice with a plain model, and then has the supervisor correct every entry.
+- src/season.tests plays random seasons of entries, corrections, strikes, dry gauges, showers that are logged twice, write-offs, edits and removals of trees, new tank sizes, new rules, and stops and plans that may be out of date. It compares what's accepted, the summary, the accounts, the rounds, the plans and the advice with a plain model, and then has the supervisor correct every entry.
+- src/resending.tests presses each kind of form in each kind of outage, and then presses it again or opens another, up to 30 hours later. It counts the entries, and checks their times.
 - src/tables.tests gives every table from 1 to 101 rows, and pages through it in both orders.
 - src/invitations.tests has supervisors invite, demote and disable at random, and compares the People screen's list and which links work with a plain model.
 - src/races.tests has four drivers draw on one tank, setting off in each of their 24 orders. Three drivers and a plan go for one tree in the same way. It also cuts a fill while a driver draws on it, removes a tree while a stop takes it, writes one off or revives it while a run is logged, and removes a supervisor while they invite someone or their link is used. How the calls overlap after they set off is sampled.
