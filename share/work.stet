@@ -85,7 +85,9 @@ pub fn Report.stays_within(self, earlier: Report) -> Bool {
 }
 
 fn Run.waters_only_trees_of(self, other: Run) -> Bool {
-  claim result == every tag: Tag { if @waters(tag) { other.waters(tag) } }
+  claim result == every tag: Tag {
+    if @waters(tag) { other.waters(tag) }
+  }
 
   for tag in @tags.first..=@tags.last {
     if @waters(tag) and not other.waters(tag) { return false }

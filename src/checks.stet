@@ -16,8 +16,8 @@ pub spec fn is_sound(db: State, report: Report, now: Moment, standing: Report?) 
   if report.at > now or time.date(report.at).year < 2000 { return false }
   match report.work {
     :fill(load) | :dump(load) => could_carry(db, load.truck_id, report, standing)
-    :run(run) => could_carry(db, run.truck_id, report, standing)
-      and could_water(db, run, report.at, standing)
+    :run(run) =>
+      could_carry(db, run.truck_id, report, standing) and could_water(db, run, report.at, standing)
     :rain(reading) => if reading.park_id is some(id) { db.parks.row(id) is not none } else { true }
   }
 }
@@ -38,7 +38,9 @@ spec fn is_same_use(done: Work, was: Work) -> Bool {
   match done {
     :fill(_) => was is :fill(_)
     :dump(_) => was is :dump(_)
-    :run(run) => was is :run(earlier) and every tag: Tag { if run.waters(tag) { earlier.waters(tag) } }
+    :run(run) => was is :run(earlier) and every tag: Tag {
+      if run.waters(tag) { earlier.waters(tag) }
+    }
     :rain(_) => false
   }
 }

@@ -76,8 +76,8 @@ pub view NewEntry(
     kept_at = if @is_earlier and @earlier_time == @held_since { @held_since } else { none }
     typed_at = if kept_at is none { at } else { none }
     await Server.logging.add(done, typed_at, note, @form_id, kept_at) catch error {
-      // After a call that may have been saved, Stet holds the next press back, unless it's sure that
-      // it's the same call. The server can say what became of this form.
+      // After a call that may have been saved, Stet holds the next press back, unless it's sure
+      // that it's the same call. The server can say what became of this form.
       if error.kind is :invalid and @may_be_saved {
         return (await Server.logging.saved_as(done, typed_at, note, @form_id)) else fail error
       }

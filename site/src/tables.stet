@@ -17,7 +17,8 @@ pub view Table<T: Fields + Owned + Copy>(
   ...div,
 ) {
   // Someone who has chosen their own page size keeps the means to choose again.
-  live is_size_chosen = table.page_size != Query {}.page_size and table.page_size != all_rows.page_size
+  live is_size_chosen =
+    table.page_size != Query {}.page_size and table.page_size != all_rows.page_size
 
   <data_table.Table table={table} label={label} empty={empty} cards={cards} ...>
     // Passed straight on, `cell` would be in the default row too, which the server's build refuses.
