@@ -1,10 +1,10 @@
-// Tables that have more rows than fit on one page.
-import test_tabs { BrowserTab, css }
+// Tables that have more rows than fit on one page, and tables on narrow screens.
+import test_tabs { BoundingBox, BrowserTab, css }
 import server/scenarios { TestClient }
 import ./account { signed_in }
 import ./main { play }
 import ./plantings
-import ./town { add_park, planting }
+import ./town { add_park, parched_town, planting }
 import ./trees
 import ./trucks { TruckDetails }
 
@@ -131,6 +131,34 @@ test "each of 30 rows of living trees can be reached" {
 
     expect reachable(sue.open_tab("/parks/{park_id}"), stretches)
       == List.filled_by(30, i => "{1_001 + 10 * i}–{1_009 + 10 * i}")
+  })
+}
+
+fn is_on_screen(button: BoundingBox, width: Int) -> Bool {
+  0.0 <= button.x and button.x + button.width <= F64(width)
+}
+
+test "a planting's Edit and Remove buttons are side by side, and a finger's size on a phone" {
+  play(() => {
+    town = parched_town()
+    tab = town.sue.open_tab("/parks/{town.mill}")
+    for (width, least_size) in [(360, 44.0), (390, 44.0), (1_280, 24.0)] {
+      tab.resize(width, 800)
+      (pencil, bin) = (tab.bounding_box("Edit 101–130"), tab.bounding_box("Remove 101–130"))
+      expect pencil.x + pencil.width <= bin.x and pencil.y == bin.y
+      for button in [pencil, bin] {
+        expect is_on_screen(button, width) and min(button.width, button.height) >= least_size
+      }
+
+      for (button, title) in [
+        ("Edit 101–130", "Trees 101–130"),
+        ("Remove 101–130", "Remove trees from 101–130"),
+      ] {
+        tab.tap(button)
+        expect tab.texts(css("dialog h2")) == [title]
+        tab.click("Cancel")
+      }
+    }
   })
 }
 
