@@ -162,6 +162,29 @@ test "a planting's Edit and Remove buttons are side by side, and a finger's size
   })
 }
 
+// A row is a card on a narrow screen. The names and the tags are as long as they can be.
+test "no button in a table covers another, or its row's title, at any width from 360 px" {
+  set_time_limit(5m)
+  play(() => {
+    (sue, name) = (signed_in("admin"), "Wide".repeat(10))
+    add_trucks(sue, 2)
+    _ = sue.send(Server.trucks.add(TruckDetails { name, capacity: 2_000 }))
+    park_id = add_park(sue, name, 1.0)
+    plant_by_turns(sue, park_id, 2)
+    sue.send(Server.plantings.add(park_id, planting(999_999_998, 999_999_999, name, :medium, 30)))
+    for address in ["/", "/trucks", "/parks/{park_id}"] {
+      tab = sue.open_tab(address)
+      for width in [360, 390, 480, 600, 700, 720, 721, 767, 768, 769, 1_024, 1_280] {
+        tab.resize(width, 800)
+        parts = tab.bounding_boxes(css("table :is(button, td:first-child > strong)"))
+        for i, part in parts { expect not parts[..i].any(other => other.overlaps(part)) }
+      }
+
+      tab.close()
+    }
+  })
+}
+
 // Every table is given the same number of rows, on either side of where a page may end.
 test "each table has every row within reach, in either order, and counts any that aren't showing" {
   set_time_limit(5m)
