@@ -42,6 +42,7 @@ None.
 
 ### Tables
 - The summary's table shows every park at once, and no row of any table is out of reach.
+- On a screen 360 px wide or wider, no button in a table covers another.
 
 ## Other rules
 - An invitation belongs to whoever sent it last. When they're disabled or made crew, it ends unless it's been accepted, leaves the People screen and frees its address. That screen says so beforehand. Enabling or promoting them again doesn't bring it back.

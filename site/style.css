@@ -138,6 +138,8 @@ main.flow > form.planner { max-width: none }
 .dots { display: flex; flex-wrap: wrap; gap: .45rem 0; align-content: start; padding-block: 1rem }
 :is(.stretches, .plantings) :is(th, td):first-child { text-align: start }
 :is(.stretches, .plantings) th:first-child button { flex-direction: row }
+.row-buttons { display: inline-flex }
+@media (max-width: 48rem) { .row-buttons > button { width: 44px; height: 44px } }
 .tiles { display: grid; gap: .3rem; grid-template-columns: repeat(auto-fill, minmax(4rem, 1fr)) }
 .tile { padding: .45rem .25rem; border-radius: .35rem; text-align: center; font-size: .85rem; font-variant-numeric: tabular-nums; overflow-wrap: anywhere; color: var(--foreground); text-decoration: none; background: color-mix(in oklab, var(--level) 16%, var(--card)) }
 .chart { display: flex; align-items: end; gap: clamp(1px, .5vw, .4rem); margin-inline: 0; padding: 0; list-style: none; font-size: clamp(.6rem, 1.5vw, .8rem); text-align: center }

@@ -48,12 +48,15 @@ view PlantingButtons(planting: Planting) {
   var is_editing = false
   var is_removing = false
 
-  <button class="ghost icon small" aria-label="Edit {@label}" on.click={@is_editing = true}>
-    <Icon name={icons.pencil}/>
-  </button>
-  <button class="ghost icon small" aria-label="Remove {@label}" on.click={@is_removing = true}>
-    <Icon name={icons.trash_2}/>
-  </button>
+  // On a card, a button that's directly in this cell has negative margins, so two would overlap.
+  <div class="row-buttons">
+    <button class="ghost icon small" aria-label="Edit {@label}" on.click={@is_editing = true}>
+      <Icon name={icons.pencil}/>
+    </button>
+    <button class="ghost icon small" aria-label="Remove {@label}" on.click={@is_removing = true}>
+      <Icon name={icons.trash_2}/>
+    </button>
+  </div>
   if @is_editing {
     <PlantingEditor planting={planting} on.close={@is_editing = false}/>
   }
