@@ -22,7 +22,7 @@ fn press_during(tab: BrowserTab, outage: NetworkMode) {
 }
 
 // `hour` counts from midnight today.
-fn skip_to(hour: Int) {
+pub fn skip_to(hour: Int) {
   move_clock(Clock.now().round_down(24h) + 1h * hour - Clock.now())
 }
 

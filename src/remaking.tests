@@ -1,0 +1,202 @@
+// Changes that are saved unheard, and are then made again. Each scene starts at 09:00 on a Monday.
+import test_server { every_time }
+import test_tabs { BrowserTab, css, role }
+import server/scenarios { move_clock, wait }
+import ./advice
+import ./corrections { correct }
+import ./log
+import ./logging
+import ./main { play }
+import ./people
+import ./resending { skip_to }
+import ./rounds
+import ./summary
+import ./town { Town, fill, parched_town, run }
+import ./trees
+import ./trucks
+
+with scenarios, test_tabs
+
+// The change is saved, but every reply is lost until the page has given up.
+fn press_unheard(tab: BrowserTab, button: Str) {
+  tab.set_network(:lost_reply(every_time))
+  tab.click(button)
+  wait(50s)
+  tab.set_network(:ok)
+  expect tab.screen().contains("This may or may not have been saved.")
+}
+
+fn is_asking(tab: BrowserTab) -> Bool {
+  ["press again", "try again"].any(words => tab.screen().contains(words))
+}
+
+// Presses a button, and once more if the page asks for that.
+fn press(tab: BrowserTab, button: Str) {
+  tab.click(button)
+  wait(1s)
+  if is_asking(tab) {
+    expect not says_saved(tab)
+    tab.click(button)
+  }
+}
+
+fn says_saved(tab: BrowserTab) -> Bool {
+  ["saved only once", "was saved", "is saved", "Added 1"].any(words => tab.screen().contains(words))
+}
+
+fn let_pass(time: Duration) {
+  move_clock(time)
+  wait(10s)
+}
+
+fn Town.otters_round(self) -> List<Text> {
+  listed = @ann.send(Server.rounds.board()).rounds.first_where(it => it.truck_id == @otter)
+  stops = listed?.stops else panic("Otter has a round")
+  stops.map(stop => stop.runs.map(it => it.tags.label()).join(", "))
+}
+
+fn Town.versions(self) -> Int { @ann.send(Server.log.history(1)).versions.size }
+
+fn show_plan(tab: BrowserTab) {
+  tab.type("Stops for Otter", "1")
+  tab.click("Show the plan")
+}
+
+fn type_correction(tab: BrowserTab, liters: Str, reason: Str = "") {
+  tab.click("Correct")
+  tab.type("Liters loaded", liters)
+  tab.type("Why (optional)", reason)
+}
+
+fn type_tank(tab: BrowserTab, liters: Str) {
+  tab.click("Edit Otter")
+  tab.type("Tank size, in liters", liters)
+}
+
+test "Monday's plan, saved unheard, is saved again on Tuesday" {
+  play(() => {
+    town = parched_town()
+    tab = town.sue.open_tab("/rounds")
+    show_plan(tab)
+    press_unheard(tab, "Save the plan")
+    tab.click("Cancel")
+
+    skip_to(24 + 7)
+    show_plan(tab)
+    press(tab, "Save the plan")
+    expect town.otters_round() == ["101–120"]
+    expect tab.is_visible("Added 1 stop.") and tab.texts(css(".taken strong")) == ["101–120"]
+    expect tab.is_visible("The shortfall is 3.0 tankloads, with 2.0 in no stop.")
+  })
+}
+
+test "a stop that was taken unheard is taken again, once it's been released or has ended" {
+  is_released = each(true, false)
+  play(() => {
+    town = parched_town()
+    _ = town.log(fill(town.otter, 2_000))
+    tab = town.ann.open_tab("/next?truck={town.otter}")
+    press_unheard(tab, "Take this stop in Mill Green")
+    if is_released {
+      tab.click("Release stop 1")
+      let_pass(10m)
+    } else {
+      skip_to(24 + 7)
+      wait(1m)
+    }
+
+    press(tab, "Take this stop in Mill Green")
+    expect town.otters_round() == ["101–120"]
+    offers = town.ann.send(Server.advice.for_truck(town.heron, :the_yard))?.stops else []
+    in_mill = offers.filter(it => it.park_id == town.mill)
+    expect in_mill.flat_map(offer => offer.runs.map(it => it.tags.label())) == ["121–130"]
+  })
+}
+
+test "a correction that was saved unheard, and undone, is judged afresh when it's made again" {
+  is_poured = each(false, true)
+  play(() => {
+    town = parched_town()
+    tab = town.ann.open_tab("/entries/{town.log(fill(town.otter, 2_000))}")
+    type_correction(tab, "1500")
+    press_unheard(tab, "Save the correction")
+    tab.click("Cancel")
+    correct(town.sue, 1, fill(town.otter, 2_000))
+    if is_poured {
+      _ = town.sue.send(Server.logging.add(run(town.otter, 101, 120, 100)))
+    }
+
+    let_pass(2h)
+    type_correction(tab, "1500")
+    press(tab, "Save the correction")
+    if is_poured {
+      expect not says_saved(tab) and tab.has_text(css("form"), "500 L short")
+      expect town.versions() == 3
+    } else {
+      expect town.versions() == 4 and town.balance(town.otter).aboard == 1_500
+    }
+  })
+}
+
+test "an account that was disabled unheard, and enabled, is disabled again" {
+  play(() => {
+    town = parched_town()
+    tab = town.sue.open_tab("/people")
+    press_unheard(tab, "Disable ann@example.com")
+    town.sue.open_tab("/people").click("Enable ann@example.com")
+
+    let_pass(10m)
+    press(tab, "Disable ann@example.com")
+    expect town.sue.send(Server.people.list()).any(it => it.name == "ann" and it.is_disabled)
+    expect town.log(fill(town.otter, 2_000)) fails e and e.kind is :signed_out
+  })
+}
+
+test "a tree that was written off unheard, and revived, is written off again" {
+  play(() => {
+    town = parched_town()
+    tab = town.sue.open_tab("/trees/105")
+    press_unheard(tab, "Write off as dead")
+    town.sue.open_tab("/trees/105").click("It's alive after all")
+
+    let_pass(10m)
+    press(tab, "Write off as dead")
+    expect town.sue.send(Server.trees.story(105)).is_written_off
+    short = town.sue.send(Server.summary.of_park(town.mill)).shortfall
+    expect short.trees == 29 and short.liters == 2_900
+  })
+}
+
+test "a tank that was resized unheard, and put back, is resized again" {
+  play(() => {
+    town = parched_town()
+    tab = town.sue.open_tab("/trucks")
+    type_tank(tab, "2500")
+    press_unheard(tab, "Save")
+    tab.click("Cancel")
+    other = town.sue.open_tab("/trucks")
+    type_tank(other, "2000")
+    other.click("Save")
+
+    let_pass(10m)
+    type_tank(tab, "2500")
+    press(tab, "Save")
+    expect town.sue.send(Server.trucks.list()).map(it => it.details.capacity) == [2_500, 2_000]
+  })
+}
+
+test "a correction with a reason adds one version, however often it's pressed after a lost reply" {
+  play(() => {
+    town = parched_town()
+    tab = town.ann.open_tab("/entries/{town.log(fill(town.otter, 2_000))}")
+    type_correction(tab, "1500", "Hose split")
+    press_unheard(tab, "Save the correction")
+    for _ in 0..3 {
+      if tab.is_visible(role(:dialog)) { tab.click("Save the correction") }
+      wait(1s)
+      expect town.versions() == 2 and town.balance(town.otter).aboard == 1_500
+    }
+
+    expect not tab.is_visible(role(:dialog))
+  })
+}
