@@ -1,5 +1,5 @@
 // Changes that are saved unheard, and are then made again. Each scene starts at 09:00 on a Monday.
-import test_server { every_time }
+import test_server { NetworkMode, every_time }
 import test_tabs { BrowserTab, css, role }
 import server/scenarios { move_clock, wait }
 import ./advice
@@ -17,21 +17,23 @@ import ./trucks
 
 with scenarios, test_tabs
 
-// The change is saved, but every reply is lost until the page has given up.
-fn press_unheard(tab: BrowserTab, button: Str) {
-  tab.set_network(:lost_reply(every_time))
+// The outage lasts until the page has given up.
+pub fn press_during(tab: BrowserTab, button: Str, outage: NetworkMode) {
+  tab.set_network(outage)
   tab.click(button)
   wait(50s)
   tab.set_network(:ok)
   expect tab.screen().contains("This may or may not have been saved.")
 }
 
+pub fn press_unheard(tab: BrowserTab, button: Str) { press_during(tab, button, :lost_reply(every_time)) }
+
 fn is_asking(tab: BrowserTab) -> Bool {
   ["press again", "try again"].any(words => tab.screen().contains(words))
 }
 
 // Presses a button, and once more if the page asks for that.
-fn press(tab: BrowserTab, button: Str) {
+pub fn press(tab: BrowserTab, button: Str) {
   tab.click(button)
   wait(1s)
   if is_asking(tab) {
@@ -44,7 +46,7 @@ fn says_saved(tab: BrowserTab) -> Bool {
   ["saved only once", "was saved", "is saved", "Added 1"].any(words => tab.screen().contains(words))
 }
 
-fn let_pass(time: Duration) {
+pub fn let_pass(time: Duration) {
   move_clock(time)
   wait(10s)
 }
