@@ -40,6 +40,10 @@ None.
 - Every tree is in a park that exists, and every fill, run and dump names a truck that exists.
 - No run that counts ever names a tree that has been removed. A run names every tag in its range, even one that it skips.
 
+### Lost replies
+- When the page says that a change was saved, or closes its form with no complaint, that change has been made. An earlier one that has since been undone, or has ended, doesn't count.
+- Pressing again after a lost reply never makes one change twice.
+
 ### Tables
 - The summary's table shows every park at once, and no row of any table is out of reach.
 - On a screen 360 px wide or wider, no button in a table covers another.
@@ -55,6 +59,8 @@ None.
 - A late entry or a restoration is judged by the tanks and planting days as they are now. So once a 2,000 L tank is made smaller, last week's 2,000 L fill is refused, and has to be logged as two.
 - If an entry can't reach the server, may or may not have been saved, or is held up by a session's end or a fault in the server, its form ticks "This happened earlier" and keeps the time of that first press, by the device's clock. A time that's typed stands. Work that gets through at once is dated by the server's clock.
 - If a form turns out to have been saved, pressing again gives that entry's number. If it has been changed meanwhile, even by typing a time, it's refused, and says which entry to correct. If it wasn't saved and 23 hours have passed, the page asks for a second press.
+- Any other change that got no answer and is made again in that tab, even in a new form, is done with if it still stands. Otherwise it's a new change, and is carried out or refused by how things are now. The page may first ask for one more press, and says that this one wasn't sent. A truck or a park that has been edited since it was added no longer stands as it was added.
+- A form that's left open follows other people's changes to its fields, even after a lost reply, and saves what it shows. If they've put in a new value, it also asks about that, as it always does.
 - An entry that's logged an hour or more after the work says so. Work or a planting day that's dated before the year 2000 is refused as a slip.
 - A run's range has up to 1,000 tags. Each needs a tree, all in one park and planted by that day, even if it's skipped.
 - A run skips each tree that stood written off at its minute, even if that has since been undone, and gives the same amount to each of the others. That total has to fit the tank and be aboard. The range may begin or end on a skipped tree, but a run that would skip them all is refused. If any of them is alive again, the refusal says that they stood written off at that time.

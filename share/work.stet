@@ -20,6 +20,11 @@ pub type Note = Text where it.char_count() <= 300, "Keep the note to 300 charact
 // `at` is when the work happened, however much later it was logged.
 pub data Report { at: Moment, work: Work, note: Note = "" }
 
+// Nobody types a run's skips, which are worked out as it's saved.
+pub fn Work.as_typed(self) -> Work {
+  if self is :run(run) { :run(Run { ..run, skipped: [] }) } else { self }
+}
+
 pub fn Run.waters(self, tag: Tag) -> Bool { @tags.has(tag) and not @skipped.has(tag) }
 
 // The tags from `first` to `last` that aren't skipped, counted one by one.

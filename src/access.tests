@@ -25,7 +25,7 @@ const for_everyone = """
   /_calls/advice/* /_calls/log/* /_calls/logging/add /_calls/parks/list /_calls/plantings/list
   /_calls/rule/current /_calls/summary/* /_calls/trees/story /_calls/trees/written_off
   /_calls/trees/write_offs /_calls/trucks/list /_calls/rounds/board /_calls/stops/add
-  /_calls/logging/saved_as
+  /_calls/logging/saved_as /_calls/logging/has_my_version /_calls/stops/are_mine
   """
 
 // This is every export but the ways in, so it covers any that's added later.
@@ -78,11 +78,21 @@ test "only a supervisor can tell what someone's email address is" with scenarios
         and anonymous().post_call(advising).status() == 401
       asking = Server.logging.saved_as(fill(truck.id, 5), none, "", 7)
       expect bo.post_call(asking).body == "null" and anonymous().post_call(asking).status() == 401
+      taken = Server.stops.are_mine([stop(truck.id, "", 102, 102)])
+      expect bo.post_call(taken).status() == 200 and anonymous().post_call(taken).status() == 401
       planning = Server.plan.preview([Quota { truck_id: truck.id, stops: 1 }])
       expect bo.post_call(planning).status() == 403
         and anonymous().post_call(planning).status() == 401
     }
 
+    for mailbox in ["cy", "cj"] {
+      inquiry = Server.people.is_my_invitee("Cy", "{mailbox}@example.com", :crew)
+      expect bo.post_call(inquiry).status() == 403
+        and anonymous().post_call(inquiry).status() == 401
+    }
+
+    amended = Server.logging.has_my_version(1, none, false, "")
+    expect bo.post_call(amended).body == "true" and anonymous().post_call(amended).status() == 401
     reading = Server.log.page(:everything, 1)
     expect bo.post_call(reading).status() == 200 and anonymous().post_call(reading).status() == 401
     expect bo.send(Server.sample.load("UTC")) fails e and e.kind is :forbidden

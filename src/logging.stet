@@ -1,6 +1,7 @@
 // Writing in the log.
 import calls { Edit, Seen }
 import server/backend { Tx, User }
+import ../share/press { Press }
 import ../share/tags { Tag }
 import ../share/work { Note, Report, Run, Work }
 import ./access
@@ -103,13 +104,9 @@ spec fn saved_by(db: State, tx: Tx, form_id: Int?) -> Int? {
 
 // Whether a form still says what it saved.
 fn repeats(saved: Report, done: Work, typed_at: Moment?, note: Note) -> Bool {
-  as_typed(done) == as_typed(saved.work)
+  done.as_typed() == saved.work.as_typed()
     and note == saved.note
     and to_the_minute(typed_at else saved.at) == saved.at
-}
-
-fn as_typed(done: Work) -> Work {
-  if done is :run(run) { :run(Run { ..run, skipped: [] }) } else { done }
 }
 
 pub fn record(edit db: State, tx: Tx, done: Work, at: Moment, note: Note) -> Int {
@@ -173,6 +170,7 @@ export mutation correct(
   number: Int,
   change: Edit<Report>,
   reason: Note = "",
+  _press: Press = 0,
 ) -> Report {
   claim if succeeds {
     db.entries.row(number) is some(amended) and amended.standing() == result
@@ -225,6 +223,7 @@ export mutation set_struck(
   seen: Seen<Revision>,
   is_struck: Bool,
   reason: Note = "",
+  _press: Press = 0,
 ) {
   claim if succeeds {
     (old db).entries.row(seen.value.number) is some(earlier)
@@ -281,6 +280,28 @@ export mutation set_struck(
       is_struck,
     })
   }
+}
+
+// Whether the user has given the entry such a version, which no later one has undone. A strike or a
+// restoration has no report.
+export query has_my_version(
+  user: User,
+  db: State,
+  number: Int,
+  report: Report?,
+  is_struck: Bool,
+  reason: Note,
+) -> Bool {
+  for version in reverse access.logged(db, number).corrections {
+    if version.is_struck != is_struck { return false }
+    if report is some(sent) and not repeats(version.report, sent.work, sent.at, sent.note) {
+      return false
+    }
+
+    if version.by == user.id and version.reason == reason { return true }
+  }
+
+  false
 }
 
 fn amend(edit db: State, number: Int, correction: Correction) {

@@ -2,6 +2,7 @@
 import calls { Edit }
 import unicode
 import server/backend { Staff, Tx, User }
+import ../share/press { Press }
 import ../share/units { Name, Position }
 import ./access
 import ./state { Park, State }
@@ -18,7 +19,13 @@ export query list(_user: User, db: State) -> List<ListedPark> {
   listed.sorted_by(park => unicode.name_key(park.details.name))
 }
 
-export mutation add(_: Staff, edit db: State, edit tx: Tx, details: ParkDetails) -> Text {
+export mutation add(
+  _: Staff,
+  edit db: State,
+  edit tx: Tx,
+  details: ParkDetails,
+  _press: Press = 0,
+) -> Text {
   id = tx.new_id()
   save(edit db, id, details)
   id
@@ -29,6 +36,7 @@ export mutation update(
   edit db: State,
   id: Text,
   change: Edit<ParkDetails>,
+  _press: Press = 0,
 ) -> ParkDetails {
   details = change.over(details_of(access.park(db, id)))
   save(edit db, id, details)

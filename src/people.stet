@@ -6,6 +6,7 @@
 import server/backend { After, Staff, Tx }
 import server/members
 import server/password_reset
+import ../share/press { Press }
 import ./account
 import ./account { UserName }
 import ./account_mail
@@ -59,7 +60,13 @@ fn open_invitations(db: State, everyone: members.Members, sender_id: Str) -> Lis
 // Adds a member, and mails them a link. Until they've used it, inviting them again sends a new one.
 // Checking the mail settings needs a port, which a transaction can't use. So this returns `After`,
 // and Invitation's `save` is the transaction.
-export mutation invite(_: Staff, name: UserName, email: Text, role: Role) -> After<Invitation, ()> {
+export mutation invite(
+  _: Staff,
+  name: UserName,
+  email: Text,
+  role: Role,
+  _press: Press = 0,
+) -> After<Invitation, ()> {
   account_mail.check_can_send()
   After(Invitation { name, email, role })
 }
@@ -73,6 +80,16 @@ Invitation is backend.Change {
     db.names.put(member.id, @name)
     db.inviters.put(member.id, tx.user_id)
   }
+}
+
+// Whether this person is as the supervisor invited them, whether or not they've accepted.
+export query is_my_invitee(staff: Staff, name: UserName, email: Text, role: Role) -> Bool {
+  member = database.members().by_name(email) else return false
+  db = database.state()
+  db.inviters.get(member.id) == staff.id
+    and db.names.get(member.id) == name
+    and member.role == role.rank()
+    and not member.disabled
 }
 
 export mutation withdraw(staff: Staff, edit db: State, edit tx: Tx, id: Text) {
@@ -93,7 +110,14 @@ fn end_invitations_from(staff: Staff, edit db: State, edit tx: Tx, sender_id: St
   }
 }
 
-export mutation set_role(staff: Staff, edit db: State, edit tx: Tx, id: Text, role: Role) {
+export mutation set_role(
+  staff: Staff,
+  edit db: State,
+  edit tx: Tx,
+  id: Text,
+  role: Role,
+  _press: Press = 0,
+) {
   members.set_role(edit tx, id, role.rank(), members.as_staff(staff), database)
   if role is not :supervisor { end_invitations_from(staff, edit db, edit tx, id) }
 }
@@ -105,6 +129,7 @@ export mutation set_disabled(
   edit tx: Tx,
   id: Text,
   is_disabled: Bool,
+  _press: Press = 0,
 ) {
   if is_disabled {
     members.disable(edit tx, id, members.as_staff(staff), database)

@@ -1,5 +1,6 @@
 // Sharing out the day's watering among the trucks.
 import server/backend { Now, Staff, Tx }
+import ../share/press { Press }
 import ../share/tags { Tag }
 import ../share/units { Name, Tenths, yard }
 import ./advice { Offer }
@@ -65,7 +66,13 @@ fn set_aside(edit park: UntakenPark, offer: Offer) {
 
 // This is sent the stops that were shown, since a plan that was worked out afresh might differ. If
 // one is refused, the whole change is.
-export mutation save(_: Staff, edit db: State, edit tx: Tx, proposals: List<Proposal>) {
+export mutation save(
+  _: Staff,
+  edit db: State,
+  edit tx: Tx,
+  proposals: List<Proposal>,
+  _press: Press = 0,
+) {
   claim if succeeds {
     every proposal in proposals {
       proposal.is_fair(old db, reckoning.of(old db, (old tx).now), (old tx).now)

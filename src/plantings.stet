@@ -4,6 +4,7 @@ import calls { Edit, Seen }
 import fields
 import time
 import server/backend { Now, Staff, User }
+import ../share/press { Press }
 import ../share/tags { Tag, TagRange }
 import ../share/thirst_rule { TreeSize }
 import ../share/units { Name }
@@ -43,7 +44,14 @@ fn in_park(db: State, park_id: Str) -> List<Planting> {
   plantings
 }
 
-export mutation add(_: Staff, edit db: State, now: Now, park_id: Text, planting: Planting) {
+export mutation add(
+  _: Staff,
+  edit db: State,
+  now: Now,
+  park_id: Text,
+  planting: Planting,
+  _press: Press = 0,
+) {
   _ = access.park(db, park_id)
   check_date(db, now, planting.stock)
   Stock { species, size, planted_on } = planting.stock
@@ -65,6 +73,7 @@ export mutation update(
   now: Now,
   whole: TagRange,
   change: Edit<Planting>,
+  _press: Press = 0,
 ) -> Planting {
   // Just the trees in the range change, and only in their species, size and planting day.
   claim if succeeds {
@@ -88,7 +97,13 @@ export mutation update(
 }
 
 // For trees that were registered by mistake. `range` is all or part of the planting.
-export mutation remove(_: Staff, edit db: State, seen: Seen<Planting>, range: TagRange) {
+export mutation remove(
+  _: Staff,
+  edit db: State,
+  seen: Seen<Planting>,
+  range: TagRange,
+  _press: Press = 0,
+) {
   // Just the trees in the range go.
   claim if succeeds {
     seen.value.tags.first <= range.first

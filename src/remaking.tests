@@ -3,7 +3,7 @@ import test_server { NetworkMode, every_time }
 import test_tabs { BrowserTab, css, role }
 import server/scenarios { move_clock, wait }
 import ./advice
-import ./corrections { correct }
+import ./corrections { correct, set_struck }
 import ./log
 import ./logging
 import ./main { play }
@@ -26,7 +26,9 @@ pub fn press_during(tab: BrowserTab, button: Str, outage: NetworkMode) {
   expect tab.screen().contains("This may or may not have been saved.")
 }
 
-pub fn press_unheard(tab: BrowserTab, button: Str) { press_during(tab, button, :lost_reply(every_time)) }
+pub fn press_unheard(tab: BrowserTab, button: Str) {
+  press_during(tab, button, :lost_reply(every_time))
+}
 
 fn is_asking(tab: BrowserTab) -> Bool {
   ["press again", "try again"].any(words => tab.screen().contains(words))
@@ -43,7 +45,8 @@ pub fn press(tab: BrowserTab, button: Str) {
 }
 
 fn says_saved(tab: BrowserTab) -> Bool {
-  ["saved only once", "was saved", "is saved", "Added 1"].any(words => tab.screen().contains(words))
+  shown = tab.screen().replace("nothing was saved", "")
+  ["saved only once", "was saved", "is saved", "Added 1"].any(words => shown.contains(words))
 }
 
 pub fn let_pass(time: Duration) {
@@ -200,5 +203,21 @@ test "a correction with a reason adds one version, however often it's pressed af
     }
 
     expect not tab.is_visible(role(:dialog))
+  })
+}
+
+test "a strike that got no answer is still stopped once by someone else's correction" {
+  play(() => {
+    town = parched_town()
+    tab = town.ann.open_tab("/entries/{town.log(fill(town.otter, 2_000))}")
+    tab.click("Strike out")
+    press_during(tab, "Strike out this entry", :lost_request(every_time))
+    correct(town.sue, 1, fill(town.otter, 1_500))
+    wait(1m)
+    tab.click("Strike out this entry")
+    expect tab.has_text(css("form"), "has changed") and town.versions() == 2
+    wait(1s)
+    tab.click("Strike out this entry")
+    expect town.versions() == 3 and town.balance(town.otter).aboard == 0
   })
 }

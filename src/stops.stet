@@ -1,7 +1,8 @@
 // Taking and releasing stops. They say which truck is going to which trees, and change nothing in
 // the log.
 import calls
-import server/backend { Tx }
+import server/backend { Now, Tx, User }
+import ../share/press { Press }
 import ../share/tags { Tag }
 import ../share/units { liters_text }
 import ./access
@@ -61,7 +62,7 @@ pub spec fn keeps_the_taken(before: State, after: State, now: Moment) -> Bool {
 }
 
 // Returns the stop's id.
-export mutation add(edit db: State, edit tx: Tx, proposal: Proposal) -> Text {
+export mutation add(edit db: State, edit tx: Tx, proposal: Proposal, _press: Press = 0) -> Text {
   claim succeeds == proposal.is_fair(old db, reckoning.of(old db, (old tx).now), (old tx).now)
   claim if succeeds { proposal.is_saved_as(result, old db, db) }
   claim changes_only_stops(old db, db)
@@ -92,6 +93,15 @@ pub fn record(edit db: State, edit tx: Tx, found: Survey, proposal: Proposal) ->
   }
 
   id
+}
+
+// Whether each proposal's trees are in a stop that the user added for its truck.
+export query are_mine(user: User, db: State, now: Now, proposals: List<Proposal>) -> Bool {
+  proposals.all(proposal => proposal.tags.all(tag => {
+    db.stop_of(tag, now) is some(stop)
+      and stop.truck_id == proposal.truck_id
+      and stop.added_by == user.id
+  }))
 }
 
 export mutation release(edit db: State, edit tx: Tx, id: Text) {

@@ -1,6 +1,7 @@
 // One tree, and how it came to need what it does.
 import time
 import server/backend { Now, Staff, User }
+import ../share/press { Press }
 import ../share/tags { Tag }
 import ../share/thirst_rule { Level }
 import ../share/write_off { WriteOff, WriteOffs }
@@ -67,6 +68,7 @@ export mutation set_written_off(
   now: Now,
   tag: Tag,
   is_written_off: Bool,
+  _press: Press = 0,
 ) {
   // A late run from an earlier minute skips the tree just if it would have before.
   claim if succeeds {

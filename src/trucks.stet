@@ -3,6 +3,7 @@ import calls { Edit }
 import fields
 import unicode
 import server/backend { Staff, Tx, User }
+import ../share/press { Press }
 import ../share/units { Liters, Name }
 import ./access
 import ./state { State, Truck }
@@ -32,7 +33,13 @@ export query list(_user: User, db: State) -> List<ListedTruck> {
     .map(((id, truck)) => ListedTruck { id, details: details_of(truck), balance: db.balance(id) })
 }
 
-export mutation add(_: Staff, edit db: State, edit tx: Tx, details: TruckDetails) -> Text {
+export mutation add(
+  _: Staff,
+  edit db: State,
+  edit tx: Tx,
+  details: TruckDetails,
+  _press: Press = 0,
+) -> Text {
   id = tx.new_id()
   save(edit db, id, details)
   id
@@ -43,6 +50,7 @@ export mutation update(
   edit db: State,
   id: Text,
   change: Edit<TruckDetails>,
+  _press: Press = 0,
 ) -> TruckDetails {
   details = change.over(details_of(access.truck(db, id)))
   save(edit db, id, details)

@@ -2,12 +2,14 @@
 import calls { Seen }
 import editing { Draft }
 import locale
+import ../../share/work { Note }
 import ../../share/write_off { WriteOffs }
 import ../../src/log { History, Revision, Version }
 import ../../src/logging
 import ../../src/parks { ListedPark }
 import ../../src/trees
 import ../../src/trucks { ListedTruck }
+import ./changes
 import ./entry_list { ReportLine }
 import ./forms { Field, FormButtons, FormDialog }
 import ./layout { Shell }
@@ -100,7 +102,7 @@ view CorrectionForm(
       edits={edit @draft}
       key={@number}
       on.submit={
-        await Server.logging.correct(@number, form)
+        await changes.correct(@number, form)
         on.close()
       }
     >
@@ -122,11 +124,24 @@ view CorrectionForm(
 
 view StrikeForm(seen: Seen<Revision>, is_struck: Bool, on.close) {
   live verb = if is_struck { "Strike out" } else { "Restore" }
+  var acknowledged: Revision? = none
+
+  // After a lost reply, Stet asks the person to check and press again, and `seen` would ask once
+  // more if the entry had changed. So from then on, this sends the revision that they last checked.
+  fn send(reason: Note) {
+    // allow(unchecked-edit): that revision doesn't follow a refresh.
+    checked = if @acknowledged is some(revision) { Seen.of(revision) } else { seen }
+    await changes.set_struck(checked, is_struck, reason) catch error {
+      if error.kind is :uncertain { @acknowledged = checked.value }
+      if error.kind is :invalid and @acknowledged is not none { @acknowledged = seen.value }
+      fail error
+    }
+  }
 
   <FormDialog title="{@verb} entry {seen.value.number}?" on.close={on.close()}>
     <form
       on.submit={
-        await Server.logging.set_struck(seen, is_struck, form)
+        await send(form)
         on.close()
       }
     >

@@ -2,7 +2,7 @@
 import locale
 import widgets/dialog
 import ../../src/rule
-import ../../src/sample
+import ./changes
 
 pub view GettingStarted(may_load_sample: Bool) {
   <div class="card stack">
@@ -24,7 +24,7 @@ pub view GettingStarted(may_load_sample: Bool) {
 fn load_sample() {
   detail = "It has six parks, three trucks and some days of entries. Entries can't be erased, so don't load it into a log that you mean to keep."
   if await dialog.confirm("Load a sample town?", detail, accept: "Load it") {
-    await Server.sample.load(locale.zone_name() else "UTC")
+    await changes.load_sample(locale.zone_name() else "UTC")
   }
 }
 
@@ -37,9 +37,7 @@ pub view TimeZoneHint() {
       and not here.ends_with("UTC") {
     <p class="alert warning row">
       "The trees' days turn at midnight UTC."
-      <button class="small" on.click={await Server.rule.set_time_zone(here)}>
-        "Use {here} time"
-      </button>
+      <button class="small" on.click={await changes.set_time_zone(here)}>"Use {here} time"</button>
     </p>
   }
 }

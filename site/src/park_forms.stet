@@ -2,6 +2,7 @@
 import editing { Draft }
 import router
 import ../../src/parks { ListedPark, ParkDetails }
+import ./changes
 import ./forms { Field, FormButtons, FormDialog }
 
 pub view NewPark(on.close) {
@@ -12,8 +13,11 @@ pub view NewPark(on.close) {
       edits={edit @draft}
       key={1}
       on.submit={
-        id = await Server.parks.add(form)
-        router.push("/parks/{id}")
+        if await changes.add_park(form) is some(id) {
+          router.push("/parks/{id}")
+        } else {
+          on.close()
+        }
       }
     >
       <ParkFields park={edit @draft}/>
@@ -30,7 +34,7 @@ pub view ParkEditor(park: ListedPark, on.close) {
       edits={edit @draft}
       key={park.id}
       on.submit={
-        await Server.parks.update(park.id, form)
+        await changes.update_park(park.id, form)
         on.close()
       }
     >

@@ -1,6 +1,7 @@
 // The supervisors' list of accounts. Anyone else is refused the query, and gets the error page.
 import ../../src/people { Person }
 import ../../src/roles { Role }
+import ./changes
 import ./forms { Field }
 import ./layout { Shell }
 
@@ -16,7 +17,7 @@ view PeopleScreen() at "/people" in Shell {
   <form
     class="card"
     on.submit={
-      await Server.people.invite(form)
+      await changes.invite(form)
       form.reset()
     }
   >
@@ -55,7 +56,7 @@ view PersonRow(person: Person) {
       for role in Role.all.filter(it => it != person.role) key role {
         <button
           aria-label="Make {person.email} {role.name}"
-          on.click={await Server.people.set_role(person.id, role)}
+          on.click={await changes.set_role(person.id, role)}
         >
           "Make {role.name}"
         </button>
@@ -63,14 +64,14 @@ view PersonRow(person: Person) {
       verb = if person.is_disabled { "Enable" } else { "Disable" }
       <button
         aria-label="{verb} {person.email}"
-        on.click={await Server.people.set_disabled(person.id, not person.is_disabled)}
+        on.click={await changes.set_disabled(person.id, not person.is_disabled)}
       >
         {verb}
       </button>
       if person.is_invited {
         <button
           aria-label="Delete {person.email}"
-          on.click={await Server.people.withdraw(person.id)}
+          on.click={await changes.withdraw_invitation(person.id)}
         >
           "Delete"
         </button>

@@ -7,6 +7,7 @@ import extra/data_table { column }
 import ../../share/tags { TagRange }
 import ../../share/thirst_rule { TreeSize }
 import ../../src/plantings { Planting, Stock }
+import ./changes
 import ./forms { Field, FormButtons, FormDialog, TagFields }
 import ./tables
 
@@ -73,7 +74,7 @@ view NewPlanting(park_id: Text, on.close) {
       edits={edit @draft}
       key={park_id}
       on.submit={
-        await Server.plantings.add(park_id, form)
+        await changes.add_planting(park_id, form)
         on.close()
       }
     >
@@ -92,7 +93,7 @@ view PlantingEditor(planting: Planting, on.close) {
       edits={edit @draft}
       key={planting.tags.first}
       on.submit={
-        await Server.plantings.update(planting.tags, form)
+        await changes.update_planting(planting.tags, form)
         on.close()
       }
     >
@@ -112,7 +113,7 @@ view RemovalForm(seen: Seen<Planting>, on.close) {
       edits={edit @draft}
       key={seen.value.tags.first}
       on.submit={
-        await Server.plantings.remove(seen, form)
+        await changes.remove_trees(seen, form)
         on.close()
       }
     >

@@ -3,6 +3,7 @@ import widgets/toasts
 import ../../src/account
 import ../../src/plan { Plan }
 import ../../src/rounds { Round }
+import ./changes
 import ./forms { Field, FormButtons, FormDialog }
 import ./layout { Shell }
 import ./stop_cards { StopCard }
@@ -82,7 +83,7 @@ view PlanDialog(shown: Plan, fleet: List<Round>, on.close) {
     <form
       class="plan"
       on.submit={
-        await Server.plan.save(shown.stops.map(it => stop_cards.proposal(it.truck_id, it.offer)))
+        await changes.save_plan(shown.stops.map(it => stop_cards.proposal(it.truck_id, it.offer)))
         toasts.show("Added {shown.stops.size.with_noun("stop", "stops")}.", kind: :success)
         on.close()
       }

@@ -5,6 +5,7 @@ import ../../share/thirst_rule { ThirstRule }
 import ../../share/units { liters_text }
 import ../../src/account
 import ../../src/rule
+import ./changes
 import ./forms { Field }
 import ./layout { Shell }
 
@@ -53,7 +54,7 @@ view RuleForm(current: ThirstRule) {
     edits={edit @draft}
     key={1}
     on.submit={
-      await Server.rule.update(form)
+      await changes.update_rule(form)
       toasts.show("The rule is saved.", kind: :success)
     }
   >

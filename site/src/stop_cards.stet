@@ -5,6 +5,7 @@ import ../../src/advice { Offer }
 import ../../src/rounds { ListedStop }
 import ../../src/stops { Proposal }
 import ../../src/survey { Stretch }
+import ./changes
 import ./levels { Dot }
 
 pub fn water_text(runs: [Stretch]) -> Text {
@@ -37,7 +38,7 @@ pub view StopCard(stop: ListedStop, name: Str, children: view()) {
         <button
           class="ghost small end"
           aria-label="Release {name}"
-          on.click={await Server.stops.release(stop.id)}
+          on.click={await changes.release_stop(stop.id)}
         >
           "Release"
         </button>

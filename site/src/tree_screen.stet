@@ -6,6 +6,7 @@ import ../../src/account
 import ../../src/log
 import ../../src/survey { Condition }
 import ../../src/trees { TreeStory }
+import ./changes
 import ./entry_list { EntryList }
 import ./layout { Shell }
 import ./levels { Dot, Legend }
@@ -26,11 +27,9 @@ view TreeScreen(tag: Tag, edit page: Int = 1) at "/trees/{tag}" in Shell {
       </p>
     </hgroup>
     if @is_supervisor and @story.is_written_off {
-      <button on.click={await Server.trees.set_written_off(tag, false)}>
-        "It's alive after all"
-      </button>
+      <button on.click={await changes.set_written_off(tag, false)}>"It's alive after all"</button>
     } else if @is_supervisor {
-      <button on.click={await Server.trees.set_written_off(tag, true)}>"Write off as dead"</button>
+      <button on.click={await changes.set_written_off(tag, true)}>"Write off as dead"</button>
     }
   </header>
   if @story.is_written_off {

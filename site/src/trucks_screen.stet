@@ -5,6 +5,7 @@ import extra/data_table { column }
 import ../../share/units { liters_text }
 import ../../src/account
 import ../../src/trucks { ListedTruck, TruckDetails }
+import ./changes
 import ./forms { Field, FormButtons, FormDialog }
 import ./layout { Shell }
 import ./tables
@@ -76,7 +77,7 @@ view NewTruck(on.close) {
       edits={edit @draft}
       key={1}
       on.submit={
-        _ = await Server.trucks.add(form)
+        await changes.add_truck(form)
         on.close()
       }
     >
@@ -94,7 +95,7 @@ view TruckEditor(truck: ListedTruck, on.close) {
       edits={edit @draft}
       key={truck.id}
       on.submit={
-        await Server.trucks.update(truck.id, form)
+        await changes.update_truck(truck.id, form)
         on.close()
       }
     >

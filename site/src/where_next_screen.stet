@@ -9,6 +9,7 @@ import ../../src/summary { ParkSummary }
 import ../../src/survey { Stretch }
 import ../../src/trees
 import ../../src/trucks { ListedTruck }
+import ./changes
 import ./layout { Shell }
 import ./new_entry { Intent, NewEntry }
 import ./park_map { ParkMap }
@@ -157,7 +158,7 @@ view OfferCard(stop: Offer, truck_id: Text, is_best: Bool, may_log: Bool, on.log
     <button
       class.primary={is_best}
       aria-label="Take this stop in {stop.name}"
-      on.click={_ = await Server.stops.add(stop_cards.proposal(truck_id, stop))}
+      on.click={await changes.take_stop(stop_cards.proposal(truck_id, stop))}
     >
       "Take this stop"
     </button>
