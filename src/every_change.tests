@@ -164,15 +164,19 @@ fn Scene.person(self, name: Str) -> Person? {
 
 fn Scene.in_mill(self) -> List<Planting> { @town.sue.send(Server.plantings.list(@town.mill)) }
 
+fn Scene.mails(self) -> Int {
+  wait(20s)
+  @since.outgoing_calls("MAIL").size
+}
+
 // How many there are of each thing that a change can add.
 fn Scene.counts(self) -> List<Int> {
-  wait(20s)
   [
     @stop_ids().size,
     @town.sue.send(Server.log.history(2)).versions.size,
     @town.sue.send(Server.trucks.list()).size,
     @town.sue.send(Server.parks.list()).size,
-    @since.outgoing_calls("MAIL").size,
+    @mails(),
   ]
 }
 
@@ -214,7 +218,7 @@ test "a form that was saved unheard, and still stands, ends with nothing added w
   change = each<Change>(
     :plan, :correction, :strike, :restoration, :invitation, :new_truck, :new_park, :new_planting,
   )
-  gap = each(0s, 10h)
+  gap = each(0s, 10h, 30h)
   play(() => {
     scene = set_scene(change)
     press_unheard(scene.tab, change.button)
@@ -223,5 +227,25 @@ test "a form that was saved unheard, and still stands, ends with nothing added w
     press(scene.tab, change.button)
     expect scene.is_made() and scene.counts() == before
     expect not scene.tab.is_visible(role(:dialog)) and not scene.tab.is_visible(css(".form-error"))
+  })
+}
+
+test "an invitation is mailed again if it has expired, or if sending it again never arrived" {
+  has_expired = each(true, false)
+  play(() => {
+    scene = set_scene(:invitation)
+    if has_expired {
+      press_unheard(scene.tab, "Invite")
+      let_pass(24h * 8)
+    } else {
+      scene.tab.click("Invite")
+      wait(1m)
+      scene.change.fill_in(scene.tab)
+      press_during(scene.tab, "Invite", :lost_request(every_time))
+    }
+
+    expect scene.mails() == 1
+    press(scene.tab, "Invite")
+    expect scene.mails() == 2 and scene.tab.value("Their name") == ""
   })
 }
