@@ -35,6 +35,8 @@ fn send_code(mailer: Mailer, address: smtp.Address, code: Str) {
   with mail.Transport = mailer.relay { jobs.require_sent(mail.try_send("", message)) }
 }
 
+pub const invitation_lifetime = 168h
+
 // Sends the links to choose a password until the server stops.
 pub fn send_links<D: members.Database>(database: D) {
   (mailer, site_url) = read_settings() catch e {
@@ -48,6 +50,7 @@ pub fn send_links<D: members.Database>(database: D) {
       database,
       code => link_text(site_url, code, "an hour"),
       subject: "Reset your password",
+      invitation_lifetime: invitation_lifetime,
       invitation_text: code => link_text(site_url, code, "a week of being invited"),
       invitation_subject: "You're invited to the watering log",
     )

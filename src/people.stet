@@ -12,7 +12,7 @@ import ./account { UserName }
 import ./account_mail
 import ./roles
 import ./roles { Role }
-import ./state { database, State }
+import ./state { database, Sending, State }
 
 // If the role went to whoever joined first, a stranger could take over a new server. If no
 // supervisor can sign in, a new ADMIN_EMAIL adds another, who can then disable the old ones.
@@ -65,20 +65,29 @@ export mutation invite(
   name: UserName,
   email: Text,
   role: Role,
-  _press: Press = 0,
+  press: Press? = none,
 ) -> After<Invitation, ()> {
   account_mail.check_can_send()
-  After(Invitation { name, email, role })
+  After(Invitation { name, email, role, press })
 }
 
-data Invitation { name: UserName, email: Text, role: Role }
+data Invitation { name: UserName, email: Text, role: Role, press: Press? }
 
 Invitation is backend.Change {
   fn save(self, staff: Staff, edit db: State, edit tx: Tx) {
+    // Stet forgets a call after a day, and a second mail would end the link in the first.
+    if tx.members.by_name(@email) is some(invitee)
+        and db.sendings.get(invitee.id) is some(last)
+        and last.press == @press
+        and tx.now < last.at + account_mail.invitation_lifetime {
+      return
+    }
+
     member = password_reset.invite(edit tx, @email, members.as_staff(staff), database)
     members.set_role(edit tx, member.id, @role.rank(), members.as_staff(staff), database)
     db.names.put(member.id, @name)
     db.inviters.put(member.id, tx.user_id)
+    if @press is some(press) { db.sendings.put(member.id, Sending { press, at: tx.now }) }
   }
 }
 
@@ -101,6 +110,7 @@ fn end_invitation(staff: Staff, edit db: State, edit tx: Tx, id: Str) {
   members.withdraw_invitation(edit tx, id, members.as_staff(staff), database)
   db.names.remove(id)
   db.inviters.remove(id)
+  db.sendings.remove(id)
 }
 
 // Otherwise a supervisor who has been removed could come back by inviting an address of their own.

@@ -4,6 +4,7 @@ import time
 import server/members
 import server/saved_state
 import server/store
+import ../share/press { Press }
 import ../share/tags { Tag }
 import ../share/thirst_rule { ThirstRule, TreeSize, usual_rule }
 import ../share/units { Liters, Name, Position }
@@ -63,6 +64,8 @@ pub InviterIndexes is store.Indexes<Text, Text> {
   fn add_keys(edit self, _invitee_id: Text, sender_id: Text) { @sender.add(sender_id) }
 }
 
+pub data Sending { press: Press, at: Moment }
+
 // A truck's call at a park. Its trees are in `State.last_stops`, and what they need is never saved.
 pub data Stop { truck_id: Text, park_id: Text, added_by: Text, ends_at: Moment }
 
@@ -93,6 +96,8 @@ pub type State {
   pub last_stops: store.Table<Tag, Text, store.InMemory, LastStopIndexes> = store.Table(),
   // The number of the entry that each form saved, by its sender's id and the form's own.
   pub forms: store.Table<(Text, Int), Int> = store.Table(),
+  // The press that last sent each person's invitation, by that person's id.
+  pub sendings: store.Table<Text, Sending> = store.Table(),
 }
 
 pub State is store.Tables
@@ -116,7 +121,20 @@ pub State is saved_state.Stored {
   // This runs after every change. If a rule is broken, nothing is saved. Each `proved require` has
   // `stet prove` show that no mutation can break that rule.
   fn rules(before: State, after: State, edit tx: saved_state.Tx) {
-    State { names, trucks, parks, trees, entries, rule, inviters, stops, last_stops, forms } = after
+    State {
+      names,
+      trucks,
+      parks,
+      trees,
+      entries,
+      rule,
+      inviters,
+      stops,
+      last_stops,
+      forms,
+      sendings,
+    } = after
+
     is_supervisor = roles.is_supervisor(tx.role)
 
     only_own_name = names.all_changes(before.names, (member_id, _, _) => member_id == tx.user_id)
@@ -126,6 +144,7 @@ pub State is saved_state.Stored {
 
     is_sender = inviters.all_new_values(before.inviters, it => it, id => id == tx.user_id)
       and (is_supervisor or inviters.all_changes(before.inviters, (_, _, _) => false))
+      and (is_supervisor or sendings.all_changes(before.sendings, (_, _, _) => false))
     kept_sender = tx.keeps_rule("only a supervisor invites, in their own name", is_sender)
     proved require kept_sender
 

@@ -54,6 +54,8 @@ test "only a supervisor invites, in their own name" {
   var before = sample_state()
   before.inviters.put("cy", "di")
   expect is_allowed(user_id, db => db.inviters.remove("cy"), before: before) == (user_id == "sue")
+  sending = Sending { press: 7, at: Moment.epoch() }
+  expect is_allowed(user_id, db => db.sendings.put("cy", sending)) == (user_id == "sue")
 }
 
 test "only a supervisor changes the setup" {

@@ -58,7 +58,8 @@ fn add_once<T>(addition: Addition, call: fn(Press) -> T fails CallError) -> T? {
       return none
     }
 
-    // An invitation looks the same once it's been sent again, so Stet has to say whether it was.
+    // An invitation looks the same once it's been sent again, so only its press can tell whether it
+    // was.
     press = first_press
   }
 
