@@ -1,7 +1,8 @@
 // Changes that are saved unheard, and are then made again. Each scene starts at 09:00 on a Monday.
 import test_server { NetworkMode, every_time }
 import test_tabs { BrowserTab, css, role }
-import server/scenarios { move_clock, wait }
+import server/scenarios { anonymous, as_user, move_clock, wait }
+import ./account { sign_in_by_form }
 import ./advice
 import ./corrections { correct, set_struck }
 import ./log
@@ -10,6 +11,7 @@ import ./main { play }
 import ./people
 import ./resending { skip_to }
 import ./rounds
+import ./stops { stop }
 import ./summary
 import ./town { Town, fill, parched_town, run }
 import ./trees
@@ -219,5 +221,65 @@ test "a strike that got no answer is still stopped once by someone else's correc
     wait(1s)
     tab.click("Strike out this entry")
     expect town.versions() == 3 and town.balance(town.otter).aboard == 0
+  })
+}
+
+test "a plan that's left open after a lost reply is judged afresh once its stop has ended" {
+  is_taken = each(false, true)
+  play(() => {
+    town = parched_town()
+    tab = town.sue.open_tab("/rounds")
+    show_plan(tab)
+    press_unheard(tab, "Save the plan")
+
+    skip_to(24 + 7)
+    if is_taken {
+      _ = town.ann.send(Server.stops.add(stop(town.otter, town.mill, 101, 120)))
+    }
+
+    press(tab, "Save the plan")
+    expect town.otters_round() == ["101–120"] and says_saved(tab) == not is_taken
+    if is_taken {
+      expect tab.has_text(css("dialog form"), "already in a stop for Otter")
+    }
+  })
+}
+
+test "a reason is given once, though it's typed again in a new form while the first is on its way" {
+  play(() => {
+    town = parched_town()
+    tab = town.ann.open_tab("/entries/{town.log(fill(town.otter, 2_000))}")
+    type_correction(tab, "2000", "Checked")
+    tab.set_network(:lost_reply(every_time), only: "/_calls/")
+    tab.click("Save the correction")
+    wait(50s)
+    tab.click("Cancel")
+    type_correction(tab, "2000", "Checked")
+    tab.click("Save the correction")
+    tab.set_network(:ok)
+    wait(1m)
+    expect town.versions() == 2 and not tab.is_visible(role(:dialog))
+  })
+}
+
+// The lost reply had the new session's cookie, so she has to sign in again.
+test "a password that was changed unheard, and then elsewhere, is judged afresh" {
+  elsewhere = each<Text>("a-password", "a-third-password")
+  play(() => {
+    tab = parched_town().ann.open_tab("/account")
+    tab.type("Current password", "a-password")
+    tab.type("New password", "a-new-password")
+    press_unheard(tab, "Change password")
+    signing_in = Server.account.sign_in("ann@example.com", "a-new-password")
+    other = as_user("ann").with_login(anonymous().post_call(signing_in))
+    other.send(Server.account.change_password("a-new-password", elsewhere))
+
+    wait(10s)
+    sign_in_by_form(tab, "ann", elsewhere)
+    wait(10s)
+    tab.click("Change password")
+    is_changed = anonymous().post_call(signing_in).status() == 200
+    expect is_changed == (elsewhere == "a-password")
+    expect tab.is_visible("Your password has been changed.") == is_changed
   })
 }
