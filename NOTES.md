@@ -60,6 +60,7 @@ None.
 - If an entry can't reach the server, may or may not have been saved, or is held up by a session's end or a fault in the server, its form ticks "This happened earlier" and keeps the time of that first press, by the device's clock. A time that's typed stands. Work that gets through at once is dated by the server's clock.
 - If a form turns out to have been saved, pressing again gives that entry's number. If it has been changed meanwhile, even by typing a time, it's refused, and says which entry to correct. If it wasn't saved and 23 hours have passed, the page asks for a second press.
 - Any other change that got no answer and is made again in that tab, even in a new form, is done with if it still stands. Otherwise it's a new change, and is carried out or refused by how things are now. The page may first ask for one more press, and says that this one wasn't sent. A truck or a park that has been edited since it was added no longer stands as it was added.
+- An invitation that's pressed again after a lost reply isn't mailed again, unless it never arrived or its week is up.
 - A form that's left open follows other people's changes to its fields, even after a lost reply, and saves what it shows. If they've put in a new value, it also asks about that, as it always does.
 - An entry that's logged an hour or more after the work says so. Work or a planting day that's dated before the year 2000 is refused as a slip.
 - A run's range has up to 1,000 tags. Each needs a tree, all in one park and planted by that day, even if it's skipped.

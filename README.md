@@ -15,11 +15,11 @@ It's written in Stet, and needs Node 22.15 or later to develop.
 
 Open http://127.0.0.1:8080 and sign in with those, as the first supervisor. Add your trucks and parks, or press **Load a sample town** to look around. Invite crews from **People**, under your name. With no mail settings, their links are printed in the terminal. Any supervisor can demote or disable another, which ends the invitations that they've sent and that haven't been accepted.
 
-To check a change, run `stet prove --thorough` and `stet test --thorough --scripts`.
+To check a change, run `stet prove --thorough` and `stet test --thorough --scripts`. A few of the tests need Chromium.
 
 ## What's proved
 An entry here means its latest version, and counts for nothing if it's struck out. All the proofs have these limits:
-- They're about the server. What the page shows and sends is only tested, including that every row of a table is within reach, a form's total, that each form has an id of its own, and the time of an entry that an outage held up.
+- They're about the server. What the page shows and sends is only tested, including that every row of a table is within reach, a form's total, that each form has an id of its own, the time of an entry that an outage held up, and that any other change that's made again after a lost reply is carried out just when it no longer stands.
 - Which day a time falls on, in the rule's time zone, is only tested.
 - They don't rule out a panic, and they take Stet's word for its store and for who is signed in.
 
@@ -81,7 +81,8 @@ Everything else, including all that the page shows, the log's lists, a tree's ow
 - The scenes in src/*.tests read back the figures, lists and drawings, and cover stale screens, lost replies, long outages and crashes.
 - src/season.tests plays random seasons of entries, corrections, strikes, dry gauges, showers that are logged twice, write-offs, edits and removals of trees, new tank sizes, new rules, and stops and plans that may be out of date. It compares what's accepted, the summary, the accounts, the rounds, the plans and the advice with a plain model, and then has the supervisor correct every entry.
 - src/resending.tests presses each kind of form in each kind of outage, and then presses it again or opens another, up to 30 hours later. It counts the entries, and checks their times.
-- src/tables.tests gives every table from 1 to 101 rows, and pages through it in both orders.
+- src/every_change.tests presses each of twenty other changes in an outage, and makes it again up to 30 hours later, once it has been undone. Those that add something are also sent again while they still stand. src/remaking.tests has changes that have ended or are now refused, and a change of password.
+- src/tables.tests gives every table from 1 to 101 rows, and pages through it in both orders. In Chromium, it looks for buttons that overlap, at twelve widths from 360 to 1,280 px.
 - src/invitations.tests has supervisors invite, demote and disable at random, and compares the People screen's list and which links work with a plain model.
 - src/races.tests has four drivers draw on one tank, setting off in each of their 24 orders. Three drivers and a plan go for one tree in the same way. It also cuts a fill while a driver draws on it, removes a tree while a stop takes it, writes one off or revives it while a run is logged, and removes a supervisor while they invite someone or their link is used. How the calls overlap after they set off is sampled.
 - src/access.tests tries every export as a crew, a visitor and someone who has left, and looks for any reply that depends on someone's email address. It always notes that no correction worked for one kind of work. That's a crew's rain, which is meant to be refused.

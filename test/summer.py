@@ -238,7 +238,9 @@ def check_plan(summer, rule):
     ]
     taken = [tag for proposal in proposals for tag in proposal["tags"]]
     assert len(taken) == len(set(taken))
+    assert not summer.call("stops/are_mine", proposals=proposals)
     summer.call("plan/save", proposals=proposals)
+    assert summer.call("stops/are_mine", proposals=proposals)
 
     board = summer.call("rounds/board")
     conditions = count_conditions(summer, rule, datetime.date.fromisoformat(board["summary"]["today"]))
