@@ -183,7 +183,8 @@ fn Scene.counts(self) -> List<Int> {
 // The longer gap is past the day for which Stet itself remembers a call.
 test "a change that was saved unheard, and has been undone, is carried out when it's made again" {
   set_time_limit(10m)
-  (change, is_canceled, gap) = (Change.all[each(0..20)], each(true, false), each(10m, 30h))
+  (change, is_canceled, gap) =
+    (Change.all[each(0..Change.all.size)], each(true, false), each(10m, 30h))
   play(() => {
     scene = set_scene(change)
     press_unheard(scene.tab, change.button)
@@ -202,7 +203,7 @@ test "a change that was saved unheard, and has been undone, is carried out when 
 
 test "a change that never arrived is carried out when it's pressed again" {
   set_time_limit(10m)
-  change = Change.all[each(0..20)]
+  change = Change.all[each(0..Change.all.size)]
   play(() => {
     scene = set_scene(change)
     press_during(scene.tab, change.button, :lost_request(every_time))

@@ -5,7 +5,6 @@ import locale
 import ../../share/work { Note }
 import ../../share/write_off { WriteOffs }
 import ../../src/log { History, Revision, Version }
-import ../../src/logging
 import ../../src/parks { ListedPark }
 import ../../src/trees
 import ../../src/trucks { ListedTruck }
