@@ -4,21 +4,22 @@ import server/scenarios { Reply, TestClient, anonymous, checkpoint }
 import server/two_worlds
 import ../share/tags { Tag }
 import ../share/units { Name, yard }
-import ./account { joined, mailed_code, signed_in }
+import ./account
 import ./advice
-import ./corrections { correct, set_struck }
 import ./log
 import ./logging
 import ./main { play }
 import ./parks { ParkDetails }
-import ./people { invited }
+import ./people
 import ./plan { Quota }
 import ./plantings
 import ./reset
 import ./rounds
 import ./sample
-import ./stops { stop }
-import ./town { dump, fill, planting, rain, run }
+import ./stops
+import ./testing/accounts { invited, joined, mailed_code, signed_in }
+import ./testing/entries { correct, dump, fill, rain, run, set_struck }
+import ./testing/town { planting, stop }
 import ./trucks { TruckDetails }
 
 const for_everyone = """

@@ -1,15 +1,15 @@
-// Each figure here is worked out by hand, from the table at the top of town.tests.
+// Each figure here is worked out by hand, from the table at the top of testing/town.tests.
 import test_tabs { css }
 import time
 import server/scenarios { move_clock }
 import ../share/units { Position }
-import ./corrections { set_struck }
 import ./logging
 import ./main { play }
 import ./parks { ParkDetails }
-import ./town { fill, rain, run, small_town }
-import ./trees
 import ./rule
+import ./testing/entries { fill, rain, run, set_struck }
+import ./testing/town { small_town }
+import ./trees
 
 with scenarios, test_tabs
 

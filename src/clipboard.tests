@@ -1,7 +1,7 @@
 // A plain model of the small town, written from SPEC.md and NOTES.md. It borrows the app's types,
 // but calls none of its functions, since a slip in one would then be in both.
 import time
-import ../share/tags { Tag, TagList }
+import ../share/tags { Tag }
 import ../share/thirst_rule { ThirstRule, TreeSize, usual_rule }
 import ../share/units { Tenths }
 import ../share/work { Report, Run, Work }

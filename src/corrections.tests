@@ -1,30 +1,18 @@
 import calls { CallError, Edit, Seen }
 import test_tabs { css }
-import server/scenarios { TestClient, becomes_true, kill, start, wait }
-import ../share/work { Note, Report, Work }
-import ./account { joined }
+import server/scenarios { becomes_true, kill, start, wait }
+import ../share/work { Note, Report }
 import ./log
 import ./logging
 import ./main { play }
-import ./people { invited }
+import ./people
 import ./plantings
-import ./town { dump, fill, parched_town, planting, rain, run, small_town }
+import ./testing/accounts { invited, joined }
+import ./testing/entries { correct, dump, fill, rain, run, set_struck }
+import ./testing/town { parched_town, planting, small_town }
 import ./trees
 
 with scenarios
-
-pub fn correct(user: TestClient, number: Int, work: Work, moved_by: Duration = 0s) {
-  seen = user.send(Server.log.history(number)).entry.says.report
-  _ = user.send(Server.logging.correct(number, Edit.of(seen, Report {
-    at: seen.at + moved_by,
-    work,
-  })))
-}
-
-pub fn set_struck(user: TestClient, number: Int, is_struck: Bool, reason: Note = "") {
-  seen = Seen.of(user.send(Server.log.history(number)).revision)
-  user.send(Server.logging.set_struck(seen, is_struck, reason))
-}
 
 test "a crew corrects its own entry, the supervisor corrects any, and every version is kept" {
   play(() => {

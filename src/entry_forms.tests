@@ -4,16 +4,11 @@ import test_tabs { BrowserTab, css }
 import server/scenarios { becomes_true, kill, move_clock, start, wait }
 import ./log
 import ./main { play }
-import ./town { dump, fill, small_town }
+import ./testing/entries { dump, fill }
+import ./testing/forms { type_run }
+import ./testing/town { small_town }
 
 with scenarios, test_tabs
-
-fn type_run(tab: BrowserTab, first: Str, last: Str, liters_each: Str) {
-  tab.click("Water trees from Otter")
-  tab.type("First tag", first)
-  tab.type("Last tag", last)
-  tab.type("Liters for each tree", liters_each)
-}
 
 test "a driver tops up, waters and dumps the rest, while the supervisor watches" {
   play(() => {
@@ -23,7 +18,7 @@ test "a driver tops up, waters and dumps the rest, while the supervisor watches"
     tab.click("Fill Otter")
     expect tab.value("Liters loaded") == "1700"
     tab.click("Log it")
-    type_run(tab, "101", "110", "50")
+    type_run(tab, "Otter", "101", "110", "50")
     expect tab.is_visible("10 trees × 50 L = 500 L")
     tab.click("Log it")
     expect tab.is_visible("Logged as entry 3.")
@@ -44,7 +39,7 @@ test "a driver whose screen is out of date is told why the run is refused, and c
     town = small_town()
     _ = town.log(fill(town.otter, 600))
     tab = town.ann.open_tab("/")
-    type_run(tab, "101", "110", "50")
+    type_run(tab, "Otter", "101", "110", "50")
     tab.set_network(:late_request(2s))
     tab.click("Log it")
     _ = town.log(dump(town.otter, 200))
@@ -63,7 +58,7 @@ test "a driver whose screen is out of date is told why the run is refused, and c
 test "tags that are the wrong way round are explained" {
   play(() => {
     tab = small_town().ann.open_tab("/")
-    type_run(tab, "110", "101", "50")
+    type_run(tab, "Otter", "110", "101", "50")
     tab.click("Log it")
     expect tab.has_text(css("form"), "Go from a lower tag to a higher one")
   })
@@ -119,7 +114,7 @@ test "a driver with no signal can fill in a run, which is saved when the signal 
     _ = town.log(fill(town.otter, 600))
     tab = town.ann.open_tab("/")
     tab.set_network(:offline)
-    type_run(tab, "101", "110", "50")
+    type_run(tab, "Otter", "101", "110", "50")
     tab.click("Log it")
     wait(10s)
     tab.set_network(:ok)
@@ -132,7 +127,7 @@ test "a run that can't be sent until the next day still counts from when it was 
     town = small_town()
     _ = town.log(fill(town.otter, 800))
     tab = town.ann.open_tab("/")
-    type_run(tab, "101", "110", "80")
+    type_run(tab, "Otter", "101", "110", "80")
     tab.set_network(:offline)
     tab.click("Log it")
     wait(1m)

@@ -5,20 +5,21 @@ import test_server { every_time }
 import test_tabs { BrowserTab, css, open_blank_tab, role }
 import server/scenarios { Checkpoint, checkpoint, wait }
 import ../share/thirst_rule { usual_rule }
-import ./account { sign_in_by_form }
-import ./corrections { correct, set_struck }
 import ./log
 import ./main { play }
 import ./parks { ParkDetails }
-import ./people { Person, id_of }
+import ./people { Person }
 import ./plantings { Planting, Stock }
-import ./remaking { let_pass, press, press_during, press_unheard }
 import ./rounds
 import ./rule
-import ./town { Town, fill, parched_town, planting, run }
+import ./stops
+import ./testing/accounts { id_of, sign_in_by_form }
+import ./testing/clock { let_pass }
+import ./testing/entries { correct, fill, run, set_struck }
+import ./testing/outages { press, press_during, press_unheard }
+import ./testing/town { Town, parched_town, planting }
 import ./trees
 import ./trucks { TruckDetails }
-import ./stops
 
 with scenarios, test_tabs
 

@@ -3,14 +3,14 @@
 import test_tabs { BrowserTab, css }
 import server/scenarios
 import ../share/units { Millimeters }
-import ./corrections { correct, set_struck }
 import ./log
 import ./logging
 import ./main { play }
 import ./plantings
 import ./rule
 import ./summary
-import ./town { Town, parched_town, planting, rain, unplanted_town }
+import ./testing/entries { correct, rain, set_struck }
+import ./testing/town { Town, parched_town, planting, unplanted_town }
 
 with scenarios
 

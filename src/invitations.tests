@@ -3,29 +3,14 @@ import random { Rng }
 import sim
 import test_tabs { css }
 import server/scenarios { TestClient, anonymous, checkpoint, kill, move_clock, start, wait }
-import ./account { mailed_code, signed_in }
+import ./account
 import ./main { play }
-import ./people { id_of, invited }
+import ./people
 import ./reset
 import ./roles { Role }
+import ./testing/accounts { id_of, invite, invited, link_works, mailed_code, signed_in }
 
 with scenarios
-
-// Returns the code in the link.
-pub fn invite(sender: TestClient, name: Str, role: Role) -> Text {
-  since = checkpoint()
-  sender.send(Server.people.invite(name, "{name}@example.com", role))
-  mailed_code(name, since)
-}
-
-pub fn link_works(code: Str) -> Bool {
-  anonymous().send(Server.reset.set_password(code, "a-password")) catch refusal {
-    expect refusal.code == "bad-link"
-    return false
-  }
-
-  true
-}
 
 fn names_listed(supervisor: TestClient) -> List<Text> {
   supervisor.send(Server.people.list()).map(it => copy it.name).sorted()

@@ -2,7 +2,8 @@ import test_tabs { css }
 import server/scenarios
 import ./logging
 import ./main { play }
-import ./town { dump, fill, rain, run, small_town }
+import ./testing/entries { dump, fill, rain, run }
+import ./testing/town { small_town }
 
 with scenarios, test_tabs
 

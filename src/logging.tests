@@ -3,9 +3,10 @@ import calls { Seen }
 import server/scenarios { anonymous, kill, start }
 import ../share/work { Work }
 import ./main { play }
-import ./tank { Balance }
-import ./town { dump, fill, planting, rain, run, small_town }
 import ./plantings
+import ./tank { Balance }
+import ./testing/entries { dump, fill, rain, run }
+import ./testing/town { planting, small_town }
 
 with scenarios
 

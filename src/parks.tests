@@ -1,9 +1,10 @@
 import test_tabs { css }
 import server/scenarios
-import ./account { joined, signed_in }
 import ./main { play }
 import ./plantings
-import ./town { fill, planting, run, small_town }
+import ./testing/accounts { joined, signed_in }
+import ./testing/entries { fill, run }
+import ./testing/town { planting, small_town }
 
 with scenarios
 

@@ -2,12 +2,13 @@
 import calls { Edit }
 import test_tabs { BrowserTab, css }
 import server/scenarios { wait }
-import ./account { signed_in }
 import ./logging
 import ./main { play }
 import ./sample
-import ./stops { dry_town, stop }
-import ./town { run }
+import ./stops { dry_town }
+import ./testing/accounts { signed_in }
+import ./testing/entries { run }
+import ./testing/town { stop }
 import ./trucks { TruckDetails }
 
 with scenarios, test_tabs

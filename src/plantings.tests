@@ -1,11 +1,11 @@
 import test_tabs { BrowserTab, css }
 import server/scenarios { TestClient, wait }
-import ./corrections { set_struck }
 import ./main { play }
-import ./people { invited }
 import ./summary
+import ./testing/accounts { invited }
+import ./testing/entries { fill, run, set_struck }
+import ./testing/town { Town, planting, small_town, unplanted_town }
 import ./trees
-import ./town { Town, fill, planting, run, small_town, unplanted_town }
 
 with scenarios
 

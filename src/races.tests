@@ -5,19 +5,19 @@ import tasks
 import server/scenarios { Reply, anonymous, checkpoint, wait }
 import ../share/tags { Tag, TagRange }
 import ../share/work { Report }
-import ./account { joined, mailed_code, signed_in }
-import ./invitations { invite, link_works }
 import ./log
 import ./logging
 import ./main { play }
-import ./people { invited }
+import ./people
 import ./plan
 import ./plantings
 import ./reset
 import ./skipping { row_with_gaps }
-import ./stops { dry_town, stop }
+import ./stops { dry_town }
 import ./tank { Balance }
-import ./town { fill, planting, run, small_town }
+import ./testing/accounts { invite, invited, joined, link_works, mailed_code, signed_in }
+import ./testing/entries { fill, run }
+import ./testing/town { planting, small_town, stop }
 import ./trees
 
 with scenarios

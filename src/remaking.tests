@@ -1,60 +1,25 @@
 // Changes that are saved unheard, and are then made again. Each scene starts at 09:00 on a Monday.
-import test_server { NetworkMode, every_time }
+import test_server { every_time }
 import test_tabs { BrowserTab, css, role }
-import server/scenarios { anonymous, as_user, move_clock, wait }
-import ./account { sign_in_by_form }
+import server/scenarios { anonymous, as_user, wait }
+import ./account
 import ./advice
-import ./corrections { correct, set_struck }
 import ./log
 import ./logging
 import ./main { play }
 import ./people
-import ./resending { skip_to }
 import ./rounds
-import ./stops { stop }
+import ./stops
 import ./summary
-import ./town { Town, fill, parched_town, run }
+import ./testing/accounts { sign_in_by_form }
+import ./testing/clock { let_pass, move_clock_to }
+import ./testing/entries { correct, fill, run }
+import ./testing/outages { press, press_during, press_unheard, says_saved }
+import ./testing/town { Town, parched_town, stop }
 import ./trees
 import ./trucks
 
 with scenarios, test_tabs
-
-// The outage lasts until the page has given up.
-pub fn press_during(tab: BrowserTab, button: Str, outage: NetworkMode) {
-  tab.set_network(outage)
-  tab.click(button)
-  wait(50s)
-  tab.set_network(:ok)
-  expect tab.screen().contains("This may or may not have been saved.")
-}
-
-pub fn press_unheard(tab: BrowserTab, button: Str) {
-  press_during(tab, button, :lost_reply(every_time))
-}
-
-fn is_asking(tab: BrowserTab) -> Bool {
-  ["press again", "try again"].any(words => tab.screen().contains(words))
-}
-
-// Presses a button, and once more if the page asks for that.
-pub fn press(tab: BrowserTab, button: Str) {
-  tab.click(button)
-  wait(1s)
-  if is_asking(tab) {
-    expect not says_saved(tab)
-    tab.click(button)
-  }
-}
-
-fn says_saved(tab: BrowserTab) -> Bool {
-  shown = tab.screen().replace("nothing was saved", "")
-  ["saved only once", "was saved", "is saved", "Added 1"].any(words => shown.contains(words))
-}
-
-pub fn let_pass(time: Duration) {
-  move_clock(time)
-  wait(10s)
-}
 
 fn Town.otters_round(self) -> List<Text> {
   listed = @ann.send(Server.rounds.board()).rounds.first_where(it => it.truck_id == @otter)
@@ -88,7 +53,7 @@ test "Monday's plan, saved unheard, is saved again on Tuesday" {
     press_unheard(tab, "Save the plan")
     tab.click("Cancel")
 
-    skip_to(24 + 7)
+    move_clock_to("02T07:00:00")
     show_plan(tab)
     press(tab, "Save the plan")
     expect town.otters_round() == ["101–120"]
@@ -108,7 +73,7 @@ test "a stop that was taken unheard is taken again, once it's been released or h
       tab.click("Release stop 1")
       let_pass(10m)
     } else {
-      skip_to(24 + 7)
+      move_clock_to("02T07:00:00")
       wait(1m)
     }
 
@@ -232,7 +197,7 @@ test "a plan that's left open after a lost reply is judged afresh once its stop 
     show_plan(tab)
     press_unheard(tab, "Save the plan")
 
-    skip_to(24 + 7)
+    move_clock_to("02T07:00:00")
     if is_taken {
       _ = town.ann.send(Server.stops.add(stop(town.otter, town.mill, 101, 120)))
     }

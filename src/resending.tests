@@ -2,29 +2,17 @@
 import test_server { NetworkMode, every_time }
 import test_tabs { BrowserTab, css }
 import server/scenarios { kill, move_clock, start, wait }
-import ./corrections { set_struck }
 import ./log
 import ./logging
 import ./main { play }
-import ./town { Town, fill, parched_town, run }
+import ./testing/clock { let_pass, move_clock_to, this_minute }
+import ./testing/entries { fill, run, set_struck }
+import ./testing/forms { type_run }
+import ./testing/outages { press_during, press_unheard, unsure }
+import ./testing/town { Town, parched_town }
 import ./trees
 
 with scenarios, test_tabs
-
-const unsure = "This may or may not have been saved. Please check."
-
-// Presses Log it in an outage, which lasts until the form has given up.
-fn press_during(tab: BrowserTab, outage: NetworkMode) {
-  tab.set_network(outage)
-  tab.click("Log it")
-  wait(50s)
-  tab.set_network(:ok)
-}
-
-// `hour` counts from midnight today.
-pub fn skip_to(hour: Int) {
-  move_clock(Clock.now().round_down(24h) + 1h * hour - Clock.now())
-}
 
 fn entry_count(town: Town) -> Int { town.ann.send(Server.log.page(:everything, 1)).entries.size }
 
@@ -32,19 +20,17 @@ fn time_of(town: Town, number: Int) -> Moment {
   town.sue.send(Server.log.history(number)).entry.says.report.at
 }
 
-fn this_minute() -> Moment { Clock.now().round_down(1m) }
-
 test "a second fill is a new entry, though a form just like it was saved unheard and canceled" {
   play(() => {
     town = parched_town()
     tab = town.ann.open_tab("/")
     tab.click("Fill Otter")
-    press_during(tab, :lost_reply(every_time))
+    press_unheard(tab, "Log it")
     expect tab.has_text(css("form"), unsure)
     tab.click("Cancel")
     _ = town.sue.send(Server.logging.add(run(town.otter, 101, 120, 100)))
 
-    skip_to(11)
+    move_clock_to("01T11:00:00")
     tab.click("Fill Otter")
     tab.type("Liters loaded", "2000")
     tab.click("Log it")
@@ -59,10 +45,10 @@ test "the next day's rain is a new entry, though a form just like it was saved u
     tab = town.sue.open_tab("/")
     tab.click("Log rain")
     tab.type("Millimeters since the last reading", "10")
-    press_during(tab, :lost_reply(every_time))
+    press_unheard(tab, "Log it")
     tab.click("Cancel")
 
-    skip_to(24 + 7)
+    move_clock_to("02T07:00:00")
     tab.click("Log rain")
     tab.type("Millimeters since the last reading", "10")
     tab.click("Log it")
@@ -78,10 +64,10 @@ test "a fill that may have been saved counts from its first press, when it's sen
     town = parched_town()
     tab = town.ann.open_tab("/")
     tab.click("Fill Otter")
-    press_during(tab, outage)
+    press_during(tab, "Log it", outage)
     expect tab.has_text(css("form"), unsure)
 
-    skip_to(24 + 5)
+    move_clock_to("02T05:00:00")
     tab.click("Log it")
     expect tab.texts(css(".entries h3, .byline"))
       == ["Monday, March 1, 2027", "9:00 AM · ann · entry 1"]
@@ -98,16 +84,12 @@ fn any_outage() -> NetworkMode {
 const openers: List<Text> = ["Fill Otter", "Water trees from Otter", "Dump from Otter", "Log rain"]
 
 fn open_form(tab: BrowserTab, opener: Str) {
+  if opener == "Water trees from Otter" { return type_run(tab, "Otter", "101", "110", "10") }
   tab.click(opener)
   match opener {
     "Fill Otter" => tab.type("Liters loaded", "1000")
     "Dump from Otter" => tab.type("Liters dumped", "10")
-    "Log rain" => tab.type("Millimeters since the last reading", "1")
-    else => {
-      tab.type("First tag", "101")
-      tab.type("Last tag", "110")
-      tab.type("Liters for each tree", "10")
-    }
+    else => tab.type("Millimeters since the last reading", "1")
   }
 }
 
@@ -122,9 +104,8 @@ test "each form that says its work was logged has saved one entry of its own, da
       before = entry_count(town)
       open_form(tab, opener)
       var pressed_at = this_minute()
-      press_during(tab, outage)
-      move_clock(gap)
-      wait(10s)
+      press_during(tab, "Log it", outage)
+      let_pass(gap)
       if starts_afresh { tab.click("Cancel") }
       own_number = if starts_afresh { entry_count(town) + 1 } else { before + 1 }
       if starts_afresh {
@@ -152,9 +133,8 @@ test "a form that's changed after an outage never saves twice, or says that it s
     town = parched_town()
     tab = town.ann.open_tab("/")
     open_form(tab, "Fill Otter")
-    press_during(tab, outage)
-    move_clock(gap)
-    wait(10s)
+    press_during(tab, "Log it", outage)
+    let_pass(gap)
     was_saved = entry_count(town) == 1
     tab.type(label, typed)
     for _ in 0..3 {
@@ -177,9 +157,8 @@ test "a time that's typed stands, whether that's before an outage or after it" {
     (tab, pressed_at) = (town.ann.open_tab("/"), this_minute())
     open_form(tab, "Fill Otter")
     if is_typed_first { type_time(tab, "2027-03-01T07:30") }
-    press_during(tab, outage)
-    move_clock(20h)
-    wait(10s)
+    press_during(tab, "Log it", outage)
+    let_pass(20h)
     is_too_late = not is_typed_first and entry_count(town) == 1
     if not is_typed_first { type_time(tab, "2027-03-01T07:30") }
     tab.click("Log it")

@@ -6,8 +6,9 @@ import ../share/thirst_rule { ThirstRule, usual_rule }
 import ./logging
 import ./main { play }
 import ./rule
-import ./stops { dry_town, stop }
-import ./town { dump, rain, run }
+import ./stops { dry_town }
+import ./testing/entries { dump, rain, run }
+import ./testing/town { stop }
 
 with scenarios, test_tabs
 

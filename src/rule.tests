@@ -1,8 +1,8 @@
 import test_tabs { css }
 import server/scenarios
 import ../share/thirst_rule { usual_rule }
-import ./account { joined, signed_in }
 import ./main { play }
+import ./testing/accounts { joined, signed_in }
 
 with scenarios
 

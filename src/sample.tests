@@ -1,7 +1,7 @@
 import test_tabs { css, open_blank_tab }
 import server/scenarios
-import ./account { joined, sign_in_by_form, signed_in }
 import ./main { play }
+import ./testing/accounts { joined, sign_in_by_form, signed_in }
 
 with scenarios, test_tabs
 

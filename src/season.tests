@@ -9,10 +9,8 @@ import ../share/tags { Tag, TagRange }
 import ../share/thirst_rule { ThirstRule, TreeSize }
 import ../share/units { Liters, Tenths }
 import ../share/work { Report, Work }
-import ./account { joined }
 import ./advice { Offer }
 import ./clipboard { Clipboard, Errand, Line, Sapling }
-import ./corrections { correct, set_struck }
 import ./log
 import ./logging
 import ./main { play }
@@ -23,7 +21,9 @@ import ./rule
 import ./stops { Proposal }
 import ./summary { Shortfall }
 import ./survey { Condition, Stretch }
-import ./town { Town, dump, fill, rain, run, small_town }
+import ./testing/accounts { joined }
+import ./testing/entries { correct, dump, fill, rain, run, set_struck }
+import ./testing/town { Town, small_town }
 import ./trees
 
 with scenarios

@@ -5,15 +5,16 @@ import test_tabs { BrowserTab, css }
 import server/scenarios { TestClient, kill, move_clock, start, becomes_true, wait }
 import ../share/tags { Tag, TagRange }
 import ../share/units { Liters, Tenths }
-import ../share/work { Report, Run }
-import ./account { joined, signed_in }
-import ./corrections { correct, set_struck }
+import ../share/work { Run }
 import ./log
 import ./logging
 import ./main { play }
 import ./plantings
 import ./summary
-import ./town { add_park, dump, fill, planting, run }
+import ./testing/accounts { joined, signed_in }
+import ./testing/entries { correct, dump, fill, run, set_struck }
+import ./testing/forms { type_run }
+import ./testing/town { add_park, planting }
 import ./trees
 import ./trucks { TruckDetails }
 
@@ -303,13 +304,6 @@ test "a tree that a run skips can't be removed, since the run still names it" {
   })
 }
 
-fn type_run(tab: BrowserTab, first: Str, last: Str) {
-  tab.click("Water trees from Heron")
-  tab.type("First tag", first)
-  tab.type("Last tag", last)
-  tab.type("Liters for each tree", "100")
-}
-
 fn total(tab: BrowserTab) -> List<Text> { tab.texts(css("output div")) }
 
 test "the form's total leaves out the dead trees and names them, even with no signal" {
@@ -317,7 +311,7 @@ test "the form's total leaves out the dead trees and names them, even with no si
     row = row_with_gaps()
     tab = row.ann.open_tab("/")
     tab.set_network(each(:ok, :offline))
-    type_run(tab, "101", "120")
+    type_run(tab, "Heron", "101", "120", "100")
     expect total(tab) == ["18 trees × 100 L = 1,800 L", "Skips 105, 112 (written off)"]
     tab.set_network(:ok)
     tab.click("Log it")
@@ -329,7 +323,7 @@ test "the form's total follows the time that's typed, and the supervisor's write
   play(() => {
     row = row_with_gaps()
     tab = row.ann.open_tab("/")
-    type_run(tab, "101", "110")
+    type_run(tab, "Heron", "101", "110", "100")
     row.write_off([106, 107])
     row.revive(105)
     wait(5s)

@@ -4,7 +4,7 @@
 import ../share/tags { TagRange }
 import ../share/work { Report, Run, Work }
 import ./entry { Correction }
-import ./town { dump, fill, rain, run }
+import ./testing/entries { dump, fill, rain, run }
 
 fn logged(author_id: Text, work: Work, ago: Duration = 1h) -> Entry {
   Entry {

@@ -5,19 +5,19 @@
 //
 // Heron, Newt and Otter each hold 2,000 L and are full.
 import calls { Edit, Seen }
-import time
-import server/scenarios { TestClient, kill, move_clock, start }
+import server/scenarios { TestClient, kill, start }
 import ../share/tags { TagRange }
 import ../share/units { Name, Tenths }
-import ./account { joined, signed_in }
-import ./corrections { correct, set_struck }
 import ./logging
 import ./main { play }
 import ./plantings
 import ./rounds { ListedStop }
 import ./rule
 import ./summary
-import ./town { add_park, fill, planting, rain, run }
+import ./testing/accounts { joined, signed_in }
+import ./testing/clock { move_clock_to }
+import ./testing/entries { correct, fill, rain, run, set_struck }
+import ./testing/town { add_park, planting, stop }
 import ./trees
 import ./trucks { TruckDetails }
 
@@ -51,10 +51,6 @@ fn full_truck(sue: TestClient, name: Name) -> Text {
   id = sue.send(Server.trucks.add(TruckDetails { name, capacity: 2_000 }))
   _ = sue.send(Server.logging.add(fill(id, 2_000)))
   id
-}
-
-pub fn stop(truck_id: Text, park_id: Text, first: Tag, last: Tag) -> Proposal {
-  Proposal { truck_id, park_id, tags: List.filled_by(last - first + 1, i => Tag(first + i)) }
 }
 
 // Has Ann take Mill 101–120 for Heron, and returns the stop's id.
@@ -211,10 +207,6 @@ test "whoever added a stop, or a supervisor, can release it" {
     expect town.sue.send(Server.stops.release(id)) fails e and e.kind is :not_found
     expect town.round(town.heron) == ["Mill: 101–120 at 100, 2000 L"]
   })
-}
-
-fn move_clock_to(day_and_time: Str) {
-  move_clock((time.parse("2027-03-{day_and_time}Z") else panic("that's a time")) - Clock.now())
 }
 
 test "a stop survives a restart, ends at midnight, and isn't brought back by another time zone" {

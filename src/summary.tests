@@ -1,13 +1,13 @@
-// Each figure here is worked out by hand, from the table at the top of town.tests.
+// Each figure here is worked out by hand, from the table at the top of testing/town.tests.
 import calls { Edit }
 import test_tabs { BrowserTab, css }
 import server/scenarios { becomes_true, move_clock, wait }
 import ../share/thirst_rule { ThirstRule, usual_rule }
-import ./corrections { correct, set_struck }
 import ./logging
 import ./main { play }
 import ./rule
-import ./town { fill, rain, run, small_town }
+import ./testing/entries { correct, fill, rain, run, set_struck }
+import ./testing/town { small_town }
 
 with scenarios, test_tabs
 

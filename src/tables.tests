@@ -1,10 +1,10 @@
 // Tables that have more rows than fit on one page, and tables on narrow screens.
 import test_tabs { BoundingBox, BrowserTab, css }
 import server/scenarios { TestClient }
-import ./account { signed_in }
 import ./main { play }
 import ./plantings
-import ./town { add_park, parched_town, planting }
+import ./testing/accounts { signed_in }
+import ./testing/town { add_park, parched_town, planting }
 import ./trees
 import ./trucks { TruckDetails }
 

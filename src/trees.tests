@@ -3,7 +3,8 @@ import test_tabs { css }
 import server/scenarios
 import ./logging
 import ./main { play }
-import ./town { fill, planting, rain, run, small_town }
+import ./testing/entries { fill, rain, run }
+import ./testing/town { planting, small_town }
 
 with scenarios, test_tabs
 

@@ -1,8 +1,9 @@
 import test_tabs { css }
 import server/scenarios { anonymous }
-import ./account { joined, signed_in }
 import ./main { play }
-import ./town { dump, fill, run, small_town }
+import ./testing/accounts { joined, signed_in }
+import ./testing/entries { dump, fill, run }
+import ./testing/town { small_town }
 
 with scenarios
 

@@ -9,16 +9,17 @@
 import calls { Edit }
 import time
 import server/scenarios { TestClient }
-import ../share/tags { Tag, TagRange }
-import ../share/thirst_rule { TreeSize }
-import ../share/units { Kilometers, Liters, Millimeters, Name, Position }
-import ../share/work { Load, Reading, Run, Work }
-import ./account { joined, signed_in }
-import ./parks { ParkDetails }
-import ./plantings { Planting, Stock }
-import ./tank { Balance }
-import ./trucks { TruckDetails }
-import ./logging
+import ../../share/tags { Tag, TagRange }
+import ../../share/thirst_rule { TreeSize }
+import ../../share/units { Kilometers, Liters, Name, Position }
+import ../../share/work { Work }
+import ../logging
+import ../parks { ParkDetails }
+import ../plantings { Planting, Stock }
+import ../stops { Proposal }
+import ../tank { Balance }
+import ../trucks { TruckDetails }
+import ./accounts { joined, signed_in }
 
 // Sue is the supervisor, and Ann is on a crew. The rest are ids.
 pub data Town { sue: TestClient, ann: TestClient, otter: Text, heron: Text, mill: Text, ash: Text }
@@ -57,6 +58,10 @@ pub fn planting(first: Tag, last: Tag, species: Name, size: TreeSize, days_ago: 
   Planting { tags: TagRange { first, last }, stock: Stock { species, size, planted_on } }
 }
 
+pub fn stop(truck_id: Text, park_id: Text, first: Tag, last: Tag) -> Proposal {
+  Proposal { truck_id, park_id, tags: List.filled_by(last - first + 1, i => Tag(first + i)) }
+}
+
 // Has Ann log some work, and returns the entry's number.
 pub fn Town.log(self, done: Work, ago: Duration = 0s) -> Int {
   @ann.send(Server.logging.add(done, Clock.now() - ago))
@@ -71,12 +76,4 @@ pub fn Town.resize(self, truck_id: Text, capacity: Liters) {
   listed = @sue.send(Server.trucks.list())
   was = listed.first_where(it => it.id == truck_id)?.details else panic("no such truck")
   _ = @sue.send(Server.trucks.update(truck_id, Edit.of(was, TruckDetails { ..was, capacity })))
-}
-
-pub fn fill(truck_id: Text, liters: Liters) -> Work { :fill(Load { truck_id, liters }) }
-pub fn dump(truck_id: Text, liters: Liters) -> Work { :dump(Load { truck_id, liters }) }
-pub fn rain(park_id: Text?, depth: Millimeters) -> Work { :rain(Reading { park_id, depth }) }
-
-pub fn run(truck_id: Text, first: Tag, last: Tag, liters_each: Liters) -> Work {
-  :run(Run { truck_id, tags: TagRange { first, last }, liters_each })
 }
