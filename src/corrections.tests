@@ -7,26 +7,25 @@ import ./logging
 import ./main { play }
 import ./people
 import ./plantings
-import ./testing/accounts { invited, joined }
+import ./testing/accounts { invited }
 import ./testing/entries { correct, dump, fill, rain, run, set_struck }
 import ./testing/town { parched_town, planting, small_town }
-import ./trees
 
 with scenarios
 
 test "a crew corrects its own entry, the supervisor corrects any, and every version is kept" {
   play(() => {
     town = small_town()
-    (number, bo) = (town.log(fill(town.otter, 100)), joined("bo"))
+    number = town.log(fill(town.otter, 100))
     refusal = "Only whoever logged an entry, or a supervisor, can correct it."
-    expect correct(bo, number, fill(town.otter, 9)) fails e and e.message == refusal
-    expect set_struck(bo, number, true) fails e and e.message == refusal
+    expect correct(town.bo, number, fill(town.otter, 9)) fails e and e.message == refusal
+    expect set_struck(town.bo, number, true) fails e and e.message == refusal
     correct(town.ann, number, fill(town.otter, 200))
     correct(town.sue, number, fill(town.heron, 300))
 
     kill()
     start([])
-    versions = bo.send(Server.log.history(number)).versions
+    versions = town.bo.send(Server.log.history(number)).versions
     expect versions.map(it => it.by) == ["ann", "ann", "Supervisor"]
     expect versions.map(it => it.says.report.work)
       == [fill(town.otter, 100), fill(town.otter, 200), fill(town.heron, 300)]
@@ -37,7 +36,7 @@ test "a crew corrects its own entry, the supervisor corrects any, and every vers
 test "who may turn each kind of work into each other kind, strike it out and restore it" {
   play(() => {
     town = small_town()
-    (bo, _) = (joined("bo"), town.log(fill(town.otter, 2_000)))
+    _ = town.log(fill(town.otter, 2_000))
     kinds = [
       fill(town.otter, 5),
       run(town.otter, 101, 101, 5),
@@ -55,13 +54,13 @@ test "who may turn each kind of work into each other kind, strike it out and res
     for (user, is_supervisor, is_author) in [
       (town.sue, true, logged is :rain(_)),
       (town.ann, false, logged is not :rain(_)),
-      (bo, false, false),
+      (town.bo, false, false),
     ] {
       for corrected in others {
         number = author.send(Server.logging.add(logged))
         may = is_supervisor or (is_author and corrected is not :rain(_))
         expect is_permitted(() => correct(user, number, corrected)) == may
-        expect bo.send(Server.log.history(number)).entry.says.report.work
+        expect town.bo.send(Server.log.history(number)).entry.says.report.work
           == if may { corrected } else { logged }
       }
 
@@ -69,7 +68,7 @@ test "who may turn each kind of work into each other kind, strike it out and res
       for is_struck in [true, false] {
         may = is_supervisor or is_author
         expect is_permitted(() => set_struck(user, number, is_struck)) == may
-        expect (bo.send(Server.log.history(number)).entry.is_struck == is_struck) == may
+        expect (town.bo.send(Server.log.history(number)).entry.is_struck == is_struck) == may
         set_struck(author, number, is_struck)
       }
     }
@@ -101,7 +100,7 @@ test "a fill can't be cut, moved or struck out from under a run" {
       and e.message.contains("more than Heron")
     expect correct(town.ann, 2, run(town.otter, 101, 116, 1)) fails e
       and e.message.contains("tag 116")
-    expect town.ann.send(Server.log.history(1)).versions.size == 1
+    expect town.version_count(1) == 1
   })
 }
 
@@ -158,7 +157,7 @@ test "an entry that's larger than today's tank can't be moved to another time or
 
     correct(user, 2, run(town.heron, 101, 115, 100))
     correct(user, 2, run(town.heron, 101, 115, 50), moved_by: 24h * 6)
-    expect town.balance(town.heron).aboard == 1_250
+    expect town.aboard(town.heron) == 1_250
   })
 }
 
@@ -182,7 +181,7 @@ test "a run can still be corrected if one of its trees was written off in the sa
   play(() => {
     town = small_town()
     _ = (town.log(fill(town.otter, 2_000)), town.log(run(town.otter, 201, 210, 60)))
-    town.sue.send(Server.trees.set_written_off(205, true))
+    town.write_off([205])
     correct(town.ann, 2, run(town.otter, 201, 210, 50))
     expect town.balance(town.otter).poured == 500
 
@@ -195,12 +194,12 @@ test "a run can still be corrected if one of its trees was written off in the sa
 test "a crew can't touch rain by a correction, even if they once supervised" {
   play(() => {
     town = small_town()
-    (bo, bo_id) = invited("bo", :supervisor)
-    _ = (town.log(fill(town.otter, 5)), bo.send(Server.logging.add(rain(none, 2.0))))
-    town.sue.send(Server.people.set_role(bo_id, :crew))
+    (cy, cy_id) = invited("cy", :supervisor)
+    _ = (town.log(fill(town.otter, 5)), cy.send(Server.logging.add(rain(none, 2.0))))
+    town.sue.send(Server.people.set_role(cy_id, :crew))
     expect correct(town.ann, 1, rain(none, 9.0)) fails e and e.kind is :forbidden
-    expect correct(bo, 2, fill(town.otter, 5)) fails e and e.kind is :forbidden
-    expect not bo.send(Server.log.history(2)).may_correct
+    expect correct(cy, 2, fill(town.otter, 5)) fails e and e.kind is :forbidden
+    expect not cy.send(Server.log.history(2)).may_correct
   })
 }
 
@@ -262,7 +261,7 @@ test "a crew can correct an entry 50 times, and after that only the supervisor c
 
     correct(town.sue, number, fill(town.otter, 9))
     set_struck(town.sue, number, true)
-    expect town.ann.send(Server.log.history(number)).versions.size == 53
+    expect town.version_count(number) == 53
   })
 }
 
@@ -277,7 +276,7 @@ test "a crew restores what it struck out, but not what the supervisor did" {
     expect set_struck(town.ann, 2, false) fails e
       and e.kind is :forbidden
       and e.message == only_a_supervisor
-    expect town.ann.send(Server.log.history(2)).versions.size == 4
+    expect town.version_count(2) == 4
     expect town.balance(town.otter).poured == 0
 
     set_struck(town.sue, 2, false)
@@ -302,14 +301,14 @@ test "the supervisor's strike holds, whether the crew strikes the entry before o
 test "a strike goes by who made it, whatever role they have now" {
   play(() => {
     town = small_town()
-    (bo, bo_id) = invited("bo", :supervisor)
+    (cy, cy_id) = invited("cy", :supervisor)
     _ = town.log(fill(town.otter, 5))
-    for liters in [6, 7] { _ = bo.send(Server.logging.add(fill(town.otter, liters))) }
-    for number, striker in [bo, bo, town.sue] { set_struck(striker, number + 1, true) }
-    town.sue.send(Server.people.set_role(bo_id, :crew))
+    for liters in [6, 7] { _ = cy.send(Server.logging.add(fill(town.otter, liters))) }
+    for number, striker in [cy, cy, town.sue] { set_struck(striker, number + 1, true) }
+    town.sue.send(Server.people.set_role(cy_id, :crew))
     expect not is_permitted(() => set_struck(town.ann, 1, false))
-    expect is_permitted(() => set_struck(bo, 2, false))
-    expect not is_permitted(() => set_struck(bo, 3, false))
+    expect is_permitted(() => set_struck(cy, 2, false))
+    expect not is_permitted(() => set_struck(cy, 3, false))
   })
 }
 
@@ -350,7 +349,7 @@ test "a driver corrects, strikes out and restores a run, and anyone can read eac
     tab.click("Restore this entry")
     expect town.balance(town.otter).poured == 320
 
-    other = joined("bo").open_tab("/entries/2")
+    other = town.bo.open_tab("/entries/2")
     expect other.texts(css(".step")).map(it => Text(it.cut_text(" on ").0))
       == ["Logged by ann", "Corrected by ann", "Struck out by ann", "Restored by ann"]
     expect other.texts(css(".amount")) == ["−400 L", "−320 L", "−320 L", "−320 L"]

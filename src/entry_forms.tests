@@ -24,7 +24,8 @@ test "a driver tops up, waters and dumps the rest, while the supervisor watches"
     expect tab.is_visible("Logged as entry 3.")
     expect becomes_true(
       5s,
-      () => office.texts(css(".truck header p")) == ["1,500 L of 2,000", "0 L of 3,000"],
+      () => office.texts(css(".truck header p"))
+        == ["1,500 L of 2,000", "0 L of 2,000", "0 L of 3,000"],
     )
     expect office.attribute(css(".truck:first-child .gauge div"), "style")?.contains("75%") == true
 
@@ -69,8 +70,7 @@ test "the supervisor logs yesterday's rain, which a crew isn't offered" {
     town = small_town()
     expect not town.ann.open_tab("/").is_visible("Log rain")
     tab = town.sue.open_tab("/")
-    (place, headline) =
-      each(("Every park", "Rain on every park"), ("Ash Field", "Rain on Ash Field"))
+    (place, headline) = each(("Every park", "Rain on every park"), ("Ash", "Rain on Ash"))
     tab.click("Log rain")
     tab.type("Where", place)
     tab.type("Millimeters since the last reading", "6.5")

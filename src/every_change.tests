@@ -25,7 +25,7 @@ with scenarios, test_tabs
 
 table Change    | address: Str | opener: Str      | button: Str {
   plan          | "/rounds"    | ""               | "Save the plan"
-  stop          | "/next"      | ""               | "Take this stop in Mill Green"
+  stop          | "/next"      | ""               | "Take this stop in Mill"
   correction    | "/entries/2" | "Correct"        | "Save the correction"
   strike        | "/entries/2" | "Strike out"     | "Strike out this entry"
   restoration   | "/entries/2" | "Restore"        | "Restore this entry"
@@ -52,7 +52,7 @@ fn Change.typing(self) -> List<(Text, Text)> {
     :correction => [("Last tag", "212"), ("Why (optional)", "Misread")]
     :strike | :restoration => [("Why (optional)", "Misread")]
     :invitation => [("Their name", "Cy"), ("Their email", "Cy@example.com")]
-    :new_truck => [("Name", "Newt"), ("Tank size, in liters", "900")]
+    :new_truck => [("Name", "Vole"), ("Tank size, in liters", "900")]
     :truck_edit => [("Tank size, in liters", "2500")]
     :new_park => [("Name", "Elm"), ("Km east of the yard", "2"), ("Km north of the yard", "3")]
     :park_edit => [("Name", "Elm")]
@@ -79,7 +79,7 @@ data Scene { town: Town, change: Change, tab: BrowserTab, since: Checkpoint }
 // Entry 2 is a run of 201–210, and its correction comes to skip 211. The change is ready to press.
 fn set_scene(change: Change) -> Scene {
   (town, tab) = (parched_town(), open_blank_tab())
-  town.sue.send(Server.trees.set_written_off(211, true))
+  town.write_off([211])
   _ = town.log(fill(town.otter, 2_000))
   _ = town.log(run(town.otter, 201, 210, 10))
   scene = Scene { town, change, tab, since: checkpoint() }
@@ -106,7 +106,7 @@ fn Scene.is_made(self) -> Bool {
     :enabling => @person("ann")?.is_disabled == false
     :promotion => @person("ann")?.role == :supervisor
     :invitation => @person("Cy") is not none
-    :new_truck => sue.send(Server.trucks.list()).any(it => it.details.name == "Newt")
+    :new_truck => sue.send(Server.trucks.list()).any(it => it.details.name == "Vole")
     :truck_edit => sue.send(Server.trucks.list()).any(it => it.details.capacity == 2_500)
     :new_park | :park_edit => sue.send(Server.parks.list()).any(it => it.details.name == "Elm")
     :new_planting => @in_mill().any(it => it.tags.last == 135)
@@ -129,14 +129,14 @@ fn Scene.undo(self) {
     :promotion => sue.send(Server.people.set_role(id_of(sue, "ann"), :crew))
     :invitation => sue.send(Server.people.withdraw(@person("Cy")?.id else panic("he's invited")))
     :new_truck => for truck in sue.send(Server.trucks.list()) {
-      if truck.details.name != "Newt" { continue }
-      renaming = Edit.of(truck.details, TruckDetails { ..truck.details, name: "Vole" })
+      if truck.details.name != "Vole" { continue }
+      renaming = Edit.of(truck.details, TruckDetails { ..truck.details, name: "Shrew" })
       _ = sue.send(Server.trucks.update(truck.id, renaming))
     }
     :truck_edit => town.resize(town.otter, 2_000)
     :new_park | :park_edit => for park in sue.send(Server.parks.list()) {
       if park.details.name != "Elm" { continue }
-      name = if @change is :new_park { "Yew" } else { "Mill Green" }
+      name = if @change is :new_park { "Yew" } else { "Mill" }
       _ = sue.send(Server.parks.update(park.id, Edit.of(park.details, ParkDetails {
         ..park.details,
         name,

@@ -6,27 +6,19 @@ import ../share/units { Millimeters }
 import ./log
 import ./logging
 import ./main { play }
-import ./plantings
 import ./rule
 import ./summary
 import ./testing/entries { correct, rain, set_struck }
-import ./testing/town { Town, parched_town, planting, unplanted_town }
+import ./testing/town { Town, parched_town }
 
 with scenarios
-
-fn dry_town() -> Town {
-  town = unplanted_town()
-  town.sue.send(Server.plantings.add(town.mill, planting(101, 110, "Oak", :medium, 30)))
-  town.sue.send(Server.plantings.add(town.ash, planting(201, 210, "Oak", :medium, 30)))
-  town
-}
 
 // `hour` counts from midnight today, in UTC. Returns the entry's number.
 fn log_rain(town: Town, park_id: Text?, depth: Millimeters, hour: Int = 9) -> Int {
   town.sue.send(Server.logging.add(rain(park_id, depth), Clock.now().round_down(24h) + 1h * hour))
 }
 
-// What each tree needs in Mill Green, and then in Ash Field.
+// What each tree needs in Mill, and then in Ash.
 fn needs(town: Town) -> List<Int> {
   parks = town.ann.send(Server.summary.overall()).parks.sorted_by(it => it.id != town.mill)
   parks.flat_map(park => park.stretches.map(it => Int(it.condition.need)))
@@ -34,7 +26,7 @@ fn needs(town: Town) -> List<Int> {
 
 test "a park's own readings add up, and replace that day's readings for every park" {
   play(() => {
-    town = dry_town()
+    town = parched_town(in_mill: 10, in_ash: 10)
     readings: List<(Text?, Millimeters)> = [(none, 10.0), (town.mill, 6.0)]
     first = each(0, 1)
     for i in [first, 1 - first] { _ = log_rain(town, readings[i].0, readings[i].1) }
@@ -50,7 +42,7 @@ test "a park's own readings add up, and replace that day's readings for every pa
 
 test "readings on different days both count, until one is moved to the other's day" {
   play(() => {
-    town = dry_town()
+    town = parched_town(in_mill: 10, in_ash: 10)
     _ = (log_rain(town, town.mill, 6.0, hour: -1), log_rain(town, none, 10.0, hour: 0))
     expect needs(town) == [70, 75]
     correct(town.sue, 1, rain(town.mill, 6.0), moved_by: 1h)
@@ -60,7 +52,7 @@ test "readings on different days both count, until one is moved to the other's d
 
 test "the days are the rule's, so another time zone can put two readings on one" {
   play(() => {
-    town = dry_town()
+    town = parched_town(in_mill: 10, in_ash: 10)
     _ = (log_rain(town, town.mill, 6.0, hour: -1), log_rain(town, none, 10.0, hour: 0))
     town.sue.send(Server.rule.set_time_zone("Asia/Tokyo"))
     expect needs(town) == [85, 75]
@@ -69,7 +61,7 @@ test "the days are the rule's, so another time zone can put two readings on one"
 
 test "each of a park's readings is rounded down by itself, and counts even if that leaves nothing" {
   play(() => {
-    town = dry_town()
+    town = parched_town(in_mill: 10, in_ash: 10)
     _ = (log_rain(town, none, 10.0), log_rain(town, none, 2.0))
     _ = (log_rain(town, town.mill, 0.3), log_rain(town, town.mill, 0.3))
     expect needs(town) == [100, 70]
@@ -78,7 +70,7 @@ test "each of a park's readings is rounded down by itself, and counts even if th
 
 test "a tree's screen lists a reading that was set aside, and says why" with test_tabs {
   play(() => {
-    town = dry_town()
+    town = parched_town(in_mill: 10, in_ash: 10)
     _ = log_rain(town, none, 4.0, hour: -1)
     _ = (log_rain(town, none, 10.0, hour: 7), log_rain(town, town.mill, 6.0, hour: 8))
     tab = town.ann.open_tab("/trees/101")
@@ -97,7 +89,7 @@ test "a tree's screen lists a reading that was set aside, and says why" with tes
 
 test "a reading is shown as set aside, even if the park's own is on another page" {
   play(() => {
-    town = dry_town()
+    town = parched_town(in_mill: 10, in_ash: 10)
     _ = log_rain(town, town.mill, 6.0, hour: 0)
     for _ in 0..20 { _ = log_rain(town, none, 1.0) }
     expect town.ann.send(Server.log.page(:tree(101), 1)).entries.count(it => it.is_set_aside) == 20
@@ -117,12 +109,12 @@ test "a gauge that stayed dry sets aside the readings for every park" with test_
     tab = town.sue.open_tab("/")
     type_rain(tab, "Every park", "24")
     expect needs(town) == [40, 40] and tab.texts(css(".total")) == ["0.0 tankloads"]
-    type_rain(tab, "Mill Green", "0")
+    type_rain(tab, "Mill", "0")
     expect needs(town) == [100, 40] and tab.texts(css(".total")) == ["1.5 tankloads"]
     tree = town.ann.open_tab("/trees/101")
     expect tree.texts(css(".entry .amount, .entry .badge")) == ["0.0 mm", "Set aside", "24.0 mm"]
     expect tree.is_visible("The park's own gauge was used that day.")
-    type_rain(tab, "Mill Green", "4")
+    type_rain(tab, "Mill", "4")
     expect needs(town) == [90, 40]
 
     third = town.sue.open_tab("/entries/3")
@@ -140,8 +132,8 @@ test "a gauge that stayed dry sets aside the readings for every park" with test_
 
 test "a reading that's blank or below nothing is refused" with test_tabs {
   play(() => {
-    tab = dry_town().sue.open_tab("/")
-    type_rain(tab, "Mill Green", each("", "-1", "−1", "-0.1"))
+    tab = parched_town(in_mill: 10, in_ash: 10).sue.open_tab("/")
+    type_rain(tab, "Mill", each("", "-1", "−1", "-0.1"))
     expect tab.count(css(".field-error")) == 1 and tab.is_visible("Nothing is logged here yet.")
   })
 }

@@ -19,7 +19,7 @@ test "the log reads in the order of the work, with late entries marked" {
     tab = town.ann.open_tab("/")
     expect tab.texts(css(".entries h3")) == ["Monday, March 1, 2027", "Sunday, February 28, 2027"]
     expect tab.texts(css(".entry strong"))
-      == ["Dumped from Otter", "Watered 201–220 in Ash Field", "Rain on Mill Green", "Filled Otter"]
+      == ["Dumped from Otter", "Watered 201–220 in Ash", "Rain on Mill", "Filled Otter"]
     expect tab.texts(css(".amount")) == ["−250 L", "−1,200 L", "2.5 mm", "+2,000 L"]
     expect tab.texts(css(".entry .late")) == ["Logged 2h later", "Logged 1d 2h later"]
     expect tab.is_visible("8:30 AM · ann · entry 3") and tab.is_visible("60 L each from Otter")

@@ -47,7 +47,7 @@ test "a park shows each of its trees, and lists the thirstiest first" with test_
       == ["20 of 20 short · 1.5 tankloads", "6 of 15 short · 0.2 tankloads"]
     expect [".parched", ".thirsty", ".fine"].map(it => tab.count(css(".dots {it}"))) == [20, 6, 9]
 
-    tab.click("Mill Green")
+    tab.click("Mill")
     expect tab.texts(css(".stats dd")) == ["6 of 15", "360 L", "0.2"]
     expect tab.texts(css(".tile.thirsty")) == ["101", "102", "107", "108", "109", "110"]
     expect tab.texts(css(".stretches td")).chunks(5).map(row => row.join(" | ")) == [

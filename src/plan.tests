@@ -1,26 +1,18 @@
-// These are set in the town at the top of stops.tests, unless they load the sample.
+// Planning the day.
 import calls { Edit }
 import test_tabs { BrowserTab, css }
 import server/scenarios { wait }
 import ./logging
 import ./main { play }
 import ./sample
-import ./stops { dry_town }
+import ./stops
 import ./testing/accounts { signed_in }
 import ./testing/entries { run }
-import ./testing/town { stop }
+import ./testing/forms { show_plan }
+import ./testing/town { stop, town_with_full_tanks }
 import ./trucks { TruckDetails }
 
 with scenarios, test_tabs
-
-fn show_plan(tab: BrowserTab, heron: Int, newt: Int, otter: Int) -> List<Text> {
-  for (name, count) in [("Heron", heron), ("Newt", newt), ("Otter", otter)] {
-    tab.type("Stops for {name}", "{count}")
-  }
-
-  tab.click("Show the plan")
-  plan_in(tab)
-}
 
 fn plan_in(tab: BrowserTab) -> List<Text> { tab.texts(css(".plan h3, .plan li > *, .plan > p")) }
 
@@ -30,9 +22,10 @@ fn rounds_in(tab: BrowserTab) -> Text {
 
 test "the trucks take turns in order of name, and nothing is saved until the plan is" {
   play(() => {
-    town = dry_town()
+    town = town_with_full_tanks()
     tab = town.sue.open_tab("/rounds")
-    expect show_plan(tab, 2, 2, 0) == [
+    show_plan(tab, heron: 2, newt: 2)
+    expect plan_in(tab) == [
       "Heron",
       "Mill 101–120", "2,000 L for 20 trees",
       "Ash 201–220", "2,000 L for 20 trees",
@@ -46,16 +39,17 @@ test "the trucks take turns in order of name, and nothing is saved until the pla
     expect rounds_in(tab) == "Heron Mill 101–120 Ash Fill first 201–220 Newt Mill 121–130 Otter"
     expect town.bo.open_tab("/next?truck={town.otter}").texts(css(".empty"))
       == ["All the trees that are short of water are taken."]
-    expect show_plan(tab, 10, 10, 10)
-      == ["This plan adds no stops.", "It leaves 0.0 tankloads untaken."]
+    show_plan(tab, heron: 10, newt: 10, otter: 10)
+    expect plan_in(tab) == ["This plan adds no stops.", "It leaves 0.0 tankloads untaken."]
   })
 }
 
 test "a plan stays as it was shown, and none of it is saved if one of its stops is refused" {
   play(() => {
-    town = dry_town()
+    town = town_with_full_tanks()
     tab = town.sue.open_tab("/rounds")
-    shown = show_plan(tab, 2, 2, 0)
+    show_plan(tab, heron: 2, newt: 2)
+    shown = plan_in(tab)
     is_taken = each(true, false)
     if is_taken {
       _ = town.bo.send(Server.stops.add(stop(town.otter, town.ash, 201, 220)))
@@ -74,10 +68,11 @@ test "a plan stays as it was shown, and none of it is saved if one of its stops 
 
 test "just the plan that was shown is saved, after the stops that are there by then" {
   play(() => {
-    town = dry_town()
+    town = town_with_full_tanks()
     released = town.send_heron()
     tab = town.sue.open_tab("/rounds")
-    expect show_plan(tab, 0, 1, 0)
+    show_plan(tab, newt: 1)
+    expect plan_in(tab)
       == ["Newt", "Mill 121–130", "1,000 L for 10 trees", "It leaves 1.0 tankloads untaken."]
     town.ann.send(Server.stops.release(released))
     _ = town.bo.send(Server.stops.add(stop(town.newt, town.ash, 201, 201)))
@@ -91,7 +86,7 @@ test "just the plan that was shown is saved, after the stops that are there by t
 
 test "a plan that names a tree twice is refused whole" {
   play(() => {
-    town = dry_town()
+    town = town_with_full_tanks()
     clashing = [stop(town.heron, town.mill, 101, 110), stop(town.newt, town.mill, 110, 120)]
     expect town.sue.send(Server.plan.save(clashing)) fails e and e.message.contains("for Heron")
     expect town.untaken() == 2.5
@@ -100,8 +95,8 @@ test "a plan that names a tree twice is refused whole" {
 
 test "a truck that's too small for any tree is passed over, and a name's case doesn't count" {
   play(() => {
-    town = dry_town()
-    town.resize(town.heron, "Heron", 99)
+    town = town_with_full_tanks()
+    town.resize(town.heron, 99)
     was = TruckDetails { name: "Newt", capacity: 2_000 }
     renaming = Edit.of(was, TruckDetails { name: "newt", capacity: 1_250 })
     _ = town.sue.send(Server.trucks.update(town.newt, renaming))
@@ -117,7 +112,8 @@ test "the sample town's three trucks are sent to different trees" {
     sue = signed_in("admin")
     sue.send(Server.sample.load("UTC"))
     tab = sue.open_tab("/rounds")
-    expect show_plan(tab, 1, 1, 1) == [
+    show_plan(tab, heron: 1, newt: 1, otter: 1)
+    expect plan_in(tab) == [
       "Heron",
       "Canal Walk 213–226", "1,944 L for 14 trees",
       "Newt",
@@ -134,18 +130,19 @@ test "the sample town's three trucks are sent to different trees" {
 
 test "a truck gets at most 10 stops from one plan" {
   play(() => {
-    town = dry_town()
-    town.resize(town.heron, "Heron", 100)
+    town = town_with_full_tanks()
+    town.resize(town.heron, 100)
     tab = town.sue.open_tab("/rounds")
-    expect show_plan(tab, 11, 0, 0).is_empty() and tab.is_visible("Enter from 0 to 10 stops.")
-    _ = show_plan(tab, 10, 0, 0)
+    show_plan(tab, heron: 11)
+    expect plan_in(tab).is_empty() and tab.is_visible("Enter from 0 to 10 stops.")
+    show_plan(tab, heron: 10)
     expect tab.count(css(".plan li")) == 10
   })
 }
 
 test "a crew sees the rounds, but can't plan" {
   play(() => {
-    town = dry_town()
+    town = town_with_full_tanks()
     _ = town.send_heron()
     tab = town.bo.open_tab("/rounds")
     expect rounds_in(tab) == "Heron Mill 101–120 Newt Otter" and not tab.is_visible("Show the plan")

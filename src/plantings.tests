@@ -40,7 +40,7 @@ test "a planting is refused whole if a tag is taken, or if its day hasn't come" 
     town = small_town()
     expect town.sue.send(
       Server.plantings.add(town.ash, planting(95, 102, "Elm", :small, 1))
-    ) fails e and e.message == "Tag 101 is already on a tree in Mill Green."
+    ) fails e and e.message == "Tag 101 is already on a tree in Mill."
     expect town.sue.send(Server.plantings.add(town.ash, planting(1, 2, "Elm", :small, -1))) fails e
       and e.message.contains("hasn't come yet")
     expect town.ann.send(Server.plantings.list(town.ash)).map(it => it.tags.label()) == ["201–220"]
@@ -78,7 +78,7 @@ test "a planting day whose year has slipped is refused, as an entry's is" with t
 
 // ## Part of a planting
 
-// Mill Green has elms from tag 101, which each need 100 L. Entry 2 gave 101–120 that yesterday.
+// Mill has elms from tag 101, which each need 100 L. Entry 2 gave 101–120 that yesterday.
 fn town_with_elms_to(last: Tag) -> Town {
   town = unplanted_town()
   town.sue.send(Server.plantings.add(town.mill, planting(101, last, "Elm", :medium, 30)))
@@ -191,7 +191,7 @@ test "a form starts with the whole planting again, whatever was last typed in it
 test "an edit of part of a planting has the same checks, and leaves a dead tree written off" {
   play(() => {
     town = small_town()
-    town.sue.send(Server.trees.set_written_off(104, true))
+    town.write_off([104])
     oaks = planting(101, 110, "Oak", :medium, 6)
     for (edited, reason) in [
       (planting(103, 105, "Ash", :small, -1), "hasn't come yet"),
@@ -223,7 +223,7 @@ test "a supervisor is stopped if another edits the planting while her form is op
     tab.click(open)
     tab.type("First tag", "105")
     (oaks, elms) = (planting(101, 110, "Oak", :medium, 6), planting(101, 110, "Elm", :medium, 6))
-    _ = invited("bo", :supervisor).0.send(Server.plantings.update(oaks.tags, Edit.of(oaks, elms)))
+    _ = invited("cy", :supervisor).0.send(Server.plantings.update(oaks.tags, Edit.of(oaks, elms)))
     wait(5s)
     tab.click(accept)
     expect tab.has_text(css("form"), "changed")

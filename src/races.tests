@@ -12,12 +12,11 @@ import ./people
 import ./plan
 import ./plantings
 import ./reset
-import ./skipping { row_with_gaps }
-import ./stops { dry_town }
+import ./stops
 import ./tank { Balance }
 import ./testing/accounts { invite, invited, joined, link_works, mailed_code, signed_in }
 import ./testing/entries { fill, run }
-import ./testing/town { planting, small_town, stop }
+import ./testing/town { small_town, stop, town_with_dead_trees, town_with_full_tanks }
 import ./trees
 
 with scenarios
@@ -58,7 +57,7 @@ test "when four drivers draw on one tank at once, only those that it covers succ
   places = places_in_order(4, each(0..24))
   play(() => {
     town = small_town()
-    drivers = ["bo", "cy", "di", "ed"].map(name => joined(name))
+    drivers = [town.bo, joined("cy"), joined("di"), joined("ed")]
     _ = town.log(fill(town.otter, 1_000))
     replies = race(
       places,
@@ -68,7 +67,7 @@ test "when four drivers draw on one tank at once, only those that it covers succ
     expect replies.filter(was_saved).map(reply => copy reply.body).sorted() == ["2", "3"]
     expect town.balance(town.otter) == Balance { loaded: 1_000, poured: 800, aboard: 200 }
     for i, reply in replies {
-      need = town.ann.send(Server.trees.story(201 + 5 * i)).condition.need
+      need = town.need(201 + 5 * i)
       expect need == if was_saved(reply) { 70 } else { 150 }
     }
   })
@@ -91,7 +90,7 @@ test "when a fill is cut while another driver draws on it, just one of the two i
   (cut, places) = (each(Cut.smaller, :other_truck, :later, :struck_out), each_start_for_two())
   play(() => {
     town = small_town()
-    (bo, number) = (joined("bo"), town.log(fill(town.otter, 500), ago: 2h))
+    number = town.log(fill(town.otter, 500), ago: 2h)
     seen = town.ann.send(Server.log.history(number))
     was = seen.entry.says.report
     corrected: Report? = match cut {
@@ -102,7 +101,7 @@ test "when a fill is cut while another driver draws on it, just one of the two i
     }
 
     replies = race(places, i => if i == 0 {
-      bo.post_call(Server.logging.add(run(town.otter, 101, 110, 40), was.at + 1h))
+      town.bo.post_call(Server.logging.add(run(town.otter, 101, 110, 40), was.at + 1h))
     } else if corrected is some(report) {
       town.ann.post_call(Server.logging.correct(number, Edit.of(was, report)))
     } else {
@@ -120,8 +119,8 @@ test "when a fill is cut while another driver draws on it, just one of the two i
       }
 
     expect town.balance(town.heron).loaded == if was_cut and cut is :other_truck { 500 } else { 0 }
-    expect bo.send(Server.log.history(number)).versions.size == if was_cut { 2 } else { 1 }
-    expect bo.send(Server.trees.story(101)).condition.need == if was_drawn { 20 } else { 60 }
+    expect town.version_count(number) == if was_cut { 2 } else { 1 }
+    expect town.need(101) == if was_drawn { 20 } else { 60 }
   })
 }
 
@@ -172,24 +171,24 @@ test "when trees are removed while a driver logs a run on them, just one of the 
 test "when a tree is written off or revived as a run is logged, the tank and the tree agree" {
   (places, (tag, dies)) = (each_start_for_two(), each((Tag(104), true), (Tag(105), false)))
   play(() => {
-    row = row_with_gaps()
+    town = town_with_dead_trees()
     replies = race(places, i => if i == 0 {
-      row.ann.post_call(Server.logging.add(run(row.heron, 101, 110, 100)))
+      town.ann.post_call(Server.logging.add(run(town.heron, 101, 110, 100)))
     } else {
-      row.sue.post_call(Server.trees.set_written_off(tag, dies))
+      town.sue.post_call(Server.trees.set_written_off(tag, dies))
     })
 
     expect replies.map(reply => reply.status()) == [200, 200]
-    was_watered = row.ann.send(Server.trees.story(tag)).condition.need == 0
+    was_watered = town.need(tag) == 0
     others = if dies { 800 } else { 900 }
-    expect row.aboard() == 2_000 - others - if was_watered { 100 } else { 0 }
+    expect town.aboard(town.heron) == 2_000 - others - if was_watered { 100 } else { 0 }
   })
 }
 
 test "when three people and a plan go for the same tree at once, just one of them gets it" {
   places = places_in_order(4, each(0..24))
   play(() => {
-    town = dry_town()
+    town = town_with_full_tanks()
     (cy, planned) =
       (joined("cy"), [stop(town.otter, town.ash, 201, 220), stop(town.otter, town.mill, 115, 115)])
     replies = race(places, i => match i {
@@ -215,7 +214,7 @@ test "when three people and a plan go for the same tree at once, just one of the
 test "when a tree is removed while a stop takes it, its tag's next tree is in no stop" {
   places = each_start_for_two()
   play(() => {
-    town = dry_town()
+    town = town_with_full_tanks()
     oaks = Seen.of(town.sue.send(Server.plantings.list(town.mill))[0])
     replies = race(places, i => if i == 0 {
       town.ann.post_call(Server.stops.add(stop(town.heron, town.mill, 101, 120)))
@@ -223,7 +222,7 @@ test "when a tree is removed while a stop takes it, its tag's next tree is in no
       town.sue.post_call(Server.plantings.remove(oaks, TagRange { first: 120, last: 120 }))
     })
 
-    town.sue.send(Server.plantings.add(town.mill, planting(120, 120, "Oak", :medium, 30)))
+    town.plant_oaks(town.mill, 120, 120)
     expect replies[1].status() == 200
     if replies[0].status() == 200 {
       expect town.round(town.heron) == ["Mill: 101–119 at 100, 1900 L"]

@@ -4,7 +4,6 @@ import test_tabs { BrowserTab, css, role }
 import server/scenarios { anonymous, as_user, wait }
 import ./account
 import ./advice
-import ./log
 import ./logging
 import ./main { play }
 import ./people
@@ -14,6 +13,7 @@ import ./summary
 import ./testing/accounts { sign_in_by_form }
 import ./testing/clock { let_pass, move_clock_to }
 import ./testing/entries { correct, fill, run }
+import ./testing/forms { show_plan }
 import ./testing/outages { press, press_during, press_unheard, says_saved }
 import ./testing/town { Town, parched_town, stop }
 import ./trees
@@ -25,13 +25,6 @@ fn Town.otters_round(self) -> List<Text> {
   listed = @ann.send(Server.rounds.board()).rounds.first_where(it => it.truck_id == @otter)
   stops = listed?.stops else panic("Otter has a round")
   stops.map(stop => stop.runs.map(it => it.tags.label()).join(", "))
-}
-
-fn Town.versions(self) -> Int { @ann.send(Server.log.history(1)).versions.size }
-
-fn show_plan(tab: BrowserTab) {
-  tab.type("Stops for Otter", "1")
-  tab.click("Show the plan")
 }
 
 fn type_correction(tab: BrowserTab, liters: Str, reason: Str = "") {
@@ -49,12 +42,12 @@ test "Monday's plan, saved unheard, is saved again on Tuesday" {
   play(() => {
     town = parched_town()
     tab = town.sue.open_tab("/rounds")
-    show_plan(tab)
+    show_plan(tab, otter: 1)
     press_unheard(tab, "Save the plan")
     tab.click("Cancel")
 
     move_clock_to("02T07:00:00")
-    show_plan(tab)
+    show_plan(tab, otter: 1)
     press(tab, "Save the plan")
     expect town.otters_round() == ["101–120"]
     expect tab.is_visible("Added 1 stop.") and tab.texts(css(".taken strong")) == ["101–120"]
@@ -68,7 +61,7 @@ test "a stop that was taken unheard is taken again, once it's been released or h
     town = parched_town()
     _ = town.log(fill(town.otter, 2_000))
     tab = town.ann.open_tab("/next?truck={town.otter}")
-    press_unheard(tab, "Take this stop in Mill Green")
+    press_unheard(tab, "Take this stop in Mill")
     if is_released {
       tab.click("Release stop 1")
       let_pass(10m)
@@ -77,7 +70,7 @@ test "a stop that was taken unheard is taken again, once it's been released or h
       wait(1m)
     }
 
-    press(tab, "Take this stop in Mill Green")
+    press(tab, "Take this stop in Mill")
     expect town.otters_round() == ["101–120"]
     offers = town.ann.send(Server.advice.for_truck(town.heron, :the_yard))?.stops else []
     in_mill = offers.filter(it => it.park_id == town.mill)
@@ -103,9 +96,9 @@ test "a correction that was saved unheard, and undone, is judged afresh when it'
     press(tab, "Save the correction")
     if is_poured {
       expect not says_saved(tab) and tab.has_text(css("form"), "500 L short")
-      expect town.versions() == 3
+      expect town.version_count(1) == 3
     } else {
-      expect town.versions() == 4 and town.balance(town.otter).aboard == 1_500
+      expect town.version_count(1) == 4 and town.aboard(town.otter) == 1_500
     }
   })
 }
@@ -153,7 +146,8 @@ test "a tank that was resized unheard, and put back, is resized again" {
     let_pass(10m)
     type_tank(tab, "2500")
     press(tab, "Save")
-    expect town.sue.send(Server.trucks.list()).map(it => it.details.capacity) == [2_500, 2_000]
+    expect town.sue.send(Server.trucks.list()).map(it => it.details.capacity)
+      == [2_500, 2_000, 2_000]
   })
 }
 
@@ -166,7 +160,7 @@ test "a correction with a reason adds one version, however often it's pressed af
     for _ in 0..3 {
       if tab.is_visible(role(:dialog)) { tab.click("Save the correction") }
       wait(1s)
-      expect town.versions() == 2 and town.balance(town.otter).aboard == 1_500
+      expect town.version_count(1) == 2 and town.aboard(town.otter) == 1_500
     }
 
     expect not tab.is_visible(role(:dialog))
@@ -182,10 +176,10 @@ test "a strike that got no answer is still stopped once by someone else's correc
     correct(town.sue, 1, fill(town.otter, 1_500))
     wait(1m)
     tab.click("Strike out this entry")
-    expect tab.has_text(css("form"), "has changed") and town.versions() == 2
+    expect tab.has_text(css("form"), "has changed") and town.version_count(1) == 2
     wait(1s)
     tab.click("Strike out this entry")
-    expect town.versions() == 3 and town.balance(town.otter).aboard == 0
+    expect town.version_count(1) == 3 and town.aboard(town.otter) == 0
   })
 }
 
@@ -194,7 +188,7 @@ test "a plan that's left open after a lost reply is judged afresh once its stop 
   play(() => {
     town = parched_town()
     tab = town.sue.open_tab("/rounds")
-    show_plan(tab)
+    show_plan(tab, otter: 1)
     press_unheard(tab, "Save the plan")
 
     move_clock_to("02T07:00:00")
@@ -223,7 +217,7 @@ test "a reason is given once, though it's typed again in a new form while the fi
     tab.click("Save the correction")
     tab.set_network(:ok)
     wait(1m)
-    expect town.versions() == 2 and not tab.is_visible(role(:dialog))
+    expect town.version_count(1) == 2 and not tab.is_visible(role(:dialog))
   })
 }
 

@@ -10,7 +10,6 @@ import ./testing/entries { fill, run, set_struck }
 import ./testing/forms { type_run }
 import ./testing/outages { press_during, press_unheard, unsure }
 import ./testing/town { Town, parched_town }
-import ./trees
 
 with scenarios, test_tabs
 
@@ -35,7 +34,7 @@ test "a second fill is a new entry, though a form just like it was saved unheard
     tab.type("Liters loaded", "2000")
     tab.click("Log it")
     expect tab.is_visible("Logged as entry 3.")
-    expect town.balance(town.otter).loaded == 4_000 and town.balance(town.otter).aboard == 2_000
+    expect town.balance(town.otter).loaded == 4_000 and town.aboard(town.otter) == 2_000
   })
 }
 
@@ -53,7 +52,7 @@ test "the next day's rain is a new entry, though a form just like it was saved u
     tab.type("Millimeters since the last reading", "10")
     tab.click("Log it")
     expect entry_count(town) == 2
-    expect [101, 230].map(tag => town.ann.send(Server.trees.story(tag)).condition.need) == [60, 60]
+    expect [101, 230].map(tag => town.need(tag)) == [60, 60]
   })
 }
 
@@ -210,7 +209,7 @@ test "a form's entry is known after a restart, whatever has become of it, and on
   play(() => {
     town = parched_town()
     _ = town.log(fill(town.otter, 2_000))
-    town.sue.send(Server.trees.set_written_off(105, true))
+    town.write_off([105])
     watering = run(town.otter, 101, 110, 100)
     expect town.ann.send(Server.logging.add(watering, form_id: 7)) == 2
     set_struck(town.sue, 2, true)

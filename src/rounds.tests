@@ -1,4 +1,4 @@
-// What the screens show of the rounds. These are set in the town at the top of stops.tests.
+// What the screens show of the rounds.
 import calls { Edit }
 import test_tabs { BrowserTab, css }
 import server/scenarios { becomes_true, move_clock, wait }
@@ -6,9 +6,9 @@ import ../share/thirst_rule { ThirstRule, usual_rule }
 import ./logging
 import ./main { play }
 import ./rule
-import ./stops { dry_town }
+import ./stops
 import ./testing/entries { dump, rain, run }
-import ./testing/town { stop }
+import ./testing/town { stop, town_with_full_tanks }
 
 with scenarios, test_tabs
 
@@ -20,7 +20,7 @@ fn round(tab: BrowserTab) -> List<Text> {
 
 test "two drivers are offered the same trees, and the second to press is told who has them" {
   play(() => {
-    town = dry_town()
+    town = town_with_full_tanks()
     anns = town.ann.open_tab("/next?truck={town.heron}")
     bos = town.bo.open_tab("/next?truck={town.newt}")
     first_offer: List<Text> = ["Mill", "1.0 km away · 2,000 L for 20 trees", "101–120 · 100 L each"]
@@ -57,7 +57,7 @@ test "two drivers are offered the same trees, and the second to press is told wh
 
 test "further stops are for what the round leaves, and start from its end" {
   play(() => {
-    town = dry_town()
+    town = town_with_full_tanks()
     _ = town.send_heron()
     tab = town.ann.open_tab("/next?truck={town.heron}")
     expect tab.is_visible("With 2,000 L, from Mill") and not tab.is_visible("Log a fill")
@@ -76,7 +76,7 @@ test "further stops are for what the round leaves, and start from its end" {
 
 test "a stop that's done doesn't place the truck" {
   play(() => {
-    town = dry_town()
+    town = town_with_full_tanks()
     _ = town.ann.send(Server.stops.add(stop(town.heron, town.ash, 201, 205)))
     _ = town.ann.send(Server.stops.add(stop(town.heron, town.mill, 101, 105)))
     tab = town.ann.open_tab("/next?truck={town.heron}")
@@ -90,7 +90,7 @@ test "a stop that's done doesn't place the truck" {
 
 test "an empty truck takes a stop, fills up and logs its run, and the stop is done" {
   play(() => {
-    town = dry_town()
+    town = town_with_full_tanks()
     _ = town.ann.send(Server.logging.add(dump(town.heron, 2_000)))
     tab = town.ann.open_tab("/next?truck={town.heron}")
 
@@ -109,9 +109,9 @@ test "an empty truck takes a stop, fills up and logs its run, and the stop is do
 
 test "a driver is told when the short trees are all taken, and when none is short" {
   play(() => {
-    town = dry_town()
+    town = town_with_full_tanks()
     _ = town.send_heron()
-    town.resize(town.otter, "Otter", 99)
+    town.resize(town.otter, 99)
     tab = town.bo.open_tab("/next?truck={town.otter}")
     expect tab.texts(css(".empty"))
       == ["Every tree that's short of water is taken, or needs more than Otter's tank holds."]
@@ -128,7 +128,7 @@ test "a driver is told when the short trees are all taken, and when none is shor
 
 test "a tree that has come to need more than the tank holds is suggested one tankful" {
   play(() => {
-    town = dry_town()
+    town = town_with_full_tanks()
     move_clock(24h * 20)
     _ = town.ann.send(Server.stops.add(stop(town.heron, town.mill, 101, 101)))
     thirstier = ThirstRule { ..usual_rule, medium: 1_000, parched_after: 365 }
@@ -143,7 +143,7 @@ test "a tree that has come to need more than the tank holds is suggested one tan
 
 test "the first screen follows the rounds as others work, until midnight ends them" {
   play(() => {
-    town = dry_town()
+    town = town_with_full_tanks()
     tab = town.sue.open_tab("/")
     expect outlook(tab) == ["2.5 tankloads", "2.5 in no stop"]
     for (truck_id, park_id, first, last) in [

@@ -21,7 +21,6 @@ import ./rule
 import ./stops { Proposal }
 import ./summary { Shortfall }
 import ./survey { Condition, Stretch }
-import ./testing/accounts { joined }
 import ./testing/entries { correct, dump, fill, rain, run, set_struck }
 import ./testing/town { Town, small_town }
 import ./trees
@@ -65,6 +64,7 @@ fn Season.new(seed: sim.Seed) -> Season {
   town = small_town()
   var model = Clipboard { capacities: Map(), trees: Map() }
   model.capacities[town.otter] = 2_000
+  model.capacities[town.newt] = 2_000
   model.capacities[town.heron] = 3_000
   for park_id in [town.mill, town.ash] {
     for listed in town.sue.send(Server.plantings.list(park_id)) {
@@ -75,7 +75,7 @@ fn Season.new(seed: sim.Seed) -> Season {
     }
   }
 
-  Season { users: [town.sue, town.ann, joined("bo")], town, model, rng: random.new(seed) }
+  Season { users: [town.sue, town.ann, town.bo], town, model, rng: random.new(seed) }
 }
 
 // ## The steps
@@ -468,7 +468,7 @@ fn Season.check_rounds(self) {
   shown = @town.ann.send(Server.rounds.board())
   expect shown.summary == @town.ann.send(Server.summary.overall())
   expect shown.untaken_loads == @tankloads(@model.untaken_liters(Clock.now()))
-  expect shown.rounds.map(it => copy it.truck_id) == [@town.heron, @town.otter]
+  expect shown.rounds.map(it => copy it.truck_id) == [@town.heron, @town.newt, @town.otter]
   for round in shown.rounds {
     (legs, left) = @model.round(round.truck_id, Clock.now())
     expect round.left == left and round.stops.size == legs.size

@@ -1,84 +1,20 @@
-// The ticket's cases are set in this town, where each tree needs 100 L.
-//
-// | Mill, 1 km east | 101–130 |
-// | Ash, 9 km east  | 201–220 |
-//
-// Heron, Newt and Otter each hold 2,000 L and are full.
-import calls { Edit, Seen }
-import server/scenarios { TestClient, kill, start }
-import ../share/tags { TagRange }
-import ../share/units { Name, Tenths }
+// Taking and releasing stops, by calls to the server. rounds.tests has what the screens show.
+import calls
+import server/scenarios { kill, start }
 import ./logging
 import ./main { play }
-import ./plantings
-import ./rounds { ListedStop }
 import ./rule
 import ./summary
-import ./testing/accounts { joined, signed_in }
 import ./testing/clock { move_clock_to }
 import ./testing/entries { correct, fill, rain, run, set_struck }
-import ./testing/town { add_park, planting, stop }
-import ./trees
-import ./trucks { TruckDetails }
+import ./testing/town { stop, town_with_full_tanks }
+import ./trucks
 
 with scenarios
 
-// Sue is the supervisor, and Ann and Bo are crew. The rest are ids.
-pub data DryTown {
-  sue: TestClient,
-  ann: TestClient,
-  bo: TestClient,
-  heron: Text,
-  newt: Text,
-  otter: Text,
-  mill: Text,
-  ash: Text,
-}
-
-pub fn dry_town() -> DryTown {
-  sue = signed_in("admin")
-
-  // The trucks aren't added in order of name.
-  (otter, newt, heron) =
-    (full_truck(sue, "Otter"), full_truck(sue, "Newt"), full_truck(sue, "Heron"))
-  (mill, ash) = (add_park(sue, "Mill", 1.0), add_park(sue, "Ash", 9.0))
-  sue.send(Server.plantings.add(mill, planting(101, 130, "Oak", :medium, 30)))
-  sue.send(Server.plantings.add(ash, planting(201, 220, "Oak", :medium, 30)))
-  DryTown { sue, ann: joined("ann"), bo: joined("bo"), heron, newt, otter, mill, ash }
-}
-
-fn full_truck(sue: TestClient, name: Name) -> Text {
-  id = sue.send(Server.trucks.add(TruckDetails { name, capacity: 2_000 }))
-  _ = sue.send(Server.logging.add(fill(id, 2_000)))
-  id
-}
-
-// Has Ann take Mill 101–120 for Heron, and returns the stop's id.
-pub fn DryTown.send_heron(self) -> Text {
-  @ann.send(Server.stops.add(stop(@heron, @mill, 101, 120)))
-}
-
-pub fn DryTown.resize(self, truck_id: Text, name: Name, capacity: units.Liters) {
-  was = TruckDetails { name, capacity: 2_000 }
-  _ = @sue.send(Server.trucks.update(truck_id, Edit.of(was, TruckDetails { name, capacity })))
-}
-
-// Returns a line for each of the truck's stops.
-pub fn DryTown.round(self, truck_id: Str) -> List<Text> {
-  shown = @bo.send(Server.rounds.board()).rounds.first_where(it => it.truck_id == truck_id)
-  (shown else panic("no such truck")).stops.map(described)
-}
-
-fn described(listed: ListedStop) -> Text {
-  runs = listed.runs.map(it => "{it.tags.label()} at {it.condition.need}, ").join("")
-  "{listed.park}: {runs}{listed.liters} L{if listed.needs_fill { ", fill first" } else { "" }}"
-}
-
-pub fn DryTown.untaken(self) -> Tenths { @bo.send(Server.rounds.board()).untaken_loads }
-
 test "a stop takes its trees, and changes no shortfall or tank" {
   play(() => {
-    town = dry_town()
+    town = town_with_full_tanks()
     before = (town.bo.send(Server.summary.overall()), town.bo.send(Server.trucks.list()))
     expect before.0.shortfall.tankloads == 2.5 and town.untaken() == 2.5
     _ = town.send_heron()
@@ -89,7 +25,7 @@ test "a stop takes its trees, and changes no shortfall or tank" {
 
 test "a stop is refused whole, naming the truck, if one of its trees is in a stop" {
   play(() => {
-    town = dry_town()
+    town = town_with_full_tanks()
     _ = town.ann.send(Server.stops.add(stop(town.heron, town.mill, 120, 130)))
 
     // The truck is named even if there's another reason too.
@@ -115,31 +51,24 @@ test "a stop is refused whole if it's no longer what was offered" {
     (Mishap.smaller_tank, "needs 2,000 L, which is more than Heron's tank holds"),
   )
   play(() => {
-    town = dry_town()
+    town = town_with_full_tanks()
     match mishap {
       :watered => _ = town.bo.send(Server.logging.add(run(town.newt, 120, 120, 51)))
-      :written_off => town.sue.send(Server.trees.set_written_off(120, true))
+      :written_off => town.write_off([120])
       :removed | :moved => town.remove_from_mill(120, 120)
-      :smaller_tank => town.resize(town.heron, "Heron", 1_999)
+      :smaller_tank => town.resize(town.heron, 1_999)
     }
 
-    if mishap is :moved {
-      town.sue.send(Server.plantings.add(town.ash, planting(120, 120, "Oak", :medium, 30)))
-    }
+    if mishap is :moved { town.plant_oaks(town.ash, 120, 120) }
 
     expect town.send_heron() fails e and e.message.contains(reason)
     expect town.round(town.heron).is_empty()
   })
 }
 
-fn DryTown.remove_from_mill(self, first: Tag, last: Tag) {
-  seen = Seen.of(@sue.send(Server.plantings.list(@mill))[0])
-  @sue.send(Server.plantings.remove(seen, TagRange { first, last }))
-}
-
 test "a stop follows any truck's runs, and one that's struck out" {
   play(() => {
-    town = dry_town()
+    town = town_with_full_tanks()
     _ = town.send_heron()
     newts = town.bo.send(Server.logging.add(run(town.newt, 101, 105, 100)))
     expect town.round(town.heron) == ["Mill: 106–120 at 100, 1500 L"]
@@ -152,7 +81,7 @@ test "a stop follows any truck's runs, and one that's struck out" {
 
 test "rain closes a stop, and correcting it opens the stop again" {
   play(() => {
-    town = dry_town()
+    town = town_with_full_tanks()
     _ = town.send_heron()
     shower = town.sue.send(Server.logging.add(rain(town.mill, 24.0)))
     expect town.round(town.heron) == ["Mill: 0 L"]
@@ -163,14 +92,14 @@ test "rain closes a stop, and correcting it opens the stop again" {
 
 test "a tree that's written off stays in its stop, and one that's removed leaves for good" {
   play(() => {
-    town = dry_town()
+    town = town_with_full_tanks()
     _ = town.send_heron()
-    town.sue.send(Server.trees.set_written_off(101, true))
+    town.write_off([101])
     town.remove_from_mill(116, 120)
     expect town.round(town.heron) == ["Mill: 102–115 at 100, 1400 L"]
-    town.sue.send(Server.trees.set_written_off(101, false))
+    town.revive(101)
     park_id = each(town.ash, town.mill)
-    town.sue.send(Server.plantings.add(park_id, planting(116, 120, "Oak", :medium, 30)))
+    town.plant_oaks(park_id, 116, 120)
     expect town.round(town.heron) == ["Mill: 101–115 at 100, 1500 L"] and town.untaken() == 1.8
     _ = town.bo.send(Server.stops.add(stop(town.newt, park_id, 116, 120)))
   })
@@ -178,7 +107,7 @@ test "a tree that's written off stays in its stop, and one that's removed leaves
 
 test "a stop that needs more than is left starts from a full tank" {
   play(() => {
-    town = dry_town()
+    town = town_with_full_tanks()
     _ = town.ann.send(Server.logging.add(fill(town.heron, 500)))  // The log now says 2,500 L.
     for (first, last) in [(101, 112), (113, 121), (122, 130)] {
       _ = town.ann.send(Server.stops.add(stop(town.heron, town.mill, first, last)))
@@ -189,14 +118,14 @@ test "a stop that needs more than is left starts from a full tank" {
       == [false, true, false, false]
 
     // The first stop has now outgrown the tank, and leaves nothing for the second.
-    town.resize(town.heron, "Heron", 1_100)
+    town.resize(town.heron, 1_100)
     expect town.round(town.heron).map(it => it.ends_with("fill first")) == [true, true, true, false]
   })
 }
 
 test "whoever added a stop, or a supervisor, can release it" {
   play(() => {
-    town = dry_town()
+    town = town_with_full_tanks()
     id = town.send_heron()
     expect town.bo.send(Server.stops.release(id)) fails e and e.kind is :forbidden
     each(town.ann, town.sue).send(Server.stops.release(id))
@@ -211,7 +140,7 @@ test "whoever added a stop, or a supervisor, can release it" {
 
 test "a stop survives a restart, ends at midnight, and isn't brought back by another time zone" {
   play(() => {
-    town = dry_town()
+    town = town_with_full_tanks()
     move_clock_to("01T23:00:00")
     _ = town.send_heron()
     kill()
@@ -245,7 +174,7 @@ test "a stop ends at the parks' own midnight, however long the day is" {
     ("Asia/Beirut", "27T12:00:00", "27T21:59:59", "27T22:00:00"),
   )
   play(() => {
-    town = dry_town()
+    town = town_with_full_tanks()
     town.sue.send(Server.rule.set_time_zone(time_zone))
     move_clock_to(taken_at)
     _ = town.send_heron()

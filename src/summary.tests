@@ -1,4 +1,4 @@
-// Each figure here is worked out by hand, from the table at the top of testing/town.tests.
+// Each figure here is worked out by hand, from `small_town`'s table in testing/town.tests.
 import calls { Edit }
 import test_tabs { BrowserTab, css }
 import server/scenarios { becomes_true, move_clock, wait }
@@ -22,8 +22,8 @@ test "the summary follows entries as they arrive" {
     town = small_town()
     tab = town.sue.open_tab("/")
     expect table_of(tab)
-      == "Ash Field | 20 of 20 short | 201–220 150 L each | 1.5 | "
-        + "Mill Green | 10 of 15 short | 101–110 60 L each | 111–115 10 L each | 0.3"
+      == "Ash | 20 of 20 short | 201–220 150 L each | 1.5 | "
+        + "Mill | 10 of 15 short | 101–110 60 L each | 111–115 10 L each | 0.3"
     expect tab.is_visible("1.8 tankloads")
     expect tab.is_visible("30 trees are short of water, by 3,600 L. A tankload is 2,000 L.")
 
@@ -31,8 +31,8 @@ test "the summary follows entries as they arrive" {
     _ = (town.log(fill(town.heron, 3_000)), town.log(run(town.heron, 201, 217, 120)))
     expect becomes_true(5s, () => tab.is_visible("0.6 tankloads"))
     expect table_of(tab)
-      == "Mill Green | 10 of 15 short | 101–110 60 L each | 111–115 10 L each | 0.3 | "
-        + "Ash Field | 3 of 20 short | 218–220 150 L each | 201–217 30 L each | 0.3"
+      == "Mill | 10 of 15 short | 101–110 60 L each | 111–115 10 L each | 0.3 | "
+        + "Ash | 3 of 20 short | 218–220 150 L each | 201–217 30 L each | 0.3"
     expect [".parched", ".thirsty", ".fine"].map(it => tab.count(css(".thirstiest {it}")))
       == [1, 1, 2]
   })
@@ -72,8 +72,8 @@ test "entries give the same summary whether they're logged promptly or days late
     // The watered limes go 50, 65, 20 and 50, and the others 150, 105 and 135. The rowans have
     // reached 20 when the rain takes off 15, and then gain 10.
     expect table_of(town.ann.open_tab("/"))
-      == "Ash Field | 10 of 20 short | 211–220 135 L each | 201–210 50 L each | 0.7 | "
-        + "Mill Green | 0 of 15 short | 111–115 15 L each | 101–110 20 L each | 0.0"
+      == "Ash | 10 of 20 short | 211–220 135 L each | 201–210 50 L each | 0.7 | "
+        + "Mill | 0 of 15 short | 111–115 15 L each | 101–110 20 L each | 0.0"
   })
 }
 

@@ -4,9 +4,8 @@ import server/scenarios { TestClient }
 import ./main { play }
 import ./plantings
 import ./testing/accounts { signed_in }
-import ./testing/town { add_park, parched_town, planting }
+import ./testing/town { add_park, add_truck, parched_town, planting }
 import ./trees
-import ./trucks { TruckDetails }
 
 with scenarios, test_tabs
 
@@ -39,9 +38,7 @@ fn numbered(noun: Str, count: Size) -> List<Text> {
 }
 
 fn add_trucks(sue: TestClient, count: Size) {
-  for name in numbered("Truck", count) {
-    _ = sue.send(Server.trucks.add(TruckDetails { name, capacity: 2_000 }))
-  }
+  for name in numbered("Truck", count) { _ = add_truck(sue, name) }
 }
 
 // Limes and oaks by turns, so that each tag from 1 to `count` is a planting of its own.
@@ -168,7 +165,7 @@ test "no button in a table covers another, or its row's title, at any width from
   play(() => {
     (sue, name) = (signed_in("admin"), "Wide".repeat(10))
     add_trucks(sue, 2)
-    _ = sue.send(Server.trucks.add(TruckDetails { name, capacity: 2_000 }))
+    _ = add_truck(sue, name)
     park_id = add_park(sue, name, 1.0)
     plant_by_turns(sue, park_id, 2)
     sue.send(Server.plantings.add(park_id, planting(999_999_998, 999_999_999, name, :medium, 30)))

@@ -30,8 +30,7 @@ test "a tree's screen shows how its need built up, and just the entries that rea
     expect tab.texts(css(".chart .muted")) == ["23", "24", "25", "26", "27", "28", "1"]
     expect tab.texts(css(".chart .figure")) == ["0", "10", "20", "5", "15", "20", "30"]
     expect tab.attribute(css(".chart li:last-child div"), "style")?.contains("36px") == true
-    expect tab.texts(css(".entry strong"))
-      == ["Rain on Mill Green", "Watered 101–103 in Mill Green"]
+    expect tab.texts(css(".entry strong")) == ["Rain on Mill", "Watered 101–103 in Mill"]
     tab.visit("/trees/999")
     expect tab.is_visible("No tree has the tag 999.")
   })
@@ -49,7 +48,7 @@ test "a tree that's written off leaves the summary, and can't be watered by a la
     _ = town.log(run(town.otter, 101, 110, 5), ago: 1h)
     expect town.ann.open_tab("/").texts(css(".thirstiest"))[1..]
       == ["101–104 55 L each", "106–110 55 L each"]
-    tab.click("Mill Green")
+    tab.click("Mill")
     expect tab.texts(css(".lost a")) == ["105"] and tab.is_visible("9 of 14")
     tab.click("105")
     tab.click("It's alive after all")
