@@ -1,8 +1,6 @@
-// Logging work through the page.
-import test_server { every_time }
-import test_tabs { BrowserTab, css }
-import server/scenarios { becomes_true, kill, move_clock, start, wait }
-import ./log
+// Logging work through the page. What an outage does to that is in lost_replies/new_entries.tests.
+import test_tabs { css }
+import server/scenarios { becomes_true, wait }
 import ./main { play }
 import ./testing/entries { dump, fill }
 import ./testing/forms { type_run }
@@ -82,18 +80,6 @@ test "the supervisor logs yesterday's rain, which a crew isn't offered" {
   })
 }
 
-test "a fill is logged once, whatever the network does" {
-  play(() => {
-    town = small_town()
-    tab = town.ann.open_tab("/")
-    tab.click("Fill Heron")
-    tab.set_network(each(:lost_request(1), :lost_reply(1), :repeat(5s)))
-    tab.click("Log it")
-    wait(45s)
-    expect town.balance(town.heron).loaded == 3_000 and not tab.is_visible("Log it")
-  })
-}
-
 test "a tank that looks too full is flagged until the missing entry comes" {
   play(() => {
     town = small_town()
@@ -106,87 +92,4 @@ test "a tank that looks too full is flagged until the missing entry comes" {
     _ = town.log(dump(town.otter, 500), ago: 1h)
     expect becomes_true(5s, () => tab.count(css(".truck .warning")) == 0)
   })
-}
-
-test "a driver with no signal can fill in a run, which is saved when the signal is back" {
-  play(() => {
-    town = small_town()
-    _ = town.log(fill(town.otter, 600))
-    tab = town.ann.open_tab("/")
-    tab.set_network(:offline)
-    type_run(tab, "Otter", "101", "110", "50")
-    tab.click("Log it")
-    wait(10s)
-    tab.set_network(:ok)
-    expect becomes_true(20s, () => tab.is_visible("100 L of 2,000"))
-  })
-}
-
-test "a run that can't be sent until the next day still counts from when it was done" {
-  play(() => {
-    town = small_town()
-    _ = town.log(fill(town.otter, 800))
-    tab = town.ann.open_tab("/")
-    type_run(tab, "Otter", "101", "110", "80")
-    tab.set_network(:offline)
-    tab.click("Log it")
-    wait(1m)
-    move_clock(22h)
-    tab.set_network(:ok)
-    wait(1m)
-    tab.click("Log it")
-    expect tab.texts(css(".thirstiest")).has("101–110 10 L each")
-    expect tab.is_visible("9:00 AM · ann · entry 2") and tab.is_visible("Logged 22h 2m later")
-  })
-}
-
-type Outage = no_signal | requests_lost | replies_lost | replies_then_signal_lost | server_down
-
-test "whatever holds an entry up, it's saved once, and counts from the first press" {
-  (button, label, amount) = each(
-    ("Fill Otter", "Liters loaded", "70"),
-    ("Dump from Otter", "Liters dumped", "70"),
-    ("Log rain", "Millimeters since the last reading", "7"),
-  )
-  outage =
-    each(Outage.no_signal, :requests_lost, :replies_lost, :replies_then_signal_lost, :server_down)
-  play(() => {
-    town = small_town()
-    _ = town.log(fill(town.otter, 600))
-    tab = town.sue.open_tab("/")
-    tab.click(button)
-    tab.type(label, amount)
-    move_clock(20m)
-    pressed_at = Clock.now().round_down(1m)
-    match outage {
-      :no_signal => tab.set_network(:offline)
-      :requests_lost => tab.set_network(:lost_request(every_time), only: "/_calls/")
-      :replies_lost | :replies_then_signal_lost => tab.set_network(:lost_reply(every_time))
-      :server_down => kill()
-    }
-
-    keep_pressing(tab)
-    if outage is :replies_then_signal_lost {
-      tab.set_network(:offline)
-      keep_pressing(tab)
-    }
-
-    if outage is :server_down { start([]) }
-    tab.set_network(:ok)
-    wait(1m)
-    keep_pressing(tab)
-    logged = town.sue.send(Server.log.page(:mine, 1)).entries
-    expect logged.map(it => it.says.report.at) == [pressed_at] and not tab.is_visible("Log it")
-  })
-}
-
-fn keep_pressing(tab: BrowserTab) {
-  for _ in 0..2 {
-    if tab.is_visible("Log it") and tab.count(css("form[aria-busy=true]")) == 0 {
-      tab.click("Log it")
-    }
-
-    wait(1m)
-    move_clock(3h)
-  }
 }

@@ -1,5 +1,6 @@
 // Scenes run the real main on a simulated network, disk and clock. Their helpers are in testing/.
 import server/scenarios
+import ./testing/accounts { joined }  // so that stet eval has it
 
 // Starts the server and runs a scene.
 pub fn play(scene: fn()) {

@@ -1,23 +1,24 @@
-// Changes that are saved unheard, and are then made again. Each scene starts at 09:00 on a Monday.
+// Changes other than new entries that get no answer and are made again, with their figures worked
+// out by hand. These include the ones that have since ended or are now refused, and a password.
 import test_server { every_time }
 import test_tabs { BrowserTab, css, role }
 import server/scenarios { anonymous, as_user, wait }
-import ./account
-import ./advice
-import ./logging
-import ./main { play }
-import ./people
-import ./rounds
-import ./stops
-import ./summary
-import ./testing/accounts { sign_in_by_form }
-import ./testing/clock { let_pass, move_clock_to }
-import ./testing/entries { correct, fill, run }
-import ./testing/forms { show_plan }
-import ./testing/outages { press, press_during, press_unheard, says_saved }
-import ./testing/town { Town, parched_town, stop }
-import ./trees
-import ./trucks
+import ../account
+import ../advice
+import ../logging
+import ../main { play }
+import ../people
+import ../rounds
+import ../stops
+import ../summary
+import ../testing/accounts { sign_in_by_form }
+import ../testing/clock { let_pass, move_clock_to }
+import ../testing/entries { correct, fill, run }
+import ../testing/forms { show_plan }
+import ../testing/outages { press, press_during, press_unheard, says_saved }
+import ../testing/town { Town, parched_town, stop }
+import ../trees
+import ../trucks
 
 with scenarios, test_tabs
 

@@ -1,25 +1,25 @@
-// Every change that can be undone is pressed in an outage, and then made again. New entries are in
-// resending.tests.
+// Every change that can be undone, from one table. Each is pressed in an outage, and then made
+// again once it has been undone, if it never arrived, and while it still stands.
 import calls { Edit, Seen }
 import test_server { every_time }
 import test_tabs { BrowserTab, css, open_blank_tab, role }
 import server/scenarios { Checkpoint, checkpoint, wait }
-import ../share/thirst_rule { usual_rule }
-import ./log
-import ./main { play }
-import ./parks { ParkDetails }
-import ./people { Person }
-import ./plantings { Planting, Stock }
-import ./rounds
-import ./rule
-import ./stops
-import ./testing/accounts { id_of, sign_in_by_form }
-import ./testing/clock { let_pass }
-import ./testing/entries { correct, fill, run, set_struck }
-import ./testing/outages { press, press_during, press_unheard }
-import ./testing/town { Town, parched_town, planting }
-import ./trees
-import ./trucks { TruckDetails }
+import ../../share/thirst_rule { usual_rule }
+import ../log
+import ../main { play }
+import ../parks { ParkDetails }
+import ../people { Person }
+import ../plantings { Planting, Stock }
+import ../rounds
+import ../rule
+import ../stops
+import ../testing/accounts { id_of, sign_in_by_form }
+import ../testing/clock { let_pass }
+import ../testing/entries { correct, fill, run, set_struck }
+import ../testing/outages { press, press_during, press_unheard }
+import ../testing/town { Town, parched_town, planting }
+import ../trees
+import ../trucks { TruckDetails }
 
 with scenarios, test_tabs
 
