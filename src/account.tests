@@ -1,7 +1,8 @@
 import test_tabs { open_tab }
-import server/scenarios { anonymous }
+import server/scenarios { TestClient, anonymous }
+import ./log
 import ./main { play }
-import ./testing/accounts { joined, sign_in_by_form }
+import ./testing/accounts { joined, sign_in_by_form, signed_in }
 
 test "signing in takes the right password, which its owner can change" with scenarios, test_tabs {
   play(() => {
@@ -24,5 +25,15 @@ test "nobody joins without an invitation" with scenarios {
     reply = anonymous().post("/_calls/account/join", "\{{details}{code}}")
     expect reply.status() == 403 and reply.contains("You need an invitation to join.")
     expect anonymous().send(Server.account.sign_in("bo@example.com", "a-password")) fails _
+  })
+}
+
+test "an account's 21st sign-in ends its first" with scenarios {
+  play(() => {
+    var devices: List<TestClient> = [joined("ann")]
+    for _ in 0..20 { devices.push(signed_in("ann")) }
+    reading = Server.log.page(:everything, 1)
+    expect devices[0].send(reading) fails e and e.kind is :signed_out
+    for device in devices[1..] { expect device.send(reading).entries.is_empty() }
   })
 }

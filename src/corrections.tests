@@ -7,6 +7,8 @@ import ./logging
 import ./main { play }
 import ./people
 import ./plantings
+import ./summary { Shortfall }
+import ./tank { Balance }
 import ./testing/accounts { invited }
 import ./testing/entries { correct, dump, fill, rain, run, set_struck }
 import ./testing/town { parched_town, planting, small_town }
@@ -312,7 +314,63 @@ test "a strike goes by who made it, whatever role they have now" {
   })
 }
 
+test "a fill and its run that name the wrong truck are mended by logging the run again" {
+  play(() => {
+    town = parched_town()
+    _ = town.log(fill(town.otter, 2_000), ago: 2h)
+    _ = town.log(run(town.otter, 101, 120, 100), ago: 1h)
+    expect correct(town.ann, 1, fill(town.heron, 2_000)) fails e
+      and e.message.contains("Otter 2,000 L short for entry 2")
+    expect correct(town.ann, 2, run(town.heron, 101, 120, 100)) fails e
+      and e.message.contains("2,000 L more than Heron")
+
+    set_struck(town.ann, 2, true)
+    correct(town.ann, 1, fill(town.heron, 2_000))
+    expect set_struck(town.ann, 2, false) fails e and e.message.contains("2,000 L more than Otter")
+    expect town.log(run(town.heron, 101, 120, 100), ago: 1h) == 3
+    expect town.balance(town.otter) == Balance {}
+    expect town.balance(town.heron) == Balance { loaded: 2_000, poured: 2_000 }
+    expect town.shortfall() == 2.0
+  })
+}
+
+test "a late run waits until another driver has corrected the dump that took its water" {
+  play(() => {
+    town = parched_town()
+    _ = town.log(fill(town.otter, 2_000), ago: 3h)
+    _ = town.bo.send(Server.logging.add(dump(town.otter, 2_000), Clock.now() - 1h))
+    expect town.log(run(town.otter, 101, 115, 100), ago: 2h) fails e
+      and e.message == "That would leave Otter 1,500 L short for entry 2, so nothing was saved."
+    expect not is_permitted(() => correct(town.ann, 2, dump(town.otter, 500)))
+
+    correct(town.bo, 2, dump(town.otter, 500))
+    _ = town.log(run(town.otter, 101, 115, 100), ago: 2h)
+    expect town.balance(town.otter) == Balance { loaded: 2_000, poured: 1_500, dumped: 500 }
+    expect town.ann.send(Server.summary.overall()).shortfall
+      == Shortfall { trees: 45, liters: 4_500, tankloads: 2.3 }
+  })
+}
+
 // ## Through the page
+
+test "a crew that strikes an entry out as its 50th change can't restore it, and isn't told why"
+    with test_tabs {
+  play(() => {
+    town = parched_town()
+    _ = (town.log(fill(town.otter, 2_000)), town.log(dump(town.otter, 100)))
+    for liters in 1..=49 { correct(town.ann, 2, dump(town.otter, liters)) }
+    set_struck(town.ann, 2, true)
+    tab = town.ann.open_tab("/entries/2")
+    expect tab.is_visible("This entry is struck out, so it counts for nothing.")
+    expect not tab.is_visible("Restore") and not tab.screen().contains("only a supervisor")
+    expect set_struck(town.ann, 2, false) fails e
+      and e.message
+        == "This entry has been corrected so often that only a supervisor can change it."
+
+    set_struck(town.sue, 2, false)
+    expect town.version_count(2) == 52 and town.aboard(town.otter) == 1_951
+  })
+}
 
 test "a crew is told that only a supervisor can restore what she struck out" with test_tabs {
   play(() => {

@@ -4,12 +4,13 @@ import test_tabs { BrowserTab, css }
 import server/scenarios { wait }
 import ./logging
 import ./main { play }
+import ./rounds
 import ./sample
 import ./stops
 import ./testing/accounts { signed_in }
-import ./testing/entries { run }
+import ./testing/entries { fill, run }
 import ./testing/forms { show_plan }
-import ./testing/town { stop, town_with_full_tanks }
+import ./testing/town { parched_town, stop, town_with_full_tanks }
 import ./trucks { TruckDetails }
 
 with scenarios, test_tabs
@@ -149,5 +150,24 @@ test "a crew sees the rounds, but can't plan" {
     expect town.bo.send(Server.plan.preview([])) fails e and e.kind is :forbidden
     expect town.bo.send(Server.plan.save([stop(town.newt, town.ash, 201, 220)])) fails e
       and e.kind is :forbidden
+  })
+}
+
+test "a crew can't release a planned stop, but another truck's run finishes it" {
+  play(() => {
+    town = parched_town()
+    office = town.sue.open_tab("/rounds")
+    show_plan(office, otter: 1)
+    office.click("Save the plan")
+    tab = town.ann.open_tab("/rounds")
+    expect rounds_in(tab) == "Heron Newt Otter Mill Fill first 101–120"
+    expect office.is_visible("Release Otter's stop 1") and not tab.screen().contains("Release")
+    planned = town.ann.send(Server.rounds.board()).rounds.flat_map(it => copy it.stops)
+    expect town.ann.send(Server.stops.release(planned[0].id)) fails e
+      and e.message == "Only whoever added a stop, or a supervisor, can release it."
+
+    _ = (town.log(fill(town.heron, 2_000)), town.log(run(town.heron, 101, 120, 100)))
+    wait(5s)
+    expect rounds_in(tab) == "Heron Newt Otter Mill Done"
   })
 }

@@ -9,9 +9,11 @@ import ./log
 import ./logging
 import ./main { play }
 import ./plantings
-import ./testing/entries { correct, dump, run, set_struck }
+import ./summary
+import ./testing/entries { correct, dump, fill, run, set_struck }
 import ./testing/forms { type_run }
-import ./testing/town { Town, planting, town_with_dead_trees }
+import ./testing/town { Town, parched_town, planting, town_with_dead_trees }
+import ./trees
 
 with scenarios, test_tabs
 
@@ -273,6 +275,24 @@ test "a tree that a run skips can't be removed, since the run still names it" {
     seen = Seen.of(planting(101, 130, "Oak", :medium, 30))
     expect town.sue.send(Server.plantings.remove(seen, TagRange { first: 105, last: 105 })) fails e
       and e.message == "Entry 2 skips some of these trees, so they can't be removed."
+  })
+}
+
+test "a restored run still skips a tag that has a new tree" {
+  play(() => {
+    town = parched_town()
+    town.write_off([105])
+    _ = (town.log(fill(town.otter, 2_000)), town.log(run(town.otter, 101, 110, 100)))
+    set_struck(town.ann, 2, true)
+    town.remove_from_mill(105, 105)
+    town.plant_oaks(town.mill, 105, 105)
+
+    set_struck(town.ann, 2, false)
+    expect town.versions(2)[2] == "101–110, 900 L, not 105" and town.aboard(town.otter) == 1_100
+    condition = town.ann.send(Server.trees.story(105)).condition
+    expect condition.need == 100 and condition.last_watered is none
+    short = town.ann.send(Server.summary.of_park(town.mill)).shortfall
+    expect short.trees == 21 and short.liters == 2_100
   })
 }
 

@@ -168,6 +168,27 @@ test "a correction with a reason adds one version, however often it's pressed af
   })
 }
 
+test "a correction that's left open after a lost reply follows someone else's, and asks twice" {
+  play(() => {
+    town = parched_town()
+    tab = town.ann.open_tab("/entries/{town.log(fill(town.otter, 2_000))}")
+    type_correction(tab, "1500")
+    press_unheard(tab, "Save the correction")
+    correct(town.sue, 1, fill(town.otter, 1_800))
+    wait(10s)
+    expect tab.value("Liters loaded") == "1800"
+    for _ in 0..2 {
+      tab.click("Save the correction")
+      wait(1s)
+      expect tab.has_text(css("form"), "check") and tab.has_text(css("form"), "again")
+    }
+
+    tab.click("Save the correction")
+    expect not tab.is_visible(role(:dialog))
+    expect town.version_count(1) == 3 and town.aboard(town.otter) == 1_800
+  })
+}
+
 test "a strike that got no answer is still stopped once by someone else's correction" {
   play(() => {
     town = parched_town()
