@@ -1,11 +1,12 @@
 // Who may do what. Everyone who is signed in may read every row, and an export that's only for
 // supervisors takes `Staff`.
 import calls
-import ../share/tags { Tag }
+import ../share/tags
 import ../share/work { Work }
 import ./entry { Entry, crew_correction_limit }
 import ./roles
-import ./state { Park, State, Stop, Tree, Truck }
+import ./state { State, Stop }
+import ./lookup
 
 pub fn check_may_log(rank: Int, done: Work) {
   if done is :rain(_) and not roles.is_supervisor(rank) {
@@ -42,7 +43,7 @@ pub fn restoration_refusal(rank: Int, saved: Entry) -> Str? {
 }
 
 pub fn to_correct(db: State, user_id: Str, rank: Int, number: Int) -> Entry {
-  saved = logged(db, number)
+  saved = lookup.entry(db, number)
   if correction_refusal(user_id, rank, saved) is some(reason) { fail calls.forbidden(reason) }
   saved
 }
@@ -56,20 +57,4 @@ pub fn check_may_release(db: State, user_id: Str, rank: Int, stop_id: Str) {
   if not may_release(user_id, rank, stop) {
     fail calls.forbidden("Only whoever added a stop, or a supervisor, can release it.")
   }
-}
-
-pub fn truck(db: State, id: Str) -> Truck {
-  db.trucks.get(id) else fail calls.not_found("There's no such truck.")
-}
-
-pub fn park(db: State, id: Str) -> Park {
-  db.parks.get(id) else fail calls.not_found("There's no such park.")
-}
-
-pub fn tree(db: State, tag: Tag) -> Tree {
-  db.trees.get(tag) else fail calls.not_found("No tree has the tag {tag}.")
-}
-
-pub fn logged(db: State, number: Int) -> Entry {
-  db.entries.get(number) else fail calls.not_found("The log has no entry {number}.")
 }

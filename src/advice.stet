@@ -8,6 +8,7 @@ import ./rounds { Round, UntakenPark }
 import ./state { State }
 import ./summary
 import ./survey { Condition, LivingTree, Stretch }
+import ./lookup
 
 // A stop that a truck could take: a park, and the runs that would bring its thirstiest trees right
 // up to date. They're in tag order, since a driver works along the row.
@@ -74,7 +75,7 @@ export query for_truck(user: User, db: State, now: Now, chosen_id: Text, start: 
     copy try db.trucks.all().keys().first()
   }
 
-  capacity = access.truck(db, truck_id).capacity
+  capacity = lookup.truck(db, truck_id).capacity
   overall = summary.summarize(db, now)
   round = rounds.round_of(user, db, now, overall.parks, truck_id)
   park_id: Text? = match start {
@@ -86,7 +87,7 @@ export query for_truck(user: User, db: State, now: Now, chosen_id: Text, start: 
     :park(id) => id
   }
 
-  park = if park_id is some(id) { some(access.park(db, id)) } else { none }
+  park = if park_id is some(id) { some(lookup.park(db, id)) } else { none }
   (position, parks) = (park?.position else yard, rounds.untaken(db, now, overall.parks))
   needs_fill = best_stops(parks, position, round.left).is_empty()
     and not best_stops(parks, position, capacity).is_empty()

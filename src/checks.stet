@@ -7,6 +7,7 @@ import ../share/work { Report, Run, Work }
 import ./access
 import ./calendar { Calendar }
 import ./state { State }
+import ./lookup
 
 // Whether a report makes sense, leaving aside whether the truck had the water. A correction may
 // repeat what its entry says, which is `standing`, even if the setup has since changed.
@@ -97,7 +98,7 @@ pub fn check_report(db: State, report: Report, now: Moment, standing: Report?) {
       check_trees(db, run, report.at, standing)
       check_size(db, run.truck_id, report, standing)
     }
-    :rain(reading) => if reading.park_id is some(id) { _ = access.park(db, id) }
+    :rain(reading) => if reading.park_id is some(id) { _ = lookup.park(db, id) }
   }
 }
 
@@ -111,7 +112,7 @@ fn check_size(db: State, truck_id: Str, report: Report, standing: Report?) {
   proved require report.work.truck_id() == truck_id
   claim succeeds == could_carry(db, truck_id, report, standing)
 
-  truck = access.truck(db, truck_id)
+  truck = lookup.truck(db, truck_id)
   if report.work.liters() <= truck.capacity { return }
   if standing is some(was) and report.stays_within(was) { return }
   hint = if report.work is :run(_) {
@@ -126,9 +127,9 @@ fn check_size(db: State, truck_id: Str, report: Report, standing: Report?) {
 fn check_trees(db: State, run: Run, at: Moment, standing: Report?) {
   claim succeeds == could_water(db, run, at, standing)
 
-  (park_id, day) = (access.tree(db, run.tags.first).park_id, Calendar(db.rule).date(at))
+  (park_id, day) = (lookup.tree(db, run.tags.first).park_id, Calendar(db.rule).date(at))
   for tag in run.tags.first..=run.tags.last {
-    tree = access.tree(db, tag)
+    tree = lookup.tree(db, tag)
     if tree.park_id != park_id {
       fail calls.invalid("Tree {tag} is in another park. Log a run for each park.")
     }
@@ -168,7 +169,7 @@ pub fn check_tank(db: State, number: Int, report: Report) {
 
   truck_id = report.work.truck_id() else return
   short = db.overdraft(truck_id) else return
-  name = access.truck(db, truck_id).name
+  name = lookup.truck(db, truck_id).name
   draws = draws_at(db, truck_id, short.at)
   fail calls.invalid(
     if draws.has(number) {

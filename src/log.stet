@@ -9,6 +9,7 @@ import ./calendar { Calendar }
 import ./entry { Entry }
 import ./gauges { Gauge }
 import ./state { State }
+import ./lookup
 
 // A report, with the names of the truck and the park that it's about.
 pub data NamedReport { report: Report, truck: Text?, park: Text? }
@@ -62,7 +63,7 @@ export query page(user: User, db: State, filter: Filter, number: Int) -> LogPage
   on_page = matching[(shown - 1) * page_size..min(shown * page_size, matching.size)]
   var entries = on_page.map(it => listed(db, it))
   if filter is :tree(tag) {
-    mark_set_aside(edit entries, db, access.tree(db, tag).park_id, matching)
+    mark_set_aside(edit entries, db, lookup.tree(db, tag).park_id, matching)
   }
 
   LogPage { entries, number: shown, page_count }
@@ -79,7 +80,7 @@ fn mark_set_aside(edit entries: List<ListedEntry>, db: State, park_id: Str, numb
 }
 
 fn dated_reading(db: State, days: Calendar, number: Int) -> (DayNumber, Reading)? {
-  saved = access.logged(db, number)
+  saved = lookup.entry(db, number)
   :rain(reading) = saved.report().work else return none
   if saved.is_struck() { none } else { (days.date(saved.report().at).day_number(), reading) }
 }
@@ -92,14 +93,14 @@ fn Filter.lets_through(self, db: State, user: User, saved: Entry) -> Bool {
     :truck(id) => saved.report().work.truck_id() == id
     :tree(tag) => match saved.report().work {
       :run(run) => run.waters(tag)
-      :rain(reading) => reading.fell_on(access.tree(db, tag).park_id)
+      :rain(reading) => reading.fell_on(lookup.tree(db, tag).park_id)
       :fill(_) | :dump(_) => false
     }
   }
 }
 
 export query history(user: User, db: State, number: Int) -> History {
-  saved = access.logged(db, number)
+  saved = lookup.entry(db, number)
   History {
     entry: listed(db, number),
     versions: versions_of(db, saved),
@@ -144,7 +145,7 @@ fn versions_of(db: State, saved: Entry) -> List<Version> {
 }
 
 fn listed(db: State, number: Int) -> ListedEntry {
-  saved = access.logged(db, number)
+  saved = lookup.entry(db, number)
   ListedEntry {
     number,
     says: named(db, saved.report()),

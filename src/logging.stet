@@ -10,6 +10,7 @@ import ./entry { Correction, Entry }
 import ./log { Revision }
 import ./roles
 import ./state { State }
+import ./lookup
 
 // Whether the entry's truck would have had enough water all along, were it added to the log.
 spec fn tank_allows(db: State, added: Entry) -> Bool {
@@ -89,7 +90,7 @@ export query saved_as(
 
 fn already_saved(db: State, form: (Text, Int), done: Work, at: Moment?, note: Note) -> Int? {
   number = try db.forms.get(form)
-  if not repeats(access.logged(db, number).original, done, at, note) {
+  if not repeats(lookup.entry(db, number).original, done, at, note) {
     fail calls.invalid(
       "This was already saved as entry {number}, before you changed it. Correct that entry instead."
     )
@@ -292,7 +293,7 @@ export query has_my_version(
   is_struck: Bool,
   reason: Note,
 ) -> Bool {
-  for version in reverse access.logged(db, number).corrections {
+  for version in reverse lookup.entry(db, number).corrections {
     if version.is_struck != is_struck { return false }
     if report is some(sent) and not repeats(version.report, sent.work, sent.at, sent.note) {
       return false
@@ -318,7 +319,7 @@ fn amend(edit db: State, number: Int, correction: Correction) {
     succeeds
   }
 
-  var saved = access.logged(db, number)
+  var saved = lookup.entry(db, number)
   earlier = copy saved.report()
   if not correction.is_struck {
     standing = if saved.is_struck() { none } else { some(earlier) }

@@ -6,6 +6,7 @@ import ../share/press { Press }
 import ../share/units { Name, Position }
 import ./access
 import ./state { Park, State }
+import ./lookup
 
 pub data ParkDetails { name: Name, position: Position }
 pub data ListedPark { key id: Text, details: ParkDetails }
@@ -38,7 +39,7 @@ export mutation update(
   change: Edit<ParkDetails>,
   _press: Press = 0,
 ) -> ParkDetails {
-  details = change.over(details_of(access.park(db, id)))
+  details = change.over(details_of(lookup.park(db, id)))
   save(edit db, id, details)
   details
 }

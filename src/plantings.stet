@@ -13,6 +13,7 @@ import ./access
 import ./calendar { Calendar }
 import ./checks
 import ./state { State, Tree }
+import ./lookup
 
 pub data Stock { species: Name, size: TreeSize = :medium, planted_on: time.Date }
 
@@ -52,14 +53,14 @@ export mutation add(
   planting: Planting,
   _press: Press = 0,
 ) {
-  _ = access.park(db, park_id)
+  _ = lookup.park(db, park_id)
   check_date(db, now, planting.stock)
   Stock { species, size, planted_on } = planting.stock
   for tag in planting.tags.first..=planting.tags.last {
     invariant keeps_trees_sound(old db, db)
 
     if db.trees.get(tag) is some(other) {
-      fail calls.invalid("Tag {tag} is already on a tree in {access.park(db, other.park_id).name}.")
+      fail calls.invalid("Tag {tag} is already on a tree in {lookup.park(db, other.park_id).name}.")
     }
 
     db.trees.insert(tag, Tree { park_id, species, size, planted_on })
@@ -90,7 +91,7 @@ export mutation update(
     invariant keeps_trees_sound(old db, db)
     invariant is_restocked(old db, db, edited.tags.first, tag - 1, edited.stock)
 
-    db.trees.put(tag, Tree { ..access.tree(db, tag), species, size, planted_on })
+    db.trees.put(tag, Tree { ..lookup.tree(db, tag), species, size, planted_on })
   }
 
   edited
@@ -128,7 +129,7 @@ export mutation remove(
 }
 
 fn saved_planting(db: State, range: TagRange) -> Planting {
-  in_park(db, access.tree(db, range.first).park_id).first_where(it => it.tags == range)
+  in_park(db, lookup.tree(db, range.first).park_id).first_where(it => it.tags == range)
     else fail calls.not_found("Trees {range.label()} have changed since you saw them.")
 }
 

@@ -8,6 +8,7 @@ import ./reckoning
 import ./state { State, Truck }
 import ./summary { ParkSummary, Summary }
 import ./survey { Stretch }
+import ./lookup
 
 pub data ListedStop {
   key id: Text,
@@ -94,7 +95,7 @@ pub fn round_of(user: User, db: State, now: Moment, parks: [ParkSummary], truck_
 
   claim if succeeds and db.trucks.row(truck_id) is some(truck) { result.left <= truck.capacity }
 
-  truck = access.truck(db, truck_id)
+  truck = lookup.truck(db, truck_id)
   var stops = List<ListedStop>(), left = Size(min(db.balance(truck_id).aboard, truck.capacity))
   rows = db.stops.all().to_list()
   for done, (id, stop) in rows {

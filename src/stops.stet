@@ -11,6 +11,7 @@ import ./reckoning { Reckoning }
 import ./roles
 import ./state { State, Stop }
 import ./survey { Survey }
+import ./lookup
 
 // A stop that someone was shown, and now asks for.
 pub data Proposal { truck_id: Text, park_id: Text, tags: List<Tag> }
@@ -135,7 +136,7 @@ fn check_untaken(db: State, tags: [Tag], now: Moment) {
 
   for tag in tags {
     if db.stop_of(tag, now) is some(other) {
-      name = access.truck(db, other.truck_id).name
+      name = lookup.truck(db, other.truck_id).name
       fail calls.invalid("Tree {tag} is already in a stop for {name}, so nothing was saved.")
     }
   }
@@ -144,7 +145,7 @@ fn check_untaken(db: State, tags: [Tag], now: Moment) {
 fn check_need(db: State, found: Survey, proposal: Proposal) {
   claim succeeds == proposal.is_needed(db, found.log)
 
-  (truck, park) = (access.truck(db, proposal.truck_id), access.park(db, proposal.park_id))
+  (truck, park) = (lookup.truck(db, proposal.truck_id), lookup.park(db, proposal.park_id))
   rain = found.rain_on(proposal.park_id)
   var liters = 0
   for done, tag in proposal.tags {
@@ -154,7 +155,7 @@ fn check_need(db: State, found: Survey, proposal: Proposal) {
 
     invariant liters == proposal.tags[..done].sum(it => need_of(db, found.log, it))
 
-    tree = access.tree(db, tag)
+    tree = lookup.tree(db, tag)
     if tree.park_id != proposal.park_id {
       fail calls.invalid("Tree {tag} isn't in {park.name}, so nothing was saved.")
     }

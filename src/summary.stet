@@ -8,6 +8,7 @@ import ./access
 import ./reckoning { Reckoning }
 import ./state { Park, State }
 import ./survey { LivingTree, Stretch, Survey }
+import ./lookup
 
 part proofs/summary
 
@@ -67,7 +68,7 @@ export query of_park(_user: User, db: State, now: Now, id: Text) -> ParkSummary 
     result.id == id and result.agrees_with(db, reckoning.of(db, now))
   }
 
-  summarize_park(db, Survey(db, now), id, access.park(db, id))
+  summarize_park(db, Survey(db, now), id, lookup.park(db, id))
 }
 
 pub fn summarize(db: State, now: Moment) -> Summary {

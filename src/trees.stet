@@ -9,6 +9,7 @@ import ./access
 import ./plantings { Stock }
 import ./state { State }
 import ./survey { Condition, Survey }
+import ./lookup
 
 // What a tree needed once a day's water and rain were in.
 pub data DayNeed { key date: time.Date, need: Int, level: Level }
@@ -26,7 +27,7 @@ pub data TreeStory {
 const days_shown = 14
 
 export query story(_user: User, db: State, now: Now, tag: Tag) -> TreeStory {
-  (tree, found) = (access.tree(db, tag), Survey(db, now))
+  (tree, found) = (lookup.tree(db, tag), Survey(db, now))
   rain = found.rain_on(tree.park_id)
   var days = List<DayNeed>()
   for ago in reverse 0..days_shown {
@@ -38,7 +39,7 @@ export query story(_user: User, db: State, now: Now, tag: Tag) -> TreeStory {
 
   TreeStory {
     park_id: tree.park_id,
-    park: access.park(db, tree.park_id).name,
+    park: lookup.park(db, tree.park_id).name,
     stock: plantings.stock_of(tree),
     is_written_off: tree.written_off_at is not none,
     condition: found.condition(tag, tree, rain),
@@ -51,7 +52,7 @@ export query written_off(_user: User, db: State, park_id: Text) -> List<Tag> {
   db.trees
     .all_with_key(it => it.park, park_id)
     .keys()
-    .filter(tag => access.tree(db, tag).written_off_at is not none)
+    .filter(tag => lookup.tree(db, tag).written_off_at is not none)
 }
 
 // A screen has these before its form opens, so that a run's total is right with no signal.
@@ -79,7 +80,7 @@ export mutation set_written_off(
 
   claim identical(db, State { ..old db, trees: db.trees })
 
-  var tree = access.tree(db, tag)
+  var tree = lookup.tree(db, tag)
   minute = now.round_down(1m)
   if not is_written_off and tree.written_off_at is some(since) and since < minute {
     tree.undone_write_offs.push(WriteOff { since, until: minute })

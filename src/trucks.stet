@@ -8,6 +8,7 @@ import ../share/units { Liters, Name }
 import ./access
 import ./state { State, Truck }
 import ./tank { Balance }
+import ./lookup
 
 pub data TruckDetails { name: Name, capacity: Liters }
 pub data ListedTruck { key id: Text, details: TruckDetails, balance: Balance }
@@ -52,7 +53,7 @@ export mutation update(
   change: Edit<TruckDetails>,
   _press: Press = 0,
 ) -> TruckDetails {
-  details = change.over(details_of(access.truck(db, id)))
+  details = change.over(details_of(lookup.truck(db, id)))
   save(edit db, id, details)
   details
 }
