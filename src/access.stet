@@ -1,12 +1,11 @@
 // Who may do what. Everyone who is signed in may read every row, and an export that's only for
 // supervisors takes `Staff`.
 import calls
-import ../share/tags
 import ../share/work { Work }
 import ./entry { Entry, crew_correction_limit }
+import ./lookup
 import ./roles
 import ./state { State, Stop }
-import ./lookup
 
 pub fn check_may_log(rank: Int, done: Work) {
   if done is :rain(_) and not roles.is_supervisor(rank) {

@@ -4,11 +4,11 @@ import ../share/tags { TagRange }
 import ../share/units { Position, Tenths, yard }
 import ./access
 import ./calendar { Calendar }
+import ./lookup
 import ./rounds { Round, UntakenPark }
 import ./state { State }
 import ./summary
 import ./survey { Condition, LivingTree, Stretch }
-import ./lookup
 
 // A stop that a truck could take: a park, and the runs that would bring its thirstiest trees right
 // up to date. They're in tag order, since a driver works along the row.
@@ -24,7 +24,7 @@ pub data Advice {
   needs_fill: Bool,
   short_liters: Int,
   untaken_liters: Int,  // What the short trees that are in no stop need.
-  stops: List<Offer>,   // Each is a different use for the same water. The best comes first.
+  stops: List<Offer>,   // The stops on offer, best first. Each is another use for the same water.
 }
 
 pub type Start = last_seen | the_yard | park(Text)
@@ -39,7 +39,7 @@ spec fn Advice.suits(self, db: State, parks: [UntakenPark]) -> Bool {
   @needs_fill == (is_too_little(@round.left, parks) and not is_too_little(truck.capacity, parks))
     and @untaken_liters == rounds.liters_in(parks)
     and @liters == (if @needs_fill { truck.capacity } else { @round.left })
-    and are_stops_for(@stops, parks, @liters)
+    and are_offers_for(@stops, parks, @liters)
 }
 
 // Falls back on the first truck, and gives none if there are no trucks.
@@ -56,7 +56,7 @@ export query for_truck(user: User, db: State, now: Now, chosen_id: Text, start: 
 
   // No truck is sent to a tree that's in a stop.
   claim if succeeds and result is some(advised) {
-    every stop in advised.stops { rounds.are_untaken(stop.runs, db, now) }
+    every offer in advised.stops { rounds.are_untaken(offer.runs, db, now) }
   }
 
   // A truck that exists gets advice of its own, at least from the yard.
@@ -89,8 +89,8 @@ export query for_truck(user: User, db: State, now: Now, chosen_id: Text, start: 
 
   park = if park_id is some(id) { some(lookup.park(db, id)) } else { none }
   (position, parks) = (park?.position else yard, rounds.untaken(db, now, overall.parks))
-  needs_fill = best_stops(parks, position, round.left).is_empty()
-    and not best_stops(parks, position, capacity).is_empty()
+  needs_fill = best_offers(parks, position, round.left).is_empty()
+    and not best_offers(parks, position, capacity).is_empty()
   liters: Size = if needs_fill { capacity } else { round.left }
   Advice {
     truck_id,
@@ -101,7 +101,7 @@ export query for_truck(user: User, db: State, now: Now, chosen_id: Text, start: 
     needs_fill,
     short_liters: overall.shortfall.liters,
     untaken_liters: rounds.liters_in(parks),
-    stops: best_stops(parks, position, liters),
+    stops: best_offers(parks, position, liters),
   }
 }
 
@@ -140,35 +140,35 @@ spec fn Offer.is_plan_for(self, park: UntakenPark, liters: Int) -> Bool {
     and skips_none_needlessly(@runs, liters, park.stretches)
 }
 
-// There's a stop for just those parks where the water would bring a short tree up to date.
-spec fn are_stops_for(stops: [Offer], parks: [UntakenPark], liters: Int) -> Bool {
+// There's an offer for just those parks where the water would bring a short tree up to date.
+spec fn are_offers_for(offers: [Offer], parks: [UntakenPark], liters: Int) -> Bool {
   opaque
 
-  every stop in stops {
+  every offer in offers {
     any park in parks {
-      can_help(liters, park.stretches) and stop.is_plan_for(park, liters)
+      can_help(liters, park.stretches) and offer.is_plan_for(park, liters)
     }
   }
     and every park in parks {
       if can_help(liters, park.stretches) {
-        any stop in stops { stop.is_plan_for(park, liters) }
+        any offer in offers { offer.is_plan_for(park, liters) }
       }
     }
 }
 
-pub fn best_stops(parks: [UntakenPark], position: Position, liters: Size) -> List<Offer> {
+pub fn best_offers(parks: [UntakenPark], position: Position, liters: Size) -> List<Offer> {
   proved require every park in parks { survey.is_thirstiest_first(park.stretches) }
-  claim are_stops_for(result, parks, liters)
+  claim are_offers_for(result, parks, liters)
   claim result.is_empty() == is_too_little(liters, parks)
-  claim every stop in result {
-    any park in parks { are_within(stop.runs, park.stretches) }
+  claim every offer in result {
+    any park in parks { are_within(offer.runs, park.stretches) }
   }
 
-  stops = parks.map(park => stop_at(park, position, liters))
-  stops.filter(stop => not stop.runs.is_empty()).sorted_by(stop => -stop.worth())
+  offers = parks.map(park => offer_at(park, position, liters))
+  offers.filter(offer => not offer.runs.is_empty()).sorted_by(offer => -offer.worth())
 }
 
-fn stop_at(park: UntakenPark, position: Position, liters: Size) -> Offer {
+fn offer_at(park: UntakenPark, position: Position, liters: Size) -> Offer {
   proved require survey.is_thirstiest_first(park.stretches)
   claim result.is_plan_for(park, liters) and are_within(result.runs, park.stretches)
   claim result.runs.is_empty() != can_help(liters, park.stretches)

@@ -6,12 +6,12 @@ import ../share/units { liters_text }
 import ../share/work { Report, Run, Work }
 import ./access
 import ./calendar { Calendar }
-import ./state { State }
 import ./lookup
+import ./state { State }
 
 // Whether a report makes sense, leaving aside whether the truck had the water. A correction may
 // repeat what its entry says, which is `standing`, even if the setup has since changed.
-pub spec fn is_sound(db: State, report: Report, now: Moment, standing: Report?) -> Bool {
+pub spec fn makes_sense(db: State, report: Report, now: Moment, standing: Report?) -> Bool {
   opaque
 
   if report.at > now or time.date(report.at).year < 2000 { return false }
@@ -84,7 +84,7 @@ fn already_says(standing: Report?, run: Run, tag: Tag, at: Moment) -> Bool {
 }
 
 pub fn check_report(db: State, report: Report, now: Moment, standing: Report?) {
-  claim succeeds == is_sound(db, report, now, standing)
+  claim succeeds == makes_sense(db, report, now, standing)
   claim if succeeds { report.at <= now }
 
   if report.at > now {

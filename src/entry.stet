@@ -37,7 +37,7 @@ pub spec fn Entry.liters(self, truck_id: Str, flow: Flow) -> Int {
 }
 
 // What the entry had added to a truck's tank by `moment`. That's negative for a run or a dump.
-pub spec fn Entry.added_by(self, truck_id: Str, moment: Moment) -> Int {
+pub spec fn Entry.net_liters(self, truck_id: Str, moment: Moment) -> Int {
   report = @standing() else return 0
   if report.at > moment { return 0 }
   @liters(truck_id, :loaded) - @liters(truck_id, :poured) - @liters(truck_id, :dumped)

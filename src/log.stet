@@ -8,8 +8,8 @@ import ./account
 import ./calendar { Calendar }
 import ./entry { Entry }
 import ./gauges { Gauge }
-import ./state { State }
 import ./lookup
+import ./state { State }
 
 // A report, with the names of the truck and the park that it's about.
 pub data NamedReport { report: Report, truck: Text?, park: Text? }

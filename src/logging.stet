@@ -8,21 +8,21 @@ import ./access
 import ./checks
 import ./entry { Correction, Entry }
 import ./log { Revision }
+import ./lookup
 import ./roles
 import ./state { State }
-import ./lookup
 
 // Whether the entry's truck would have had enough water all along, were it added to the log.
 spec fn tank_allows(db: State, added: Entry) -> Bool {
   truck_id = added.original.work.truck_id() else return true
   every moment: Moment {
-    db.aboard_at(truck_id, moment) + added.added_by(truck_id, moment) >= 0
+    db.aboard_at(truck_id, moment) + added.net_liters(truck_id, moment) >= 0
   }
 }
 
 spec fn is_welcome(db: State, tx: Tx, added: Entry) -> Bool {
   (added.original.work is not :rain(_) or roles.is_supervisor(tx.role))
-    and checks.is_sound(db, added.original, tx.now, standing: none)
+    and checks.makes_sense(db, added.original, tx.now, standing: none)
     and tank_allows(db, added)
 }
 
@@ -151,16 +151,18 @@ spec fn may_restore(tx: Tx, saved: Entry) -> Bool {
 
 // Whether `saved` could say `instead`, or be struck out if that's none, and leave no tank short.
 spec fn could_say(db: State, saved: Entry, instead: Report?, now: Moment) -> Bool {
-  (if instead is some(report) { checks.is_sound(db, report, now, saved.standing()) })
+  (if instead is some(report) { checks.makes_sense(db, report, now, saved.standing()) })
     and every id: Text, moment: Moment {
-      db.aboard_at(id, moment) - saved.added_by(id, moment) + added_by(saved, instead, id, moment)
+      db.aboard_at(id, moment)
+          - saved.net_liters(id, moment)
+          + net_liters_if(saved, instead, id, moment)
         >= 0
     }
 }
 
-spec fn added_by(saved: Entry, instead: Report?, truck_id: Str, moment: Moment) -> Int {
+spec fn net_liters_if(saved: Entry, instead: Report?, truck_id: Str, moment: Moment) -> Int {
   original = instead else return 0
-  Entry { author_id: saved.author_id, logged_at: saved.logged_at, original }.added_by(
+  Entry { author_id: saved.author_id, logged_at: saved.logged_at, original }.net_liters(
     truck_id, moment,
   )
 }
@@ -180,7 +182,7 @@ export mutation correct(
   claim if succeeds and (old db).entries.row(number)?.standing() is some(earlier) {
     sent = change.over(earlier)
     result == as_saved(old db, sent, standing: earlier)
-      and (result == earlier or checks.is_sound(old db, result, (old tx).now, standing: earlier))
+      and (result == earlier or checks.makes_sense(old db, result, (old tx).now, standing: earlier))
   }
 
   claim if succeeds {
@@ -231,7 +233,7 @@ export mutation set_struck(
       and db.entries.row(seen.value.number) is some(amended)
       and amended.standing() == if is_struck { none } else { some(earlier.report()) }
       and if earlier.standing() is none and not is_struck {
-        checks.is_sound(old db, earlier.report(), (old tx).now, standing: none)
+        checks.makes_sense(old db, earlier.report(), (old tx).now, standing: none)
       }
   }
 
@@ -308,7 +310,7 @@ export query has_my_version(
 fn amend(edit db: State, number: Int, correction: Correction) {
   claim if succeeds and not correction.is_struck {
     standing = (old db).entries.row(number)?.standing()
-    checks.is_sound(old db, correction.report, correction.made_at, standing)
+    checks.makes_sense(old db, correction.report, correction.made_at, standing)
   }
 
   claim if succeeds and (old db).no_tank_is_overdrawn() { db.no_tank_is_overdrawn() }

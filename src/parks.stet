@@ -5,8 +5,8 @@ import server/backend { Staff, Tx, User }
 import ../share/press { Press }
 import ../share/units { Name, Position }
 import ./access
-import ./state { Park, State }
 import ./lookup
+import ./state { Park, State }
 
 pub data ParkDetails { name: Name, position: Position }
 pub data ListedPark { key id: Text, details: ParkDetails }

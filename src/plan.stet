@@ -28,12 +28,12 @@ export query preview(_: Staff, db: State, now: Now, quotas: List<Quota>) -> Plan
   var parks = rounds.untaken(db, now, summary.summarize(db, now).parks)
   var planned = List<PlannedStop>()
   for turn in 0..(quotas.map(it => it.stops).max() else 0) {
-    invariant is_sound(planned, parks, db, now)
+    invariant has_only_untaken(planned, parks, db, now)
 
     for (truck_id, truck) in fleet {
       quota = quotas.first_where(it => it.truck_id == truck_id) else continue
       if turn >= quota.stops { continue }
-      offer = copy (advice.best_stops(parks, yard, truck.capacity).first() else continue)
+      offer = copy (advice.best_offers(parks, yard, truck.capacity).first() else continue)
       at = parks.find_where(it => it.id == offer.park_id) else panic("the offer is in a park")
       set_aside(edit parks[at], offer)
       planned.push(PlannedStop { truck_id, truck: truck.name, offer })
@@ -43,7 +43,12 @@ export query preview(_: Staff, db: State, now: Now, quotas: List<Quota>) -> Plan
   Plan { stops: planned, untaken_loads: db.rule.tankloads(rounds.liters_in(parks)) }
 }
 
-spec fn is_sound(planned: [PlannedStop], parks: [UntakenPark], db: State, now: Moment) -> Bool {
+spec fn has_only_untaken(
+  planned: [PlannedStop],
+  parks: [UntakenPark],
+  db: State,
+  now: Moment,
+) -> Bool {
   every stop in planned { rounds.are_untaken(stop.offer.runs, db, now) } and every park in parks {
     survey.is_thirstiest_first(park.stretches) and rounds.are_untaken(park.stretches, db, now)
   }

@@ -12,8 +12,8 @@ import ../share/work { Work }
 import ./access
 import ./calendar { Calendar }
 import ./checks
-import ./state { State, Tree }
 import ./lookup
+import ./state { State, Tree }
 
 pub data Stock { species: Name, size: TreeSize = :medium, planted_on: time.Date }
 
@@ -57,7 +57,7 @@ export mutation add(
   check_date(db, now, planting.stock)
   Stock { species, size, planted_on } = planting.stock
   for tag in planting.tags.first..=planting.tags.last {
-    invariant keeps_trees_sound(old db, db)
+    invariant keeps_tree_rules(old db, db)
 
     if db.trees.get(tag) is some(other) {
       fail calls.invalid("Tag {tag} is already on a tree in {lookup.park(db, other.park_id).name}.")
@@ -88,7 +88,7 @@ export mutation update(
   check_date(db, now, edited.stock)
   Stock { species, size, planted_on } = edited.stock
   for tag in edited.tags.first..=edited.tags.last {
-    invariant keeps_trees_sound(old db, db)
+    invariant keeps_tree_rules(old db, db)
     invariant is_restocked(old db, db, edited.tags.first, tag - 1, edited.stock)
 
     db.trees.put(tag, Tree { ..lookup.tree(db, tag), species, size, planted_on })
@@ -116,7 +116,7 @@ export mutation remove(
   check_inside(range, seen.value.tags)
   check_unnamed(db, range)
   for tag in range.first..=range.last {
-    invariant keeps_trees_sound(old db, db)
+    invariant keeps_tree_rules(old db, db)
     invariant is_cleared(old db, db, range.first, tag - 1)
     invariant every other: Tag {
       db.last_stops.row(other)
@@ -189,7 +189,7 @@ spec fn is_cleared(before: State, after: State, first: Int, last: Int) -> Bool {
 }
 
 // What a loop over trees has to keep true, for the proofs of `State.rules` and `State.invariants`.
-pub spec fn keeps_trees_sound(before: State, after: State) -> Bool {
+pub spec fn keeps_tree_rules(before: State, after: State) -> Bool {
   every tag: Tag {
     if after.trees.row(tag) is some(tree) {
       was = before.trees.row(tag)

@@ -4,11 +4,11 @@ import server/backend { Now, User }
 import ../share/units { Liters, Name, Position, Tenths }
 import ./access
 import ./account
+import ./lookup
 import ./reckoning
 import ./state { State, Truck }
 import ./summary { ParkSummary, Summary }
 import ./survey { Stretch }
-import ./lookup
 
 pub data ListedStop {
   key id: Text,
@@ -80,8 +80,8 @@ pub spec fn Round.agrees_with(self, db: State, now: Moment, parks: [ParkSummary]
   opaque
 
   truck = db.trucks.row(@truck_id) else return false
-  standing = db.stops.entries().filter(row => row.1.truck_id == @truck_id and now < row.1.ends_at)
-  @stops.map(stop => stop.id) == standing.map(row => row.0)
+  unended = db.stops.entries().filter(row => row.1.truck_id == @truck_id and now < row.1.ends_at)
+  @stops.map(stop => stop.id) == unended.map(row => row.0)
     and every stop in @stops { stop.follows_log(db, parks) }
     and are_marked(@stops, db.aboard(@truck_id), truck.capacity)
     and @left == left_after(@stops, db.aboard(@truck_id), truck.capacity)

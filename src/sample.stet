@@ -42,7 +42,7 @@ const sample_trees: List<(Text, Tag, Tag, Name, TreeSize)> = [
 ]
 
 // Each is how many days ago a truck went out, the tags that it watered, and the liters for each.
-const rounds: List<(Int, Text, Tag, Tag, Liters)> = [
+const sample_runs: List<(Int, Text, Tag, Tag, Liters)> = [
   (9, "otter", 101, 136, 30),
   (8, "heron", 225, 272, 40),
   (7, "newt", 301, 360, 25),
@@ -89,11 +89,11 @@ fn add_town(edit db: State, now: Moment) {
   planted_on = Calendar(db.rule).date(now).plus_days(-12) else panic("the clock is far out")
   checks.check_year(planted_on)
   for (park_id, first, last, species, size) in sample_trees {
-    invariant plantings.keeps_trees_sound(old db, db) and loses_no_tree(old db, db)
+    invariant plantings.keeps_tree_rules(old db, db) and loses_no_tree(old db, db)
 
     if not db.parks.has(park_id) { panic("the sample has no such park") }
     for tag in first..=last {
-      invariant plantings.keeps_trees_sound(old db, db) and loses_no_tree(old db, db)
+      invariant plantings.keeps_tree_rules(old db, db) and loses_no_tree(old db, db)
 
       db.trees.put(tag, Tree { park_id, species, size, planted_on })
     }
@@ -110,15 +110,15 @@ fn add_entries(edit db: State, tx: Tx) {
   proved require db.names_nothing_missing()
   claim if succeeds { db.names_nothing_missing() }
 
-  add_rounds(edit db, tx)
+  add_runs(edit db, tx)
   log_past(edit db, tx, 5, 7h, :rain(Reading { park_id: none, depth: 3.5 }), "Overnight shower")
   log_past(edit db, tx, 2, 16h, :rain(Reading { park_id: "quarry", depth: 9.0 }), "Thunderstorm")
   log_past(edit db, tx, 1, 15h, :dump(Load { truck_id: "newt", liters: 300 }), "Flushed the pump")
 }
 
-// A truck is filled to the brim before each round.
-fn add_rounds(edit db: State, tx: Tx) {
-  for i, (days_ago, truck_id, first, last, liters_each) in rounds {
+// A truck is filled to the brim before each run.
+fn add_runs(edit db: State, tx: Tx) {
+  for i, (days_ago, truck_id, first, last, liters_each) in sample_runs {
     invariant if (old db).names_nothing_missing() { db.names_nothing_missing() }
 
     start = 7h + 30m + 25m * (i % 3)

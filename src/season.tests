@@ -384,9 +384,9 @@ fn Season.take_a_stop(edit self, user: Int) {
 }
 
 fn Season.release_a_stop(edit self, user: Int) {
-  standing = @model.errands.filter(it => Clock.now() < it.ends_at)
-  if standing.is_empty() { return }
-  errand = standing[@rng.below(standing.size)]
+  unended = @model.errands.filter(it => Clock.now() < it.ends_at)
+  if unended.is_empty() { return }
+  errand = unended[@rng.below(unended.size)]
   var after = copy @model
   after.errands.retain(it => it.id != errand.id)
   was_accepted = is_accepted(() => @users[user].send(Server.stops.release(errand.id)))
@@ -399,7 +399,7 @@ fn Season.plan_the_day(edit self) {
   var scratch = copy @model, expected = List<Proposal>()
   for turn in 0..3 {
     for quota in quotas.filter(it => turn < it.stops) {
-      best = copy (@stops_for(scratch, scratch.capacities[quota.truck_id]).first() else continue)
+      best = copy (@offers_for(scratch, scratch.capacities[quota.truck_id]).first() else continue)
       park_id = copy scratch.trees[best[0].0].park_id
       asked = Proposal { truck_id: quota.truck_id, park_id, tags: best.map(it => Tag(it.0)) }
       expect scratch.add_errand(@errand(asked, supervisor), Clock.now())
@@ -456,11 +456,11 @@ fn Season.check_trucks(self) {
   for truck_id, capacity in @model.capacities {
     balance = @model.balance(truck_id, Clock.now())
     expect @town.balance(truck_id) == balance
-    with_whats_left = @stops_for(@model, @model.round(truck_id, Clock.now()).1)
+    with_whats_left = @offers_for(@model, @model.round(truck_id, Clock.now()).1)
     advised = @town.ann.send(Server.advice.for_truck(truck_id, :the_yard)) else panic("it exists")
     expect advised.truck_id == truck_id
-    expect advised.stops.map(stop => tree_by_tree(stop.runs))
-      == if with_whats_left.is_empty() { @stops_for(@model, capacity) } else { with_whats_left }
+    expect advised.stops.map(offer => tree_by_tree(offer.runs))
+      == if with_whats_left.is_empty() { @offers_for(@model, capacity) } else { with_whats_left }
   }
 }
 
@@ -483,9 +483,9 @@ fn Season.check_rounds(self) {
   }
 }
 
-// The trees to water at each stop, with the best stop first, for a truck that's at the yard.
-fn Season.stops_for(self, model: Clipboard, liters: Int) -> List<List<(Int, Condition)>> {
-  var stops = List<((Int, Int), List<(Int, Condition)>)>()
+// The trees to water in each offer, with the best first, for a truck that's at the yard.
+fn Season.offers_for(self, model: Clipboard, liters: Int) -> List<List<(Int, Condition)>> {
+  var offers = List<((Int, Int), List<(Int, Condition)>)>()
   for (park_id, kilometers) in [(@town.ash, 9), (@town.mill, 1)] {
     var left = liters, good = 0, watered = List<(Int, Condition)>()
     living = model.park(park_id, Clock.now())
@@ -498,10 +498,10 @@ fn Season.stops_for(self, model: Clipboard, liters: Int) -> List<List<(Int, Cond
     }
 
     rank = (-good * 5 / (5 + kilometers), -@shortfall_of(living).liters)
-    if not watered.is_empty() { stops.push((rank, watered.sorted_by(it => it.0))) }
+    if not watered.is_empty() { offers.push((rank, watered.sorted_by(it => it.0))) }
   }
 
-  stops.sorted_by(stop => stop.0).map(stop => copy stop.1)
+  offers.sorted_by(offer => offer.0).map(offer => copy offer.1)
 }
 
 fn Season.check_histories(self) {

@@ -389,7 +389,7 @@ pub spec fn State.aboard(self, truck_id: Str) -> Int {
 
 // What the log says was aboard a truck, once everything up to `moment` had happened.
 pub spec fn State.aboard_at(self, truck_id: Str, moment: Moment) -> Int {
-  @log().sum(it => it.added_by(truck_id, moment))
+  @log().sum(it => it.net_liters(truck_id, moment))
 }
 
 pub spec fn State.is_covered(self, truck_id: Str) -> Bool {

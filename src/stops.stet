@@ -7,11 +7,11 @@ import ../share/tags { Tag }
 import ../share/units { liters_text }
 import ./access
 import ./calendar { Calendar }
+import ./lookup
 import ./reckoning { Reckoning }
 import ./roles
 import ./state { State, Stop }
 import ./survey { Survey }
-import ./lookup
 
 // A stop that someone was shown, and now asks for.
 pub data Proposal { truck_id: Text, park_id: Text, tags: List<Tag> }

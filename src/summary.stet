@@ -5,10 +5,10 @@ import server/backend { Now, User }
 import ../share/thirst_rule { ThirstRule }
 import ../share/units { Name, Position, Tenths }
 import ./access
+import ./lookup
 import ./reckoning { Reckoning }
 import ./state { Park, State }
 import ./survey { LivingTree, Stretch, Survey }
-import ./lookup
 
 part proofs/summary
 

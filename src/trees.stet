@@ -6,10 +6,10 @@ import ../share/tags { Tag }
 import ../share/thirst_rule { Level }
 import ../share/write_off { WriteOff, WriteOffs }
 import ./access
+import ./lookup
 import ./plantings { Stock }
 import ./state { State }
 import ./survey { Condition, Survey }
-import ./lookup
 
 // What a tree needed once a day's water and rain were in.
 pub data DayNeed { key date: time.Date, need: Int, level: Level }

@@ -6,9 +6,9 @@ import server/backend { Staff, Tx, User }
 import ../share/press { Press }
 import ../share/units { Liters, Name }
 import ./access
+import ./lookup
 import ./state { State, Truck }
 import ./tank { Balance }
-import ./lookup
 
 pub data TruckDetails { name: Name, capacity: Liters }
 pub data ListedTruck { key id: Text, details: TruckDetails, balance: Balance }

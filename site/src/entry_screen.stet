@@ -28,7 +28,7 @@ view EntryScreen(number: Int) at "/entries/{number}" in Shell {
   <header>
     <hgroup>
       <h1>"Entry {number}"</h1>
-      <p>{standing(@history)}</p>
+      <p>{status_text(@history)}</p>
     </hgroup>
     if @history.restoration_refusal is some(refusal) {
       <p class="alert">{refusal}</p>
@@ -60,7 +60,7 @@ view EntryScreen(number: Int) at "/entries/{number}" in Shell {
   }
 }
 
-fn standing(history: History) -> Str {
+fn status_text(history: History) -> Str {
   if history.entry.is_struck { return "This entry is struck out, so it counts for nothing." }
   if history.entry.is_corrected {
     "Only the latest version counts."

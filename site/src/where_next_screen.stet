@@ -121,9 +121,9 @@ view Stops(
   }
   <h2>"With {liters_text(advised.liters)}, from {advised.place}"</h2>
   if advised.stops.is_empty() { <p class="empty">{why_no_offer(advised, @name)}</p> }
-  for i, stop in advised.stops key stop.park_id {
+  for i, offer in advised.stops key offer.park_id {
     <OfferCard
-      stop={stop}
+      offer={offer}
       truck_id={truck.id}
       is_best={i == 0}
       may_log={not advised.needs_fill}
@@ -145,20 +145,20 @@ fn why_no_offer(advised: Advice, truck: Str) -> Text {
   "Every tree that's short of water {or_taken}needs more than {truck}'s tank holds."
 }
 
-view OfferCard(stop: Offer, truck_id: Text, is_best: Bool, may_log: Bool, on.log: Stretch) {
-  live how_far = if stop.distance == 0.0 { "Right here" } else { "{stop.distance} km away" }
+view OfferCard(offer: Offer, truck_id: Text, is_best: Bool, may_log: Bool, on.log: Stretch) {
+  live how_far = if offer.distance == 0.0 { "Right here" } else { "{offer.distance} km away" }
 
   <article class="card stop" class.best={is_best}>
     <header class="row">
-      <h3><a href="/parks/{stop.park_id}">{stop.name}</a></h3>
+      <h3><a href="/parks/{offer.park_id}">{offer.name}</a></h3>
       if is_best { <span class="badge primary end">"Most good"</span> }
     </header>
-    <p class="muted">"{@how_far} · {stop_cards.water_text(stop.runs)}"</p>
-    <RunList runs={stop.runs} may_log={may_log} on.log={on.log(value)}/>
+    <p class="muted">"{@how_far} · {stop_cards.water_text(offer.runs)}"</p>
+    <RunList runs={offer.runs} may_log={may_log} on.log={on.log(value)}/>
     <button
       class.primary={is_best}
-      aria-label="Take this stop in {stop.name}"
-      on.click={await changes.take_stop(stop_cards.proposal(truck_id, stop))}
+      aria-label="Take this stop in {offer.name}"
+      on.click={await changes.take_stop(stop_cards.proposal(truck_id, offer))}
     >
       "Take this stop"
     </button>

@@ -8,7 +8,7 @@ proof fn movements_add_up(rows: [(Int, Entry)], truck_id: Str) {
     .filter(row => row.1.report().work.truck_id() == truck_id)
     .filter_map(row => row.1.movement())
   claim every moment: Moment {
-    tank.aboard_at(moved, moment) == log.sum(it => it.added_by(truck_id, moment))
+    tank.aboard_at(moved, moment) == log.sum(it => it.net_liters(truck_id, moment))
   }
 
   claim every flow: tank.Flow {
@@ -80,7 +80,7 @@ pub proof fn a_new_entry_adds_its_water(before: State, after: State, number: Int
   require after.entries.differs_only_at(before.entries, number)
   require before.entries.row(number) is none and after.entries.row(number) == added
   claim every id: Text, moment: Moment {
-    after.aboard_at(id, moment) == before.aboard_at(id, moment) + added.added_by(id, moment)
+    after.aboard_at(id, moment) == before.aboard_at(id, moment) + added.net_liters(id, moment)
   }
 
   spec rows = after.entries.entries()
@@ -91,9 +91,9 @@ pub proof fn a_new_entry_adds_its_water(before: State, after: State, number: Int
   )
   same_members_sorted(rows.filter(row => row.0 == number), [(number, added)], (a, b) => a.0 < b.0)
   prove every id: Text, moment: Moment {
-    after.aboard_at(id, moment) == before.aboard_at(id, moment) + added.added_by(id, moment)
+    after.aboard_at(id, moment) == before.aboard_at(id, moment) + added.net_liters(id, moment)
   } by {
-    one_row_and_the_rest(rows, number, it => it.added_by(id, moment))
+    one_row_and_the_rest(rows, number, it => it.net_liters(id, moment))
   }
 }
 
@@ -101,8 +101,8 @@ pub proof fn a_changed_entry_swaps_its_water(before: State, after: State, number
   require after.entries.differs_only_at(before.entries, number)
   claim if before.entries.row(number) is some(was) and after.entries.row(number) is some(now) {
     every id: Text, moment: Moment {
-      after.aboard_at(id, moment) - now.added_by(id, moment)
-        == before.aboard_at(id, moment) - was.added_by(id, moment)
+      after.aboard_at(id, moment) - now.net_liters(id, moment)
+        == before.aboard_at(id, moment) - was.net_liters(id, moment)
     }
   }
 
@@ -121,11 +121,11 @@ pub proof fn a_changed_entry_swaps_its_water(before: State, after: State, number
     )
     same_members_sorted(later.filter(row => row.0 == number), [(number, now)], (a, b) => a.0 < b.0)
     prove every id: Text, moment: Moment {
-      after.aboard_at(id, moment) - now.added_by(id, moment)
-        == before.aboard_at(id, moment) - was.added_by(id, moment)
+      after.aboard_at(id, moment) - now.net_liters(id, moment)
+        == before.aboard_at(id, moment) - was.net_liters(id, moment)
     } by {
-      one_row_and_the_rest(earlier, number, it => it.added_by(id, moment))
-      one_row_and_the_rest(later, number, it => it.added_by(id, moment))
+      one_row_and_the_rest(earlier, number, it => it.net_liters(id, moment))
+      one_row_and_the_rest(later, number, it => it.net_liters(id, moment))
     }
   }
 }

@@ -2,7 +2,9 @@
 // client's `send` sends it and returns the result, or fails as it would on the page. `post_call`
 // returns the whole reply.
 import test_tabs { BrowserTab }
-import server/scenarios { Checkpoint, TestClient, anonymous, as_user, becomes_true, checkpoint, last_as_reply }
+import server/scenarios {
+  Checkpoint, TestClient, anonymous, as_user, becomes_true, checkpoint, last_as_reply,
+}
 import ../account
 import ../people
 import ../reset
