@@ -13,69 +13,7 @@ import ./entry { Entry, EntryIndexes, crew_correction_limit }
 import ./roles { Role }
 import ./tank
 
-part proofs/state
-
-pub type UserName = Text
-  where not it.is_blank() and it.char_count() <= 100, "Enter a name of up to 100 characters."
-
-pub data Truck { name: Name, capacity: Liters }
-pub data Park { name: Name, position: Position }
-
-pub data Tree {
-  park_id: Text,
-  species: Name,
-  size: TreeSize,
-  planted_on: time.Date,
-  written_off_at: Moment? = none,
-  // These are kept so that a late run skips the same trees as a prompt one.
-  undone_write_offs: List<WriteOff> = [],
-}
-
-pub fn Tree.write_offs(self) -> List<WriteOff> {
-  claim every at: Moment { result.any(it => it.covers(at)) == @was_written_off(at) }
-
-  since = @written_off_at else return @undone_write_offs
-  @undone_write_offs + [WriteOff { since, until: none }]
-}
-
-pub fn Tree.was_written_off(self, at: Moment) -> Bool {
-  claim result
-    == (@written_off_at is some(since) and since <= at or any past in @undone_write_offs {
-      past.since <= at and (past.until is none or past.until is some(end) and at < end)
-    })
-
-  (@written_off_at is some(since) and since <= at) or @undone_write_offs.any(it => it.covers(at))
-}
-
-pub data TreeIndexes { park: store.Index<Text>, ever_written_off: store.Index<Tag> }
-
-pub TreeIndexes is store.Indexes<Tag, Tree> {
-  fn add_keys(edit self, tag: Tag, tree: Tree) {
-    @park.add(tree.park_id)
-    if tree.written_off_at is not none or not tree.undone_write_offs.is_empty() {
-      @ever_written_off.add(tag)
-    }
-  }
-}
-
-pub data InviterIndexes { sender: store.Index<Text> }
-
-pub InviterIndexes is store.Indexes<Text, Text> {
-  fn add_keys(edit self, _invitee_id: Text, sender_id: Text) { @sender.add(sender_id) }
-}
-
-pub data Sending { press: Press, at: Moment }
-
-// A truck's call at a park. Its trees are in `State.last_stops`, and what they need is never saved.
-pub data Stop { truck_id: Text, park_id: Text, added_by: Text, ends_at: Moment }
-
-pub fn Stop.has_ended(self, now: Moment) -> Bool { @ends_at <= now }
-
-pub data LastStopIndexes { stop: store.Index<Text> }
-
-pub LastStopIndexes is store.Indexes<Tag, Text> {
-  fn add_keys(edit self, _tag: Tag, stop_id: Text) { @stop.add(stop_id) }
-}
+part state/rows, state/tanks, proofs/state
 
 // Everyone who is signed in may read all of these rows, so none is private.
 pub type State {
@@ -101,6 +39,14 @@ pub type State {
 }
 
 pub State is store.Tables
+
+pub fn State.stop_of(self, tag: Tag, now: Moment) -> Stop? {
+  claim (result is not none)
+    == (@last_stops.row(tag) is some(id) and @stops.row(id) is some(it) and now < it.ends_at)
+
+  stop = try @stops.get(try @last_stops.get(tag))
+  if stop.has_ended(now) { none } else { stop }
+}
 
 pub const database = saved_state.Database<State>.new()
 
@@ -367,75 +313,4 @@ pub spec fn State.runs_have_their_trees(self) -> Bool {
   }
 }
 
-pub fn State.stop_of(self, tag: Tag, now: Moment) -> Stop? {
-  claim (result is not none)
-    == (@last_stops.row(tag) is some(id) and @stops.row(id) is some(it) and now < it.ends_at)
-
-  stop = try @stops.get(try @last_stops.get(tag))
-  if stop.has_ended(now) { none } else { stop }
-}
-
-// Every entry, in the order in which they were logged.
-pub spec fn State.log(self) -> [Entry] { @entries.entries().map(row => row.1) }
-
-// All that the log says a truck has loaded, poured or dumped.
-pub spec fn State.total(self, truck_id: Str, flow: tank.Flow) -> Int {
-  @log().sum(it => it.liters(truck_id, flow))
-}
-
-pub spec fn State.aboard(self, truck_id: Str) -> Int {
-  @total(truck_id, :loaded) - @total(truck_id, :poured) - @total(truck_id, :dumped)
-}
-
-// What the log says was aboard a truck, once everything up to `moment` had happened.
-pub spec fn State.aboard_at(self, truck_id: Str, moment: Moment) -> Int {
-  @log().sum(it => it.net_liters(truck_id, moment))
-}
-
-pub spec fn State.is_covered(self, truck_id: Str) -> Bool {
-  every moment: Moment { @aboard_at(truck_id, moment) >= 0 }
-}
-
-pub spec fn State.no_tank_is_overdrawn(self) -> Bool {
-  every truck_id: Text { @is_covered(truck_id) }
-}
-
-pub proof fn a_new_log_is_not_overdrawn() { claim State {}.no_tank_is_overdrawn() }
 pub proof fn a_new_log_names_no_missing_tree() { claim State {}.runs_have_their_trees() }
-
-pub fn State.overdraft(self, truck_id: Str) -> tank.Overdraft? {
-  claim (result is none) == @is_covered(truck_id)
-  claim if result is some(short) { @aboard_at(truck_id, short.at) == -short.liters }
-
-  tank.overdraft(@movements(truck_id))
-}
-
-pub fn State.balance(self, truck_id: Str) -> tank.Balance {
-  claim result.loaded == @total(truck_id, :loaded)
-  claim result.poured == @total(truck_id, :poured)
-  claim result.dumped == @total(truck_id, :dumped)
-  claim result.loaded == result.poured + result.dumped + result.aboard
-
-  tank.balance(@movements(truck_id))
-}
-
-fn State.movements(self, truck_id: Str) -> List<tank.Movement> {
-  claim every moment: Moment {
-    tank.aboard_at(result, moment) == @aboard_at(truck_id, moment)
-  }
-
-  claim every flow: tank.Flow { tank.total(result, flow) == @total(truck_id, flow) }
-
-  proof movements_add_up(@entries.entries(), truck_id)
-  @entries_of(truck_id).filter_map(row => row.1.movement())
-}
-
-// The entries that name a truck, with their numbers.
-pub fn State.entries_of(self, truck_id: Str) -> List<(Int, Entry)> {
-  spec wanted = @entries.entries().filter(row => row.1.report().work.truck_id() == truck_id)
-  claim identical(result, wanted)
-
-  rows = @entries.all_with_key(it => it.truck, truck_id).to_list()
-  proof same_members_sorted(rows, wanted, (a, b) => a.0 < b.0)
-  rows
-}
