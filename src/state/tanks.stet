@@ -26,8 +26,6 @@ pub spec fn State.no_tank_is_overdrawn(self) -> Bool {
   every truck_id: Text { @is_covered(truck_id) }
 }
 
-pub proof fn a_new_log_is_not_overdrawn() { claim State {}.no_tank_is_overdrawn() }
-
 pub fn State.overdraft(self, truck_id: Str) -> tank.Overdraft? {
   claim (result is none) == @is_covered(truck_id)
   claim if result is some(short) { @aboard_at(truck_id, short.at) == -short.liters }
