@@ -4,6 +4,7 @@ import server/backend { Tx, User }
 import ../share/press { Press }
 import ../share/tags { Tag }
 import ../share/work { Note, Report, Run, Work }
+import ../share/work_time { WorkTime, to_the_minute }
 import ./access
 import ./checks
 import ./entry { Correction, Entry }
@@ -34,10 +35,8 @@ spec fn entry_for(db: State, tx: Tx, done: Work, at: Moment, note: Note) -> Entr
   }
 }
 
-// The work counts from `at`, which is a time that was typed. Failing that, it counts from the press
-// that was held up, by the device's clock, or else it has just happened. The page gives each form
-// that it opens a new id, and a form that has saved an entry never saves another. Returns the
-// entry's number.
+// Returns the entry's number. `at` and `held_since` carry a WorkTime. The page gives each form that
+// it opens a new id, and a form that has saved an entry never saves another.
 export mutation add(
   edit db: State,
   edit tx: Tx,
@@ -71,7 +70,8 @@ export mutation add(
     return number
   }
 
-  number = record(edit db, tx, done, at else held_since else tx.now, note)
+  when = WorkTime.from_call(at, held_since)
+  number = record(edit db, tx, done, when.moment(tx.now), note)
   if form_id is some(id) { db.forms.insert((tx.user_id, id), number) }
   number
 }
@@ -382,7 +382,3 @@ fn as_saved(db: State, sent: Report, standing: Report?) -> Report {
   skipping = run.with_skips(at, standing, tag => db.trees.get(tag)?.was_written_off(at) else false)
   Report { ..sent, at, work: :run(skipping) }
 }
-
-// People type times to the minute. If a fill that's logged at once kept its seconds, it would come
-// after a run that's later logged for the same minute.
-fn to_the_minute(at: Moment) -> Moment { at.round_down(1m) }

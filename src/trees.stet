@@ -4,6 +4,7 @@ import server/backend { Now, Staff, User }
 import ../share/press { Press }
 import ../share/tags { Tag }
 import ../share/thirst_rule { Level }
+import ../share/work_time { to_the_minute }
 import ../share/write_off { WriteOff, WriteOffs }
 import ./access
 import ./lookup
@@ -61,8 +62,7 @@ export query write_offs(_user: User, db: State) -> WriteOffs {
   Map.of(rows, ((tag, tree)) => (tag, tree.write_offs()))
 }
 
-// A tree that has died leaves the summary, so that no truck is sent to it. The log keeps time to
-// the minute, and so does this.
+// A tree that has died leaves the summary, so that no truck is sent to it.
 export mutation set_written_off(
   _: Staff,
   edit db: State,
@@ -81,7 +81,7 @@ export mutation set_written_off(
   claim identical(db, State { ..old db, trees: db.trees })
 
   var tree = lookup.tree(db, tag)
-  minute = now.round_down(1m)
+  minute = to_the_minute(now)
   if not is_written_off and tree.written_off_at is some(since) and since < minute {
     tree.undone_write_offs.push(WriteOff { since, until: minute })
   }

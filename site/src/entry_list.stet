@@ -5,6 +5,7 @@ import extra/data_table/pagination { Pagination }
 import ../../share/tags
 import ../../share/units { liters_text }
 import ../../share/work { Work }
+import ../../share/work_time { to_the_minute }
 import ../../src/log { ListedEntry, LogPage, NamedReport }
 
 // An entry that's logged this long after the work is marked as late.
@@ -28,7 +29,7 @@ pub view EntryList(shown: LogPage, on.page: Int) {
 fn day_of(entry: ListedEntry) -> Text { locale.moment_date(entry.says.report.at, :full) }
 
 view EntryRow(entry: ListedEntry) {
-  live delay = entry.logged_at.round_down(1m) - entry.says.report.at
+  live delay = to_the_minute(entry.logged_at) - entry.says.report.at
 
   <a class="entry" class.struck={entry.is_struck} href="/entries/{entry.number}">
     <ReportLine says={entry.says}>

@@ -4,6 +4,7 @@ import widgets/toasts
 import ../../share/tags { TagRange }
 import ../../share/units { Liters }
 import ../../share/work { Load, Note, Reading, Run, Work }
+import ../../share/work_time { to_the_minute }
 import ../../share/write_off { WriteOffs }
 import ../../src/logging
 import ../../src/parks { ListedPark }
@@ -68,11 +69,11 @@ pub view NewEntry(
   var form_id = Random.below(1 << 53)  // This tells it from another form that says the same.
   var may_be_saved = false
   var is_earlier = false
-  var earlier_time: Moment? = Clock.now().round_down(1m)
+  var earlier_time: Moment? = to_the_minute(Clock.now())
   var held_since: Moment? = none  // the press that couldn't get through
 
   fn send(done: Work, at: Moment?, note: Note) -> Int {
-    pressed_at = Clock.now().round_down(1m)
+    pressed_at = to_the_minute(Clock.now())
     kept_at = if @is_earlier and @earlier_time == @held_since { @held_since } else { none }
     typed_at = if kept_at is none { at } else { none }
     await Server.logging.add(done, typed_at, note, @form_id, kept_at) catch error {
