@@ -1,4 +1,6 @@
-// Stet takes a call for a repeat if it has the same arguments as one whose reply was lost, and
-// gives it that call's answer without running it. So each mutation that can be undone takes one of
-// these, which differs from one press to the next, even if the mutation has no use for it.
+// A random number by which the page tells one try at a change from another, after a lost reply.
+// site/src/changes.stet says how.
+//
+// Each mutation that can be undone takes one, even if it has no use for it, since that keeps Stet
+// from taking a new press for an old one. A new entry takes its form's, as `form_id`.
 pub type Press = Int

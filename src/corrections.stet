@@ -120,6 +120,18 @@ export mutation set_struck(
   }
 }
 
+// The page asks this after a lost reply.
+export query has_my_version(
+  user: User,
+  db: State,
+  number: Int,
+  report: Report?,
+  is_struck: Bool,
+  reason: Note,
+) -> Bool {
+  lost_replies.version_stands(db, user.id, number, report, is_struck, reason)
+}
+
 fn amend(edit db: State, number: Int, correction: Correction) {
   claim if succeeds and not correction.is_struck {
     standing = (old db).entries.row(number)?.standing()

@@ -3,12 +3,13 @@ import calls { Edit, Seen }
 import server/backend { Tx, User }
 import ../share/press { Press }
 import ../share/work { Note, Report, Work }
-import ../share/work_time { WorkTime, to_the_minute }
+import ../share/work_time { WorkTime }
 import ./access
 import ./checks
 import ./entry { Correction, Entry }
 import ./log { Revision }
 import ./lookup
+import ./lost_replies
 import ./roles
 import ./skipping { as_saved }
 import ./state { State }
@@ -23,7 +24,7 @@ export mutation add(
   done: Work,
   at: Moment? = none,
   note: Note = "",
-  form_id: Int? = none,
+  form_id: Press? = none,
   held_since: Moment? = none,
 ) -> Int {
   spec asked = entry_for(old db, old tx, done, at else held_since else (old tx).now, note)
@@ -31,7 +32,7 @@ export mutation add(
     db.entries == (old db).entries
       and succeeds
         == ((old db).entries.row(earlier) is some(found)
-          and repeats(found.original, done, at, note))
+          and lost_replies.repeats(found.original, done, at, note))
       and if succeeds { result == earlier }
   }
 
@@ -46,7 +47,8 @@ export mutation add(
 
   claim if succeeds and form_id is not none { saved_by(db, old tx, form_id) == result }
 
-  if form_id is some(id) and already_saved(db, (tx.user_id, id), done, at, note) is some(number) {
+  if form_id is some(id)
+      and lost_replies.entry_saved_by(db, (tx.user_id, id), done, at, note) is some(number) {
     return number
   }
 
@@ -79,56 +81,16 @@ pub fn record(edit db: State, tx: Tx, done: Work, at: Moment, note: Note) -> Int
   number
 }
 
-// What `add` would answer for a form that has saved an entry, or none if it hasn't.
+// After a lost reply, what `add` would answer for a form that has saved an entry.
 export query saved_as(
   user: User,
   db: State,
   done: Work,
   at: Moment?,
   note: Note,
-  form_id: Int,
+  form_id: Press,
 ) -> Int? {
-  already_saved(db, (user.id, form_id), done, at, note)
-}
-
-fn already_saved(db: State, form: (Text, Int), done: Work, at: Moment?, note: Note) -> Int? {
-  number = try db.forms.get(form)
-  if not repeats(lookup.entry(db, number).original, done, at, note) {
-    fail calls.invalid(
-      "This was already saved as entry {number}, before you changed it. Correct that entry instead."
-    )
-  }
-
-  number
-}
-
-// Whether a form still says what it saved.
-fn repeats(saved: Report, done: Work, typed_at: Moment?, note: Note) -> Bool {
-  done.as_typed() == saved.work.as_typed()
-    and note == saved.note
-    and to_the_minute(typed_at else saved.at) == saved.at
-}
-
-// Whether the user has given the entry such a version, which no later one has undone. A strike or a
-// restoration has no report.
-export query has_my_version(
-  user: User,
-  db: State,
-  number: Int,
-  report: Report?,
-  is_struck: Bool,
-  reason: Note,
-) -> Bool {
-  for version in reverse lookup.entry(db, number).corrections {
-    if version.is_struck != is_struck { return false }
-    if report is some(sent) and not repeats(version.report, sent.work, sent.at, sent.note) {
-      return false
-    }
-
-    if version.by == user.id and version.reason == reason { return true }
-  }
-
-  false
+  lost_replies.entry_saved_by(db, (user.id, form_id), done, at, note)
 }
 
 // ## What the claims go by
@@ -155,6 +117,6 @@ spec fn tank_allows(db: State, added: Entry) -> Bool {
   }
 }
 
-spec fn saved_by(db: State, tx: Tx, form_id: Int?) -> Int? {
+spec fn saved_by(db: State, tx: Tx, form_id: Press?) -> Int? {
   db.forms.row((tx.user_id, try form_id))
 }

@@ -10,6 +10,7 @@ import ../share/press { Press }
 import ./account
 import ./account { UserName }
 import ./account_mail
+import ./lost_replies
 import ./roles
 import ./roles { Role }
 import ./state { database, Sending, State }
@@ -75,11 +76,8 @@ data Invitation { name: UserName, email: Text, role: Role, press: Press? }
 
 Invitation is backend.Change {
   fn save(self, staff: Staff, edit db: State, edit tx: Tx) {
-    // Stet forgets a call after a day, and a second mail would end the link in the first.
     if tx.members.by_name(@email) is some(invitee)
-        and db.sendings.get(invitee.id) is some(last)
-        and last.press == @press
-        and tx.now < last.at + account_mail.invitation_lifetime {
+        and lost_replies.was_mailed_by(db, invitee.id, @press, tx.now) {
       return
     }
 
@@ -91,14 +89,10 @@ Invitation is backend.Change {
   }
 }
 
-// Whether this person is as the supervisor invited them, whether or not they've accepted.
+// The page asks this after a lost reply.
 export query is_my_invitee(staff: Staff, name: UserName, email: Text, role: Role) -> Bool {
-  member = database.members().by_name(email) else return false
-  db = database.state()
-  db.inviters.get(member.id) == staff.id
-    and db.names.get(member.id) == name
-    and member.role == role.rank()
-    and not member.disabled
+  invitee = database.members().by_name(email) else return false
+  lost_replies.invitation_stands(database.state(), staff.id, invitee, name, role)
 }
 
 export mutation withdraw(staff: Staff, edit db: State, edit tx: Tx, id: Text) {

@@ -33,6 +33,7 @@ pub type State {
   // The id of the stop that each tree was last put in, so no tree can be in two. If that stop has
   // ended or gone, the tree is in none.
   pub last_stops: store.Table<Tag, Text, store.InMemory, LastStopIndexes> = store.Table(),
+  // These two are for lost_replies.stet.
   // The number of the entry that each form saved, by its sender's id and the form's own.
   pub forms: store.Table<(Text, Int), Int> = store.Table(),
   // The press that last sent each person's invitation, by that person's id.

@@ -8,6 +8,7 @@ import ../share/units { liters_text }
 import ./access
 import ./calendar { Calendar }
 import ./lookup
+import ./lost_replies
 import ./reckoning { Reckoning }
 import ./roles
 import ./state { State, Stop }
@@ -96,13 +97,9 @@ pub fn record(edit db: State, edit tx: Tx, found: Survey, proposal: Proposal) ->
   id
 }
 
-// Whether each proposal's trees are in a stop that the user added for its truck.
+// The page asks this after a lost reply.
 export query are_mine(user: User, db: State, now: Now, proposals: List<Proposal>) -> Bool {
-  proposals.all(proposal => proposal.tags.all(tag => {
-    db.stop_of(tag, now) is some(stop)
-      and stop.truck_id == proposal.truck_id
-      and stop.added_by == user.id
-  }))
+  lost_replies.stops_stand(db, user.id, now, proposals)
 }
 
 export mutation release(edit db: State, edit tx: Tx, id: Text) {

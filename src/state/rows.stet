@@ -50,6 +50,7 @@ pub InviterIndexes is store.Indexes<Text, Text> {
   fn add_keys(edit self, _invitee_id: Text, sender_id: Text) { @sender.add(sender_id) }
 }
 
+// The press that mailed an invitation, so that it isn't mailed again after a lost reply.
 pub data Sending { press: Press, at: Moment }
 
 // A truck's call at a park. Its trees are in `State.last_stops`, and what they need is never saved.
