@@ -15,8 +15,8 @@ limits site
   // By itself, this hides all but one page of rows.
   only site/src/tables may use extra/data_table.Table
   // By itself, a change that's made again after a lost reply may be answered without being made.
-  // A new entry's form has an id of its own, and Stet keeps no answer for signing in or a password.
-  only site/src/changes, site/src/new_entry, site/src/account_screen, site/src/reset_screens, site/src/sign_in may use Server.mutations
+  // site/src/lost_replies.stet sees to that. Stet keeps no answer for signing in or a password.
+  only site/src/changes, site/src/lost_replies, site/src/account_screen, site/src/reset_screens, site/src/sign_in may use Server.mutations
 
 ui site/
 shared share/  // Both the server and the page may import these files, so anyone can read them.

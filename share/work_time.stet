@@ -17,6 +17,12 @@ pub table WorkTime.from_call(typed_at: Moment?, held_since: Moment?) -> WorkTime
   none     | none     => :just_now
 }
 
+pub table WorkTime.for_call(self) -> (Moment?, Moment?) {
+  :typed(at)   => (at, none)
+  :held_up(at) => (none, at)
+  :just_now    => (none, none)
+}
+
 pub fn WorkTime.moment(self, now: Moment) -> Moment {
   match self {
     :typed(at) | :held_up(at) => at

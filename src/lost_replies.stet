@@ -1,4 +1,4 @@
-// What became of a press that got no answer. site/src/changes.stet has the whole scheme, and
+// What became of a press that got no answer. site/src/lost_replies.stet has the whole scheme, and
 // these are the server's answers to it. Each is exported beside the mutation that it's about.
 import calls
 import server/members { Member }
@@ -73,7 +73,13 @@ pub fn stops_stand(db: State, user_id: Str, now: Moment, proposals: [Proposal]) 
 }
 
 // Whether this person is as the supervisor invited them, whether or not they've accepted.
-pub fn invitation_stands(db: State, sender_id: Str, invitee: Member, name: Str, role: Role) -> Bool {
+pub fn invitation_stands(
+  db: State,
+  sender_id: Str,
+  invitee: Member,
+  name: Str,
+  role: Role,
+) -> Bool {
   db.inviters.get(invitee.id) == sender_id
     and db.names.get(invitee.id) == name
     and invitee.role == role.rank()

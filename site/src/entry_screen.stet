@@ -2,7 +2,6 @@
 import calls { Seen }
 import editing { Draft }
 import locale
-import ../../share/work { Note }
 import ../../share/write_off { WriteOffs }
 import ../../src/log { History, Revision, Version }
 import ../../src/parks { ListedPark }
@@ -12,6 +11,7 @@ import ./changes
 import ./entry_list { ReportLine }
 import ./forms { Field, FormButtons, FormDialog }
 import ./layout { Shell }
+import ./lost_replies
 import ./work_fields { WorkFields }
 
 type OpenForm = correcting | striking | restoring
@@ -123,24 +123,12 @@ view CorrectionForm(
 
 view StrikeForm(seen: Seen<Revision>, is_struck: Bool, on.close) {
   live verb = if is_struck { "Strike out" } else { "Restore" }
-  var acknowledged: Revision? = none
-
-  // After a lost reply, Stet asks the person to check and press again, and `seen` would ask once
-  // more if the entry had changed. So from then on, this sends the revision that they last checked.
-  fn send(reason: Note) {
-    // allow(unchecked-edit): that revision doesn't follow a refresh.
-    checked = if @acknowledged is some(revision) { Seen.of(revision) } else { seen }
-    await changes.set_struck(checked, is_struck, reason) catch error {
-      if error.kind is :uncertain { @acknowledged = checked.value }
-      if error.kind is :invalid and @acknowledged is not none { @acknowledged = seen.value }
-      fail error
-    }
-  }
+  var form_id = lost_replies.new_press()
 
   <FormDialog title="{@verb} entry {seen.value.number}?" on.close={on.close()}>
     <form
       on.submit={
-        await send(form)
+        await changes.set_struck(@form_id, seen, is_struck, form)
         on.close()
       }
     >

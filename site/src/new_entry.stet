@@ -4,12 +4,12 @@ import widgets/toasts
 import ../../share/tags { TagRange }
 import ../../share/units { Liters }
 import ../../share/work { Load, Note, Reading, Run, Work }
-import ../../share/work_time { to_the_minute }
+import ../../share/work_time { WorkTime, to_the_minute }
 import ../../share/write_off { WriteOffs }
-import ../../src/logging
 import ../../src/parks { ListedPark }
 import ../../src/trucks { ListedTruck }
 import ./forms { Field, FormButtons, FormDialog }
+import ./lost_replies
 import ./work_fields { WorkFields }
 
 // What the person set out to log.
@@ -58,6 +58,25 @@ fn suggest(edit field: Draft<Liters>, liters: Int) {
   editing.enter(edit field, if liters > 0 { "{liters}" } else { "" })
 }
 
+// "This happened earlier" and its time. `held_since` is a time that the form put there by itself.
+data TimeFields { is_earlier: Bool = false, time: Moment?, held_since: Moment? = none }
+
+// With no time, the server would date the work by whenever the next press gets through.
+fn TimeFields.hold(edit self, pressed_at: Moment) {
+  if not @is_earlier {
+    self = TimeFields { is_earlier: true, time: pressed_at, held_since: pressed_at }
+  }
+}
+
+// `sent` is what the form read from its time field, if that's showing.
+fn TimeFields.work_time(self, sent: Moment?) -> WorkTime {
+  if @is_earlier and @held_since is some(pressed_at) and @time == pressed_at {
+    return :held_up(pressed_at)
+  }
+
+  if sent is some(at) { :typed(at) } else { :just_now }
+}
+
 pub view NewEntry(
   intent: Intent,
   fleet: List<ListedTruck>,
@@ -66,32 +85,18 @@ pub view NewEntry(
   on.close,
 ) {
   var draft = Draft<Work>.blank().preset((edit done) => intent.fill_in(edit done))
-  var form_id = Random.below(1 << 53)  // This tells it from another form that says the same.
-  var may_be_saved = false
-  var is_earlier = false
-  var earlier_time: Moment? = to_the_minute(Clock.now())
-  var held_since: Moment? = none  // the press that couldn't get through
+  var form_id = lost_replies.new_press()
+  var when = TimeFields { time: to_the_minute(Clock.now()) }
 
   fn send(done: Work, at: Moment?, note: Note) -> Int {
     pressed_at = to_the_minute(Clock.now())
-    kept_at = if @is_earlier and @earlier_time == @held_since { @held_since } else { none }
-    typed_at = if kept_at is none { at } else { none }
-    await Server.logging.add(done, typed_at, note, @form_id, kept_at) catch error {
-      // After a call that may have been saved, Stet holds the next press back, unless it's sure
-      // that it's the same call. The server can say what became of this form.
-      if error.kind is :invalid and @may_be_saved {
-        return (await Server.logging.saved_as(done, typed_at, note, @form_id)) else fail error
-      }
-
-      if error.kind is :uncertain { @may_be_saved = true }
-
-      // With no time, the server would date the work by whenever the next press gets through.
-      if error.kind is :unreachable | :uncertain | :signed_out | :failed and not @is_earlier {
-        (@is_earlier, @earlier_time, @held_since) = (true, pressed_at, pressed_at)
-      }
-
-      fail error
-    }
+    await lost_replies.log_once(
+      @form_id,
+      done,
+      @when.work_time(at),
+      note,
+      () => @when.hold(pressed_at),
+    )
   }
 
   <FormDialog title={intent.title()} on.close={on.close()}>
@@ -106,14 +111,14 @@ pub view NewEntry(
     >
       <WorkFields
         done={edit @draft}
-        at={if @is_earlier { @earlier_time } else { none }}
+        at={if @when.is_earlier { @when.time } else { none }}
         fleet={fleet}
         all_parks={all_parks}
         write_offs={write_offs}
       />
-      <label><input type="checkbox" checked={edit @is_earlier}/>"This happened earlier"</label>
-      if @is_earlier {
-        <Field label="When" name="at" type="datetime-local" value={edit @earlier_time} required/>
+      <label><input type="checkbox" checked={edit @when.is_earlier}/>"This happened earlier"</label>
+      if @when.is_earlier {
+        <Field label="When" name="at" type="datetime-local" value={edit @when.time} required/>
       }
       <Field label="Note (optional)" name="note" autocomplete="off"/>
       <FormButtons accept="Log it" on.cancel={on.close()}/>
