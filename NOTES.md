@@ -6,7 +6,7 @@
 - An invitation belongs to whoever sent it last, and nobody joins by it once they've been disabled or made crew, even if that's undone. One from the first release belongs to nobody until it's sent again.
 - Everyone who is signed in reads the whole log, the summary, the parks, the trucks, their rounds and the thirst rule.
 - Crews and supervisors log fills, runs and dumps, for any truck, and only a supervisor logs or corrects rain. Nobody logs or corrects in someone else's name.
-- A crew corrects only its own account's entries, whoever last changed them, and only until one has been corrected, struck out or restored 50 times. A supervisor corrects any, whatever has since become of its truck or its trees.
+- A crew corrects only its own entries, whoever last changed them, and only until one has been corrected, struck out or restored 50 times. A supervisor corrects any, whatever has since become of its truck or its trees.
 - An entry that was struck out by anyone other than its author can be restored only by a supervisor, even if its author struck it out too, before or after.
 - Anyone who is signed in takes a stop, for any truck, in their own name. Only they or a supervisor can release it. Only a supervisor plans the day, and the stops that she saves are hers.
 - Only a supervisor changes the parks, the trees, the trucks, the thirst rule and the accounts, or sees people's email addresses.
@@ -41,6 +41,7 @@
 
 ## Other rules
 ### Entries
+- An entry belongs to the account that logged it, which a crew may share.
 - Amounts are in whole liters, and rain is in tenths of a millimeter. Work is timed to the minute, and times are typed and shown in the device's zone.
 - An entry that's logged an hour or more after the work says so. Work or a planting day that's dated before the year 2000 is refused as a slip.
 - A fill covers a run or a dump in the same minute. A run is refused until the fill that it drew on is in the log.
@@ -76,7 +77,6 @@
 - A change to the thirst rule reaches back, so the whole season is worked out again by it.
 - Thirstiest means the most days behind, and then the longest since a truck came.
 - Each figure in tankloads is rounded up by itself, so the parks' figures may add up to more than the total.
-- The log covers one season. Need keeps building all year, and established trees stay in the summary, so a new season takes a new data folder.
 
 ### Stops and plans
 - Where next suggests only trees that are short of water, and only as many as the tank can satisfy in full, so never one that needs more than the tank holds. Distances are in a straight line.

@@ -4,7 +4,7 @@ import ./main { play }
 import ./summary
 import ./testing/accounts { invited }
 import ./testing/entries { fill, run, set_struck }
-import ./testing/town { Town, planting, small_town, unplanted_town }
+import ./testing/town { Town, parched_town, planting, small_town, unplanted_town }
 import ./trees
 
 with scenarios
@@ -152,6 +152,19 @@ test "once one of its trees is removed, a run that was struck out can't be resto
     expect set_struck(town.sue, 2, false) fails e and e.message == "No tree has the tag 205."
     town.sue.send(Server.plantings.add(town.mill, planting(205, 205, "Lime", :large, 20)))
     expect set_struck(town.sue, 2, false) fails e and e.message.contains("in another park")
+  })
+}
+
+test "watered trees are moved to another park while their run is struck out" {
+  play(() => {
+    town = parched_town()
+    _ = (town.log(fill(town.otter, 2_000)), town.log(run(town.otter, 121, 130, 100)))
+    expect town.remove_from_mill(121, 130) fails e and e.message.starts_with("Entry 2 waters")
+    set_struck(town.sue, 2, true)
+    town.remove_from_mill(121, 130)
+    town.plant_oaks(town.ash, 121, 130)
+    set_struck(town.sue, 2, false)
+    expect town.ann.send(Server.trees.story(121)).park == "Ash" and town.need(121) == 0
   })
 }
 
