@@ -1,5 +1,4 @@
 // Taking and releasing stops, by calls to the server. rounds.tests has what the screens show.
-import calls
 import server/scenarios { kill, start }
 import ./logging
 import ./main { play }
